@@ -1,0 +1,99 @@
+// The map: a crescent of seven buildings with two doors each, and what stands in front of them.
+// The plaza is convex, so a building never hides a door from anyone who is on it.
+import ./units { Point, meters_between, point }
+
+pub const width = 100.0
+pub const depth = 60.0
+pub const door_count = 14
+
+pub type DoorId = Int where 0 <= it < door_count
+
+pub table Building | title: Str {
+  dentist          | "Dentist"
+  tax_office       | "Tax Office"
+  library          | "Library"
+  hotel            | "Grand Hotel"
+  museum           | "Spoon Museum"
+  tuba_school      | "Tuba School"
+  chapel           | "Wedding Chapel"
+}
+
+const corners = [
+  point(0.0, 30.0), point(12.0, 15.0), point(26.0, 5.0), point(42.0, 0.0),
+  point(58.0, 0.0), point(74.0, 5.0), point(88.0, 15.0), point(100.0, 30.0),
+]
+
+// A place on the front wall, from 0 at its left end to 1 at its right.
+pub fn Building.along(self, share: F64) -> Point {
+  corners[Int(self)].mix(corners[Int(self) + 1], share)
+}
+
+pub fn building_of(door: DoorId) -> Building { Building.all[door / 2] }
+
+// How far along its building's front a door is.
+pub fn door_share(door: DoorId) -> F64 {
+  if door % 2 == 0 { 0.2 } else { 0.8 }
+}
+
+pub fn doorway(door: DoorId) -> Point { building_of(door).along(door_share(door)) }
+
+// Where the holder stands, which is out of the runners' way.
+pub fn holding_spot(door: DoorId) -> Point {
+  building_of(door).along(if door % 2 == 0 { 0.08 } else { 0.92 }) + point(0.0, 2.0)
+}
+
+pub fn door_name(door: DoorId) -> Text {
+  "{building_of(door).title}, {if door % 2 == 0 { "left" } else { "right" }} door"
+}
+
+// The y of the crescent's front wall.
+fn wall_at(x: F64) -> F64 {
+  for i in 1..corners.size {
+    (left, right) = (corners[i - 1], corners[i])
+    if left.x <= x <= right.x { return left.mix(right, (x - left.x) / (right.x - left.x)).y }
+  }
+
+  corners[0].y
+}
+
+pub fn is_indoors(at: Point) -> Bool { at.y < wall_at(at.x) - 0.05 }
+
+pub fn is_on_plaza(at: Point) -> Bool {
+  0.0 <= at.x <= width and at.y <= depth and not is_indoors(at)
+}
+
+// The ends of the paths that lead out of the plaza.
+pub const gates = [point(-4.0, 45.0), point(22.0, 64.0), point(78.0, 64.0), point(104.0, 45.0)]
+
+// Walkers go around all of these. Runners go straight over whatever they can see over.
+pub table Thing | title: Str            | radius: F64 | is_tall: Bool {
+  fountain      | "the fountain"        | 5.5         | false
+  flower_bed    | "the begonias"        | 1.7         | false
+  statue        | "the statue"          | 1.3         | true
+  kiosk         | "the coffee kiosk"    | 1.9         | true
+  balloons      | "the balloon seller"  | 1.2         | true
+  duck          | "the inflatable duck" | 1.7         | true
+  pigeons       | "the pigeons"         | 3.0         | true
+}
+
+pub data Obstacle { thing: Thing, at: Point }
+
+pub const fixtures: List<Obstacle> = [
+  Obstacle { thing: :fountain, at: point(50.0, 30.0) },
+  Obstacle { thing: :statue, at: point(25.0, 37.0) },
+  Obstacle { thing: :kiosk, at: point(76.0, 38.0) },
+  Obstacle { thing: :flower_bed, at: point(34.0, 19.0) },
+  Obstacle { thing: :flower_bed, at: point(66.0, 19.0) },
+  Obstacle { thing: :flower_bed, at: point(37.0, 45.0) },
+  Obstacle { thing: :flower_bed, at: point(63.0, 45.0) },
+]
+
+pub fn fixture_at(at: Point) -> Obstacle? {
+  fixtures.first_where(fixture => meters_between(fixture.at, at) < fixture.thing.radius)
+}
+
+expect door_name(7) == "Grand Hotel, right door"
+expect meters_between(doorway(6), point(45.2, 0.0)) < 0.001
+expect is_indoors(point(6.0, 22.0)) and is_on_plaza(point(6.0, 23.0))
+expect gates.all(gate => not is_on_plaza(gate))
+expect fixture_at(point(55.0, 30.0))?.thing == :fountain and fixture_at(point(56.0, 30.0)) is none
