@@ -1,0 +1,50 @@
+// What a door can be doing, and when its holder may let go.
+import ./cast { PersonId }
+import ./layout { Obstacle, Thing }
+import ./run { Run, longest_run }
+import ./sight
+import ./units { Point, ticks_per_second }
+
+// How long a door stays open for nobody.
+pub const offer_time = 30 * ticks_per_second
+
+// How long after the eye contact a bystander can still take it personally.
+pub const joining_time = 3 * ticks_per_second
+
+pub const longest_race = joining_time + longest_run
+
+pub type Holder = attendant | finisher(PersonId)
+
+// A door that's open while its holder looks for someone more than `to_beat` centimeters away.
+pub data Offer { holder: Holder, to_beat: Int, since: Int, until: Int }
+
+// An offer that has caught someone's eye. `run` is theirs.
+pub data Hold { offer: Offer, run: Run }
+
+pub type Ending = everyone_in | broken(Thing) | no_takers
+
+pub type Door = shut(since: Int, ending: Ending) | offered(Offer) | held(Hold)
+
+pub fn Door.offer(self) -> Offer? {
+  match self {
+    :shut(_, _) => none
+    :offered(offer) => offer
+    :held(hold) => hold.offer
+  }
+}
+
+// Why the holder lets go at this tick, if they do. Once their own runner is in, they wait for the
+// rest of the pack.
+pub fn Hold.ending(
+  self,
+  now: Int,
+  runner_at: Point,
+  is_anyone_coming: Bool,
+  obstacles: [Obstacle],
+) -> Ending? {
+  if now <= @run.due {
+    return :broken(try sight.blocker(runner_at, @run.door, obstacles))
+  }
+
+  if is_anyone_coming { none } else { :everyone_in }
+}

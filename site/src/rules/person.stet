@@ -1,0 +1,130 @@
+// One person, and what they do with one tick.
+import ./cast { PersonId }
+import ./door { Door, Hold, joining_time }
+import ./finish { Finish }
+import ./layout { DoorId, Obstacle, door_count, doorway }
+import ./luck { Luck }
+import ./run { Run }
+import ./sight
+import ./units { meters_between, ticks_per_second }
+import ./walking { Body, Errand }
+
+// How long it takes to pass a jog off as a stretch.
+pub const stranded_time = 3 * ticks_per_second
+
+pub type Role = strolling | jogging(Run) | stranded(until: Int) | finished(Finish)
+
+pub data Person { body: Body, errand: Errand, role: Role = :strolling }
+
+// Whether they're out on the plaza, with nothing on their conscience.
+pub fn Person.is_available(self, now: Int) -> Bool {
+  @role is :strolling and not @errand.is_away(now) and layout.is_on_plaza(@body.at)
+}
+
+pub fn Person.is_jogging_to(self, target: DoorId) -> Bool {
+  @role is :jogging(jog) and jog.door == target
+}
+
+// Everyone starts jogging here, so every caller has to prove that they can see the door.
+pub fn Person.run_to(
+  self,
+  id: PersonId,
+  target: DoorId,
+  now: Int,
+  obstacles: [Obstacle],
+  is_intended: Bool,
+) -> Run {
+  proved require sight.can_see(@body.at, target, obstacles)
+
+  Run(id, @body.at, target, now, is_intended, @errand.building == layout.building_of(target))
+}
+
+// Whether they're close enough to the line of sight to think that it ends at them. Someone who was
+// going to that building anyway needs much less encouragement.
+pub fn Person.is_in_line(self, target: DoorId, runner_at: units.Point) -> Bool {
+  reach = if @errand.building == layout.building_of(target) { 7.0 } else { 1.5 }
+  sight.distance_from_line(@body.at, doorway(target), runner_at) < reach
+    and meters_between(@body.at, doorway(target)) > 8.0
+}
+
+// The held door that they've just decided was meant for them, if there is one.
+fn Person.misread_door(
+  self,
+  now: Int,
+  doors: [Door],
+  obstacles: [Obstacle],
+  dice: Luck,
+) -> DoorId? {
+  require doors.size == door_count
+  claim if result is some(target) {
+    doors[target] is :held(hold)
+      and now <= hold.run.started + joining_time
+      and sight.can_see(@body.at, target, obstacles)
+  }
+
+  if not dice.chance(10, 0.04) or not @is_available(now) { return none }
+  for target, state in doors {
+    :held(hold) = state else continue
+    if now > hold.run.started + joining_time { continue }
+    if @is_in_line(target, hold.run.from) and sight.can_see(@body.at, target, obstacles) {
+      return target
+    }
+  }
+
+  none
+}
+
+// The person one tick later. `doors` have already had that tick.
+pub fn Person.next(
+  self,
+  id: PersonId,
+  now: Int,
+  doors: [Door],
+  obstacles: [Obstacle],
+  dice: Luck,
+) -> Person {
+  require doors.size == door_count
+
+  role = @next_role(id, now, doors, obstacles, dice)
+  var body = Body { at: @body.at }, errand = @errand
+  match role {
+    :strolling => walking.stroll(edit body, edit errand, strolling_speed(id), now, obstacles, dice)
+    :jogging(jog) => body = body.moved_to(jog.position(now))
+    :finished(done) => body = after_finishing(body, done, now, obstacles)
+    :stranded(_) => {}
+  }
+
+  Person { body, errand, role }
+}
+
+fn Person.next_role(
+  self,
+  id: PersonId,
+  now: Int,
+  doors: [Door],
+  obstacles: [Obstacle],
+  dice: Luck,
+) -> Role {
+  require doors.size == door_count
+
+  match @role {
+    :strolling => {
+      target = @misread_door(now, doors, obstacles, dice) else return :strolling
+      :jogging(@run_to(id, target, now, obstacles, false))
+    }
+    :jogging(jog) if doors[jog.door] is not :held(_) => :stranded(now + stranded_time)
+    :jogging(jog) => if now < jog.due { @role } else { :finished(Finish(jog, dice)) }
+    :stranded(until) => if now < until { @role } else { :strolling }
+    :finished(done) => if done.stage(now) == :out { :strolling } else { @role }
+  }
+}
+
+fn strolling_speed(id: PersonId) -> F64 { 1.2 + F64(id % 7) * 0.08 }
+
+fn after_finishing(body: Body, done: Finish, now: Int, obstacles: [Obstacle]) -> Body {
+  if now == done.run.due { return body.moved_to(doorway(done.run.door)) }
+  match done.stage(now) {
+    :visiting | :lurking => body.walked(done.lobby_spot, 2.4, [])
+    :leaving | :sneaking | :out => body.walked(done.way_out(body.at), 1.5, obstacles)
+  }
+}

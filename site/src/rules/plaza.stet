@@ -1,0 +1,123 @@
+// The whole plaza. Only this file can change one, and its claims are the rules of the sport.
+import ./cast { PersonId, crowd_size }
+import ./door { Door, Hold, Offer, offer_time }
+import ./layout { DoorId, Obstacle, door_count, doorway }
+import ./luck { Luck }
+import ./person { Person }
+import ./sight
+import ./traffic { Flock }
+import ./units { Point, centimeters_between }
+import ./walking { Body }
+
+// Any nearer than this many centimeters, and it's just manners.
+const shortest_hold = 1000
+
+pub type Plaza {
+  pub readonly now: Int,
+  pub readonly people: List<Person>,
+  pub readonly doors: List<Door>,
+  pub readonly flock: Flock,
+  dice: Luck,
+} where people.size == crowd_size and doors.size == door_count
+
+pub fn Plaza.new(seed: u32) -> Plaza {
+  dice = Luck { bits: seed }
+  people = List.filled_by(crowd_size, id => Person {
+    body: Body { at: walking.open_spot(dice.mixed_with(-1).mixed_with(id)) },
+    errand: walking.new_errand(dice.mixed_with(-2).mixed_with(id)),
+  })
+
+  doors = List.filled(door_count, Door.shut(-100, :no_takers))
+  Plaza { now: 0, people, doors, flock: Flock {}, dice }
+}
+
+pub fn Plaza.obstacles(self) -> List<Obstacle> { traffic.obstacles(@now, @flock) }
+
+pub fn Plaza.is_calm(self) -> Bool {
+  @people.all(someone => someone.role is :strolling) and @doors.all(state => state is :shut(_, _))
+}
+
+pub fn Plaza.advance(edit self) {
+  now = @now + 1
+  obstacles = traffic.obstacles(now, @flock)
+  dice = @dice.mixed_with(now)
+  doors = List.filled_by(door_count, id => next_door(@doors[id], id, now, @people, obstacles))
+  @people = List.filled_by(
+    crowd_size,
+    id => @people[id].next(id, now, doors, obstacles, dice.mixed_with(id)),
+  )
+  @doors = doors
+  @now = now
+}
+
+fn next_door(state: Door, id: DoorId, now: Int, people: [Person], obstacles: [Obstacle]) -> Door {
+  match state {
+    :shut(_, _) => state
+    :offered(offer) => if now < offer.until { state } else { :shut(now, :no_takers) }
+    :held(hold) => {
+      is_anyone_coming = people.any(someone => someone.is_jogging_to(id))
+      runner_at = people[hold.run.runner].body.at
+      :shut(now, hold.ending(now, runner_at, is_anyone_coming, obstacles) else return state)
+    }
+  }
+}
+
+// The door at which an attendant is waiting to be told whose eye to catch.
+pub fn Plaza.waiting_door(self) -> DoorId? {
+  try @doors.find_where(state => state is :offered(offer) and offer.holder == :attendant)
+}
+
+// Has an attendant open a door, if it's shut. One who was waiting at another door gives that up.
+pub fn Plaza.open(edit self, id: DoorId) {
+  if @doors[id] is not :shut(_, _) { return }
+  @dismiss_attendant()
+  @doors[id] = :offered(Offer {
+    holder: :attendant,
+    to_beat: shortest_hold,
+    since: @now,
+    until: @now + offer_time,
+  })
+}
+
+pub fn Plaza.dismiss_attendant(edit self) {
+  if @waiting_door() is some(id) { @doors[id] = :shut(@now, :no_takers) }
+}
+
+pub type Refusal = not_offered | busy | too_close | out_of_sight
+
+// Why the holder of a door can't catch this person's eye, if they can't.
+pub fn Plaza.refusal(self, id: DoorId, runner: PersonId) -> Refusal? {
+  :offered(offer) = @doors[id] else return :not_offered
+  if not @people[runner].is_available(@now) { return :busy }
+  if @distance(id, runner) <= offer.to_beat { return :too_close }
+  if not sight.can_see(@people[runner].body.at, id, @obstacles()) { return :out_of_sight }
+  none
+}
+
+pub fn Plaza.distance(self, id: DoorId, runner: PersonId) -> Int {
+  centimeters_between(@people[runner].body.at, doorway(id))
+}
+
+// Everyone whose eye the holder could catch, nearest first.
+pub fn Plaza.candidates(self, id: DoorId) -> List<PersonId> {
+  var found = List<PersonId>()
+  for runner in 0..crowd_size {
+    if @refusal(id, runner) is none { found.push(runner) }
+  }
+
+  found.sorted_by(runner => @distance(id, runner))
+}
+
+pub fn Plaza.catch_eye(edit self, id: DoorId, runner: PersonId) {
+  :offered(offer) = @doors[id] else return
+  if @refusal(id, runner) is not none { return }
+  run = @people[runner].run_to(runner, id, @now, @obstacles(), true)
+  @people[runner].role = :jogging(run)
+  @doors[id] = :held(Hold { offer, run })
+}
+
+// The pigeons can't be sent anywhere else until they've landed.
+pub fn Plaza.scatter_crumbs(edit self, at: Point) {
+  if @flock.is_flying(@now) { return }
+  @flock = Flock { from: @flock.to, to: at, took_off: @now }
+}

@@ -1,0 +1,104 @@
+import ./finish
+import ./run
+import ./units { meters_between, point }
+
+// A plaza in which the attendant at this door has just caught the farthest eye.
+pub fn after_eye_contact(seed: u32, id: DoorId) -> (Plaza, Hold) {
+  var square = Plaza(seed)
+  square.open(id)
+  square.catch_eye(id, square.candidates(id).last() else panic("nobody is in sight"))
+  :held(hold) = square.doors[id] else panic("the door isn't held")
+  (square, hold)
+}
+
+fn Plaza.advance_to(edit self, tick: Int) {
+  while @now < tick { @advance() }
+}
+
+fn Plaza.joggers(self) -> Int { @people.count(someone => someone.role is :jogging(_)) }
+
+test "a door that's open for nobody starts no jog, and is shut after thirty seconds" {
+  var square = Plaza(1)
+  square.open(3)
+  square.advance_to(599)
+  expect square.waiting_door() == 3 and square.joggers() == 0
+  square.advance()
+  expect square.is_calm()
+}
+
+test "opening a second door shuts the first, unless it has a runner" {
+  var (square, hold) = after_eye_contact(1, 2)
+  square.open(3)
+  square.open(4)
+  square.open(2)
+  expect square.waiting_door() == 4 and square.doors[3] is :shut(_, _)
+  square.dismiss_attendant()
+  square.dismiss_attendant()
+  expect square.waiting_door() is none and square.doors[2] == :held(hold)
+}
+
+test "an eye can't be caught if it's too close, hidden or already spoken for" {
+  var (square, hold) = after_eye_contact(1, 2)
+  square.open(0)
+  expect square.refusal(0, hold.run.runner) == :busy
+  reason: Refusal = each(:too_close, :out_of_sight, :busy)
+  runner =
+    List.filled_by(crowd_size, id => square.refusal(0, id)).find(reason) else panic("none is")
+  square.catch_eye(0, runner)
+  expect square.waiting_door() == 0 and square.joggers() == 1
+}
+
+test "a pack forms along the line of sight, and the door is held until all of it is in" {
+  var (square, hold) = after_eye_contact(1, 2)
+  square.advance_to(60)
+  pack = square.people.filter_map(someone => if someone.role is :jogging(run) {
+    some(run)
+  } else {
+    none
+  })
+
+  expect pack.size > 5 and pack.count(run => run.is_intended) == 1
+  expect pack.all(run => sight.distance_from_line(run.from, doorway(2), hold.run.from) < 7.0)
+
+  last_in = pack.map(run => run.due).max() else 0
+  square.advance_to(last_in + 1)
+  expect square.doors[2] == :shut(last_in + 1, :everyone_in)
+}
+
+test "pigeons break the eye contact, which frees the holder and strands the pack" {
+  var (square, hold) = after_eye_contact(1, 2)
+  square.advance_to(30)
+  square.scatter_crumbs(hold.run.from.mix(doorway(2), 0.5))
+  square.advance_to(60)
+  expect square.doors[2] is :shut(_, :broken(:pigeons)) and square.joggers() == 0
+  expect square.people[hold.run.runner].role is :stranded(_)
+}
+
+test "a runner who never wanted the building waits inside, and then leaves by the door" {
+  id: DoorId = each(0..door_count)
+  jog = run.Run(0, point(50.0, 20.0), id, 0, true, false)
+  dice = Luck { bits: each(1, 2, 3) }
+  done = finish.Finish(jog, dice)
+  doors = Plaza(1).doors
+  var guest = Person {
+    body: Body { at: doorway(id) },
+    errand: walking.new_errand(dice),
+    role: :finished(done),
+  }
+
+  var now = jog.due
+  while done.stage(now) is :lurking | :sneaking {
+    now += 1
+    was_indoors = layout.is_indoors(guest.body.at)
+    guest = guest.next(0, now, doors, [], dice)
+    if was_indoors and not layout.is_indoors(guest.body.at) {
+      expect now > jog.due + 110 and meters_between(guest.body.at, doorway(id)) < 0.2
+    }
+
+    if now == done.leaves - 1 {
+      expect layout.is_indoors(guest.body.at) and guest.body.at == done.lobby_spot
+    }
+  }
+
+  expect layout.is_on_plaza(guest.body.at)
+}
