@@ -1,12 +1,14 @@
 // What a door can be doing, and when its holder may let go.
 import ./cast { PersonId }
 import ./layout { Obstacle, Thing }
+import ./round { Round }
 import ./run { Run, longest_run }
 import ./sight
 import ./units { Point, ticks_per_second }
 
-// How long a door stays open for nobody.
+// How long an attendant keeps a door open for nobody, and how long a finisher does.
 pub const offer_time = 30 * ticks_per_second
+pub const amateur_offer_time = 5 * ticks_per_second
 
 // How long after the eye contact a bystander can still take it personally.
 pub const joining_time = 3 * ticks_per_second
@@ -16,7 +18,7 @@ pub const longest_race = joining_time + longest_run
 pub type Holder = attendant | finisher(PersonId)
 
 // A door that's open while its holder looks for someone more than `to_beat` centimeters away.
-pub data Offer { holder: Holder, to_beat: Int, since: Int, until: Int }
+pub data Offer { holder: Holder, round: Round, to_beat: Int, since: Int, until: Int }
 
 // An offer that has caught someone's eye. `run` is theirs.
 pub data Hold { offer: Offer, run: Run }

@@ -1,23 +1,29 @@
 // What a runner does after the door. They go in whether they wanted to or not, and those who
-// didn't wait in the lobby for a decent interval before they sneak out.
-import ./layout
+// didn't wait in the lobby for a decent interval before they sneak out. Then they owe somebody
+// a door.
+import ./door { Door, Offer, amateur_offer_time }
+import ./layout { DoorId }
 import ./luck { Luck }
+import ./round { Round, qualifying_distance }
 import ./run { Run }
 import ./units { Point, point, ticks_per_second }
 
-const exit_time = 8 * ticks_per_second
+const exit_time = 6 * ticks_per_second
 
-pub data Finish { run: Run, lobby_spot: Point, leaves: Int }
+// Someone who hasn't found a free door this long after finishing is let off.
+pub const debt_time = 40 * ticks_per_second
 
-pub fn Finish.new(run: Run, dice: Luck) -> Finish {
-  inward = dice.between(0, 0.1, 0.36)
+pub data Finish { run: Run, next_round: Round, lobby_spot: Point, leaves: Int }
+
+pub fn Finish.new(run: Run, next_round: Round, dice: Luck) -> Finish {
+  inward = dice.between(0, 0.11, 0.34)
   share = layout.door_share(run.door) + (if run.door % 2 == 0 { inward } else { -inward })
   stay = if run.wants_building { 40 } else { 110 + dice.below(1, 120) }
   lobby_spot = layout.building_of(run.door).along(share) - point(0.0, 0.9)
-  Finish { run, lobby_spot, leaves: run.due + stay }
+  Finish { run, next_round, lobby_spot, leaves: run.due + stay }
 }
 
-pub type Stage = visiting | lurking | leaving | sneaking | out
+pub type Stage = visiting | lurking | leaving | sneaking | obliged
 
 pub fn Finish.stage(self, now: Int) -> Stage {
   if now < @leaves {
@@ -28,7 +34,7 @@ pub fn Finish.stage(self, now: Int) -> Stage {
     return if @run.wants_building { :leaving } else { :sneaking }
   }
 
-  :out
+  :obliged
 }
 
 // The next place to make for on the way out: behind the door, through it, and off to one side.
@@ -40,4 +46,30 @@ pub fn Finish.way_out(self, at: Point) -> Point {
   }
 
   doorway + point(0.0, 6.0)
+}
+
+// The nearest free door but the one that they came in by. Half of all people would sooner go left
+// and half right, so a pack spreads both ways.
+pub fn Finish.door_to_hold(self, at: Point, doors: [Door]) -> DoorId? {
+  var best: DoorId? = none, least = F64.infinity()
+  for id, state in doors {
+    if id == @run.door or state is not :shut(_, _) { continue }
+    is_favored = (id < @run.door) == (@run.runner % 2 == 0)
+    effort =
+      units.meters_between(at, layout.holding_spot(id)) * (if is_favored { 1.0 } else { 4.0 })
+    if effort < least { (best, least) = (id, effort) }
+  }
+
+  best
+}
+
+// The offer with which they pay the debt.
+pub fn Finish.repayment(self, now: Int) -> Offer {
+  Offer {
+    holder: :finisher(@run.runner),
+    round: @next_round,
+    to_beat: max(@run.centimeters, qualifying_distance(@next_round)),
+    since: now,
+    until: now + amateur_offer_time,
+  }
 }

@@ -1,9 +1,10 @@
 // One person, and what they do with one tick.
 import ./cast { PersonId }
 import ./door { Door, Hold, joining_time }
-import ./finish { Finish }
+import ./finish { Finish, debt_time }
 import ./layout { DoorId, Obstacle, door_count, doorway }
 import ./luck { Luck }
+import ./round { Round }
 import ./run { Run }
 import ./sight
 import ./units { meters_between, ticks_per_second }
@@ -12,7 +13,7 @@ import ./walking { Body, Errand }
 // How long it takes to pass a jog off as a stretch.
 pub const stranded_time = 3 * ticks_per_second
 
-pub type Role = strolling | jogging(Run) | stranded(until: Int) | finished(Finish)
+pub type Role = strolling | jogging(Run) | stranded(until: Int) | finished(Finish) | holding(DoorId)
 
 pub data Person { body: Body, errand: Errand, role: Role = :strolling }
 
@@ -23,6 +24,13 @@ pub fn Person.is_available(self, now: Int) -> Bool {
 
 pub fn Person.is_jogging_to(self, target: DoorId) -> Bool {
   @role is :jogging(jog) and jog.door == target
+}
+
+pub fn Person.is_ready_to_hold(self, id: DoorId, now: Int) -> Bool {
+  @role is :finished(done)
+    and done.stage(now) == :obliged
+    and done.run.door != id
+    and @body.is_near(layout.holding_spot(id), 1.0)
 }
 
 // Everyone starts jogging here, so every caller has to prove that they can see the door.
@@ -40,9 +48,11 @@ pub fn Person.run_to(
 }
 
 // Whether they're close enough to the line of sight to think that it ends at them. Someone who was
-// going to that building anyway needs much less encouragement.
-pub fn Person.is_in_line(self, target: DoorId, runner_at: units.Point) -> Bool {
-  reach = if @errand.building == layout.building_of(target) { 7.0 } else { 1.5 }
+// going to that building anyway needs much less encouragement, and everyone gets jumpier with each
+// round.
+pub fn Person.is_in_line(self, target: DoorId, runner_at: units.Point, round: Round) -> Bool {
+  readiness = if @errand.building == layout.building_of(target) { 7.0 } else { 1.2 }
+  reach = readiness + 2.2 * F64(round)
   sight.distance_from_line(@body.at, doorway(target), runner_at) < reach
     and meters_between(@body.at, doorway(target)) > 8.0
 }
@@ -66,7 +76,8 @@ fn Person.misread_door(
   for target, state in doors {
     :held(hold) = state else continue
     if now > hold.run.started + joining_time { continue }
-    if @is_in_line(target, hold.run.from) and sight.can_see(@body.at, target, obstacles) {
+    if @is_in_line(target, hold.run.from, hold.offer.round)
+        and sight.can_see(@body.at, target, obstacles) {
       return target
     }
   }
@@ -90,7 +101,8 @@ pub fn Person.next(
   match role {
     :strolling => walking.stroll(edit body, edit errand, strolling_speed(id), now, obstacles, dice)
     :jogging(jog) => body = body.moved_to(jog.position(now))
-    :finished(done) => body = after_finishing(body, done, now, obstacles)
+    :finished(done) => body = after_finishing(body, done, now, doors, obstacles)
+    :holding(held) => body = body.walked(layout.holding_spot(held), 1.5, [])
     :stranded(_) => {}
   }
 
@@ -112,19 +124,32 @@ fn Person.next_role(
       target = @misread_door(now, doors, obstacles, dice) else return :strolling
       :jogging(@run_to(id, target, now, obstacles, false))
     }
-    :jogging(jog) if doors[jog.door] is not :held(_) => :stranded(now + stranded_time)
-    :jogging(jog) => if now < jog.due { @role } else { :finished(Finish(jog, dice)) }
+    :jogging(jog) => {
+      :held(hold) = doors[jog.door] else return :stranded(now + stranded_time)
+      if now < jog.due { @role } else { :finished(Finish(jog, hold.offer.round + 1, dice)) }
+    }
     :stranded(until) => if now < until { @role } else { :strolling }
-    :finished(done) => if done.stage(now) == :out { :strolling } else { @role }
+    :finished(done) => if now < done.run.due + debt_time { @role } else { :strolling }
+    :holding(held) => if doors[held] is :shut(_, _) { :strolling } else { @role }
   }
 }
 
 fn strolling_speed(id: PersonId) -> F64 { 1.2 + F64(id % 7) * 0.08 }
 
-fn after_finishing(body: Body, done: Finish, now: Int, obstacles: [Obstacle]) -> Body {
+fn after_finishing(
+  body: Body,
+  done: Finish,
+  now: Int,
+  doors: [Door],
+  obstacles: [Obstacle],
+) -> Body {
   if now == done.run.due { return body.moved_to(doorway(done.run.door)) }
   match done.stage(now) {
     :visiting | :lurking => body.walked(done.lobby_spot, 2.4, [])
-    :leaving | :sneaking | :out => body.walked(done.way_out(body.at), 1.5, obstacles)
+    :leaving | :sneaking => body.walked(done.way_out(body.at), 1.7, obstacles)
+    :obliged => {
+      free = done.door_to_hold(body.at, doors) else return body
+      body.walked(layout.holding_spot(free), 2.2, obstacles)
+    }
   }
 }

@@ -4,16 +4,14 @@ import ./door { Door, Hold, Offer, offer_time }
 import ./layout { DoorId, Obstacle, door_count, doorway }
 import ./luck { Luck }
 import ./person { Person }
+import ./round { qualifying_distance }
 import ./sight
 import ./traffic { Flock }
-import ./units { Point, centimeters_between }
+import ./units { Point, centimeters_between, ticks_per_second }
 import ./walking { Body }
 
-// Any nearer than this many centimeters, and it's just manners.
-const shortest_hold = 1000
-
 pub type Plaza {
-  pub readonly now: Int,
+  pub readonly now: Size,
   pub readonly people: List<Person>,
   pub readonly doors: List<Door>,
   pub readonly flock: Flock,
@@ -37,7 +35,33 @@ pub fn Plaza.is_calm(self) -> Bool {
   @people.all(someone => someone.role is :strolling) and @doors.all(state => state is :shut(_, _))
 }
 
+// One tick. The doors take turns to change hands, so two never want the same person at once.
 pub fn Plaza.advance(edit self) {
+  @move_everyone()
+  id: DoorId = @now % door_count
+  @let_finisher_open(id)
+  @let_finisher_choose(id)
+}
+
+fn Plaza.let_finisher_open(edit self, id: DoorId) {
+  :shut(since, _) = @doors[id] else return
+  if @now < since + ticks_per_second { return }
+  holder = @people.find_where(someone => someone.is_ready_to_hold(id, @now)) else return
+  :finished(done) = @people[holder].role else return
+  @doors[id] = :offered(done.repayment(@now))
+  @people[holder].role = :holding(id)
+}
+
+// After a second's look around, they settle for someone in the nearer half of those who would do.
+fn Plaza.let_finisher_choose(edit self, id: DoorId) {
+  :offered(offer) = @doors[id] else return
+  if offer.holder == :attendant or @now < offer.since + ticks_per_second { return }
+  found = @candidates(id)
+  if found.is_empty() { return }
+  @catch_eye(id, found[@dice.below(@now, (found.size + 1) / 2)])
+}
+
+fn Plaza.move_everyone(edit self) {
   now = @now + 1
   obstacles = traffic.obstacles(now, @flock)
   dice = @dice.mixed_with(now)
@@ -73,7 +97,8 @@ pub fn Plaza.open(edit self, id: DoorId) {
   @dismiss_attendant()
   @doors[id] = :offered(Offer {
     holder: :attendant,
-    to_beat: shortest_hold,
+    round: 0,
+    to_beat: qualifying_distance(0),
     since: @now,
     until: @now + offer_time,
   })

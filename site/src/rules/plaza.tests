@@ -78,7 +78,7 @@ test "a runner who never wanted the building waits inside, and then leaves by th
   id: DoorId = each(0..door_count)
   jog = run.Run(0, point(50.0, 20.0), id, 0, true, false)
   dice = Luck { bits: each(1, 2, 3) }
-  done = finish.Finish(jog, dice)
+  done = finish.Finish(jog, 1, dice)
   doors = Plaza(1).doors
   var guest = Person {
     body: Body { at: doorway(id) },
@@ -101,4 +101,49 @@ test "a runner who never wanted the building waits inside, and then leaves by th
   }
 
   expect layout.is_on_plaza(guest.body.at)
+}
+
+// This watches the bodies, as a spectator would, and takes nothing on trust from the roles.
+test "from any door, the jogging spreads outward and then dies down" {
+  set_time_limit(120s)
+  first: DoorId = each(0, 2, 5, 7, 10, 13)
+  var (square, _) = after_eye_contact(u32(first), first)
+  var last_jogs = Map<Int, run.Run>()
+  while not square.is_calm() {
+    before = copy square.people
+    square.advance()
+    expect square.now < 6 * 60 * ticks_per_second
+
+    for id, someone in square.people {
+      speed = meters_between(before[id].body.at, someone.body.at) * 20.0
+      expect speed < 4.9
+      if someone.role is :finished(done) { last_jogs[id] = done.run }
+      if speed > 2.5 { expect before[id].role is :jogging(_) }
+    }
+
+    for id, state in square.doors {
+      :held(hold) = state else continue
+      :finisher(holder) = hold.offer.holder else continue
+      own = last_jogs.get(holder) else panic("the holder never finished")
+      expect own.door != id and hold.run.centimeters > own.centimeters
+      expect square.people[holder].body.is_near(doorway(id), 5.5)
+    }
+  }
+}
+
+test "one long hold gets a good part of the plaza jogging" {
+  var (square, _) = after_eye_contact(1, 2)
+  var has_jogged = Set<Int>(), rounds = Set<Int>()
+  while not square.is_calm() {
+    square.advance()
+    for id, someone in square.people {
+      if someone.role is :jogging(_) { has_jogged.add(id) }
+    }
+
+    for state in square.doors {
+      if state is :held(hold) { rounds.add(hold.offer.round) }
+    }
+  }
+
+  expect has_jogged.size > 150 and rounds.size == 4
 }

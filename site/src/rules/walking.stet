@@ -77,8 +77,7 @@ pub fn stroll(
   body = body.walked(errand.via else errand.goal, speed, obstacles)
   if errand.via is some(via) {
     if body.is_near(via, 3.0) { errand.via = none }
-  } else if body.is_near(errand.goal, 0.2) {
-    body = Body { at: errand.goal }
+  } else if body.at == errand.goal {
     back_at = now + (2 + dice.below(4, 6)) * ticks_per_second
     errand = Errand { ..new_errand(dice), left_at: now, back_at }
   }

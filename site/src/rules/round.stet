@@ -1,0 +1,25 @@
+// Each finisher holds a door for somebody farther off, and those holds make up the next round.
+// Every round also has a qualifying distance. The last one's is beyond anybody's eyesight, which is
+// why the plaza always recovers.
+import ./sight { eyesight }
+
+pub const last_round = 4
+
+pub type Round = Int where 0 <= it <= last_round
+
+// In centimeters. Any nearer than the first of these, and it's just manners.
+pub table qualifying_distance(round: Round) -> Int {
+  0    => 1000
+  1    => 3000
+  2    => 5500
+  3    => 8000
+  else => eyesight
+}
+
+pub table round_name(round: Round) -> Str {
+  0    => "Opening heat"
+  1    => "Quarterfinal"
+  2    => "Semifinal"
+  3    => "Final"
+  else => "Lap of honor"
+}
