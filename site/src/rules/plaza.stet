@@ -4,11 +4,14 @@ import ./door { Door, Hold, Offer, offer_time }
 import ./layout { DoorId, Obstacle, door_count, doorway }
 import ./luck { Luck }
 import ./person { Person }
-import ./round { qualifying_distance }
+import ./round { last_round, qualifying_distance }
 import ./sight
+import ./soundness { is_sound_door, is_sound_role, longest_round }
 import ./traffic { Flock }
 import ./units { Point, centimeters_between, ticks_per_second }
 import ./walking { Body }
+
+const recovery_time = offer_time + last_round * longest_round
 
 pub type Plaza {
   pub readonly now: Size,
@@ -16,7 +19,15 @@ pub type Plaza {
   pub readonly doors: List<Door>,
   pub readonly flock: Flock,
   dice: Luck,
+  // The tick by which all will be calm, unless another door is opened.
+  calm_by: Int,
 } where people.size == crowd_size and doors.size == door_count
+  claim every id, state in @doors { is_sound_door(state, id, @now, @calm_by, @people) }
+  claim every id, someone in @people { is_sound_role(someone.role, id, @now, @calm_by, @doors) }
+  claim @calm_by <= @now + recovery_time
+
+// All that can happen to a plaza: time passes, or the viewer does something.
+pub type Step = tick | open(DoorId) | dismiss | catch_eye(DoorId, PersonId) | crumbs(Point)
 
 pub fn Plaza.new(seed: u32) -> Plaza {
   dice = Luck { bits: seed }
@@ -26,7 +37,7 @@ pub fn Plaza.new(seed: u32) -> Plaza {
   })
 
   doors = List.filled(door_count, Door.shut(-100, :no_takers))
-  Plaza { now: 0, people, doors, flock: Flock {}, dice }
+  Plaza { now: 0, people, doors, flock: Flock {}, dice, calm_by: 0 }
 }
 
 pub fn Plaza.obstacles(self) -> List<Obstacle> { traffic.obstacles(@now, @flock) }
@@ -35,8 +46,63 @@ pub fn Plaza.is_calm(self) -> Bool {
   @people.all(someone => someone.role is :strolling) and @doors.all(state => state is :shut(_, _))
 }
 
+// This is the only way for another file to change a plaza.
+pub fn Plaza.apply(edit self, step: Step) {
+  // Nobody starts jogging without seeing a held door from where they stand.
+  claim every id, someone in @people {
+    if someone.role is :jogging(jog) and not identical(someone.role, (old @people)[id].role) {
+      @doors[jog.door] is :held(_)
+        and sight.can_see(jog.from, jog.door, @obstacles())
+        and (identical(jog.from, (old @people)[id].body.at) or identical(jog.from, someone.body.at))
+    }
+  }
+
+  // No holder lets go until their runner arrives or something breaks the eye contact.
+  claim every id, state in old @doors {
+    if state is :held(hold) and not identical(@doors[id], state) {
+      old @now >= hold.run.due
+        or @obstacles()
+          .any(it => sight.hides(it, hold.run.door, (old @people)[hold.run.runner].body.at))
+    }
+  }
+
+  // A door is never shut in anyone's face. A jogger carries on until they're in the doorway, on
+  // time, unless the eye contact is broken.
+  claim every id, someone in old @people {
+    if someone.role is :jogging(jog) and not identical(@people[id].role, someone.role) {
+      @doors[jog.door] is :shut(_, :broken(_))
+        or (@now == jog.due
+          and @doors[jog.door] is :held(_)
+          and identical(@people[id].body.at, doorway(jog.door)))
+    }
+  }
+
+  // Only opening a door puts off the recovery.
+  claim @now == old @now + (if step is :tick { 1 } else { 0 })
+  claim step is :open(_) or @calm_by == old @calm_by
+
+  match step {
+    :tick => @advance()
+    :open(id) => @open(id)
+    :dismiss => @dismiss_attendant()
+    :catch_eye(id, runner) => @catch_eye(id, runner)
+    :crumbs(at) => @scatter_crumbs(at)
+  }
+}
+
+pub fn Plaza.leave_alone(edit self, ticks: Size) {
+  // Whatever state it's in, the plaza is calm within six minutes and 22 seconds, and stays calm.
+  claim if ticks >= 382 * ticks_per_second { @is_calm() }
+
+  for done in 0..ticks {
+    invariant @now == old @now + done and @calm_by == old @calm_by
+
+    @apply(:tick)
+  }
+}
+
 // One tick. The doors take turns to change hands, so two never want the same person at once.
-pub fn Plaza.advance(edit self) {
+fn Plaza.advance(edit self) {
   @move_everyone()
   id: DoorId = @now % door_count
   @let_finisher_open(id)
@@ -92,9 +158,10 @@ pub fn Plaza.waiting_door(self) -> DoorId? {
 }
 
 // Has an attendant open a door, if it's shut. One who was waiting at another door gives that up.
-pub fn Plaza.open(edit self, id: DoorId) {
+fn Plaza.open(edit self, id: DoorId) {
   if @doors[id] is not :shut(_, _) { return }
   @dismiss_attendant()
+  @calm_by = @now + recovery_time
   @doors[id] = :offered(Offer {
     holder: :attendant,
     round: 0,
@@ -104,7 +171,7 @@ pub fn Plaza.open(edit self, id: DoorId) {
   })
 }
 
-pub fn Plaza.dismiss_attendant(edit self) {
+fn Plaza.dismiss_attendant(edit self) {
   if @waiting_door() is some(id) { @doors[id] = :shut(@now, :no_takers) }
 }
 
@@ -133,7 +200,7 @@ pub fn Plaza.candidates(self, id: DoorId) -> List<PersonId> {
   found.sorted_by(runner => @distance(id, runner))
 }
 
-pub fn Plaza.catch_eye(edit self, id: DoorId, runner: PersonId) {
+fn Plaza.catch_eye(edit self, id: DoorId, runner: PersonId) {
   :offered(offer) = @doors[id] else return
   if @refusal(id, runner) is not none { return }
   run = @people[runner].run_to(runner, id, @now, @obstacles(), true)
@@ -142,7 +209,7 @@ pub fn Plaza.catch_eye(edit self, id: DoorId, runner: PersonId) {
 }
 
 // The pigeons can't be sent anywhere else until they've landed.
-pub fn Plaza.scatter_crumbs(edit self, at: Point) {
+fn Plaza.scatter_crumbs(edit self, at: Point) {
   if @flock.is_flying(@now) { return }
   @flock = Flock { from: @flock.to, to: at, took_off: @now }
 }

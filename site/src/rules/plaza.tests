@@ -147,3 +147,23 @@ test "one long hold gets a good part of the plaza jogging" {
 
   expect has_jogged.size > 150 and rounds.size == 4
 }
+
+type Meddling = List<(DoorId, PersonId, u8)> where it.size <= 20
+
+test "the plaza recovers from many doors held at once" (seed: u32, meddling: Meddling) {
+  set_time_limit(120s)
+  var square = Plaza(seed)
+  for (id, runner, pause) in meddling {
+    square.apply(:open(id))
+    square.apply(:catch_eye(id, runner))
+    if pause % 5 == 1 { square.apply(:crumbs(square.people[runner].body.at)) }
+    square.leave_alone(pause)
+  }
+
+  square.leave_alone(382 * ticks_per_second)
+  expect square.is_calm()
+  expect square.people.all(
+    someone => someone.body.at.is_finite() and not layout.is_indoors(someone.body.at)
+  )
+  expect square.people.count(someone => someone.is_available(square.now)) > 230
+}
