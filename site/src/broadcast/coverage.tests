@@ -1,0 +1,53 @@
+import ../rules/units { centimeters_between, point }
+import ./helpers { opening_heat, play_out }
+import ./tape { Playback }
+
+test "every tick of every replay is the plaza as it was, whatever the viewer did meanwhile" {
+  var covered = opening_heat(3, 2)
+  var history: List<Plaza> = [covered.plaza()]
+  for tick in 1..=1500 {
+    covered.apply(:tick)
+    history.push(covered.plaza())
+    if tick % 170 == 0 { covered.apply(:crumbs(point(F64(tick % 60) + 20.0, 25.0))) }
+    if tick % 230 == 0 { covered.apply(:open(tick % 14)) }
+  }
+
+  expect covered.results.size > 5
+  for filed in covered.results {
+    var playback = Playback(filed.tape.value)
+    while not playback.is_over() {
+      playback.play_to(playback.plaza.now + 1)
+      expect playback.plaza == history[playback.plaza.now]
+    }
+
+    expect playback.plaza.now == filed.race.clock + 1
+  }
+}
+
+test "each result lists who really set off, how far from the door, and who really got there" {
+  var covered = opening_heat(1, 3)
+  play_out(edit covered)
+  expect covered.races.is_empty() and covered.results.size == covered.race_count
+  expect covered.results.any(filed => filed.race.ending is some(:broken(_)))
+
+  for filed in covered.results {
+    id = filed.race.hold.run.door
+    var playback = Playback(filed.tape.value)
+    var starts = Map<Int, Int>(), arrivals = Map<Int, Int>()
+    while not playback.is_over() {
+      for runner, someone in playback.plaza.people {
+        left = centimeters_between(someone.body.at, layout.doorway(id))
+        if someone.is_jogging_to(id) and not starts.has(runner) { starts[runner] = left }
+        if starts.has(runner) and left == 0 and not arrivals.has(runner) {
+          arrivals[runner] = playback.plaza.now
+        }
+      }
+
+      playback.play_to(playback.plaza.now + 1)
+    }
+
+    expect filed.race.lanes.size == starts.size
+    expect Map.of(filed.race.lanes, lane => (Int(lane.runner), lane.centimeters)) == starts
+    expect Map.of(filed.race.finishers(), lane => (Int(lane.runner), lane.due)) == arrivals
+  }
+}
