@@ -1,19 +1,18 @@
 // Watches the plaza, and keeps a race and a tape for each door that's held.
 import ../rules/layout { DoorId }
 import ../rules/plaza { Plaza, Step }
-import ./race { Race }
-import ./tape { Recorder, Tape }
+import ./race { Race, Result }
+import ./records { RecordBook }
+import ./tape { Recorder }
 
 pub const results_kept = 100
-
-// A race that's over, with the evidence.
-pub data Result { race: Race, tape: Frozen<Tape> }
 
 pub type Coverage {
   recorder: Recorder,
   pub readonly races: List<Race> = [],
   // The latest ones, in the order that they ended.
   pub readonly results: List<Result> = [],
+  pub readonly records: RecordBook = RecordBook(),
   pub readonly race_count: Int = 0,
 }
 
@@ -54,6 +53,7 @@ fn bring_up_to_date(edit running: Race, square: Plaza) {
 
 fn Coverage.file(edit self, ended: Race) {
   filed = Result { race: ended, tape: Frozen.of(@recorder.stop_tape(ended.number)) }
+  @records.submit(filed)
   @results.push(filed)
   if @results.size > results_kept { @results.remove(0) }
 }

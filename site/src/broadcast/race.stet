@@ -3,6 +3,7 @@ import ../rules/cast
 import ../rules/door { Ending, Hold }
 import ../rules/layout
 import ../rules/run { Run, wave_time }
+import ./tape { Tape }
 
 pub data Race {
   number: Int,
@@ -13,6 +14,9 @@ pub data Race {
   clock: Int,
   ending: Ending? = none,
 }
+
+// A race that's over, with the evidence.
+pub data Result { race: Race, tape: Frozen<Tape> }
 
 pub fn Race.venue(self) -> Text { layout.building_of(@hold.run.door).title }
 
