@@ -1,21 +1,11 @@
-import browser
-import ./broadcast/camera { Lens, wide_shot }
-import ./paint/brush { Brush }
-import ./paint/scene
-import ./rules/plaza { Plaza }
-
-fn paint(canvas: HTMLCanvasElement) {
-  brush = Brush { pen: canvas.get_context("2d") else return }
-  lens = Lens { shot: wide_shot, width: 1248.0, height: 624.0 }
-  scene.through(brush, lens, () => scene.draw(brush, Plaza(1)))
-}
+import ./screen { Picture }
 
 view Page() {
-  <canvas
-    width="1248"
-    height="624"
-    role="img"
-    aria-label="The plaza"
-    on.mount={paint(element)}
-  ></canvas>
+  <main class="dark">
+    <header class="masthead">
+      <h1>"The Long " <em>"Door Hold"</em></h1>
+      <p>"World Series of Obligation, from Courtesy Plaza"</p>
+    </header>
+    <div class="stage"><Picture/></div>
+  </main>
 }

@@ -1,12 +1,16 @@
 // One picture of a plaza, from back to front.
 import browser
-import ../broadcast/camera { Lens }
-import ../rules/layout { Building }
+import ../broadcast/camera { Lens, on_stage }
+import ../rules/door { Door }
+import ../rules/layout { Building, DoorId, Obstacle }
 import ../rules/plaza { Plaza }
+import ../rules/traffic
 import ../rules/units { point }
 import ./brush { Brush }
 import ./buildings
+import ./figures { Figure }
 import ./ground
+import ./people
 import ./things
 
 // Draws in the stage's own coordinates, within the lens's rectangle.
@@ -23,14 +27,55 @@ pub fn through(brush: Brush, lens: Lens, draw: fn()) {
   })
 }
 
-pub fn draw(brush: Brush, square: Plaza) {
+pub fn draw(brush: Brush, lens: Lens, square: Plaza, time: F64) {
+  var everyone = figures.all(square, time)
+  everyone.retain(figure => lens.shows(on_stage(figure.at), 5.0))
+  is_close = lens.scale() > 20.0
+
   ground.draw(brush)
-  for building in Building.all {
-    buildings.draw_walls(brush, building)
-    buildings.draw_glass(brush, building)
+  for building in Building.all { buildings.draw_walls(brush, building) }
+  for figure in everyone {
+    if layout.is_indoors(figure.at) { people.draw(brush, figure, is_close) }
   }
-  for id in 0..layout.door_count { buildings.draw_door(brush, id, 0.0) }
-  things.draw_resting_pigeons(brush, square.flock.to, 0.0)
-  for obstacle in square.obstacles() { things.draw(brush, obstacle, 0.0) }
+  for building in Building.all { buildings.draw_glass(brush, building) }
+  for id, state in square.doors { buildings.draw_door(brush, id, openness(state, id, everyone, time)) }
+
+  everyone.retain(figure => not layout.is_indoors(figure.at))
+  draw_outdoors(brush, everyone, square, time, is_close)
   ground.draw_hedge(brush)
 }
+
+// A door that nobody is holding is still pushed ajar by whoever goes through it.
+fn openness(state: Door, id: DoorId, everyone: [Figure], time: F64) -> F64 {
+  if state.offer() is some(offer) { return ((time - F64(offer.since) + 4.0) / 8.0).clamp(0.0, 1.0) }
+
+  var widest = if state is :shut(since, _) { 1.0 - (time - F64(since)) / 10.0 } else { 0.0 }
+  doorway = layout.doorway(id)
+  for figure in everyone {
+    widest = max(widest, (0.7 - units.meters_between(figure.at, doorway) * 0.6) * figure.opacity)
+  }
+  widest.clamp(0.0, 1.0)
+}
+
+fn draw_outdoors(brush: Brush, everyone: [Figure], square: Plaza, time: F64, is_close: Bool) {
+  seconds = time / F64(units.ticks_per_second)
+  var waiting = layout.fixtures + traffic.wanderers(time)
+  if square.flock.is_flying(square.now) {
+    waiting.push(Obstacle { thing: :pigeons, at: square.flock.at(time) })
+  } else {
+    things.draw_resting_pigeons(brush, square.flock.to, seconds)
+  }
+
+  waiting.sort_by(obstacle => (-depth_of(obstacle)).sort_key())
+  for figure in everyone {
+    while waiting.last() is some(obstacle) and depth_of(obstacle) < figure.at.y {
+      things.draw(brush, obstacle, seconds)
+      _ = waiting.pop()
+    }
+    people.draw(brush, figure, is_close)
+  }
+  for obstacle in reverse waiting { things.draw(brush, obstacle, seconds) }
+}
+
+// Low things go under everyone, since runners cross them.
+fn depth_of(obstacle: Obstacle) -> F64 { if obstacle.thing.is_tall { obstacle.at.y } else { -1.0 } }

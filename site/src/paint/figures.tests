@@ -1,0 +1,23 @@
+import ../broadcast/helpers { opening_heat }
+
+test "everyone is drawn where they are, and only joggers are drawn running" {
+  var covered = opening_heat(1, 2)
+  var newspapers = 0
+  for _ in 0..400 {
+    covered.apply(:tick)
+    square = covered.plaza()
+    figures = all(square, F64(square.now))
+    expect figures.count(figure => figure.id is none) == 1
+    for figure in figures {
+      someone = square.people[figure.id else continue]
+      expect figure.at == someone.body.at
+      expect figure.is_running
+        == (someone.role is :jogging(jog) and jog.leg(square.now) == :jogging)
+      if not figure.has_newspaper { continue }
+      newspapers += 1
+      expect layout.is_indoors(figure.at) and someone.errand.building != :tax_office
+    }
+  }
+
+  expect newspapers > 0
+}
