@@ -8,10 +8,10 @@ pub var covered = Coverage(opening_plaza())
 // How far the picture has got from the tick before the plaza's latest, from 0 to 1.
 var fraction = 0.0
 
-// The crowd starts out scattered at random, so it gets a few seconds to find its feet.
+// The crowd starts out scattered at random, so it gets a while to find its feet.
 fn opening_plaza() -> Plaza {
   var square = Plaza(u32(Random.below(1_000_000)))
-  square.leave_alone(3 * ticks_per_second)
+  square.leave_alone(40 * ticks_per_second)
   square
 }
 

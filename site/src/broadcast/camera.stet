@@ -4,7 +4,9 @@ import ../rules/units { Point, point }
 
 pub const tilt = 0.56
 
-pub fn on_stage(ground: Point, height: F64 = 0.0) -> Point { point(ground.x, ground.y * tilt - height) }
+pub fn on_stage(ground: Point, height: F64 = 0.0) -> Point {
+  point(ground.x, ground.y * tilt - height)
+}
 
 // A shot shows at least `span` meters across, and half as many down.
 pub data Shot { focus: Point, span: F64 }

@@ -24,13 +24,32 @@ pub fn play_out(edit covered: Coverage) {
 pub fn straight_run(runner: PersonId, meters: Int, started: Int, is_intended: Bool = false) -> Run {
   due = started + meters * 5 + (if is_intended { 48 } else { 0 })
   from = point(45.2, F64(meters))
-  Run { runner, door: 6, from, centimeters: meters * 100, started, due, is_intended, wants_building: false }
+  Run {
+    runner,
+    door: 6,
+    from,
+    centimeters: meters * 100,
+    started,
+    due,
+    is_intended,
+    wants_building: false,
+  }
 }
 
 // E. Chen has 60 m to go with a coffee. She waves from tick 200 to 248, and is due at 448.
 // A. Abara has 30 m with a sofa and is due at 260, and B. Banerjee has 45 m with a dog, due at 345.
 pub fn hotel_race(clock: Int, ending: Ending? = none) -> Race {
-  lanes: List<Run> = [straight_run(4, 60, 100, is_intended: true), straight_run(0, 30, 110), straight_run(1, 45, 120)]
+  lanes: List<Run> = [
+    straight_run(4, 60, 100, is_intended: true),
+    straight_run(0, 30, 110),
+    straight_run(1, 45, 120),
+  ]
   offer = Offer { holder: :attendant, round: 0, to_beat: 1000, since: 50, until: 650 }
-  Race { number: 1, hold: Hold { offer, run: lanes[0] }, lanes: lanes.filter(lane => lane.started <= clock), clock, ending }
+  Race {
+    number: 1,
+    hold: Hold { offer, run: lanes[0] },
+    lanes: lanes.filter(lane => lane.started <= clock),
+    clock,
+    ending,
+  }
 }

@@ -25,7 +25,8 @@ pub fn Recorder.new(take square: Plaza) -> Recorder { Recorder { plaza: square, 
 pub fn Recorder.apply(edit self, step: Step) {
   // What's already on a tape is never changed.
   claim every label, before in old @rolling {
-    @rolling.get(label) is some(tape) and identical(tape.start, before.start)
+    @rolling.get(label) is some(tape)
+      and identical(tape.start, before.start)
       and identical(tape.steps, before.steps + [step])
   }
 

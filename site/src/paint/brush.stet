@@ -29,7 +29,9 @@ pub fn Brush.oval(self, color: Str, x: F64, y: F64, across: F64, down: F64) {
   @pen.fill()
 }
 
-pub fn Brush.dot(self, color: Str, x: F64, y: F64, radius: F64) { @oval(color, x, y, radius, radius) }
+pub fn Brush.dot(self, color: Str, x: F64, y: F64, radius: F64) {
+  @oval(color, x, y, radius, radius)
+}
 
 pub fn Brush.ring(self, color: Str, thickness: F64, at: Point, across: F64, down: F64) {
   @pen.stroke_style = color

@@ -15,13 +15,13 @@ data Style { wall: Text, trim: Text, storeys: Int, roof: Roof }
 type Roof = flat | gable | dome | spire | mansard
 
 table style(building: Building) -> Style {
-  :dentist => Style { wall: "#b5e0d5", trim: "#22756f", storeys: 2, roof: :flat }
-  :tax_office => Style { wall: "#b9bcc6", trim: "#414a63", storeys: 3, roof: :flat }
-  :library => Style { wall: "#d98566", trim: "#6e3326", storeys: 2, roof: :gable }
-  :hotel => Style { wall: "#f7e7c4", trim: "#9c2740", storeys: 2, roof: :mansard }
-  :museum => Style { wall: "#a9c4e4", trim: "#2b4c85", storeys: 2, roof: :dome }
+  :dentist     => Style { wall: "#b5e0d5", trim: "#22756f", storeys: 2, roof: :flat }
+  :tax_office  => Style { wall: "#b9bcc6", trim: "#414a63", storeys: 3, roof: :flat }
+  :library     => Style { wall: "#d98566", trim: "#6e3326", storeys: 2, roof: :gable }
+  :hotel       => Style { wall: "#f7e7c4", trim: "#9c2740", storeys: 2, roof: :mansard }
+  :museum      => Style { wall: "#a9c4e4", trim: "#2b4c85", storeys: 2, roof: :dome }
   :tuba_school => Style { wall: "#f0bf5e", trim: "#7b4a17", storeys: 2, roof: :mansard }
-  :chapel => Style { wall: "#f6cdd3", trim: "#8f4470", storeys: 1, roof: :spire }
+  :chapel      => Style { wall: "#f6cdd3", trim: "#8f4470", storeys: 1, roof: :spire }
 }
 
 fn width_of(building: Building) -> F64 { building.along(1.0).x - building.along(0.0).x }
@@ -73,7 +73,12 @@ fn draw_roof(brush: Brush, look: Style, half: F64) {
       brush.shape(look.trim, [point(-2.0, -3.0), point(0.0, -7.0), point(2.0, -3.0)])
       brush.dot(gold, 0.0, -1.6, 0.7)
     }
-    :mansard => brush.shape("#4c5470", [point(-half, 0.0), point(1.2 - half, -2.0), point(half - 1.2, -2.0), point(half, 0.0)])
+    :mansard => brush.shape("#4c5470", [
+      point(-half, 0.0),
+      point(1.2 - half, -2.0),
+      point(half - 1.2, -2.0),
+      point(half, 0.0),
+    ])
   }
 }
 
@@ -82,7 +87,13 @@ fn draw_windows(brush: Brush, width: F64, top: F64, row: Int) {
     x = width * (F64(column) + 0.5) / 5.0
     brush.box(white, x - 0.75, top, 1.5, 2.0)
     for pane in [x - 0.62, x + 0.05] {
-      brush.box(if (column * 3 + row * 2) % 7 == 0 { "#ffdf8e" } else { "#5c7699" }, pane, top + 0.13, 0.57, 1.65)
+      brush.box(
+        if (column * 3 + row * 2) % 7 == 0 { "#ffdf8e" } else { "#5c7699" },
+        pane,
+        top + 0.13,
+        0.57,
+        1.65,
+      )
     }
   }
 }
@@ -95,8 +106,13 @@ pub fn draw_glass(brush: Brush, building: Building) {
     pot = point(width / 2.0, -0.8)
     for frond in -2..=2 {
       lean = F64(frond) * 0.3
-      brush.line("#4d9457", 0.2, [pot, pot + point(lean, -1.2), pot + point(lean * 1.7, lean.abs() - 1.7)])
+      brush.line("#4d9457", 0.2, [
+        pot,
+        pot + point(lean, -1.2),
+        pot + point(lean * 1.7, lean.abs() - 1.7),
+      ])
     }
+
     brush.box("#b5623f", pot.x - 0.35, pot.y, 0.7, 0.7)
 
     brush.box("rgb(150 205 235 / 0.2)", 0.6, -lobby_height, width - 1.2, lobby_height)

@@ -15,7 +15,8 @@ test "everyone is drawn where they are, and only joggers are drawn running" {
         == (someone.role is :jogging(jog) and jog.leg(square.now) == :jogging)
       if not figure.has_newspaper { continue }
       newspapers += 1
-      expect layout.is_indoors(figure.at) and someone.errand.building != :tax_office
+      lobby = layout.Building.all.last_where(building => building.along(0.0).x < figure.at.x)
+      expect layout.is_indoors(figure.at) and someone.errand.building != lobby
     }
   }
 

@@ -42,6 +42,7 @@ fn draw_paving(brush: Brush) {
   for corner in [point(101.0, 30.0), point(101.0, 62.0), point(-1.0, 62.0), point(-1.0, 30.0)] {
     edge.push(on_stage(corner))
   }
+
   brush.shape(paving, edge)
 
   brush.placed(point(0.0, 0.0), () => {

@@ -7,10 +7,20 @@ import ../rules/luck { Luck }
 import ../rules/units { Point, point }
 import ./brush { Brush, gold, ink, shade, white }
 import ./figures { Figure }
-import ./pose { Limb }
+import ./pose { Limb, limb }
+import ./props
 
 type Headgear = short | long | bun | bowler | bald | peaked_cap
-data Outfit { coat: Text, sleeve: Text, trousers: Text, skin: Text, hair: Text, headgear: Headgear, size: F64 }
+
+data Outfit {
+  coat: Text,
+  sleeve: Text,
+  trousers: Text,
+  skin: Text,
+  hair: Text,
+  headgear: Headgear,
+  size: F64,
+}
 
 const coats = [
   ("#3d6fb4", "#2f5893"), ("#2f9088", "#23716b"), ("#e0913a", "#bb7426"), ("#7c5aa8", "#624489"),
@@ -21,7 +31,13 @@ const coats = [
 const outfits: List<Outfit> = List.filled_by(cast.crowd_size, id => outfit_of(id))
 
 const uniform = Outfit {
-  coat: "#c8102e", sleeve: "#9c0c24", trousers: ink, skin: "#e8b48c", hair: "#c8102e", headgear: :peaked_cap, size: 1.2,
+  coat: "#c8102e",
+  sleeve: "#9c0c24",
+  trousers: ink,
+  skin: "#e8b48c",
+  hair: "#c8102e",
+  headgear: :peaked_cap,
+  size: 1.2,
 }
 
 fn outfit_of(id: Int) -> Outfit {
@@ -45,8 +61,19 @@ pub fn draw(brush: Brush, figure: Figure, is_close: Bool) {
     brush.pen.global_alpha = figure.opacity
     brush.pen.scale(figure.facing * outfit.size, outfit.size)
     brush.oval(shade, 0.0, 0.05, 0.55, 0.2)
+    if figure.burden == :sofa { draw_other_bearer(brush, figure, outfit, is_close) }
     draw_body(brush, figure, outfit, is_close)
     if figure.is_wading { draw_splash(brush, figure.phase) }
+  })
+}
+
+// The friend who only agreed to help with a sofa, and has to go wherever its front end does.
+fn draw_other_bearer(brush: Brush, figure: Figure, outfit: Outfit, is_close: Bool) {
+  var friend = Figure { ..figure, burden: :nothing }
+  friend.pose.near_arm = limb(0.6, 0.8)
+  friend.pose.far_arm = limb(0.8, 1.0)
+  brush.placed(point(-props.sofa_length - 0.4, 0.0), () => {
+    draw_body(brush, friend, Outfit { ..outfit, headgear: :short }, is_close)
   })
 }
 
@@ -62,10 +89,13 @@ fn draw_body(brush: Brush, figure: Figure, outfit: Outfit, is_close: Bool) {
   brush.line(outfit.coat, 0.6, [hip + spine * 0.1, hip + spine * 0.52])
   brush.placed(hip + spine * 1.13, () => draw_head(brush, figure, outfit, is_close))
 
-  hand = draw_limb(brush, outfit.sleeve, shoulder, stance.near_arm, 0.4)
+  hand =
+    draw_limb(brush, outfit.sleeve, shoulder, props.carrying_arm(figure) else stance.near_arm, 0.4)
+  props.draw(brush, figure, hand)
   if is_close {
     for at in [far_hand, hand] { brush.dot(outfit.skin, at.x, at.y, 0.12) }
   }
+
   if figure.has_newspaper { draw_newspaper(brush, figure.phase) }
 }
 
@@ -84,11 +114,15 @@ fn draw_head(brush: Brush, figure: Figure, outfit: Outfit, is_close: Bool) {
   if outfit.headgear == :bun { brush.dot(outfit.hair, -0.33, -0.38, 0.18) }
   if outfit.headgear is :short | :long | :bun { brush.dot(outfit.hair, -0.06, -0.1, 0.38) }
   brush.dot(outfit.skin, 0.03, 0.02, 0.34)
-  if figure.blush > 0.0 { brush.dot("rgb(250 45 70 / {(figure.blush * 0.65).round_to(2)})", 0.03, 0.02, 0.34) }
+  if figure.blush > 0.0 {
+    brush.dot("rgb(250 45 70 / {(figure.blush * 0.65).round_to(2)})", 0.03, 0.02, 0.34)
+  }
+
   if outfit.headgear is :bowler | :peaked_cap {
     brush.rounded(outfit.hair, -0.29, -0.56, 0.62, 0.38, 0.14)
     brush.box(if figure.id is none { gold } else { ink }, -0.38, -0.26, 0.88, 0.09)
   }
+
   if is_close { draw_face(brush, figure) }
 }
 
@@ -116,7 +150,9 @@ fn draw_newspaper(brush: Brush, phase: F64) {
   top = -2.6 + ((phase * 0.35).sin() * 2.0).clamp(0.0, 1.0) * 0.5
   brush.box(white, -0.6, top, 1.3, 0.95)
   brush.box(ink, -0.5, top + 0.1, 1.1, 0.16)
-  for row in 0..3 { brush.box("#9aa2b3", -0.5, top + 0.38 + F64(row) * 0.17, 1.1, 0.06) }
+  for row in 0..3 {
+    brush.box("#9aa2b3", -0.5, top + 0.38 + F64(row) * 0.17, 1.1, 0.06)
+  }
 }
 
 fn draw_splash(brush: Brush, phase: F64) {

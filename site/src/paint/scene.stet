@@ -11,6 +11,7 @@ import ./buildings
 import ./figures { Figure }
 import ./ground
 import ./people
+import ./props
 import ./things
 
 // Draws in the stage's own coordinates, within the lens's rectangle.
@@ -33,12 +34,19 @@ pub fn draw(brush: Brush, lens: Lens, square: Plaza, time: F64) {
   is_close = lens.scale() > 20.0
 
   ground.draw(brush)
+  for piece in square.litter {
+    if lens.shows(on_stage(piece.at), 4.0) { props.draw_litter(brush, piece, time) }
+  }
+
   for building in Building.all { buildings.draw_walls(brush, building) }
   for figure in everyone {
     if layout.is_indoors(figure.at) { people.draw(brush, figure, is_close) }
   }
+
   for building in Building.all { buildings.draw_glass(brush, building) }
-  for id, state in square.doors { buildings.draw_door(brush, id, openness(state, id, everyone, time)) }
+  for id, state in square.doors {
+    buildings.draw_door(brush, id, openness(state, id, everyone, time))
+  }
 
   everyone.retain(figure => not layout.is_indoors(figure.at))
   draw_outdoors(brush, everyone, square, time, is_close)
@@ -47,13 +55,16 @@ pub fn draw(brush: Brush, lens: Lens, square: Plaza, time: F64) {
 
 // A door that nobody is holding is still pushed ajar by whoever goes through it.
 fn openness(state: Door, id: DoorId, everyone: [Figure], time: F64) -> F64 {
-  if state.offer() is some(offer) { return ((time - F64(offer.since) + 4.0) / 8.0).clamp(0.0, 1.0) }
+  if state.offer() is some(offer) {
+    return ((time - F64(offer.since) + 4.0) / 8.0).clamp(0.0, 1.0)
+  }
 
   var widest = if state is :shut(since, _) { 1.0 - (time - F64(since)) / 10.0 } else { 0.0 }
   doorway = layout.doorway(id)
   for figure in everyone {
     widest = max(widest, (0.7 - units.meters_between(figure.at, doorway) * 0.6) * figure.opacity)
   }
+
   widest.clamp(0.0, 1.0)
 }
 
@@ -72,10 +83,14 @@ fn draw_outdoors(brush: Brush, everyone: [Figure], square: Plaza, time: F64, is_
       things.draw(brush, obstacle, seconds)
       _ = waiting.pop()
     }
+
     people.draw(brush, figure, is_close)
   }
+
   for obstacle in reverse waiting { things.draw(brush, obstacle, seconds) }
 }
 
 // Low things go under everyone, since runners cross them.
-fn depth_of(obstacle: Obstacle) -> F64 { if obstacle.thing.is_tall { obstacle.at.y } else { -1.0 } }
+fn depth_of(obstacle: Obstacle) -> F64 {
+  if obstacle.thing.is_tall { obstacle.at.y } else { -1.0 }
+}

@@ -37,14 +37,23 @@ fn draw_basin(brush: Brush, radius: F64, seconds: F64) {
   brush.oval("#62bcd8", 0.0, -0.35, radius - 0.6, (radius - 0.6) * tilt)
   for ripple in 0..3 {
     age = (seconds * 0.25 + F64(ripple) / 3.0).floor_mod(1.0)
-    brush.ring("rgb(255 255 255 / {0.6 - age * 0.6})", 0.1, point(0.0, -0.35), age * 4.6, age * 4.6 * tilt)
+    brush.ring(
+      "rgb(255 255 255 / {0.6 - age * 0.6})",
+      0.1,
+      point(0.0, -0.35),
+      age * 4.6,
+      age * 4.6 * tilt,
+    )
   }
 
   brush.oval(stone, 0.0, -0.4, 0.8, 0.45)
   for drop in 0..48 {
     age = (seconds * 0.7 + F64(drop) / 48.0).floor_mod(1.0)
     angle = F64(drop % 8) / 8.0 * tau + 0.2
-    at = on_stage(point(angle.cos(), angle.sin()) * age * 2.8, height: 0.5 + age * (1.0 - age) * 7.0)
+    at = on_stage(
+      point(angle.cos(), angle.sin()) * age * 2.8,
+      height: 0.5 + age * (1.0 - age) * 7.0,
+    )
     brush.dot("#effaff", at.x, at.y, 0.13)
   }
 }
@@ -79,8 +88,16 @@ fn draw_kiosk(brush: Brush) {
   brush.box("#e9d3a8", -1.9, -1.3, 3.8, 0.2)
   brush.words(white, "NO LIDS", point(0.0, -0.45), 0.62)
   for stripe in 0..7 {
-    brush.rounded(if stripe % 2 == 0 { "#d9473f" } else { white }, F64(stripe) * 0.6 - 2.1, -3.8, 0.6, 1.1, 0.2)
+    brush.rounded(
+      if stripe % 2 == 0 { "#d9473f" } else { white },
+      F64(stripe) * 0.6 - 2.1,
+      -3.8,
+      0.6,
+      1.1,
+      0.2,
+    )
   }
+
   brush.rounded("#2f6b5a", -1.7, -4.7, 3.4, 1.0, 0.2)
   brush.words(gold, "COFFEE", point(0.0, -4.2), 0.7)
 }
@@ -120,7 +137,10 @@ const feathers = ["#7d8598", "#9aa2b3", "#646b80"]
 fn draw_flying_pigeons(brush: Brush, radius: F64, seconds: F64) {
   turn = point((seconds * 2.0).cos(), (seconds * 2.0).sin())
   for bird in 0..pigeon_count {
-    at = on_stage(scattered(bird, pigeon_count).rotate(turn) * radius, height: 1.6 + F64(bird % 5) * 0.5)
+    at = on_stage(
+      scattered(bird, pigeon_count).rotate(turn) * radius,
+      height: 1.6 + F64(bird % 5) * 0.5,
+    )
     flap = (seconds * 22.0 + F64(bird)).sin() * 0.4
     brush.line(feathers[bird % 3], 0.2, [at + point(-0.55, flap), at, at + point(0.55, flap)])
     brush.dot("#4f566b", at.x, at.y, 0.19)

@@ -2,6 +2,7 @@
 import ./cast { PersonId, crowd_size }
 import ./door { Door, Hold, Offer, offer_time }
 import ./layout { DoorId, Obstacle, door_count, doorway }
+import ./litter { Litter }
 import ./luck { Luck }
 import ./person { Person }
 import ./round { last_round, qualifying_distance }
@@ -18,6 +19,7 @@ pub type Plaza {
   pub readonly people: List<Person>,
   pub readonly doors: List<Door>,
   pub readonly flock: Flock,
+  pub readonly litter: List<Litter> = [],
   dice: Luck,
   // The tick by which all will be calm, unless another door is opened.
   calm_by: Int,
@@ -104,6 +106,7 @@ pub fn Plaza.leave_alone(edit self, ticks: Size) {
 // One tick. The doors take turns to change hands, so two never want the same person at once.
 fn Plaza.advance(edit self) {
   @move_everyone()
+  litter.update(edit @litter, @people, @now)
   id: DoorId = @now % door_count
   @let_finisher_open(id)
   @let_finisher_choose(id)

@@ -167,3 +167,17 @@ test "the plaza recovers from many doors held at once" (seed: u32, meddling: Med
   )
   expect square.people.count(someone => someone.is_available(square.now)) > 230
 }
+
+test "every spill that's counted is on the ground, until it's swept up" {
+  var (square, _) = after_eye_contact(1, 2)
+  square.advance_to(200)
+  spills = square.people.sum(someone => match someone.role {
+    :jogging(jog) => jog.spills(200)
+    :finished(done) => done.run.spills(200)
+    else => 0
+  })
+
+  expect spills > 10 and square.litter.size == spills
+  square.leave_alone(8000)
+  expect square.litter.is_empty()
+}

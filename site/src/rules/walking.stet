@@ -37,8 +37,8 @@ fn swerve(at: Point, ahead: Point, obstacle: Obstacle) -> Point {
   (away * urgency + around * max(0.0, -away.dot(ahead)) * 1.5) * urgency * 1.6
 }
 
-// A walk to a door or a gate, by way of somewhere pleasant. Between errands a person is away, in
-// a building or down a street, from `left_at` until `back_at`.
+// A walk to a door or a gate, often by way of somewhere pleasant. Between errands a person is away,
+// in a building or down a street, from `left_at` until `back_at`.
 pub data Errand { via: Point?, goal: Point, building: Building?, left_at: Int, back_at: Int }
 
 pub fn Errand.is_away(self, now: Int) -> Bool { now < @back_at }
@@ -46,9 +46,10 @@ pub fn Errand.is_away(self, now: Int) -> Bool { now < @back_at }
 // An errand for someone who is already out and about.
 pub fn new_errand(dice: Luck) -> Errand {
   door: DoorId = dice.below(0, layout.door_count)
-  building: Building? = if dice.chance(1, 0.65) { layout.building_of(door) } else { none }
+  building: Building? = if dice.chance(1, 0.55) { layout.building_of(door) } else { none }
   goal = if building is none { dice.pick(2, layout.gates) } else { layout.doorway(door) }
-  Errand { via: open_spot(dice.mixed_with(3)), goal, building, left_at: -100, back_at: -100 }
+  via: Point? = if dice.chance(5, 0.7) { open_spot(dice.mixed_with(3)) } else { none }
+  Errand { via, goal, building, left_at: -100, back_at: -100 }
 }
 
 // Somewhere on the plaza that isn't in a fixture.
