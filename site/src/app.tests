@@ -1,7 +1,65 @@
-import test_tabs { TestColor, css, open_tab, wait }
+import test_tabs { BrowserTab, TestColor, css, open_tab, wait }
+import ./rules/layout { DoorId }
 
-test "the Grand Hotel's red door is drawn where the rules have it" with test_tabs {
+with test_tabs
+
+// In this window the canvas is 1040 by 520, so the wide shot has ten pixels to the meter.
+fn tune_in() -> BrowserTab {
   tab = open_tab("/")
-  wait(100ms)
-  expect tab.color_at(css("canvas"), 569.0, 155.0) == TestColor { r: 156, g: 39, b: 64, a: 255 }
+  tab.resize(1040, 692)
+  tab.set_frame_rate(4)
+  wait(1s)
+  tab
+}
+
+// Clicks the picture at a place on the plaza, and `height` meters above it.
+fn click_at(tab: BrowserTab, x: F64, y: F64, height: F64) {
+  tab.point_at(css(".stage > canvas"), 20.0 + x * 10.0, 160.0 + y * 5.6 - height * 10.0)
+  tab.pointer_down()
+  tab.pointer_up()
+}
+
+fn click_door(tab: BrowserTab, id: DoorId) {
+  click_at(tab, layout.doorway(id).x, layout.doorway(id).y, 2.0)
+}
+
+fn text_of(tab: BrowserTab, selector: Str) -> Text { tab.texts(css(selector)).join("|") }
+
+// The middle of the Grand Hotel's left doorway is lit when the door is more than just ajar.
+fn is_hotel_door_open(tab: BrowserTab) -> Bool {
+  tab.color_at(css(".stage > canvas"), 472.0, 130.0) == TestColor { r: 255, g: 201, b: 77, a: 255 }
+}
+
+test "a click on a door opens it, a second click changes nothing, and Escape shuts it" {
+  tab = tune_in()
+  expect text_of(tab, ".prompt") == "Click a door, and an attendant will hold it open."
+  expect not is_hotel_door_open(tab)
+  click_door(tab, 6)
+  click_door(tab, 6)
+  wait(1s)
+  expect text_of(tab, ".prompt") == "Now click someone absurdly far away."
+  expect is_hotel_door_open(tab)
+  tab.press("escape")
+  wait(1s)
+  expect tab.is_visible("Open a door") and not is_hotel_door_open(tab)
+}
+
+test "a stranger can't be picked before a door" {
+  tab = tune_in()
+  click_at(tab, 45.0, 45.0, 1.0)
+  expect text_of(tab, ".prompt") == "Nobody jogs for a shut door. Click a door first."
+  wait(5s)
+  expect text_of(tab, ".prompt") == "Click a door, and an attendant will hold it open."
+}
+
+test "once the attendant has a runner, the viewer can't make him let go" {
+  tab = tune_in()
+  click_door(tab, 6)
+  click_at(tab, 45.0, 45.0, 1.0)
+  tab.press("escape")
+  click_door(tab, 6)
+  expect text_of(tab, ".prompt") == "That door is already being held. Try another."
+  click_door(tab, 0)
+  wait(1s)
+  expect is_hotel_door_open(tab)
 }

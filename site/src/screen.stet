@@ -1,12 +1,29 @@
 // The canvas, and the loop that keeps it moving.
 import browser
 import ./broadcast/camera { Lens, wide_shot }
+import ./broadcast/picking { Target }
+import ./paint/aiming
 import ./paint/brush { Brush }
 import ./paint/scene
+import ./rules/units { Point, point }
 import ./studio
 
+var lens = Lens { shot: wide_shot, width: 1.0, height: 1.0 }
+
+// Where a mouse is hovering, in pixels.
+var pointer: Point? = none
+
+fn target_at(pixel: Point) -> Target { picking.target_at(studio.covered.plaza(), @lens, pixel) }
+
 pub view Picture() {
-  <canvas role="img" aria-label="The plaza" on.mount={await animate(element)}></canvas>
+  <canvas
+    role="img"
+    aria-label="The plaza"
+    on.mount={await animate(element)}
+    on.pointerup={studio.click(target_at(point(event.x, event.y)))}
+    on.pointermove={if not event.touch { @pointer = point(event.x, event.y) }}
+    on.pointerleave={@pointer = none}
+  ></canvas>
 }
 
 fn animate(canvas: HTMLCanvasElement) {
@@ -19,7 +36,13 @@ fn animate(canvas: HTMLCanvasElement) {
     studio.pass(min(now - last_frame, 250.0) / 1000.0)
     last_frame = now
     fit(canvas, brush)
-    draw(brush, F64(canvas.client_width), F64(canvas.client_height))
+    @lens = Lens {
+      shot: wide_shot,
+      width: F64(canvas.client_width),
+      height: F64(canvas.client_height),
+    }
+
+    draw_live(brush)
   }
 }
 
@@ -33,7 +56,12 @@ fn fit(canvas: HTMLCanvasElement, brush: Brush) {
   brush.pen.set_transform(density, 0, 0, density, 0, 0)
 }
 
-fn draw(brush: Brush, width: F64, height: F64) {
-  lens = Lens { shot: wide_shot, width, height }
-  scene.through(brush, lens, () => scene.draw(brush, lens, studio.covered.plaza(), studio.time()))
+fn draw_live(brush: Brush) {
+  square = studio.covered.plaza()
+  time = studio.time()
+  target = @pointer.map(pixel => target_at(pixel)) else Target.nothing
+  scene.through(brush, @lens, () => {
+    scene.draw(brush, @lens, square, time, () => aiming.draw_below(brush, square, time, target))
+    aiming.draw_above(brush, @lens, square, time, target)
+  })
 }

@@ -1,12 +1,30 @@
 // The state of the broadcast, and the clock that drives it.
 import ./broadcast/coverage { Coverage }
-import ./rules/plaza { Plaza }
+import ./broadcast/picking { Target }
+import ./rules/cast { PersonId }
+import ./rules/layout { DoorId }
+import ./rules/plaza { Plaza, Step }
 import ./rules/units { ticks_per_second }
 
 pub var covered = Coverage(opening_plaza())
 
 // How far the picture has got from the tick before the plaza's latest, from 0 to 1.
 var fraction = 0.0
+
+pub var is_paused = false
+
+// Why the viewer's last click did nothing.
+var objection: Text? = none
+
+pub live is_choosing = @covered.plaza().waiting_door() is not none
+pub live is_calm = @covered.plaza().is_calm()
+pub live prompt = @objection else advice()
+
+fn advice() -> Text {
+  if @is_choosing { return "Now click someone absurdly far away." }
+  if @is_paused { return "Paused." }
+  if @is_calm { "Click a door, and an attendant will hold it open." } else { "" }
+}
 
 // The crowd starts out scattered at random, so it gets a while to find its feet.
 fn opening_plaza() -> Plaza {
@@ -19,9 +37,72 @@ fn opening_plaza() -> Plaza {
 pub fn time() -> F64 { F64(@covered.plaza().now - 1) + @fraction }
 
 pub fn pass(seconds: F64) {
+  if @is_paused { return }
   @fraction += seconds * F64(ticks_per_second)
   while @fraction >= 1.0 {
     @fraction -= 1.0
     @covered.apply(:tick)
   }
 }
+
+pub fn toggle_pause() { @is_paused = not @is_paused }
+
+action object(text: Text) {
+  restart if running
+
+  @objection = text
+  await sleep(4s)
+  @objection = none
+}
+
+fn intervene(step: Step) {
+  @objection = none
+  @covered.apply(step)
+}
+
+pub fn click(target: Target) {
+  match target {
+    :door(id) => open(id)
+    :person(runner) => pick(runner)
+    :nothing => {}
+  }
+}
+
+fn open(id: DoorId) {
+  if @covered.plaza().waiting_door() == id { return }
+  match @covered.plaza().doors[id] {
+    :shut(_, _) => intervene(:open(id))
+    :offered(_) | :held(_) => object("That door is already being held. Try another.")
+  }
+}
+
+fn pick(runner: PersonId) {
+  id = @covered.plaza().waiting_door()
+    else return object("Nobody jogs for a shut door. Click a door first.")
+  reason = @covered.plaza().refusal(id, runner) else return intervene(:catch_eye(id, runner))
+  name = cast.name(runner)
+  object(match reason {
+    :too_close => "{name} is too close. That would just be manners."
+    :out_of_sight => "{name} can't see the door from there."
+    :busy | :not_offered => "{name} is otherwise engaged."
+  })
+}
+
+pub fn open_any_door() {
+  first = Random.below(layout.door_count)
+  for offset in 0..layout.door_count {
+    id = (first + offset) % layout.door_count
+    if @covered.plaza().doors[id] is :shut(_, _) { return open(id) }
+  }
+
+  object("Every door is being held.")
+}
+
+pub fn pick_farthest() {
+  id = @covered.plaza().waiting_door() else return
+  farthest =
+    @covered.plaza().candidates(id).last() else return object("Nobody can see that door just now.")
+  pick(farthest)
+}
+
+pub fn dismiss() { intervene(:dismiss) }

@@ -28,12 +28,14 @@ pub fn through(brush: Brush, lens: Lens, draw: fn()) {
   })
 }
 
-pub fn draw(brush: Brush, lens: Lens, square: Plaza, time: F64) {
+// `paint_ground` adds whatever belongs under people's feet.
+pub fn draw(brush: Brush, lens: Lens, square: Plaza, time: F64, paint_ground: fn()) {
   var everyone = figures.all(square, time)
   everyone.retain(figure => lens.shows(on_stage(figure.at), 5.0))
   is_close = lens.scale() > 20.0
 
   ground.draw(brush)
+  paint_ground()
   for piece in square.litter {
     if lens.shows(on_stage(piece.at), 4.0) { props.draw_litter(brush, piece, time) }
   }
