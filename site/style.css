@@ -16,22 +16,136 @@
 body, main { background: var(--night); }
 
 .masthead { display: flex; align-items: center; gap: 1rem; height: 3rem; padding: 0 1rem; }
-.masthead h1 { margin: 0; font: italic 700 1.6rem var(--font-heading); text-transform: uppercase; white-space: nowrap; }
+.masthead h1 {
+  margin: 0;
+  font: italic 700 1.6rem var(--font-heading);
+  text-transform: uppercase;
+  white-space: nowrap;
+}
 .masthead em { color: var(--gold); }
 .masthead p { margin: 0; color: var(--quiet); font-size: 0.85rem; }
+
+.masthead .census {
+  margin-left: auto;
+  color: white;
+  font-variant-numeric: tabular-nums;
+  white-space: nowrap;
+}
+.masthead .on-air {
+  padding: 0.1rem 0.6rem;
+  background: #d81e3f;
+  color: white;
+  font-weight: 800;
+  letter-spacing: 0.08em;
+  text-transform: uppercase;
+}
+.masthead .on-air.off { background: var(--line); }
 
 /* The picture takes what the bars above and below it leave of the window. */
 .stage { position: relative; }
 .stage canvas { display: block; width: 100%; height: clamp(16rem, 100dvh - 10.75rem, 62vw); }
 
 .prompt {
-  position: absolute; top: 0.6rem; left: 50%; translate: -50%;
-  margin: 0; padding: 0.45rem 1.1rem; border-radius: 2rem;
-  background: var(--gold); color: var(--night); font-weight: 700; text-align: center;
-  box-shadow: 0 2px 12px #0005; pointer-events: none;
+  position: absolute;
+  top: 0.6rem;
+  left: 50%;
+  translate: -50%;
+  margin: 0;
+  padding: 0.45rem 1.1rem;
+  border-radius: 2rem;
+  background: var(--gold);
+  color: var(--night);
+  font-weight: 700;
+  text-align: center;
+  box-shadow: 0 2px 12px #0005;
+  pointer-events: none;
 }
 .prompt.silent { opacity: 0; }
 
-.controls { display: flex; flex-wrap: wrap; align-items: center; gap: 0.5rem; min-height: 3.5rem; padding: 0.5rem 1rem; }
+.controls {
+  display: flex;
+  flex-wrap: wrap;
+  align-items: center;
+  gap: 0.5rem;
+  min-height: 3.5rem;
+  padding: 0.5rem 1rem;
+}
 .controls .primary { min-width: 14rem; }
 .controls .gap { flex: 1; }
+
+/* The graphics lie over the sky, and let clicks through to whatever is under them. */
+.corner {
+  position: absolute;
+  top: 0.6rem;
+  display: grid;
+  gap: 0.3rem;
+  font-size: 0.8rem;
+  font-variant-numeric: tabular-nums;
+  pointer-events: none;
+}
+.corner.left { left: 0.6rem; width: 13rem; }
+.corner.right { right: 0.6rem; width: 15rem; }
+.corner > * {
+  margin: 0;
+  background: var(--panel);
+  box-shadow: 0 2px 10px #0005;
+  animation: wipe-in 0.3s ease-out;
+}
+.corner h2 {
+  margin: 0;
+  font: italic 700 1rem/1.6rem var(--font-heading);
+  letter-spacing: 0.02em;
+  text-transform: uppercase;
+}
+.corner p { margin: 0; }
+@keyframes wipe-in { from { clip-path: inset(0 100% 0 0); } to { clip-path: inset(0); } }
+
+.scorebug { display: grid; grid-template-columns: 1fr auto; align-items: center; }
+.scorebug > * { padding: 0 0.5rem; }
+.scorebug h2 { background: var(--gold); color: var(--night); }
+.scorebug .clock { min-width: 4.2rem; font-size: 1rem; font-weight: 700; text-align: right; }
+.scorebug .course { grid-column: span 2; line-height: 1.5rem; }
+
+.monitor canvas { display: block; width: 100%; height: 6rem; }
+.monitor figcaption {
+  display: flex;
+  justify-content: space-between;
+  margin: 0;
+  padding: 0.15rem 0.5rem;
+  color: var(--quiet);
+  font-size: 0.72rem;
+  white-space: nowrap;
+}
+.monitor b { color: white; }
+
+.leaderboard header {
+  display: flex;
+  align-items: center;
+  justify-content: space-between;
+  padding: 0 0.5rem;
+  background: var(--blush);
+  color: var(--night);
+  font-weight: 700;
+}
+.leaderboard ol { margin: 0; padding: 0; list-style: none; }
+.leaderboard li {
+  position: relative;
+  display: grid;
+  grid-template-columns: 1.1rem 1fr auto 1.9rem;
+  gap: 0.4rem;
+  margin: 0;
+  padding: 0.2rem 0.5rem 0.35rem;
+  white-space: nowrap;
+}
+.leaderboard .lane, .leaderboard .to-go { color: var(--quiet); }
+.leaderboard .intended .name { color: var(--gold); font-weight: 700; }
+.leaderboard .winces { color: #ff9db0; font-weight: 700; text-align: right; }
+.leaderboard .gauge {
+  position: absolute;
+  bottom: 0;
+  left: 0;
+  height: 3px;
+  background: linear-gradient(90deg, var(--gold), var(--blush) 11rem);
+}
+
+@media (prefers-reduced-motion: reduce) { .corner > * { animation: none; } }

@@ -1,5 +1,6 @@
 import widgets/shortcuts
 import ./controls { Controls }
+import ./scoreboard { Leaderboard, Monitor, Scorebug }
 import ./screen { Picture }
 import ./studio
 
@@ -12,11 +13,24 @@ view Page() {
   >
     <header class="masthead">
       <h1>"The Long " <em>"Door Hold"</em></h1>
-      <p>"World Series of Obligation, from Courtesy Plaza"</p>
+      <p class="tagline">"World Series of Obligation, from Courtesy Plaza"</p>
+      <p class="census">
+        "{studio.joggers} jogging · {studio.open_doors.with_noun("door", "doors")} held"
+      </p>
+      <p class="on-air" class.off={studio.is_paused}>
+        {if studio.is_paused { "Paused" } else { "Live" }}
+      </p>
     </header>
     <div class="stage">
       <Picture/>
       <p class="prompt" class.silent={studio.prompt == ""} role="status">{studio.prompt}</p>
+      <div class="corner left">
+        if studio.gallery.featured is some(race) { <Scorebug race={race}/> }
+        if studio.gallery.subject is some(id) { <Monitor id={id}/> }
+      </div>
+      <div class="corner right">
+        if studio.gallery.featured is some(race) { <Leaderboard race={race}/> }
+      </div>
     </div>
     <Controls/>
   </main>

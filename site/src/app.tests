@@ -63,3 +63,29 @@ test "once the attendant has a runner, the viewer can't make him let go" {
   wait(1s)
   expect is_hotel_door_open(tab)
 }
+
+// The number in a text such as "Library · 63.4 m".
+fn number_in(text: Str) -> F64 {
+  text.split(' ').list().filter_map(word => word.to_float()).first() else panic("there's no number")
+}
+
+test "the graphics give the distance that was clicked, the time that has passed and the pack" {
+  tab = tune_in()
+  expect text_of(tab, ".census") == "0 jogging · 0 doors held"
+  click_door(tab, 6)
+  click_at(tab, 45.0, 45.0, 1.3)
+  course = number_in(text_of(tab, ".course"))
+
+  // A click picks someone within three meters on the screen, which is 5.4 in depth.
+  expect text_of(tab, ".course").starts_with("Grand Hotel") and course.is_near(45.0, 5.4)
+  expect number_in(text_of(tab, ".intended .to-go")) == course
+  at_start = number_in(text_of(tab, ".intended .winces"))
+
+  wait(1500ms)
+  expect text_of(tab, ".clock") == "1.5 s"
+  expect 4.5 <= course - number_in(text_of(tab, ".intended .to-go")) <= 7.3
+  expect number_in(text_of(tab, ".intended .winces")) > at_start
+  pack = number_in(text_of(tab, ".census")).to_fixed(0)
+  expect pack != "1" and text_of(tab, ".tally") == "0 of {pack} in"
+  expect text_of(tab, ".census") == "{pack} jogging · 1 door held"
+}

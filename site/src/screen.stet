@@ -1,9 +1,11 @@
 // The canvas, and the loop that keeps it moving.
 import browser
-import ./broadcast/camera { Lens, wide_shot }
+import ./broadcast/camera { Lens, close_shot, wide_shot }
 import ./broadcast/picking { Target }
 import ./paint/aiming
 import ./paint/brush { Brush }
+import ./paint/figures
+import ./paint/lanes
 import ./paint/scene
 import ./rules/units { Point, point }
 import ./studio
@@ -61,7 +63,33 @@ fn draw_live(brush: Brush) {
   time = studio.time()
   target = @pointer.map(pixel => target_at(pixel)) else Target.nothing
   scene.through(brush, @lens, () => {
-    scene.draw(brush, @lens, square, time, () => aiming.draw_below(brush, square, time, target))
+    scene.draw(brush, @lens, square, time, () => {
+      lanes.draw_below(brush, square, time, studio.gallery.featured?.hold.run.door)
+      aiming.draw_below(brush, square, time, target)
+    })
+
+    lanes.draw_above(brush, @lens, square, time, studio.gallery.featured)
     aiming.draw_above(brush, @lens, square, time, target)
   })
+}
+
+// A second camera, which stays on the director's subject.
+pub view CloseUp() {
+  <canvas role="img" aria-label="A close-up" on.mount={await follow_subject(element)}></canvas>
+}
+
+fn follow_subject(canvas: HTMLCanvasElement) {
+  brush = Brush { pen: canvas.get_context("2d") else return }
+  loop {
+    fit(canvas, brush)
+    draw_subject(brush, F64(canvas.client_width), F64(canvas.client_height))
+    _ = await Window.next_frame()
+  }
+}
+
+fn draw_subject(brush: Brush, width: F64, height: F64) {
+  id = studio.gallery.subject else return
+  square = studio.covered.plaza()
+  close = Lens { shot: close_shot(figures.position(square, id, studio.time()), 8.0), width, height }
+  scene.through(brush, close, () => scene.draw(brush, close, square, studio.time(), () => {}))
 }

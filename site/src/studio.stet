@@ -1,5 +1,6 @@
 // The state of the broadcast, and the clock that drives it.
 import ./broadcast/coverage { Coverage }
+import ./broadcast/director { Director }
 import ./broadcast/picking { Target }
 import ./rules/cast { PersonId }
 import ./rules/layout { DoorId }
@@ -7,6 +8,7 @@ import ./rules/plaza { Plaza, Step }
 import ./rules/units { ticks_per_second }
 
 pub var covered = Coverage(opening_plaza())
+pub var gallery = Director {}
 
 // How far the picture has got from the tick before the plaza's latest, from 0 to 1.
 var fraction = 0.0
@@ -18,6 +20,8 @@ var objection: Text? = none
 
 pub live is_choosing = @covered.plaza().waiting_door() is not none
 pub live is_calm = @covered.plaza().is_calm()
+pub live joggers = @covered.plaza().people.count(someone => someone.role is :jogging(_))
+pub live open_doors = @covered.plaza().doors.count(state => state is not :shut(_, _))
 pub live prompt = @objection else advice()
 
 fn advice() -> Text {
@@ -41,8 +45,13 @@ pub fn pass(seconds: F64) {
   @fraction += seconds * F64(ticks_per_second)
   while @fraction >= 1.0 {
     @fraction -= 1.0
-    @covered.apply(:tick)
+    apply(:tick)
   }
+}
+
+fn apply(step: Step) {
+  @covered.apply(step)
+  @gallery.follow(@covered)
 }
 
 pub fn toggle_pause() { @is_paused = not @is_paused }
@@ -57,7 +66,7 @@ action object(text: Text) {
 
 fn intervene(step: Step) {
   @objection = none
-  @covered.apply(step)
+  apply(step)
 }
 
 pub fn click(target: Target) {

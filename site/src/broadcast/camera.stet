@@ -13,6 +13,11 @@ pub data Shot { focus: Point, span: F64 }
 
 pub const wide_shot = Shot { focus: point(50.0, 10.0), span: 104.0 }
 
+// A shot of someone who's standing at this place.
+pub fn close_shot(ground: Point, span: F64) -> Shot {
+  Shot { focus: on_stage(ground, height: 1.4), span }
+}
+
 // A shot, fitted to a rectangle of the canvas, in CSS pixels.
 pub data Lens { shot: Shot, left: F64 = 0.0, width: F64, height: F64 }
 

@@ -20,6 +20,12 @@ pub fn Coverage.new(take square: Plaza) -> Coverage { Coverage { recorder: Recor
 
 pub fn Coverage.plaza(self) -> read Plaza { @recorder.plaza }
 
+// The race with this number, whether it's running or over.
+pub fn Coverage.race(self, number: Int) -> Race? {
+  if @races.first_where(it => it.number == number) is some(running) { return running }
+  @results.last_where(filed => filed.race.number == number)?.race
+}
+
 pub fn Coverage.apply(edit self, step: Step) {
   @recorder.apply(step)
   for id in 0..layout.door_count { @follow(id) }

@@ -20,6 +20,8 @@ pub data Result { race: Race, tape: Frozen<Tape> }
 
 pub fn Race.venue(self) -> Text { layout.building_of(@hold.run.door).title }
 
+pub fn Race.is_viewers(self) -> Bool { @hold.offer.holder == :attendant }
+
 pub fn Race.runner_name(self) -> Text { cast.name(@hold.run.runner) }
 
 pub fn Race.holder_name(self) -> Text {

@@ -35,7 +35,8 @@ pub fn position(square: Plaza, id: PersonId, time: F64) -> Point {
 
 // Everyone who can be seen, from the back of the picture to the front.
 pub fn all(square: Plaza, time: F64) -> List<Figure> {
-  var figures = List.filled_by(cast.crowd_size, id => figure_of(square, id, time))
+  bystanders = 1.0 - 0.6 * excitement(square, time)
+  var figures = List.filled_by(cast.crowd_size, id => figure_of(square, id, time, bystanders))
   figures.retain(figure => figure.opacity > 0.0)
   for id, state in square.doors {
     offer = state.offer() else continue
@@ -54,7 +55,23 @@ pub fn all(square: Plaza, time: F64) -> List<Figure> {
   figures
 }
 
-fn figure_of(square: Plaza, id: PersonId, time: F64) -> Figure {
+// This is 1 while there's a race on, so that those who aren't in it can fade into the background.
+// They come back while the viewer is choosing among them.
+fn excitement(square: Plaza, time: F64) -> F64 {
+  if square.waiting_door() is not none { return 0.0 }
+  var most = 0.0
+  for state in square.doors {
+    most = max(most, match state {
+      :held(hold) => (time - F64(hold.run.started)) / 30.0
+      :shut(since, :everyone_in | :broken(_)) => 2.0 - (time - F64(since)) / 30.0
+      :shut(_, :no_takers) | :offered(_) => 0.0
+    })
+  }
+
+  min(most, 1.0)
+}
+
+fn figure_of(square: Plaza, id: PersonId, time: F64, bystander_opacity: F64) -> Figure {
   someone = square.people[id]
   velocity = someone.body.velocity
   phase = time * (if velocity.length() > 0.1 { 0.48 } else { 0.3 }) + F64(id)
@@ -68,7 +85,7 @@ fn figure_of(square: Plaza, id: PersonId, time: F64) -> Figure {
   }
 
   match someone.role {
-    :strolling => figure.opacity = presence(someone.errand, time)
+    :strolling => figure.opacity = presence(someone.errand, time) * bystander_opacity
     :jogging(jog) => figure.show_run(jog, square.now, time)
     :stranded(_) => (figure.pose, figure.blush) = (pose.stretching(phase), 0.7)
     :finished(done) => figure.show_finish(done, square.now)
@@ -82,7 +99,7 @@ fn figure_of(square: Plaza, id: PersonId, time: F64) -> Figure {
 }
 
 // People fade out at the end of an errand, and back in at the start of the next.
-pub fn presence(errand: Errand, time: F64) -> F64 {
+fn presence(errand: Errand, time: F64) -> F64 {
   max(1.0 - (time - F64(errand.left_at)) / 8.0, (time - F64(errand.back_at)) / 8.0).clamp(0.0, 1.0)
 }
 

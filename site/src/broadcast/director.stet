@@ -1,0 +1,47 @@
+// Chooses what the broadcast is about: one race for the graphics, and one face for the close-up.
+import ../rules/cast { PersonId }
+import ../rules/plaza { Plaza }
+import ../rules/units { ticks_per_second }
+import ./coverage { Coverage }
+import ./race { Race }
+
+// How long a race's graphics stay up after it ends.
+const lingering_time = 3 * ticks_per_second
+
+pub data Director { featured: Race? = none, subject: PersonId? = none }
+
+pub fn Director.follow(edit self, covered: Coverage) {
+  @featured = @next_feature(covered)
+  @subject = @next_subject(covered.plaza())
+}
+
+// The viewer's latest hold comes first. Otherwise a race is seen through to its end, and then
+// comes the longest one whose wave is still to come.
+fn Director.next_feature(self, covered: Coverage) -> Race? {
+  now = covered.plaza().now
+  viewers = covered.races.last_where(running => running.is_viewers())
+  if viewers?.hold.run.started == now { return viewers }
+
+  if @featured is some(shown) and covered.race(shown.number) is some(latest) {
+    if now < latest.clock + lingering_time { return latest }
+  }
+
+  if viewers is not none { return viewers }
+  covered.races.max_by(running => (now < running.hold.run.wave_at(), running.hold.run.centimeters))
+}
+
+// The close-up stays with a runner who's hiding in a lobby, since that's the real story.
+fn Director.next_subject(self, square: Plaza) -> PersonId? {
+  if @featured is some(shown) and shown.is_viewers() { return shown.hold.run.runner }
+  if @subject is some(id) and is_hiding(square, id) { return id }
+  if @featured is some(shown) { return shown.hold.run.runner }
+  for id in 0..cast.crowd_size {
+    if is_hiding(square, id) { return id }
+  }
+
+  none
+}
+
+pub fn is_hiding(square: Plaza, id: PersonId) -> Bool {
+  square.people[id].role is :finished(done) and done.stage(square.now) is :lurking | :sneaking
+}
