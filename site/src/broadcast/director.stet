@@ -19,7 +19,7 @@ pub fn Director.follow(edit self, covered: Coverage) {
 // comes the longest one whose wave is still to come.
 fn Director.next_feature(self, covered: Coverage) -> Race? {
   now = covered.plaza().now
-  viewers = covered.races.last_where(running => running.is_viewers())
+  viewers: read Race? = covered.races.last_where(running => running.is_viewers())
   if viewers?.hold.run.started == now { return viewers }
 
   if @featured is some(shown) and covered.race(shown.number) is some(latest) {

@@ -47,13 +47,12 @@ fn invent(id: Int) -> Character {
   Character {
     name: "{Char(initials[id % initials.size])}. {surnames[id % surnames.size]}",
     gait: dice.pick(0, Gait.all),
-    burden: burden_for(id % 29),
+    burden: if id % 60 == 0 { :sofa } else { burden_for(id % 29) },
     shyness: dice.below(1, 12),
   }
 }
 
 table burden_for(ticket: Int) -> Burden {
-  0       => :sofa
   1..=3   => :dog
   4..=10  => :coffee
   11..=12 => :oranges

@@ -7,20 +7,28 @@ import ./luck { Luck }
 import ./round { Round, qualifying_distance }
 import ./run { Run }
 import ./units { Point, point, ticks_per_second }
+import ./walking
 
 const exit_time = 6 * ticks_per_second
 
 // Someone who hasn't found a free door this long after finishing is let off.
-pub const debt_time = 40 * ticks_per_second
+pub const debt_time = 30 * ticks_per_second
 
-pub data Finish { run: Run, next_round: Round, lobby_spot: Point, leaves: Int }
+// `retreat` is where they'll go to get over it, and to pace while every door is taken.
+pub data Finish { run: Run, next_round: Round, lobby_spot: Point, leaves: Int, retreat: Point }
 
 pub fn Finish.new(run: Run, next_round: Round, dice: Luck) -> Finish {
   inward = dice.between(0, 0.11, 0.34)
   share = layout.door_share(run.door) + (if run.door % 2 == 0 { inward } else { -inward })
   stay = if run.wants_building { 40 } else { 110 + dice.below(1, 120) }
   lobby_spot = layout.building_of(run.door).along(share) - point(0.0, 0.9)
-  Finish { run, next_round, lobby_spot, leaves: run.due + stay }
+  Finish {
+    run,
+    next_round,
+    lobby_spot,
+    leaves: run.due + stay,
+    retreat: walking.open_spot(dice.mixed_with(2), from: 35.0),
+  }
 }
 
 pub type Stage = visiting | lurking | leaving | sneaking | obliged
@@ -49,9 +57,9 @@ pub fn Finish.way_out(self, at: Point) -> Point {
 }
 
 // The nearest free door but the one that they came in by. Half of all people would sooner go left
-// and half right, so a pack spreads both ways.
+// and half right, so a pack spreads both ways. Nobody sets out for a door that they'd never reach.
 pub fn Finish.door_to_hold(self, at: Point, doors: [Door]) -> DoorId? {
-  var best: DoorId? = none, least = F64.infinity()
+  var best: DoorId? = none, least = 60.0
   for id, state in doors {
     if id == @run.door or state is not :shut(_, _) { continue }
     is_favored = (id < @run.door) == (@run.runner % 2 == 0)

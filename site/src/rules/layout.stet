@@ -62,8 +62,13 @@ pub fn is_on_plaza(at: Point) -> Bool {
   0.0 <= at.x <= width and at.y <= depth and not is_indoors(at)
 }
 
-// The ends of the paths that lead out of the plaza.
-pub const gates = [point(-4.0, 45.0), point(22.0, 64.0), point(78.0, 64.0), point(104.0, 45.0)]
+// The two sides of each path that leads out of the plaza.
+pub const gates = [
+  (point(-4.0, 40.0), point(-4.0, 50.0)),
+  (point(15.0, 64.0), point(29.0, 64.0)),
+  (point(71.0, 64.0), point(85.0, 64.0)),
+  (point(104.0, 40.0), point(104.0, 50.0)),
+]
 
 // Walkers go around all of these. Runners go straight over whatever they can see over.
 pub table Thing | title: Str            | radius: F64 | is_tall: Bool {
@@ -95,5 +100,5 @@ pub fn fixture_at(at: Point) -> Obstacle? {
 expect door_name(7) == "Grand Hotel, right door"
 expect meters_between(doorway(6), point(45.2, 0.0)) < 0.001
 expect is_indoors(point(6.0, 22.0)) and is_on_plaza(point(6.0, 23.0))
-expect gates.all(gate => not is_on_plaza(gate))
+expect gates.all(gate => not is_on_plaza(gate.0) and not is_on_plaza(gate.1))
 expect fixture_at(point(55.0, 30.0))?.thing == :fountain and fixture_at(point(56.0, 30.0)) is none

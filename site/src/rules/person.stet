@@ -101,7 +101,10 @@ pub fn Person.next(
   match role {
     :strolling => walking.stroll(edit body, edit errand, strolling_speed(id), now, obstacles, dice)
     :jogging(jog) => body = body.moved_to(jog.position(now))
-    :finished(done) => body = after_finishing(body, done, now, doors, obstacles)
+    :finished(done) => {
+      body = after_finishing(body, done, now, doors, obstacles)
+      errand.via = done.retreat
+    }
     :holding(held) => body = body.walked(layout.holding_spot(held), 1.5, [])
     :stranded(_) => {}
   }
@@ -148,7 +151,7 @@ fn after_finishing(
     :visiting | :lurking => body.walked(done.lobby_spot, 2.4, [])
     :leaving | :sneaking => body.walked(done.way_out(body.at), 1.7, obstacles)
     :obliged => {
-      free = done.door_to_hold(body.at, doors) else return body
+      free = done.door_to_hold(body.at, doors) else return body.walked(done.retreat, 1.8, obstacles)
       body.walked(layout.holding_spot(free), 2.2, obstacles)
     }
   }

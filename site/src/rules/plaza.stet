@@ -93,8 +93,8 @@ pub fn Plaza.apply(edit self, step: Step) {
 }
 
 pub fn Plaza.leave_alone(edit self, ticks: Size) {
-  // Whatever state it's in, the plaza is calm within six minutes and 22 seconds, and stays calm.
-  claim if ticks >= 382 * ticks_per_second { @is_calm() }
+  // Whatever state it's in, the plaza is calm within five minutes and 42 seconds, and stays calm.
+  claim if ticks >= 342 * ticks_per_second { @is_calm() }
 
   for done in 0..ticks {
     invariant @now == old @now + done and @calm_by == old @calm_by

@@ -160,7 +160,7 @@ test "the plaza recovers from many doors held at once" (seed: u32, meddling: Med
     square.leave_alone(pause)
   }
 
-  square.leave_alone(382 * ticks_per_second)
+  square.leave_alone(342 * ticks_per_second)
   expect square.is_calm()
   expect square.people.all(
     someone => someone.body.at.is_finite() and not layout.is_indoors(someone.body.at)

@@ -47,15 +47,21 @@ pub fn Errand.is_away(self, now: Int) -> Bool { now < @back_at }
 pub fn new_errand(dice: Luck) -> Errand {
   door: DoorId = dice.below(0, layout.door_count)
   building: Building? = if dice.chance(1, 0.55) { layout.building_of(door) } else { none }
-  goal = if building is none { dice.pick(2, layout.gates) } else { layout.doorway(door) }
+  (post, other_post) = dice.pick(2, layout.gates)
+  goal = if building is none {
+    post.mix(other_post, dice.between(6, 0.0, 1.0))
+  } else {
+    layout.doorway(door)
+  }
+
   via: Point? = if dice.chance(5, 0.7) { open_spot(dice.mixed_with(3)) } else { none }
   Errand { via, goal, building, left_at: -100, back_at: -100 }
 }
 
-// Somewhere on the plaza that isn't in a fixture.
-pub fn open_spot(dice: Luck) -> Point {
+// Somewhere on the plaza that isn't in a fixture, and is at least `from` meters deep.
+pub fn open_spot(dice: Luck, from: F64 = 8.0) -> Point {
   for attempt in 0..40 by 2 {
-    spot = point(dice.between(attempt, 2.0, 98.0), dice.between(attempt + 1, 8.0, 59.0))
+    spot = point(dice.between(attempt, 2.0, 98.0), dice.between(attempt + 1, from, 59.0))
     if layout.is_on_plaza(spot - point(0.0, 8.0)) and layout.fixture_at(spot) is none {
       return spot
     }
