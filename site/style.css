@@ -43,7 +43,13 @@ body, main { background: var(--night); }
 
 /* The picture takes what the bars above and below it leave of the window. */
 .stage { position: relative; }
-.stage canvas { display: block; width: 100%; height: clamp(16rem, 100dvh - 10.75rem, 62vw); }
+.stage canvas {
+  display: block;
+  width: 100%;
+  height: clamp(16rem, 100dvh - 10.75rem, 62vw);
+  cursor: pointer;
+  touch-action: none;
+}
 
 .prompt {
   position: absolute;

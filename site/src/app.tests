@@ -89,3 +89,36 @@ test "the graphics give the distance that was clicked, the time that has passed 
   expect pack != "1" and text_of(tab, ".tally") == "0 of {pack} in"
   expect text_of(tab, ".census") == "{pack} jogging · 1 door held"
 }
+
+// In the wide shot, this pixel is on the Grand Hotel's roof.
+fn is_wide(tab: BrowserTab) -> Bool {
+  tab.color_at(css(".stage > canvas"), 520.0, 28.0) == TestColor { r: 76, g: 84, b: 112, a: 255 }
+}
+
+test "the director closes in on a race, a drag takes the camera over, and Wide gives it back" {
+  tab = tune_in()
+  expect is_wide(tab)
+  click_door(tab, 2)
+  click_at(tab, 30.0, 28.0, 1.3)
+  wait(2s)
+  expect not is_wide(tab) and text_of(tab, "[aria-pressed=true]") == "Director"
+
+  tab.point_at(css(".stage > canvas"), 500.0, 400.0)
+  tab.pointer_down()
+  tab.point_at(css(".stage > canvas"), 400.0, 380.0)
+  tab.pointer_up()
+  expect text_of(tab, "[aria-pressed=true]") == "" and text_of(tab, ".prompt") == ""
+  tab.click("Wide")
+  wait(3s)
+  expect is_wide(tab)
+}
+
+test "a touch that's interrupted opens no door, and the next tap does" {
+  tab = tune_in()
+  tab.finger_down(css(".stage > canvas"), 472.0, 140.0)
+  tab.cancel_touch()
+  expect tab.is_visible("Open a door")
+  tab.finger_down(css(".stage > canvas"), 472.0, 140.0)
+  tab.finger_up()
+  expect tab.is_visible("Pick the farthest stranger")
+}

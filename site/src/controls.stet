@@ -1,6 +1,7 @@
 // The buttons under the picture, and the keys that do the same things.
 import icons { Icon }
 import widgets/shortcuts { Command }
+import ./framing
 import ./studio
 
 pub type Control = next_move | cancel | pause
@@ -38,6 +39,14 @@ pub view Controls() {
       <button class="ghost" on.click={studio.dismiss()}>"Never mind"</button>
     }
     <span class="gap"></span>
+    <div class="segmented" role="group" aria-label="Camera">
+      <button aria-pressed={framing.operator == :director} on.click={framing.hand_to(:director)}>
+        "Director"
+      </button>
+      <button aria-pressed={framing.operator == :wide} on.click={framing.hand_to(:wide)}>
+        "Wide"
+      </button>
+    </div>
     <button class="ghost" on.click={operate(:pause)}>
       <Icon name={if studio.is_paused { icons.play } else { icons.pause }}/>
       if studio.is_paused { "Resume" } else { "Pause" }

@@ -1,7 +1,9 @@
 // The canvas, and the loop that keeps it moving.
 import browser
-import ./broadcast/camera { Lens, close_shot, wide_shot }
+import extra/gestures
+import ./broadcast/camera { Lens, close_shot }
 import ./broadcast/picking { Target }
+import ./framing
 import ./paint/aiming
 import ./paint/brush { Brush }
 import ./paint/figures
@@ -10,22 +12,39 @@ import ./paint/scene
 import ./rules/units { Point, point }
 import ./studio
 
-var lens = Lens { shot: wide_shot, width: 1.0, height: 1.0 }
+var pointers = gestures.Pointers.new()
 
 // Where a mouse is hovering, in pixels.
 var pointer: Point? = none
 
-fn target_at(pixel: Point) -> Target { picking.target_at(studio.covered.plaza(), @lens, pixel) }
+fn target_at(pixel: Point) -> Target {
+  picking.target_at(studio.covered.plaza(), framing.lens, pixel)
+}
 
 pub view Picture() {
   <canvas
     role="img"
     aria-label="The plaza"
     on.mount={await animate(element)}
-    on.pointerup={studio.click(target_at(point(event.x, event.y)))}
-    on.pointermove={if not event.touch { @pointer = point(event.x, event.y) }}
+    on.pointerdown={@pointers.press(event)}
+    on.pointermove={move_pointer(event)}
+    on.pointerup={if @pointers.lift(event) { studio.click(target_at(point(event.x, event.y))) }}
+    on.pointercancel={@pointers.cancel(event)}
+    on.wheel={turn_wheel(event)}
     on.pointerleave={@pointer = none}
   ></canvas>
+}
+
+fn move_pointer(event: PointerEvent) {
+  if not event.touch { @pointer = point(event.x, event.y) }
+  if @pointers.move(event) is some(motion) { framing.steer(motion) }
+}
+
+// A plain turn of the wheel is left to scroll the page. A trackpad's pinch comes with Ctrl.
+fn turn_wheel(event: PointerEvent) {
+  if not (event.ctrl or event.meta) { return }
+  event.prevent_default()
+  framing.steer(gestures.wheel(event))
 }
 
 fn animate(canvas: HTMLCanvasElement) {
@@ -35,15 +54,11 @@ fn animate(canvas: HTMLCanvasElement) {
     now = await Window.next_frame()
 
     // A hidden tab gets no frames, so a long gap counts as a short one.
-    studio.pass(min(now - last_frame, 250.0) / 1000.0)
+    seconds = min(now - last_frame, 250.0) / 1000.0
     last_frame = now
+    studio.pass(seconds)
     fit(canvas, brush)
-    @lens = Lens {
-      shot: wide_shot,
-      width: F64(canvas.client_width),
-      height: F64(canvas.client_height),
-    }
-
+    framing.update(seconds, F64(canvas.client_width), F64(canvas.client_height))
     draw_live(brush)
   }
 }
@@ -62,14 +77,14 @@ fn draw_live(brush: Brush) {
   square = studio.covered.plaza()
   time = studio.time()
   target = @pointer.map(pixel => target_at(pixel)) else Target.nothing
-  scene.through(brush, @lens, () => {
-    scene.draw(brush, @lens, square, time, () => {
+  scene.through(brush, framing.lens, () => {
+    scene.draw(brush, framing.lens, square, time, () => {
       lanes.draw_below(brush, square, time, studio.gallery.featured?.hold.run.door)
       aiming.draw_below(brush, square, time, target)
     })
 
-    lanes.draw_above(brush, @lens, square, time, studio.gallery.featured)
-    aiming.draw_above(brush, @lens, square, time, target)
+    lanes.draw_above(brush, framing.lens, square, time, studio.gallery.featured)
+    aiming.draw_above(brush, framing.lens, square, time, target)
   })
 }
 

@@ -18,6 +18,31 @@ pub fn close_shot(ground: Point, span: F64) -> Shot {
   Shot { focus: on_stage(ground, height: 1.4), span }
 }
 
+// A shot that has all of these places in it, with headroom for the graphics.
+pub fn group_shot(first: Point, others: [Point]) -> Shot {
+  var low = on_stage(first), high = on_stage(first)
+  for other in others {
+    (low, high) = (low.min(on_stage(other)), high.max(on_stage(other)))
+  }
+
+  size = high - low
+  Shot {
+    focus: low.mix(high, 0.5) - point(0.0, 2.5),
+    span: max(size.x + 26.0, size.y * 2.4 + 34.0),
+  }.confined()
+}
+
+// The nearest shot that lies within the wide one.
+pub fn Shot.confined(self) -> Shot {
+  span = @span.clamp(12.0, wide_shot.span)
+  slack = point(0.5, 0.25) * (wide_shot.span - span)
+  Shot { focus: @focus.max(wide_shot.focus - slack).min(wide_shot.focus + slack), span }
+}
+
+pub fn Shot.toward(self, other: Shot, share: F64) -> Shot {
+  Shot { focus: @focus.mix(other.focus, share), span: @span + (other.span - @span) * share }
+}
+
 // A shot, fitted to a rectangle of the canvas, in CSS pixels.
 pub data Lens { shot: Shot, left: F64 = 0.0, width: F64, height: F64 }
 
@@ -29,6 +54,14 @@ fn Lens.middle(self) -> Point { point(@left + @width / 2.0, @height / 2.0) }
 pub fn Lens.to_screen(self, stage: Point) -> Point { @middle() + (stage - @shot.focus) * @scale() }
 
 pub fn Lens.to_stage(self, pixel: Point) -> Point { @shot.focus + (pixel - @middle()) / @scale() }
+
+// The shot after a gesture that has moved by `shift` to `pixel`. What was under it stays under it.
+pub fn Lens.dragged(self, pixel: Point, shift: Point, zoom: F64) -> Shot {
+  var zoomed = self
+  zoomed.shot = Shot { ..@shot, span: @shot.span / zoom }.confined()
+  zoomed.shot.focus += @to_stage(pixel - shift) - zoomed.to_stage(pixel)
+  zoomed.shot.confined()
+}
 
 // Whether anything within `margin` meters of this place on the stage could be in the picture.
 pub fn Lens.shows(self, stage: Point, margin: F64) -> Bool {
@@ -42,4 +75,11 @@ test "the wide shot fits the plaza to a window of any shape" {
   expect lens.to_screen(point(0.0, 10.0)) == point(width / 2.0 - 500.0, height / 2.0)
   expect lens.to_stage(lens.to_screen(point(7.0, 3.0))) == point(7.0, 3.0)
   expect lens.shows(on_stage(point(100.0, 60.0)), 0.0) and not lens.shows(point(50.0, 60.0), 2.0)
+}
+
+test "zooming keeps what's under the pointer there, and dragging stops at the plaza's edge" {
+  lens = Lens { shot: wide_shot, width: 1040.0, height: 520.0 }
+  expect lens.dragged(point(320.0, 260.0), point(0.0, 0.0), 2.0)
+    == Shot { focus: point(40.0, 10.0), span: 52.0 }
+  expect lens.dragged(point(320.0, 260.0), point(90.0, 40.0), 0.5) == wide_shot
 }

@@ -1,7 +1,9 @@
 // Chooses what the broadcast is about: one race for the graphics, and one face for the close-up.
 import ../rules/cast { PersonId }
+import ../rules/layout
 import ../rules/plaza { Plaza }
 import ../rules/units { ticks_per_second }
+import ./camera { Shot, close_shot, group_shot, wide_shot }
 import ./coverage { Coverage }
 import ./race { Race }
 
@@ -40,6 +42,20 @@ fn Director.next_subject(self, square: Plaza) -> PersonId? {
   }
 
   none
+}
+
+// The camera closes in on a race as its pack does, unless there's too much else going on.
+pub fn Director.shot(self, covered: Coverage) -> Shot {
+  square = covered.plaza()
+  if square.waiting_door() is not none { return wide_shot }
+  if @featured is some(shown) {
+    if covered.races.size > 2 and not shown.is_viewers() { return wide_shot }
+    pack = shown.lanes.map(lane => lane.position(shown.clock))
+    return group_shot(layout.doorway(shown.hold.run.door), pack)
+  }
+
+  id = @subject else return wide_shot
+  close_shot(square.people[id].body.at, 40.0).confined()
 }
 
 pub fn is_hiding(square: Plaza, id: PersonId) -> Bool {

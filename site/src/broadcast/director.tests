@@ -19,3 +19,18 @@ test "the viewer's race is seen through to its end, and the director stands down
   gallery.follow(covered)
   expect shown.size > 3 and gallery == Director {}
 }
+
+test "the director's shot has the door and the whole pack in it" {
+  id: layout.DoorId = each(0, 4, 7, 13)
+  var covered = opening_heat(2, id), gallery = Director {}
+  while covered.race(1) is some(first) and first.ending is none {
+    gallery.follow(covered)
+    lens = camera.Lens { shot: gallery.shot(covered), width: 1040.0, height: 520.0 }
+    expect lens.shows(camera.on_stage(layout.doorway(id)), 0.0)
+    for someone in covered.plaza().people {
+      expect not someone.is_jogging_to(id) or lens.shows(camera.on_stage(someone.body.at), 0.0)
+    }
+
+    covered.apply(:tick)
+  }
+}
