@@ -155,3 +155,27 @@ body, main { background: var(--night); }
 }
 
 @media (prefers-reduced-motion: reduce) { .corner > * { animation: none; } }
+
+.caption {
+  display: flex;
+  align-items: center;
+  gap: 1rem;
+  min-height: 4.25rem;
+  padding: 0 1rem;
+  border-top: 3px solid var(--gold);
+  background: var(--panel);
+}
+.caption b {
+  flex: none;
+  width: 10rem;
+  padding: 0.3rem 0;
+  color: var(--night);
+  font: italic 700 1rem var(--font-heading);
+  text-align: center;
+  text-transform: uppercase;
+  white-space: nowrap;
+  clip-path: polygon(4% 0, 100% 0, 96% 100%, 0 100%);
+}
+.caption .speaker-marjorie { background: white; }
+.caption .speaker-des { background: #7fd0f5; }
+.caption p { margin: 0; font-size: clamp(1rem, 1.7vw, 1.5rem); line-height: 1.25; }

@@ -1,6 +1,6 @@
 import widgets/shortcuts
 import ./controls { Controls }
-import ./scoreboard { Leaderboard, Monitor, Scorebug }
+import ./scoreboard { Caption, Leaderboard, Monitor, Scorebug }
 import ./screen { Picture }
 import ./studio
 
@@ -32,6 +32,7 @@ view Page() {
         if studio.gallery.featured is some(race) { <Leaderboard race={race}/> }
       </div>
     </div>
+    <Caption line={studio.commentary.caption}/>
     <Controls/>
   </main>
 }

@@ -83,6 +83,8 @@ test "the graphics give the distance that was clicked, the time that has passed 
 
   wait(1500ms)
   expect text_of(tab, ".clock") == "1.5 s"
+  name = text_of(tab, ".intended .name")
+  expect text_of(tab, ".caption p").starts_with("Eye contact! {name}, from {course.to_fixed(1)} m")
   expect 4.5 <= course - number_in(text_of(tab, ".intended .to-go")) <= 7.3
   expect number_in(text_of(tab, ".intended .winces")) > at_start
   pack = number_in(text_of(tab, ".census")).to_fixed(0)

@@ -1,6 +1,7 @@
-// The graphics in the corners of the picture.
+// The graphics around the edges of the picture.
 import ./broadcast/director
 import ./broadcast/race { Race }
+import ./broadcast/script { Line }
 import ./rules/cast { PersonId }
 import ./rules/round { round_name }
 import ./rules/run { Run }
@@ -62,4 +63,11 @@ view Reading(race: Race, number: Int, lane: Run) {
     <span class="winces">{tenths_text(tenths)}</span>
     <span class="gauge" style.width="{min(tenths, 100)}%"></span>
   </li>
+}
+
+pub view Caption(line: Line) {
+  <section class="caption" aria-label="Commentary">
+    <b class="speaker-{line.speaker.name}">{line.speaker.title}</b>
+    <p>{line.text}</p>
+  </section>
 }

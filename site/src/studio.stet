@@ -1,4 +1,5 @@
 // The state of the broadcast, and the clock that drives it.
+import ./broadcast/booth { Booth }
 import ./broadcast/coverage { Coverage }
 import ./broadcast/director { Director }
 import ./broadcast/picking { Target }
@@ -7,8 +8,12 @@ import ./rules/layout { DoorId }
 import ./rules/plaza { Plaza, Step }
 import ./rules/units { ticks_per_second }
 
+// The crowd starts out scattered at random, so it gets a while to find its feet.
+const warm_up_time = 40 * ticks_per_second
+
 pub var covered = Coverage(opening_plaza())
 pub var gallery = Director {}
+pub var commentary = Booth(warm_up_time)
 
 // How far the picture has got from the tick before the plaza's latest, from 0 to 1.
 var fraction = 0.0
@@ -20,7 +25,7 @@ var objection: Text? = none
 
 pub live is_choosing = @covered.plaza().waiting_door() is not none
 pub live is_calm = @covered.plaza().is_calm()
-pub live joggers = @covered.plaza().people.count(someone => someone.role is :jogging(_))
+pub live joggers = @covered.plaza().joggers()
 pub live open_doors = @covered.plaza().doors.count(state => state is not :shut(_, _))
 pub live prompt = @objection else advice()
 
@@ -30,10 +35,9 @@ fn advice() -> Text {
   if @is_calm { "Click a door, and an attendant will hold it open." } else { "" }
 }
 
-// The crowd starts out scattered at random, so it gets a while to find its feet.
 fn opening_plaza() -> Plaza {
   var square = Plaza(u32(Random.below(1_000_000)))
-  square.leave_alone(40 * ticks_per_second)
+  square.leave_alone(warm_up_time)
   square
 }
 
@@ -52,6 +56,7 @@ pub fn pass(seconds: F64) {
 fn apply(step: Step) {
   @covered.apply(step)
   @gallery.follow(@covered)
+  @commentary.follow(@covered, @gallery)
 }
 
 pub fn toggle_pause() { @is_paused = not @is_paused }

@@ -44,6 +44,8 @@ pub fn Plaza.new(seed: u32) -> Plaza {
 
 pub fn Plaza.obstacles(self) -> List<Obstacle> { traffic.obstacles(@now, @flock) }
 
+pub fn Plaza.joggers(self) -> Int { @people.count(someone => someone.role is :jogging(_)) }
+
 pub fn Plaza.is_calm(self) -> Bool {
   @people.all(someone => someone.role is :strolling) and @doors.all(state => state is :shut(_, _))
 }

@@ -15,8 +15,6 @@ fn Plaza.advance_to(edit self, tick: Int) {
   while @now < tick { @advance() }
 }
 
-fn Plaza.joggers(self) -> Int { @people.count(someone => someone.role is :jogging(_)) }
-
 test "a door that's open for nobody starts no jog, and is shut after thirty seconds" {
   var square = Plaza(1)
   square.open(3)

@@ -1,0 +1,137 @@
+// The words. Marjorie calls the action. Des, who once held a door for eleven minutes, explains it.
+import ./cues { Cue }
+
+pub table Speaker | title: Str {
+  marjorie        | "Marjorie Plinth"
+  des             | "Des Hinge"
+}
+
+pub data Line { speaker: Speaker, text: Text }
+
+fn marjorie(text: Str) -> List<Line> { [Line { speaker: :marjorie, text }] }
+
+fn des(text: Str) -> List<Line> { [Line { speaker: :des, text }] }
+
+// What's said when this cue's topic has already come up `turn` times.
+pub fn exchange(cue: Cue, turn: Int) -> List<Line> {
+  choices = wordings(cue)
+  choices[turn % choices.size]
+}
+
+pub const welcome = marjorie(
+  "Good afternoon from Courtesy Plaza, where three hundred people suspect nothing."
+) + des("Perfect conditions, Marjorie. Dry paving, long sight lines, everybody well brought up.")
+
+fn wordings(cue: Cue) -> List<List<Line>> {
+  (who, holder, venue, figure) = (cue.who, cue.holder, cue.venue, cue.figure)
+  match cue.topic {
+    :door_open => [
+      marjorie("Movement at the {venue}! The door is open, and he is looking for someone."),
+      des("That's the {venue} open. Lovely wrist. Now, who's he going to do it to?"),
+    ]
+    :start => [
+      marjorie("Eye contact! {who}, from {figure}, and there is no getting out of this!"),
+      marjorie("He's gone for {who}! At {figure}! That is barely the same postcode!"),
+      marjorie("The smile, the nod, and {who} is away, with {figure} to go!"),
+    ]
+    :passed_on => [
+      marjorie("{holder} is passing it on! The {venue}, for {who}, at {figure}!"),
+      des("Held people hold people, Marjorie. {holder} has just done it to {who}."),
+      marjorie("Over to the {venue}, where {holder} has found {who} at {figure}."),
+    ]
+    :wave => [
+      marjorie("Here's the wave! {who} is saying no, you go ahead!"),
+      marjorie("The hand is up! {who} is trying to wave it off!"),
+      des("Oh, don't try the wave. {who} is trying the wave."),
+    ]
+    :refusal => [
+      des("Denied. {holder} insists. In forty years I have never seen that wave work."),
+      des("And back comes the full sweep of the arm. There's no answer to that."),
+      marjorie("Refused! And now {who} has to apologize for the wave as well."),
+    ]
+    :pack => [
+      marjorie("And {figure} other people have decided that it was meant for them!"),
+      des("I count {figure} who weren't being looked at. Not one of them can risk it."),
+    ]
+    :arrival => [
+      marjorie("{who} is through in {figure}, and says sorry! Magnificent."),
+      marjorie("Home in {figure}! A thank-you from {who}, and a small breathless laugh."),
+      des("{figure} for {who}. And still touched the door on the way in. That's class."),
+    ]
+    :broken => [
+      marjorie("Oh, it's {figure}! Eye contact is broken, and the door is shut!")
+        + des("Watch {who} turn that into a stretch. Was never jogging. Never heard of it."),
+      marjorie("Cut off by {figure}! {holder} lets go, and is entitled to."),
+    ]
+    :record => [
+      marjorie("That is a plaza record for {who}: {figure}."),
+      des("One for the book, {who}: {figure}. The family will be mortified."),
+    ]
+    :wading => [
+      marjorie("{who} is in the fountain!")
+        + des("Has to be. Go around, and it looks like you're not trying."),
+      des("Straight through the water from {who}. Those were suede."),
+    ]
+    :sofa => [
+      marjorie("{who} has brought the sofa!")
+        + des("And the one at the back hasn't been told why."),
+      des("People say {who} should put the sofa down. Those people have never competed."),
+    ]
+    :dog => [
+      marjorie("{who}'s dog has sat down, and is continuing at the same speed."),
+      des("A dog feels no obligation, you see. That's all drag for {who}."),
+    ]
+    :coffee => [
+      marjorie("That's {figure} spills from {who}. It was a large when we came on air."),
+      des("{figure} spills for {who}. Shedding weight. It's very modern."),
+    ]
+    :reading => [
+      marjorie("We're getting {figure} winces from {who}, and it's still climbing."),
+      des("{figure} winces. {who} will be thinking about this in bed for years."),
+    ]
+    :gait => [
+      des("That's a textbook {figure} from {who}. You can't coach that. You shouldn't."),
+      des("{who} favors the {figure}. It says hurry, without committing to it."),
+    ]
+    :lurking => [
+      marjorie("{who} has no business whatever in the {venue}.")
+        + des("So you get behind a newspaper and you wait. Basic lobbycraft."),
+      des("{who} never wanted the {venue}. I had two fillings and a marriage that way."),
+    ]
+    :sneaking => [
+      marjorie("And there goes {who}, out of the {venue} on tiptoe. We'll keep our voices down."),
+      des("Lovely exit from {who}. Nobody saw that but us and the viewers."),
+    ]
+    :stampede => [
+      marjorie("{figure} people are now jogging, and none of them is late for anything."),
+      marjorie("{figure} on the move! I have never seen consideration on this scale!"),
+    ]
+    :nobody_left => [
+      marjorie("The finalists are at the doors, looking for somebody farther off.")
+        + des("And there isn't anybody. They've run out of plaza. It comes to us all."),
+    ]
+    :recovered => [
+      marjorie("Every door is shut, and peace returns. It will never be spoken of."),
+      marjorie("And the plaza is calm again.") + des("All it takes is one door, Marjorie."),
+    ]
+    :theory => theories
+  }
+}
+
+const theories: List<List<Line>> = [
+  des("My theory is that the jog is slower than walking. It's a form of speech.")
+    + marjorie("We have measured it, Des.")
+    + des("Not emotionally."),
+  des("It's all in the elbows. The legs are just somewhere to keep them."),
+  des("I maintain that the balloon seller is being paid by someone.")
+    + marjorie("By people who want balloons, Des."),
+  des("The automatic door has produced a generation that can't look you in the eye."),
+  marjorie("The statue, for new viewers, is our founder. His runner has yet to arrive."),
+  des("That duck has been out for delivery since I turned professional.")
+    + marjorie("We've been asked not to speculate about the duck."),
+  des("Middle children go earliest. You can see it from up here.") + marjorie("You cannot."),
+  des("Go back far enough and it's all one hold. Somebody started it, in a cave.")
+    + marjorie("Caves didn't have doors.")
+    + des("That's how good he was."),
+  marjorie("One wince, remember, is saying “you too” to a waiter, at sea level."),
+]
