@@ -17,22 +17,22 @@ view Page() {
       <p class="census">
         "{studio.joggers} jogging · {studio.open_doors.with_noun("door", "doors")} held"
       </p>
-      <p class="on-air" class.off={studio.is_paused}>
-        {if studio.is_paused { "Paused" } else { "Live" }}
+      <p class="on-air" class.off={studio.is_paused or studio.is_replaying}>
+        {if studio.is_paused { "Paused" } else if studio.is_replaying { "Replay" } else { "Live" }}
       </p>
     </header>
     <div class="stage">
       <Picture/>
       <p class="prompt" class.silent={studio.prompt == ""} role="status">{studio.prompt}</p>
       <div class="corner left">
-        if studio.gallery.featured is some(race) { <Scorebug race={race}/> }
-        if studio.gallery.subject is some(id) { <Monitor id={id}/> }
+        if studio.race_on_air is some(race) { <Scorebug race={race}/> }
+        if studio.gallery.subject is some(id) and not studio.is_replaying { <Monitor id={id}/> }
       </div>
       <div class="corner right">
-        if studio.gallery.featured is some(race) { <Leaderboard race={race}/> }
+        if studio.race_on_air is some(race) { <Leaderboard race={race}/> }
       </div>
     </div>
-    <Caption line={studio.commentary.caption}/>
+    <Caption line={studio.caption}/>
     <Controls/>
   </main>
 }

@@ -1,4 +1,4 @@
-import test_tabs { BrowserTab, TestColor, css, open_tab, wait }
+import test_tabs { BrowserTab, TestColor, becomes_true, css, open_tab, wait }
 import ./rules/layout { DoorId }
 
 with test_tabs
@@ -123,4 +123,51 @@ test "a touch that's interrupted opens no door, and the next tap does" {
   tab.finger_down(css(".stage > canvas"), 472.0, 140.0)
   tab.finger_up()
   expect tab.is_visible("Pick the farthest stranger")
+}
+
+// A short race to the Tax Office, well away from anything that could interrupt it.
+fn start_short_race(tab: BrowserTab) {
+  click_door(tab, 2)
+  click_at(tab, 30.0, 28.0, 1.3)
+}
+
+test "the viewer's race is replayed by itself while the plaza waits, and then it's back to live" {
+  set_time_limit(120s)
+  tab = tune_in()
+  expect tab.is_disabled("Replay")
+  start_short_race(tab)
+  (course, name) = (text_of(tab, ".course"), text_of(tab, ".intended .name"))
+  expect becomes_true(20s, () => text_of(tab, ".on-air") == "Replay")
+  expect text_of(tab, ".course") == course
+  expect becomes_true(5s, () => text_of(tab, ".caption p").ends_with("{name} still has hope."))
+
+  before = number_in(text_of(tab, ".clock"))
+  wait(2s)
+  expect (number_in(text_of(tab, ".clock")) - before).is_near(0.7, 0.11)
+  expect becomes_true(20s, () => text_of(tab, ".on-air") == "Live")
+  expect text_of(tab, ".course") == course and text_of(tab, ".intended .to-go") == "In"
+}
+
+test "with auto replay off there's a replay only on request, and a click on it opens no door" {
+  set_time_limit(120s)
+  tab = tune_in()
+  tab.click("Auto replay")
+  start_short_race(tab)
+  expect not becomes_true(15s, () => text_of(tab, ".on-air") != "Live")
+  tab.press("r")
+  expect text_of(tab, ".on-air") == "Replay"
+  click_door(tab, 6)
+  expect text_of(tab, ".on-air") == "Live" and tab.is_visible("Open a door")
+}
+
+test "Pause stops the clock" {
+  tab = tune_in()
+  start_short_race(tab)
+  wait(1s)
+  tab.click("Pause")
+  wait(2s)
+  expect text_of(tab, ".clock") == "1.0 s" and text_of(tab, ".on-air") == "Paused"
+  tab.press("k")
+  wait(1s)
+  expect text_of(tab, ".clock") == "2.0 s"
 }

@@ -4,7 +4,7 @@ import widgets/shortcuts { Command }
 import ./framing
 import ./studio
 
-pub type Control = next_move | cancel | pause
+pub type Control = next_move | cancel | replay | pause
 
 pub live commands = [
   Command {
@@ -12,14 +12,20 @@ pub live commands = [
     label: "Open a door, and then pick the farthest stranger",
     keys: "d",
   },
-  Command { id: Control.cancel, label: "Dismiss the waiting attendant", keys: "escape" },
+  Command {
+    id: Control.cancel,
+    label: "Leave a replay, or dismiss a waiting attendant",
+    keys: "escape",
+  },
+  Command { id: Control.replay, label: "Replay the latest result", keys: "r" },
   Command { id: Control.pause, label: "Pause or resume", keys: "k" },
 ]
 
 pub fn operate(control: Control) {
   match control {
     :next_move => if studio.is_choosing { studio.pick_farthest() } else { studio.open_any_door() }
-    :cancel => studio.dismiss()
+    :cancel => if studio.is_replaying { studio.go_live() } else { studio.dismiss() }
+    :replay => if studio.is_replaying { studio.go_live() } else { studio.show_latest() }
     :pause => studio.toggle_pause()
   }
 }
@@ -38,7 +44,20 @@ pub view Controls() {
     if studio.is_choosing {
       <button class="ghost" on.click={studio.dismiss()}>"Never mind"</button>
     }
+    <button disabled={studio.covered.results.is_empty()} on.click={operate(:replay)}>
+      <Icon name={if studio.is_replaying { icons.radio } else { icons.rewind }}/>
+      if studio.is_replaying { "Back to live" } else { "Replay" }
+    </button>
     <span class="gap"></span>
+    <label>
+      <input
+        type="checkbox"
+        role="switch"
+        checked={studio.replays_by_itself}
+        on.change={studio.set_replays_by_itself(checked)}
+      />
+      "Auto replay"
+    </label>
     <div class="segmented" role="group" aria-label="Camera">
       <button aria-pressed={framing.operator == :director} on.click={framing.hand_to(:director)}>
         "Director"

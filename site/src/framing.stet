@@ -29,6 +29,7 @@ pub fn update(seconds: F64, width: F64, height: F64) {
 }
 
 pub fn steer(motion: Motion) {
+  if studio.is_replaying { return }
   shot = @lens.dragged(point(motion.x, motion.y), point(motion.dx, motion.dy), motion.scale)
 
   // A drag that has nowhere to go is most likely a sloppy click, so it doesn't take the camera.

@@ -8,6 +8,7 @@ import ./paint/aiming
 import ./paint/brush { Brush }
 import ./paint/figures
 import ./paint/lanes
+import ./paint/replays
 import ./paint/scene
 import ./rules/units { Point, point }
 import ./studio
@@ -59,7 +60,11 @@ fn animate(canvas: HTMLCanvasElement) {
     studio.pass(seconds)
     fit(canvas, brush)
     framing.update(seconds, F64(canvas.client_width), F64(canvas.client_height))
-    draw_live(brush)
+    if studio.showing is some(showing) {
+      replays.draw(brush, showing, framing.lens.width, framing.lens.height)
+    } else {
+      draw_live(brush)
+    }
   }
 }
 

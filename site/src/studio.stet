@@ -3,6 +3,8 @@ import ./broadcast/booth { Booth }
 import ./broadcast/coverage { Coverage }
 import ./broadcast/director { Director }
 import ./broadcast/picking { Target }
+import ./broadcast/race { Result }
+import ./broadcast/replay { Replay }
 import ./rules/cast { PersonId }
 import ./rules/layout { DoorId }
 import ./rules/plaza { Plaza, Step }
@@ -13,23 +15,41 @@ const warm_up_time = 40 * ticks_per_second
 
 pub var covered = Coverage(opening_plaza())
 pub var gallery = Director {}
-pub var commentary = Booth(warm_up_time)
+var commentary = Booth(warm_up_time)
 
 // How far the picture has got from the tick before the plaza's latest, from 0 to 1.
 var fraction = 0.0
 
 pub var is_paused = false
 
+// The plaza waits while there's a replay on, so that the viewer misses nothing.
+pub var showing: Replay? = none
+pub var replays_by_itself = true
+
 // Why the viewer's last click did nothing.
 var objection: Text? = none
 
 pub live is_choosing = @covered.plaza().waiting_door() is not none
 pub live is_calm = @covered.plaza().is_calm()
-pub live joggers = @covered.plaza().joggers()
-pub live open_doors = @covered.plaza().doors.count(state => state is not :shut(_, _))
+pub live joggers = plaza_on_air().joggers()
+pub live open_doors = plaza_on_air().doors.count(state => state is not :shut(_, _))
+pub live is_replaying = @showing is not none
+pub live caption = @showing?.caption() else @commentary.caption
+
+pub live race_on_air = if @showing is some(showing) {
+  some(showing.standings())
+} else {
+  @gallery.featured
+}
+
 pub live prompt = @objection else advice()
 
+fn plaza_on_air() -> Plaza {
+  if @showing is some(showing) { showing.plaza() } else { @covered.plaza() }
+}
+
 fn advice() -> Text {
+  if @is_replaying { return "" }
   if @is_choosing { return "Now click someone absurdly far away." }
   if @is_paused { return "Paused." }
   if @is_calm { "Click a door, and an attendant will hold it open." } else { "" }
@@ -46,10 +66,17 @@ pub fn time() -> F64 { F64(@covered.plaza().now - 1) + @fraction }
 
 pub fn pass(seconds: F64) {
   if @is_paused { return }
+  if edit @showing is some(showing) {
+    showing.pass(seconds)
+    if showing.is_over() { go_live() }
+    return
+  }
+
   @fraction += seconds * F64(ticks_per_second)
   while @fraction >= 1.0 {
     @fraction -= 1.0
     apply(:tick)
+    consider_replay()
   }
 }
 
@@ -58,6 +85,34 @@ fn apply(step: Step) {
   @gallery.follow(@covered)
   @commentary.follow(@covered, @gallery)
 }
+
+// Two seconds after one of the viewer's own races, unless they're busy with another.
+fn consider_replay() {
+  if not @replays_by_itself or @is_choosing or @covered.races.any(running => running.is_viewers()) {
+    return
+  }
+
+  ended = @covered.plaza().now - 2 * ticks_per_second
+  for filed in @covered.results {
+    if filed.race.clock == ended and filed.race.is_viewers() and filed.race.has_failed_wave() {
+      show(filed)
+    }
+  }
+}
+
+pub fn show(filed: Result) {
+  @showing = Replay(filed)
+  @is_paused = false
+  @objection = none
+}
+
+pub fn show_latest() {
+  if @covered.results.last() is some(filed) { show(filed) }
+}
+
+pub fn go_live() { @showing = none }
+
+pub fn set_replays_by_itself(is_on: Bool) { @replays_by_itself = is_on }
 
 pub fn toggle_pause() { @is_paused = not @is_paused }
 
@@ -70,15 +125,17 @@ action object(text: Text) {
 }
 
 fn intervene(step: Step) {
+  go_live()
   @objection = none
   apply(step)
 }
 
 pub fn click(target: Target) {
+  if @is_replaying { return go_live() }
   match target {
     :door(id) => open(id)
     :person(runner) => pick(runner)
-    :nothing => {}
+    :nothing => if @is_choosing { object("There's nobody there. Click a person.") }
   }
 }
 

@@ -65,7 +65,7 @@ fn draw_checkers(brush: Brush, middle: Point, along: Point, across: Point) {
   }
 }
 
-pub fn draw_above(brush: Brush, lens: Lens, square: Plaza, time: F64, featured: Race?) {
+pub fn draw_above(brush: Brush, lens: Lens, square: Plaza, time: F64, featured: read Race?) {
   for id, someone in square.people {
     :jogging(jog) = someone.role else continue
     spoken = square.now - jog.started + id * 37

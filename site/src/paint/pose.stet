@@ -98,7 +98,7 @@ pub const hurdling = Pose {
 
 // "No, you go ahead."
 pub fn waving(phase: F64) -> Pose {
-  Pose { lean: -0.15, far_arm: limb(1.9, 2.5 + phase.sin() * 0.7), mouth: :grimace }
+  Pose { lean: 0.05, far_arm: limb(1.65, 2.1 + phase.sin() * 0.8), mouth: :grimace }
 }
 
 // A holder faces the doorway, and has the near hand on the door.
