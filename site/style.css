@@ -112,6 +112,7 @@ body, main { background: var(--night); }
 .scorebug .clock { min-width: 4.2rem; font-size: 1rem; font-weight: 700; text-align: right; }
 .scorebug .course { grid-column: span 2; line-height: 1.5rem; }
 
+.monitor { border: 2px solid var(--panel); }
 .monitor canvas { display: block; width: 100%; height: 6rem; }
 .monitor figcaption {
   display: flex;

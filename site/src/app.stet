@@ -14,9 +14,7 @@ view Page() {
     <header class="masthead">
       <h1>"The Long " <em>"Door Hold"</em></h1>
       <p class="tagline">"World Series of Obligation, from Courtesy Plaza"</p>
-      <p class="census">
-        "{studio.joggers} jogging · {studio.open_doors.with_noun("door", "doors")} held"
-      </p>
+      <p class="census">{studio.census}</p>
       <p class="on-air" class.off={studio.is_paused or studio.is_replaying}>
         {if studio.is_paused { "Paused" } else if studio.is_replaying { "Replay" } else { "Live" }}
       </p>

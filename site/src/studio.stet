@@ -31,8 +31,13 @@ var objection: Text? = none
 
 pub live is_choosing = @covered.plaza().waiting_door() is not none
 pub live is_calm = @covered.plaza().is_calm()
-pub live joggers = plaza_on_air().joggers()
-pub live open_doors = plaza_on_air().doors.count(state => state is not :shut(_, _))
+
+pub live census = if @showing is some(showing) {
+  head_count(showing.plaza())
+} else {
+  head_count(@covered.plaza())
+}
+
 pub live is_replaying = @showing is not none
 pub live caption = @showing?.caption() else @commentary.caption
 
@@ -44,8 +49,9 @@ pub live race_on_air = if @showing is some(showing) {
 
 pub live prompt = @objection else advice()
 
-fn plaza_on_air() -> Plaza {
-  if @showing is some(showing) { showing.plaza() } else { @covered.plaza() }
+fn head_count(square: Plaza) -> Text {
+  doors = square.doors.count(state => state is not :shut(_, _))
+  "{square.joggers()} jogging · {doors.with_noun("door", "doors")} held"
 }
 
 fn advice() -> Text {

@@ -8,14 +8,15 @@ pub fn on_stage(ground: Point, height: F64 = 0.0) -> Point {
   point(ground.x, ground.y * tilt - height)
 }
 
-// A shot shows at least `span` meters across, and half as many down.
-pub data Shot { focus: Point, span: F64 }
+// A shot shows at least `span` meters across, and half as many down. A close-up also has the place
+// where its subject stands.
+pub data Shot { focus: Point, span: F64, subject: Point? = none }
 
 pub const wide_shot = Shot { focus: point(50.0, 10.0), span: 104.0 }
 
 // A shot of someone who's standing at this place.
 pub fn close_shot(ground: Point, span: F64) -> Shot {
-  Shot { focus: on_stage(ground, height: 1.4), span }
+  Shot { focus: on_stage(ground, height: 1.4), span, subject: ground }
 }
 
 // A shot that has all of these places in it, with headroom for the graphics.

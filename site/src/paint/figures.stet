@@ -1,5 +1,6 @@
 // Works out how everyone in a plaza looks at one moment. `time` is in ticks, and lies between the
 // plaza's latest tick and the one before it, so that slow motion is smooth.
+import ../broadcast/camera { Lens, on_stage }
 import ../rules/cast { Burden, PersonId }
 import ../rules/door { Door }
 import ../rules/finish { Finish }
@@ -20,8 +21,9 @@ pub data Figure {
   phase: F64 = 0.0,
   burden: Burden = :nothing,
   spills: Int = 0,
-  // From 0 to 1.
+  // These three run from 0 to 1.
   blush: F64 = 0.0,
+  paleness: F64 = 0.0,
   opacity: F64 = 1.0,
   is_running: Bool = false,
   is_wading: Bool = false,
@@ -33,10 +35,16 @@ pub fn position(square: Plaza, id: PersonId, time: F64) -> Point {
   body.at - body.velocity * (F64(square.now) - time)
 }
 
-// Everyone who can be seen, from the back of the picture to the front.
-pub fn all(square: Plaza, time: F64) -> List<Figure> {
-  bystanders = 1.0 - 0.6 * excitement(square, time)
-  var figures = List.filled_by(cast.crowd_size, id => figure_of(square, id, time, bystanders))
+// Everyone who's in the picture, from the back to the front.
+pub fn all(square: Plaza, time: F64, lens: Lens) -> List<Figure> {
+  paleness = excitement(square, time)
+  var figures = List<Figure>()
+  for id, someone in square.people {
+    if lens.shows(on_stage(someone.body.at), 5.0) {
+      figures.push(figure_of(square, id, time, paleness))
+    }
+  }
+
   figures.retain(figure => figure.opacity > 0.0)
   for id, state in square.doors {
     offer = state.offer() else continue
@@ -51,8 +59,18 @@ pub fn all(square: Plaza, time: F64) -> List<Figure> {
     })
   }
 
+  if lens.shot.subject is some(subject) {
+    for edit figure in figures { figure.opacity *= clearance(figure.at - subject) }
+  }
+
   figures.sort_by(figure => (figure.at.y * 100.0).to_int_clamped(-10_000, 10_000))
   figures
+}
+
+// Whoever is at this offset from a close-up's subject turns see-through if they're in the way.
+fn clearance(offset: Point) -> F64 {
+  if offset.y < 0.01 { return 1.0 }
+  max(offset.x.abs() - 0.9, offset.y - 4.0).clamp(0.1, 1.0)
 }
 
 // This is 1 while there's a race on, so that those who aren't in it can fade into the background.
@@ -71,7 +89,7 @@ fn excitement(square: Plaza, time: F64) -> F64 {
   min(most, 1.0)
 }
 
-fn figure_of(square: Plaza, id: PersonId, time: F64, bystander_opacity: F64) -> Figure {
+fn figure_of(square: Plaza, id: PersonId, time: F64, paleness: F64) -> Figure {
   someone = square.people[id]
   velocity = someone.body.velocity
   phase = time * (if velocity.length() > 0.1 { 0.48 } else { 0.3 }) + F64(id)
@@ -85,7 +103,7 @@ fn figure_of(square: Plaza, id: PersonId, time: F64, bystander_opacity: F64) -> 
   }
 
   match someone.role {
-    :strolling => figure.opacity = presence(someone.errand, time) * bystander_opacity
+    :strolling => (figure.opacity, figure.paleness) = (presence(someone.errand, time), paleness)
     :jogging(jog) => figure.show_run(jog, square.now, time)
     :stranded(_) => (figure.pose, figure.blush) = (pose.stretching(phase), 0.7)
     :finished(done) => figure.show_finish(done, square.now)

@@ -6,7 +6,7 @@ test "everyone is drawn where they are, and only joggers are drawn running" {
   for _ in 0..400 {
     covered.apply(:tick)
     square = covered.plaza()
-    figures = all(square, F64(square.now))
+    figures = all(square, F64(square.now), Lens { shot: camera.wide_shot, width: 2.0, height: 1.0 })
     expect figures.count(figure => figure.id is none) == 1
     for figure in figures {
       someone = square.people[figure.id else continue]

@@ -4,9 +4,8 @@ import ../broadcast/camera { on_stage, tilt }
 import ../rules/layout { Building }
 import ../rules/luck { Luck }
 import ../rules/units { Point, point }
-import ./brush { Brush, shade }
+import ./brush { Brush, paving, shade }
 
-const paving = "#ecdcc0"
 const dice = Luck { bits: 5 }
 
 pub fn draw(brush: Brush) {

@@ -2,65 +2,20 @@
 import browser
 import math { pi }
 import ../broadcast/camera { on_stage }
-import ../rules/cast
-import ../rules/luck { Luck }
 import ../rules/units { Point, point }
 import ./brush { Brush, gold, ink, shade, white }
 import ./figures { Figure }
+import ./outfits { Outfit }
 import ./pose { Limb, limb }
 import ./props
 
-type Headgear = short | long | bun | bowler | bald | peaked_cap
-
-data Outfit {
-  coat: Text,
-  sleeve: Text,
-  trousers: Text,
-  skin: Text,
-  hair: Text,
-  headgear: Headgear,
-  size: F64,
-}
-
-const coats = [
-  ("#3d6fb4", "#2f5893"), ("#2f9088", "#23716b"), ("#e0913a", "#bb7426"), ("#7c5aa8", "#624489"),
-  ("#4a5572", "#363f58"), ("#d96f6f", "#b65656"), ("#6f9a4a", "#577b38"), ("#fafafa", "#ccd0da"),
-  ("#9a6b4f", "#7b533b"), ("#e58fb1", "#c47193"), ("#58b0d8", "#4191b6"),
-]
-
-const outfits: List<Outfit> = List.filled_by(cast.crowd_size, id => outfit_of(id))
-
-const uniform = Outfit {
-  coat: "#c8102e",
-  sleeve: "#9c0c24",
-  trousers: ink,
-  skin: "#e8b48c",
-  hair: "#c8102e",
-  headgear: :peaked_cap,
-  size: 1.2,
-}
-
-fn outfit_of(id: Int) -> Outfit {
-  dice = Luck { bits: 2 }.mixed_with(id)
-  (coat, sleeve) = dice.pick(0, coats)
-  Outfit {
-    coat,
-    sleeve,
-    trousers: dice.pick(1, ["#2b3350", "#46506b", "#5a4638", "#35577d"]),
-    skin: dice.pick(2, ["#f7cfae", "#eab58b", "#cf9565", "#a56c44", "#7a4c31"]),
-    hair: dice.pick(3, ["#241c1c", "#241c1c", "#59381f", "#b0602a", "#d9ad4e", "#9c9ca4"]),
-    headgear: dice.pick(4, [Headgear.short, :short, :long, :long, :bun, :bowler, :bald]),
-    size: dice.between(5, 0.88, 1.05),
-  }
-}
-
 // Faces and hands are left out unless `is_close`, since they'd be smaller than a pixel.
 pub fn draw(brush: Brush, figure: Figure, is_close: Bool) {
-  outfit = if figure.id is some(id) { outfits[id] } else { uniform }
+  outfit = outfits.worn_by(figure.id, figure.paleness)
   brush.placed(on_stage(figure.at), () => {
     brush.pen.global_alpha = figure.opacity
     brush.pen.scale(figure.facing * outfit.size, outfit.size)
-    brush.oval(shade, 0.0, 0.05, 0.55, 0.2)
+    if figure.paleness < 0.5 { brush.oval(shade, 0.0, 0.05, 0.55, 0.2) }
     if figure.burden == :sofa { draw_other_bearer(brush, figure, outfit, is_close) }
     draw_body(brush, figure, outfit, is_close)
     if figure.is_wading { draw_splash(brush, figure.phase) }
@@ -91,13 +46,18 @@ fn draw_body(brush: Brush, figure: Figure, outfit: Outfit, is_close: Bool) {
 
   hand =
     draw_limb(brush, outfit.sleeve, shoulder, props.carrying_arm(figure) else stance.near_arm, 0.4)
+  brush.pen.global_alpha = detail_opacity(figure)
   props.draw(brush, figure, hand)
+  brush.pen.global_alpha = figure.opacity
   if is_close {
     for at in [far_hand, hand] { brush.dot(outfit.skin, at.x, at.y, 0.12) }
   }
 
   if figure.has_newspaper { draw_newspaper(brush, figure.phase) }
 }
+
+// Props and faces have no washed-out colors, so they're made faint instead.
+fn detail_opacity(figure: Figure) -> F64 { figure.opacity * (1.0 - figure.paleness * 0.55) }
 
 fn direction(angle: F64) -> Point { point(angle.sin(), angle.cos()) }
 
@@ -120,13 +80,14 @@ fn draw_head(brush: Brush, figure: Figure, outfit: Outfit, is_close: Bool) {
 
   if outfit.headgear is :bowler | :peaked_cap {
     brush.rounded(outfit.hair, -0.29, -0.56, 0.62, 0.38, 0.14)
-    brush.box(if figure.id is none { gold } else { ink }, -0.38, -0.26, 0.88, 0.09)
+    brush.box(if figure.id is none { gold } else { outfit.trousers }, -0.38, -0.26, 0.88, 0.09)
   }
 
   if is_close { draw_face(brush, figure) }
 }
 
 fn draw_face(brush: Brush, figure: Figure) {
+  brush.pen.global_alpha = detail_opacity(figure)
   is_alarmed = figure.pose.mouth == :grimace
   for x in [0.05, 0.24] {
     if is_alarmed { brush.dot(white, x - 0.01, -0.05, 0.08) }

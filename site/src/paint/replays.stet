@@ -1,6 +1,6 @@
 // The replay's cameras, and what Des draws on the screen.
 import browser
-import ../broadcast/camera { Lens, close_shot, group_shot, on_stage }
+import ../broadcast/camera { Lens, Shot, close_shot, group_shot, on_stage }
 import ../broadcast/replay { Replay }
 import ../rules/layout
 import ../rules/run { wave_time }
@@ -16,7 +16,7 @@ pub fn draw(brush: Brush, showing: Replay, width: F64, height: F64) {
   shot = match showing.segment() {
     :wave => return draw_wave(brush, showing, width, height)
     :running => group_shot(doorway, race.lanes.map(lane => lane.position(showing.plaza().now)))
-    :finish => close_shot(doorway, 20.0)
+    :finish => Shot { focus: on_stage(doorway, height: 1.0), span: 22.0 }
     :breach => group_shot(doorway, [race.hold.run.position(race.clock)])
   }
 

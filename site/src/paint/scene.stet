@@ -30,8 +30,8 @@ pub fn through(brush: Brush, lens: Lens, draw: fn()) {
 
 // `paint_ground` adds whatever belongs under people's feet.
 pub fn draw(brush: Brush, lens: Lens, square: Plaza, time: F64, paint_ground: fn()) {
-  var everyone = figures.all(square, time)
-  everyone.retain(figure => lens.shows(on_stage(figure.at), 5.0))
+  var everyone = figures.all(square, time, lens)
+  in_view = Building.all.filter(building => lens.shows(on_stage(building.along(0.5)), 17.0))
   is_close = lens.scale() > 20.0
 
   ground.draw(brush)
@@ -40,12 +40,12 @@ pub fn draw(brush: Brush, lens: Lens, square: Plaza, time: F64, paint_ground: fn
     if lens.shows(on_stage(piece.at), 4.0) { props.draw_litter(brush, piece, time) }
   }
 
-  for building in Building.all { buildings.draw_walls(brush, building) }
+  for building in in_view { buildings.draw_walls(brush, building) }
   for figure in everyone {
     if layout.is_indoors(figure.at) { people.draw(brush, figure, is_close) }
   }
 
-  for building in Building.all { buildings.draw_glass(brush, building) }
+  for building in in_view { buildings.draw_glass(brush, building) }
   for id, state in square.doors {
     buildings.draw_door(brush, id, openness(state, id, everyone, time))
   }
