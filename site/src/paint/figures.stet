@@ -106,7 +106,7 @@ fn figure_of(square: Plaza, id: PersonId, time: F64, paleness: F64) -> Figure {
     :strolling => (figure.opacity, figure.paleness) = (presence(someone.errand, time), paleness)
     :jogging(jog) => figure.show_run(jog, square.now, time)
     :stranded(_) => (figure.pose, figure.blush) = (pose.stretching(phase), 0.7)
-    :finished(done) => figure.show_finish(done, square.now)
+    :finished(done) => figure.show_finish(done, square.now, paleness)
     :holding(held) => {
       figure.facing = holder_facing(held)
       figure.pose = holder_pose(square.doors[held], square.now, time)
@@ -141,10 +141,10 @@ fn Figure.show_run(edit self, jog: Run, now: Int, time: F64) {
   }
 }
 
-fn Figure.show_finish(edit self, done: Finish, now: Int) {
-  @blush = 0.6
+fn Figure.show_finish(edit self, done: Finish, now: Int, paleness: F64) {
   @spills = done.run.spills(now)
   stage = done.stage(now)
+  if stage == :obliged { @paleness = paleness * 0.7 } else { @blush = 0.6 }
   if stage == :sneaking { @pose = pose.sneaking(@phase) }
   @has_newspaper = stage == :lurking and @at == done.lobby_spot
 }

@@ -10,8 +10,8 @@ import ./brush { Brush, gold, ink, white }
 import ./figures
 import ./tags
 
-const track_color = "#d9533c"
-const other_color = "#1f8fe0"
+const track_color = "#6dbbec"
+const other_color = "#f0654a"
 
 const apologies = [
   "Sorry!", "Oh, me?", "Coming!", "Thanks!", "So sorry!", "Nearly there!", "Too kind!",
@@ -26,7 +26,7 @@ pub fn draw_below(brush: Brush, square: Plaza, time: F64, featured: DoorId?) {
     (bold, faint) = if jog.door == featured {
       (gold, white)
     } else {
-      (other_color, "rgb(31 143 224 / 0.3)")
+      (other_color, "rgb(240 101 74 / 0.3)")
     }
 
     lane = [at, on_stage(doorway(jog.door))]
@@ -51,7 +51,7 @@ fn draw_track(brush: Brush, jog: Run) {
     mark = finish + outward * F64(tens * 10)
     brush.line(white, 0.1, [on_stage(mark + side), on_stage(mark - side)])
     nearer_side = if side.y > 0.0 { side } else { -side }
-    brush.words("#a63826", "{tens * 10}", on_stage(mark + nearer_side * 1.7), 1.2)
+    brush.words("#1f6ea3", "{tens * 10}", on_stage(mark + nearer_side * 1.7), 1.2)
   }
 }
 
@@ -66,19 +66,7 @@ fn draw_checkers(brush: Brush, middle: Point, along: Point, across: Point) {
 }
 
 pub fn draw_above(brush: Brush, lens: Lens, square: Plaza, time: F64, featured: read Race?) {
-  for id, someone in square.people {
-    :jogging(jog) = someone.role else continue
-    spoken = square.now - jog.started + id * 37
-    if not jog.is_intended and spoken % 260 < 22 {
-      tags.draw_speech(
-        brush,
-        lens,
-        overhead(square, id, time),
-        apologies[spoken / 260 % apologies.size],
-      )
-    }
-  }
-
+  draw_apologies(brush, lens, square, time)
   shown = featured else return
   for index, lane in reverse shown.lanes {
     if square.people[lane.runner].role != :jogging(lane) { continue }
@@ -88,6 +76,20 @@ pub fn draw_above(brush: Brush, lens: Lens, square: Plaza, time: F64, featured: 
     } else {
       draw_lane_number(brush, lens, figures.position(square, lane.runner, time), index + 1)
     }
+  }
+}
+
+// The pack takes turns to apologize, and nobody talks over a neighbor.
+fn draw_apologies(brush: Brush, lens: Lens, square: Plaza, time: F64) {
+  var taken = List<Point>()
+  for id, someone in square.people {
+    :jogging(jog) = someone.role else continue
+    turn = square.now - jog.started + id * 37
+    if jog.is_intended or turn % 260 >= 22 { continue }
+    at = overhead(square, id, time)
+    if taken.any(other => (other - at).length() * lens.scale() < 100.0) { continue }
+    taken.push(at)
+    tags.draw_speech(brush, lens, at, apologies[turn / 260 % apologies.size])
   }
 }
 

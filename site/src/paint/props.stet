@@ -8,6 +8,7 @@ import ./figures { Figure }
 import ./pose { Limb, limb }
 
 const coffee = "#7a4a28"
+const stain = "rgb(150 90 35 / 0.5)"
 const orange = "#f58a1f"
 
 // How the near arm has to be held for this load, if it isn't free.
@@ -127,9 +128,10 @@ pub fn draw_litter(brush: Brush, piece: Litter, time: F64) {
       :oranges => brush.dot(orange, 0.0, 0.0, 0.2)
       :papers => brush.box(white, -0.3, -0.2, 0.6, 0.4)
       :sofa => brush.rounded("#f7c548", -0.35, -0.3, 0.7, 0.6, 0.15)
+      :coffee if flight < 1.0 => brush.dot(coffee, 0.0, 0.0, 0.16)
       else => {
-        brush.oval(coffee, 0.0, 0.0, if flight < 1.0 { 0.16 } else { 0.42 }, 0.17)
-        brush.oval(coffee, 0.55, 0.15, 0.12, 0.08)
+        brush.oval(stain, 0.0, 0.0, 0.5, 0.24)
+        brush.oval(stain, 0.65, 0.2, 0.16, 0.09)
       }
     }
   })

@@ -10,7 +10,12 @@ pub data Litter { burden: Burden, at: Point, dropped: Int }
 pub fn update(edit pieces: List<Litter>, people: [Person], now: Int) {
   pieces.retain(piece => now < piece.dropped + litter_time)
   for someone in people {
-    :jogging(jog) = someone.role else continue
+    jog = match someone.role {
+      :jogging(run) => run
+      :finished(done) => done.run
+      :strolling | :stranded(_) | :holding(_) => continue
+    }
+
     if jog.spills(now) > jog.spills(now - 1) {
       pieces.push(Litter { burden: cast.burden(jog.runner), at: someone.body.at, dropped: now })
     }

@@ -4,7 +4,6 @@ import ./door { Door, Hold, joining_time }
 import ./finish { Finish, debt_time }
 import ./layout { DoorId, Obstacle, door_count, doorway }
 import ./luck { Luck }
-import ./round { Round }
 import ./run { Run }
 import ./sight
 import ./units { meters_between, ticks_per_second }
@@ -47,14 +46,15 @@ pub fn Person.run_to(
   Run(id, @body.at, target, now, is_intended, @errand.building == layout.building_of(target))
 }
 
-// Whether they're close enough to the line of sight to think that it ends at them. Someone who was
-// going to that building anyway needs much less encouragement, and everyone gets jumpier with each
-// round.
-pub fn Person.is_in_line(self, target: DoorId, runner_at: units.Point, round: Round) -> Bool {
-  readiness = if @errand.building == layout.building_of(target) { 7.0 } else { 1.2 }
-  reach = readiness + 2.2 * F64(round)
-  sight.distance_from_line(@body.at, doorway(target), runner_at) < reach
-    and meters_between(@body.at, doorway(target)) > 8.0
+// Whether they're close enough to the line of sight to think that it ends at them. The farther off
+// they are, the harder it is to tell. Someone who was going to that building anyway needs much less
+// encouragement, and everyone gets jumpier with each round.
+fn Person.is_in_line(self, hold: Hold) -> Bool {
+  target = hold.run.door
+  meters = meters_between(@body.at, doorway(target))
+  readiness = if @errand.building == layout.building_of(target) { 0.2 } else { 0.075 }
+  reach = meters * (readiness + 0.04 * F64(hold.offer.round))
+  meters > 8.0 and sight.distance_from_line(@body.at, doorway(target), hold.run.from) < reach
 }
 
 // The held door that they've just decided was meant for them, if there is one.
@@ -76,10 +76,7 @@ fn Person.misread_door(
   for target, state in doors {
     :held(hold) = state else continue
     if now > hold.run.started + joining_time { continue }
-    if @is_in_line(target, hold.run.from, hold.offer.round)
-        and sight.can_see(@body.at, target, obstacles) {
-      return target
-    }
+    if @is_in_line(hold) and sight.can_see(@body.at, target, obstacles) { return target }
   }
 
   none

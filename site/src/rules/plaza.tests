@@ -56,7 +56,11 @@ test "a pack forms along the line of sight, and the door is held until all of it
   })
 
   expect pack.size > 5 and pack.count(run => run.is_intended) == 1
-  expect pack.all(run => sight.distance_from_line(run.from, doorway(2), hold.run.from) < 7.0)
+  for jog in pack {
+    off_line = sight.distance_from_line(jog.from, doorway(2), hold.run.from)
+    expect off_line
+      < meters_between(jog.from, doorway(2)) * (if jog.wants_building { 0.2 } else { 0.075 })
+  }
 
   last_in = pack.map(run => run.due).max() else 0
   square.advance_to(last_in + 1)
