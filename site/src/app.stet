@@ -2,6 +2,7 @@ import widgets/shortcuts
 import ./controls { Controls }
 import ./scoreboard { Caption, Leaderboard, Monitor, Scorebug }
 import ./screen { Picture }
+import ./moves
 import ./studio
 
 view Page() {
@@ -21,7 +22,7 @@ view Page() {
     </header>
     <div class="stage">
       <Picture/>
-      <p class="prompt" class.silent={studio.prompt == ""} role="status">{studio.prompt}</p>
+      <p class="prompt" class.silent={moves.prompt == ""} role="status">{moves.prompt}</p>
       <div class="corner left">
         if studio.race_on_air is some(race) { <Scorebug race={race}/> }
         if studio.gallery.subject is some(id) and not studio.is_replaying { <Monitor id={id}/> }

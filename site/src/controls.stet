@@ -2,6 +2,7 @@
 import icons { Icon }
 import widgets/shortcuts { Command }
 import ./framing
+import ./moves
 import ./studio
 
 pub type Control = next_move | cancel | replay | pause
@@ -23,8 +24,8 @@ pub live commands = [
 
 pub fn operate(control: Control) {
   match control {
-    :next_move => if studio.is_choosing { studio.pick_farthest() } else { studio.open_any_door() }
-    :cancel => if studio.is_replaying { studio.go_live() } else { studio.dismiss() }
+    :next_move => if studio.is_choosing { moves.pick_farthest() } else { moves.open_any_door() }
+    :cancel => if studio.is_replaying { studio.go_live() } else { moves.dismiss() }
     :replay => if studio.is_replaying { studio.go_live() } else { studio.show_latest() }
     :pause => studio.toggle_pause()
   }
@@ -42,7 +43,7 @@ pub view Controls() {
       }
     </button>
     if studio.is_choosing {
-      <button class="ghost" on.click={studio.dismiss()}>"Never mind"</button>
+      <button class="ghost" on.click={moves.dismiss()}>"Never mind"</button>
     }
     <button disabled={studio.covered.results.is_empty()} on.click={operate(:replay)}>
       <Icon name={if studio.is_replaying { icons.radio } else { icons.rewind }}/>

@@ -11,6 +11,7 @@ import ./paint/lanes
 import ./paint/replays
 import ./paint/scene
 import ./rules/units { Point, point }
+import ./moves
 import ./studio
 
 var pointers = gestures.Pointers.new()
@@ -29,7 +30,7 @@ pub view Picture() {
     on.mount={await animate(element)}
     on.pointerdown={@pointers.press(event)}
     on.pointermove={move_pointer(event)}
-    on.pointerup={if @pointers.lift(event) { studio.click(target_at(point(event.x, event.y))) }}
+    on.pointerup={if @pointers.lift(event) { moves.click(target_at(point(event.x, event.y))) }}
     on.pointercancel={@pointers.cancel(event)}
     on.wheel={turn_wheel(event)}
     on.pointerleave={@pointer = none}

@@ -2,11 +2,8 @@
 import ./broadcast/booth { Booth }
 import ./broadcast/coverage { Coverage }
 import ./broadcast/director { Director }
-import ./broadcast/picking { Target }
 import ./broadcast/race { Result }
 import ./broadcast/replay { Replay }
-import ./rules/cast { PersonId }
-import ./rules/layout { DoorId }
 import ./rules/plaza { Plaza, Step }
 import ./rules/units { ticks_per_second }
 
@@ -26,11 +23,7 @@ pub var is_paused = false
 pub var showing: Replay? = none
 pub var replays_by_itself = true
 
-// Why the viewer's last click did nothing.
-var objection: Text? = none
-
 pub live is_choosing = @covered.plaza().waiting_door() is not none
-pub live is_calm = @covered.plaza().is_calm()
 
 pub live census = if @showing is some(showing) {
   head_count(showing.plaza())
@@ -47,18 +40,9 @@ pub live race_on_air = if @showing is some(showing) {
   @gallery.featured
 }
 
-pub live prompt = @objection else advice()
-
 fn head_count(square: Plaza) -> Text {
   doors = square.doors.count(state => state is not :shut(_, _))
   "{square.joggers()} jogging · {doors.with_noun("door", "doors")} held"
-}
-
-fn advice() -> Text {
-  if @is_replaying { return "" }
-  if @is_choosing { return "Now click someone absurdly far away." }
-  if @is_paused { return "Paused." }
-  if @is_calm { "Click a door, and an attendant will hold it open." } else { "" }
 }
 
 fn opening_plaza() -> Plaza {
@@ -86,7 +70,7 @@ pub fn pass(seconds: F64) {
   }
 }
 
-fn apply(step: Step) {
+pub fn apply(step: Step) {
   @covered.apply(step)
   @gallery.follow(@covered)
   @commentary.follow(@covered, @gallery)
@@ -109,7 +93,6 @@ fn consider_replay() {
 pub fn show(filed: Result) {
   @showing = Replay(filed)
   @is_paused = false
-  @objection = none
 }
 
 pub fn show_latest() {
@@ -121,65 +104,3 @@ pub fn go_live() { @showing = none }
 pub fn set_replays_by_itself(is_on: Bool) { @replays_by_itself = is_on }
 
 pub fn toggle_pause() { @is_paused = not @is_paused }
-
-action object(text: Text) {
-  restart if running
-
-  @objection = text
-  await sleep(4s)
-  @objection = none
-}
-
-fn intervene(step: Step) {
-  go_live()
-  @objection = none
-  apply(step)
-}
-
-pub fn click(target: Target) {
-  if @is_replaying { return go_live() }
-  match target {
-    :door(id) => open(id)
-    :person(runner) => pick(runner)
-    :nothing => if @is_choosing { object("There's nobody there. Click a person.") }
-  }
-}
-
-fn open(id: DoorId) {
-  if @covered.plaza().waiting_door() == id { return }
-  match @covered.plaza().doors[id] {
-    :shut(_, _) => intervene(:open(id))
-    :offered(_) | :held(_) => object("That door is already being held. Try another.")
-  }
-}
-
-fn pick(runner: PersonId) {
-  id = @covered.plaza().waiting_door()
-    else return object("Nobody jogs for a shut door. Click a door first.")
-  reason = @covered.plaza().refusal(id, runner) else return intervene(:catch_eye(id, runner))
-  name = cast.name(runner)
-  object(match reason {
-    :too_close => "{name} is too close. That would just be manners."
-    :out_of_sight => "{name} can't see the door from there."
-    :busy | :not_offered => "{name} is otherwise engaged."
-  })
-}
-
-pub fn open_any_door() {
-  first = Random.below(layout.door_count)
-  for offset in 0..layout.door_count {
-    id = (first + offset) % layout.door_count
-    if @covered.plaza().doors[id] is :shut(_, _) { return open(id) }
-  }
-
-  object("Every door is being held.")
-}
-
-pub fn pick_farthest() {
-  id = @covered.plaza().waiting_door() else return
-  farthest =
-    @covered.plaza().candidates(id).last() else return object("Nobody can see that door just now.")
-  pick(farthest)
-}
-
-pub fn dismiss() { intervene(:dismiss) }

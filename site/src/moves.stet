@@ -1,0 +1,83 @@
+// What the viewer can do to the plaza, and what they're told about it.
+import ./broadcast/picking { Target }
+import ./rules/cast { PersonId }
+import ./rules/layout { DoorId }
+import ./rules/plaza { Step }
+import ./studio
+
+// Why the viewer's last click did nothing.
+var objection: Text? = none
+
+pub live prompt = if studio.is_replaying { "" } else { @objection else advice() }
+
+fn advice() -> Text {
+  if studio.is_choosing { return "Now click someone absurdly far away." }
+  if studio.is_paused { return "Paused." }
+  if studio.covered.plaza().is_calm() {
+    "Click a door, and an attendant will hold it open."
+  } else {
+    ""
+  }
+}
+
+action object(text: Text) {
+  restart if running
+
+  @objection = text
+  await sleep(4s)
+  @objection = none
+}
+
+fn intervene(step: Step) {
+  studio.go_live()
+  @objection = none
+  studio.apply(step)
+}
+
+pub fn click(target: Target) {
+  if studio.is_replaying { return studio.go_live() }
+  match target {
+    :door(id) => open(id)
+    :person(runner) => pick(runner)
+    :nothing => if studio.is_choosing { object("There's nobody there. Click a person.") }
+  }
+}
+
+fn open(id: DoorId) {
+  if studio.covered.plaza().waiting_door() == id { return }
+  match studio.covered.plaza().doors[id] {
+    :shut(_, _) => intervene(:open(id))
+    :offered(_) | :held(_) => object("That door is already being held. Try another.")
+  }
+}
+
+fn pick(runner: PersonId) {
+  id = studio.covered.plaza().waiting_door()
+    else return object("Nobody jogs for a shut door. Click a door first.")
+  reason = studio.covered.plaza().refusal(id, runner) else return intervene(:catch_eye(id, runner))
+  name = cast.name(runner)
+  object(match reason {
+    :too_close => "{name} is too close. That would just be manners."
+    :out_of_sight => "{name} can't see the door from there."
+    :busy | :not_offered => "{name} is otherwise engaged."
+  })
+}
+
+pub fn open_any_door() {
+  first = Random.below(layout.door_count)
+  for offset in 0..layout.door_count {
+    id = (first + offset) % layout.door_count
+    if studio.covered.plaza().doors[id] is :shut(_, _) { return open(id) }
+  }
+
+  object("Every door is being held.")
+}
+
+pub fn pick_farthest() {
+  id = studio.covered.plaza().waiting_door() else return
+  farthest = studio.covered.plaza().candidates(id).last()
+    else return object("Nobody can see that door just now.")
+  pick(farthest)
+}
+
+pub fn dismiss() { intervene(:dismiss) }
