@@ -1,8 +1,8 @@
 import widgets/shortcuts
 import ./controls { Controls }
+import ./moves
 import ./scoreboard { Caption, Leaderboard, Monitor, Scorebug }
 import ./screen { Picture }
-import ./moves
 import ./studio
 
 view Page() {

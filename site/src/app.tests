@@ -171,3 +171,24 @@ test "Pause stops the clock" {
   wait(1s)
   expect text_of(tab, ".clock") == "2.0 s"
 }
+
+test "the pigeons break the eye contact, and the replay says where" {
+  set_time_limit(120s)
+  tab = tune_in()
+  expect tab.is_disabled("Send in the pigeons")
+  tab.press("p")
+  tab.press("d")
+  tab.press("d")
+  tab.click("Send in the pigeons")
+  expect tab.is_disabled("Send in the pigeons")
+  wait(2s)
+  expect text_of(tab, ".census") == "0 jogging · 0 doors held"
+  expect text_of(tab, ".intended .to-go") == "Let off"
+  expect text_of(tab, ".caption p").starts_with("Oh, it's the pigeons!")
+
+  // There was no wave, so there's no replay unless it's asked for.
+  expect not becomes_true(3s, () => text_of(tab, ".on-air") != "Live")
+  tab.click("Replay")
+  wait(250ms)
+  expect text_of(tab, ".caption p").ends_with("to go: the pigeons.")
+}

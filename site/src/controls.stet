@@ -5,7 +5,7 @@ import ./framing
 import ./moves
 import ./studio
 
-pub type Control = next_move | cancel | replay | pause
+pub type Control = next_move | cancel | pigeons | replay | pause
 
 pub live commands = [
   Command {
@@ -18,6 +18,7 @@ pub live commands = [
     label: "Leave a replay, or dismiss a waiting attendant",
     keys: "escape",
   },
+  Command { id: Control.pigeons, label: "Send in the pigeons", keys: "p" },
   Command { id: Control.replay, label: "Replay the latest result", keys: "r" },
   Command { id: Control.pause, label: "Pause or resume", keys: "k" },
 ]
@@ -26,6 +27,7 @@ pub fn operate(control: Control) {
   match control {
     :next_move => if studio.is_choosing { moves.pick_farthest() } else { moves.open_any_door() }
     :cancel => if studio.is_replaying { studio.go_live() } else { moves.dismiss() }
+    :pigeons => moves.send_pigeons()
     :replay => if studio.is_replaying { studio.go_live() } else { studio.show_latest() }
     :pause => studio.toggle_pause()
   }
@@ -45,6 +47,10 @@ pub view Controls() {
     if studio.is_choosing {
       <button class="ghost" on.click={moves.dismiss()}>"Never mind"</button>
     }
+    <button disabled={not moves.can_send_pigeons} on.click={operate(:pigeons)}>
+      <Icon name={icons.bird}/>
+      "Send in the pigeons"
+    </button>
     <button disabled={studio.covered.results.is_empty()} on.click={operate(:replay)}>
       <Icon name={if studio.is_replaying { icons.radio } else { icons.rewind }}/>
       if studio.is_replaying { "Back to live" } else { "Replay" }

@@ -3,12 +3,15 @@ import ./broadcast/picking { Target }
 import ./rules/cast { PersonId }
 import ./rules/layout { DoorId }
 import ./rules/plaza { Step }
+import ./rules/units { Point }
 import ./studio
 
 // Why the viewer's last click did nothing.
 var objection: Text? = none
 
 pub live prompt = if studio.is_replaying { "" } else { @objection else advice() }
+
+pub live can_send_pigeons = not studio.is_replaying and pigeon_target() is not none
 
 fn advice() -> Text {
   if studio.is_choosing { return "Now click someone absurdly far away." }
@@ -81,3 +84,17 @@ pub fn pick_farthest() {
 }
 
 pub fn dismiss() { intervene(:dismiss) }
+
+// A place on the featured runner's line of sight, far enough ahead for the flock to get there.
+fn pigeon_target() -> Point? {
+  race = try studio.gallery.featured
+  lead = race.hold.run
+  is_flock_busy = studio.covered.plaza().flock.is_flying(race.clock)
+  if is_flock_busy or race.ending is not none or race.is_in(lead) { return none }
+  layout.doorway(lead.door).mix(lead.position(race.clock), 0.35)
+}
+
+pub fn send_pigeons() {
+  if not @can_send_pigeons { return }
+  intervene(:crumbs(pigeon_target() else return))
+}
