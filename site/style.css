@@ -13,7 +13,17 @@
   --font-heading: "Avenir Next Condensed", "Arial Narrow", "Liberation Sans Narrow", "Roboto Condensed", sans-serif;
 }
 
-body, main { background: var(--night); }
+/* A broadcast looks the same in any room, so the look's surfaces are always the studio's navy. */
+:root, main.dark {
+  color-scheme: dark;
+  --background: var(--night);
+  --card: var(--panel);
+  --muted: var(--panel);
+  --secondary: var(--line);
+  --accent: var(--line);
+  --border: var(--line);
+  --muted-foreground: var(--quiet);
+}
 
 .masthead { display: flex; align-items: center; gap: 1rem; height: 3rem; padding: 0 1rem; }
 .masthead h1 {
@@ -22,6 +32,7 @@ body, main { background: var(--night); }
   text-transform: uppercase;
   white-space: nowrap;
 }
+.masthead a { font-size: 0.85rem; white-space: nowrap; }
 .masthead em { color: var(--gold); }
 .masthead p { margin: 0; color: var(--quiet); font-size: 0.85rem; }
 
@@ -180,3 +191,48 @@ body, main { background: var(--night); }
 .caption .speaker-marjorie { background: white; }
 .caption .speaker-des { background: #7fd0f5; }
 .caption p { margin: 0; font-size: clamp(1rem, 1.7vw, 1.5rem); line-height: 1.25; }
+
+.desk {
+  display: grid;
+  grid-template-columns: minmax(0, 1fr);
+  gap: 2.5rem;
+  max-width: 84rem;
+  margin: 0 auto;
+  padding: 2rem 1rem 4rem;
+}
+.desk h2 {
+  margin: 0 0 0.9rem;
+  padding-left: 0.6rem;
+  border-left: 4px solid var(--gold);
+  font: italic 700 1.4rem/1.1 var(--font-heading);
+  text-transform: uppercase;
+}
+
+.records {
+  display: grid;
+  grid-template-columns: repeat(auto-fit, minmax(10.5rem, 1fr));
+  gap: 0.6rem;
+  margin: 0;
+  padding: 0;
+}
+.records li {
+  display: flex;
+  flex-direction: column;
+  align-items: start;
+  gap: 0.3rem;
+  margin: 0;
+  padding: 0.9rem;
+  background: var(--panel);
+}
+.records h3 { margin: 0; font: 700 0.85rem var(--font-sans); }
+.records strong { color: var(--gold); font: italic 700 2rem var(--font-heading); }
+.records span { flex: 1; margin-bottom: 0.3rem; color: var(--quiet); font-size: 0.85rem; }
+
+.handbook {
+  display: grid;
+  grid-template-columns: repeat(auto-fit, minmax(17rem, 1fr));
+  gap: 2.5rem;
+}
+.handbook li, .handbook p { margin-top: 0.5rem; }
+.rounds { display: grid; grid-template-columns: 1fr auto; gap: 0.4rem; }
+.rounds dd { margin: 0; text-align: right; }

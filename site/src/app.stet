@@ -1,5 +1,6 @@
 import widgets/shortcuts
 import ./controls { Controls }
+import ./desk { Handbook, Records, Results }
 import ./moves
 import ./scoreboard { Caption, Leaderboard, Monitor, Scorebug }
 import ./screen { Picture }
@@ -12,9 +13,10 @@ view Page() {
     class="dark"
     on.keydown={if @listener.press(event, controls.commands) is some(id) { controls.operate(id) }}
   >
-    <header class="masthead">
+    <header id="top" class="masthead">
       <h1>"The Long " <em>"Door Hold"</em></h1>
       <p class="tagline">"World Series of Obligation, from Courtesy Plaza"</p>
+      <a href="#records">"Records and results"</a>
       <p class="census">{studio.census}</p>
       <p class="on-air" class.off={studio.is_paused or studio.is_replaying}>
         {if studio.is_paused { "Paused" } else if studio.is_replaying { "Replay" } else { "Live" }}
@@ -33,5 +35,10 @@ view Page() {
     </div>
     <Caption line={studio.caption}/>
     <Controls/>
+    <div class="desk">
+      <Records/>
+      <Results/>
+      <Handbook/>
+    </div>
   </main>
 }

@@ -192,3 +192,31 @@ test "the pigeons break the eye contact, and the replay says where" {
   wait(250ms)
   expect text_of(tab, ".caption p").ends_with("to go: the pigeons.")
 }
+
+test "the results and the records give what the scoreboard showed, and each can be watched" {
+  set_time_limit(120s)
+  tab = tune_in()
+  expect tab.count(css(".records span", text: "Still to be set")) == 6
+  expect text_of(tab, "#results p").starts_with("Nobody has been inconvenienced yet.")
+  start_short_race(tab)
+  name = text_of(tab, ".intended .name")
+  distance = text_of(tab, ".intended .to-go")
+  expect becomes_true(20s, () => tab.count(css("#results tbody tr")) == 1)
+  tab.click("Pause")
+
+  time = text_of(tab, ".clock")
+  pack = number_in(text_of(tab, ".tally")).to_int_clamped()
+  expect text_of(tab, ".tally") == "{pack} of {pack} in"
+  expect text_of(tab, "#results td")
+    .contains("{name}|Opening heat|Tax Office|The attendant|{distance}|{time}|{pack}|All in")
+  expect tab.texts(css(".records strong"))[1..3] == [time, pack.with_noun("runner", "runners")]
+  expect tab.texts(css(".records span"))[1] == "The attendant, hold 1"
+
+  for button in ["Watch hold 1", "Watch: Biggest pack"] {
+    tab.click(button)
+    expect text_of(tab, ".on-air") == "Replay"
+      and text_of(tab, ".course") == "Tax Office · {distance}"
+    tab.click("Back to live")
+    expect text_of(tab, ".on-air") == "Live"
+  }
+}

@@ -1,0 +1,20 @@
+import ./helpers { hotel_race }
+
+test "a row has the race's own figures" {
+  var race = hotel_race(448, ending: :everyone_in)
+  race.lanes[2].wants_building = true
+  expect row_for(race) == ResultRow {
+    number: 1,
+    runner: "E. Chen",
+    round: "Opening heat",
+    venue: "Grand Hotel",
+    holder: "The attendant",
+    centimeters: 6000,
+    ticks: 348,
+    pack: 3,
+    outcome: "All in, 1 on purpose",
+  }
+}
+
+expect outcome(hotel_race(345, ending: :broken(:balloons)))
+  == "Cut off by the balloon seller, with 2 in"
