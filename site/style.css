@@ -236,3 +236,48 @@
 .handbook li, .handbook p { margin-top: 0.5rem; }
 .rounds { display: grid; grid-template-columns: 1fr auto; gap: 0.4rem; }
 .rounds dd { margin: 0; text-align: right; }
+
+/* In a low window the graphics shrink, so that they stay clear of the doors. */
+@media (min-width: 56rem) and (max-height: 46rem) { .corner { zoom: 0.85; } }
+
+/* A narrow screen has no sky to spare, so the graphics go below the controls. */
+@media (max-width: 56rem) {
+  main { display: grid; grid-template-columns: minmax(0, 5fr) minmax(0, 6fr); align-items: start; }
+  main > *, .stage > canvas { grid-column: span 2; }
+  .stage { display: contents; }
+  .masthead { gap: 0.5rem; padding: 0 0.5rem; }
+  .masthead h1 { font-size: 1.1rem; }
+  .masthead p { font-size: 0.65rem; }
+  .masthead .census { white-space: normal; text-align: right; }
+  .masthead .tagline, .masthead a { display: none; }
+  .prompt {
+    top: 3.3rem;
+    width: max-content;
+    max-width: 94%;
+    padding: 0.3rem 0.8rem;
+    font-size: 0.8rem;
+  }
+  .caption {
+    flex-direction: column;
+    align-items: start;
+    gap: 0.3rem;
+    min-height: 6.4rem;
+    padding: 0.5rem;
+  }
+  .caption b { width: 8rem; padding: 0.1rem 0; font-size: 0.8rem; }
+  .controls { padding: 0.5rem; }
+  .controls > button { flex: auto; }
+  .controls .primary { min-width: 0; }
+  .controls .gap { flex-basis: 100%; }
+  .corner.left, .corner.right {
+    position: static;
+    order: 1;
+    width: auto;
+    margin: 0 0.25rem;
+    grid-template-columns: minmax(0, 1fr);
+    font-size: 0.7rem;
+  }
+  .corner h2, .scorebug .clock { font-size: 0.85rem; }
+  .monitor figcaption { flex-wrap: wrap; }
+  .desk { order: 2; width: 100%; }
+}

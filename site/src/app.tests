@@ -220,3 +220,19 @@ test "the results and the records give what the scoreboard showed, and each can 
     expect text_of(tab, ".on-air") == "Live"
   }
 }
+
+test "the page fits a phone, with a race on" {
+  tab = tune_in()
+  tab.resize(360, 740)
+  tab.click("Open a door")
+  tab.click("Pick the farthest stranger")
+  wait(2s)
+  expect tab.is_visible(css(".leaderboard")) and not tab.overflows_horizontally(css("html"))
+}
+
+test "nothing that's pressed at random breaks the broadcast" {
+  set_time_limit(120s)
+  tab = tune_in()
+  tab.run_random_steps(30)
+  expect tab.is_visible(css(".stage > canvas"))
+}
