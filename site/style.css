@@ -277,7 +277,7 @@
     grid-template-columns: minmax(0, 1fr);
     font-size: 0.7rem;
   }
-  .corner h2, .scorebug .clock { font-size: 0.85rem; }
+  .corner h2, .scorebug .clock { min-width: 0; font-size: 0.8rem; white-space: nowrap; }
   .monitor figcaption { flex-wrap: wrap; }
   .desk { order: 2; width: 100%; }
 }

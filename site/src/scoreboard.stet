@@ -38,7 +38,7 @@ pub view Leaderboard(race: Race) {
       <span class="tally">"{race.finishers().size} of {race.lanes.size} in"</span>
     </header>
     <ol>
-      for (number, lane) in race.leaderboard(5) key number {
+      for (number, lane) in race.leaderboard() key number {
         <Reading race={race} number={number} lane={lane}/>
       }
     </ol>

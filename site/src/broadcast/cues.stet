@@ -103,7 +103,8 @@ fn news(race: Race) -> List<Cue> {
     return [about(race, lead, :refusal)]
   }
 
-  if race.lanes.size > 2 { [about(race, lead, :pack, "{race.lanes.size - 1}")] } else { [] }
+  is_pack_news = race.lanes.size > 2 and race.finishers().size * 3 < race.lanes.size
+  if is_pack_news { [about(race, lead, :pack, "{race.lanes.size - 1}")] } else { [] }
 }
 
 fn analysis(race: Race) -> List<Cue> {

@@ -42,7 +42,7 @@ pub fn Race.has_failed_wave(self) -> Bool { @hold.run.waved(@clock) == wave_time
 
 // The lanes that are worth a row on the screen: the intended runner, and then whoever is still out
 // there and most embarrassed. Each comes with its number.
-pub fn Race.leaderboard(self, rows: Size) -> List<(Int, Run)> {
+pub fn Race.leaderboard(self, rows: Size = 5) -> List<(Int, Run)> {
   var board = List<(Int, Run)>()
   for index, lane in @lanes { board.push((index + 1, lane)) }
   board.sort_by(((_, lane)) => (not lane.is_intended, @is_in(lane), -lane.embarrassment(@clock)))

@@ -1,7 +1,7 @@
 import ./helpers { hotel_race }
 
 fn lane_order(clock: Int, rows: Size) -> List<Int> {
-  hotel_race(clock).leaderboard(rows).map(row => row.0)
+  hotel_race(clock).leaderboard(rows: rows).map(row => row.0)
 }
 
 test "the leaderboard has the intended runner, then the most embarrassed, then those who are in" {

@@ -68,13 +68,15 @@ fn draw_checkers(brush: Brush, middle: Point, along: Point, across: Point) {
 pub fn draw_above(brush: Brush, lens: Lens, square: Plaza, time: F64, featured: read Race?) {
   draw_apologies(brush, lens, square, time)
   shown = featured else return
-  for index, lane in reverse shown.lanes {
+
+  // Only those on the leaderboard are labeled, or the labels would hide the pack.
+  for (number, lane) in reverse shown.leaderboard() {
     if square.people[lane.runner].role != :jogging(lane) { continue }
     if lane.is_intended {
       text = "{cast.name(lane.runner)} · {distance_text(lane.centimeters_left(square.now))}"
       tags.draw(brush, lens, overhead(square, lane.runner, time), text, gold)
-    } else {
-      draw_lane_number(brush, lens, figures.position(square, lane.runner, time), index + 1)
+    } else if lens.scale() > 7.0 {
+      draw_lane_number(brush, lens, figures.position(square, lane.runner, time), number)
     }
   }
 }

@@ -22,7 +22,7 @@ pub fn draw(brush: Brush, showing: Replay, width: F64, height: F64) {
 
   lens = Lens { shot, width, height }
   film(brush, lens, showing, () => {
-    lanes.draw_above(brush, lens, showing.plaza(), showing.time, race)
+    lanes.draw_above(brush, lens, showing.plaza(), showing.time, showing.standings())
     if showing.segment() == :breach { ring_culprit(brush, showing) }
   })
 }
