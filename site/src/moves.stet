@@ -26,6 +26,7 @@ fn advice() -> Text {
 action object(text: Text) {
   restart if running
 
+  studio.go_live()
   @objection = text
   await sleep(4s)
   @objection = none

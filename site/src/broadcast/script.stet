@@ -60,7 +60,7 @@ fn wordings(cue: Cue) -> List<List<Line>> {
     ]
     :broken => [
       marjorie("Oh, it's {figure}! Eye contact is broken, and the door is shut!")
-        + des("Watch {who} turn that into a stretch. Was never jogging. Never heard of it."),
+        + des("And {who} turned it straight into a stretch. Was never jogging. Never heard of it."),
       marjorie("Cut off by {figure}! {holder} lets go, and is entitled to."),
     ]
     :record => [

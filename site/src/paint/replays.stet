@@ -4,6 +4,7 @@ import ../broadcast/camera { Lens, Shot, close_shot, group_shot, on_stage }
 import ../broadcast/replay { Replay }
 import ../rules/layout
 import ../rules/run { wave_time }
+import ../rules/traffic
 import ../rules/units { Point, point }
 import ./brush { Brush, gold, ink, white }
 import ./figures
@@ -39,7 +40,7 @@ fn film(brush: Brush, lens: Lens, showing: Replay, annotate: fn()) {
 }
 
 fn ring_culprit(brush: Brush, showing: Replay) {
-  for obstacle in showing.plaza().obstacles() {
+  for obstacle in traffic.obstacles(showing.time, showing.plaza().flock) {
     if showing.race.ending == :broken(obstacle.thing) {
       brush.ring("#d81e3f", 0.35, on_stage(obstacle.at, height: 2.5), 4.2, 4.2)
     }

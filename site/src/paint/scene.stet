@@ -72,10 +72,8 @@ fn openness(state: Door, id: DoorId, everyone: [Figure], time: F64) -> F64 {
 
 fn draw_outdoors(brush: Brush, everyone: [Figure], square: Plaza, time: F64, is_close: Bool) {
   seconds = time / F64(units.ticks_per_second)
-  var waiting = layout.fixtures + traffic.wanderers(time)
-  if square.flock.is_flying(square.now) {
-    waiting.push(Obstacle { thing: :pigeons, at: square.flock.at(time) })
-  } else {
+  var waiting = traffic.obstacles(time, square.flock)
+  if not waiting.any(obstacle => obstacle.thing == :pigeons) {
     things.draw_resting_pigeons(brush, square.flock.to, seconds)
   }
 

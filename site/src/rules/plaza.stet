@@ -42,7 +42,7 @@ pub fn Plaza.new(seed: u32) -> Plaza {
   Plaza { now: 0, people, doors, flock: Flock {}, dice, calm_by: 0 }
 }
 
-pub fn Plaza.obstacles(self) -> List<Obstacle> { traffic.obstacles(@now, @flock) }
+pub fn Plaza.obstacles(self) -> List<Obstacle> { traffic.obstacles(F64(@now), @flock) }
 
 pub fn Plaza.joggers(self) -> Int { @people.count(someone => someone.role is :jogging(_)) }
 
@@ -134,7 +134,7 @@ fn Plaza.let_finisher_choose(edit self, id: DoorId) {
 
 fn Plaza.move_everyone(edit self) {
   now = @now + 1
-  obstacles = traffic.obstacles(now, @flock)
+  obstacles = traffic.obstacles(F64(now), @flock)
   dice = @dice.mixed_with(now)
   doors = List.filled_by(door_count, id => next_door(@doors[id], id, now, @people, obstacles))
   @people = List.filled_by(

@@ -25,9 +25,9 @@ test "every door is within eyesight of the far corners" (any_door: DoorId) {
 test "pigeons are in the way only while they fly" {
   flock = Flock { to: point(45.2, 10.0), took_off: 100 }
   at = point(45.2, 15.0)
-  expect blocker(at, door, traffic.obstacles(100, flock)) is none
-  expect blocker(at, door, traffic.obstacles(179, flock)) == :pigeons
-  expect blocker(at, door, traffic.obstacles(180, flock)) is none
+  expect blocker(at, door, traffic.obstacles(100.0, flock)) is none
+  expect blocker(at, door, traffic.obstacles(179.0, flock)) == :pigeons
+  expect blocker(at, door, traffic.obstacles(180.0, flock)) is none
 }
 
 test "sight agrees with walking the line in small steps" (any_door: DoorId, x: u8, y: u8) {

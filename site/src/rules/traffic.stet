@@ -19,7 +19,7 @@ pub fn Flock.at(self, time: F64) -> Point {
   @from.mix(@to, ((time - F64(@took_off)) * 3.0 / F64(flight_time)).clamp(0.0, 1.0))
 }
 
-pub fn wanderers(time: F64) -> List<Obstacle> {
+fn wanderers(time: F64) -> List<Obstacle> {
   seconds = time / F64(ticks_per_second)
   [
     Obstacle { thing: :balloons, at: point(50.0, 30.0) + oval(11.0, 9.0, seconds / 150.0) },
@@ -31,11 +31,11 @@ fn oval(across: F64, down: F64, laps: F64) -> Point {
   point(across * (laps * tau).cos(), down * (laps * tau).sin())
 }
 
-// Everything that's in the way at this tick. Pigeons only count while they're in the air.
-pub fn obstacles(now: Int, flock: Flock) -> List<Obstacle> {
-  var all = layout.fixtures + wanderers(F64(now))
-  if flock.is_flying(now) {
-    all.push(Obstacle { thing: :pigeons, at: flock.at(F64(now)) })
+// Everything that's in the way at this time. Pigeons only count while they're in the air.
+pub fn obstacles(time: F64, flock: Flock) -> List<Obstacle> {
+  var all = layout.fixtures + wanderers(time)
+  if time < F64(flock.took_off + flight_time) {
+    all.push(Obstacle { thing: :pigeons, at: flock.at(time) })
   }
 
   all

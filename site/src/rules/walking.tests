@@ -5,7 +5,14 @@ test "a walker finishes an errand at a walk, outdoors and with dry feet" (bits: 
   var body = Body { at: open_spot(dice.mixed_with(9)) }, errand = new_errand(dice), now = 0
   while not errand.is_away(now) {
     now += 1
-    stroll(edit body, edit errand, 1.5, now, traffic.obstacles(now, Flock {}), dice.mixed_with(now))
+    stroll(
+      edit body,
+      edit errand,
+      1.5,
+      now,
+      traffic.obstacles(F64(now), Flock {}),
+      dice.mixed_with(now),
+    )
     expect layout.fixture_at(body.at) is none and not layout.is_indoors(body.at)
     expect body.velocity.length() < 0.076
     expect now < 180 * ticks_per_second
