@@ -236,3 +236,40 @@ test "nothing that's pressed at random breaks the broadcast" {
   tab.run_random_steps(30)
   expect tab.is_visible(css(".stage > canvas"))
 }
+
+// How many of forty places down the plaza, at this x, are the blue of the running track.
+fn track_pixels(tab: BrowserTab, x: F64) -> Int {
+  blue = TestColor { r: 109, g: 187, b: 236, a: 255 }
+  List
+    .filled_by(40, step => 185.0 + F64(step) * 2.0)
+    .count(y => tab.color_at(css(".stage > canvas"), 20.0 + x * 10.0, y) == blue)
+}
+
+test "the track is painted from the door toward the runner, and not beside them" {
+  tab = tune_in()
+  tab.click("Wide")
+  expect track_pixels(tab, 46.5) == 0
+  click_door(tab, 6)
+  click_at(tab, 45.0, 45.0, 1.3)
+  wait(250ms)
+  expect track_pixels(tab, 46.5) > 10
+  expect track_pixels(tab, 40.0) == 0 and track_pixels(tab, 51.0) == 0
+}
+
+test "left alone, a whole afternoon's sport plays out and the page invites another" {
+  set_time_limit(5m)
+  tab = tune_in()
+  tab.resize(400, 700)
+  tab.click("Auto replay")
+  tab.press("d")
+  tab.press("d")
+  wait(60s)
+  expect number_in(text_of(tab, ".census")) > 20.0
+  for _ in 0..29 {
+    if text_of(tab, ".prompt") == "" { wait(10s) }
+  }
+
+  expect text_of(tab, ".prompt") == "Click a door, and an attendant will hold it open."
+  expect text_of(tab, ".census") == "0 jogging · 0 doors held"
+  expect tab.count(css(".records strong")) == 6
+}

@@ -64,7 +64,7 @@ pub fn Plaza.apply(edit self, step: Step) {
   // No holder lets go until their runner arrives or something breaks the eye contact.
   claim every id, state in old @doors {
     if state is :held(hold) and not identical(@doors[id], state) {
-      old @now >= hold.run.due
+      (old @now >= hold.run.due and @doors[id] is :shut(_, :everyone_in))
         or @obstacles()
           .any(it => sight.hides(it, hold.run.door, (old @people)[hold.run.runner].body.at))
     }
@@ -79,6 +79,11 @@ pub fn Plaza.apply(edit self, step: Step) {
           and @doors[jog.door] is :held(_)
           and identical(@people[id].body.at, doorway(jog.door)))
     }
+  }
+
+  // Whoever can be asked does set off.
+  claim if step is :catch_eye(id, runner) and (old self).refusal(id, runner) is none {
+    @people[runner].is_jogging_to(id)
   }
 
   // Only opening a door puts off the recovery.
