@@ -1,4 +1,5 @@
 import test_tabs { BrowserTab, TestColor, becomes_true, css, open_tab, wait }
+import ./rules/cast
 import ./rules/layout { DoorId }
 
 with test_tabs
@@ -52,6 +53,18 @@ test "a stranger can't be picked before a door" {
   expect text_of(tab, ".prompt") == "Click a door, and an attendant will hold it open."
 }
 
+test "someone who's too close or behind the kiosk is refused, and the attendant goes on waiting" {
+  tab = tune_in()
+  click_door(tab, 6)
+  click_at(tab, 43.0, 6.0, 1.3)
+  expect text_of(tab, ".prompt").ends_with(" is too close. That would just be manners.")
+  click_at(tab, 85.5, 49.7, 1.3)
+  expect text_of(tab, ".prompt").ends_with(" can't see the door from there.")
+  expect text_of(tab, ".census") == "0 jogging · 1 door held"
+  tab.click("Never mind")
+  expect text_of(tab, ".census") == "0 jogging · 0 doors held"
+}
+
 test "once the attendant has a runner, the viewer can't make him let go" {
   tab = tune_in()
   click_door(tab, 6)
@@ -67,6 +80,12 @@ test "once the attendant has a runner, the viewer can't make him let go" {
 // The number in a text such as "Library · 63.4 m".
 fn number_in(text: Str) -> F64 {
   text.split(' ').list().filter_map(word => word.to_float()).first() else panic("there's no number")
+}
+
+fn opening_winces(name: Str) -> F64 {
+  id = List.filled_by(cast.crowd_size, at => cast.name(at)).find(name)
+    else panic("there's no such person")
+  F64(10 + cast.shyness(id) + cast.burden(id).shame) / 10.0
 }
 
 test "the graphics give the distance that was clicked, the time that has passed and the pack" {
@@ -87,6 +106,15 @@ test "the graphics give the distance that was clicked, the time that has passed 
   expect text_of(tab, ".caption p").starts_with("Eye contact! {name}, from {course.to_fixed(1)} m")
   expect 4.5 <= course - number_in(text_of(tab, ".intended .to-go")) <= 7.3
   expect number_in(text_of(tab, ".intended .winces")) > at_start
+  expect at_start == opening_winces(name)
+    and text_of(tab, ".scorebug h2").lower_ascii() == "opening heat"
+
+  // By now nobody has had more than three tenths for being watched, and one for a spill.
+  readings = tab.texts(css(".winces"))
+  for row, runner in tab.texts(css(".leaderboard .name")) {
+    expect 0.0 <= number_in(readings[row]) - opening_winces(runner) < 0.41
+  }
+
   pack = number_in(text_of(tab, ".census")).to_fixed(0)
   expect pack != "1" and text_of(tab, ".tally") == "0 of {pack} in"
   expect text_of(tab, ".census") == "{pack} jogging · 1 door held"
@@ -272,4 +300,10 @@ test "left alone, a whole afternoon's sport plays out and the page invites anoth
   expect text_of(tab, ".prompt") == "Click a door, and an attendant will hold it open."
   expect text_of(tab, ".census") == "0 jogging · 0 doors held"
   expect tab.count(css(".records strong")) == 6
+
+  // The newest row's button plays that row's race.
+  cells = tab.texts(css("#results tbody tr:first-child > *"))
+  tab.click("Watch hold {cells[0]}")
+  expect text_of(tab, ".intended .name") == cells[1]
+    and text_of(tab, ".course") == "{cells[3]} · {cells[5]}"
 }

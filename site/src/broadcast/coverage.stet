@@ -5,7 +5,7 @@ import ./race { Race, Result }
 import ./records { RecordBook }
 import ./tape { Recorder }
 
-pub const results_kept = 100
+const results_kept = 100
 
 pub type Coverage {
   recorder: Recorder,

@@ -4,13 +4,13 @@ import ../rules/plaza { Plaza, Step }
 
 pub type Tape { pub readonly start: Plaza, pub readonly steps: List<Step> }
 
-pub fn stepped(take square: Plaza, step: Step) -> Plaza {
+fn stepped(take square: Plaza, step: Step) -> Plaza {
   square.apply(step)
   square
 }
 
 // The plaza that these steps lead to.
-pub spec fn played(start: Plaza, steps: [Step]) -> Plaza {
+spec fn played(start: Plaza, steps: [Step]) -> Plaza {
   last = steps.last() else return start
   stepped(played(start, steps[..steps.size - 1]), last)
 }

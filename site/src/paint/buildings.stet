@@ -5,8 +5,8 @@ import ../rules/layout { Building, DoorId }
 import ../rules/units { point }
 import ./brush { Brush, gold, white }
 
-pub const door_width = 2.3
-pub const door_height = 3.9
+const door_width = 2.3
+const door_height = 3.9
 
 const lobby_height = 4.4
 const storey_height = 2.7

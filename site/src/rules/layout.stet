@@ -42,10 +42,6 @@ pub fn holding_spot(door: DoorId) -> Point {
   building_of(door).along(if door % 2 == 0 { 0.08 } else { 0.92 }) + point(0.0, 2.0)
 }
 
-pub fn door_name(door: DoorId) -> Text {
-  "{building_of(door).title}, {if door % 2 == 0 { "left" } else { "right" }} door"
-}
-
 // The y of the crescent's front wall.
 fn wall_at(x: F64) -> F64 {
   for i in 1..corners.size {
@@ -97,7 +93,7 @@ pub fn fixture_at(at: Point) -> Obstacle? {
   fixtures.first_where(fixture => meters_between(fixture.at, at) < fixture.thing.radius)
 }
 
-expect door_name(7) == "Grand Hotel, right door"
+expect building_of(7) == :hotel and building_of(8) == :museum
 expect meters_between(doorway(6), point(45.2, 0.0)) < 0.001
 expect is_indoors(point(6.0, 22.0)) and is_on_plaza(point(6.0, 23.0))
 expect gates.all(gate => not is_on_plaza(gate.0) and not is_on_plaza(gate.1))

@@ -10,7 +10,7 @@ import ./units { meters_between, ticks_per_second }
 import ./walking { Body, Errand }
 
 // How long it takes to pass a jog off as a stretch.
-pub const stranded_time = 3 * ticks_per_second
+const stranded_time = 3 * ticks_per_second
 
 pub type Role = strolling | jogging(Run) | stranded(until: Int) | finished(Finish) | holding(DoorId)
 

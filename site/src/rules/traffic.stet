@@ -3,7 +3,7 @@ import math { tau }
 import ./layout { Obstacle }
 import ./units { Point, point, ticks_per_second }
 
-pub const flight_time = 4 * ticks_per_second
+const flight_time = 4 * ticks_per_second
 
 // The pigeons' latest flight. Once it's over, they peck about where it ended.
 pub data Flock {
