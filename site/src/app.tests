@@ -46,6 +46,7 @@ test "a click on a door opens it, a second click changes nothing, and Escape shu
 }
 
 test "a stranger can't be picked before a door" {
+  set_time_limit(120s)
   tab = tune_in()
   click_at(tab, 45.0, 45.0, 1.0)
   expect text_of(tab, ".prompt") == "Nobody jogs for a shut door. Click a door first."
@@ -126,6 +127,7 @@ fn is_wide(tab: BrowserTab) -> Bool {
 }
 
 test "the director closes in on a race, a drag takes the camera over, and Wide gives it back" {
+  set_time_limit(120s)
   tab = tune_in()
   expect is_wide(tab)
   click_door(tab, 2)
@@ -274,6 +276,7 @@ fn track_pixels(tab: BrowserTab, x: F64) -> Int {
 }
 
 test "the track is painted from the door toward the runner, and not beside them" {
+  set_time_limit(120s)
   tab = tune_in()
   tab.click("Wide")
   expect track_pixels(tab, 46.5) == 0

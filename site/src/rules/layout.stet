@@ -2,8 +2,6 @@
 // The plaza is convex, so a building never hides a door from anyone who is on it.
 import ./units { Point, meters_between, point }
 
-pub const width = 100.0
-pub const depth = 60.0
 pub const door_count = 14
 
 pub type DoorId = Int where 0 <= it < door_count
@@ -54,16 +52,17 @@ fn wall_at(x: F64) -> F64 {
 
 pub fn is_indoors(at: Point) -> Bool { at.y < wall_at(at.x) - 0.05 }
 
+// The plaza reaches to the far side of its gates.
 pub fn is_on_plaza(at: Point) -> Bool {
-  0.0 <= at.x <= width and at.y <= depth and not is_indoors(at)
+  -2.0 < at.x < 102.0 and at.y <= 64.0 and not is_indoors(at)
 }
 
 // The two sides of each path that leads out of the plaza.
 pub const gates = [
-  (point(-4.0, 40.0), point(-4.0, 50.0)),
+  (point(-1.5, 40.0), point(-1.5, 50.0)),
   (point(15.0, 64.0), point(29.0, 64.0)),
   (point(71.0, 64.0), point(85.0, 64.0)),
-  (point(104.0, 40.0), point(104.0, 50.0)),
+  (point(101.5, 40.0), point(101.5, 50.0)),
 ]
 
 // Walkers go around all of these. Runners go straight over whatever they can see over.
@@ -96,5 +95,5 @@ pub fn fixture_at(at: Point) -> Obstacle? {
 expect building_of(7) == :hotel and building_of(8) == :museum
 expect meters_between(doorway(6), point(45.2, 0.0)) < 0.001
 expect is_indoors(point(6.0, 22.0)) and is_on_plaza(point(6.0, 23.0))
-expect gates.all(gate => not is_on_plaza(gate.0) and not is_on_plaza(gate.1))
+expect gates.all(gate => is_on_plaza(gate.0) and is_on_plaza(gate.1))
 expect fixture_at(point(55.0, 30.0))?.thing == :fountain and fixture_at(point(56.0, 30.0)) is none

@@ -15,11 +15,11 @@ test "a tall thing hides a door only from those who are behind it" {
 test "people can see over the fountain, but not from indoors or from the street" {
   expect can_see(point(52.0, 50.0), door, layout.fixtures)
   expect not can_see(point(6.0, 20.0), door, [])
-  expect not can_see(point(50.0, 61.0), door, [])
+  expect not can_see(point(50.0, 65.0), door, [])
 }
 
 test "every door is within eyesight of the far corners" (any_door: DoorId) {
-  expect can_see(point(each(0.0, 100.0), 60.0), any_door, [])
+  expect can_see(point(each(-1.9, 101.9), 64.0), any_door, [])
 }
 
 test "pigeons are in the way only while they fly" {
