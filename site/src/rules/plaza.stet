@@ -70,6 +70,37 @@ pub fn Plaza.apply(edit self, step: Step) {
     }
   }
 
+  // While the runner is on the way, a hold ends at just the tick when something hides the door from
+  // them, and the blame goes to a thing that does.
+  claim every id, state in old @doors {
+    if state is :held(hold) and step is :tick and old @now < hold.run.due {
+      at = (old @people)[hold.run.runner].body.at
+      if any obstacle in @obstacles() { sight.hides(obstacle, id, at) } {
+        @doors[id] is :shut(_, :broken(thing)) and sight.is_to_blame(thing, at, id, @obstacles())
+      } else {
+        identical(@doors[id], state)
+      }
+    }
+  }
+
+  // Once the runner is in, nothing breaks the hold. It ends when the last of the pack is in too.
+  claim every id, state in old @doors {
+    if state is :held(hold) and step is :tick and old @now >= hold.run.due {
+      if any someone in old @people { someone.is_jogging_to(id) } {
+        identical(@doors[id], state)
+      } else {
+        @doors[id] is :shut(_, :everyone_in)
+      }
+    }
+  }
+
+  // No move of the viewer's ends a hold by itself, and a door is shut before it's held again.
+  claim every id, state in old @doors {
+    if state is :held(_) and not identical(@doors[id], state) {
+      step is :tick and @doors[id] is :shut(since, _) and since == @now
+    }
+  }
+
   // A door is never shut in anyone's face. A jogger carries on until they're in the doorway, on
   // time, unless the eye contact is broken.
   claim every id, someone in old @people {

@@ -15,6 +15,21 @@ fn Plaza.advance_to(edit self, tick: Int) {
   while @now < tick { @advance() }
 }
 
+// A plaza from which everyone is away, so that a test can bring on just the people that it needs.
+fn deserted() -> Plaza {
+  var square = Plaza(1)
+  for edit someone in square.people { someone.errand.back_at = 1_000_000 }
+  square
+}
+
+fn Plaza.bring_on(edit self, id: PersonId, at: Point) {
+  @people[id].body = Body { at }
+  @people[id].errand.back_at = 0
+}
+
+// The Grand Hotel's left door, at (45.2, 0).
+const hotel = 6
+
 test "a door that's open for nobody starts no jog, and is shut after thirty seconds" {
   var square = Plaza(1)
   square.open(3)
@@ -74,6 +89,26 @@ test "pigeons break the eye contact, which frees the holder and strands the pack
   square.advance_to(60)
   expect square.doors[2] is :shut(_, :broken(:pigeons)) and square.joggers() == 0
   expect square.people[hold.run.runner].role is :stranded(_)
+}
+
+test "pigeons in the doorway break a hold up to its runner's last stride, and not once they're in" {
+  var square = deserted()
+  square.bring_on(1, point(45.2, 15.0))
+  square.open(hotel)
+  square.catch_eye(hotel, 1)
+  :held(hold) = copy square.doors[hotel] else panic("the door isn't held")
+  straggler = run.Run(2, point(45.2, 50.0), hotel, 0, false, false)
+  square.people[2].role = :jogging(straggler)
+
+  is_in = each(false, true)
+  square.advance_to(if is_in { hold.run.due } else { hold.run.due - 1 })
+  square.flock = Flock { from: doorway(hotel), to: doorway(hotel), took_off: square.now }
+  square.advance_to(straggler.due + 1)
+  if is_in {
+    expect square.doors[hotel] == :shut(straggler.due + 1, :everyone_in)
+  } else {
+    expect square.doors[hotel] == :shut(hold.run.due, :broken(:pigeons))
+  }
 }
 
 test "a runner who never wanted the building waits inside, and then leaves by the door" {

@@ -18,9 +18,16 @@ pub fn hides(obstacle: Obstacle, door: DoorId, at: Point) -> Bool {
     and distance_from_line(obstacle.at, at, doorway(door)) < obstacle.thing.radius
 }
 
+pub spec fn is_to_blame(thing: Thing, at: Point, door: DoorId, obstacles: [Obstacle]) -> Bool {
+  opaque
+
+  any obstacle in obstacles { obstacle.thing == thing and hides(obstacle, door, at) }
+}
+
 // What comes between a door and someone who is looking at it, if anything does.
 pub fn blocker(at: Point, door: DoorId, obstacles: [Obstacle]) -> Thing? {
   claim (result is none) == every obstacle in obstacles { not hides(obstacle, door, at) }
+  claim if result is some(thing) { is_to_blame(thing, at, door, obstacles) }
 
   obstacles.first_where(obstacle => hides(obstacle, door, at))?.thing
 }
