@@ -4,7 +4,7 @@ import ./door { Door, Hold, Offer, offer_time }
 import ./layout { DoorId, Obstacle, door_count, doorway }
 import ./litter { Litter }
 import ./luck { Luck }
-import ./person { Person }
+import ./person { Person, Role }
 import ./round { last_round, qualifying_distance }
 import ./sight
 import ./soundness { is_sound_door, is_sound_role, longest_round }
@@ -109,6 +109,71 @@ pub fn Plaza.apply(edit self, step: Step) {
         or (@now == jog.due
           and @doors[jog.door] is :held(_)
           and identical(@people[id].body.at, doorway(jog.door)))
+    }
+  }
+
+  // Whoever gets to the door owes one for that very jog, and whoever is cut off owes nothing.
+  claim every id, someone in old @people {
+    if someone.role is :jogging(jog) and not identical(@people[id].role, someone.role) {
+      if @doors[jog.door] is :held(hold) {
+        @people[id].role is :finished(done)
+          and identical(done.run, jog)
+          and done.next_round == hold.offer.round + 1
+      } else {
+        @people[id].role is :stranded(_)
+      }
+    }
+  }
+
+  // Nobody else ever owes one.
+  claim every id, someone in @people {
+    if someone.role is :finished(_) { (old @people)[id].role is :jogging(_) | :finished(_) }
+  }
+
+  // A finisher owes a door until they open another one, with their own jog as the distance to beat,
+  // or until they're let off after exactly 30 seconds.
+  claim every id, someone in old @people {
+    if someone.role is :finished(done) {
+      let_off_at = done.run.due + 30 * ticks_per_second
+      match @people[id].role {
+        :finished(still) => identical(still, done) and @now < let_off_at
+        :strolling | :jogging(_) => @now == let_off_at
+        :holding(other) => other != done.run.door
+          and @doors[other] is :offered(offer)
+          and offer.holder == :finisher(id)
+          and offer.to_beat >= done.run.centimeters
+          and offer.round == done.next_round
+        :stranded(_) => false
+      }
+    }
+  }
+
+  // A door is opened by an attendant whom the viewer asked, for 30 seconds, or by a finisher,
+  // for 5.
+  claim every id, state in old @doors {
+    if state is :shut(_, _) and not identical(@doors[id], state) {
+      @doors[id] is :offered(offer) and match offer.holder {
+        :attendant => step == :open(id) and offer.until == @now + 30 * ticks_per_second
+        :finisher(holder) =>
+          (old @people)[holder].role is :finished(_) and offer.until == @now + 5 * ticks_per_second
+      }
+    }
+  }
+
+  // An offer stands until it catches the eye of someone beyond its distance, or its time is up.
+  // Only an attendant can be sent away sooner.
+  claim every id, state in old @doors {
+    if state is :offered(offer) {
+      match @doors[id] {
+        :offered(still) => still == offer and @now < offer.until
+        :held(hold) => hold.offer == offer
+          and hold.run.started == @now
+          and identical(@people[hold.run.runner].role, Role.jogging(hold.run))
+          and hold.run.centimeters == @distance(id, hold.run.runner)
+          and hold.run.centimeters > max(offer.to_beat, qualifying_distance(offer.round))
+        :shut(_, ending) => ending == :no_takers
+          and (@now == offer.until or (offer.holder == :attendant and step is :dismiss | :open(_)))
+      }
     }
   }
 

@@ -140,6 +140,107 @@ test "a runner who never wanted the building waits inside, and then leaves by th
   expect layout.is_on_plaza(guest.body.at)
 }
 
+// Person 0 got in at the hotel's other door at the tick `due`, and now stands ready at this one.
+fn Plaza.bring_on_finisher(edit self, centimeters: Int, due: Int) {
+  jog = run.Run { ..run.Run(0, point(54.8, 20.0), hotel + 1, 0, true, true), centimeters, due }
+  @bring_on(0, layout.holding_spot(hotel))
+  @people[0].role = :finished(finish.Finish(jog, 1, @dice))
+}
+
+// The doors take turns, and this tick is the hotel's.
+const hotels_turn = 50 * door_count + hotel
+
+// A deserted plaza, in which someone who jogged this far has just opened the hotel's door.
+fn after_repayment(centimeters: Int) -> Plaza {
+  var square = deserted()
+  square.advance_to(hotels_turn - 1)
+  square.bring_on_finisher(centimeters, hotels_turn - 300)
+  square.advance()
+  square
+}
+
+test "a finisher's runner has to beat both their own jog and the round's distance, and not tie" {
+  (own, to_beat) = each((4000, 40.0), (1500, 30.0))
+  var square = after_repayment(own)
+  square.bring_on(1, point(45.2, to_beat))
+  square.bring_on(2, point(45.2, to_beat + 0.01))
+  expect square.refusal(hotel, 1) == :too_close and square.candidates(hotel) == [2]
+}
+
+test "a finisher holds a door for nobody for five seconds, and not a tick more" {
+  var square = after_repayment(4000)
+  square.advance_to(hotels_turn + 99)
+  square.apply(:dismiss)
+  square.apply(:open(0))
+  expect square.doors[hotel] is :offered(_) and square.people[0].role == :holding(hotel)
+  square.advance()
+  expect square.doors[hotel] == :shut(hotels_turn + 100, :no_takers)
+  expect square.people[0].role == :strolling
+}
+
+test "a finisher still catches someone who turns up for their last look around" {
+  var square = after_repayment(4000)
+  square.advance_to(hotels_turn + 97)
+  square.bring_on(1, point(20.0, 55.0))
+  square.advance()
+  expect square.people[1].is_jogging_to(hotel)
+}
+
+test "a finisher takes a door on the last tick of their thirty seconds, and is let off at the next" {
+  waited = each(599, 600)
+  var square = deserted()
+  square.advance_to(hotels_turn - 1)
+  square.bring_on_finisher(4000, hotels_turn - waited)
+  square.advance()
+  if waited == 599 {
+    expect square.doors[hotel].offer()?.holder == :finisher(0)
+  } else {
+    expect square.is_calm()
+  }
+}
+
+test "a finisher makes for a free door, but never their own or one that's taken" {
+  square = after_repayment(4000)
+  done = finish.Finish(run.Run(1, point(45.2, 20.0), hotel, 0, true, true), 1, square.dice)
+  var doors = List.filled(door_count, square.doors[hotel])
+  doors[hotel] = :shut(0, :everyone_in)
+  expect done.door_to_hold(doorway(hotel), doors) is none
+  free = each(hotel - 1, hotel + 1)
+  doors[free] = :shut(0, :no_takers)
+  expect done.door_to_hold(doorway(hotel), doors) == free
+}
+
+// The distances are measured from where the bodies stood, and not read from the runs.
+test "finishers hold another door for somebody farther off, while the viewer opens more" {
+  set_time_limit(120s)
+  seed: u32 = each(1, 2, 3)
+  var square = Plaza(seed), last_jogs = Map<Int, (Int, F64)>(), passed_on = 0
+  for tick in 0..3000 {
+    if tick % 150 == 0 { square.apply(:open(tick / 150 * 5 % door_count)) }
+    before = copy square
+    if tick % 150 == 40 and square.waiting_door() is some(id) {
+      found = square.candidates(id)
+      if not found.is_empty() { square.apply(:catch_eye(id, found[tick % found.size])) }
+    } else {
+      square.apply(:tick)
+    }
+
+    for runner, someone in square.people {
+      :jogging(jog) = someone.role else continue
+      if before.people[runner].role is :jogging(_) { continue }
+      meters = meters_between(someone.body.at, doorway(jog.door))
+      last_jogs[runner] = (jog.door, meters)
+      if before.doors[jog.door] is :offered(offer) and offer.holder is :finisher(holder) {
+        (own_door, own_meters) = last_jogs.get(holder) else panic("the holder never jogged")
+        expect jog.door != own_door and meters > own_meters
+        passed_on += 1
+      }
+    }
+  }
+
+  expect passed_on > 5
+}
+
 // This watches the bodies, as a spectator would, and takes nothing on trust from the roles.
 test "from any door, the jogging spreads outward and then dies down" {
   set_time_limit(120s)

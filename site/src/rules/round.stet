@@ -16,6 +16,9 @@ pub table qualifying_distance(round: Round) -> Int {
   else => eyesight
 }
 
+expect List.filled_by(last_round + 1, round => qualifying_distance(round))
+  == [1000, 3000, 5500, 8000, 11_000]
+
 pub table round_name(round: Round) -> Str {
   0    => "Opening heat"
   1    => "Quarterfinal"
