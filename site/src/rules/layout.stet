@@ -40,14 +40,13 @@ pub fn holding_spot(door: DoorId) -> Point {
   building_of(door).along(if door % 2 == 0 { 0.08 } else { 0.92 }) + point(0.0, 2.0)
 }
 
-// The y of the crescent's front wall.
+// The y of the crescent's front wall. The two end walls carry straight on, which keeps the plaza
+// convex as far as its gates.
 fn wall_at(x: F64) -> F64 {
-  for i in 1..corners.size {
-    (left, right) = (corners[i - 1], corners[i])
-    if left.x <= x <= right.x { return left.mix(right, (x - left.x) / (right.x - left.x)).y }
-  }
-
-  corners[0].y
+  var next = 1
+  while next < corners.size - 1 and x > corners[next].x { next += 1 }
+  (left, right) = (corners[next - 1], corners[next])
+  left.mix(right, (x - left.x) / (right.x - left.x)).y
 }
 
 pub fn is_indoors(at: Point) -> Bool { at.y < wall_at(at.x) - 0.05 }
