@@ -1,4 +1,6 @@
+import ../rules/plaza { Plaza }
 import ./helpers { hotel_race, opening_heat, play_out }
+import ./tape { Recorder }
 
 fn sheet(race: Race) -> List<Text> {
   Category.all.map(category => "{category.figure(race)}, {category.mark(race).name}")
@@ -19,6 +21,27 @@ test "a race that's broken off gets no credit for what would have happened" {
   expect Category.most_spills.figure(broken) == "5 spills"
   expect Category.longest_hold.figure(broken) == "8.0 s"
   expect Category.longest_sofa.mark(hotel_race(259, ending: :broken(:duck))) == Mark {}
+}
+
+test "the most embarrassed runner gets the credit, even one in the pack who was let off" {
+  broken = hotel_race(190, ending: :broken(:duck))
+
+  // 10 to begin with, 15 for the sofa, 8 for four seconds and 1 for a cushion.
+  expect Category.deepest_shame.mark(broken)
+    == Mark { value: 34 + cast.shyness(0), name: "A. Abara" }
+}
+
+test "a tie leaves a record where it is, and a figure of zero sets none" {
+  var recorder = Recorder(Plaza(1)), book = RecordBook()
+  recorder.start_tape(1)
+  tape = Frozen.of(recorder.stop_tape(1))
+  for number, clock in [150, 200, 200, 180] {
+    book.submit(Result { race: Race { ..hotel_race(clock, ending: :broken(:duck)), number }, tape })
+  }
+
+  expect book.best.get(:longest_hold)?.race.number == 1
+  expect book.best.get(:biggest_pack)?.race.number == 0
+  expect not book.best.has(:longest_jog)
 }
 
 test "after an afternoon's sport, each record is with the first race to reach the best figure" {
