@@ -1,10 +1,13 @@
 // Replays. A tape is a copy of the plaza and the steps that it took next. Playing one takes those
 // steps again, so a replay is the real thing, down to the last bystander.
 import ../rules/plaza { Plaza, Step }
+import ./evidence { can_follow }
 
 pub type Tape { pub readonly start: Plaza, pub readonly steps: List<Step> }
 
 fn stepped(take square: Plaza, step: Step) -> Plaza {
+  claim can_follow(old square, result)
+
   square.apply(step)
   square
 }
@@ -15,8 +18,21 @@ spec fn played(start: Plaza, steps: [Step]) -> Plaza {
   stepped(played(start, steps[..steps.size - 1]), last)
 }
 
+// What a tape shows: the plaza at its start, and after each of its steps.
+pub spec fn Tape.frames(self) -> [Plaza] { frames_from(@start, @steps) }
+
+spec fn frames_from(start: Plaza, steps: [Step]) -> [Plaza] {
+  opaque
+
+  claim result.size == steps.size + 1 and identical(result[steps.size], played(start, steps))
+  claim every count in 0..=steps.size { identical(result[count], played(start, steps[..count])) }
+
+  if steps.is_empty() { return [start] }
+  frames_from(start, steps[..steps.size - 1]) + [played(start, steps)]
+}
+
 // The live plaza, and the tapes that are rolling, by their labels.
-pub type Recorder { pub readonly plaza: Plaza, rolling: Map<Int, Tape> }
+pub type Recorder { pub readonly plaza: Plaza, pub readonly rolling: Map<Int, Tape> }
   // At every step, each tape plays back to exactly the live plaza.
   claim every _, tape in @rolling { identical(played(tape.start, tape.steps), @plaza) }
 
@@ -30,11 +46,19 @@ pub fn Recorder.apply(edit self, step: Step) {
       and identical(tape.steps, before.steps + [step])
   }
 
+  claim every label, before in old @rolling {
+    @rolling.get(label) is some(tape) and identical(tape.frames(), before.frames() + [@plaza])
+  }
+
+  claim identical(@plaza, stepped(old @plaza, step)) and can_follow(old @plaza, @plaza)
+
   @plaza = stepped(@plaza, step)
   for _, edit tape in @rolling { tape.steps.push(step) }
 }
 
 pub fn Recorder.start_tape(edit self, label: Int) {
+  claim @rolling.get(label) is some(tape) and identical(tape.frames(), [@plaza])
+
   @rolling[label] = Tape { start: @plaza, steps: [] }
 }
 
@@ -48,6 +72,7 @@ pub type Playback { tape: Tape, position: Size, pub readonly plaza: Plaza }
   // A replay shows the plaza as it was after that many of the tape's steps.
   claim @position <= @tape.steps.size
     and identical(@plaza, played(@tape.start, @tape.steps[..@position]))
+  claim identical(@tape.frames().get(@position), some(@plaza))
 
 pub fn Playback.new(tape: Tape) -> Playback { Playback { tape, position: 0, plaza: tape.start } }
 

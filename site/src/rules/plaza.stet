@@ -61,6 +61,20 @@ pub fn Plaza.apply(edit self, step: Step) {
     }
   }
 
+  // A jog is timed from the tick at which it starts, and measured from the place.
+  claim every id, someone in @people {
+    if someone.role is :jogging(jog) and not identical(someone.role, (old @people)[id].role) {
+      jog.started == @now and jog.centimeters == centimeters_between(jog.from, doorway(jog.door))
+    }
+  }
+
+  // The intended runner sets off alone, and any pack comes later.
+  claim every someone in @people {
+    if someone.role is :jogging(jog) and (old @doors)[jog.door] is not :held(_) {
+      @doors[jog.door] is :held(hold) and identical(hold.run, jog)
+    }
+  }
+
   // No holder lets go until their runner arrives or something breaks the eye contact.
   claim every id, state in old @doors {
     if state is :held(hold) and not identical(@doors[id], state) {
