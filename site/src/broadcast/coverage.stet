@@ -1,9 +1,13 @@
 // Watches the plaza, and keeps a race and a tape for each door that's held.
-import ../rules/layout { DoorId }
+import ../rules/door { Door }
+import ../rules/layout { DoorId, door_count }
 import ../rules/plaza { Plaza, Step }
+import ./evidence { can_follow, is_account_so_far, is_full_account }
 import ./race { Race, Result }
 import ./records { RecordBook }
-import ./tape { Recorder }
+import ./tape { Recorder, stepped }
+
+part proofs/coverage
 
 const results_kept = 100
 
@@ -15,8 +19,25 @@ pub type Coverage {
   pub readonly records: RecordBook = RecordBook(),
   pub readonly race_count: Int = 0,
 }
+  // Each held door has just one race, which is a true account of its own tape.
+  claim every id, state in @recorder.plaza.doors { (state is :held(_)) == has_race(@races, id) }
+  claim are_apart(@races)
+  claim every running in @races { is_up_to_date(running, @recorder) }
+  // No other tape is left rolling.
+  claim are_all_wanted(@recorder, @races)
+  // Each result that was ever filed is a true account of its tape, from eye contact to shut door.
+  claim every filed in @records.entries { is_full_account(filed.race, filed.tape.frames()) }
+  // The table has the latest 100 of those, and the record book has weighed them all.
+  claim are_latest(@results, @records.entries)
+  // Every race that has begun is either running or filed, and no two have the same number.
+  claim are_numbered(@races, @records.entries, @race_count)
 
-pub fn Coverage.new(take square: Plaza) -> Coverage { Coverage { recorder: Recorder(square) } }
+// It starts on a calm plaza, since it would have missed the start of any hold that's under way.
+pub fn Coverage.new(take square: Plaza) -> Coverage {
+  require square.is_calm()
+
+  Coverage { recorder: Recorder(square) }
+}
 
 pub fn Coverage.plaza(self) -> read Plaza { @recorder.plaza }
 
@@ -27,39 +48,150 @@ pub fn Coverage.race(self, number: Int) -> Race? {
 }
 
 pub fn Coverage.apply(edit self, step: Step) {
-  @recorder.apply(step)
-  for id in 0..layout.door_count { @follow(id) }
-}
+  spec before = old @recorder.plaza
+  spec earlier = old @records.entries
 
-fn Coverage.follow(edit self, id: DoorId) {
-  index = @races.find_where(running => running.hold.run.door == id)
-  match (@recorder.plaza.doors[id], index) {
-    (:held(hold), none) => {
-      @race_count += 1
-      @races.push(Race { number: @race_count, hold, lanes: [hold.run], clock: hold.run.started })
-      @recorder.start_tape(@race_count)
-    }
-    (:held(_), some(at)) => bring_up_to_date(edit @races[at], @recorder.plaza)
-    (:shut(_, ending), some(at)) => {
-      ended = Race { ..@races.remove(at), ending }
-      @file(ended)
-    }
-    else => {}
+  claim identical(@recorder.plaza, stepped(before, step))
+
+  // Each hold is filed once, at the step that ends it, with a tape that ends in the live plaza.
+  claim are_filed_once(door_count, earlier, @records.entries, before, @recorder.plaza)
+
+  @recorder.apply(step)
+  spec after = @recorder.plaza
+  for id in 0..door_count {
+    invariant identical(@recorder.plaza, after)
+    invariant are_apart(@races) and are_all_wanted(@recorder, @races)
+    invariant is_followed_to(id, @races, @recorder, before)
+    invariant every filed in @records.entries { is_full_account(filed.race, filed.tape.frames()) }
+    invariant are_latest(@results, @records.entries)
+    invariant are_numbered(@races, @records.entries, @race_count)
+    invariant are_filed_once(id, earlier, @records.entries, before, after)
+
+    filed =
+      follow(id, edit @races, edit @race_count, edit @recorder, proof_only(before)) else continue
+    @records.submit(filed)
+    @results.push(filed)
+    if @results.size > results_kept { @results.remove(0) }
   }
 }
 
+// Catches up with what the latest step did at one door. Returns the result, if it ended a race.
+fn follow(
+  id: DoorId,
+  edit races: List<Race>,
+  edit race_count: Int,
+  edit recorder: Recorder,
+  before: ProofOnly<Plaza>,
+) -> Result? {
+  proved require can_follow(before, recorder.plaza) and is_followed_to(id, races, recorder, before)
+  proved require are_apart(races) and races.all(running => running.number <= race_count)
+  claim identical(recorder.plaza, old recorder.plaza)
+  claim are_apart(races)
+  claim is_followed_to(id + 1, races, recorder, before)
+  claim (result is not none)
+    == (before.doors[id] is :held(_) and recorder.plaza.doors[id] is not :held(_))
+  claim if result is some(filed) {
+    filed.race.hold.run.door == id
+      and is_result_of(filed, before, recorder.plaza)
+      and is_full_account(filed.race, filed.tape.frames())
+  }
+
+  index = races.find_where(running => running.hold.run.door == id)
+  match (recorder.plaza.doors[id], index) {
+    (:held(hold), none) => {
+      race_count += 1
+      begun = Race { number: race_count, hold, lanes: [hold.run], clock: hold.run.started }
+      proof evidence.account_begins(begun, before, recorder.plaza)
+      races.push(begun)
+      recorder.start_tape(race_count)
+    }
+    (:held(_), some(at)) => {
+      spec behind = races[at]
+      bring_up_to_date(edit races[at], recorder.plaza)
+      proof race_goes_on(behind, races[at], recorder, before)
+    }
+    (:shut(_, ending), some(at)) => {
+      proof race_ends(races[at], recorder, before)
+      ended = Race { ..races.remove(at), ending }
+      return Result { race: ended, tape: Frozen.of(recorder.stop_tape(ended.number)) }
+    }
+    else => {}
+  }
+
+  none
+}
+
 fn bring_up_to_date(edit running: Race, square: Plaza) {
+  claim evidence.is_brought_up_to_date(old running, running, square)
+
   running.clock = square.now
   for someone in square.people {
     :jogging(jog) = someone.role else continue
-    is_new = jog.started == square.now and not running.lanes.has(jog)
+    is_new = jog.started == square.now
+      and not running.lanes.any(lane => lane.runner == jog.runner and lane.started == jog.started)
     if is_new and jog.door == running.hold.run.door { running.lanes.push(jog) }
   }
 }
 
-fn Coverage.file(edit self, ended: Race) {
-  filed = Result { race: ended, tape: Frozen.of(@recorder.stop_tape(ended.number)) }
-  @records.submit(filed)
-  @results.push(filed)
-  if @results.size > results_kept { @results.remove(0) }
+// The rest of this file spells out the claims above.
+
+spec fn has_race(races: [Race], id: Int) -> Bool {
+  races.any(running => running.hold.run.door == id)
+}
+
+spec fn are_apart(races: [Race]) -> Bool {
+  every i, one in races {
+    every j, other in races {
+      i == j or (one.hold.run.door != other.hold.run.door and one.number != other.number)
+    }
+  }
+}
+
+spec fn is_up_to_date(running: Race, recorder: Recorder) -> Bool {
+  recorder.rolling.get(running.number) is some(rolling)
+    and is_account_so_far(running, rolling.frames())
+}
+
+spec fn are_all_wanted(recorder: Recorder, races: [Race]) -> Bool {
+  every label, _ in recorder.rolling { races.any(running => running.number == label) }
+}
+
+spec fn are_latest(results: [Result], entries: [Result]) -> Bool {
+  identical(results, entries[max(entries.size - 100, 0)..])
+}
+
+spec fn are_numbered(races: [Race], entries: [Result], race_count: Int) -> Bool {
+  race_count >= 0 and every number: Int {
+    races.count(running => running.number == number)
+        + entries.count(filed => filed.race.number == number)
+      == if 1 <= number <= race_count { 1 } else { 0 }
+  }
+}
+
+spec fn filed_at(entries: [Result], id: Int) -> Int {
+  entries.count(filed => filed.race.hold.run.door == id)
+}
+
+spec fn is_result_of(filed: Result, before: Plaza, after: Plaza) -> Bool {
+  identical(before.doors[filed.race.hold.run.door], Door.held(filed.race.hold))
+    and identical(filed.tape.frames().last(), some(after))
+}
+
+// `entries` is `earlier`, plus one result for each hold that just ended at a door below `doors`.
+spec fn are_filed_once(
+  doors: Int,
+  earlier: [Result],
+  entries: [Result],
+  before: Plaza,
+  after: Plaza,
+) -> Bool {
+  are_counted = every id, state in after.doors {
+    has_ended = id < doors and before.doors[id] is :held(_) and state is not :held(_)
+    filed_at(entries, id) == filed_at(earlier, id) + (if has_ended { 1 } else { 0 })
+  }
+
+  are_counted
+    and earlier.size <= entries.size
+    and identical(entries[..earlier.size], earlier)
+    and every at in earlier.size..entries.size { is_result_of(entries[at], before, after) }
 }

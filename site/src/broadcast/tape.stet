@@ -5,7 +5,7 @@ import ./evidence { can_follow }
 
 pub type Tape { pub readonly start: Plaza, pub readonly steps: List<Step> }
 
-fn stepped(take square: Plaza, step: Step) -> Plaza {
+pub fn stepped(take square: Plaza, step: Step) -> Plaza {
   claim can_follow(old square, result)
 
   square.apply(step)
