@@ -1,5 +1,7 @@
 import ../rules/units { centimeters_between, point }
 import ./helpers { opening_heat, play_out }
+import ./records { Category }
+import ./replay { Replay }
 import ./tape { Playback }
 
 test "every tick of every replay is the plaza as it was, whatever the viewer did meanwhile" {
@@ -50,4 +52,46 @@ test "each result lists who really set off, how far from the door, and who reall
     expect Map.of(filed.race.lanes, lane => (Int(lane.runner), lane.centimeters)) == starts
     expect Map.of(filed.race.finishers(), lane => (Int(lane.runner), lane.due)) == arrivals
   }
+}
+
+// A hold that the pigeons cut off before anyone can get in, so that it leads to no others.
+fn false_start(edit covered: Coverage, id: DoorId) {
+  covered.apply(:open(id))
+  farthest = covered.plaza().candidates(id).last() else panic("nobody is in sight")
+  covered.apply(:catch_eye(id, farthest))
+  covered.apply(:crumbs(layout.doorway(id)))
+  while covered.plaza().flock.is_flying(covered.plaza().now) { covered.apply(:tick) }
+}
+
+test "past 100 results the oldest row goes, and a record that it set still stands and replays" {
+  set_time_limit(120s)
+  var covered = opening_heat(2, 1), at_the_end = Map<Int, Plaza>()
+  while not covered.plaza().is_calm() {
+    covered.apply(:tick)
+    for filed in covered.results[at_the_end.size..] {
+      at_the_end[filed.race.number] = covered.plaza()
+    }
+  }
+
+  var every_race = covered.results.map(filed => copy filed.race)
+  for count in 0..100 {
+    false_start(edit covered, count % door_count)
+    every_race.push(covered.race(covered.race_count) else panic("it wasn't filed"))
+    expect covered.results.map(filed => copy filed.race)
+      == every_race[max(every_race.size - 100, 0)..]
+  }
+
+  for category in Category.all {
+    top = every_race.map(ended => category.mark(ended).value).max()
+    expect covered.records.best.get(category)?.race
+      == every_race.first_where(ended => category.mark(ended).value == top)
+  }
+
+  record = covered.records.best.get(:longest_jog) else panic("the record was lost")
+  expect covered.race(record.race.number) is none
+  var showing = Replay(record)
+  expect showing.plaza().now == record.race.hold.run.started
+  while not showing.is_over() { showing.pass(0.25) }
+  expect showing.standings() == record.race
+  expect at_the_end.get(record.race.number) == showing.plaza()
 }
