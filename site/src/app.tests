@@ -1,12 +1,18 @@
 import test_tabs { BrowserTab, TestColor, becomes_true, css, open_tab, wait }
+import ./broadcast/helpers { play_out }
+import ./broadcast/race { Race }
+import ./broadcast/records { Category }
+import ./rehearsal { find_door, find_race, find_refused, with_farthest_picked }
 import ./rules/cast
 import ./rules/layout { DoorId }
+import ./rules/run { Run }
+import ./rules/units { Point, meters_between, ticks_per_second }
 
 with test_tabs
 
 // In this window the canvas is 1040 by 520, so the wide shot has ten pixels to the meter.
 fn tune_in() -> BrowserTab {
-  tab = open_tab("/")
+  tab = open_tab("/?crowd={rehearsal.crowd}")
   tab.resize(1040, 692)
   tab.set_frame_rate(4)
   wait(1s)
@@ -24,6 +30,32 @@ fn click_door(tab: BrowserTab, id: DoorId) {
   click_at(tab, layout.doorway(id).x, layout.doorway(id).y, 2.0)
 }
 
+fn click_person(tab: BrowserTab, at: Point) { click_at(tab, at.x, at.y, 1.3) }
+
+// This has to come straight after tune_in, before anyone has moved.
+fn start(tab: BrowserTab, rehearsed: Race) {
+  click_door(tab, rehearsed.hold.run.door)
+  click_person(tab, rehearsed.hold.run.from)
+  expect text_of(tab, ".intended .name") == rehearsed.runner_name()
+}
+
+// A race of 20 m or so to the Tax Office, which is over within twelve seconds.
+fn start_short_race(tab: BrowserTab) {
+  start(
+    tab,
+    find_race(2, it => it.hold.run.centimeters > 2000 and it.ticks_held() < 12 * ticks_per_second),
+  )
+}
+
+// A race of 40 m or more to the Grand Hotel. None of its first joggers is so near the door that
+// their apologies would cover it.
+fn long_race() -> Race {
+  find_race(6, it => {
+    first_away = it.lanes.filter(lane => lane.started <= it.hold.run.started + ticks_per_second)
+    it.hold.run.centimeters > 4000 and first_away.all(lane => lane.centimeters > 1200)
+  })
+}
+
 fn text_of(tab: BrowserTab, selector: Str) -> Text { tab.texts(css(selector)).join("|") }
 
 // The middle of the Grand Hotel's left doorway is lit when the door is more than just ajar.
@@ -32,6 +64,7 @@ fn is_hotel_door_open(tab: BrowserTab) -> Bool {
 }
 
 test "a click on a door opens it, a second click changes nothing, and Escape shuts it" {
+  set_time_limit(120s)
   tab = tune_in()
   expect text_of(tab, ".prompt") == "Click a door, and an attendant will hold it open."
   expect not is_hotel_door_open(tab)
@@ -48,18 +81,22 @@ test "a click on a door opens it, a second click changes nothing, and Escape shu
 test "a stranger can't be picked before a door" {
   set_time_limit(120s)
   tab = tune_in()
-  click_at(tab, 45.0, 45.0, 1.0)
+  click_person(tab, long_race().hold.run.from)
   expect text_of(tab, ".prompt") == "Nobody jogs for a shut door. Click a door first."
   wait(5s)
   expect text_of(tab, ".prompt") == "Click a door, and an attendant will hold it open."
 }
 
-test "someone who's too close or behind the kiosk is refused, and the attendant goes on waiting" {
+test "someone who's too close or out of sight is refused, and the attendant goes on waiting" {
+  set_time_limit(120s)
+  id = find_door(
+    it => find_refused(it, :too_close) is not none and find_refused(it, :out_of_sight) is not none
+  )
   tab = tune_in()
-  click_door(tab, 6)
-  click_at(tab, 43.0, 6.0, 1.3)
+  click_door(tab, id)
+  click_person(tab, find_refused(id, :too_close) else panic("nobody is close"))
   expect text_of(tab, ".prompt").ends_with(" is too close. That would just be manners.")
-  click_at(tab, 85.5, 49.7, 1.3)
+  click_person(tab, find_refused(id, :out_of_sight) else panic("nobody is hidden"))
   expect text_of(tab, ".prompt").ends_with(" can't see the door from there.")
   expect text_of(tab, ".census") == "0 jogging · 1 door held"
   tab.click("Never mind")
@@ -67,9 +104,9 @@ test "someone who's too close or behind the kiosk is refused, and the attendant 
 }
 
 test "once the attendant has a runner, the viewer can't make him let go" {
+  set_time_limit(120s)
   tab = tune_in()
-  click_door(tab, 6)
-  click_at(tab, 45.0, 45.0, 1.0)
+  start(tab, long_race())
   tab.press("escape")
   click_door(tab, 6)
   expect text_of(tab, ".prompt") == "That door is already being held. Try another."
@@ -90,14 +127,19 @@ fn opening_winces(name: Str) -> F64 {
 }
 
 test "the graphics give the distance that was clicked, the time that has passed and the pack" {
+  set_time_limit(120s)
   tab = tune_in()
   expect text_of(tab, ".census") == "0 jogging · 0 doors held"
-  click_door(tab, 6)
-  click_at(tab, 45.0, 45.0, 1.3)
-  course = number_in(text_of(tab, ".course"))
+  rehearsed = find_race(6, it => {
+    lead = it.hold.run
+    has_early_pack = it.lanes.count(lane => lane.started < lead.started + 30) > 1
+    lead.centimeters > 4000 and 16 <= cast.jogging_pace(lead.runner) <= 23 and has_early_pack
+  })
 
-  // A click picks someone within three meters on the screen, which is 5.4 in depth.
-  expect text_of(tab, ".course").starts_with("Grand Hotel") and course.is_near(45.0, 5.4)
+  start(tab, rehearsed)
+  course = number_in(text_of(tab, ".course"))
+  clicked = meters_between(rehearsed.hold.run.from, layout.doorway(6))
+  expect text_of(tab, ".course").starts_with("Grand Hotel") and course.is_near(clicked, 0.1)
   expect number_in(text_of(tab, ".intended .to-go")) == course
   at_start = number_in(text_of(tab, ".intended .winces"))
 
@@ -130,8 +172,7 @@ test "the director closes in on a race, a drag takes the camera over, and Wide g
   set_time_limit(120s)
   tab = tune_in()
   expect is_wide(tab)
-  click_door(tab, 2)
-  click_at(tab, 30.0, 28.0, 1.3)
+  start_short_race(tab)
   wait(2s)
   expect not is_wide(tab) and text_of(tab, "[aria-pressed=true]") == "Director"
 
@@ -146,6 +187,7 @@ test "the director closes in on a race, a drag takes the camera over, and Wide g
 }
 
 test "a touch that's interrupted opens no door, and the next tap does" {
+  set_time_limit(120s)
   tab = tune_in()
   tab.finger_down(css(".stage > canvas"), 472.0, 140.0)
   tab.cancel_touch()
@@ -153,12 +195,6 @@ test "a touch that's interrupted opens no door, and the next tap does" {
   tab.finger_down(css(".stage > canvas"), 472.0, 140.0)
   tab.finger_up()
   expect tab.is_visible("Pick the farthest stranger")
-}
-
-// A short race to the Tax Office, well away from anything that could interrupt it.
-fn start_short_race(tab: BrowserTab) {
-  click_door(tab, 2)
-  click_at(tab, 30.0, 28.0, 1.3)
 }
 
 test "the viewer's race is replayed by itself while the plaza waits, and then it's back to live" {
@@ -190,7 +226,22 @@ test "with auto replay off there's a replay only on request, and a click on it o
   expect text_of(tab, ".on-air") == "Live" and tab.is_visible("Open a door")
 }
 
+test "D opens a door, and D again picks the farthest stranger from it" {
+  set_time_limit(120s)
+  tab = tune_in()
+  tab.press("d")
+  expect text_of(tab, ".census") == "0 jogging · 1 door held"
+  tab.press("d")
+  (course, name) = (text_of(tab, ".course"), text_of(tab, ".intended .name"))
+  openings = List.filled_by(layout.door_count, id => with_farthest_picked(id).races[0])
+  expect openings.any(
+    it => it.runner_name() == name
+      and course == "{it.venue()} · {units.distance_text(it.hold.run.centimeters)}"
+  )
+}
+
 test "Pause stops the clock" {
+  set_time_limit(120s)
   tab = tune_in()
   start_short_race(tab)
   wait(1s)
@@ -207,8 +258,7 @@ test "the pigeons break the eye contact, and the replay says where" {
   tab = tune_in()
   expect tab.is_disabled("Send in the pigeons")
   tab.press("p")
-  tab.press("d")
-  tab.press("d")
+  start(tab, long_race())
   tab.click("Send in the pigeons")
   expect tab.is_disabled("Send in the pigeons")
   wait(2s)
@@ -252,6 +302,7 @@ test "the results and the records give what the scoreboard showed, and each can 
 }
 
 test "the page fits a phone, with a race on" {
+  set_time_limit(120s)
   tab = tune_in()
   tab.resize(360, 740)
   tab.click("Open a door")
@@ -267,33 +318,48 @@ test "nothing that's pressed at random breaks the broadcast" {
   expect tab.is_visible(css(".stage > canvas"))
 }
 
-// How many of forty places down the plaza, at this x, are the blue of the running track.
-fn track_pixels(tab: BrowserTab, x: F64) -> Int {
+// How many of forty places, this many meters to one side of a jog, are the blue of the track.
+fn track_pixels(tab: BrowserTab, jog: Run, aside: F64) -> Int {
   blue = TestColor { r: 109, g: 187, b: 236, a: 255 }
+  outward = (jog.from - layout.doorway(jog.door)).normalize_or_zero()
+  first = layout.doorway(jog.door) + outward * 4.5 + outward.perpendicular() * aside
   List
-    .filled_by(40, step => 185.0 + F64(step) * 2.0)
-    .count(y => tab.color_at(css(".stage > canvas"), 20.0 + x * 10.0, y) == blue)
+    .filled_by(40, step => first + outward * (F64(step) * 0.8))
+    .count(
+      at => tab.color_at(css(".stage > canvas"), 20.0 + at.x * 10.0, 160.0 + at.y * 5.6) == blue
+    )
 }
 
 test "the track is painted from the door toward the runner, and not beside them" {
   set_time_limit(120s)
+  rehearsed = long_race()
+  jog = rehearsed.hold.run
   tab = tune_in()
   tab.click("Wide")
-  expect track_pixels(tab, 46.5) == 0
-  click_door(tab, 6)
-  click_at(tab, 45.0, 45.0, 1.3)
+  expect track_pixels(tab, jog, 1.3) == 0
+  start(tab, rehearsed)
   wait(250ms)
-  expect track_pixels(tab, 46.5) > 10
-  expect track_pixels(tab, 40.0) == 0 and track_pixels(tab, 51.0) == 0
+  expect track_pixels(tab, jog, 1.3) > 10
+  expect track_pixels(tab, jog, -5.2) == 0 and track_pixels(tab, jog, 5.2) == 0
+}
+
+// Whether the farthest stranger from this door gets a crowd jogging, and every record set.
+fn is_lively(id: DoorId) -> Bool {
+  var covered = with_farthest_picked(id)
+  for _ in 0..60 * ticks_per_second { covered.apply(:tick) }
+  if covered.plaza().joggers() <= 20 { return false }
+  play_out(edit covered)
+  covered.records.best.size == 6
 }
 
 test "left alone, a whole afternoon's sport plays out and the page invites another" {
   set_time_limit(5m)
+  id = find_door(is_lively)
   tab = tune_in()
+  click_door(tab, id)
+  tab.press("d")
   tab.resize(400, 700)
   tab.click("Auto replay")
-  tab.press("d")
-  tab.press("d")
   wait(60s)
   expect number_in(text_of(tab, ".census")) > 20.0
   for _ in 0..29 {
@@ -303,6 +369,15 @@ test "left alone, a whole afternoon's sport plays out and the page invites anoth
   expect text_of(tab, ".prompt") == "Click a door, and an attendant will hold it open."
   expect text_of(tab, ".census") == "0 jogging · 0 doors held"
   expect tab.count(css(".records strong")) == 6
+
+  var rehearsed = with_farthest_picked(id)
+  play_out(edit rehearsed)
+  for row, category in Category.all {
+    best = rehearsed.records.best.get(category)?.race else panic("it wasn't set")
+    expect tab.texts(css(".records strong"))[row] == category.figure(best)
+    expect tab.texts(css(".records li > span"))[row]
+      == "{category.mark(best).name}, hold {best.number}"
+  }
 
   // The newest row's button plays that row's race.
   cells = tab.texts(css("#results tbody tr:first-child > *"))

@@ -8,7 +8,7 @@ import ./rules/plaza { Plaza, Step }
 import ./rules/units { ticks_per_second }
 
 // The crowd starts out scattered at random, so it gets a while to find its feet.
-const warm_up_time = 40 * ticks_per_second
+pub const warm_up_time = 40 * ticks_per_second
 
 pub var covered = Coverage(opening_plaza())
 pub var gallery = Director {}
@@ -45,8 +45,15 @@ fn head_count(square: Plaza) -> Text {
   "{square.joggers()} jogging · {doors.with_noun("door", "doors")} held"
 }
 
+// An address that ends in "?crowd=7" always gets the same crowd, so a test can know who is where.
+fn requested_crowd() -> u32? {
+  address = Window.address()
+  number = try address.cut_text("?crowd=").1
+  u32.of(try number.to_int())
+}
+
 fn opening_plaza() -> Plaza {
-  var square = Plaza(u32(Random.below(1_000_000)))
+  var square = Plaza(requested_crowd() else u32(Random.below(1_000_000)))
   square.leave_alone(warm_up_time)
   square
 }
