@@ -385,3 +385,34 @@ test "left alone, a whole afternoon's sport plays out and the page invites anoth
   expect text_of(tab, ".intended .name") == cells[1]
     and text_of(tab, ".course") == "{cells[3]} · {cells[5]}"
 }
+
+test "a record can still be watched once a hundred later holds have pushed its row out" {
+  set_time_limit(10m)
+  tab = tune_in()
+
+  // The first hold lasts longest. The pigeons cut off every one before anybody can get in.
+  start(
+    tab,
+    find_race(6, it => it.lanes.all(lane => lane.due > it.hold.run.started + 3 * ticks_per_second)),
+  )
+  (course, name) = (text_of(tab, ".course"), text_of(tab, ".intended .name"))
+  tab.resize(320, 400)
+  wait(1500ms)
+  for _ in 0..100 {
+    tab.press("p")
+    wait(4s)
+    tab.press("d")
+    tab.press("d")
+  }
+
+  tab.resize(1040, 692)
+  tab.click(css("#results thead th:first-child button"))
+  expect tab.texts(css("#results tbody tr:first-child > *"))[0] == "1"
+  tab.press("p")
+  wait(4s)
+  expect tab.texts(css("#results tbody tr:first-child > *"))[0] == "2"
+  expect tab.texts(css(".records li > span"))[1] == "The attendant, hold 1"
+  tab.click("Watch: Longest time on the door")
+  expect text_of(tab, ".on-air") == "Replay"
+  expect text_of(tab, ".course") == course and text_of(tab, ".intended .name") == name
+}

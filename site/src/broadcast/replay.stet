@@ -12,6 +12,9 @@ pub type Replay {
   // The moment that's on show, in ticks.
   pub readonly time: F64,
 }
+  claim every method {
+    identical(@race, old @race) and identical(@playback.tape, old @playback.tape)
+  }
 
 pub table Segment | speed: F64 {
   running         | 4.0
@@ -21,12 +24,23 @@ pub table Segment | speed: F64 {
 }
 
 pub fn Replay.new(filed: Result) -> Replay {
+  // A result is shown with its own tape, from the first frame.
+  claim identical(result.race, filed.race) and identical(result.playback.tape, filed.tape.value)
+  claim identical(filed.tape.frames().first(), some(result.playback.plaza))
+
   Replay { race: filed.race, playback: Playback(filed.tape.value), time: F64(filed.tape.start.now) }
 }
 
 pub fn Replay.plaza(self) -> read Plaza { @playback.plaza }
 
-pub fn Replay.is_over(self) -> Bool { @playback.is_over() }
+pub fn Replay.is_over(self) -> Bool {
+  // A replay isn't cut short.
+  claim if result {
+    identical(@playback.tape.frames().last(), some(@playback.plaza))
+  }
+
+  @playback.is_over()
+}
 
 pub fn Replay.segment(self) -> Segment {
   now = @plaza().now

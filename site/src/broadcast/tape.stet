@@ -68,11 +68,12 @@ pub fn Recorder.stop_tape(edit self, label: Int) -> Tape {
   @rolling.swap_remove(label) else panic("no tape with this label is rolling")
 }
 
-pub type Playback { tape: Tape, position: Size, pub readonly plaza: Plaza }
+pub type Playback { pub readonly tape: Tape, position: Size, pub readonly plaza: Plaza }
   // A replay shows the plaza as it was after that many of the tape's steps.
   claim @position <= @tape.steps.size
     and identical(@plaza, played(@tape.start, @tape.steps[..@position]))
   claim identical(@tape.frames().get(@position), some(@plaza))
+  claim every method { identical(@tape, old @tape) and @position >= old @position }
 
 pub fn Playback.new(tape: Tape) -> Playback { Playback { tape, position: 0, plaza: tape.start } }
 
