@@ -2,10 +2,11 @@ import ../rules/cast { PersonId }
 import ../rules/door { Ending, Hold, Offer }
 import ../rules/run { Run }
 import ../rules/units { point }
-import ./race { Race }
+import ./race { Race, Result }
 import ../rules/layout { DoorId }
 import ../rules/plaza { Plaza }
 import ./coverage { Coverage }
+import ./tape { Recorder }
 
 // Coverage of a plaza in which the attendant at this door has just caught the farthest eye.
 pub fn opening_heat(seed: u32, id: DoorId) -> Coverage {
@@ -52,4 +53,14 @@ pub fn hotel_race(clock: Int, ending: Ending? = none) -> Race {
     clock,
     ending,
   }
+}
+
+// A made-up race, with a tape of the right length on which nothing happens.
+pub fn with_blank_tape(race: Race) -> Result {
+  var square = Plaza(1)
+  square.leave_alone(race.hold.run.started)
+  var recorder = Recorder(square)
+  recorder.start_tape(race.number)
+  while recorder.plaza.now <= race.clock { recorder.apply(:tick) }
+  Result { race, tape: Frozen.of(recorder.stop_tape(race.number)) }
 }

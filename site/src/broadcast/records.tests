@@ -1,6 +1,4 @@
-import ../rules/plaza { Plaza }
-import ./helpers { hotel_race, opening_heat, play_out }
-import ./tape { Recorder }
+import ./helpers { hotel_race, opening_heat, play_out, with_blank_tape }
 
 fn sheet(race: Race) -> List<Text> {
   Category.all.map(category => "{category.figure(race)}, {category.mark(race).name}")
@@ -32,16 +30,21 @@ test "the most embarrassed runner gets the credit, even one in the pack who was 
 }
 
 test "a tie leaves a record where it is, and a figure of zero sets none" {
-  var recorder = Recorder(Plaza(1)), book = RecordBook()
-  recorder.start_tape(1)
-  tape = Frozen.of(recorder.stop_tape(1))
+  var book = RecordBook()
   for number, clock in [150, 200, 200, 180] {
-    book.submit(Result { race: Race { ..hotel_race(clock, ending: :broken(:duck)), number }, tape })
+    book.submit(with_blank_tape(Race { ..hotel_race(clock, ending: :broken(:duck)), number }))
   }
 
   expect book.best.get(:longest_hold)?.race.number == 1
   expect book.best.get(:biggest_pack)?.race.number == 0
   expect not book.best.has(:longest_jog)
+  expect [0, 1, 2].map(number => book.held_by(Race { ..hotel_race(200), number }))
+    == [[:biggest_pack], [:longest_hold, :deepest_shame, :most_spills], []]
+}
+
+test "a figure counts whichever lane it's in" {
+  race = hotel_race(448, ending: :everyone_in)
+  expect sheet(Race { ..race, lanes: race.lanes.reversed() }) == sheet(race)
 }
 
 test "after an afternoon's sport, each record is with the first race to reach the best figure" {

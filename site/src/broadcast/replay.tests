@@ -1,4 +1,5 @@
-import ./helpers { opening_heat }
+import ../rules/cast
+import ./helpers { hotel_race, opening_heat, with_blank_tape }
 
 test "a replay slows down for the wave and the finish, and shows the scoreboard as it stood" {
   var covered = opening_heat(1, 2), boards = List<Race>()
@@ -22,4 +23,36 @@ test "a replay slows down for the wave and the finish, and shows the scoreboard 
 
   // The wave's 2.4 seconds take more than six, at fifty frames a second.
   expect frames.keys() == [:running, :wave, :finish] and (frames.get(:wave) else 0) > 300
+}
+
+// Each different caption of a race's replay, in the order that they first go up.
+fn captions(race: Race) -> List<Text> {
+  var showing = Replay(with_blank_tape(race)), lines = List<Text>()
+  while not showing.is_over() {
+    if not lines.has(showing.caption().text) { lines.push(showing.caption().text) }
+    showing.pass(0.1)
+  }
+
+  lines
+}
+
+test "Des gives the real distance at the wave, the reading after it and the time at the door" {
+  // 10 to begin with, 4 for the coffee, 14 for 7.4 seconds, 4 spills and 24 for the wave.
+  winces = tenths_text(56 + cast.shyness(4))
+  expect captions(hotel_race(448, ending: :everyone_in)) == [
+    "Let's have another look at E. Chen, on the way to the Grand Hotel.",
+    "Now, slow it down. 40.0 m out, and E. Chen still has hope.",
+    "And there's the counter. That takes E. Chen to {winces} winces.",
+    "Through in 17.4 s. Look at the regret on that face.",
+  ]
+}
+
+test "a race that's cut off a meter short is replayed as that, and never as a finish" {
+  expect captions(hotel_race(443, ending: :broken(:duck)))[3..]
+    == ["And here, with 1.0 m to go: the inflatable duck."]
+}
+
+test "a race that's cut off just before the wave is replayed without one" {
+  expect captions(hotel_race(199, ending: :broken(:kiosk)))[1..]
+    == ["And here, with 40.2 m to go: the coffee kiosk."]
 }

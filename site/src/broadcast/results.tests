@@ -18,3 +18,10 @@ test "a row has the race's own figures" {
 
 expect outcome(hotel_race(345, ending: :broken(:balloons)))
   == "Cut off by the balloon seller, with 2 in"
+
+test "a finisher's hold is listed under their own name, in its own round" {
+  var race = hotel_race(448, ending: :everyone_in)
+  race.hold.offer.holder = :finisher(2)
+  race.hold.offer.round = 2
+  expect row_for(race).holder == "C. Bellweather" and row_for(race).round == "Semifinal"
+}

@@ -312,8 +312,14 @@ pub fn Plaza.distance(self, id: DoorId, runner: PersonId) -> Int {
 
 // Everyone whose eye the holder could catch, nearest first.
 pub fn Plaza.candidates(self, id: DoorId) -> List<PersonId> {
+  claim every runner: PersonId { result.has(runner) == (@refusal(id, runner) is none) }
+
   var found = List<PersonId>()
   for runner in 0..crowd_size {
+    invariant every other: PersonId {
+      found.has(other) == (other < runner and @refusal(id, other) is none)
+    }
+
     if @refusal(id, runner) is none { found.push(runner) }
   }
 

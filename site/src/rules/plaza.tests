@@ -61,6 +61,25 @@ test "an eye can't be caught if it's too close, hidden or already spoken for" {
   expect square.waiting_door() == 0 and square.joggers() == 1
 }
 
+test "an attendant can pick anyone beyond ten meters, and they're listed nearest first" {
+  var square = deserted()
+  for id, meters in [25.0, 10.0, 50.0, 10.01] { square.bring_on(id, point(45.2, meters)) }
+  square.open(hotel)
+  expect square.candidates(hotel) == [3, 0, 2] and square.refusal(hotel, 1) == :too_close
+}
+
+test "the pigeons can be sent on only once they've landed" {
+  var square = deserted()
+  (first, second) = (point(30.0, 30.0), point(70.0, 30.0))
+  square.apply(:crumbs(first))
+  square.advance_to(79)
+  square.apply(:crumbs(second))
+  expect square.flock.to == first
+  square.advance()
+  square.apply(:crumbs(second))
+  expect square.flock == Flock { from: first, to: second, took_off: 80 }
+}
+
 test "a pack forms along the line of sight, and the door is held until all of it is in" {
   var (square, hold) = after_eye_contact(1, 2)
   square.advance_to(60)
