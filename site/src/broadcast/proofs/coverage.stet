@@ -33,7 +33,6 @@ proof fn race_goes_on(behind: Race, later: Race, recorder: Recorder, before: Pla
   if recorder.rolling.get(behind.number) is some(rolling) {
     seen = rolling.frames()[..rolling.steps.size]
     evidence.account_goes_on(behind, later, seen, recorder.plaza)
-    prove identical(seen + [recorder.plaza], rolling.frames())
   }
 }
 
@@ -47,6 +46,5 @@ proof fn race_ends(behind: Race, recorder: Recorder, before: Plaza) {
   if recorder.rolling.get(behind.number) is some(rolling) {
     seen = rolling.frames()[..rolling.steps.size]
     evidence.account_ends(behind, seen, recorder.plaza)
-    prove identical(seen + [recorder.plaza], rolling.frames())
   }
 }

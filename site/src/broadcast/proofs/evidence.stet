@@ -12,9 +12,6 @@ pub proof fn account_begins(race: Race, before: Plaza, after: Plaza) {
     race.ending is none
 
   claim is_account_so_far(race, [after])
-
-  unfold can_follow(before, after)
-  prove is_true_lane(race.hold.run, [after])
 }
 
 // It stays true while the door is held.
@@ -28,9 +25,6 @@ pub proof fn account_goes_on(race: Race, later: Race, frames: [Plaza], after: Pl
 
   claim is_account_so_far(later, frames + [after])
 
-  before = frames[frames.size - 1]
-  unfold is_account_so_far(race, frames)
-  unfold can_follow(before, after)
   prove every lane in later.lanes { is_true_lane(lane, frames + [after]) } by {
     lane_goes_on(lane, frames, after)
   }
@@ -41,13 +35,7 @@ pub proof fn account_goes_on(race: Race, later: Race, frames: [Plaza], after: Pl
 
   prove every lane in later.lanes {
     if lane.started == after.now { is_under_way(lane, after) }
-  } by {
-    unfold is_true_lane(lane, frames + [after])
   }
-
-  prove has_every_jogger(later.lanes, id, after)
-  prove every frame in frames { has_every_jogger(later.lanes, id, frame) }
-  unfold is_account_so_far(later, frames + [after])
 }
 
 proof fn lane_goes_on(lane: Run, frames: [Plaza], after: Plaza) {
@@ -56,10 +44,6 @@ proof fn lane_goes_on(lane: Run, frames: [Plaza], after: Plaza) {
     after.doors[lane.door] is :held(_)
   require is_true_lane(lane, frames) or (lane.started == after.now and is_under_way(lane, after))
   claim is_true_lane(lane, frames + [after])
-
-  unfold can_follow(frames[frames.size - 1], after)
-  unfold is_true_lane(lane, frames)
-  unfold is_true_lane(lane, frames + [after])
 }
 
 // And it's complete once it has the ending from the shut door.
@@ -71,12 +55,8 @@ pub proof fn account_ends(race: Race, frames: [Plaza], after: Plaza) {
     is_full_account(Race { ..race, ending }, frames + [after])
   }
 
-  before = frames[frames.size - 1]
-  unfold is_account_so_far(race, frames)
-  unfold can_follow(before, after)
-  prove every lane in race.lanes { lane.due <= race.clock or is_under_way(lane, before) } by {
-    unfold is_true_lane(lane, frames)
+  // Whoever isn't in is still jogging, so if nobody is jogging, everyone is in.
+  prove every lane in race.lanes {
+    lane.due <= race.clock or is_under_way(lane, frames[frames.size - 1])
   }
-
-  prove identical((frames + [after])[..frames.size], frames)
 }

@@ -51,8 +51,6 @@ proof fn gap_is_distance(at: Point, from: Point, to: Point, share: F64) {
   spec meters = meters_between(at, from + (to - from) * share)
   claim 0.0 <= meters <= 2000.0 and 0.0 <= squared_gap(at, from, to, share) <= 1e7
   claim (meters * meters - squared_gap(at, from, to, share)).abs() <= 1e-5
-
-  unfold squared_gap(at, from, to, share)
 }
 
 proof fn nearest_is_least(at: Point, from: Point, to: Point, other: F64) {
