@@ -21,20 +21,41 @@ It's written in Stet, whose pages are experimental, and it has been tried only i
 
 ## What's proved
 
-These hold at every step, whatever the viewer does. The claims are in `rules/plaza.stet`, `rules/soundness.stet` and `broadcast/tape.stet`, and they cover calls that don't panic.
+These hold at every step, whatever the viewer does. They cover calls that return, and it isn't proved that nothing panics.
+
+**The sport** (`rules/plaza.stet` and `rules/soundness.stet`)
 
 - Nobody starts jogging without seeing a held door from where they stand.
-- No holder who has a runner lets go until that runner arrives or something comes between them.
+- While a runner is on the way, their hold ends at just the tick when something hides the door from them, and the blame goes to a thing that does. The whole pack is then let off.
+- Once the runner is in, nothing breaks the hold, and it ends when the last of the pack is in.
 - A jogger carries on until they're in the doorway with the door still held, unless the eye contact breaks.
+- Everyone who gets in owes a door, and nobody else does. They open a different one, or are let off after exactly 30 seconds. Any runner that they catch is farther off than their own jog, and than the round's distance.
+- A holder with no runner gives up after exactly 5 seconds, or 30 for an attendant. Only an attendant can be sent away sooner.
 - Left alone, from any state, every door is shut and everyone is back to their errands within 5 minutes and 42 seconds of the plaza's time, and stays so.
-- A tape plays back to exactly the plaza that it recorded, step for step, with every bystander.
+
+**Seeing** (`rules/sight.stet`)
+
+- A person sees a door just when they're on the plaza, within 110 meters, and nothing hides it.
+- The statue, the kiosk, the balloon seller, the duck and the pigeons hide a door just when the straight line to it passes through their circle, to within a millimeter. Nothing else does. This is stated in plain coordinates, for places within 200 meters of the map's corner.
+
+**Replays and records** (`coverage.stet`, `evidence.stet`, `records.stet`, `tape.stet` and `replay.stet`, in `broadcast/`)
+
+- Each hold is filed exactly once, when it ends, under a number of its own. Its tape runs from the eye contact to the shut door, and its result gives that door's ending.
+- A result's lanes are exactly the jogs to that door on its tape, each once, with the intended runner first. Whoever counts as in is on the tape in the doorway, at their time.
+- The results are the latest 100 that were filed.
+- Each record is with the first race to reach the best figure above zero, among all that were ever filed. The two distance records count just the jogs that reached the door.
+- A replay plays its result's own tape from the first frame, and isn't over before the last. A tape plays back to exactly the plaza that it recorded, step for step, with every bystander.
 
 ## What's only tested
 
-- The geometry of seeing. The proofs use the same `can_see` and `hides` as the code.
-- That packs form, that finishers hold another door for somebody farther off, and that those in the wrong building wait inside and leave by the door.
-- That each result has the right tape, runners, distances and times, and that each record is the best of them. One step of that is proved: a record changes hands just when a race that's submitted for it beats it.
-- The page itself: clicks, keys, the camera, the scoreboard, the captions' facts and the replay's pacing. Tests check where the figures stand, and a few pixels of the doors and the track. The rest of the artwork was only looked at.
+- The map that the proofs of seeing are given: where the doors and obstacles are, how wide each obstacle is, when the pigeons fly and where the plaza ends. Also that no building is ever in the way, and the measuring of a distance in centimeters.
+- That things get going: who can be picked, that packs form, and that a finisher does walk to a free door and catch an eye. The proofs would allow every finisher to be let off.
+- How bodies move: that only joggers go faster than a walk, and that those in the wrong building wait inside and leave by the door.
+- The five distances to beat, and how the other four records' figures are worked out from a race.
+- The words and figures made from a result: its row, the scoreboard during its replay, and the captions' facts.
+- The page itself: clicks, keys, the camera, which result each Watch button plays, and the replay's pacing. Tests check where the figures stand, and a few pixels of the doors and the track. The rest of the artwork was only looked at.
+
+That the coverage starts on a calm plaza is checked at run time.
 
 ## The code
 
@@ -44,5 +65,8 @@ It's all in site/src.
 - `broadcast/` watches it, and has the races, tapes, records, director and commentary. It has no vars or views either.
 - `paint/` draws on the canvas.
 - The files at the top are the page's state and views.
+- `rules/proofs/` and `broadcast/proofs/` have lemmas, which a reader of the claims can skip.
+
+An address that ends in `?crowd=7`, or another number, always gets the same crowd. The page tests name one, and `rehearsal.tests` runs it first to find people who suit each test, so they don't depend on where anybody happens to walk.
 
 The page uses Stet's look, icons, shortcuts, data_table and gestures. It leaves out extra/zoomable, which scales finished markup, because the canvas is redrawn for each shot and the director shares the camera. It leaves out toasts, because the reason that a click was refused belongs in the prompt on the picture, and tooltips, because what's hovered on a canvas isn't an element. The desk is short enough to need no tabs.
