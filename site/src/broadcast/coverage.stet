@@ -87,6 +87,7 @@ fn follow(
   proved require are_apart(races) and races.all(running => running.number <= race_count)
   claim identical(recorder.plaza, old recorder.plaza)
   claim are_apart(races)
+  claim if are_all_wanted(old recorder, old races) { are_all_wanted(recorder, races) }
   claim is_followed_to(id + 1, races, recorder, before)
   claim (result is not none)
     == (before.doors[id] is :held(_) and recorder.plaza.doors[id] is not :held(_))
@@ -140,6 +141,8 @@ spec fn has_race(races: [Race], id: Int) -> Bool {
 }
 
 spec fn are_apart(races: [Race]) -> Bool {
+  opaque
+
   every i, one in races {
     every j, other in races {
       i == j or (one.hold.run.door != other.hold.run.door and one.number != other.number)

@@ -92,6 +92,7 @@ pub fn Person.next(
   dice: Luck,
 ) -> Person {
   require doors.size == door_count
+  claim if result.role is :jogging(jog) and not identical(result.role, @role) { jog.started == now }
 
   role = @next_role(id, now, doors, obstacles, dice)
   var body = Body { at: @body.at }, errand = @errand

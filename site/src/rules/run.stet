@@ -35,6 +35,8 @@ pub fn Run.new(
 ) -> Run {
   require centimeters_between(from, doorway(door)) <= eyesight
   claim now < result.due <= now + longest_run
+  claim result.started == now and result.door == door and identical(result.from, from)
+  claim result.centimeters == centimeters_between(from, doorway(door))
 
   centimeters = centimeters_between(from, doorway(door))
   due = now
