@@ -159,6 +159,31 @@ test "a runner who never wanted the building waits inside, and then leaves by th
   expect layout.is_on_plaza(guest.body.at)
 }
 
+test "pigeons outside a lobby don't send whoever is sneaking out through its window" {
+  var square = deserted()
+  var done = finish.Finish(run.Run(0, point(45.2, 20.0), hotel, 0, true, false), 1, square.dice)
+  done.lobby_spot = point(49.0, -0.9)
+  square.advance_to(done.leaves)
+  square.bring_on(0, done.lobby_spot)
+  square.people[0].role = :finished(done)
+  square.advance_to(done.leaves + 2 * ticks_per_second)
+  square.flock = Flock { from: point(44.5, 1.0), to: point(44.5, 1.0), took_off: square.now }
+  while layout.is_indoors(square.people[0].body.at) { square.advance() }
+  expect meters_between(square.people[0].body.at, doorway(hotel)) < 0.2
+}
+
+test "pigeons don't push a passer-by in through a wall" {
+  var square = deserted()
+  square.bring_on(0, point(50.0, 0.5))
+  square.people[0].errand.via = none
+  square.people[0].errand.goal = doorway(hotel)
+  square.flock = Flock { from: point(48.0, 1.5), to: point(48.0, 1.5), took_off: 0 }
+  while square.flock.is_flying(square.now) {
+    square.advance()
+    expect not layout.is_indoors(square.people[0].body.at)
+  }
+}
+
 // Person 0 got in at the hotel's other door at the tick `due`, and now stands ready at this one.
 fn Plaza.bring_on_finisher(edit self, centimeters: Int, due: Int) {
   jog = run.Run { ..run.Run(0, point(54.8, 20.0), hotel + 1, 0, true, true), centimeters, due }
