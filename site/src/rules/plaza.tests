@@ -313,6 +313,25 @@ test "from any door, the jogging spreads outward and then dies down" {
   }
 }
 
+test "nobody goes in or out except by a door, wherever the pigeons fly" {
+  set_time_limit(120s)
+  id: DoorId = each(0..door_count)
+  var (square, _) = after_eye_contact(1, id)
+  doorways = List.filled_by(door_count, it => doorway(it))
+  square.advance_to(10 * ticks_per_second)
+  while square.now < 40 * ticks_per_second {
+    dice = square.dice.mixed_with(square.now)
+    offset = point(dice.between(0, -6.0, 6.0), dice.between(1, 0.0, 4.0))
+    square.apply(:crumbs(doorway(id) + offset))
+    before = copy square.people
+    square.advance()
+    for at, someone in square.people {
+      if layout.is_indoors(someone.body.at) == layout.is_indoors(before[at].body.at) { continue }
+      expect doorways.any(it => someone.body.is_near(it, 0.6))
+    }
+  }
+}
+
 test "one long hold gets a good part of the plaza jogging" {
   var (square, _) = after_eye_contact(1, 2)
   var has_jogged = Set<Int>(), rounds = Set<Int>()
