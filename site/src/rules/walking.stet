@@ -18,7 +18,11 @@ pub fn Body.walked(self, goal: Point, speed: F64, obstacles: [Obstacle]) -> Body
   ahead = (goal - @at).normalize_or_zero()
   var heading = ahead
   for obstacle in obstacles { heading += swerve(@at, ahead, obstacle) }
-  @moved_to(@at + heading.normalize_or_zero() * stride)
+  detour = @at + heading.normalize_or_zero() * stride
+
+  // Nothing on the plaza is in the way of someone indoors, or worth going through a wall to avoid.
+  is_walled_off = layout.is_indoors(@at) or layout.is_indoors(detour)
+  @moved_to(if is_walled_off { @at + ahead * stride } else { detour })
 }
 
 // People start to give an obstacle room when they're this many meters from its edge.
