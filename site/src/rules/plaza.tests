@@ -254,6 +254,24 @@ test "a finisher makes for a free door, but never their own or one that's taken"
   expect done.door_to_hold(doorway(hotel), doors) == free
 }
 
+// Someone who has just got in at this door, and never wanted the building.
+fn Plaza.bring_on_guest(edit self, runner: PersonId, id: DoorId, dice: Luck) {
+  jog = run.Run { ..run.Run(runner, point(50.0, 20.0), id, 0, true, false), due: @now }
+  @bring_on(runner, doorway(id))
+  @people[runner].role = :finished(finish.Finish(jog, 1, dice))
+}
+
+fn Plaza.role_after_debt(edit self, runner: PersonId) -> Role {
+  while @people[runner].role is :finished(_) { @advance() }
+  @people[runner].role
+}
+
+test "the only finisher at the Dentist's far door holds another, when all thirteen are free" {
+  var square = deserted()
+  square.bring_on_guest(0, 0, Luck { bits: 0 })
+  expect square.role_after_debt(0) is :holding(_)
+}
+
 // The distances are measured from where the bodies stood, and not read from the runs.
 test "finishers hold another door for somebody farther off, while the viewer opens more" {
   set_time_limit(120s)
