@@ -272,6 +272,22 @@ test "the only finisher at the Dentist's far door holds another, when all thirte
   expect square.role_after_debt(0) is :holding(_)
 }
 
+test "a lone finisher holds a door if one next to theirs is free, whichever others are taken" {
+  set_time_limit(120s)
+  left: DoorId = each(0..door_count - 1)
+  (own, free) = each((left, left + 1), (left + 1, left))
+  runner: PersonId = each(0..12)
+  dice = Luck { bits: 1 }.mixed_with(own).mixed_with(runner)
+  var square = deserted()
+  square.open(own)
+  for id in 0..door_count {
+    if id != free and dice.chance(10 + id, 0.6) { square.doors[id] = square.doors[own] }
+  }
+
+  square.bring_on_guest(runner, own, dice)
+  expect square.role_after_debt(runner) is :holding(_)
+}
+
 // The distances are measured from where the bodies stood, and not read from the runs.
 test "finishers hold another door for somebody farther off, while the viewer opens more" {
   set_time_limit(120s)
