@@ -14,7 +14,10 @@ const exit_time = 6 * ticks_per_second
 // Someone who hasn't found a free door this long after finishing is let off.
 pub const debt_time = 30 * ticks_per_second
 
-// `retreat` is where they'll go to get over it, and to pace while every door is taken.
+// In meters a second, on the way to a door that they mean to hold.
+pub const dutiful_speed = 2.2
+
+// `retreat` is where they'll go to get over it, and to pace while every door in reach is taken.
 pub data Finish { run: Run, next_round: Round, lobby_spot: Point, leaves: Int, retreat: Point }
 
 pub fn Finish.new(run: Run, next_round: Round, dice: Luck) -> Finish {
@@ -58,14 +61,16 @@ pub fn Finish.way_out(self, at: Point) -> Point {
 
 // The nearest free door but the one that they came in by. Half of all people would sooner go left
 // and half right, so a pack spreads both ways. Nobody sets out for a door that they'd never reach.
-pub fn Finish.door_to_hold(self, at: Point, doors: [Door]) -> DoorId? {
-  var best: DoorId? = none, least = 60.0
+pub fn Finish.door_to_hold(self, at: Point, doors: [Door], now: Int) -> DoorId? {
+  reach = dutiful_speed * F64(@run.due + debt_time - now) / F64(ticks_per_second)
+  var best: DoorId? = none, least = 0.0
   for id, state in doors {
     if id == @run.door or state is not :shut(_, _) { continue }
+    meters = units.meters_between(at, layout.holding_spot(id))
+    if meters > reach { continue }
     is_favored = (id < @run.door) == (@run.runner % 2 == 0)
-    effort =
-      units.meters_between(at, layout.holding_spot(id)) * (if is_favored { 1.0 } else { 4.0 })
-    if effort < least { (best, least) = (id, effort) }
+    effort = meters * (if is_favored { 1.0 } else { 4.0 })
+    if best is none or effort < least { (best, least) = (id, effort) }
   }
 
   best

@@ -1,7 +1,7 @@
 // One person, and what they do with one tick.
 import ./cast { PersonId }
 import ./door { Door, Hold, joining_time }
-import ./finish { Finish, debt_time }
+import ./finish { Finish, debt_time, dutiful_speed }
 import ./layout { DoorId, Obstacle, door_count, doorway }
 import ./luck { Luck }
 import ./run { Run }
@@ -149,8 +149,9 @@ fn after_finishing(
     :visiting | :lurking => body.walked(done.lobby_spot, 2.4, [])
     :leaving | :sneaking => body.walked(done.way_out(body.at), 1.7, obstacles)
     :obliged => {
-      free = done.door_to_hold(body.at, doors) else return body.walked(done.retreat, 1.8, obstacles)
-      body.walked(layout.holding_spot(free), 2.2, obstacles)
+      free =
+        done.door_to_hold(body.at, doors, now) else return body.walked(done.retreat, 1.8, obstacles)
+      body.walked(layout.holding_spot(free), dutiful_speed, obstacles)
     }
   }
 }

@@ -248,10 +248,10 @@ test "a finisher makes for a free door, but never their own or one that's taken"
   done = finish.Finish(run.Run(1, point(45.2, 20.0), hotel, 0, true, true), 1, square.dice)
   var doors = List.filled(door_count, square.doors[hotel])
   doors[hotel] = :shut(0, :everyone_in)
-  expect done.door_to_hold(doorway(hotel), doors) is none
+  expect done.door_to_hold(doorway(hotel), doors, done.leaves) is none
   free = each(hotel - 1, hotel + 1)
   doors[free] = :shut(0, :no_takers)
-  expect done.door_to_hold(doorway(hotel), doors) == free
+  expect done.door_to_hold(doorway(hotel), doors, done.leaves) == free
 }
 
 // Someone who has just got in at this door, and never wanted the building.
