@@ -214,6 +214,22 @@ test "the viewer's race is replayed by itself while the plaza waits, and then it
   expect text_of(tab, ".course") == course and text_of(tab, ".intended .to-go") == "In"
 }
 
+test "a replay shows the last runner getting in, and the door let go" {
+  set_time_limit(120s)
+  tab = tune_in()
+  start_short_race(tab)
+  expect becomes_true(20s, () => tab.count(css("#results tbody tr")) == 1)
+  ending = text_of(tab, ".census, .tally")
+  tab.click("Replay")
+  var last_shown = ""
+  while text_of(tab, ".on-air") == "Replay" {
+    last_shown = text_of(tab, ".census, .tally")
+    wait(250ms)
+  }
+
+  expect last_shown == ending
+}
+
 test "with auto replay off there's a replay only on request, and a click on it opens no door" {
   set_time_limit(120s)
   tab = tune_in()
