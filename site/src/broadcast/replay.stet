@@ -52,6 +52,11 @@ pub fn Replay.segment(self) -> Segment {
 
 // Time passes in slivers, so that a long frame can't hurry past the start of a slow segment.
 pub fn Replay.pass(edit self, seconds: F64) {
+  // The call that reaches the last frame never ends the replay, so that frame can be drawn.
+  claim if @is_over() {
+    identical(@playback.tape.frames().last(), some(old @playback.plaza))
+  }
+
   slivers = (seconds * 100.0).ceil().to_int_clamped(1, 100)
   for _ in 0..slivers {
     @time += seconds / F64(slivers) * F64(ticks_per_second) * @segment().speed

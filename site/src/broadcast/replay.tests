@@ -25,6 +25,23 @@ test "a replay slows down for the wave and the finish, and shows the scoreboard 
   expect frames.keys() == [:running, :wave, :finish] and (frames.get(:wave) else 0) > 300
 }
 
+test "a replay's ending stays up for a second, however short the race or slow the screen" {
+  race = each(
+    hotel_race(448, ending: :everyone_in),
+    hotel_race(260, ending: :broken(:duck)),
+    hotel_race(100, ending: :broken(:pigeons)),
+  )
+  seconds = 1.0 / each(4.0, 60.0, 144.0)
+  var showing = Replay(with_blank_tape(race)), on_show = 0.0
+  while not showing.is_over() {
+    expect showing.time <= F64(showing.plaza().now)
+    if showing.standings() == race { on_show += seconds }
+    showing.pass(seconds)
+  }
+
+  expect on_show.is_near(1.0, 0.02)
+}
+
 // Each different caption of a race's replay, in the order that they first go up.
 fn captions(race: Race) -> List<Text> {
   var showing = Replay(with_blank_tape(race)), lines = List<Text>()
