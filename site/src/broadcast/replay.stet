@@ -6,12 +6,17 @@ import ./race { Race, Result }
 import ./script { Line }
 import ./tape { Playback }
 
+// How many seconds a replay stays on its last frame.
+const freeze_time = 1.0
+
 pub type Replay {
   pub readonly race: Race,
   playback: Playback,
   // The moment that's on show, in ticks.
   pub readonly time: F64,
+  seconds_frozen: F64 = 0.0,
 }
+  claim @seconds_frozen == 0.0 or @playback.is_over()
   claim every method {
     identical(@race, old @race) and identical(@playback.tape, old @playback.tape)
   }
@@ -39,7 +44,7 @@ pub fn Replay.is_over(self) -> Bool {
     identical(@playback.tape.frames().last(), some(@playback.plaza))
   }
 
-  @playback.is_over()
+  @seconds_frozen >= freeze_time
 }
 
 pub fn Replay.segment(self) -> Segment {
@@ -57,11 +62,19 @@ pub fn Replay.pass(edit self, seconds: F64) {
     identical(@playback.tape.frames().last(), some(old @playback.plaza))
   }
 
+  if @playback.is_over() {
+    @seconds_frozen += seconds
+    return
+  }
+
   slivers = (seconds * 100.0).ceil().to_int_clamped(1, 100)
   for _ in 0..slivers {
     @time += seconds / F64(slivers) * F64(ticks_per_second) * @segment().speed
     @playback.play_to(@time.ceil().to_int_clamped())
   }
+
+  // The tape may have run out.
+  @time = min(@time, F64(@plaza().now))
 }
 
 // The race as the scoreboard had it at this point.
