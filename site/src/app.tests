@@ -256,6 +256,15 @@ test "D opens a door, and D again picks the farthest stranger from it" {
   )
 }
 
+test "holding D down opens one door, and picks nobody" {
+  set_time_limit(120s)
+  tab = tune_in()
+  tab.key_down("d")
+  for _ in 0..30 { tab.key_repeat("d") }
+  tab.key_up("d")
+  expect text_of(tab, ".census") == "0 jogging · 1 door held"
+}
+
 test "Pause stops the clock" {
   set_time_limit(120s)
   tab = tune_in()
