@@ -265,6 +265,25 @@ test "holding D down opens one door, and picks nobody" {
   expect text_of(tab, ".census") == "0 jogging · 1 door held"
 }
 
+test "no key does more for being held down" {
+  set_time_limit(120s)
+  tab = tune_in()
+  start(tab, long_race())
+  tab.press("p")
+  wait(2s)
+
+  // By Escape's turn there's both a replay to leave and an attendant to dismiss.
+  keys = ["p", "k", "d", "r", "escape"]
+  expect tab.count(css(".handbook section:last-child dt")) == keys.size
+  for name in keys {
+    tab.key_down(name)
+    pressed = tab.screen()
+    tab.key_repeat(name)
+    expect tab.screen() == pressed
+    tab.key_up(name)
+  }
+}
+
 test "Pause stops the clock" {
   set_time_limit(120s)
   tab = tune_in()
