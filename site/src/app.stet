@@ -9,10 +9,12 @@ import ./studio
 view Page() {
   var listener = shortcuts.Listener()
 
-  <main
-    class="dark"
-    on.keydown={if @listener.press(event, controls.commands) is some(id) { controls.operate(id) }}
-  >
+  fn press_key(event: KeyEvent) {
+    control = @listener.press(event, controls.commands) else return
+    if not event.repeat { controls.operate(control) }
+  }
+
+  <main class="dark" on.keydown={press_key(event)}>
     <header id="top" class="masthead">
       <h1>"The Long " <em>"Door Hold"</em></h1>
       <p class="tagline">"World Series of Obligation, from Courtesy Plaza"</p>
