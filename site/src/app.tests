@@ -197,6 +197,16 @@ test "a touch that's interrupted opens no door, and the next tap does" {
   expect tab.is_visible("Pick the farthest stranger")
 }
 
+test "a right click opens no door, and the next left click does" {
+  set_time_limit(120s)
+  tab = tune_in()
+  tab.point_at(css(".stage > canvas"), 472.0, 140.0)
+  tab.right_click(css(".stage > canvas"))
+  expect text_of(tab, ".census") == "0 jogging · 0 doors held"
+  click_door(tab, 6)
+  expect text_of(tab, ".census") == "0 jogging · 1 door held"
+}
+
 test "the viewer's race is replayed by itself while the plaza waits, and then it's back to live" {
   set_time_limit(120s)
   tab = tune_in()
