@@ -28,7 +28,7 @@ pub view Picture() {
     role="img"
     aria-label="The plaza"
     on.mount={await animate(element)}
-    on.pointerdown={@pointers.press(event)}
+    on.pointerdown={if event.button == 0 { @pointers.press(event) }}
     on.pointermove={move_pointer(event)}
     on.pointerup={if @pointers.lift(event) { moves.click(target_at(point(event.x, event.y))) }}
     on.pointercancel={@pointers.cancel(event)}
