@@ -11,13 +11,15 @@ import ./rules/units { Point, meters_between, ticks_per_second }
 with test_tabs
 
 // In this window the canvas is 1040 by 520, so the wide shot has ten pixels to the meter.
-fn tune_in() -> BrowserTab {
-  tab = open_tab("/?crowd={rehearsal.crowd}")
+fn tune_in_at(address: Str) -> BrowserTab {
+  tab = open_tab(address)
   tab.resize(1040, 692)
   tab.set_frame_rate(4)
   wait(1s)
   tab
 }
+
+fn tune_in() -> BrowserTab { tune_in_at("/?crowd={rehearsal.crowd}") }
 
 // Clicks the picture at a place on the plaza, and `height` meters above it.
 fn click_at(tab: BrowserTab, x: F64, y: F64, height: F64) {
@@ -353,6 +355,23 @@ test "the results and the records give what the scoreboard showed, and each can 
     tab.click("Back to live")
     expect text_of(tab, ".on-air") == "Live"
   }
+}
+
+test "an address still gets its crowd once the link to the records has added to it" {
+  set_time_limit(120s)
+  start(tune_in_at("/?crowd={rehearsal.crowd}#records"), long_race())
+}
+
+test "a long number gets the same crowd each time too" {
+  set_time_limit(120s)
+  openings = List.filled_by(2, _ => {
+    tab = tune_in_at("/?crowd=202701080930")
+    click_door(tab, 6)
+    tab.press("d")
+    text_of(tab, ".course, .intended .name")
+  })
+
+  expect openings[0].starts_with("Grand Hotel") and openings[0] == openings[1]
 }
 
 test "the page fits a phone, with a race on" {
