@@ -67,6 +67,6 @@ It's all in site/src.
 - The files at the top are the page's state and views.
 - `rules/proofs/` and `broadcast/proofs/` have lemmas, which a reader of the claims can skip.
 
-An address that ends in `?crowd=7`, or another number, always gets the same crowd. The page tests name one, and `rehearsal.tests` runs it first to find people who suit each test, so they don't depend on where anybody happens to walk.
+An address with `?crowd=7`, or another whole number of up to 18 digits, always gets the same crowd. The page tests name one, and `rehearsal.tests` runs it first to find people who suit each test, so they don't depend on where anybody happens to walk.
 
 The page uses Stet's look, icons, shortcuts, data_table and gestures. It leaves out extra/zoomable, which scales finished markup, because the canvas is redrawn for each shot and the director shares the camera. It leaves out toasts, because the reason that a click was refused belongs in the prompt on the picture, and tooltips, because what's hovered on a canvas isn't an element. The desk is short enough to need no tabs.

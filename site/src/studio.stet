@@ -1,4 +1,5 @@
 // The state of the broadcast, and the clock that drives it.
+import url
 import ./broadcast/booth { Booth }
 import ./broadcast/coverage { Coverage }
 import ./broadcast/director { Director }
@@ -45,11 +46,11 @@ fn head_count(square: Plaza) -> Text {
   "{square.joggers()} jogging · {doors.with_noun("door", "doors")} held"
 }
 
-// An address that ends in "?crowd=7" always gets the same crowd, so a test can know who is where.
+// An address with "?crowd=7" always gets the same crowd, so a test can know who is where.
 fn requested_crowd() -> u32? {
   address = Window.address()
-  number = try address.cut_text("?crowd=").1
-  u32.of(try number.to_int())
+  number = try url.find_param(try url.parse(address)?.query, "crowd")
+  u32.wrap(try number.to_int())
 }
 
 fn opening_plaza() -> Plaza {
