@@ -384,6 +384,18 @@ test "the page fits a phone, with a race on" {
   expect tab.is_visible(css(".leaderboard")) and not tab.overflows_horizontally(css("html"))
 }
 
+test "the longest surname doesn't push its reading off a small phone" {
+  set_time_limit(120s)
+  tab = tune_in()
+  start(tab, find_race(6, it => it.runner_name().ends_with("Bellweather")))
+  for width in [320, 360, 390] {
+    tab.resize(width, 740)
+    (board, reading) = (tab.bounding_box(css(".leaderboard")), tab.bounding_box(css(".winces")))
+    expect reading.x + reading.width <= board.x + board.width
+    expect not tab.overflows_horizontally(css("html"))
+  }
+}
+
 test "nothing that's pressed at random breaks the broadcast" {
   set_time_limit(120s)
   tab = tune_in()
