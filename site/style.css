@@ -156,6 +156,7 @@
   white-space: nowrap;
 }
 .leaderboard .lane, .leaderboard .to-go { color: var(--quiet); }
+.leaderboard .name { overflow: hidden; text-overflow: ellipsis; }
 .leaderboard .intended .name { color: var(--gold); font-weight: 700; }
 .leaderboard .winces { color: #ff9db0; font-weight: 700; text-align: right; }
 .leaderboard .gauge {
