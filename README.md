@@ -11,13 +11,21 @@ It's written in Stet, whose pages are experimental, and it has been tried only i
     stet test --thorough --scripts    # runs the tests
     stet release                      # writes the site to site/dist
 
+## Questions for the owner
+
+- **Should more finishers get to hold a door?** In a full game about four in five are let off, because a pack far outnumbers the doors near it. Waiting for a turn would make the plaza slower to recover.
+- **Should records outlast a reload?** Today every record and result is lost, with no warning.
+- **Should the pack need eye contact of its own?** Today they need to see the door only as they set off. So a few in each game jog right through the balloon seller or the duck.
+- **Should the keyboard be able to choose?** D takes a random door and the farthest stranger. Picking others, reading who someone is, and zooming all need a pointer.
+- **Should a pause outlast a replay?** Today watching one lifts the pause, so the plaza carries on afterward.
+
 ## Where the brief was open
 
 - **A holder with no runner can give up.** An attendant waits 30 seconds, and a finisher 5. Otherwise one click would keep the plaza from ever recovering.
 - **"Farther off" means farther than the finisher's own jog.** Each round also has a distance to beat: 10, 30, 55, 80 and 110 meters. Nobody can see farther than the last, so the chain ends.
-- **A finisher who has found no free door after 30 seconds is let off.** There are only 14 doors.
-- **Eye contact is between the holder and the intended runner.** The statue, the kiosk, the balloon seller, the duck and flying pigeons block it, and people don't. If it breaks, the whole pack is let off. Once the runner is in, the holder waits for the rest.
-- **The plaza waits during a replay.** Records and the latest 100 results last until the page is reloaded.
+- **A finisher who hasn't reached a free door after 30 seconds is let off.** That includes their time in the lobby, so only the doors near their own are in reach.
+- **Eye contact is between the holder and the intended runner.** It's judged along the line from the runner to the doorway, though the holder stands to one side. The statue, the kiosk, the balloon seller, the duck and flying pigeons block it, and people don't. If it breaks, the whole pack is let off. Once the runner is in, the holder waits for the rest.
+- **The plaza waits during a replay,** which ends on a freeze frame of one second. Records and the latest 100 results last until the page is reloaded.
 
 ## What's proved
 
@@ -43,17 +51,17 @@ These hold at every step, whatever the viewer does. They cover calls that return
 - Each hold is filed exactly once, when it ends, under a number of its own. Its tape runs from the eye contact to the shut door, and its result gives that door's ending.
 - A result's lanes are exactly the jogs to that door on its tape, each once, with the intended runner first. Whoever counts as in is on the tape in the doorway, at their time.
 - The results are the latest 100 that were filed.
-- Each record is with the first race to reach the best figure above zero, among all that were ever filed. The two distance records count just the jogs that reached the door.
-- A replay plays its result's own tape from the first frame, and isn't over before the last. A tape plays back to exactly the plaza that it recorded, step for step, with every bystander.
+- Each record is the best figure above zero among all the races ever filed, and a tie stays with the one filed first. The two distance records count just the jogs that reached the door.
+- A replay plays its result's own tape from the first frame, and isn't over until there has been a chance to draw the last. A tape plays back to exactly the plaza that it recorded, step for step, with every bystander.
 
 ## What's only tested
 
 - The map that the proofs of seeing are given: where the doors and obstacles are, how wide each obstacle is, when the pigeons fly and where the plaza ends. Also that no building is ever in the way, and the measuring of a distance in centimeters.
-- That things get going: who can be picked, that packs form, and that a finisher does walk to a free door and catch an eye. The proofs would allow every finisher to be let off.
-- How bodies move: that only joggers go faster than a walk, and that those in the wrong building wait inside and leave by the door.
+- That things get going: who can be picked, that packs form, that a lone finisher gets to hold a door whenever one next to theirs is free, and that they catch an eye. The proofs would allow every finisher to be let off.
+- How bodies move: that only joggers go faster than a walk, that those in the wrong building wait inside, and that nobody goes in or out except by a door.
 - The five distances to beat, and how the other four records' figures are worked out from a race.
 - The words and figures made from a result: its row, the scoreboard during its replay, and the captions' facts.
-- The page itself: clicks, keys, the camera, which result each Watch button plays, and the replay's pacing. Tests check where the figures stand, and a few pixels of the doors and the track. The rest of the artwork was only looked at.
+- The page itself: clicks, keys, the camera, which result each Watch button plays, the replay's pacing and that it ends. Tests check where the figures stand, and a few pixels of the doors and the track. The rest of the artwork was only looked at.
 
 That the coverage starts on a calm plaza is checked at run time.
 
