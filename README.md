@@ -11,13 +11,17 @@ It's written in Stet, whose pages are experimental, and it has been tried only i
     stet test --thorough --scripts    # runs the tests
     stet release                      # writes the site to site/dist
 
-## Questions for the owner
+## The owner's rules
 
-- **Should more finishers get to hold a door?** In a full game about four in five are let off, because a pack far outnumbers the doors near it. Waiting for a turn would make the plaza slower to recover.
-- **Should records outlast a reload?** Today every record and result is lost, with no warning.
-- **Should the pack need eye contact of its own?** Today they need to see the door only as they set off. So a few in each game jog right through the balloon seller or the duck.
-- **Should the keyboard be able to choose?** D takes a random door and the farthest stranger. Picking others, reading who someone is, and zooming all need a pointer.
-- **Should a pause outlast a replay?** Today watching one lifts the pause, so the plaza carries on afterward.
+- **The viewer's stranger gets a turn.** After one hold on a calm plaza, with no more doors opened, they're either cut off or go on to hold a door within their 30 seconds. The other finishers leave one for them. Within five seconds of their opening it, a caption names them and says that it's now their turn.
+- **In a busier game, each stranger whom the viewer picked gets the same courtesy,** but may be let off if no door in reach comes free. Nobody is turned away from a door that they've opened, and the viewer can open any shut door. No door is left for a stranger who has been cut off, let off or had their turn.
+- **A paused plaza stays paused until the viewer resumes it.** A replay plays at once, and pausing during one pauses only that replay.
+- **The commentators start on the finalists' running out of plaza only when nobody is jogging.**
+- **From 320 px up,** each result's whole outcome and its Watch button can be seen without scrolling sideways, and the records' rows are even.
+- **Those who wait in a lobby spread along its window,** and no speech bubble covers another or the runner's tag.
+- **Records and the latest 100 results last only until a reload,** and the page says so.
+- **The pack needs to see the door only as it sets off.** So a few in each game jog right through the balloon seller or the duck.
+- **Choosing a particular door or person needs a pointer, and so does zooming.** D takes a random door and the farthest stranger.
 
 ## Where the brief was open
 
@@ -25,7 +29,7 @@ It's written in Stet, whose pages are experimental, and it has been tried only i
 - **"Farther off" means farther than the finisher's own jog.** Each round also has a distance to beat: 10, 30, 55, 80 and 110 meters. Nobody can see farther than the last, so the chain ends.
 - **A finisher who hasn't reached a free door after 30 seconds is let off.** That includes their time in the lobby, so only the doors near their own are in reach.
 - **Eye contact is between the holder and the intended runner.** It's judged along the line from the runner to the doorway, though the holder stands to one side. The statue, the kiosk, the balloon seller, the duck and flying pigeons block it, and people don't. If it breaks, the whole pack is let off. Once the runner is in, the holder waits for the rest.
-- **The plaza waits during a replay,** which ends on a freeze frame of one second. Records and the latest 100 results last until the page is reloaded.
+- **The plaza waits during a replay,** which ends on a freeze frame of one second.
 
 ## What's proved
 
