@@ -288,6 +288,29 @@ test "a lone finisher holds a door if one next to theirs is free, whichever othe
   expect square.role_after_debt(runner) is :holding(_)
 }
 
+// The page's plaza after a second on the air, when this door has just been clicked.
+fn on_the_air(crowd: u32, id: DoorId) -> Plaza {
+  var square = Plaza(crowd)
+  square.leave_alone(41 * ticks_per_second)
+  square.apply(:open(id))
+  square
+}
+
+fn Plaza.pick(edit self, id: DoorId, runner: PersonId?) -> run.Run {
+  @apply(:catch_eye(id, runner else panic("nobody is in sight")))
+  :held(hold) = @doors[id] else panic("the door isn't held")
+  hold.run
+}
+
+test "in crowd 7, C. Haddad jogs 94.7 m to the Dentist and then holds another door" {
+  var square = on_the_air(7, 0)
+  jog = square.pick(0, square.candidates(0).last())
+  expect cast.name(jog.runner) == "C. Haddad" and units.distance_text(jog.centimeters) == "94.7 m"
+  square.advance_to(jog.due)
+  expect (jog.due - jog.started) / ticks_per_second == 26
+  expect square.role_after_debt(jog.runner) is :holding(other) and other != 0
+}
+
 // The distances are measured from where the bodies stood, and not read from the runs.
 test "finishers hold another door for somebody farther off, while the viewer opens more" {
   set_time_limit(120s)
