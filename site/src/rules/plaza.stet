@@ -220,6 +220,36 @@ pub fn Plaza.leave_alone(edit self, ticks: Size) {
   }
 }
 
+// If the viewer starts one hold on a calm plaza and opens no more doors, then whatever else they
+// do, their stranger is either cut off or goes on to hold a door.
+pub proof fn lone_stranger_gets_a_turn(
+  square: Plaza,
+  id: DoorId,
+  stranger: PersonId,
+  steps: [Step],
+) {
+  require square.people.all(someone => someone.role is :strolling)
+  require every other, state in square.doors { other == id or state is :shut(_, _) }
+  require square.waiting_door() == id and square.refusal(id, stranger) is none
+  require steps.all(step => step is not :open(_))
+  claim is_never_let_off(square.after(:catch_eye(id, stranger)), stranger, steps)
+}
+
+fn Plaza.after(take self, step: Step) -> Plaza {
+  @apply(step)
+  self
+}
+
+// Through these steps, they wait until they're cut off or have a door.
+spec fn is_never_let_off(square: Plaza, stranger: PersonId, steps: [Step]) -> Bool {
+  match square.people[stranger].role {
+    :stranded(_) | :holding(_) => true
+    :strolling => false
+    :jogging(_) | :finished(_) =>
+      steps.is_empty() or is_never_let_off(square.after(steps[0]), stranger, steps[1..])
+  }
+}
+
 // One tick. The doors take turns to change hands, so two never want the same person at once.
 fn Plaza.advance(edit self) {
   @move_everyone()

@@ -311,6 +311,41 @@ test "in crowd 7, C. Haddad jogs 94.7 m to the Dentist and then holds another do
   expect square.role_after_debt(jog.runner) is :holding(other) and other != 0
 }
 
+// The pigeons go wherever the stranger is heading, as often as they can.
+test "after one hold, a stranger who gets in waits in the lobby, walks to another door and opens it" {
+  set_time_limit(5m)
+  crowd: u32 = each(1, 2, 7)
+  has_pigeons = each(false, true)
+  var wishes = Set<Bool>()
+  for id in 0..door_count {
+    waiting = on_the_air(crowd, id)
+    for runner in [waiting.candidates(id).first(), waiting.candidates(id).last()] {
+      var square = copy waiting
+      jog = square.pick(id, runner)
+      while square.people[jog.runner].role is :jogging(_) { square.advance() }
+      :finished(done) = copy square.people[jog.runner].role else continue
+      square.advance_to(done.leaves - 1)
+      expect layout.is_indoors(square.people[jog.runner].body.at)
+
+      while square.people[jog.runner].role is :finished(_) {
+        body = copy square.people[jog.runner].body
+        if has_pigeons { square.apply(:crumbs(body.at + body.velocity * 30.0)) }
+        square.advance()
+        expect square.people[jog.runner].body.is_near(body.at, 2.5 / F64(ticks_per_second))
+      }
+
+      stranger = square.people[jog.runner]
+      expect stranger.role is :holding(other)
+        and other != id
+        and stranger.body.is_near(layout.holding_spot(other), 1.0)
+      expect square.now < jog.due + 30 * ticks_per_second
+      wishes.add(jog.wants_building)
+    }
+  }
+
+  expect wishes.size == 2
+}
+
 // The distances are measured from where the bodies stood, and not read from the runs.
 test "finishers hold another door for somebody farther off, while the viewer opens more" {
   set_time_limit(120s)
