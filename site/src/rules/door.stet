@@ -35,6 +35,11 @@ pub fn Door.offer(self) -> Offer? {
   }
 }
 
+// Finishers wait until a door has been shut for a second.
+pub fn Door.has_settled(self, now: Int) -> Bool {
+  self is :shut(since, _) and now >= since + ticks_per_second
+}
+
 // Why the holder lets go at this tick, if they do. Once their own runner is in, they wait for the
 // rest of the pack.
 pub fn Hold.ending(

@@ -1,6 +1,7 @@
 // What a runner does after the door. They go in whether they wanted to or not, and those who
 // didn't wait in the lobby for a decent interval before they sneak out. Then they owe somebody
 // a door.
+import ./cast { PersonId }
 import ./door { Door, Offer, amateur_offer_time }
 import ./layout { DoorId }
 import ./luck { Luck }
@@ -8,6 +9,11 @@ import ./round { Round, qualifying_distance }
 import ./run { Run }
 import ./units { Point, point, ticks_per_second }
 import ./walking
+
+// How long those who wanted the building stay in it, and the least and the most that others do.
+const visiting_time = 40
+const shortest_lurk = 110
+const longest_lurk = 229
 
 const exit_time = 6 * ticks_per_second
 
@@ -23,7 +29,12 @@ pub data Finish { run: Run, next_round: Round, lobby_spot: Point, leaves: Int, r
 pub fn Finish.new(run: Run, next_round: Round, dice: Luck) -> Finish {
   inward = dice.between(0, 0.11, 0.34)
   share = layout.door_share(run.door) + (if run.door % 2 == 0 { inward } else { -inward })
-  stay = if run.wants_building { 40 } else { 110 + dice.below(1, 120) }
+  stay = if run.wants_building {
+    visiting_time
+  } else {
+    shortest_lurk + dice.below(1, longest_lurk - shortest_lurk + 1)
+  }
+
   lobby_spot = layout.building_of(run.door).along(share) - point(0.0, 0.9)
   Finish {
     run,
@@ -34,6 +45,21 @@ pub fn Finish.new(run: Run, next_round: Round, dice: Luck) -> Finish {
   }
 }
 
+// Whether this is a stranger whom the viewer picked. Only the viewer starts an opening heat.
+pub fn Finish.is_picked(self) -> Bool { @run.is_intended and @next_round == 1 }
+
+pub fn Finish.out_by(self) -> Int { @leaves + exit_time }
+
+// The ticks that a runner will have to get to another door, however long they stay in the lobby.
+pub fn least_walking_time(run: Run) -> Int {
+  debt_time - exit_time - (if run.wants_building { visiting_time } else { longest_lurk })
+}
+
+pub fn is_in_reach(id: DoorId, from: Point, ticks: Int) -> Bool {
+  reach = dutiful_speed * F64(ticks) / F64(ticks_per_second)
+  units.meters_between(from, layout.holding_spot(id)) <= reach
+}
+
 pub type Stage = visiting | lurking | leaving | sneaking | obliged
 
 pub fn Finish.stage(self, now: Int) -> Stage {
@@ -41,7 +67,7 @@ pub fn Finish.stage(self, now: Int) -> Stage {
     return if @run.wants_building { :visiting } else { :lurking }
   }
 
-  if now < @leaves + exit_time {
+  if now < @out_by() {
     return if @run.wants_building { :leaving } else { :sneaking }
   }
 
@@ -61,13 +87,18 @@ pub fn Finish.way_out(self, at: Point) -> Point {
 
 // The nearest free door but the one that they came in by. Half of all people would sooner go left
 // and half right, so a pack spreads both ways. Nobody sets out for a door that they'd never reach.
-pub fn Finish.door_to_hold(self, at: Point, doors: [Door], now: Int) -> DoorId? {
-  reach = dutiful_speed * F64(@run.due + debt_time - now) / F64(ticks_per_second)
+pub fn Finish.door_to_hold(
+  self,
+  at: Point,
+  doors: [Door],
+  left_for: [PersonId?],
+  now: Int,
+) -> DoorId? {
   var best: DoorId? = none, least = 0.0
   for id, state in doors {
-    if id == @run.door or state is not :shut(_, _) { continue }
+    if id == @run.door or state is not :shut(_, _) or left_for[id] is not none { continue }
+    if not is_in_reach(id, at, @run.due + debt_time - now) { continue }
     meters = units.meters_between(at, layout.holding_spot(id))
-    if meters > reach { continue }
     is_favored = (id < @run.door) == (@run.runner % 2 == 0)
     effort = meters * (if is_favored { 1.0 } else { 4.0 })
     if best is none or effort < least { (best, least) = (id, effort) }

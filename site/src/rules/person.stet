@@ -12,6 +12,9 @@ import ./walking { Body, Errand }
 // How long it takes to pass a jog off as a stretch.
 const stranded_time = 3 * ticks_per_second
 
+// In meters a second, on the way out of a lobby.
+const exit_speed = 1.7
+
 pub type Role = strolling | jogging(Run) | stranded(until: Int) | finished(Finish) | holding(DoorId)
 
 pub data Person { body: Body, errand: Errand, role: Role = :strolling }
@@ -88,19 +91,20 @@ pub fn Person.next(
   id: PersonId,
   now: Int,
   doors: [Door],
+  left_for: [PersonId?],
   obstacles: [Obstacle],
   dice: Luck,
 ) -> Person {
   require doors.size == door_count
   claim if result.role is :jogging(jog) and not identical(result.role, @role) { jog.started == now }
 
-  role = @next_role(id, now, doors, obstacles, dice)
+  role = @next_role(id, now, doors, left_for, obstacles, dice)
   var body = Body { at: @body.at }, errand = @errand
   match role {
     :strolling => walking.stroll(edit body, edit errand, strolling_speed(id), now, obstacles, dice)
     :jogging(jog) => body = body.moved_to(jog.position(now))
     :finished(done) => {
-      body = after_finishing(body, done, now, doors, obstacles)
+      body = after_finishing(body, done, now, doors, left_for, obstacles)
       errand.via = done.retreat
     }
     :holding(held) => body = body.walked(layout.holding_spot(held), 1.5, [])
@@ -115,6 +119,7 @@ fn Person.next_role(
   id: PersonId,
   now: Int,
   doors: [Door],
+  left_for: [PersonId?],
   obstacles: [Obstacle],
   dice: Luck,
 ) -> Role {
@@ -130,7 +135,13 @@ fn Person.next_role(
       if now < jog.due { @role } else { :finished(Finish(jog, hold.offer.round + 1, dice)) }
     }
     :stranded(until) => if now < until { @role } else { :strolling }
-    :finished(done) => if now < done.run.due + debt_time { @role } else { :strolling }
+    :finished(done) => {
+      if left_for.find(id) is some(theirs) and doors[theirs] is :offered(_) {
+        return :holding(theirs)
+      }
+
+      if now < done.run.due + debt_time { @role } else { :strolling }
+    }
     :holding(held) => if doors[held] is :shut(_, _) { :strolling } else { @role }
   }
 }
@@ -142,16 +153,27 @@ fn after_finishing(
   done: Finish,
   now: Int,
   doors: [Door],
+  left_for: [PersonId?],
   obstacles: [Obstacle],
 ) -> Body {
   if now == done.run.due { return body.moved_to(doorway(done.run.door)) }
-  match done.stage(now) {
-    :visiting | :lurking => body.walked(done.lobby_spot, 2.4, [])
-    :leaving | :sneaking => body.walked(done.way_out(body.at), 1.7, obstacles)
-    :obliged => {
-      free =
-        done.door_to_hold(body.at, doors, now) else return body.walked(done.retreat, 1.8, obstacles)
-      body.walked(layout.holding_spot(free), dutiful_speed, obstacles)
-    }
+  stage = done.stage(now)
+  if stage is :visiting | :lurking { return body.walked(done.lobby_spot, 2.4, []) }
+
+  // The viewer's stranger stays close by until a door is left for them, and then not even pigeons
+  // can make them late for it.
+  if done.is_picked()
+      and not layout.is_indoors(body.at)
+      and left_for.find(done.run.runner) is some(theirs) {
+    speed = if stage == :obliged { dutiful_speed } else { exit_speed }
+    return body.walked(layout.holding_spot(theirs), speed, [])
   }
+
+  if stage != :obliged or done.is_picked() {
+    return body.walked(done.way_out(body.at), exit_speed, obstacles)
+  }
+
+  free = done.door_to_hold(body.at, doors, left_for, now)
+    else return body.walked(done.retreat, 1.8, obstacles)
+  body.walked(layout.holding_spot(free), dutiful_speed, obstacles)
 }

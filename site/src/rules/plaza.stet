@@ -1,6 +1,8 @@
 // The whole plaza. Only this file can change one, and its claims are the rules of the sport.
 import ./cast { PersonId, crowd_size }
+import ./courtesy
 import ./door { Door, Hold, Offer, offer_time }
+import ./finish { debt_time }
 import ./layout { DoorId, Obstacle, door_count, doorway }
 import ./litter { Litter }
 import ./luck { Luck }
@@ -18,15 +20,19 @@ pub type Plaza {
   pub readonly now: Size,
   pub readonly people: List<Person>,
   pub readonly doors: List<Door>,
+  // For each door, the viewer's stranger for whom the other finishers are leaving it.
+  pub readonly left_for: List<PersonId?> = List.filled(door_count, none),
   pub readonly flock: Flock,
   pub readonly litter: List<Litter> = [],
   dice: Luck,
   // The tick by which all will be calm, unless another door is opened.
   calm_by: Int,
-} where people.size == crowd_size and doors.size == door_count
+} where people.size == crowd_size and doors.size == door_count and left_for.size == door_count
   claim every id, state in @doors { is_sound_door(state, id, @now, @calm_by, @people) }
   claim every id, someone in @people { is_sound_role(someone.role, id, @now, @calm_by, @doors) }
   claim @calm_by <= @now + recovery_time
+  claim courtesy.is_tidy(@left_for, @people, @doors)
+  claim courtesy.is_fair(@left_for, @people, @doors, @now)
 
 // All that can happen to a plaza: time passes, or the viewer does something.
 pub type Step = tick | open(DoorId) | dismiss | catch_eye(DoorId, PersonId) | crumbs(Point)
@@ -260,9 +266,11 @@ fn Plaza.advance(edit self) {
 }
 
 fn Plaza.let_finisher_open(edit self, id: DoorId) {
-  :shut(since, _) = @doors[id] else return
-  if @now < since + ticks_per_second { return }
-  holder = @people.find_where(someone => someone.is_ready_to_hold(id, @now)) else return
+  if not @doors[id].has_settled(@now) or @left_for[id] is not none { return }
+  holder = @people.find_where(
+    someone => someone.is_ready_to_hold(id, @now)
+      and courtesy.picked_run(someone.role, @doors) is none
+  ) else return
   :finished(done) = @people[holder].role else return
   @doors[id] = :offered(done.repayment(@now))
   @people[holder].role = :holding(id)
@@ -281,18 +289,40 @@ fn Plaza.move_everyone(edit self) {
   now = @now + 1
   obstacles = traffic.obstacles(F64(now), @flock)
   dice = @dice.mixed_with(now)
-  doors = List.filled_by(door_count, id => next_door(@doors[id], id, now, @people, obstacles))
+  doors = List.filled_by(
+    door_count,
+    id => next_door(@doors[id], id, @left_for[id], now, @people, obstacles),
+  )
   @people = List.filled_by(
     crowd_size,
-    id => @people[id].next(id, now, doors, obstacles, dice.mixed_with(id)),
+    id => @people[id].next(id, now, doors, @left_for, obstacles, dice.mixed_with(id)),
   )
   @doors = doors
   @now = now
+  @left_for = courtesy.share_out(@left_for, @people, @doors, @now)
 }
 
-fn next_door(state: Door, id: DoorId, now: Int, people: [Person], obstacles: [Obstacle]) -> Door {
+fn next_door(
+  state: Door,
+  id: DoorId,
+  left_for: PersonId?,
+  now: Int,
+  people: [Person],
+  obstacles: [Obstacle],
+) -> Door {
   match state {
-    :shut(_, _) => state
+    :shut(_, _) => {
+      stranger = people[left_for else return state]
+      :finished(done) = stranger.role else return state
+      is_ready = stranger.is_ready_to_hold(id, now) and state.has_settled(now)
+
+      // Once their time is up, they don't wait any longer for the door that was left for them.
+      if is_ready or now >= done.run.due + debt_time {
+        :offered(done.repayment(now))
+      } else {
+        state
+      }
+    }
     :offered(offer) => if now < offer.until { state } else { :shut(now, :no_takers) }
     :held(hold) => {
       is_anyone_coming = people.any(someone => someone.is_jogging_to(id))
@@ -319,10 +349,14 @@ fn Plaza.open(edit self, id: DoorId) {
     since: @now,
     until: @now + offer_time,
   })
+
+  @left_for = courtesy.share_out(@left_for, @people, @doors, @now)
 }
 
 fn Plaza.dismiss_attendant(edit self) {
-  if @waiting_door() is some(id) { @doors[id] = :shut(@now, :no_takers) }
+  id = @waiting_door() else return
+  @doors[id] = :shut(@now, :no_takers)
+  @left_for = courtesy.share_out(@left_for, @people, @doors, @now)
 }
 
 pub type Refusal = not_offered | busy | too_close | out_of_sight
@@ -362,6 +396,7 @@ fn Plaza.catch_eye(edit self, id: DoorId, runner: PersonId) {
   run = @people[runner].run_to(runner, id, @now, @obstacles(), true)
   @people[runner].role = :jogging(run)
   @doors[id] = :held(Hold { offer, run })
+  @left_for = courtesy.share_out(@left_for, @people, @doors, @now)
 }
 
 // The pigeons can't be sent anywhere else until they've landed.

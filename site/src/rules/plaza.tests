@@ -135,7 +135,7 @@ test "a runner who never wanted the building waits inside, and then leaves by th
   jog = run.Run(0, point(50.0, 20.0), id, 0, true, false)
   dice = Luck { bits: each(1, 2, 3) }
   done = finish.Finish(jog, 1, dice)
-  doors = Plaza(1).doors
+  square = Plaza(1)
   var guest = Person {
     body: Body { at: doorway(id) },
     errand: walking.new_errand(dice),
@@ -146,7 +146,7 @@ test "a runner who never wanted the building waits inside, and then leaves by th
   while done.stage(now) is :lurking | :sneaking {
     now += 1
     was_indoors = layout.is_indoors(guest.body.at)
-    guest = guest.next(0, now, doors, [], dice)
+    guest = guest.next(0, now, square.doors, square.left_for, [], dice)
     if was_indoors and not layout.is_indoors(guest.body.at) {
       expect now > jog.due + 110 and meters_between(guest.body.at, doorway(id)) < 0.2
     }
@@ -186,7 +186,7 @@ test "pigeons don't push a passer-by in through a wall" {
 
 // Person 0 got in at the hotel's other door at the tick `due`, and now stands ready at this one.
 fn Plaza.bring_on_finisher(edit self, centimeters: Int, due: Int) {
-  jog = run.Run { ..run.Run(0, point(54.8, 20.0), hotel + 1, 0, true, true), centimeters, due }
+  jog = run.Run { ..run.Run(0, point(54.8, 20.0), hotel + 1, 0, false, true), centimeters, due }
   @bring_on(0, layout.holding_spot(hotel))
   @people[0].role = :finished(finish.Finish(jog, 1, @dice))
 }
@@ -248,15 +248,15 @@ test "a finisher makes for a free door, but never their own or one that's taken"
   done = finish.Finish(run.Run(1, point(45.2, 20.0), hotel, 0, true, true), 1, square.dice)
   var doors = List.filled(door_count, square.doors[hotel])
   doors[hotel] = :shut(0, :everyone_in)
-  expect done.door_to_hold(doorway(hotel), doors, done.leaves) is none
+  expect done.door_to_hold(doorway(hotel), doors, square.left_for, done.leaves) is none
   free = each(hotel - 1, hotel + 1)
   doors[free] = :shut(0, :no_takers)
-  expect done.door_to_hold(doorway(hotel), doors, done.leaves) == free
+  expect done.door_to_hold(doorway(hotel), doors, square.left_for, done.leaves) == free
 }
 
 // Someone who has just got in at this door, and never wanted the building.
-fn Plaza.bring_on_guest(edit self, runner: PersonId, id: DoorId, dice: Luck) {
-  jog = run.Run { ..run.Run(runner, point(50.0, 20.0), id, 0, true, false), due: @now }
+fn Plaza.bring_on_guest(edit self, runner: PersonId, id: DoorId, dice: Luck, is_picked: Bool) {
+  jog = run.Run { ..run.Run(runner, point(50.0, 20.0), id, 0, is_picked, false), due: @now }
   @bring_on(runner, doorway(id))
   @people[runner].role = :finished(finish.Finish(jog, 1, dice))
 }
@@ -268,7 +268,7 @@ fn Plaza.role_after_debt(edit self, runner: PersonId) -> Role {
 
 test "the only finisher at the Dentist's far door holds another, when all thirteen are free" {
   var square = deserted()
-  square.bring_on_guest(0, 0, Luck { bits: 0 })
+  square.bring_on_guest(0, 0, Luck { bits: 0 }, each(false, true))
   expect square.role_after_debt(0) is :holding(_)
 }
 
@@ -284,7 +284,7 @@ test "a lone finisher holds a door if one next to theirs is free, whichever othe
     if id != free and dice.chance(10 + id, 0.6) { square.doors[id] = square.doors[own] }
   }
 
-  square.bring_on_guest(runner, own, dice)
+  square.bring_on_guest(runner, own, dice, each(false, true))
   expect square.role_after_debt(runner) is :holding(_)
 }
 
@@ -344,6 +344,102 @@ test "after one hold, a stranger who gets in waits in the lobby, walks to anothe
   }
 
   expect wishes.size == 2
+}
+
+test "no door is left for a stranger who's cut off, and their pack may have it" {
+  var square = on_the_air(7, 0)
+  jog = square.pick(0, square.candidates(0).last())
+  theirs = square.left_for.find(jog.runner) else panic("no door is left for them")
+  while square.people.count(someone => someone.role is :finished(_)) < 10 { square.advance() }
+  square.apply(:crumbs(doorway(0).mix(jog.position(square.now), 0.35)))
+  while square.doors[0] is :held(_) { square.advance() }
+  expect square.doors[0] is :shut(_, :broken(:pigeons))
+  expect square.people[jog.runner].role is :stranded(_)
+  expect square.left_for.all(stranger => stranger is none)
+
+  while square.doors[theirs] is :shut(_, _) and not square.is_calm() { square.advance() }
+  expect square.doors[theirs].offer()?.holder is some(:finisher(holder)) and holder != jog.runner
+}
+
+test "the viewer can open the doors on both sides of a stranger's, and those holds run their course" {
+  set_time_limit(120s)
+  first: DoorId = each(1..door_count - 1)
+  var square = on_the_air(7, first)
+  _ = square.pick(first, square.candidates(first).last())
+  var holds = List<run.Run>()
+  for id in [first - 1, first + 1] {
+    square.leave_alone(ticks_per_second)
+    square.apply(:open(id))
+    expect square.waiting_door() == id
+    holds.push(square.pick(id, square.candidates(id).last()))
+  }
+
+  while not holds.is_empty() {
+    square.advance()
+    for jog in holds {
+      expect (square.doors[jog.door] is :held(hold) and hold.run == jog)
+        or square.doors[jog.door] is :shut(_, :everyone_in | :broken(_))
+    }
+
+    holds.retain(jog => square.doors[jog.door] is :held(_))
+  }
+}
+
+test "a stranger who'll be in sooner gets the one door in their reach, and the later one gets another" {
+  var square = deserted()
+  for id, at in [point(60.0, 8.0), point(14.0, 27.0)] {
+    square.bring_on(id, at)
+    square.people[id].errand.building = none
+    square.open(1 - id)
+    _ = square.pick(1 - id, id)
+    expect square.left_for[2] == id
+  }
+
+  for id in [1, 0] {
+    while square.people[id].role is :jogging(_) { square.advance() }
+    expect square.role_after_debt(id) is :holding(_)
+  }
+}
+
+test "in a busy game, strangers walk to their doors, and none is let off beside one that's free" {
+  set_time_limit(120s)
+  var square = Plaza(each(1, 2, 3, 4, 5, 6)), waiting = List<run.Run>(), turns = 0
+  for tick in 0..6000 {
+    dice = square.dice.mixed_with(-tick)
+    if dice.chance(0, 0.03) { square.apply(:open(dice.below(1, door_count))) }
+    if dice.chance(2, 0.1) and square.waiting_door() is some(id) {
+      found = square.candidates(id)
+      if not found.is_empty() { waiting.push(square.pick(id, dice.pick(3, found))) }
+    }
+
+    square.advance()
+    for jog in waiting {
+      stranger = square.people[jog.runner]
+      if stranger.role is :holding(id) {
+        expect stranger.body.is_near(layout.holding_spot(id), 1.0)
+        turns += 1
+      }
+
+      if stranger.role is not :finished(_) { continue }
+      expect layout.fixture_at(stranger.body.at) is none
+
+      // Any door that they could walk to, at two meters a second, is left for them or for another.
+      seconds = F64(min(jog.due + 600 - square.now, 200)) / 20.0
+      for id, state in square.doors {
+        is_free = id != jog.door and state is :shut(_, _) and square.left_for[id] is none
+        if is_free and stranger.body.is_near(layout.holding_spot(id), 2.0 * seconds) {
+          expect square.left_for.has(jog.runner)
+        }
+      }
+    }
+
+    waiting.retain(jog => square.people[jog.runner].role is :jogging(_) | :finished(_))
+    for stranger in square.left_for {
+      expect stranger is none or waiting.any(jog => stranger == jog.runner)
+    }
+  }
+
+  expect turns > 10
 }
 
 // The distances are measured from where the bodies stood, and not read from the runs.
