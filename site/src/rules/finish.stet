@@ -51,8 +51,8 @@ pub fn Finish.is_picked(self) -> Bool { @run.is_intended and @next_round == 1 }
 pub fn Finish.out_by(self) -> Int { @leaves + exit_time }
 
 // The ticks that a runner will have to get to another door, however long they stay in the lobby.
-pub fn least_walking_time(run: Run) -> Int {
-  debt_time - exit_time - (if run.wants_building { visiting_time } else { longest_lurk })
+pub fn least_walking_time(wants_building: Bool) -> Int {
+  debt_time - exit_time - (if wants_building { visiting_time } else { longest_lurk })
 }
 
 pub fn is_in_reach(id: DoorId, from: Point, ticks: Int) -> Bool {

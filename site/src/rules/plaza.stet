@@ -14,6 +14,8 @@ import ./traffic { Flock }
 import ./units { Point, centimeters_between, ticks_per_second }
 import ./walking { Body }
 
+part proofs/plaza
+
 const recovery_time = offer_time + last_round * longest_round
 
 pub type Plaza {
@@ -168,6 +170,37 @@ pub fn Plaza.apply(edit self, step: Step) {
     }
   }
 
+  // The viewer's strangers are just those whose eye an attendant caught, until they're cut off, let
+  // off or have their turn.
+  claim every id, someone in @people {
+    was_picked = courtesy.picked_run((old @people)[id].role, old @doors) is not none
+    is_picked_now = step is :catch_eye(at, runner)
+      and runner == id
+      and (old @doors)[at].offer()?.holder == :attendant
+      and (old self).refusal(at, runner) is none
+    carries_on = someone.role is :finished(_) or identical(someone.role, (old @people)[id].role)
+    (courtesy.picked_run(someone.role, @doors) is not none)
+      == (is_picked_now or (was_picked and carries_on))
+  }
+
+  // A door that's left for a stranger is theirs until they hold it or are cut off. Only the viewer
+  // or another of their strangers can take it.
+  claim every id, left in old @left_for {
+    if left is some(stranger) and @left_for[id] is none {
+      @people[stranger].role == :holding(id)
+        or @people[stranger].role is :stranded(_)
+        or step == :open(id)
+    }
+  }
+
+  // Nobody is let off while a door is left for them.
+  claim every left in old @left_for {
+    if left is some(stranger) {
+      @people[stranger].role is :holding(_) | :stranded(_)
+        or courtesy.picked_run(@people[stranger].role, @doors) is not none
+    }
+  }
+
   // A door is opened by an attendant whom the viewer asked, for 30 seconds, or by a finisher,
   // for 5.
   claim every id, state in old @doors {
@@ -200,6 +233,11 @@ pub fn Plaza.apply(edit self, step: Step) {
   // Whoever can be asked does set off.
   claim if step is :catch_eye(id, runner) and (old self).refusal(id, runner) is none {
     @people[runner].is_jogging_to(id)
+  }
+
+  // Nothing changes at any other door.
+  claim if step is :catch_eye(id, _) {
+    every other, state in @doors { other == id or identical(state, (old @doors)[other]) }
   }
 
   // Only opening a door puts off the recovery.
@@ -238,7 +276,14 @@ pub proof fn lone_stranger_gets_a_turn(
   require every other, state in square.doors { other == id or state is :shut(_, _) }
   require square.waiting_door() == id and square.refusal(id, stranger) is none
   require steps.all(step => step is not :open(_))
-  claim is_never_let_off(square.after(:catch_eye(id, stranger)), stranger, steps)
+  claim if square.after(:catch_eye(id, stranger)) returns picked {
+    is_never_let_off(picked, stranger, steps)
+  }
+
+  if square.after(:catch_eye(id, stranger)) returns picked {
+    first_stranger_is_left_a_door(picked, id, stranger)
+    only_stranger_is_never_let_off(picked, stranger, steps)
+  }
 }
 
 fn Plaza.after(take self, step: Step) -> Plaza {
@@ -250,9 +295,10 @@ fn Plaza.after(take self, step: Step) -> Plaza {
 spec fn is_never_let_off(square: Plaza, stranger: PersonId, steps: [Step]) -> Bool {
   match square.people[stranger].role {
     :stranded(_) | :holding(_) => true
-    :strolling => false
-    :jogging(_) | :finished(_) =>
-      steps.is_empty() or is_never_let_off(square.after(steps[0]), stranger, steps[1..])
+    else => courtesy.picked_run(square.people[stranger].role, square.doors) is not none
+      and if steps.size > 0 and square.after(steps[0]) returns later {
+        is_never_let_off(later, stranger, steps[1..])
+      }
   }
 }
 

@@ -32,8 +32,8 @@ spec fn is_sound_offer(offer: Offer, id: Int, people: [Person]) -> Bool {
   require people.size == crowd_size
 
   offer.to_beat >= qualifying_distance(offer.round) and match offer.holder {
-    :attendant => true
-    :finisher(holder) => people[holder].role is :holding(held) and held == id
+    :attendant => offer.round == 0
+    :finisher(holder) => offer.round > 0 and people[holder].role is :holding(held) and held == id
   }
 }
 
@@ -56,6 +56,7 @@ pub spec fn is_sound_role(role: Role, id: Int, now: Int, calm_by: Int, doors: [D
       and now < jog.due <= hold.run.started + longest_race
     :stranded(until) => now < until <= calm_by
     :finished(done) => done.run.runner == id
+      and done.next_round > 0
       and now < done.run.due + debt_time
       and done.run.due + debt_time + amateur_offer_time + time_from(done.next_round) <= calm_by
     :holding(held) =>
