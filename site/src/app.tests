@@ -357,6 +357,23 @@ test "the results and the records give what the scoreboard showed, and each can 
   }
 }
 
+test "in crowd 7, a caption says that it's C. Haddad's turn within 30 seconds of their getting in" {
+  set_time_limit(120s)
+  tab = tune_in_at("/?crowd=7")
+  click_door(tab, 0)
+  tab.press("d")
+  expect text_of(tab, ".course, .intended .name") == "Dentist · 94.7 m|C. Haddad"
+  tab.click("Auto replay")
+  tab.resize(400, 700)
+  wait(26500ms)
+  expect text_of(tab, ".intended .to-go") == "In"
+  expect becomes_true(
+    30s,
+    () => text_of(tab, ".caption p")
+      == "Back to C. Haddad, and it's now their turn to hold a door!",
+  )
+}
+
 test "an address still gets its crowd once the link to the records has added to it" {
   set_time_limit(120s)
   start(tune_in_at("/?crowd={rehearsal.crowd}#records"), long_race())

@@ -29,7 +29,7 @@ pub fn Booth.follow(edit self, covered: Coverage, gallery: Director) {
   is_news_due = gallery.featured is some(race) and cues.is_news_due(race)
   may_change_topic = is_read and @replies.is_empty() and not is_news_due
 
-  for cue in cues.all(covered, gallery) {
+  for cue in cues.all(covered, gallery, @mentions.get(:their_turn)?.tick else -1) {
     if (cue.topic.is_urgent or may_change_topic) and @is_fresh(cue.topic, covered) {
       return @raise(cue, covered)
     }

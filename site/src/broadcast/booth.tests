@@ -1,3 +1,5 @@
+import ../rules/cast { PersonId }
+import ../rules/layout
 import ./helpers { opening_heat }
 
 // Each caption of five minutes' broadcast, and the tick at which it went up.
@@ -23,4 +25,42 @@ test "the commentary tells the story in order, at a pace that can be read" {
   for i in 1..lines.size {
     expect lines[i].0 - lines[i - 1].0 >= 30 and lines[i].1 != lines[i - 1].1
   }
+}
+
+// With all fourteen doors held at once, several strangers take their turns together.
+test "each stranger whom the viewer picked is named once, within five seconds of opening a door" {
+  set_time_limit(120s)
+  (seed, door_total) = (each(1, 2, 3), each(1, 5, 14))
+  var covered = opening_heat(u32(seed), 2), gallery = Director {}, box = Booth(-100)
+  for more in 1..door_total {
+    id = (2 + more * 3) % layout.door_count
+    covered.apply(:open(id))
+    covered.apply(:catch_eye(id, covered.plaza().candidates(id)[0]))
+  }
+
+  var waiting = covered.races.map(race => race.hold.run.runner)
+  var unnamed = List<(PersonId, Int)>(), named = 0
+  for now in 1..=70 * ticks_per_second {
+    covered.apply(:tick)
+    gallery.follow(covered)
+    box.follow(covered, gallery)
+    people = covered.plaza().people
+    for id in waiting {
+      if people[id].role is :holding(_) { unnamed.push((id, now)) }
+    }
+
+    waiting.retain(id => people[id].role is :jogging(_) | :finished(_))
+    if box.since == now and box.caption.text.contains("it's now their turn") {
+      expect not unnamed.is_empty()
+        and unnamed.all(it => box.caption.text.contains(cast.name(it.0)))
+      named += unnamed.size
+      unnamed.clear()
+    }
+
+    expect unnamed.all(it => now < it.1 + 5 * ticks_per_second)
+  }
+
+  got_in =
+    covered.results.count(filed => filed.race.is_viewers() and filed.race.ending == :everyone_in)
+  expect named * 2 >= got_in
 }

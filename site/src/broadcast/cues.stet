@@ -12,6 +12,7 @@ import ./race { Race }
 
 // A topic isn't raised again for `rest` seconds. An urgent one interrupts.
 pub table Topic | rest: Int | is_urgent: Bool {
+  their_turn    | 0         | true
   broken        | 4         | true
   start         | 3         | true
   passed_on     | 3         | true
@@ -47,10 +48,11 @@ pub data Cue {
 // News is stale after this long.
 const moment = 3 * ticks_per_second
 
-// Everything that could be said now, most pressing first.
-pub fn all(covered: Coverage, gallery: Director) -> List<Cue> {
+// Everything that could be said now, most pressing first. The strangers' turns have been announced
+// up to the tick `announced`.
+pub fn all(covered: Coverage, gallery: Director, announced: Int) -> List<Cue> {
   square = covered.plaza()
-  var cues = List<Cue>()
+  var cues = turns_since(announced, covered)
   if gallery.featured is some(race) {
     cues.append(news(race))
     if covered.records.held_by(race).first() is some(category) {
@@ -64,6 +66,21 @@ pub fn all(covered: Coverage, gallery: Director) -> List<Cue> {
   if square.is_calm() and covered.race_count > 0 { cues.push(Cue { topic: :recovered }) }
   cues.push(Cue { topic: :theory })
   cues
+}
+
+// One cue names them all, so that none has to wait. A turn counts even if it was cut off while the
+// last caption was up.
+fn turns_since(tick: Int, covered: Coverage) -> List<Cue> {
+  offers = covered.results.map(filed => filed.race.hold.offer)
+    + covered.plaza().doors.filter_map(state => state.offer())
+  var names = List<Text>()
+  for offer in offers {
+    if offer.is_strangers_turn and offer.since > tick and offer.holder is :finisher(id) {
+      names.push(cast.name(id))
+    }
+  }
+
+  if names.is_empty() { [] } else { [Cue { topic: :their_turn, who: names.join(" and ") }] }
 }
 
 // Whether the wave or the finish is so close that it would cut a remark short.

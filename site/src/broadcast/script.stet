@@ -34,6 +34,10 @@ fn wordings(cue: Cue) -> List<List<Line>> {
       marjorie("He's gone for {who}! At {figure}! That is barely the same postcode!"),
       marjorie("The smile, the nod, and {who} is away, with {figure} to go!"),
     ]
+    :their_turn => [
+      marjorie("Back to {who}, and it's now their turn to hold a door!"),
+      des("{who} did the jog, and it's now their turn."),
+    ]
     :passed_on => [
       marjorie("{holder} is passing it on! The {venue}, for {who}, at {figure}!"),
       des("Held people hold people, Marjorie. {holder} has just done it to {who}."),

@@ -18,7 +18,15 @@ pub const longest_race = joining_time + longest_run
 pub type Holder = attendant | finisher(PersonId)
 
 // A door that's open while its holder looks for someone more than `to_beat` centimeters away.
-pub data Offer { holder: Holder, round: Round, to_beat: Int, since: Int, until: Int }
+pub data Offer {
+  holder: Holder,
+  round: Round,
+  to_beat: Int,
+  since: Int,
+  until: Int,
+  // Whether the holder is a stranger whom the viewer picked.
+  is_strangers_turn: Bool = false,
+}
 
 // An offer that has caught someone's eye. `run` is theirs.
 pub data Hold { offer: Offer, run: Run }

@@ -115,5 +115,6 @@ pub fn Finish.repayment(self, now: Int) -> Offer {
     to_beat: max(@run.centimeters, qualifying_distance(@next_round)),
     since: now,
     until: now + amateur_offer_time,
+    is_strangers_turn: @is_picked(),
   }
 }
