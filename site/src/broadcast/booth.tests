@@ -64,3 +64,23 @@ test "each stranger whom the viewer picked is named once, within five seconds of
     covered.results.count(filed => filed.race.is_viewers() and filed.race.ending == :everyone_in)
   expect named * 2 >= got_in
 }
+
+test "the finalists are said to be at the doors only when nobody is jogging, and still in some games" {
+  set_time_limit(120s)
+  var times = 0
+  for id in 0..layout.door_count {
+    var covered = opening_heat(u32(id), id), gallery = Director {}, box = Booth(-100)
+    while not covered.plaza().is_calm() {
+      covered.apply(:tick)
+      gallery.follow(covered)
+      box.follow(covered, gallery)
+      if box.since == covered.plaza().now
+          and box.caption.text.starts_with("The finalists are at the doors") {
+        expect covered.plaza().joggers() == 0
+        times += 1
+      }
+    }
+  }
+
+  expect times > 2
+}
