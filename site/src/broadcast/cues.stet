@@ -51,6 +51,11 @@ const moment = 3 * ticks_per_second
 // Everything that could be said now, most pressing first. The strangers' turns have been announced
 // up to the tick `announced`.
 pub fn all(covered: Coverage, gallery: Director, announced: Int) -> List<Cue> {
+  // No remark that calls it over is started while anyone is jogging.
+  claim if result.any(cue => cue.topic is :nobody_left | :recovered) {
+    covered.plaza().people.all(someone => someone.role is not :jogging(_))
+  }
+
   square = covered.plaza()
   var cues = turns_since(announced, covered)
   if gallery.featured is some(race) {
