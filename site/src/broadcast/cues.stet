@@ -52,7 +52,7 @@ const moment = 3 * ticks_per_second
 // up to the tick `announced`.
 pub fn all(covered: Coverage, gallery: Director, announced: Int) -> List<Cue> {
   // No remark that calls it over is started while anyone is jogging.
-  claim if result.any(cue => cue.topic is :nobody_left | :recovered) {
+  claim if calls_it_over(result) {
     covered.plaza().people.all(someone => someone.role is not :jogging(_))
   }
 
@@ -71,6 +71,10 @@ pub fn all(covered: Coverage, gallery: Director, announced: Int) -> List<Cue> {
   if square.is_calm() and covered.race_count > 0 { cues.push(Cue { topic: :recovered }) }
   cues.push(Cue { topic: :theory })
   cues
+}
+
+spec fn calls_it_over(cues: [Cue]) -> Bool {
+  cues.any(cue => cue.topic is :nobody_left | :recovered)
 }
 
 // One cue names them all, so that none has to wait. A turn counts even if it was cut off while the
@@ -130,6 +134,8 @@ fn news(race: Race) -> List<Cue> {
 }
 
 fn analysis(race: Race) -> List<Cue> {
+  claim not calls_it_over(result)
+
   var cues = List<Cue>()
   for lane in race.lanes {
     if race.is_in(lane) { continue }
@@ -170,7 +176,7 @@ fn around_the_plaza(square: Plaza, gallery: Director) -> List<Cue> {
     cues.push(Cue { topic: :stampede, figure: "{square.joggers()}" })
   }
 
-  if square.doors.any(state => state.offer()?.round == last_round) {
+  if square.joggers() == 0 and square.doors.any(state => state.offer()?.round == last_round) {
     cues.push(Cue { topic: :nobody_left })
   }
 
