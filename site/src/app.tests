@@ -309,6 +309,50 @@ test "Pause stops the clock" {
   expect text_of(tab, ".clock") == "2.0 s"
 }
 
+// One race has been cut off, so there's a result to watch, and a long one is a second old.
+fn tune_in_mid_game() -> BrowserTab {
+  tab = tune_in()
+  start(tab, long_race())
+  wait(2s)
+  tab.press("p")
+  wait(2s)
+  tab.press("d")
+  tab.press("d")
+  wait(1s)
+  expect text_of(tab, ".clock") == "1.0 s" and tab.count(css("#results tbody tr")) == 1
+  tab
+}
+
+test "a paused plaza is still paused after a replay, however that ends" {
+  set_time_limit(120s)
+  tab = tune_in_mid_game()
+  tab.press("k")
+  paused = text_of(tab, ".census, .clock, .to-go")
+  for way_out in ["its end", "escape", "another replay"] {
+    tab.press("r")
+    wait(250ms)
+    expect text_of(tab, ".on-air") == "Replay" and text_of(tab, ".clock") != "0.0 s"
+    if way_out == "escape" { tab.press("escape") }
+    if way_out == "another replay" { tab.click("Watch hold 1") }
+    expect becomes_true(10s, () => text_of(tab, ".on-air") != "Replay")
+    expect text_of(tab, ".on-air") == "Paused"
+    wait(10s)
+    expect text_of(tab, ".census, .clock, .to-go") == paused
+  }
+}
+
+test "pausing a replay doesn't pause the plaza" {
+  set_time_limit(120s)
+  tab = tune_in_mid_game()
+  tab.press("r")
+  tab.press("k")
+  wait(2s)
+  expect text_of(tab, ".on-air, .clock") == "Paused|0.0 s"
+  tab.press("escape")
+  wait(1s)
+  expect text_of(tab, ".on-air, .clock") == "Live|2.0 s"
+}
+
 test "the pigeons break the eye contact, and the replay says where" {
   set_time_limit(120s)
   tab = tune_in()
