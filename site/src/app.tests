@@ -5,6 +5,7 @@ import ./broadcast/records { Category }
 import ./rehearsal { find_door, find_race, find_refused, with_farthest_picked }
 import ./rules/cast
 import ./rules/layout { DoorId }
+import ./rules/luck { Luck }
 import ./rules/run { Run }
 import ./rules/units { Point, meters_between, ticks_per_second }
 
@@ -351,6 +352,35 @@ test "pausing a replay doesn't pause the plaza" {
   tab.press("escape")
   wait(1s)
   expect text_of(tab, ".on-air, .clock") == "Live|2.0 s"
+}
+
+test "whatever else the viewer does, only pausing or resuming the live plaza stops or starts it" {
+  set_time_limit(5m)
+  tab = tune_in_mid_game()
+  tab.click("Auto replay")
+  var is_plaza_paused = false, is_replay_paused = false, seen = Set<(Bool, Bool, Bool)>()
+  for move in 0..150 {
+    was_replaying = tab.is_visible("Back to live")
+    choice = Luck { bits: 1 }.pick(move, [
+      "k", "k", "r", "r", "escape", "d", "p", "watch", "click", "wait",
+    ])
+    match choice {
+      "watch" => tab.click("Watch: Longest time on the door")
+      "click" => tab.click(css(".stage > canvas"))
+      "wait" => wait(2s)
+      else => tab.press(choice)
+    }
+
+    is_replaying = tab.is_visible("Back to live")
+    if choice == "k" and was_replaying { is_replay_paused = not is_replay_paused }
+    if choice == "k" and not was_replaying { is_plaza_paused = not is_plaza_paused }
+    if choice == "watch" or not is_replaying { is_replay_paused = false }
+    expect (text_of(tab, ".on-air") == "Paused")
+      == (if is_replaying { is_replay_paused } else { is_plaza_paused })
+    seen.add((is_plaza_paused, is_replaying, is_replay_paused))
+  }
+
+  expect seen.size == 6
 }
 
 test "the pigeons break the eye contact, and the replay says where" {
