@@ -427,7 +427,7 @@ test "the results and the records give what the scoreboard showed, and each can 
     expect text_of(tab, ".on-air") == "Replay"
       and text_of(tab, ".course") == "Tax Office · {distance}"
     tab.click("Back to live")
-    expect text_of(tab, ".on-air") == "Live"
+    expect text_of(tab, ".on-air") == "Paused"
   }
 }
 

@@ -18,7 +18,9 @@ var commentary = Booth(warm_up_time)
 // How far the picture has got from the tick before the plaza's latest, from 0 to 1.
 var fraction = 0.0
 
-pub var is_paused = false
+// The plaza and a replay each have their own pause, and the viewer works whichever is on the air.
+var is_plaza_paused = false
+var is_replay_paused = false
 
 // The plaza waits while there's a replay on, so that the viewer misses nothing.
 pub var showing: Replay? = none
@@ -33,6 +35,7 @@ pub live census = if @showing is some(showing) {
 }
 
 pub live is_replaying = @showing is not none
+pub live is_paused = if @is_replaying { @is_replay_paused } else { @is_plaza_paused }
 pub live caption = @showing?.caption() else @commentary.caption
 
 pub live race_on_air = if @showing is some(showing) {
@@ -100,7 +103,7 @@ fn consider_replay() {
 
 pub fn show(filed: Result) {
   @showing = Replay(filed)
-  @is_paused = false
+  @is_replay_paused = false
 }
 
 pub fn show_latest() {
@@ -111,4 +114,10 @@ pub fn go_live() { @showing = none }
 
 pub fn set_replays_by_itself(is_on: Bool) { @replays_by_itself = is_on }
 
-pub fn toggle_pause() { @is_paused = not @is_paused }
+pub fn toggle_pause() {
+  if @is_replaying {
+    @is_replay_paused = not @is_replay_paused
+  } else {
+    @is_plaza_paused = not @is_plaza_paused
+  }
+}
