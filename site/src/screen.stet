@@ -61,7 +61,7 @@ fn animate(canvas: HTMLCanvasElement) {
     studio.pass(seconds)
     fit(canvas, brush)
     framing.update(seconds, F64(canvas.client_width), F64(canvas.client_height))
-    if studio.showing is some(showing) {
+    if studio.on_air.showing is some(showing) {
       replays.draw(brush, showing, framing.lens.width, framing.lens.height)
     } else {
       draw_live(brush)

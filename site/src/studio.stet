@@ -4,7 +4,7 @@ import ./broadcast/booth { Booth }
 import ./broadcast/coverage { Coverage }
 import ./broadcast/director { Director }
 import ./broadcast/race { Result }
-import ./broadcast/replay { Replay }
+import ./broadcast/transport { Transport }
 import ./rules/plaza { Plaza, Step }
 import ./rules/units { ticks_per_second }
 
@@ -18,27 +18,22 @@ var commentary = Booth(warm_up_time)
 // How far the picture has got from the tick before the plaza's latest, from 0 to 1.
 var fraction = 0.0
 
-// The plaza and a replay each have their own pause, and the viewer works whichever is on the air.
-var is_plaza_paused = false
-var is_replay_paused = false
-
-// The plaza waits while there's a replay on, so that the viewer misses nothing.
-pub var showing: Replay? = none
+pub var on_air = Transport()
 pub var replays_by_itself = true
 
 pub live is_choosing = @covered.plaza().waiting_door() is not none
 
-pub live census = if @showing is some(showing) {
+pub live census = if @on_air.showing is some(showing) {
   head_count(showing.plaza())
 } else {
   head_count(@covered.plaza())
 }
 
-pub live is_replaying = @showing is not none
-pub live is_paused = if @is_replaying { @is_replay_paused } else { @is_plaza_paused }
-pub live caption = @showing?.caption() else @commentary.caption
+pub live is_replaying = @on_air.showing is not none
+pub live is_paused = @on_air.is_paused()
+pub live caption = @on_air.showing?.caption() else @commentary.caption
 
-pub live race_on_air = if @showing is some(showing) {
+pub live race_on_air = if @on_air.showing is some(showing) {
   some(showing.standings())
 } else {
   @gallery.featured
@@ -66,13 +61,7 @@ fn opening_plaza() -> Plaza {
 pub fn time() -> F64 { F64(@covered.plaza().now - 1) + @fraction }
 
 pub fn pass(seconds: F64) {
-  if @is_paused { return }
-  if edit @showing is some(showing) {
-    showing.pass(seconds)
-    if showing.is_over() { go_live() }
-    return
-  }
-
+  if not @on_air.pass(seconds) { return }
   @fraction += seconds * F64(ticks_per_second)
   while @fraction >= 1.0 {
     @fraction -= 1.0
@@ -101,23 +90,14 @@ fn consider_replay() {
   }
 }
 
-pub fn show(filed: Result) {
-  @showing = Replay(filed)
-  @is_replay_paused = false
-}
+pub fn show(filed: Result) { @on_air.show(filed) }
 
 pub fn show_latest() {
   if @covered.results.last() is some(filed) { show(filed) }
 }
 
-pub fn go_live() { @showing = none }
+pub fn go_live() { @on_air.go_live() }
 
 pub fn set_replays_by_itself(is_on: Bool) { @replays_by_itself = is_on }
 
-pub fn toggle_pause() {
-  if @is_replaying {
-    @is_replay_paused = not @is_replay_paused
-  } else {
-    @is_plaza_paused = not @is_plaza_paused
-  }
-}
+pub fn toggle_pause() { @on_air.toggle_pause() }
