@@ -487,6 +487,39 @@ test "the longest surname doesn't push its reading off a small phone" {
   }
 }
 
+fn expect_results_to_fit(tab: BrowserTab, width: Int) {
+  tab.resize(width, 740)
+  for box in tab.bounding_boxes(css("#results td, #results td button")) {
+    expect box.x >= 0.0 and box.x + box.width <= F64(width)
+  }
+
+  expect not tab.overflows_horizontally(css("html, #results :has(> table), #results td"))
+}
+
+fn ends_in_balloons(id: DoorId) -> Bool {
+  var covered = with_farthest_picked(id)
+  while covered.plaza().doors[id] is :held(_) { covered.apply(:tick) }
+  covered.race(1)?.ending == :broken(:balloons)
+}
+
+fn after_balloon_seller() -> BrowserTab {
+  tab = tune_in()
+  click_door(tab, find_door(ends_in_balloons))
+  tab.press("d")
+  expect becomes_true(
+    40s,
+    () => text_of(tab, "#results td").contains("Cut off by the balloon seller"),
+  )
+  tab.press("k")
+  tab
+}
+
+test "the balloon seller's whole outcome and its Watch button are inside the window" {
+  set_time_limit(120s)
+  tab = after_balloon_seller()
+  for width in [320, 390, 800, 1040, 1400] { expect_results_to_fit(tab, width) }
+}
+
 test "nothing that's pressed at random breaks the broadcast" {
   set_time_limit(120s)
   tab = tune_in()
