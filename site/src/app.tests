@@ -520,6 +520,34 @@ test "the balloon seller's whole outcome and its Watch button are inside the win
   for width in [320, 390, 800, 1040, 1400] { expect_results_to_fit(tab, width) }
 }
 
+// Whether this door's first ten results have the longest words that the table's columns can hold.
+fn has_longest_words(id: DoorId) -> Bool {
+  var covered = with_farthest_picked(id)
+  while covered.results.size < 10 and not covered.plaza().is_calm() { covered.apply(:tick) }
+  races = covered.results.map(filed => filed.race)
+  races.any(it => it.runner_name().ends_with("Bellweather"))
+    and races.any(it => it.holder_name().ends_with("Bellweather"))
+    and races.any(it => it.venue() == "Wedding Chapel")
+    and races.any(it => it.ending is some(:broken(:balloons | :duck)))
+}
+
+test "the longest results fit at every width from 320 pixels up" {
+  set_time_limit(5m)
+  tab = tune_in()
+  click_door(tab, find_door(has_longest_words))
+  tab.press("d")
+  tab.click("Auto replay")
+  tab.resize(320, 400)
+  while tab.count(css("#results tbody tr")) < 10 and text_of(tab, ".prompt") == "" { wait(5s) }
+  tab.press("k")
+
+  // Layouts change at whole rems, and are tightest just there or a pixel later.
+  for width in 320..1440 by 16 {
+    expect_results_to_fit(tab, width)
+    expect_results_to_fit(tab, width + 1)
+  }
+}
+
 test "nothing that's pressed at random breaks the broadcast" {
   set_time_limit(120s)
   tab = tune_in()
