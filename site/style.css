@@ -229,6 +229,14 @@
 .records strong { color: var(--gold); font: italic 700 2rem var(--font-heading); }
 .records span { flex: 1; margin-bottom: 0.3rem; color: var(--quiet); font-size: 0.85rem; }
 
+/* As the window narrows, the results' columns close up and then wrap, until the rows become cards. */
+#results td.wrap { min-width: 0; }
+@media (48rem < width < 76rem) { #results :is(th, td) { padding-inline: 0.5rem; } }
+@media (48rem < width < 62rem) {
+  #results :is(th, td) { padding-inline: 0.3rem; font-size: 0.8rem; }
+  #results td { white-space: normal; }
+}
+
 .handbook {
   display: grid;
   grid-template-columns: repeat(auto-fit, minmax(17rem, 1fr));

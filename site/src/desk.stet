@@ -61,7 +61,7 @@ pub view Results() {
     data_table.column("centimeters", "Distance"),
     data_table.column("ticks", "Held for"),
     data_table.column("pack", "Pack"),
-    data_table.column("outcome", "Outcome"),
+    data_table.column("outcome", "Outcome", cell_class: "wrap"),
     data_table.column("tape", "Tape", has_data: false),
   ]
   live table = data_table.table(@rows, row => "{row.number}", @columns, default_sort: "-number")
