@@ -548,6 +548,19 @@ test "the longest results fit at every width from 320 pixels up" {
   }
 }
 
+test "every row of records has as many as the first, at any width" {
+  set_time_limit(120s)
+  tab = after_balloon_seller()
+  for width in [390, 800, 1040, 1400] + List.filled_by(36, step => 320 + step * 32) {
+    tab.resize(width, 740)
+    boxes = tab.bounding_boxes(css(".records li"))
+    in_first_row = boxes.count(box => box.y == boxes[0].y)
+    expect boxes.size == 6
+    expect boxes.all(box => boxes.count(other => other.y == box.y) == in_first_row)
+    expect not tab.overflows_horizontally(css(".records, .records li"))
+  }
+}
+
 test "nothing that's pressed at random breaks the broadcast" {
   set_time_limit(120s)
   tab = tune_in()
