@@ -211,11 +211,15 @@
 
 .records {
   display: grid;
-  grid-template-columns: repeat(auto-fit, minmax(10.5rem, 1fr));
+  grid-template-columns: repeat(var(--across, 1), minmax(0, 1fr));
   gap: 0.6rem;
   margin: 0;
   padding: 0;
 }
+/* There are six, so these keep their rows even. */
+@media (min-width: 24rem) { .records { --across: 2; } }
+@media (min-width: 36rem) { .records { --across: 3; } }
+@media (min-width: 70rem) { .records { --across: 6; } }
 .records li {
   display: flex;
   flex-direction: column;
