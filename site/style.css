@@ -209,6 +209,7 @@
   text-transform: uppercase;
 }
 
+#records > p { margin: 0 0 0.9rem; }
 .records {
   display: grid;
   grid-template-columns: repeat(var(--across, 1), minmax(0, 1fr));

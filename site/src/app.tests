@@ -561,6 +561,18 @@ test "every row of records has as many as the first, at any width" {
   }
 }
 
+test "the page says that a reload clears the records and results, and it does" {
+  set_time_limit(120s)
+  tab = after_balloon_seller()
+  for width in [320, 390, 800, 1040, 1400] {
+    tab.resize(width, 740)
+    expect tab.is_visible(css("#records p", text: "A reload clears the records and results."))
+  }
+
+  tab.reload()
+  expect tab.count(css(".records strong, #results td")) == 0
+}
+
 test "nothing that's pressed at random breaks the broadcast" {
   set_time_limit(120s)
   tab = tune_in()

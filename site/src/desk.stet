@@ -22,6 +22,7 @@ fn watch_race(number: Int) {
 pub view Records() {
   <section id="records">
     <h2>"Today's records"</h2>
+    <p class="muted">"A reload clears the records and results."</p>
     <ul class="records">
       for category in Category.all { <Record category={category}/> }
     </ul>
