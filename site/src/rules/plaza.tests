@@ -159,6 +159,28 @@ test "a runner who never wanted the building waits inside, and then leaves by th
   expect layout.is_on_plaza(guest.body.at)
 }
 
+test "those who wait in a lobby spread along its whole window, and not behind a door" {
+  id: DoorId = each(0..door_count)
+  var square = deserted()
+  for runner in 0..8 {
+    square.bring_on(runner, doorway(id))
+    jog = run.Run(runner, doorway(id), id, 0, false, false)
+    square.people[runner].role = :jogging(run.Run { ..jog, due: 1 + runner })
+  }
+
+  offer = Offer { holder: :attendant, round: 0, to_beat: 0, since: 0, until: 1 }
+  square.doors[id] = :held(Hold { offer, run: run.Run(0, doorway(id), id, 0, false, false) })
+  square.advance_to(110)
+
+  // A door with its frame is 2.7 meters across the picture.
+  across = square.people[..8].map(someone => someone.body.at.x).sorted_by(x => x.sort_key())
+  (left, right) = (doorway(id / 2 * 2).x, doorway(id / 2 * 2 + 1).x)
+  expect square.people[..8].all(someone => layout.is_indoors(someone.body.at))
+  expect across.all(x => (x - left).abs() > 1.35 and (x - right).abs() > 1.35)
+  expect across[0] < left + 2.0 and across[7] > right - 2.0
+  for next in 1..8 { expect across[next] - across[next - 1] > 0.3 }
+}
+
 test "pigeons outside a lobby don't send whoever is sneaking out through its window" {
   var square = deserted()
   var done = finish.Finish(run.Run(0, point(45.2, 20.0), hotel, 0, true, false), 1, square.dice)
