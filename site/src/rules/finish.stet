@@ -26,29 +26,52 @@ pub const dutiful_speed = 2.2
 // `retreat` is where they'll go to get over it, and to pace while every door in reach is taken.
 pub data Finish { run: Run, next_round: Round, lobby_spot: Point, leaves: Int, retreat: Point }
 
-pub fn Finish.new(run: Run, next_round: Round, dice: Luck) -> Finish {
-  inward = dice.between(0, 0.11, 0.34)
-  share = layout.door_share(run.door) + (if run.door % 2 == 0 { inward } else { -inward })
+// `taken` is where the others are waiting.
+pub fn Finish.new(run: Run, next_round: Round, dice: Luck, taken: [Point] = []) -> Finish {
   stay = if run.wants_building {
     visiting_time
   } else {
     shortest_lurk + dice.below(1, longest_lurk - shortest_lurk + 1)
   }
 
-  lobby_spot = layout.building_of(run.door).along(share) - point(0.0, 0.9)
   Finish {
     run,
     next_round,
-    lobby_spot,
+    lobby_spot: place_at_window(run, taken, dice.mixed_with(0)),
     leaves: run.due + stay,
     retreat: walking.open_spot(dice.mixed_with(2), from: 35.0),
   }
+}
+
+// Anywhere along the lobby's window that isn't behind a door, and is two meters from everyone else.
+// Failing that, it's wherever there's most room.
+fn place_at_window(run: Run, taken: [Point], dice: Luck) -> Point {
+  // A dog or a sofa would stick out of the narrow panes at the ends.
+  margin = if cast.burden(run.runner) is :dog | :sofa { 20 } else { 8 }
+  doorways = [layout.doorway(run.door), layout.doorway(layout.twin_of(run.door))]
+  var best = doorways[0], most = (-1, 0)
+  for percent in margin..=100 - margin {
+    spot = layout.building_of(run.door).along(F64(percent) / 100.0) - point(0.0, 0.9)
+    if doorways.any(it => (it.x - spot.x).abs() < 1.5) { continue }
+    var room = 200
+    for other in taken { room = min(room, units.centimeters_between(spot, other)) }
+    appeal = (room, dice.below(percent, 1000))
+    if appeal > most { (best, most) = (spot, appeal) }
+  }
+
+  best
 }
 
 // Whether this is a stranger whom the viewer picked. Only the viewer starts an opening heat.
 pub fn Finish.is_picked(self) -> Bool { @run.is_intended and @next_round == 1 }
 
 pub fn Finish.out_by(self) -> Int { @leaves + exit_time }
+
+// In meters a second. Those at the far end of the window have to hurry to be out in time.
+pub fn Finish.exit_speed(self) -> F64 {
+  meters = units.meters_between(@lobby_spot, layout.doorway(@run.door)) + 1.8
+  max(1.7, meters * F64(ticks_per_second) / F64(exit_time))
+}
 
 // The ticks that a runner will have to get to another door, however long they stay in the lobby.
 pub fn least_walking_time(wants_building: Bool) -> Int {
@@ -72,6 +95,11 @@ pub fn Finish.stage(self, now: Int) -> Stage {
   }
 
   :obliged
+}
+
+// The next place to make for on the way in: through the door, and then along the window.
+pub fn Finish.way_in(self, at: Point) -> Point {
+  if layout.is_indoors(at) { @lobby_spot } else { layout.doorway(@run.door) - point(0.0, 0.9) }
 }
 
 // The next place to make for on the way out: behind the door, through it, and off to one side.

@@ -6,14 +6,11 @@ import ./layout { DoorId, Obstacle, door_count, doorway }
 import ./luck { Luck }
 import ./run { Run }
 import ./sight
-import ./units { meters_between, ticks_per_second }
+import ./units { Point, meters_between, ticks_per_second }
 import ./walking { Body, Errand }
 
 // How long it takes to pass a jog off as a stretch.
 const stranded_time = 3 * ticks_per_second
-
-// In meters a second, on the way out of a lobby.
-const exit_speed = 1.7
 
 pub type Role = strolling | jogging(Run) | stranded(until: Int) | finished(Finish) | holding(DoorId)
 
@@ -33,6 +30,10 @@ pub fn Person.is_ready_to_hold(self, id: DoorId, now: Int) -> Bool {
     and done.stage(now) == :obliged
     and done.run.door != id
     and @body.is_near(layout.holding_spot(id), 1.0)
+}
+
+fn Person.lurking_spot(self, now: Int) -> Point? {
+  if @role is :finished(done) and done.stage(now) == :lurking { done.lobby_spot } else { none }
 }
 
 // Everyone starts jogging here, so every caller has to prove that they can see the door.
@@ -90,6 +91,7 @@ pub fn Person.next(
   self,
   id: PersonId,
   now: Int,
+  crowd: [Person],
   doors: [Door],
   left_for: [PersonId?],
   obstacles: [Obstacle],
@@ -98,7 +100,7 @@ pub fn Person.next(
   require doors.size == door_count
   claim if result.role is :jogging(jog) and not identical(result.role, @role) { jog.started == now }
 
-  role = @next_role(id, now, doors, left_for, obstacles, dice)
+  role = @next_role(id, now, crowd, doors, left_for, obstacles, dice)
   var body = Body { at: @body.at }, errand = @errand
   match role {
     :strolling => walking.stroll(edit body, edit errand, strolling_speed(id), now, obstacles, dice)
@@ -118,6 +120,7 @@ fn Person.next_role(
   self,
   id: PersonId,
   now: Int,
+  crowd: [Person],
   doors: [Door],
   left_for: [PersonId?],
   obstacles: [Obstacle],
@@ -132,7 +135,9 @@ fn Person.next_role(
     }
     :jogging(jog) => {
       :held(hold) = doors[jog.door] else return :stranded(now + stranded_time)
-      if now < jog.due { @role } else { :finished(Finish(jog, hold.offer.round + 1, dice)) }
+      if now < jog.due { return @role }
+      taken = crowd.filter_map(other => other.lurking_spot(now))
+      :finished(Finish(jog, hold.offer.round + 1, dice, taken))
     }
     :stranded(until) => if now < until { @role } else { :strolling }
     :finished(done) => {
@@ -158,19 +163,19 @@ fn after_finishing(
 ) -> Body {
   if now == done.run.due { return body.moved_to(doorway(done.run.door)) }
   stage = done.stage(now)
-  if stage is :visiting | :lurking { return body.walked(done.lobby_spot, 2.4, []) }
+  if stage is :visiting | :lurking { return body.walked(done.way_in(body.at), 2.4, []) }
 
   // The viewer's stranger stays close by until a door is left for them, and then not even pigeons
   // can make them late for it.
   if done.is_picked()
       and not layout.is_indoors(body.at)
       and left_for.find(done.run.runner) is some(theirs) {
-    speed = if stage == :obliged { dutiful_speed } else { exit_speed }
+    speed = if stage == :obliged { dutiful_speed } else { done.exit_speed() }
     return body.walked(layout.holding_spot(theirs), speed, [])
   }
 
   if stage != :obliged or done.is_picked() {
-    return body.walked(done.way_out(body.at), exit_speed, obstacles)
+    return body.walked(done.way_out(body.at), done.exit_speed(), obstacles)
   }
 
   free = done.door_to_hold(body.at, doors, left_for, now)

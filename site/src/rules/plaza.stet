@@ -341,7 +341,7 @@ fn Plaza.move_everyone(edit self) {
   )
   @people = List.filled_by(
     crowd_size,
-    id => @people[id].next(id, now, doors, @left_for, obstacles, dice.mixed_with(id)),
+    id => @people[id].next(id, now, @people, doors, @left_for, obstacles, dice.mixed_with(id)),
   )
   @doors = doors
   @now = now

@@ -132,7 +132,7 @@ test "pigeons in the doorway break a hold up to its runner's last stride, and no
 
 test "a runner who never wanted the building waits inside, and then leaves by the door" {
   id: DoorId = each(0..door_count)
-  jog = run.Run(0, point(50.0, 20.0), id, 0, true, false)
+  jog = run.Run(0, point(50.0, 20.0), id, 0, each(false, true), false)
   dice = Luck { bits: each(1, 2, 3) }
   done = finish.Finish(jog, 1, dice)
   square = Plaza(1)
@@ -146,7 +146,7 @@ test "a runner who never wanted the building waits inside, and then leaves by th
   while done.stage(now) is :lurking | :sneaking {
     now += 1
     was_indoors = layout.is_indoors(guest.body.at)
-    guest = guest.next(0, now, square.doors, square.left_for, [], dice)
+    guest = guest.next(0, now, [], square.doors, square.left_for, [], dice)
     if was_indoors and not layout.is_indoors(guest.body.at) {
       expect now > jog.due + 110 and meters_between(guest.body.at, doorway(id)) < 0.2
     }
@@ -170,15 +170,32 @@ test "those who wait in a lobby spread along its whole window, and not behind a 
 
   offer = Offer { holder: :attendant, round: 0, to_beat: 0, since: 0, until: 1 }
   square.doors[id] = :held(Hold { offer, run: run.Run(0, doorway(id), id, 0, false, false) })
-  square.advance_to(110)
+
+  // Each is looked at just before the shortest wait would be over.
+  var across = List<F64>()
+  for runner in 0..8 {
+    square.advance_to(110 + runner)
+    expect layout.is_indoors(square.people[runner].body.at)
+    across.push(square.people[runner].body.at.x)
+  }
 
   // A door with its frame is 2.7 meters across the picture.
-  across = square.people[..8].map(someone => someone.body.at.x).sorted_by(x => x.sort_key())
+  across.sort_by(x => x.sort_key())
   (left, right) = (doorway(id / 2 * 2).x, doorway(id / 2 * 2 + 1).x)
-  expect square.people[..8].all(someone => layout.is_indoors(someone.body.at))
   expect across.all(x => (x - left).abs() > 1.35 and (x - right).abs() > 1.35)
   expect across[0] < left + 2.0 and across[7] > right - 2.0
   for next in 1..8 { expect across[next] - across[next - 1] > 0.3 }
+
+  // Even from its far end, they go out by the door that they came in by.
+  while square.people[..8].any(someone => layout.is_indoors(someone.body.at)) {
+    before = copy square.people
+    square.advance()
+    for runner, someone in square.people[..8] {
+      has_left =
+        layout.is_indoors(before[runner].body.at) and not layout.is_indoors(someone.body.at)
+      expect not has_left or someone.body.is_near(doorway(id), 0.2)
+    }
+  }
 }
 
 test "pigeons outside a lobby don't send whoever is sneaking out through its window" {

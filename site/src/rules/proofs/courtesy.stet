@@ -40,12 +40,8 @@ pub proof fn twin_is_in_reach(jog: Run) {
   prove twins_are_in_reach
 }
 
-pub fn twin_of(own: DoorId) -> DoorId {
-  if own % 2 == 0 { own + 1 } else { own - 1 }
-}
-
 fn is_twin_in_reach(own: DoorId, wants_building: Bool) -> Bool {
-  finish.is_in_reach(twin_of(own), doorway(own), finish.least_walking_time(wants_building))
+  finish.is_in_reach(layout.twin_of(own), doorway(own), finish.least_walking_time(wants_building))
 }
 
 // The build measures each building, so the proof needs no geometry.

@@ -22,7 +22,7 @@ proof fn first_stranger_is_left_a_door(square: Plaza, id: DoorId, stranger: Pers
 
   if square.people[stranger].role is :jogging(jog) {
     courtesy.twin_is_in_reach(jog)
-    prove square.doors[courtesy.twin_of(id)] is :shut(_, _)
+    prove square.doors[layout.twin_of(id)] is :shut(_, _)
   }
 }
 
