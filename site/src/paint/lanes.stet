@@ -8,7 +8,7 @@ import ../rules/run { Run }
 import ../rules/units { Point, distance_text, point }
 import ./brush { Brush, gold, ink, white }
 import ./figures
-import ./tags
+import ./tags { Area }
 
 const track_color = "#6dbbec"
 const other_color = "#f0654a"
@@ -66,33 +66,43 @@ fn draw_checkers(brush: Brush, middle: Point, along: Point, across: Point) {
 }
 
 pub fn draw_above(brush: Brush, lens: Lens, square: Plaza, time: F64, featured: read Race?) {
-  draw_apologies(brush, lens, square, time)
+  for bubble in bubbles(lens, square, time, text => tags.text_width(brush, text)) {
+    tags.draw_speech(brush, lens, bubble.at, bubble.text)
+  }
+
   shown = featured else return
 
   // Only those on the leaderboard are labeled, or the labels would hide the pack.
   for (number, lane) in reverse shown.leaderboard() {
     if square.people[lane.runner].role != :jogging(lane) { continue }
     if lane.is_intended {
-      text = "{cast.name(lane.runner)} · {distance_text(lane.centimeters_left(square.now))}"
-      tags.draw(brush, lens, overhead(square, lane.runner, time), text, gold)
+      tags.draw(brush, lens, overhead(square, lane.runner, time), tag_text(lane, square.now), gold)
     } else if lens.scale() > 7.0 {
       draw_lane_number(brush, lens, figures.position(square, lane.runner, time), number)
     }
   }
 }
 
+fn tag_text(lead: Run, now: Int) -> Text {
+  "{cast.name(lead.runner)} · {distance_text(lead.centimeters_left(now))}"
+}
+
+data Bubble { at: Point, text: Text, area: Area }
+
 // The pack takes turns to apologize, and nobody talks over a neighbor.
-fn draw_apologies(brush: Brush, lens: Lens, square: Plaza, time: F64) {
-  var taken = List<Point>()
+fn bubbles(lens: Lens, square: Plaza, time: F64, measure: fn(Str) -> F64) -> List<Bubble> {
+  var shown = List<Bubble>()
   for id, someone in square.people {
     :jogging(jog) = someone.role else continue
     turn = square.now - jog.started + id * 37
     if jog.is_intended or turn % 260 >= 22 { continue }
     at = overhead(square, id, time)
-    if taken.any(other => (other - at).length() * lens.scale() < 100.0) { continue }
-    taken.push(at)
-    tags.draw_speech(brush, lens, at, apologies[turn / 260 % apologies.size])
+    if shown.any(other => (other.at - at).length() * lens.scale() < 100.0) { continue }
+    text = apologies[turn / 260 % apologies.size]
+    shown.push(Bubble { at, text, area: tags.area(lens, at, measure(text)) })
   }
+
+  shown
 }
 
 fn overhead(square: Plaza, id: cast.PersonId, time: F64) -> Point {

@@ -4,26 +4,49 @@ import ../broadcast/camera { Lens }
 import ../rules/units { Point, point }
 import ./brush { Brush, ink, white }
 
+const font_size = 12.0
+
+// From the tip of a label's pointer to its top.
+const height = 26.0
+
+// Labels are smaller in a small picture.
+fn zoom(lens: Lens) -> F64 { if lens.width < 600.0 { 0.8 } else { 1.0 } }
+
 // Draws in pixels, from a place on the stage.
 pub fn pinned(brush: Brush, lens: Lens, at: Point, draw: fn()) {
   brush.placed(at, () => {
-    size = (if lens.width < 600.0 { 0.8 } else { 1.0 }) / lens.scale()
+    size = zoom(lens) / lens.scale()
     brush.pen.scale(size, size)
     draw()
   })
 }
 
-pub fn draw(brush: Brush, lens: Lens, at: Point, text: Str, color: Str, background: Str = ink) {
-  if not lens.shows(at, 0.0) { return }
-  half = brush.width_of(text, 12.0) / 2.0 + 7.0
+pub fn text_width(brush: Brush, text: Str) -> F64 { brush.width_of(text, font_size) }
 
-  // The label slides sideways to stay in the picture.
+// How far a label's two ends are from its pointer. It slides sideways to stay in the picture.
+fn ends(lens: Lens, at: Point, width: F64) -> (F64, F64) {
+  half = width / 2.0 + 7.0
   x = lens.to_screen(at).x - lens.left
   shift = x.clamp(half, lens.width - half) - x
+  (shift - half, shift + half)
+}
+
+// The pixels that a label covers, from its top left corner to its bottom right.
+pub data Area { low: Point, high: Point }
+
+pub fn area(lens: Lens, at: Point, width: F64) -> Area {
+  (left, right) = ends(lens, at, width)
+  tip = lens.to_screen(at)
+  Area { low: tip + point(left, -height) * zoom(lens), high: tip + point(right, 0.0) * zoom(lens) }
+}
+
+pub fn draw(brush: Brush, lens: Lens, at: Point, text: Str, color: Str, background: Str = ink) {
+  if not lens.shows(at, 0.0) { return }
+  (left, right) = ends(lens, at, text_width(brush, text))
   pinned(brush, lens, at, () => {
-    brush.rounded(background, shift - half, -26.0, half * 2.0, 20.0, 3.0)
+    brush.rounded(background, left, -height, right - left, 20.0, 3.0)
     brush.shape(background, [point(-5.0, -7.0), point(5.0, -7.0), point(0.0, 0.0)])
-    brush.words(color, text, point(shift, -16.0), 12.0)
+    brush.words(color, text, point((left + right) / 2.0, -16.0), font_size)
   })
 }
 
