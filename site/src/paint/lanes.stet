@@ -66,7 +66,13 @@ fn draw_checkers(brush: Brush, middle: Point, along: Point, across: Point) {
 }
 
 pub fn draw_above(brush: Brush, lens: Lens, square: Plaza, time: F64, featured: read Race?) {
-  for bubble in bubbles(lens, square, time, text => tags.text_width(brush, text)) {
+  for bubble in bubbles(
+    lens,
+    square,
+    time,
+    featured?.hold.run,
+    text => tags.text_width(brush, text),
+  ) {
     tags.draw_speech(brush, lens, bubble.at, bubble.text)
   }
 
@@ -87,11 +93,22 @@ fn tag_text(lead: Run, now: Int) -> Text {
   "{cast.name(lead.runner)} · {distance_text(lead.centimeters_left(now))}"
 }
 
-data Bubble { at: Point, text: Text, area: Area }
+data Bubble { at: Point, text: Text }
 
-// The pack takes turns to apologize, and nobody talks over a neighbor.
-fn bubbles(lens: Lens, square: Plaza, time: F64, measure: fn(Str) -> F64) -> List<Bubble> {
-  var shown = List<Bubble>()
+// The pack takes turns to apologize, and nobody talks over a neighbor or the featured runner's tag.
+fn bubbles(
+  lens: Lens,
+  square: Plaza,
+  time: F64,
+  featured: Run?,
+  measure: fn(Str) -> F64,
+) -> List<Bubble> {
+  var shown = List<Bubble>(), taken = List<Area>()
+  if featured is some(lead) and square.people[lead.runner].role == :jogging(lead) {
+    width = measure(tag_text(lead, square.now))
+    taken.push(tags.area(lens, overhead(square, lead.runner, time), width))
+  }
+
   for id, someone in square.people {
     :jogging(jog) = someone.role else continue
     turn = square.now - jog.started + id * 37
@@ -99,7 +116,10 @@ fn bubbles(lens: Lens, square: Plaza, time: F64, measure: fn(Str) -> F64) -> Lis
     at = overhead(square, id, time)
     if shown.any(other => (other.at - at).length() * lens.scale() < 100.0) { continue }
     text = apologies[turn / 260 % apologies.size]
-    shown.push(Bubble { at, text, area: tags.area(lens, at, measure(text)) })
+    area = tags.area(lens, at, measure(text))
+    if taken.any(other => other.overlaps(area)) { continue }
+    taken.push(area)
+    shown.push(Bubble { at, text })
   }
 
   shown

@@ -17,9 +17,9 @@ test "no speech bubble covers another or the runner's tag, on a large screen or 
     gallery.follow(covered)
     square = covered.plaza()
     lens = Lens { shot: gallery.shot(covered), width, height: width / 2.0 }
-    var areas = bubbles(lens, square, F64(now), rough_width)
+    var areas = bubbles(lens, square, F64(now), gallery.featured?.hold.run, rough_width)
       .filter(bubble => lens.shows(bubble.at, 0.0))
-      .map(bubble => bubble.area)
+      .map(bubble => tags.area(lens, bubble.at, rough_width(bubble.text)))
     spoken += areas.size
     if gallery.featured?.hold.run is some(lead)
         and square.people[lead.runner].role == :jogging(lead) {

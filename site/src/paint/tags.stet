@@ -34,6 +34,10 @@ fn ends(lens: Lens, at: Point, width: F64) -> (F64, F64) {
 // The pixels that a label covers, from its top left corner to its bottom right.
 pub data Area { low: Point, high: Point }
 
+pub fn Area.overlaps(self, other: Area) -> Bool {
+  @low.x < other.high.x and other.low.x < @high.x and @low.y < other.high.y and other.low.y < @high.y
+}
+
 pub fn area(lens: Lens, at: Point, width: F64) -> Area {
   (left, right) = ends(lens, at, width)
   tip = lens.to_screen(at)
