@@ -10,7 +10,9 @@ const font_size = 12.0
 const height = 26.0
 
 // Labels are smaller in a small picture.
-fn zoom(lens: Lens) -> F64 { if lens.width < 600.0 { 0.8 } else { 1.0 } }
+fn zoom(lens: Lens) -> F64 {
+  if lens.width < 600.0 { 0.8 } else { 1.0 }
+}
 
 // Draws in pixels, from a place on the stage.
 pub fn pinned(brush: Brush, lens: Lens, at: Point, draw: fn()) {
@@ -35,7 +37,10 @@ fn ends(lens: Lens, at: Point, width: F64) -> (F64, F64) {
 pub data Area { low: Point, high: Point }
 
 pub fn Area.overlaps(self, other: Area) -> Bool {
-  @low.x < other.high.x and other.low.x < @high.x and @low.y < other.high.y and other.low.y < @high.y
+  @low.x < other.high.x
+    and other.low.x < @high.x
+    and @low.y < other.high.y
+    and other.low.y < @high.y
 }
 
 pub fn area(lens: Lens, at: Point, width: F64) -> Area {

@@ -29,7 +29,9 @@ pub fn Building.along(self, share: F64) -> Point {
 pub fn building_of(door: DoorId) -> Building { Building.all[door / 2] }
 
 // Its building's other door.
-pub fn twin_of(door: DoorId) -> DoorId { if door % 2 == 0 { door + 1 } else { door - 1 } }
+pub fn twin_of(door: DoorId) -> DoorId {
+  if door % 2 == 0 { door + 1 } else { door - 1 }
+}
 
 // How far along its building's front a door is.
 pub fn door_share(door: DoorId) -> F64 {

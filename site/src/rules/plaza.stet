@@ -187,7 +187,7 @@ pub fn Plaza.apply(edit self, step: Step) {
   // or another of their strangers can take it.
   claim every id, left in old @left_for {
     if left is some(stranger) and @left_for[id] is none {
-      @people[stranger].role == :holding(id)
+      (@people[stranger].role is :holding(held) and held == id)
         or @people[stranger].role is :stranded(_)
         or step == :open(id)
     }
@@ -345,6 +345,14 @@ fn Plaza.move_everyone(edit self) {
   )
   @doors = doors
   @now = now
+  prove every id, left in @left_for { left is none or @left_for.find(left) == id }
+  prove every id, left in @left_for {
+    if left is some(stranger) and @doors[id] is :offered(_) {
+      @people[stranger].role is :holding(held) and held == id
+    }
+  }
+
+  prove every id, state in @doors { is_sound_door(state, id, @now, @calm_by, @people) }
   @left_for = courtesy.share_out(@left_for, @people, @doors, @now)
 }
 
@@ -442,7 +450,9 @@ fn Plaza.catch_eye(edit self, id: DoorId, runner: PersonId) {
   run = @people[runner].run_to(runner, id, @now, @obstacles(), true)
   @people[runner].role = :jogging(run)
   @doors[id] = :held(Hold { offer, run })
-  @left_for = courtesy.share_out(@left_for, @people, @doors, @now)
+  if offer.holder == :attendant {
+    @left_for = courtesy.share_out(@left_for, @people, @doors, @now)
+  }
 }
 
 // The pigeons can't be sent anywhere else until they've landed.
