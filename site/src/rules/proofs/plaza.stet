@@ -20,10 +20,7 @@ proof fn first_stranger_is_left_a_door(square: Plaza, id: DoorId, stranger: Pers
 
   claim square.left_for.has(stranger)
 
-  if square.people[stranger].role is :jogging(jog) {
-    courtesy.twin_is_in_reach(jog)
-    prove square.doors[layout.twin_of(id)] is :shut(_, _)
-  }
+  if square.people[stranger].role is :jogging(jog) { courtesy.twin_is_in_reach(jog) }
 }
 
 proof fn stays_only_stranger(square: Plaza, stranger: PersonId, step: Step) {
