@@ -442,7 +442,7 @@ test "a stranger who'll be in sooner gets the one door in their reach, and the l
 
 test "in a busy game, strangers walk to their doors, and none is let off beside one that's free" {
   set_time_limit(120s)
-  var square = Plaza(each(1, 2, 3, 4, 5, 6)), waiting = List<run.Run>(), turns = 0
+  var square = Plaza(each(1, 2, 3, 4, 5, 6, 160)), waiting = List<run.Run>(), turns = 0
   for tick in 0..6000 {
     dice = square.dice.mixed_with(-tick)
     if dice.chance(0, 0.03) { square.apply(:open(dice.below(1, door_count))) }
@@ -464,9 +464,10 @@ test "in a busy game, strangers walk to their doors, and none is let off beside 
 
       // Any door that they could walk to, at two meters a second, is left for them or for another.
       seconds = F64(min(jog.due + 600 - square.now, 200)) / 20.0
+      from = if layout.is_indoors(stranger.body.at) { doorway(jog.door) } else { stranger.body.at }
       for id, state in square.doors {
         is_free = id != jog.door and state is :shut(_, _) and square.left_for[id] is none
-        if is_free and stranger.body.is_near(layout.holding_spot(id), 2.0 * seconds) {
+        if is_free and meters_between(from, layout.holding_spot(id)) < 2.0 * seconds {
           expect square.left_for.has(jog.runner)
         }
       }
