@@ -230,12 +230,17 @@ pub fn Plaza.apply(edit self, step: Step) {
     }
   }
 
+  // The viewer can open any shut door, even one that's left for a stranger.
+  claim if step is :open(id) and (old @doors)[id] is :shut(_, _) {
+    @doors[id] is :offered(offer) and offer.holder == :attendant
+  }
+
   // Whoever can be asked does set off.
   claim if step is :catch_eye(id, runner) and (old self).refusal(id, runner) is none {
     @people[runner].is_jogging_to(id)
   }
 
-  // Nothing changes at any other door.
+  // Catching an eye changes nothing at any other door.
   claim if step is :catch_eye(id, _) {
     every other, state in @doors { other == id or identical(state, (old @doors)[other]) }
   }
