@@ -28,6 +28,7 @@ It's written in Stet, whose pages are experimental, and it has been tried only i
 - **A holder with no runner can give up.** An attendant waits 30 seconds, and a finisher 5. Otherwise one click would keep the plaza from ever recovering.
 - **"Farther off" means farther than the finisher's own jog.** Each round also has a distance to beat: 10, 30, 55, 80 and 110 meters. Nobody can see farther than the last, so the chain ends.
 - **A finisher who hasn't reached a free door after 30 seconds is let off.** That includes their time in the lobby, so only the doors near their own are in reach.
+- **A door is left for the viewer's stranger from the eye contact on.** It's the nearest shut one that they can reach, allowing for the longest wait in the lobby until they're in. If the viewer opens it, another is left. When there aren't enough, whoever is in sooner comes first.
 - **Eye contact is between the holder and the intended runner.** It's judged along the line from the runner to the doorway, though the holder stands to one side. The statue, the kiosk, the balloon seller, the duck and flying pigeons block it, and people don't. If it breaks, the whole pack is let off. Once the runner is in, the holder waits for the rest.
 - **The plaza waits during a replay,** which ends on a freeze frame of one second.
 
@@ -45,6 +46,17 @@ These hold at every step, whatever the viewer does. They cover calls that return
 - A holder with no runner gives up after exactly 5 seconds, or 30 for an attendant. Only an attendant can be sent away sooner.
 - Left alone, from any state, every door is shut and everyone is back to their errands within 5 minutes and 42 seconds of the plaza's time, and stays so.
 
+**The viewer's strangers** (`rules/plaza.stet` and `rules/courtesy.stet`)
+
+- After one hold on a calm plaza, with no more doors opened, the stranger is either cut off or holds another door within 30 seconds of getting in. They open the door that's left for them when their time is up, if not before. That they've walked to it by then is only tested.
+- In any game, a door is left for each of them, unless every shut one that's judged to be in their reach is left for a stranger who's in no later. No other finisher takes it, and they aren't let off while it's left for them. The judging of their reach is only tested.
+- No door is left for anyone else, or for a stranger who has been cut off, let off or had their turn, and none has two. The viewer can open any shut door.
+
+**Pausing and commentary** (`broadcast/transport.stet` and `broadcast/cues.stet`)
+
+- Starting, pausing, leaving or finishing a replay never changes whether the plaza is paused, and a paused plaza is given no time. A replay starts unpaused. That the page's controls and clock go by this is only tested.
+- The cues for running out of plaza and for peace returning are offered only when nobody is jogging. That Marjorie's words follow the cue is only tested.
+
 **Seeing** (`rules/sight.stet`)
 
 - A person sees a door just when they're on the plaza, within 110 meters, and nothing hides it.
@@ -61,11 +73,11 @@ These hold at every step, whatever the viewer does. They cover calls that return
 ## What's only tested
 
 - The map that the proofs of seeing are given: where the doors and obstacles are, how wide each obstacle is, when the pigeons fly and where the plaza ends. Also that no building is ever in the way, and the measuring of a distance in centimeters.
-- That things get going: who can be picked, that packs form, that a lone finisher gets to hold a door whenever one next to theirs is free, and that they catch an eye. The proofs would allow every finisher to be let off.
-- How bodies move: that only joggers go faster than a walk, that those in the wrong building wait inside, and that nobody goes in or out except by a door.
+- That things get going: who can be picked, that packs form, that a lone finisher gets to hold a door whenever one next to theirs is free, and that they catch an eye. The proofs would allow every finisher but the viewer's strangers to be let off.
+- How bodies move: that only joggers go faster than a walk, that those in the wrong building wait inside, spread along the window, and that nobody goes in or out except by a door.
 - The five distances to beat, and how the other four records' figures are worked out from a race.
-- The words and figures made from a result: its row, the scoreboard during its replay, and the captions' facts.
-- The page itself: clicks, keys, the camera, which result each Watch button plays, the replay's pacing and that it ends. Tests check where the figures stand, and a few pixels of the doors and the track. The rest of the artwork was only looked at.
+- The words and figures made from a result: its row, the scoreboard during its replay, and the captions' facts. Also the caption for a stranger's turn.
+- The page itself: clicks, keys, the camera, which result each Watch button plays, the replay's pacing and that it ends, the layout at each width, and that speech bubbles keep clear. Tests check where the figures stand, and a few pixels of the doors and the track. The rest of the artwork was only looked at.
 
 That the coverage starts on a calm plaza is checked at run time.
 
