@@ -677,4 +677,7 @@ test "a record can still be watched once a hundred later holds have pushed its r
   tab.click("Watch: Longest time on the door")
   expect text_of(tab, ".on-air") == "Replay"
   expect text_of(tab, ".course") == course and text_of(tab, ".intended .name") == name
+
+  // The table is now as full as it gets, with the most buttons for its pages.
+  for width in [320, 769, 1040] { expect_results_to_fit(tab, width) }
 }
