@@ -520,10 +520,10 @@ test "the balloon seller's whole outcome and its Watch button are inside the win
   for width in [320, 390, 800, 1040, 1400] { expect_results_to_fit(tab, width) }
 }
 
-// Whether this door's first ten results have the longest words that the table's columns can hold.
+// Whether this door's first page of results has the longest words that the columns can hold.
 fn has_longest_words(id: DoorId) -> Bool {
   var covered = with_farthest_picked(id)
-  while covered.results.size < 10 and not covered.plaza().is_calm() { covered.apply(:tick) }
+  while covered.results.size < 25 and not covered.plaza().is_calm() { covered.apply(:tick) }
   races = covered.results.map(filed => filed.race)
   races.any(it => it.runner_name().ends_with("Bellweather"))
     and races.any(it => it.holder_name().ends_with("Bellweather"))
@@ -532,13 +532,13 @@ fn has_longest_words(id: DoorId) -> Bool {
 }
 
 test "the longest results fit at every width from 320 pixels up" {
-  set_time_limit(5m)
+  set_time_limit(10m)
   tab = tune_in()
   click_door(tab, find_door(has_longest_words))
   tab.press("d")
   tab.click("Auto replay")
   tab.resize(320, 400)
-  while tab.count(css("#results tbody tr")) < 10 and text_of(tab, ".prompt") == "" { wait(5s) }
+  while tab.count(css("#results tbody tr")) < 25 and text_of(tab, ".prompt") == "" { wait(1s) }
   tab.press("k")
 
   // Layouts change at whole rems, and are tightest just there or a pixel later.
