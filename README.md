@@ -23,6 +23,21 @@ It's written in Stet, whose pages are experimental, and it has been tried only i
 - **The pack needs to see the door only as it sets off.** So a few in each game jog right through the balloon seller or the duck.
 - **Choosing a particular door or person needs a pointer, and so does zooming.** D takes a random door and the farthest stranger.
 
+### Chains and following
+
+- **Every hold and every jog belongs to exactly one chain,** the one that really caused it. The viewer's holds begin chains, and any other joins that of the jog which its holder is repaying. A door opened for nobody isn't a hold.
+- **A chain's figures are exactly its totals:** its holds, its jogs (cut off or not), the distance of those that reached the door, and how many of those reached the wrong building.
+- **Every chain ends exactly once, and never changes afterward.** It ends as soon as none of its holds is running, and nobody owes a door for it or has one open for it.
+- **The same crowd and the same holds play out the same,** whatever the viewer follows or watches.
+- **The tally** is for the featured hold's chain, or else the newest running one.
+- **The card at full time** names whoever has the most distance, and a tie goes to the first to set off. The best chain has the most distance above zero, and a tie stays with the first to finish. The card never stops the plaza or hides a door. It stays until it's closed, another hold is started or a newer card replaces it.
+- **Each running chain, the latest five to finish and the best have a bracket,** whose ended holds can all be watched, until a reload.
+- **A click on a person follows them when no attendant is waiting,** and F follows the latest stranger. They keep the close-up and a name tag, and a panel gives their five latest jogs and the holders to blame for the newest.
+- **A stranger whose turn it is gets the close-up and a tag** while they look for a runner, unless someone else is being followed.
+- **A replay hides** the tally, the card and all that goes with following. Choosing a stranger hides the card.
+- **Escape does one thing a press.** It leaves a replay, or else dismisses an attendant, or else closes the card, or else stops following.
+- **All of this works from 320 px up,** without scrolling sideways, and a result on a phone is at most half as tall as it was.
+
 ## Where the brief was open
 
 - **A holder with no runner can give up.** An attendant waits 30 seconds, and a finisher 5. Otherwise one click would keep the plaza from ever recovering.
