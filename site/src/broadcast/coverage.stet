@@ -3,6 +3,7 @@ import ../rules/door { Door }
 import ../rules/layout { DoorId, door_count }
 import ../rules/plaza { Plaza, Step }
 import ./evidence { can_follow, is_account_so_far, is_full_account }
+import ./ledger { Ledger }
 import ./race { Race, Result }
 import ./records { RecordBook }
 import ./tape { Recorder, stepped }
@@ -18,6 +19,7 @@ pub type Coverage {
   pub readonly results: List<Result> = [],
   pub readonly records: RecordBook = RecordBook(),
   pub readonly race_count: Int = 0,
+  pub readonly chains: Ledger = Ledger(),
 }
   // Each held door has just one race, which is a true account of its own tape.
   claim every id, state in @recorder.plaza.doors { (state is :held(_)) == has_race(@races, id) }
@@ -67,12 +69,20 @@ pub fn Coverage.apply(edit self, step: Step) {
     invariant are_numbered(@races, @records.entries, @race_count)
     invariant are_filed_once(id, earlier, @records.entries, before, after)
 
-    filed =
-      follow(id, edit @races, edit @race_count, edit @recorder, proof_only(before)) else continue
+    filed = follow(
+      id,
+      edit @races,
+      edit @race_count,
+      edit @recorder,
+      edit @chains,
+      proof_only(before),
+    ) else continue
     @records.submit(filed)
     @results.push(filed)
     if @results.size > results_kept { @results.remove(0) }
   }
+
+  @chains.follow(@recorder.plaza, @races)
 }
 
 // Catches up with what the latest step did at one door. Returns the result, if it ended a race.
@@ -81,6 +91,7 @@ fn follow(
   edit races: List<Race>,
   edit race_count: Int,
   edit recorder: Recorder,
+  edit chains: Ledger,
   before: ProofOnly<Plaza>,
 ) -> Result? {
   proved require can_follow(before, recorder.plaza) and is_followed_to(id, races, recorder, before)
@@ -101,7 +112,8 @@ fn follow(
   match (recorder.plaza.doors[id], index) {
     (:held(hold), none) => {
       race_count += 1
-      begun = Race { number: race_count, hold, lanes: [hold.run], clock: hold.run.started }
+      origin = chains.admit(hold)
+      begun = Race { number: race_count, hold, origin, lanes: [hold.run], clock: hold.run.started }
       proof evidence.account_begins(begun, before, recorder.plaza)
       races.push(begun)
       recorder.start_tape(race_count)

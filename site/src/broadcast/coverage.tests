@@ -1,5 +1,5 @@
 import ../rules/units { centimeters_between, point }
-import ./helpers { opening_heat, play_out }
+import ./helpers { false_start, opening_heat, play_out }
 import ./records { Category }
 import ./replay { Replay }
 import ./tape { Playback }
@@ -52,15 +52,6 @@ test "each result lists who really set off, how far from the door, and who reall
     expect Map.of(filed.race.lanes, lane => (Int(lane.runner), lane.centimeters)) == starts
     expect Map.of(filed.race.finishers(), lane => (Int(lane.runner), lane.due)) == arrivals
   }
-}
-
-// A hold that the pigeons cut off before anyone can get in, so that it leads to no others.
-fn false_start(edit covered: Coverage, id: DoorId) {
-  covered.apply(:open(id))
-  farthest = covered.plaza().candidates(id).last() else panic("nobody is in sight")
-  covered.apply(:catch_eye(id, farthest))
-  covered.apply(:crumbs(layout.doorway(id)))
-  while covered.plaza().flock.is_flying(covered.plaza().now) { covered.apply(:tick) }
 }
 
 test "past 100 results the oldest row goes, and a record that it set still stands and replays" {

@@ -2,7 +2,7 @@ import ../rules/cast { PersonId }
 import ../rules/door { Ending, Hold, Offer }
 import ../rules/run { Run }
 import ../rules/units { point }
-import ./race { Race, Result }
+import ./race { Origin, Race, Result }
 import ../rules/layout { DoorId }
 import ../rules/plaza { Plaza }
 import ./coverage { Coverage }
@@ -11,10 +11,36 @@ import ./tape { Recorder }
 // Coverage of a plaza in which the attendant at this door has just caught the farthest eye.
 pub fn opening_heat(seed: u32, id: DoorId) -> Coverage {
   var covered = Coverage(Plaza(seed))
+  start_hold(edit covered, id)
+  covered
+}
+
+// The attendant at this door catches the farthest eye.
+pub fn start_hold(edit covered: Coverage, id: DoorId) {
   covered.apply(:open(id))
   farthest = covered.plaza().candidates(id).last() else panic("nobody is in sight")
   covered.apply(:catch_eye(id, farthest))
+}
+
+// A hold that the pigeons cut off before anyone can get in, so that it leads to no others.
+pub fn false_start(edit covered: Coverage, id: DoorId) {
+  start_hold(edit covered, id)
+  covered.apply(:crumbs(layout.doorway(id)))
+  while covered.plaza().flock.is_flying(covered.plaza().now) { covered.apply(:tick) }
+}
+
+// The page's "?crowd=7", when the Dentist's left door has been clicked after a second, and D
+// pressed.
+pub fn crowd_seven() -> Coverage {
+  var square = Plaza(7)
+  square.leave_alone(41 * units.ticks_per_second)
+  var covered = Coverage(square)
+  start_hold(edit covered, 0)
   covered
+}
+
+pub fn play_for(edit covered: Coverage, seconds: Int) {
+  for _ in 0..seconds * units.ticks_per_second { covered.apply(:tick) }
 }
 
 pub fn play_out(edit covered: Coverage) {
@@ -49,6 +75,7 @@ pub fn hotel_race(clock: Int, ending: Ending? = none) -> Race {
   Race {
     number: 1,
     hold: Hold { offer, run: lanes[0] },
+    origin: Origin { chain: 1 },
     lanes: lanes.filter(lane => lane.started <= clock),
     clock,
     ending,

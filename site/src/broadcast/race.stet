@@ -1,13 +1,18 @@
 // One hold, treated as a sporting event.
-import ../rules/cast
+import ../rules/cast { PersonId }
 import ../rules/door { Ending, Hold }
 import ../rules/layout
 import ../rules/run { Run, wave_time }
 import ./tape { Tape }
 
+// Where a hold comes from. `cause` is the number of the hold that its holder is repaying, and
+// `holders` has that holder, then the cause's, and so on. The viewer's own holds have neither.
+pub data Origin { chain: Int, cause: Int? = none, holders: List<PersonId> = [] }
+
 pub data Race {
   number: Int,
   hold: Hold,
+  origin: Origin,
   // Everyone who has started, in that order. So lane 1 is the intended runner's.
   lanes: List<Run>,
   // The latest tick at which the door was still held. Every reading is taken at this time.
