@@ -78,6 +78,7 @@ pub fn Coverage.apply(edit self, step: Step) {
       proof_only(before),
     ) else continue
     @records.submit(filed)
+    @chains.file(filed)
     @results.push(filed)
     if @results.size > results_kept { @results.remove(0) }
   }

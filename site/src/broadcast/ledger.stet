@@ -1,10 +1,18 @@
 // Keeps the chains. Each hold that the viewer starts begins one, and every other joins its cause's.
 import ../rules/door { Hold }
 import ../rules/plaza { Plaza }
+import ./archive { Archive }
+import ./chain { Chain }
 import ./diary { Diary }
-import ./race { Origin, Race }
+import ./race { Origin, Race, Result }
 
-pub type Ledger { pub readonly diary: Diary = Diary(), pub readonly chain_count: Int = 0 }
+pub type Ledger {
+  pub readonly diary: Diary = Diary(),
+  // In the order that they began.
+  pub readonly running: List<Chain> = [],
+  pub readonly archive: Archive = Archive(),
+  pub readonly chain_count: Int = 0,
+}
 
 pub fn Ledger.new() -> Ledger { Ledger {} }
 
@@ -12,8 +20,33 @@ pub fn Ledger.new() -> Ledger { Ledger {} }
 pub fn Ledger.admit(edit self, hold: Hold) -> Origin {
   if hold.offer.holder is :finisher(holder) { return @diary.repayment(holder) }
   @chain_count += 1
+  @running.push(Chain { number: @chain_count })
   Origin { chain: @chain_count }
 }
 
+pub fn Ledger.file(edit self, filed: Result) {
+  at = @running.find_where(chain => chain.number == filed.race.origin.chain)
+    else panic("a hold has outlasted its chain")
+  @running[at].results.push(filed)
+}
+
 // Catches up with the latest step. `races` are those that are running after it.
-pub fn Ledger.follow(edit self, square: Plaza, races: [Race]) { @diary.follow(square, races) }
+pub fn Ledger.follow(edit self, square: Plaza, races: [Race]) {
+  @diary.follow(square, races)
+  while @running.find_where(chain => not goes_on(chain.number, @diary, square, races)) is some(at) {
+    @archive.submit(@running.remove(at))
+  }
+}
+
+// Whether one of its holds is running, or somebody owes a door for it or has one open for it.
+fn goes_on(number: Int, diary: Diary, square: Plaza, races: [Race]) -> Bool {
+  if races.any(running => running.origin.chain == number) { return true }
+  for id, someone in square.people {
+    if someone.role is :finished(_) | :holding(_)
+        and diary.pages[id].first()?.origin.chain == number {
+      return true
+    }
+  }
+
+  false
+}

@@ -1,0 +1,189 @@
+import ../rules/cast { PersonId }
+import ../rules/layout { door_count, doorway }
+import ../rules/luck { Luck }
+import ../rules/person { Role }
+import ../rules/plaza { Step }
+import ../rules/units { ticks_per_second }
+import ./chain { Figures }
+import ./coverage { Coverage }
+import ./helpers { crowd_seven, false_start, opening_heat, play_for, play_out, start_hold }
+
+fn latest(covered: Coverage) -> Chain {
+  covered.chains.archive.latest.last() else panic("no chain is over")
+}
+
+test "crowd 7's chain ends at 166 seconds, with the ticket's figures and bracket" {
+  var covered = crowd_seven()
+  expect covered.chains.running.map(chain => chain.figures(covered.races))
+    == [Figures { holds: 1, jogs: 1 }]
+  started = covered.plaza().now
+  while not covered.chains.running.is_empty() { covered.apply(:tick) }
+  expect (covered.plaza().now - started + 10) / ticks_per_second == 166
+
+  chain = latest(covered)
+  expect chain.figures()
+    == Figures { holds: 29, jogs: 649, centimeters: 2_817_998, wrong_buildings: 526 }
+  most = chain.most_put_upon() else panic("nobody is put upon")
+  expect cast.name(most.person) == "S. Kaur" and units.distance_text(most.centimeters) == "213.3 m"
+  expect covered.chains.archive.best == chain
+
+  races = chain.races()
+  expect List.filled_by(4, round => races.count(it => it.hold.offer.round == round))
+    == [1, 6, 14, 8]
+  expect [1, 7, 19].map(cause => races.filter(it => it.origin.cause == cause).map(it => it.number))
+    == [[2, 3, 4, 5, 6, 7], [16, 18], []]
+  expect races[6].holder_name() == "C. Haddad" and races[6].runner_name() == "O. Lovejoy"
+  expect Chain { number: 1 }.figures([races[18]]) == Figures { holds: 1, jogs: 11 }
+}
+
+test "a door opened for nobody begins no chain, and one that's cut off ends as the door shuts" {
+  var covered = Coverage(Plaza(1))
+  for step in [Step.open(6), :tick, :dismiss, :open(3)] { covered.apply(step) }
+  play_out(edit covered)
+  expect covered.chains == Ledger()
+
+  start_hold(edit covered, 6)
+  covered.apply(:crumbs(doorway(6)))
+  while covered.plaza().doors[6] is :held(_) {
+    expect covered.chains.running.size == 1
+    covered.apply(:tick)
+  }
+
+  expect covered.chains.running.is_empty() and not covered.plaza().is_calm()
+  expect latest(covered).figures() == Figures { holds: 1, jogs: covered.results[0].race.lanes.size }
+  expect latest(covered).most_put_upon() is none and covered.chains.archive.best is none
+}
+
+test "two chains that share their runners add up to the results" {
+  var covered = crowd_seven()
+  play_for(edit covered, 10)
+  start_hold(edit covered, 13)
+  play_out(edit covered)
+  chains = covered.chains.archive.latest
+  expect chains.size == 2 and chains.sum(it => it.figures().holds) == covered.results.size
+  expect chains.sum(it => it.figures().jogs) == covered.results.sum(it => it.race.lanes.size)
+
+  holders = chains.map(it => Set.of(it.races().flat_map(race => copy race.origin.holders)))
+  runners =
+    chains.map(it => Set.of(it.races().flat_map(race => race.lanes.map(lane => lane.runner))))
+  expect holders[0].any(id => runners[1].has(id)) and holders[1].any(id => runners[0].has(id))
+}
+
+test "the best chain keeps its tapes when it has left both the results and the latest five" {
+  set_time_limit(120s)
+  var covered = opening_heat(2, 1)
+  play_out(edit covered)
+  best = latest(covered)
+  for count in 0..101 { false_start(edit covered, count % door_count) }
+  kept = covered.chains.archive.kept()
+  expect kept.map(chain => chain.number) == [1, 98, 99, 100, 101, 102]
+  expect kept[0] == best and covered.race(1) is none
+}
+
+// A slow model, from the ticket's words. It sees only the plaza, and hands a token along from the
+// attendant's door to each jogger, and from each finisher to the door that they open.
+data Token { chain: Int, hold: Int }
+
+data Model {
+  at_door: Map<Int, Token> = Map(),
+  carried: Map<Int, Token> = Map(),
+  figures: Map<Int, Figures> = Map(),
+  causes: Map<Int, Int?> = Map(),
+  distances: Map<(Int, Int), Int> = Map(),
+}
+
+fn Model.see(edit self, before: Plaza, after: Plaza) {
+  for id, state in after.doors {
+    if state is :shut(_, _) { _ = @at_door.swap_remove(id) }
+    if state is :offered(offer) and offer.holder is :finisher(holder) and not @at_door.has(id) {
+      @at_door[id] = @carried.get(holder) else panic("they owed nothing")
+    }
+
+    if state is :held(_) and before.doors[id] is not :held(_) {
+      token = Token {
+        chain: @at_door.get(id)?.chain else @figures.size + 1,
+        hold: @causes.size + 1,
+      }
+
+      @causes[token.hold] = @at_door.get(id)?.hold
+      @at_door[id] = token
+      @figures.get_or_insert(token.chain, Figures {}).holds += 1
+    }
+  }
+
+  for id, someone in after.people {
+    match (before.people[id].role, someone.role) {
+      (:jogging(_), :jogging(_)) | (:finished(_), :finished(_)) => {}
+      (_, :jogging(run)) => {
+        token = @at_door.get(run.door) else panic("the door isn't held")
+        @carried[id] = token
+        @figures.get_or_insert(token.chain, Figures {}).jogs += 1
+      }
+      (:jogging(run), :finished(_)) => {
+        chain = @carried.get(id)?.chain else panic("they never set off")
+        edit totals = @figures.get_or_insert(chain, Figures {})
+        totals.centimeters += run.centimeters
+        if not run.wants_building { totals.wrong_buildings += 1 }
+        @distances.get_or_insert((chain, id), 0) += run.centimeters
+      }
+      else => _ = @carried.swap_remove(id)
+    }
+  }
+}
+
+fn Model.is_running(self, chain: Int) -> Bool {
+  @at_door.any((_, token) => token.chain == chain)
+    or @carried.any((_, token) => token.chain == chain)
+}
+
+// Now and then for two minutes, the viewer opens a door, picks a stranger, gives up or meddles.
+fn viewers_move(square: Plaza, dice: Luck) -> Step {
+  if square.now > 120 * ticks_per_second or not dice.chance(0, 0.03) { return :tick }
+  if square.waiting_door() is some(id) {
+    found = square.candidates(id)
+    return if found.is_empty() or dice.chance(1, 0.2) {
+      :dismiss
+    } else {
+      :catch_eye(id, dice.pick(2, found))
+    }
+  }
+
+  id: layout.DoorId = dice.below(3, door_count)
+  if dice.chance(4, 0.5) { :open(id) } else { :crumbs(doorway(id) + units.point(0.0, 2.0)) }
+}
+
+test "in a busy game, the chains agree with a slow model after every step" {
+  set_time_limit(5m)
+  seed = each(1, 2, 3, 4)
+  var covered = Coverage(Plaza(u32(seed)))
+  var model = Model {}
+  var ended = List<Chain>()
+  var most_at_once = 0
+  for turn in 0..7000 {
+    before = copy covered.plaza()
+    covered.apply(viewers_move(before, Luck { bits: u32(seed) }.mixed_with(turn)))
+    model.see(before, covered.plaza())
+
+    running = covered.chains.running
+    most_at_once = max(most_at_once, running.size)
+    expect running.map(it => it.number) == model.figures.keys().filter(it => model.is_running(it))
+    expect running.all(it => it.figures(covered.races) == model.figures.get(it.number))
+    expect covered.races.all(it => model.causes.get(it.number) == some(it.origin.cause))
+    for chain in covered.chains.archive.latest {
+      if not ended.any(it => it.number == chain.number) { ended.push(chain) }
+    }
+  }
+
+  expect most_at_once > 3 and covered.plaza().is_calm() and ended.size == model.figures.size
+  expect covered.chains.archive.latest == ended[ended.size - 5..]
+  top = model.figures.values().map(it => it.centimeters).max()
+  expect covered.chains.archive.best == ended.first_where(it => it.figures().centimeters == top)
+  for chain in ended {
+    expect chain.figures() == model.figures.get(chain.number)
+    most = model.distances.filter((whose, _) => whose.0 == chain.number).values().max()
+    expect chain.most_put_upon()?.centimeters == most
+    if chain.most_put_upon() is some(share) {
+      expect model.distances.get((chain.number, share.person)) == most
+    }
+  }
+}
