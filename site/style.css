@@ -209,7 +209,75 @@
   text-transform: uppercase;
 }
 
-#records > p { margin: 0 0 0.9rem; }
+.chain { margin-top: 0.4rem; background: var(--panel); }
+.chain > button {
+  display: flex;
+  flex-wrap: wrap;
+  align-items: center;
+  gap: 0.3rem 0.6rem;
+  width: 100%;
+  padding: 0.7rem 0.6rem;
+}
+.chain > button b { font: italic 700 1.15rem var(--font-heading); text-transform: uppercase; }
+.chain .state { padding: 0 0.4rem; background: var(--line); font-size: 0.75rem; font-weight: 700; }
+.chain .running { background: #d81e3f; }
+.chain .best { background: var(--gold); color: var(--night); }
+.chain .figures { flex: 1 1 22rem; color: var(--quiet); font-variant-numeric: tabular-nums; }
+
+/* Each hold hangs from its cause by an elbow. With room for it, each round gets a column. */
+.bracket { --reach: 0.9rem; --joint: 2px solid #7280b5; container-type: inline-size; padding: 0 0.6rem 0.6rem; }
+.bracket :is(ol, li, h3, p) { margin: 0; padding: 0; list-style: none; }
+.round-0 { --round: var(--gold); }
+.round-1 { --round: #7fd0f5; }
+.round-2 { --round: #8fe3a8; }
+.round-3 { --round: #ff9db0; }
+.stages { display: flex; flex-wrap: wrap; gap: 0 0.8rem; font-size: 0.85rem; font-weight: 700; }
+.stages li { color: var(--round); }
+.bracket .branches li { position: relative; padding-top: 0.4rem; }
+.bracket .branches .branches { margin-left: 0.4rem; }
+.bracket .branches .branches > li { padding-left: var(--reach); }
+.branches .branches > li::before, .branches .branches > li:not(:last-child)::after {
+  content: "";
+  position: absolute;
+  top: 0;
+  left: 0;
+  width: var(--reach);
+  height: 100%;
+  border-left: var(--joint);
+  pointer-events: none;
+}
+.branches .branches > li::before { height: 1.4rem; border-bottom: var(--joint); }
+.heat {
+  position: relative;
+  display: grid;
+  grid-template-columns: minmax(0, 1fr) auto;
+  align-items: center;
+  gap: 0.1rem 0.4rem;
+  padding: 0.4rem 0.5rem;
+  border-left: 3px solid var(--round);
+  background: var(--night);
+  font-size: 0.8rem;
+  line-height: 1.3;
+}
+.heat > :not(.pack, button) { grid-column: span 2; }
+.heat h3 { display: flex; flex-wrap: wrap; gap: 0 0.5rem; font: 700 0.85rem var(--font-sans); }
+.heat small { color: var(--round); font-size: 0.75rem; font-weight: 400; }
+.heat b { white-space: nowrap; }
+@container (min-width: 42rem) {
+  .stages { display: grid; grid-template-columns: repeat(4, 1fr); gap: calc(2 * var(--reach)); }
+  .bracket .branches li { display: flex; align-items: start; }
+  .bracket .branches .branches { margin: -0.4rem 0 0 var(--reach); }
+  .heat { flex: none; width: calc((100cqw - 6 * var(--reach)) / 4); }
+  /* The first elbow comes straight across from the cause. */
+  .branches .branches > li:first-child::before {
+    left: calc(-1 * var(--reach));
+    width: calc(2 * var(--reach));
+    border-left: none;
+  }
+  .branches .branches > li:first-child:not(:last-child)::after { top: 1.4rem; height: calc(100% - 1.4rem); }
+}
+
+#chains > p, #records > p { margin: 0 0 0.9rem; }
 .records {
   display: grid;
   grid-template-columns: repeat(var(--across, 1), minmax(0, 1fr));

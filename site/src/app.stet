@@ -1,4 +1,5 @@
 import widgets/shortcuts
+import ./brackets { Chains }
 import ./controls { Controls }
 import ./desk { Handbook, Records, Results }
 import ./moves
@@ -38,6 +39,7 @@ view Page() {
     <Caption line={studio.caption}/>
     <Controls/>
     <div class="desk">
+      <Chains/>
       <Records/>
       <Results/>
       <Handbook/>

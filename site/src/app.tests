@@ -1,4 +1,4 @@
-import test_tabs { BrowserTab, TestColor, becomes_true, css, open_tab, wait }
+import test_tabs { BrowserTab, TestColor, becomes_true, css, wait }
 import ./broadcast/helpers { play_out }
 import ./broadcast/race { Race }
 import ./broadcast/records { Category }
@@ -7,33 +7,10 @@ import ./rules/cast
 import ./rules/layout { DoorId }
 import ./rules/luck { Luck }
 import ./rules/run { Run }
-import ./rules/units { Point, meters_between, ticks_per_second }
+import ./rules/units { meters_between, ticks_per_second }
+import ./viewing { click_door, click_person, text_of, tune_in, tune_in_at }
 
 with test_tabs
-
-// In this window the canvas is 1040 by 520, so the wide shot has ten pixels to the meter.
-fn tune_in_at(address: Str) -> BrowserTab {
-  tab = open_tab(address)
-  tab.resize(1040, 692)
-  tab.set_frame_rate(4)
-  wait(1s)
-  tab
-}
-
-fn tune_in() -> BrowserTab { tune_in_at("/?crowd={rehearsal.crowd}") }
-
-// Clicks the picture at a place on the plaza, and `height` meters above it.
-fn click_at(tab: BrowserTab, x: F64, y: F64, height: F64) {
-  tab.point_at(css(".stage > canvas"), 20.0 + x * 10.0, 160.0 + y * 5.6 - height * 10.0)
-  tab.pointer_down()
-  tab.pointer_up()
-}
-
-fn click_door(tab: BrowserTab, id: DoorId) {
-  click_at(tab, layout.doorway(id).x, layout.doorway(id).y, 2.0)
-}
-
-fn click_person(tab: BrowserTab, at: Point) { click_at(tab, at.x, at.y, 1.3) }
 
 // This has to come straight after tune_in, before anyone has moved.
 fn start(tab: BrowserTab, rehearsed: Race) {
@@ -58,8 +35,6 @@ fn long_race() -> Race {
     it.hold.run.centimeters > 4000 and first_away.all(lane => lane.centimeters > 1200)
   })
 }
-
-fn text_of(tab: BrowserTab, selector: Str) -> Text { tab.texts(css(selector)).join("|") }
 
 // The middle of the Grand Hotel's left doorway is lit when the door is more than just ajar.
 fn is_hotel_door_open(tab: BrowserTab) -> Bool {

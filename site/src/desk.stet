@@ -10,7 +10,7 @@ import ./rules/round { last_round, qualifying_distance, round_name }
 import ./rules/units { distance_text, time_text }
 import ./studio
 
-fn watch(filed: Result) {
+pub fn watch(filed: Result) {
   studio.show(filed)
   Window.scroll_to("top")
 }

@@ -20,8 +20,9 @@ pub fn Archive.submit(edit self, ended: Chain) {
 // In centimeters.
 pub fn Archive.to_beat(self) -> Int { @best?.figures().centimeters else 0 }
 
-// The latest five and the best, each once.
-pub fn Archive.kept(self) -> List<Chain> {
-  best = @best else return @latest
-  if @latest.any(chain => chain.number == best.number) { @latest } else { [best] + @latest }
+// The numbers of the latest five and the best, each once.
+pub fn Archive.kept(self) -> List<Int> {
+  numbers = @latest.map(chain => chain.number)
+  best = @best?.number else return numbers
+  if numbers.has(best) { numbers } else { [best] + numbers }
 }

@@ -20,8 +20,7 @@ test "the best has the most distance above zero, before rounding, and a tie stay
 }
 
 test "the latest five are kept, and the best however old it is" {
-  expect archive_of([0, 0, 0, 0, 0, 0]).kept().map(chain => chain.number) == [2, 3, 4, 5, 6]
-  expect archive_of([1, 9, 1, 1, 1, 1]).kept().map(chain => chain.number) == [2, 3, 4, 5, 6]
-  expect archive_of([1, 9, 1, 1, 1, 1, 1, 1]).kept().map(chain => chain.number)
-    == [2, 4, 5, 6, 7, 8]
+  expect archive_of([0, 0, 0, 0, 0, 0]).kept() == [2, 3, 4, 5, 6]
+  expect archive_of([1, 9, 1, 1, 1, 1]).kept() == [2, 3, 4, 5, 6]
+  expect archive_of([1, 9, 1, 1, 1, 1, 1, 1]).kept() == [2, 4, 5, 6, 7, 8]
 }

@@ -16,6 +16,21 @@ pub type Ledger {
 
 pub fn Ledger.new() -> Ledger { Ledger {} }
 
+pub fn Ledger.is_running(self, number: Int) -> Bool {
+  @running.any(chain => chain.number == number)
+}
+
+// The numbers of the chains that have a bracket, newest first. So none moves as it ends.
+pub fn Ledger.listed(self) -> List<Int> {
+  (@running.map(chain => chain.number) + @archive.kept()).sorted_by(number => -number)
+}
+
+pub fn Ledger.find(self, number: Int) -> read Chain? {
+  if @running.first_where(chain => chain.number == number) is some(found) { return found }
+  if @archive.best?.number == number { return @archive.best }
+  @archive.latest.first_where(chain => chain.number == number)
+}
+
 // Finds the chain for a hold that has just caught an eye.
 pub fn Ledger.admit(edit self, hold: Hold) -> Origin {
   if hold.offer.holder is :finisher(holder) { return @diary.repayment(holder) }

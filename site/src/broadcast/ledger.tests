@@ -75,9 +75,10 @@ test "the best chain keeps its tapes when it has left both the results and the l
   play_out(edit covered)
   best = latest(covered)
   for count in 0..101 { false_start(edit covered, count % door_count) }
-  kept = covered.chains.archive.kept()
-  expect kept.map(chain => chain.number) == [1, 98, 99, 100, 101, 102]
-  expect kept[0] == best and covered.race(1) is none
+  start_hold(edit covered, 6)
+  expect covered.chains.listed() == [103, 102, 101, 100, 99, 98, 1]
+  expect covered.chains.find(1) == best and covered.race(1) is none
+  expect covered.chains.find(97) is none
 }
 
 // A slow model, from the ticket's words. It sees only the plaza, and hands a token along from the

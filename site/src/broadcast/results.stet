@@ -1,4 +1,4 @@
-// A finished race, as a row of the results table.
+// A race, as a row of the results table or a place in a bracket.
 import fields
 import ../rules/round { round_name }
 import ./race { Race }
@@ -33,6 +33,7 @@ pub fn row_for(race: Race) -> ResultRow {
 
 fn outcome(race: Race) -> Text {
   finishers = race.finishers()
+  if race.ending is none { return "Under way, with {finishers.size} in" }
   if race.ending is some(:broken(thing)) {
     return "Cut off by {thing.title}, with {finishers.size} in"
   }

@@ -19,6 +19,8 @@ test "a row has the race's own figures" {
 expect outcome(hotel_race(345, ending: :broken(:balloons)))
   == "Cut off by the balloon seller, with 2 in"
 
+expect outcome(hotel_race(260)) == "Under way, with 1 in"
+
 test "a finisher's hold is listed under their own name, in its own round" {
   var race = hotel_race(448, ending: :everyone_in)
   race.hold.offer.holder = :finisher(2)
