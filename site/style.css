@@ -167,7 +167,36 @@
   background: linear-gradient(90deg, var(--gold), var(--blush) 11rem);
 }
 
-@media (prefers-reduced-motion: reduce) { .corner > * { animation: none; } }
+/* The chains' graphics lie over the near side of the plaza, where there are no doors. */
+.lower-third {
+  position: absolute;
+  bottom: 0;
+  left: 50%;
+  translate: -50%;
+  display: grid;
+  gap: 0.3rem;
+  width: min(29rem, 100% - 34rem);
+  padding-bottom: 0.4rem;
+  font-size: 0.8rem;
+  font-variant-numeric: tabular-nums;
+  pointer-events: none;
+}
+.lower-third > * { background: var(--panel); box-shadow: 0 2px 10px #0005; animation: wipe-in 0.3s ease-out; }
+.lower-third :is(h2, p) { margin: 0; padding: 0 0.5rem; }
+.lower-third h2 { font: italic 700 1rem/1.5rem var(--font-heading); text-transform: uppercase; white-space: nowrap; }
+.chain-tally { display: flex; align-items: center; justify-self: center; }
+.chain-tally h2 { padding-right: 0; color: var(--gold); }
+.chain-tally p { line-height: 1.2; }
+.full-time { padding-bottom: 0.4rem; font-size: 0.9rem; pointer-events: auto; }
+.full-time header { display: flex; align-items: center; margin-bottom: 0.3rem; background: var(--gold); }
+.full-time header > * { color: var(--night); }
+.full-time a { margin-left: auto; font-size: 0.8rem; text-decoration-color: currentColor; white-space: nowrap; }
+.full-time button { display: grid; place-items: center; width: 2.2rem; height: 1.75rem; }
+.full-time header :focus-visible { outline: 2px solid var(--night); outline-offset: -2px; }
+.full-time :is(.figures, .verdict) { font-weight: 700; }
+.full-time .verdict { color: var(--gold); }
+
+@media (prefers-reduced-motion: reduce) { .corner > *, .lower-third > * { animation: none; } }
 
 .caption {
   display: flex;
@@ -209,7 +238,7 @@
   text-transform: uppercase;
 }
 
-.chain { margin-top: 0.4rem; background: var(--panel); }
+.chain { margin-top: 0.4rem; scroll-margin-top: 0.5rem; background: var(--panel); }
 .chain > button {
   display: flex;
   flex-wrap: wrap;
@@ -327,6 +356,17 @@
   main { display: grid; grid-template-columns: minmax(0, 5fr) minmax(0, 6fr); align-items: start; }
   main > *, .stage > canvas { grid-column: span 2; }
   .stage { display: contents; }
+  .stage > canvas, .lower-third { grid-area: 2 / 1 / auto / span 2; }
+  .lower-third {
+    position: static;
+    translate: none;
+    place-self: end center;
+    gap: 0.15rem;
+    width: min(29rem, 100% - 0.5rem);
+    padding-bottom: 0.15rem;
+  }
+  .lower-third > * { font-size: clamp(0.68rem, 3vw, 0.8rem); line-height: 1.35; }
+  .lower-third h2 { font-size: 0.8rem; line-height: 1.2rem; }
   .masthead { gap: 0.5rem; padding: 0 0.5rem; }
   .masthead h1 { font-size: 1.1rem; }
   .masthead p { font-size: 0.65rem; }

@@ -1,5 +1,6 @@
 import widgets/shortcuts
 import ./brackets { Chains }
+import ./chain_graphics { LowerThird }
 import ./controls { Controls }
 import ./desk { Handbook, Records, Results }
 import ./moves
@@ -28,6 +29,7 @@ view Page() {
     <div class="stage">
       <Picture/>
       <p class="prompt" class.silent={moves.prompt == ""} role="status">{moves.prompt}</p>
+      <LowerThird/>
       <div class="corner left">
         if studio.race_on_air is some(race) { <Scorebug race={race}/> }
         if studio.gallery.subject is some(id) and not studio.is_replaying { <Monitor id={id}/> }

@@ -15,7 +15,7 @@ pub live commands = [
   },
   Command {
     id: Control.cancel,
-    label: "Leave a replay, or dismiss a waiting attendant",
+    label: "Leave a replay, dismiss an attendant or close the card",
     keys: "escape",
   },
   Command { id: Control.pigeons, label: "Send in the pigeons", keys: "p" },
@@ -26,10 +26,21 @@ pub live commands = [
 pub fn operate(control: Control) {
   match control {
     :next_move => if studio.is_choosing { moves.pick_farthest() } else { moves.open_any_door() }
-    :cancel => if studio.is_replaying { studio.go_live() } else { moves.dismiss() }
+    :cancel => cancel()
     :pigeons => moves.send_pigeons()
     :replay => if studio.is_replaying { studio.go_live() } else { studio.show_latest() }
     :pause => studio.toggle_pause()
+  }
+}
+
+// One thing a press.
+fn cancel() {
+  if studio.is_replaying {
+    studio.go_live()
+  } else if studio.card is not none {
+    studio.close_card()
+  } else {
+    moves.dismiss()
   }
 }
 

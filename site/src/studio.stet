@@ -21,6 +21,9 @@ var fraction = 0.0
 pub var on_air = Transport()
 pub var replays_by_itself = true
 
+// The chain whose card the viewer last closed.
+var closed_card: Int? = none
+
 pub live is_choosing = @covered.plaza().waiting_door() is not none
 
 pub live census = if @on_air.showing is some(showing) {
@@ -37,6 +40,14 @@ pub live race_on_air = if @on_air.showing is some(showing) {
   some(showing.standings())
 } else {
   @gallery.featured
+}
+
+pub live tallied = if @is_replaying { none } else { @gallery.tallied(@covered) }
+
+pub live card = if @is_replaying or @is_choosing or @covered.chains.full_time?.chain == @closed_card {
+  none
+} else {
+  @covered.chains.full_time
 }
 
 fn head_count(square: Plaza) -> Text {
@@ -97,6 +108,8 @@ pub fn show_latest() {
 }
 
 pub fn go_live() { @on_air.go_live() }
+
+pub fn close_card() { @closed_card = @covered.chains.full_time?.chain }
 
 pub fn set_replays_by_itself(is_on: Bool) { @replays_by_itself = is_on }
 

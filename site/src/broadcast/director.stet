@@ -44,6 +44,12 @@ fn Director.next_subject(self, square: Plaza) -> PersonId? {
   none
 }
 
+// The chain for the tally. A race's graphics may linger after its chain is over, but this doesn't.
+pub fn Director.tallied(self, covered: Coverage) -> Int? {
+  if @featured?.origin.chain is some(number) and covered.chains.is_running(number) { return number }
+  covered.chains.running.last()?.number
+}
+
 // The camera closes in on a race as its pack does, unless there's too much else going on.
 pub fn Director.shot(self, covered: Coverage) -> Shot {
   square = covered.plaza()

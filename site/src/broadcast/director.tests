@@ -1,4 +1,4 @@
-import ./helpers { opening_heat }
+import ./helpers { crowd_seven, opening_heat, start_hold }
 
 test "the viewer's race is seen through to its end, and the director stands down with the plaza" {
   var covered = opening_heat(1, 2), gallery = Director {}, shown = Set<Int>()
@@ -33,4 +33,22 @@ test "the director's shot has the door and the whole pack in it" {
 
     covered.apply(:tick)
   }
+}
+
+test "the tally is for the featured hold's chain while that runs, or else the newest running one" {
+  var covered = crowd_seven()
+  start_hold(edit covered, 12)
+
+  // Those two get far enough that the pigeons can't end them.
+  helpers.play_for(edit covered, 27)
+  start_hold(edit covered, 6)
+  expect covered.chains.running.size == 3
+  expect Director { featured: covered.race(1) }.tallied(covered) == 1
+  expect Director {}.tallied(covered) == 3
+
+  covered.apply(:crumbs(layout.doorway(6)))
+  while covered.chains.is_running(3) { covered.apply(:tick) }
+  expect Director { featured: covered.race(3) }.tallied(covered) == 2
+  helpers.play_out(edit covered)
+  expect Director { featured: covered.race(1) }.tallied(covered) is none
 }

@@ -2,9 +2,14 @@
 import ../rules/door { Hold }
 import ../rules/plaza { Plaza }
 import ./archive { Archive }
-import ./chain { Chain }
+import ./chain { Chain, Figures, Share }
 import ./diary { Diary }
 import ./race { Origin, Race, Result }
+
+// How a chain ended. `to_beat` is the best distance before it, in centimeters.
+pub data FullTime { chain: Int, tick: Int, figures: Figures, most_put_upon: Share?, to_beat: Int }
+
+pub fn FullTime.is_best(self) -> Bool { @figures.centimeters > @to_beat }
 
 pub type Ledger {
   pub readonly diary: Diary = Diary(),
@@ -12,6 +17,8 @@ pub type Ledger {
   pub readonly running: List<Chain> = [],
   pub readonly archive: Archive = Archive(),
   pub readonly chain_count: Int = 0,
+  // The latest chain to end, unless another has begun since.
+  pub readonly full_time: FullTime? = none,
 }
 
 pub fn Ledger.new() -> Ledger { Ledger {} }
@@ -35,6 +42,7 @@ pub fn Ledger.find(self, number: Int) -> read Chain? {
 pub fn Ledger.admit(edit self, hold: Hold) -> Origin {
   if hold.offer.holder is :finisher(holder) { return @diary.repayment(holder) }
   @chain_count += 1
+  @full_time = none
   @running.push(Chain { number: @chain_count })
   Origin { chain: @chain_count }
 }
@@ -49,7 +57,16 @@ pub fn Ledger.file(edit self, filed: Result) {
 pub fn Ledger.follow(edit self, square: Plaza, races: [Race]) {
   @diary.follow(square, races)
   while @running.find_where(chain => not goes_on(chain.number, @diary, square, races)) is some(at) {
-    @archive.submit(@running.remove(at))
+    ended = @running.remove(at)
+    @full_time = FullTime {
+      chain: ended.number,
+      tick: square.now,
+      figures: ended.figures(),
+      most_put_upon: ended.most_put_upon(),
+      to_beat: @archive.to_beat(),
+    }
+
+    @archive.submit(ended)
   }
 }
 

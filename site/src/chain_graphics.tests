@@ -1,0 +1,94 @@
+import test_tabs { BrowserTab, becomes_true, css, wait }
+import ./viewing { click_door, text_of, tune_in, tune_in_to_crowd_seven }
+
+with test_tabs
+
+fn card(tab: BrowserTab) -> Text { text_of(tab, ".full-time :is(h2, p)") }
+
+fn tally(tab: BrowserTab) -> Text { text_of(tab, ".chain-tally > *") }
+
+// Starts a hold, and has the pigeons cut it off before anyone is in.
+fn false_start(tab: BrowserTab) {
+  for name in ["d", "d", "p"] { tab.press(name) }
+  expect becomes_true(2s, () => text_of(tab, ".intended .to-go") == "Let off")
+}
+
+test "crowd 7's tally starts from nothing, and its card is the best, until there's one to beat" {
+  set_time_limit(10m)
+  tab = tune_in_to_crowd_seven()
+  expect tally(tab) == "Chain 1|1 hold · 1 jog · 0.00 km · 0 wrong buildings"
+  tab.resize(320, 400)
+  wait(165s)
+  expect card(tab) == "" and tally(tab).starts_with("Chain 1|29 holds")
+  wait(2s)
+  expect tally(tab) == ""
+  expect tab.texts(css(".full-time :is(h2, p)")) == [
+    "Full time: chain 1",
+    "29 holds · 649 jogs · 28.17 km · 526 wrong buildings",
+    "Most put-upon: S. Kaur, 213.3 m",
+    "A new best chain!",
+  ]
+
+  tab.click("See the bracket")
+  expect tab.count(css(".heat")) == 29 and 0.0 <= tab.bounding_box(css("#chain-1")).y < 100.0
+  false_start(tab)
+  expect card(tab).starts_with("Full time: chain 2|")
+    and card(tab).ends_with("|Most put-upon: nobody|The distance to beat is 28.17 km.")
+}
+
+test "a door opened for nobody begins no chain, and one that's cut off at once sets no best" {
+  set_time_limit(120s)
+  tab = tune_in()
+  click_door(tab, 6)
+  tab.press("escape")
+  wait(2s)
+  expect tally(tab) == "" and card(tab) == "" and tab.count(css(".chain")) == 0
+
+  false_start(tab)
+  pack = tab.texts(css("#results tbody tr > *"))[7].to_int() else panic("there's no pack")
+  figures = "1 hold · {pack.with_noun("jog", "jogs")} · 0.00 km · 0 wrong buildings"
+  expect card(tab) == "Full time: chain 1|{figures}|Most put-upon: nobody"
+  expect tally(tab) == "" and tab.count(css(".chain .best")) == 0
+}
+
+test "a second chain's card appears beside the first's tally, and a replay hides them both" {
+  set_time_limit(120s)
+  tab = tune_in_to_crowd_seven()
+
+  // Until C. Haddad is in, the pigeons could cut off the first chain too.
+  wait(27s)
+  false_start(tab)
+  expect card(tab).starts_with("Full time: chain 2|") and tally(tab).starts_with("Chain 1|")
+  before = tally(tab)
+  wait(10s)
+  shown = (card(tab), tally(tab))
+  expect shown.1 != before
+
+  tab.press("r")
+  expect card(tab) == "" and tally(tab) == ""
+  tab.press("escape")
+  expect (card(tab), tally(tab)) == shown
+  tab.press("escape")
+  expect (card(tab), tally(tab)) == ("", shown.1)
+}
+
+test "the card waits while a stranger is chosen, and goes for good when it's closed or a hold starts" {
+  set_time_limit(120s)
+  tab = tune_in()
+  false_start(tab)
+  wait(10s)
+  shown = card(tab)
+  tab.press("d")
+  expect shown != "" and card(tab) == ""
+  tab.press("escape")
+  expect card(tab) == shown and tab.is_visible("Open a door")
+
+  for name in ["d", "d"] { tab.press(name) }
+  expect card(tab) == "" and tally(tab).starts_with("Chain 2|")
+  tab.press("p")
+  wait(2s)
+  expect card(tab).starts_with("Full time: chain 2|")
+  tab.click("Close the card")
+  for name in ["r", "escape", "d", "escape"] { tab.press(name) }
+  expect card(tab) == ""
+}
