@@ -1,4 +1,4 @@
-import test_tabs { BrowserTab, becomes_true, css, wait }
+import test_tabs { BrowserTab, TestColor, becomes_true, css, wait }
 import ./viewing { click_door, text_of, tune_in, tune_in_to_crowd_seven }
 
 with test_tabs
@@ -91,4 +91,35 @@ test "the card waits while a stranger is chosen, and goes for good when it's clo
   tab.click("Close the card")
   for name in ["r", "escape", "d", "escape"] { tab.press(name) }
   expect card(tab) == ""
+}
+
+// How far down the middle of the picture a shut door's window can be seen, if it can.
+fn door_window(tab: BrowserTab) -> F64? {
+  glass = TestColor { r: 207, g: 230, b: 240, a: 255 }
+  List
+    .filled_by(52, row => F64(row) * 10.0)
+    .last_where(y => tab.color_at(css(".stage > canvas"), 520.0, y) == glass)
+}
+
+test "a door that the viewer's own camera has put where the card goes is moved clear of it" {
+  set_time_limit(120s)
+  tab = tune_in()
+
+  // A pinch around the Grand Hotel's left door, which drags it to the foot of the picture.
+  picture = css(".stage > canvas")
+  tab.finger_down(picture, 452.0, 150.0, finger: 1)
+  tab.finger_down(picture, 492.0, 150.0, finger: 2)
+  tab.finger_move(picture, 440.0, 510.0, finger: 1)
+  tab.finger_move(picture, 600.0, 510.0, finger: 2)
+  for finger in [1, 2] { tab.finger_up(finger: finger) }
+  wait(250ms)
+  before = door_window(tab) else panic("there's no door")
+
+  false_start(tab)
+  wait(1s)
+  card_top = tab.bounding_box(css(".full-time")).y - tab.bounding_box(picture).y
+  after = door_window(tab) else panic("the door is hidden")
+
+  // The window is 1.9 m above the ground, at 40 pixels to the meter.
+  expect before + 76.0 > card_top and after + 86.0 < card_top
 }

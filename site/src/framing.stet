@@ -28,6 +28,8 @@ pub fn update(seconds: F64, width: F64, height: F64) {
   @lens = Lens { shot: @lens.shot.toward(wanted, 1.0 - (-haste * seconds).exp()), width, height }
 }
 
+pub fn keep_clear_of_card(width: F64, top: F64) { @lens.shot = @lens.clear_of_card(width, top) }
+
 pub fn steer(motion: Motion) {
   if studio.is_replaying { return }
   shot = @lens.dragged(point(motion.x, motion.y), point(motion.dx, motion.dy), motion.scale)

@@ -61,12 +61,20 @@ fn animate(canvas: HTMLCanvasElement) {
     studio.pass(seconds)
     fit(canvas, brush)
     framing.update(seconds, F64(canvas.client_width), F64(canvas.client_height))
+    keep_doors_in_view(canvas)
     if studio.on_air.showing is some(showing) {
       replays.draw(brush, showing, framing.lens.width, framing.lens.height)
     } else {
       draw_live(brush)
     }
   }
+}
+
+// The card's size depends on the window and on its words, so it's measured.
+fn keep_doors_in_view(canvas: HTMLCanvasElement) {
+  if studio.card is none { return }
+  card = canvas.parent_element?.query_selector(".full-time")?.get_bounding_client_rect() else return
+  framing.keep_clear_of_card(card.width, card.y - canvas.get_bounding_client_rect().y)
 }
 
 // Gives the canvas as many pixels as the screen has there, and has the brush work in CSS pixels.

@@ -1,5 +1,6 @@
 // The plaza is drawn as if from a high stand: depth is foreshortened, and height goes straight up.
 // That flat picture is the stage, which is measured in meters, and a camera shows part of it.
+import ../rules/layout
 import ../rules/units { Point, point }
 
 pub const tilt = 0.56
@@ -64,6 +65,22 @@ pub fn Lens.dragged(self, pixel: Point, shift: Point, zoom: F64) -> Shot {
   zoomed.shot.confined()
 }
 
+// The shot, tilted down just enough that no door is behind a card in the middle of the picture,
+// which is this wide and starts this far down. It gives way gradually as a door nears the card's
+// side, so that the picture doesn't jump.
+pub fn Lens.clear_of_card(self, card_width: F64, card_top: F64) -> Shot {
+  // A door reaches no farther than this to either side of its doorway, or below it.
+  margin = 1.5 * @scale()
+  var overlap = 0.0
+  for id in 0..layout.door_count {
+    foot = @to_screen(on_stage(layout.doorway(id)))
+    aside = max(0.0, (foot.x - @middle().x).abs() - margin - card_width / 2.0)
+    overlap = max(overlap, foot.y + margin - card_top - aside * 2.0)
+  }
+
+  Shot { ..@shot, focus: @shot.focus + point(0.0, overlap / @scale()) }
+}
+
 // Whether anything within `margin` meters of this place on the stage could be in the picture.
 pub fn Lens.shows(self, stage: Point, margin: F64) -> Bool {
   offset = (stage - @shot.focus).abs() - margin
@@ -83,4 +100,23 @@ test "zooming keeps what's under the pointer there, and dragging stops at the pl
   expect lens.dragged(point(320.0, 260.0), point(0.0, 0.0), 2.0)
     == Shot { focus: point(40.0, 10.0), span: 52.0 }
   expect lens.dragged(point(320.0, 260.0), point(90.0, 40.0), 0.5) == wide_shot
+}
+
+test "wherever the camera points, a card hides no door, and a clear shot is left as it is" {
+  (width, height, card) = each((320.0, 256.0, 312.0), (740.0, 256.0, 464.0), (1040.0, 520.0, 464.0))
+  top = height - 130.0
+  for spot in 0..55 * 4 {
+    focus = point(F64(spot % 11) * 10.0, F64(spot / 11 % 5) * 12.0 - 14.0)
+    shot = Shot { focus, span: [12.0, 34.0, 60.0, 104.0][spot / 55] }.confined()
+    lens = Lens { shot: Lens { shot, width, height }.clear_of_card(card, top), width, height }
+    for id in 0..layout.door_count {
+      for across in [-1.4, 0.0, 1.4] {
+        corner = lens.to_screen(on_stage(layout.doorway(id)) + point(across, 1.4))
+        expect corner.y < top or (corner.x - width / 2.0).abs() > card / 2.0
+      }
+    }
+  }
+
+  wide = Lens { shot: wide_shot, width: 1040.0, height: 520.0 }
+  expect wide.clear_of_card(464.0, 390.0) == wide_shot
 }
