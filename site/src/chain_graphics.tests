@@ -28,6 +28,10 @@ test "crowd 7's tally starts from nothing, and its card is the best, until there
     "Most put-upon: S. Kaur, 213.3 m",
     "A new best chain!",
   ]
+  expect becomes_true(
+    1s,
+    () => text_of(tab, ".caption p").starts_with("That's full time for chain 1"),
+  )
 
   tab.click("See the bracket")
   expect tab.count(css(".heat")) == 29 and 0.0 <= tab.bounding_box(css("#chain-1")).y < 100.0

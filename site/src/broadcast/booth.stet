@@ -29,7 +29,11 @@ pub fn Booth.follow(edit self, covered: Coverage, gallery: Director) {
   is_news_due = gallery.featured is some(race) and cues.is_news_due(race)
   may_change_topic = is_read and @replies.is_empty() and not is_news_due
 
+  // A chain is summed up only once, so routine news from the others doesn't cut that short.
+  is_summing_up = not is_read and @mentions.get(:full_time)?.tick == @since
+
   for cue in cues.all(covered, gallery, @mentions.get(:their_turn)?.tick else -1) {
+    if is_summing_up and cue.topic is :broken | :passed_on | :wave | :arrival { continue }
     if (cue.topic.is_urgent or may_change_topic) and @is_fresh(cue.topic, covered) {
       return @raise(cue, covered)
     }
@@ -42,6 +46,7 @@ fn reading_time(line: Line) -> Int { ticks_per_second + line.text.size * 4 / 5 }
 
 fn Booth.is_fresh(self, topic: Topic, covered: Coverage) -> Bool {
   latest = @mentions.get(topic) else return true
+  if topic == :full_time { return latest.tick < (covered.chains.full_time?.tick else 0) }
   if topic == :recovered and latest.race_count == covered.race_count { return false }
   covered.plaza().now >= latest.tick + topic.rest * ticks_per_second
 }

@@ -1,6 +1,6 @@
 import ../rules/cast { PersonId }
 import ../rules/layout
-import ./helpers { opening_heat }
+import ./helpers { crowd_seven, opening_heat, start_hold }
 
 // Each caption of five minutes' broadcast, and the tick at which it went up.
 fn transcript(seed: u32) -> List<(Int, Text)> {
@@ -83,4 +83,53 @@ test "the finalists are said to be at the doors only when nobody is jogging, and
   }
 
   expect times > 2
+}
+
+data Broadcast { covered: Coverage, gallery: Director = Director {}, box: Booth = Booth(-100) }
+
+// The captions that go up in this many seconds.
+fn Broadcast.listen(edit self, seconds: Int) -> List<(Int, Text)> {
+  var lines = List<(Int, Text)>()
+  for _ in 0..seconds * ticks_per_second {
+    @covered.apply(:tick)
+    @gallery.follow(@covered)
+    @box.follow(@covered, @gallery)
+    if @box.since == @covered.plaza().now { lines.push((@box.since, @box.caption.text)) }
+  }
+
+  lines
+}
+
+test "a chain is summed up once, as soon as the caption before has had its moment" {
+  var show = Broadcast { covered: crowd_seven() }
+  lines = show.listen(200)
+  ended = show.covered.chains.full_time?.tick else panic("it isn't over")
+  at = lines.find_where(line => line.0 >= ended) else panic("nothing was said")
+  expect lines[at].0 <= ended + shortest_caption
+  expect lines[at].1
+    == "That's full time for chain 1: 29 holds, 649 jogs, 28.17 km, 526 wrong buildings."
+  expect lines[at + 1].1.starts_with("And S. Kaur did more of it than anyone")
+  expect lines.count(line => line.1.contains("full time")) == 1
+}
+
+test "a chain that's cut off is summed up in the same breath, and another's news lets that be read" {
+  var show = Broadcast { covered: crowd_seven() }
+  _ = show.listen(each(27, 33, 39, 45))
+  start_hold(edit show.covered, 13)
+  show.gallery.follow(show.covered)
+  show.covered.apply(:crumbs(layout.doorway(13)))
+  lines = show.listen(12)
+  at = lines.find_where(line => line.1.contains("full time")) else panic("it wasn't summed up")
+  expect lines[at].1.starts_with("Oh, it's the pigeons! And that's full time for chain 2: 1 hold, ")
+  expect lines[at + 1].0 >= lines[at].0 + 4 * ticks_per_second
+    or lines[at + 1].1.contains("it's now their turn")
+}
+
+test "the summing up waits for the card while the viewer is choosing a stranger" {
+  var show = Broadcast { covered: opening_heat(1, 6) }
+  show.covered.apply(:crumbs(layout.doorway(6)))
+  show.covered.apply(:open(0))
+  expect not show.listen(10).any(line => line.1.contains("full time"))
+  show.covered.apply(:dismiss)
+  expect show.listen(2).any(line => line.1.starts_with("That's full time for chain 1"))
 }

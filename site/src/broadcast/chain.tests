@@ -1,4 +1,3 @@
-import ../rules/door { Ending }
 import ./helpers { hotel_race, straight_run, with_blank_tape }
 import ./race { Origin }
 

@@ -13,6 +13,7 @@ import ./race { Race }
 // A topic isn't raised again for `rest` seconds. An urgent one interrupts.
 pub table Topic | rest: Int | is_urgent: Bool {
   their_turn    | 0         | true
+  full_time     | 0         | true
   broken        | 4         | true
   start         | 3         | true
   passed_on     | 3         | true
@@ -43,6 +44,8 @@ pub data Cue {
   holder: Text = "",
   venue: Text = "",
   figure: Text = "",
+  // What has just cut off a chain's last hold.
+  culprit: Text = "",
 }
 
 // News is stale after this long.
@@ -57,7 +60,7 @@ pub fn all(covered: Coverage, gallery: Director, announced: Int) -> List<Cue> {
   }
 
   square = covered.plaza()
-  var cues = turns_since(announced, covered)
+  var cues = turns_since(announced, covered) + summing_up(covered, gallery)
   if gallery.featured is some(race) {
     cues.append(news(race))
     if covered.records.held_by(race).first() is some(category) {
@@ -90,6 +93,27 @@ fn turns_since(tick: Int, covered: Coverage) -> List<Cue> {
   }
 
   if names.is_empty() { [] } else { [Cue { topic: :their_turn, who: names.join(" and ") }] }
+}
+
+// This goes with the card, and so waits while the viewer is choosing a stranger. If the featured
+// race ended the chain by being cut off, the one caption gives both pieces of news.
+fn summing_up(covered: Coverage, gallery: Director) -> List<Cue> {
+  summary = covered.chains.full_time else return []
+  if covered.plaza().waiting_door() is not none { return [] }
+  var cue = Cue {
+    topic: :full_time,
+    figure: "chain {summary.chain}: {summary.figures.texts().join(", ")}",
+  }
+
+  if summary.most_put_upon is some(share) { cue.who = cast.name(share.person) }
+  if gallery.featured is some(race)
+      and race.origin.chain == summary.chain
+      and race.clock + 1 == summary.tick
+      and race.ending is some(:broken(thing)) {
+    cue.culprit = thing.title
+  }
+
+  [cue]
 }
 
 // Whether the wave or the finish is so close that it would cut a remark short.

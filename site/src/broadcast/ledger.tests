@@ -1,7 +1,6 @@
 import ../rules/cast { PersonId }
 import ../rules/layout { door_count, doorway }
 import ../rules/luck { Luck }
-import ../rules/person { Role }
 import ../rules/plaza { Step }
 import ../rules/units { ticks_per_second }
 import ./chain { Figures }

@@ -38,6 +38,15 @@ fn wordings(cue: Cue) -> List<List<Line>> {
       marjorie("Back to {who}, and it's now their turn to hold a door!"),
       des("{who} did the jog, and it's now their turn."),
     ]
+    :full_time => {
+      opening = if cue.culprit == "" { "That's" } else { "Oh, it's {cue.culprit}! And that's" }
+      call = marjorie("{opening} full time for {figure}.")
+      if who == "" { return [call + des("Nobody got in. One for the purists.")] }
+      [
+        call + des("And {who} did more of it than anyone, and will say that it was no trouble."),
+        call + des("Spare a thought for {who}, who only came out for some air."),
+      ]
+    }
     :passed_on => [
       marjorie("{holder} is passing it on! The {venue}, for {who}, at {figure}!"),
       des("Held people hold people, Marjorie. {holder} has just done it to {who}."),
