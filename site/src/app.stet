@@ -32,7 +32,7 @@ view Page() {
       <LowerThird/>
       <div class="corner left">
         if studio.race_on_air is some(race) { <Scorebug race={race}/> }
-        if studio.gallery.subject is some(id) and not studio.is_replaying { <Monitor id={id}/> }
+        if studio.close_up is some(id) and not studio.is_replaying { <Monitor id={id}/> }
       </div>
       <div class="corner right">
         if studio.race_on_air is some(race) { <Leaderboard race={race}/> }

@@ -18,13 +18,13 @@ pub fn hand_to(chosen: Operator) { @operator = chosen }
 
 pub fn update(seconds: F64, width: F64, height: F64) {
   wanted = match @operator {
-    :director => studio.gallery.shot(studio.covered)
+    :director => studio.gallery.shot(studio.covered, named: studio.tagged)
     :wide => wide_shot
     :viewer => @lens.shot
   }
 
-  // The camera hurries when the viewer is waiting to click on something.
-  haste = if studio.is_choosing { 7.0 } else { 1.6 }
+  // The camera hurries when the viewer is waiting to click on something, or to find someone.
+  haste = if studio.is_choosing or not studio.tagged.is_empty() { 7.0 } else { 1.6 }
   @lens = Lens { shot: @lens.shot.toward(wanted, 1.0 - (-haste * seconds).exp()), width, height }
 }
 

@@ -97,12 +97,12 @@ fn draw_live(brush: Brush) {
       aiming.draw_below(brush, square, time, target)
     })
 
-    lanes.draw_above(brush, framing.lens, square, time, studio.gallery.featured)
+    lanes.draw_above(brush, framing.lens, square, time, studio.gallery.featured, named: studio.tagged)
     aiming.draw_above(brush, framing.lens, square, time, target)
   })
 }
 
-// A second camera, which stays on the director's subject.
+// A second camera, which stays on one person.
 pub view CloseUp() {
   <canvas role="img" aria-label="A close-up" on.mount={await follow_subject(element)}></canvas>
 }
@@ -117,7 +117,7 @@ fn follow_subject(canvas: HTMLCanvasElement) {
 }
 
 fn draw_subject(brush: Brush, width: F64, height: F64) {
-  id = studio.gallery.subject else return
+  id = studio.close_up else return
   square = studio.covered.plaza()
   close = Lens { shot: close_shot(figures.position(square, id, studio.time()), 8.0), width, height }
   scene.through(brush, close, () => scene.draw(brush, close, square, studio.time(), () => {}))

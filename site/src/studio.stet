@@ -5,6 +5,7 @@ import ./broadcast/coverage { Coverage }
 import ./broadcast/director { Director }
 import ./broadcast/race { Result }
 import ./broadcast/transport { Transport }
+import ./rules/cast { PersonId }
 import ./rules/plaza { Plaza, Step }
 import ./rules/units { ticks_per_second }
 
@@ -41,6 +42,9 @@ pub live race_on_air = if @on_air.showing is some(showing) {
 } else {
   @gallery.featured
 }
+
+pub live tagged = director.tagged(@covered.plaza(), none)
+pub live close_up: PersonId? = if @tagged.is_empty() { @gallery.subject } else { @tagged.last() }
 
 pub live tallied = if @is_replaying { none } else { @gallery.tallied(@covered) }
 

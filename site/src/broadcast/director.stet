@@ -44,16 +44,36 @@ fn Director.next_subject(self, square: Plaza) -> PersonId? {
   none
 }
 
+// Who has a name tag: whoever is being followed, or else each of the viewer's strangers who's
+// looking for a runner, in the order that they opened their doors.
+pub fn tagged(square: Plaza, followed: PersonId?) -> List<PersonId> {
+  if followed is some(id) { return [id] }
+  var turns = List<(Int, PersonId)>()
+  for state in square.doors {
+    if state is :offered(offer) and offer.is_strangers_turn and offer.holder is :finisher(id) {
+      turns.push((offer.since, id))
+    }
+  }
+
+  turns.sorted().map(turn => turn.1)
+}
+
 // The chain for the tally. A race's graphics may linger after its chain is over, but this doesn't.
 pub fn Director.tallied(self, covered: Coverage) -> Int? {
   if @featured?.origin.chain is some(number) and covered.chains.is_running(number) { return number }
   covered.chains.running.last()?.number
 }
 
-// The camera closes in on a race as its pack does, unless there's too much else going on.
-pub fn Director.shot(self, covered: Coverage) -> Shot {
+// The camera closes in on a race as its pack does, unless there's too much else going on, or
+// that could leave out someone who has a name tag.
+pub fn Director.shot(self, covered: Coverage, named: [PersonId] = []) -> Shot {
   square = covered.plaza()
   if square.waiting_door() is not none { return wide_shot }
+  door = @featured?.hold.run.door
+  if named.any(id => not (door is some(it) and square.people[id].is_jogging_to(it))) {
+    return wide_shot
+  }
+
   if @featured is some(shown) {
     if covered.races.size > 2 and not shown.is_viewers() { return wide_shot }
     pack = shown.lanes.map(lane => lane.position(shown.clock))

@@ -52,3 +52,24 @@ test "the tally is for the featured hold's chain while that runs, or else the ne
   helpers.play_out(edit covered)
   expect Director { featured: covered.race(1) }.tallied(covered) is none
 }
+
+test "a stranger is tagged and in the shot just while they look for a runner, unless another is followed" {
+  var covered = crowd_seven(), gallery = Director {}, ticks_tagged = 0
+  haddad = covered.races[0].hold.run.runner
+  for _ in 0..60 * ticks_per_second {
+    covered.apply(:tick)
+    gallery.follow(covered)
+    square = covered.plaza()
+    is_looking = square.people[haddad].role is :holding(id) and square.doors[id] is :offered(_)
+    expect tagged(square, none) == if is_looking { [haddad] } else { [] }
+    expect tagged(square, 5) == [5]
+    if is_looking { ticks_tagged += 1 }
+
+    for id in tagged(square, none) + [haddad, 5] {
+      lens = camera.Lens { shot: gallery.shot(covered, named: [id]), width: 1040.0, height: 520.0 }
+      expect lens.shows(camera.on_stage(square.people[id].body.at), 0.0)
+    }
+  }
+
+  expect ticks_tagged > ticks_per_second
+}

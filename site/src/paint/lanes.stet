@@ -1,7 +1,7 @@
 // The athletics graphics. Each lane is the line that its runner really takes.
 import ../broadcast/camera { Lens, on_stage, tilt }
 import ../broadcast/race { Race }
-import ../rules/cast
+import ../rules/cast { PersonId }
 import ../rules/layout { DoorId, doorway }
 import ../rules/plaza { Plaza }
 import ../rules/run { Run }
@@ -12,6 +12,7 @@ import ./tags { Area }
 
 const track_color = "#6dbbec"
 const other_color = "#f0654a"
+const name_tag_color = "#d81e3f"
 
 const apologies = [
   "Sorry!", "Oh, me?", "Coming!", "Thanks!", "So sorry!", "Nearly there!", "Too kind!",
@@ -65,19 +66,28 @@ fn draw_checkers(brush: Brush, middle: Point, along: Point, across: Point) {
   }
 }
 
-pub fn draw_above(brush: Brush, lens: Lens, square: Plaza, time: F64, featured: read Race?) {
-  for bubble in bubbles(
-    lens,
-    square,
-    time,
-    featured?.hold.run,
-    text => tags.text_width(brush, text),
-  ) {
+// Those who are `named` get a name tag.
+pub fn draw_above(
+  brush: Brush,
+  lens: Lens,
+  square: Plaza,
+  time: F64,
+  featured: read Race?,
+  named: [PersonId] = [],
+) {
+  lead = featured?.hold.run
+  labels = name_tags(lens, square, time, lead, named, text => tags.text_width(brush, text))
+  for bubble in bubbles(lens, square, time, lead, text => tags.text_width(brush, text), labels) {
     tags.draw_speech(brush, lens, bubble.at, bubble.text)
   }
 
-  shown = featured else return
+  if featured is some(shown) { draw_lane_labels(brush, lens, square, time, shown) }
+  for label in labels {
+    tags.draw(brush, lens, label.at, label.text, white, background: name_tag_color)
+  }
+}
 
+fn draw_lane_labels(brush: Brush, lens: Lens, square: Plaza, time: F64, shown: Race) {
   // Only those on the leaderboard are labeled, or the labels would hide the pack.
   for (number, lane) in reverse shown.leaderboard() {
     if square.people[lane.runner].role != :jogging(lane) { continue }
@@ -95,20 +105,56 @@ fn tag_text(lead: Run, now: Int) -> Text {
 
 data Bubble { at: Point, text: Text }
 
-// The pack takes turns to apologize, and nobody talks over a neighbor or the featured runner's tag.
+// What the featured runner's tag covers, while they have one.
+fn runners_area(
+  lens: Lens,
+  square: Plaza,
+  time: F64,
+  featured: Run?,
+  measure: fn(Str) -> F64,
+) -> List<Area> {
+  lead = featured else return []
+  if square.people[lead.runner].role != :jogging(lead) { return [] }
+  [tags.area(lens, overhead(square, lead.runner, time), measure(tag_text(lead, square.now)))]
+}
+
+// The featured runner's own tag has their name already. Any other is raised until it's clear.
+fn name_tags(
+  lens: Lens,
+  square: Plaza,
+  time: F64,
+  featured: Run?,
+  named: [PersonId],
+  measure: fn(Str) -> F64,
+) -> List<Bubble> {
+  var shown = List<Bubble>(), taken = runners_area(lens, square, time, featured, measure)
+  for id in named {
+    if featured is some(lead) and square.people[id].role == :jogging(lead) { continue }
+    text = cast.name(id)
+    var at = overhead(square, id, time)
+    while taken.any(other => other.overlaps(tags.area(lens, at, measure(text)))) {
+      at.y -= 2.0 / lens.scale()
+    }
+
+    taken.push(tags.area(lens, at, measure(text)))
+    shown.push(Bubble { at, text })
+  }
+
+  shown
+}
+
+// The pack takes turns to apologize, and nobody talks over a neighbor, the featured runner's tag or
+// a name tag.
 fn bubbles(
   lens: Lens,
   square: Plaza,
   time: F64,
   featured: Run?,
   measure: fn(Str) -> F64,
+  labels: [Bubble] = [],
 ) -> List<Bubble> {
-  var shown = List<Bubble>(), taken = List<Area>()
-  if featured is some(lead) and square.people[lead.runner].role == :jogging(lead) {
-    width = measure(tag_text(lead, square.now))
-    taken.push(tags.area(lens, overhead(square, lead.runner, time), width))
-  }
-
+  var shown = List<Bubble>(), taken = runners_area(lens, square, time, featured, measure)
+  for label in labels { taken.push(tags.area(lens, label.at, measure(label.text))) }
   for id, someone in square.people {
     :jogging(jog) = someone.role else continue
     turn = square.now - jog.started + id * 37
@@ -125,7 +171,7 @@ fn bubbles(
   shown
 }
 
-fn overhead(square: Plaza, id: cast.PersonId, time: F64) -> Point {
+fn overhead(square: Plaza, id: PersonId, time: F64) -> Point {
   on_stage(figures.position(square, id, time), height: 3.0)
 }
 

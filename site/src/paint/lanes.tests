@@ -1,3 +1,4 @@
+import ../broadcast/camera { wide_shot }
 import ../broadcast/director { Director }
 import ../broadcast/helpers { opening_heat }
 
@@ -34,4 +35,33 @@ test "no speech bubble covers another or the runner's tag, on a large screen or 
   }
 
   expect spoken > 50
+}
+
+test "a name tag on someone in the pack is over their head, and clear of every other label" {
+  set_time_limit(120s)
+  width = each(320.0, 1040.0)
+  var covered = opening_heat(7, 6), raised = 0
+  lead = covered.races[0].hold.run
+  lens = Lens { shot: wide_shot, width, height: width / 2.0 }
+  for now in 1..lead.due {
+    covered.apply(:tick)
+    (square, time) = (covered.plaza(), F64(now))
+    lanes = covered.races.first()?.lanes else break
+    id = lanes[now % lanes.size].runner
+    labels = name_tags(lens, square, time, lead, [id], rough_width)
+    expect labels.map(label => copy label.text)
+      == if id == lead.runner { [] } else { [cast.name(id)] }
+    expect labels.all(label => label.at.x == overhead(square, id, time).x)
+    raised += labels.count(label => label.at != overhead(square, id, time))
+
+    areas = runners_area(lens, square, time, lead, rough_width)
+      + (labels + bubbles(lens, square, time, lead, rough_width, labels)).map(
+        label => tags.area(lens, label.at, rough_width(label.text))
+      )
+    for later, area in areas {
+      expect areas[..later].all(other => shared_pixels(area, other) == 0.0)
+    }
+  }
+
+  expect raised > 0
 }
