@@ -56,12 +56,14 @@ test "a click on a door opens it, a second click changes nothing, and Escape shu
   expect tab.is_visible("Open a door") and not is_hotel_door_open(tab)
 }
 
-test "a stranger can't be picked before a door" {
+test "a stranger who's clicked before a door is only followed" {
   set_time_limit(120s)
   tab = tune_in()
-  click_person(tab, long_race().hold.run.from)
-  expect text_of(tab, ".prompt") == "Nobody jogs for a shut door. Click a door first."
+  rehearsed = long_race()
+  click_person(tab, rehearsed.hold.run.from)
+  expect text_of(tab, ".monitor b") == rehearsed.runner_name()
   wait(5s)
+  expect text_of(tab, ".census") == "0 jogging · 0 doors held"
   expect text_of(tab, ".prompt") == "Click a door, and an attendant will hold it open."
 }
 
@@ -261,7 +263,7 @@ test "no key does more for being held down" {
   wait(2s)
 
   // By Escape's turn there's both a replay to leave and an attendant to dismiss.
-  keys = ["p", "k", "d", "r", "escape"]
+  keys = ["p", "k", "f", "d", "r", "escape"]
   expect tab.count(css(".handbook section:last-child dt")) == keys.size
   for name in keys {
     tab.key_down(name)

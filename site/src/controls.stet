@@ -5,7 +5,7 @@ import ./framing
 import ./moves
 import ./studio
 
-pub type Control = next_move | cancel | pigeons | replay | pause
+pub type Control = next_move | cancel | pigeons | replay | follow | pause
 
 pub live commands = [
   Command {
@@ -15,11 +15,12 @@ pub live commands = [
   },
   Command {
     id: Control.cancel,
-    label: "Leave a replay, dismiss an attendant or close the card",
+    label: "Leave a replay, dismiss an attendant, close the card or stop following",
     keys: "escape",
   },
   Command { id: Control.pigeons, label: "Send in the pigeons", keys: "p" },
   Command { id: Control.replay, label: "Replay the latest result", keys: "r" },
+  Command { id: Control.follow, label: "Follow your latest stranger", keys: "f" },
   Command { id: Control.pause, label: "Pause or resume", keys: "k" },
 ]
 
@@ -29,6 +30,7 @@ pub fn operate(control: Control) {
     :cancel => cancel()
     :pigeons => moves.send_pigeons()
     :replay => if studio.is_replaying { studio.go_live() } else { studio.show_latest() }
+    :follow => studio.follow_latest_stranger()
     :pause => studio.toggle_pause()
   }
 }
@@ -39,6 +41,8 @@ fn cancel() {
     studio.go_live()
   } else if studio.card is not none {
     studio.close_card()
+  } else if studio.followed is not none and not studio.is_choosing {
+    studio.stop_following()
   } else {
     moves.dismiss()
   }
@@ -65,6 +69,10 @@ pub view Controls() {
     <button disabled={studio.covered.results.is_empty()} on.click={operate(:replay)}>
       <Icon name={if studio.is_replaying { icons.radio } else { icons.rewind }}/>
       if studio.is_replaying { "Back to live" } else { "Replay" }
+    </button>
+    <button disabled={studio.covered.chains.latest_stranger is none} on.click={operate(:follow)}>
+      <Icon name={icons.scan_face}/>
+      "Follow my stranger"
     </button>
     <span class="gap"></span>
     <label>

@@ -126,6 +126,7 @@ pub view Handbook() {
       <h2>"From your armchair"</h2>
       <shortcuts.Sheet commands={controls.commands}/>
       <p class="muted">
+        "Click a person to follow them, when no attendant is waiting. "
         "Pinch the picture, or scroll with Ctrl held, to zoom in. Drag it to look around."
       </p>
     </section>

@@ -56,8 +56,7 @@ fn open(id: DoorId) {
 }
 
 fn pick(runner: PersonId) {
-  id = studio.covered.plaza().waiting_door()
-    else return object("Nobody jogs for a shut door. Click a door first.")
+  id = studio.covered.plaza().waiting_door() else return studio.follow(runner)
   reason = studio.covered.plaza().refusal(id, runner) else return intervene(:catch_eye(id, runner))
   name = cast.name(runner)
   object(match reason {

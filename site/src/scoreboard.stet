@@ -19,13 +19,14 @@ pub view Scorebug(race: Race) {
 
 pub view Monitor(id: PersonId) {
   live is_hiding = director.is_hiding(studio.covered.plaza(), id)
+  live is_away = studio.covered.plaza().people[id].errand.is_away(studio.covered.plaza().now)
 
   <figure class="monitor">
     <CloseUp/>
     <figcaption>
       <b>{cast.name(id)}</b>
       <span>
-        {if @is_hiding { "Wrong building" } else { cast.gait(id).title }}
+        {if @is_away { "Out of sight" } else if @is_hiding { "Wrong building" } else { cast.gait(id).title }}
       </span>
     </figcaption>
   </figure>

@@ -22,6 +22,8 @@ var fraction = 0.0
 pub var on_air = Transport()
 pub var replays_by_itself = true
 
+pub var followed: PersonId? = none
+
 // The chain whose card the viewer last closed.
 var closed_card: Int? = none
 
@@ -43,7 +45,7 @@ pub live race_on_air = if @on_air.showing is some(showing) {
   @gallery.featured
 }
 
-pub live tagged = director.tagged(@covered.plaza(), none)
+pub live tagged = director.tagged(@covered.plaza(), @followed)
 pub live close_up: PersonId? = if @tagged.is_empty() { @gallery.subject } else { @tagged.last() }
 
 pub live tallied = if @is_replaying { none } else { @gallery.tallied(@covered) }
@@ -112,6 +114,12 @@ pub fn show_latest() {
 }
 
 pub fn go_live() { @on_air.go_live() }
+
+pub fn follow(id: PersonId) { @followed = id }
+
+pub fn follow_latest_stranger() { follow(@covered.chains.latest_stranger else return) }
+
+pub fn stop_following() { @followed = none }
 
 pub fn close_card() { @closed_card = @covered.chains.full_time?.chain }
 

@@ -1,4 +1,5 @@
 // Keeps the chains. Each hold that the viewer starts begins one, and every other joins its cause's.
+import ../rules/cast { PersonId }
 import ../rules/door { Hold }
 import ../rules/plaza { Plaza }
 import ./archive { Archive }
@@ -19,6 +20,7 @@ pub type Ledger {
   pub readonly chain_count: Int = 0,
   // The latest chain to end, unless another has begun since.
   pub readonly full_time: FullTime? = none,
+  pub readonly latest_stranger: PersonId? = none,
 }
 
 pub fn Ledger.new() -> Ledger { Ledger {} }
@@ -43,6 +45,7 @@ pub fn Ledger.admit(edit self, hold: Hold) -> Origin {
   if hold.offer.holder is :finisher(holder) { return @diary.repayment(holder) }
   @chain_count += 1
   @full_time = none
+  @latest_stranger = hold.run.runner
   @running.push(Chain { number: @chain_count })
   Origin { chain: @chain_count }
 }
