@@ -10,6 +10,7 @@
   --blush: #ff5c7a;
   --quiet: #aab3d4;
   --radius: 4px;
+  --picture-height: clamp(16rem, 100dvh - 10.75rem, 62vw);
   --font-heading: "Avenir Next Condensed", "Arial Narrow", "Liberation Sans Narrow", "Roboto Condensed", sans-serif;
 }
 
@@ -57,7 +58,7 @@
 .stage canvas {
   display: block;
   width: 100%;
-  height: clamp(16rem, 100dvh - 10.75rem, 62vw);
+  height: var(--picture-height);
   cursor: pointer;
   touch-action: none;
 }
@@ -89,6 +90,9 @@
 }
 .controls .primary { min-width: 14rem; }
 .controls .gap { flex: 1; }
+/* The controls close up to stay on one line, which is all that the picture leaves them. */
+@media (56rem < width < 70rem) { .controls .optional { display: none; } }
+@media (56rem < width < 63rem) { .controls .primary { min-width: 0; } }
 
 /* The graphics lie over the sky, and let clicks through to whatever is under them. */
 .corner {
@@ -182,19 +186,50 @@
   pointer-events: none;
 }
 .lower-third > * { background: var(--panel); box-shadow: 0 2px 10px #0005; animation: wipe-in 0.3s ease-out; }
-.lower-third :is(h2, p) { margin: 0; padding: 0 0.5rem; }
-.lower-third h2 { font: italic 700 1rem/1.5rem var(--font-heading); text-transform: uppercase; white-space: nowrap; }
+:is(.lower-third, .blame) :is(h2, p, ol) { margin: 0; padding: 0 0.5rem; }
+.lower-third h2, .blame h2 { font: italic 700 1rem/1.5rem var(--font-heading); text-transform: uppercase; white-space: nowrap; }
 .chain-tally { display: flex; align-items: center; justify-self: center; }
 .chain-tally h2 { padding-right: 0; color: var(--gold); }
 .chain-tally p { line-height: 1.2; }
-.full-time { padding-bottom: 0.4rem; font-size: 0.9rem; pointer-events: auto; }
+.full-time { padding-bottom: 0.4rem; font-size: clamp(0.8rem, 1.4vw, 0.9rem); pointer-events: auto; }
 .full-time header { display: flex; align-items: center; margin-bottom: 0.3rem; background: var(--gold); }
 .full-time header > * { color: var(--night); }
 .full-time a { margin-left: auto; font-size: 0.8rem; text-decoration-color: currentColor; white-space: nowrap; }
-.full-time button { display: grid; place-items: center; width: 2.2rem; height: 1.75rem; }
+:is(.full-time, .blame) button { display: grid; place-items: center; width: 2.2rem; height: 1.75rem; }
 .full-time header :focus-visible { outline: 2px solid var(--night); outline-offset: -2px; }
 .full-time :is(.figures, .verdict) { font-weight: 700; }
 .full-time .verdict { color: var(--gold); }
+
+.blame {
+  max-width: 29rem;
+  margin: 0.3rem 1rem 0;
+  padding-bottom: 0.3rem;
+  background: var(--panel);
+  font-size: 0.8rem;
+  font-variant-numeric: tabular-nums;
+  line-height: 1.35;
+}
+.blame header { display: flex; align-items: center; justify-content: space-between; margin-bottom: 0.2rem; background: #d81e3f; }
+.blame li { display: flex; justify-content: space-between; gap: 0.4rem; margin: 0; }
+.blame li .muted { white-space: nowrap; }
+.blame b { color: var(--gold); white-space: nowrap; }
+
+/* Given room, that panel lies over a corner of the picture, below the doors. */
+@media (width > 56rem) and (height >= 40rem) {
+  .blame {
+    position: absolute;
+    top: calc(3rem + var(--picture-height) - 0.4rem);
+    right: 0.4rem;
+    translate: 0 -100%;
+    width: 16.4rem;
+    margin: 0;
+    box-shadow: 0 2px 10px #0005;
+    font-size: 0.72rem;
+    pointer-events: none;
+  }
+  .blame.aside { right: auto; left: 0.4rem; }
+  .blame button { pointer-events: auto; }
+}
 
 @media (prefers-reduced-motion: reduce) { .corner > *, .lower-third > * { animation: none; } }
 
@@ -243,6 +278,7 @@
   display: flex;
   flex-wrap: wrap;
   align-items: center;
+  justify-content: start;
   gap: 0.3rem 0.6rem;
   width: 100%;
   padding: 0.7rem 0.6rem;
@@ -401,5 +437,6 @@
   }
   .corner h2, .scorebug .clock { min-width: 0; font-size: 0.8rem; white-space: nowrap; }
   .monitor figcaption { flex-wrap: wrap; }
+  .blame { order: 1; max-width: none; margin-inline: 0.25rem; }
   .desk { order: 2; width: 100%; }
 }

@@ -1,4 +1,5 @@
 import widgets/shortcuts
+import ./blame { Blame }
 import ./brackets { Chains }
 import ./chain_graphics { LowerThird }
 import ./controls { Controls }
@@ -40,6 +41,7 @@ view Page() {
     </div>
     <Caption line={studio.caption}/>
     <Controls/>
+    if studio.followed is some(id) and not studio.is_replaying { <Blame id={id}/> }
     <div class="desk">
       <Chains/>
       <Records/>

@@ -70,10 +70,12 @@ pub view Controls() {
       <Icon name={if studio.is_replaying { icons.radio } else { icons.rewind }}/>
       if studio.is_replaying { "Back to live" } else { "Replay" }
     </button>
-    <button disabled={studio.covered.chains.latest_stranger is none} on.click={operate(:follow)}>
-      <Icon name={icons.scan_face}/>
-      "Follow my stranger"
-    </button>
+    if not studio.is_choosing {
+      <button aria-label="Follow my stranger" disabled={studio.covered.chains.latest_stranger is none} on.click={operate(:follow)}>
+        <Icon name={icons.scan_face}/>
+        <span>"Follow" <span class="optional">" my stranger"</span></span>
+      </button>
+    }
     <span class="gap"></span>
     <label>
       <input

@@ -1,8 +1,10 @@
-import test_tabs { BrowserTab, TestColor, becomes_true, css, wait }
+import test_tabs { BoundingBox, BrowserTab, TestColor, becomes_true, css, wait }
 import ./broadcast/helpers { crowd_seven, play_for }
 import ./rules/cast
 import ./rules/units { Point, ticks_per_second }
-import ./viewing { click_door, click_person, text_of, tune_in, tune_in_to_crowd_seven }
+import ./viewing {
+  click_door, click_person, expect_to_fit, text_of, tune_in, tune_in_to_crowd_seven, widths,
+}
 import ./rehearsal
 
 with test_tabs
@@ -60,12 +62,14 @@ test "whoever is clicked keeps the close-up and a tag through someone else's rac
   tab.point_at(css(".stage > canvas"), 520.0, 5.0)
   wait(1s)
   expect text_of(tab, ".monitor b") == walker.name and has_name_tag(tab, walker.later)
+  expect text_of(tab, ".blame :is(h2, p)")
+    == "Following {walker.name}|They have never jogged, and are innocent."
 
   for name in ["d", "d"] { tab.press(name) }
   stranger = text_of(tab, ".intended .name")
   expect stranger != walker.name and text_of(tab, ".monitor b") == walker.name
   tab.press("escape")
-  expect text_of(tab, ".monitor b") == stranger
+  expect text_of(tab, ".monitor b") == stranger and tab.count(css(".blame")) == 0
 }
 
 test "the close-up says so while they're out of sight, and is still theirs when they're back" {
@@ -78,4 +82,93 @@ test "the close-up says so while they're out of sight, and is still theirs when 
   expect text_of(tab, ".monitor :is(b, span)") == "{walker.name}|Out of sight"
   expect becomes_true(8s, () => text_of(tab, ".monitor span") != "Out of sight")
   expect text_of(tab, ".monitor b") == walker.name
+}
+
+test "F traces C. Haddad's jog back to the attendant, and no following or watching changes the game" {
+  set_time_limit(10m)
+  tab = tune_in_to_crowd_seven()
+  tab.resize(320, 400)
+  wait(100s)
+  tab.press("f")
+  expect text_of(tab, ".monitor b") == "C. Haddad"
+  expect tab.texts(css(".blame :is(span, p)")) == [
+    "45.8 m to the Spoon Museum",
+    "Still under way",
+    "94.7 m to the Dentist",
+    "Wrong building",
+    "Blame A. Zhang, then Y. Rahman, then K. Kaur, then the attendant.",
+  ]
+
+  tab.press("r")
+  wait(2s)
+  expect tab.count(css(".blame, .monitor")) == 0
+  tab.press("escape")
+  expect text_of(tab, ".blame h2") == "Following C. Haddad"
+  tab.click("Stop following")
+  expect tab.count(css(".blame")) == 0
+  tab.click("Follow my stranger")
+  wait(67s)
+  expect text_of(tab, ".full-time .figures")
+    == "29 holds · 649 jogs · 28.17 km · 526 wrong buildings"
+
+  // Everything is on at once: the card, with its longest words, and the panel.
+  for width in widths + [896, 897] {
+    tab.resize(width, 740)
+    expect_to_fit(tab, ".full-time, .full-time > *, .blame, .blame li, .controls > *", width)
+    (picture, card, panel) =
+      (box(tab, ".stage > canvas"), box(tab, ".full-time"), box(tab, ".blame"))
+    expect picture.y < card.y and card.y + card.height <= picture.y + picture.height
+    expect panel.y >= card.y + card.height
+      or panel.x >= card.x + card.width
+      or card.x >= panel.x + panel.width
+  }
+}
+
+test "the Follow button doesn't push Pause out of a laptop's window" {
+  set_time_limit(120s)
+  tab = tune_in()
+  for width in [920, 1007, 1008, 1040, 1119, 1120, 1400] {
+    tab.resize(width, 692)
+    expect tab.bounding_boxes(css(".controls > *")).all(it => it.y + it.height <= 692.0)
+  }
+}
+
+fn box(tab: BrowserTab, selector: Str) -> BoundingBox { tab.bounding_box(css(selector)) }
+
+test "Escape leaves a replay, dismisses an attendant, closes the card and stops following, in turn" {
+  set_time_limit(120s)
+  tab = tune_in()
+  for name in ["d", "d", "f"] { tab.press(name) }
+  first = text_of(tab, ".blame h2")
+  tab.press("p")
+  wait(4s)
+  expect text_of(tab, ".blame :is(.muted, p)") == "Cut off|Blame the attendant."
+
+  // A new stranger is followed only when F is pressed again, even in a replay, which goes on.
+  for name in ["d", "d", "p"] { tab.press(name) }
+  second = "Following {text_of(tab, ".intended .name")}"
+  wait(2s)
+  expect text_of(tab, ".blame h2") == first and second != first
+  for name in ["d", "r", "f"] { tab.press(name) }
+
+  var seen = List<(Text, Bool, Int, Text)>()
+  for _ in 0..5 {
+    seen.push(
+      (
+        text_of(tab, ".on-air"),
+        tab.is_visible("Never mind"),
+        tab.count(css(".full-time")),
+        text_of(tab, ".blame h2"),
+      )
+    )
+    tab.press("escape")
+  }
+
+  expect seen == [
+    ("Replay", true, 0, ""),
+    ("Live", true, 0, second),
+    ("Live", false, 1, second),
+    ("Live", false, 0, second),
+    ("Live", false, 0, ""),
+  ]
 }
