@@ -374,6 +374,47 @@
   #results :is(th, td) { padding-inline: 0.3rem; font-size: 0.8rem; }
   #results td { white-space: normal; }
 }
+/* A card has three lines, with each label over its value. */
+@media (width <= 48rem) {
+  #results tbody tr {
+    display: grid;
+    grid-template:
+      "hold  runner  runner  holder   holder"
+      "round round   door    distance time"
+      "pack  outcome outcome outcome  tape" / 2.4rem minmax(2.6rem, 1fr) minmax(6.2rem, 2fr) minmax(3.2rem, 1fr) 3.5rem;
+    gap: 0.2rem 0;
+    padding: 0.4rem 0;
+  }
+  #results td {
+    display: block;
+    width: auto;
+    min-height: 0;
+    margin: 0;
+    padding: 0;
+    font-size: 0.8rem;
+    line-height: 1.25;
+  }
+  #results td::before {
+    all: unset;
+    content: attr(data-label);
+    display: block;
+    color: var(--quiet);
+    font-size: 0.68rem;
+    font-weight: 400;
+  }
+  #results td:nth-child(1) { grid-area: hold; }
+  #results td:nth-child(2) { grid-area: runner; }
+  #results td:nth-child(3) { grid-area: round; }
+  #results td:nth-child(4) { grid-area: door; }
+  #results td:nth-child(5) { grid-area: holder; }
+  #results td:nth-child(6) { grid-area: distance; }
+  #results td:nth-child(7) { grid-area: time; }
+  #results td:nth-child(8) { grid-area: pack; }
+  #results td:nth-child(9) { grid-area: outcome; }
+  #results td:nth-child(10) { grid-area: tape; align-self: center; }
+  #results td:nth-child(10)::before { display: none; }
+  #results td button { width: 100%; padding-inline: 0; }
+}
 
 .handbook {
   display: grid;

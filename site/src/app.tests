@@ -508,7 +508,7 @@ fn has_longest_words(id: DoorId) -> Bool {
     and races.any(it => it.ending is some(:broken(:balloons | :duck)))
 }
 
-test "the longest results fit at every width from 320 pixels up" {
+test "the longest results fit at every width from 320 pixels up, and are short on a phone" {
   set_time_limit(10m)
   tab = tune_in()
   click_door(tab, find_door(has_longest_words))
@@ -522,6 +522,12 @@ test "the longest results fit at every width from 320 pixels up" {
   for width in 320..1440 by 16 {
     expect_results_to_fit(tab, width)
     expect_results_to_fit(tab, width + 1)
+  }
+
+  // On a phone, each was once at least 273 pixels tall.
+  for width in [320, 390, 768] {
+    tab.resize(width, 740)
+    expect tab.bounding_boxes(css("#results tbody tr")).all(box => box.height <= 273.0 / 2.0)
   }
 }
 
