@@ -1,4 +1,4 @@
-import test_tabs { BrowserTab, css, wait }
+import test_tabs { BrowserTab, becomes_true, css, wait }
 import ./viewing { expect_to_fit, text_of, tune_in, tune_in_to_crowd_seven, widths }
 
 with test_tabs
@@ -73,4 +73,24 @@ test "the page says that a reload clears the chains, and it does" {
   expect tab.count(css(".chain")) == 1
   tab.reload()
   expect tab.count(css(".chain")) == 0
+}
+
+test "the best chain is still listed a hundred holds later, and its opening heat still plays" {
+  set_time_limit(15m)
+  tab = tune_in_to_crowd_seven()
+  tab.resize(320, 400)
+  wait(167s)
+
+  // With the best chain's other 28, these make 101 holds since its opening heat.
+  for _ in 0..73 {
+    for name in ["d", "d", "p"] { tab.press(name) }
+    wait(4s)
+  }
+
+  expect text_of(tab, ".chain > button b") == "Chain 74|Chain 73|Chain 72|Chain 71|Chain 70|Chain 1"
+  expect text_of(tab, "#chain-1 .state") == "Full time|Best" and tab.count(css(".chain .best")) == 1
+  tab.click(css("#chain-1 > button"))
+  tab.click("Watch hold 1 of chain 1")
+  expect text_of(tab, ".on-air, .course, .intended .name") == "Replay|Dentist · 94.7 m|C. Haddad"
+  expect becomes_true(30s, () => text_of(tab, ".tally") == "44 of 44 in")
 }
