@@ -26,7 +26,9 @@ pub view Blame(id: PersonId) {
       <ol>
         for jog in @jogs key jog.hold {
           <li>
-            <span>"{distance_text(jog.run.centimeters)} to the {layout.building_of(jog.run.door).title}"</span>
+            <span>
+              "{distance_text(jog.run.centimeters)} to the {layout.building_of(jog.run.door).title}"
+            </span>
             <span class="muted">{outcome_text(jog)}</span>
           </li>
         }

@@ -71,7 +71,11 @@ pub view Controls() {
       if studio.is_replaying { "Back to live" } else { "Replay" }
     </button>
     if not studio.is_choosing {
-      <button aria-label="Follow my stranger" disabled={studio.covered.chains.latest_stranger is none} on.click={operate(:follow)}>
+      <button
+        aria-label="Follow my stranger"
+        disabled={studio.covered.chains.latest_stranger is none}
+        on.click={operate(:follow)}
+      >
         <Icon name={icons.scan_face}/>
         <span>"Follow" <span class="optional">" my stranger"</span></span>
       </button>

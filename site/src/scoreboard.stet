@@ -26,7 +26,15 @@ pub view Monitor(id: PersonId) {
     <figcaption>
       <b>{cast.name(id)}</b>
       <span>
-        {if @is_away { "Out of sight" } else if @is_hiding { "Wrong building" } else { cast.gait(id).title }}
+        {
+          if @is_away {
+            "Out of sight"
+          } else if @is_hiding {
+            "Wrong building"
+          } else {
+            cast.gait(id).title
+          }
+        }
       </span>
     </figcaption>
   </figure>

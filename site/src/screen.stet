@@ -97,7 +97,14 @@ fn draw_live(brush: Brush) {
       aiming.draw_below(brush, square, time, target)
     })
 
-    lanes.draw_above(brush, framing.lens, square, time, studio.gallery.featured, named: studio.tagged)
+    lanes.draw_above(
+      brush,
+      framing.lens,
+      square,
+      time,
+      studio.gallery.featured,
+      named: studio.tagged,
+    )
     aiming.draw_above(brush, framing.lens, square, time, target)
   })
 }

@@ -50,7 +50,9 @@ pub live close_up: PersonId? = if @tagged.is_empty() { @gallery.subject } else {
 
 pub live tallied = if @is_replaying { none } else { @gallery.tallied(@covered) }
 
-pub live card = if @is_replaying or @is_choosing or @covered.chains.full_time?.chain == @closed_card {
+pub live card = if @is_replaying
+    or @is_choosing
+    or @covered.chains.full_time?.chain == @closed_card {
   none
 } else {
   @covered.chains.full_time
