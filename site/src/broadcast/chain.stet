@@ -9,6 +9,11 @@ pub data Chain { number: Int, results: List<Result> = [] }
 
 // All of its holds so far, in the order that they began. `running` may have other chains' too.
 pub fn Chain.races(self, running: [Race] = []) -> List<Race> {
+  claim is_permutation(
+    result,
+    @results.map(filed => filed.race) + running.filter(race => race.origin.chain == @number),
+  )
+
   ended = @results.map(filed => copy filed.race)
   (ended + running.filter(race => race.origin.chain == @number)).sorted_by(race => race.number)
 }
@@ -16,6 +21,11 @@ pub fn Chain.races(self, running: [Race] = []) -> List<Race> {
 pub data Figures { holds: Int = 0, jogs: Int = 0, centimeters: Int = 0, wrong_buildings: Int = 0 }
 
 pub fn Chain.figures(self, running: [Race] = []) -> Figures {
+  claim result.holds == @total(running, _ => 1)
+  claim result.jogs == @total(running, race => race.lanes.size)
+  claim result.centimeters == @total(running, race => distance_reached(race))
+  claim result.wrong_buildings == @total(running, race => wrong_arrivals(race))
+
   var totals = Figures {}
   for filed in @results { totals.add(filed.race) }
   for race in running {
@@ -54,16 +64,73 @@ pub fn kilometers_text(centimeters: Int) -> Text {
 pub data Share { person: PersonId, centimeters: Int, first_set_off: Int }
 
 pub fn Chain.most_put_upon(self) -> Share? {
-  var shares = Map<PersonId, Share>()
-  for race in @races() {
-    for lane in race.lanes {
-      fresh = Share { person: lane.runner, centimeters: 0, first_set_off: lane.started }
-      edit share = shares.get_or_insert(lane.runner, fresh)
-      share.centimeters += distance_of(lane, race)
-      share.first_set_off = min(share.first_set_off, lane.started)
+  // Nobody has more distance, and nobody with as much set off sooner.
+  claim every filed in @results {
+    every lane in filed.race.lanes {
+      distance = @exact_distance_of(lane.runner)
+      match result {
+        none => distance <= 0
+        some(most) => distance < most.centimeters
+          or (distance == most.centimeters and most.first_set_off <= lane.started)
+      }
     }
   }
 
-  most = try shares.values().max_by(share => (share.centimeters, -share.first_set_off))
-  if most.centimeters > 0 { most } else { none }
+  claim if result is some(most) {
+    most.centimeters > 0
+      and most.centimeters == @exact_distance_of(most.person)
+      and any filed in @results {
+        filed.race.lanes.any(
+          lane => lane.runner == most.person and lane.started == most.first_set_off
+        )
+      }
+  }
+
+  lanes = @results.flat_map(filed => copy filed.race.lanes)
+  first = try lanes.max_by(lane => (@distance_of(lane.runner), -lane.started))
+  centimeters = @distance_of(first.runner)
+  if centimeters <= 0 { return none }
+  Share { person: first.runner, centimeters, first_set_off: first.started }
+}
+
+fn Chain.distance_of(self, person: PersonId) -> Int {
+  claim result == @exact_distance_of(person)
+
+  @results.sum(filed => filed.race.lanes.sum(lane => if lane.runner == person {
+    distance_of(lane, filed.race)
+  } else {
+    0
+  }))
+}
+
+// The rest of this file spells out the claims above.
+
+// The total of one figure, over the holds of the chain that have ended and those that are running.
+spec fn Chain.total(self, running: [Race], figure: fn(Race) -> Int) -> Int {
+  @results.sum(filed => figure(filed.race))
+    + running.sum(race => if race.origin.chain == @number { figure(race) } else { 0 })
+}
+
+spec fn distance_reached(race: Race) -> Int {
+  race.lanes.sum(lane => if lane.due <= race.clock { lane.centimeters } else { 0 })
+}
+
+spec fn wrong_arrivals(race: Race) -> Int {
+  race.lanes.count(lane => lane.due <= race.clock and not lane.wants_building)
+}
+
+pub spec fn Chain.exact_distance(self) -> Int {
+  @results.sum(filed => distance_reached(filed.race))
+}
+
+spec fn Chain.exact_distance_of(self, person: PersonId) -> Int {
+  @results.sum(
+    filed => filed.race.lanes.sum(
+      lane => if lane.runner == person and lane.due <= filed.race.clock {
+        lane.centimeters
+      } else {
+        0
+      }
+    )
+  )
 }

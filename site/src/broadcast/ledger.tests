@@ -39,7 +39,7 @@ test "a door opened for nobody begins no chain, and one that's cut off ends as t
   var covered = Coverage(Plaza(1))
   for step in [Step.open(6), :tick, :dismiss, :open(3)] { covered.apply(step) }
   play_out(edit covered)
-  expect covered.chains == Ledger()
+  expect covered.chains.chain_count == 0 and covered.chains.listed().is_empty()
 
   start_hold(edit covered, 6)
   covered.apply(:crumbs(doorway(6)))
