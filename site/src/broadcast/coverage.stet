@@ -4,9 +4,13 @@ import ../rules/layout { DoorId, door_count }
 import ../rules/plaza { Plaza, Step }
 import ./evidence { can_follow, is_account_so_far, is_full_account }
 import ./ledger { Ledger }
+import ./lineage {
+  are_all_running, is_alive, is_current, is_nobody_forgotten, is_traced, keeps_debts,
+}
 import ./race { Race, Result }
 import ./records { RecordBook }
 import ./tape { Recorder, stepped }
+import ./diary
 
 part proofs/coverage
 
@@ -33,6 +37,16 @@ pub type Coverage {
   claim are_latest(@results, @records.entries)
   // Every race that has begun is either running or filed, and no two have the same number.
   claim are_numbered(@races, @records.entries, @race_count)
+  // The chains have been given every one of those results.
+  claim identical(@chains.filed, @records.entries)
+  // The diary has the very jog that each person is making, or owes a door for.
+  claim is_current(@chains.diary, @recorder.plaza)
+  // A chain goes on while one of its holds is running or anybody is caught up in it, and no longer.
+  claim are_all_running(@chains.running, @races)
+  claim is_nobody_forgotten(@chains.running, @chains.diary, @recorder.plaza)
+  claim every chain in @chains.running {
+    is_alive(chain.number, @chains.diary, @recorder.plaza, @races)
+  }
 
 // It starts on a calm plaza, since it would have missed the start of any hold that's under way.
 pub fn Coverage.new(take square: Plaza) -> Coverage {
@@ -58,32 +72,71 @@ pub fn Coverage.apply(edit self, step: Step) {
   // Each hold is filed once, at the step that ends it, with a tape that ends in the live plaza.
   claim are_filed_once(door_count, earlier, @records.entries, before, @recorder.plaza)
 
+  // Each hold begins in the chain that caused it, and stays there, even once it's filed.
+  claim (old self).traces_all(@races, @records.entries)
+
+  // Each jog is written down as it starts, under the hold that's running at its door.
+  claim every id, someone in @recorder.plaza.people {
+    diary.is_written_up(
+      (old @chains.diary.pages)[id],
+      @chains.diary.pages[id],
+      someone.role,
+      @races,
+    )
+  }
+
+  // A chain that has ended never changes.
+  claim ledger.extends(@chains.archive.entries, old @chains.archive.entries)
+
   @recorder.apply(step)
   spec after = @recorder.plaza
   for id in 0..door_count {
     invariant identical(@recorder.plaza, after)
+    invariant can_follow(before, after) and keeps_debts(before, after)
     invariant are_apart(@races) and are_all_wanted(@recorder, @races)
     invariant is_followed_to(id, @races, @recorder, before)
     invariant every filed in @records.entries { is_full_account(filed.race, filed.tape.frames()) }
     invariant are_latest(@results, @records.entries)
     invariant are_numbered(@races, @records.entries, @race_count)
     invariant are_filed_once(id, earlier, @records.entries, before, after)
+    invariant identical(@chains.filed, @records.entries)
+    invariant identical(@chains.diary, old @chains.diary)
+      and identical(@chains.archive, old @chains.archive)
+    invariant are_all_running(@chains.running, @races)
+    invariant is_nobody_forgotten(@chains.running, @chains.diary, before)
+    invariant @race_count >= old @race_count and @chains.chain_count >= old @chains.chain_count
+    invariant (old self).traces_all(@races, @records.entries)
 
-    filed = follow(
+    spec (races, race_count, chain_count) = (@races, @race_count, @chains.chain_count)
+    ended = follow(
       id,
       edit @races,
       edit @race_count,
       edit @recorder,
       edit @chains,
       proof_only(before),
-    ) else continue
+      @records.entries,
+    )
+    proof stays_traced(old self, races, race_count, chain_count, @races, @records.entries, ended)
+    filed = ended else continue
     @records.submit(filed)
     @chains.file(filed)
     @results.push(filed)
     if @results.size > results_kept { @results.remove(0) }
   }
 
-  @chains.follow(@recorder.plaza, @races)
+  @chains.follow(@recorder.plaza, @races, proof_only(before))
+}
+
+// No chain is left running on a calm plaza, and a plaza that's left alone always gets calm.
+pub proof fn calm_ends_every_chain(covered: Coverage) {
+  require covered.plaza().is_calm()
+  claim covered.chains.running.is_empty()
+
+  if covered.races.first() is some(running) { prove has_race(covered.races, running.hold.run.door) }
+  if covered.chains.running.first() is some(chain) {
+    prove is_alive(chain.number, covered.chains.diary, covered.plaza(), covered.races)
+  }
 }
 
 // Catches up with what the latest step did at one door. Returns the result, if it ended a race.
@@ -94,12 +147,20 @@ fn follow(
   edit recorder: Recorder,
   edit chains: Ledger,
   before: ProofOnly<Plaza>,
+  entries: ProofOnly<List<Result>>,
 ) -> Result? {
   proved require can_follow(before, recorder.plaza) and is_followed_to(id, races, recorder, before)
-  proved require are_apart(races) and races.all(running => running.number <= race_count)
+  proved require are_apart(races) and are_numbered(races, entries, race_count)
+  proved require keeps_debts(before, recorder.plaza) and are_all_running(chains.running, races)
+  proved require is_nobody_forgotten(chains.running, chains.diary, before)
   claim identical(recorder.plaza, old recorder.plaza)
-  claim are_apart(races)
+  claim are_apart(races) and race_count >= old race_count
   claim if are_all_wanted(old recorder, old races) { are_all_wanted(recorder, races) }
+  claim are_numbered(
+    races,
+    if result is some(filed) { entries + [filed] } else { entries },
+    race_count,
+  )
   claim is_followed_to(id + 1, races, recorder, before)
   claim (result is not none)
     == (before.doors[id] is :held(_) and recorder.plaza.doors[id] is not :held(_))
@@ -107,6 +168,24 @@ fn follow(
     filed.race.hold.run.door == id
       and is_result_of(filed, before, recorder.plaza)
       and is_full_account(filed.race, filed.tape.frames())
+  }
+
+  claim identical(chains.diary, old chains.diary) and identical(chains.archive, old chains.archive)
+  claim identical(chains.filed, old chains.filed) and chains.chain_count >= old chains.chain_count
+  claim are_all_running(chains.running, races)
+  claim is_nobody_forgotten(chains.running, chains.diary, before)
+  claim every running in races {
+    is_traced(running, old races, old race_count, chains.diary, old chains.chain_count)
+  }
+
+  claim if result is some(filed) {
+    chains.is_running(filed.race.origin.chain)
+      and is_traced(filed.race, old races, old race_count, chains.diary, old chains.chain_count)
+  }
+
+  prove every running in races { running.number <= race_count }
+  prove every running in races {
+    is_traced(running, races, race_count, chains.diary, chains.chain_count)
   }
 
   index = races.find_where(running => running.hold.run.door == id)
@@ -122,11 +201,22 @@ fn follow(
     (:held(_), some(at)) => {
       spec behind = races[at]
       bring_up_to_date(edit races[at], recorder.plaza)
+      prove is_traced(races[at], old races, race_count, chains.diary, chains.chain_count)
       proof race_goes_on(behind, races[at], recorder, before)
     }
     (:shut(_, ending), some(at)) => {
       proof race_ends(races[at], recorder, before)
       ended = Race { ..races.remove(at), ending }
+      prove every other in old races {
+        other.number == ended.number or races.any(running => running.number == other.number)
+      }
+
+      prove every running in races {
+        running.number != ended.number
+          and running.hold.run.door != id
+          and (old races).any(was => identical(was, running))
+      }
+
       return Result { race: ended, tape: Frozen.of(recorder.stop_tape(ended.number)) }
     }
     else => {}
@@ -148,6 +238,18 @@ fn bring_up_to_date(edit running: Race, square: Plaza) {
 }
 
 // The rest of this file spells out the claims above.
+
+// `races` and `entries` are from later in the same step.
+spec fn Coverage.traces_all(self, races: [Race], entries: [Result]) -> Bool {
+  opaque
+
+  races.all(running => @traces(running))
+    and every at, filed in entries { at < @records.entries.size or @traces(filed.race) }
+}
+
+spec fn Coverage.traces(self, later: Race) -> Bool {
+  is_traced(later, @races, @race_count, @chains.diary, @chains.chain_count)
+}
 
 spec fn has_race(races: [Race], id: Int) -> Bool {
   races.any(running => running.hold.run.door == id)
@@ -177,6 +279,8 @@ spec fn are_latest(results: [Result], entries: [Result]) -> Bool {
 }
 
 spec fn are_numbered(races: [Race], entries: [Result], race_count: Int) -> Bool {
+  opaque
+
   race_count >= 0 and every number: Int {
     races.count(running => running.number == number)
         + entries.count(filed => filed.race.number == number)

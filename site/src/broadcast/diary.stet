@@ -30,10 +30,26 @@ pub fn Diary.repayment(self, holder: PersonId) -> Origin {
 
 // Catches up with the latest step. `races` are those that are running after it.
 pub fn Diary.follow(edit self, square: Plaza, races: [Race]) {
-  for id, someone in square.people { write_up(edit @pages[id], someone.role, races) }
+  claim every id, someone in square.people {
+    is_written_up((old @pages)[id], @pages[id], someone.role, races)
+  }
+
+  for id, someone in square.people {
+    invariant every other, page in @pages {
+      if other < id {
+        is_written_up((old @pages)[other], page, square.people[other].role, races)
+      } else {
+        identical(page, (old @pages)[other])
+      }
+    }
+
+    write_up(edit @pages[id], someone.role, races)
+  }
 }
 
 fn write_up(edit page: List<Jog>, role: Role, races: [Race]) {
+  claim is_written_up(old page, page, role, races)
+
   was_jogging = page.first()?.outcome == :under_way
   match role {
     :jogging(run) => if not was_jogging {
@@ -44,5 +60,31 @@ fn write_up(edit page: List<Jog>, role: Role, races: [Race]) {
     }
     :finished(_) => if was_jogging { page[0].outcome = :got_in }
     :strolling | :stranded(_) | :holding(_) => if was_jogging { page[0].outcome = :cut_off }
+  }
+}
+
+// A new jog goes at the top, under the hold that's running at its door, and the oldest of six goes.
+// Otherwise all that can change is that the newest gets its outcome.
+pub spec fn is_written_up(before: [Jog], page: [Jog], role: Role, races: [Race]) -> Bool {
+  opaque
+
+  if before.first() is some(newest) and newest.outcome == :under_way {
+    outcome: Outcome = match role {
+      :jogging(_) => :under_way
+      :finished(_) => :got_in
+      else => :cut_off
+    }
+
+    identical(page, [Jog { ..newest, outcome }] + before[1..])
+  } else if role is :jogging(run) {
+    any race in races {
+      race.hold.run.door == run.door
+        and identical(
+          page,
+          [Jog { run, hold: race.number, origin: race.origin }] + before[..min(before.size, 4)],
+        )
+    }
+  } else {
+    identical(page, before)
   }
 }

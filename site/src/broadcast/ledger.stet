@@ -5,6 +5,9 @@ import ../rules/plaza { Plaza }
 import ./archive { Archive }
 import ./chain { Chain, Figures, Share }
 import ./diary { Diary }
+import ./lineage {
+  are_all_running, have_their_own, is_alive, is_current, is_nobody_forgotten, keeps_debts,
+}
 import ./race { Origin, Race, Result }
 
 // How a chain ended. `to_beat` is the best distance before it, in centimeters.
@@ -21,7 +24,18 @@ pub type Ledger {
   // The latest chain to end, unless another has begun since.
   pub readonly full_time: FullTime? = none,
   pub readonly latest_stranger: PersonId? = none,
+  // Every result that was ever filed. Only proofs keep this.
+  pub readonly filed: ProofOnly<List<Result>> = proof_only([]),
 }
+  // Every chain that has begun is either running or has ended once, and no two have the same
+  // number.
+  claim are_numbered(@running, @archive.entries, @chain_count)
+  claim are_apart(@running, @archive.entries, @chain_count)
+  // Every filed hold is in just one chain, the one that its origin names.
+  claim every result in @filed { 1 <= result.race.origin.chain <= @chain_count }
+  claim have_their_own(@running, @filed) and have_their_own(@archive.entries, @filed)
+  // A chain that has ended never changes.
+  claim every method { extends(@archive.entries, old @archive.entries) }
 
 pub fn Ledger.new() -> Ledger { Ledger {} }
 
@@ -51,15 +65,34 @@ pub fn Ledger.admit(edit self, hold: Hold) -> Origin {
 }
 
 pub fn Ledger.file(edit self, filed: Result) {
+  proved require @is_running(filed.race.origin.chain)
+  claim identical(@filed, old @filed + [filed])
+
   at = @running.find_where(chain => chain.number == filed.race.origin.chain)
     else panic("a hold has outlasted its chain")
   @running[at].results.push(filed)
+  @filed = proof_only(@filed + [filed])
 }
 
 // Catches up with the latest step. `races` are those that are running after it.
-pub fn Ledger.follow(edit self, square: Plaza, races: [Race]) {
+pub fn Ledger.follow(edit self, square: Plaza, races: [Race], before: ProofOnly<Plaza>) {
+  proved require keeps_debts(before, square) and is_current(@diary, before)
+  proved require are_all_running(@running, races) and is_nobody_forgotten(@running, @diary, before)
+  claim is_current(@diary, square)
+  claim are_all_running(@running, races) and is_nobody_forgotten(@running, @diary, square)
+  claim every chain in @running { is_alive(chain.number, @diary, square, races) }
+  claim every id, someone in square.people {
+    diary.is_written_up((old @diary.pages)[id], @diary.pages[id], someone.role, races)
+  }
+
   @diary.follow(square, races)
   while @running.find_where(chain => not goes_on(chain.number, @diary, square, races)) is some(at) {
+    invariant are_numbered(@running, @archive.entries, @chain_count)
+    invariant are_apart(@running, @archive.entries, @chain_count)
+    invariant have_their_own(@running, @filed) and have_their_own(@archive.entries, @filed)
+    invariant extends(@archive.entries, old @archive.entries)
+    invariant are_all_running(@running, races) and is_nobody_forgotten(@running, @diary, square)
+
     ended = @running.remove(at)
     @full_time = FullTime {
       chain: ended.number,
@@ -73,15 +106,44 @@ pub fn Ledger.follow(edit self, square: Plaza, races: [Race]) {
   }
 }
 
-// Whether one of its holds is running, or somebody owes a door for it or has one open for it.
+// Whether one of its holds is running, or somebody is jogging for it, owes a door for it or has one
+// open for it.
 fn goes_on(number: Int, diary: Diary, square: Plaza, races: [Race]) -> Bool {
+  claim result == is_alive(number, diary, square, races)
+
   if races.any(running => running.origin.chain == number) { return true }
   for id, someone in square.people {
-    if someone.role is :finished(_) | :holding(_)
+    if someone.role is :jogging(_) | :finished(_) | :holding(_)
         and diary.pages[id].first()?.origin.chain == number {
       return true
     }
   }
 
   false
+}
+
+// The rest of this file spells out the claims above.
+
+spec fn are_numbered(running: [Chain], ended: [Chain], chain_count: Int) -> Bool {
+  opaque
+
+  chain_count >= 0 and every number: Int {
+    running.count(chain => chain.number == number) + ended.count(chain => chain.number == number)
+      == if 1 <= number <= chain_count { 1 } else { 0 }
+  }
+}
+
+// The running ones are in order, and none of them has ended.
+spec fn are_apart(running: [Chain], ended: [Chain], chain_count: Int) -> Bool {
+  opaque
+
+  ended.all(over => over.number <= chain_count) and every at, chain in running {
+    1 <= chain.number <= chain_count
+      and running[..at].all(earlier => earlier.number < chain.number)
+      and ended.all(over => over.number != chain.number)
+  }
+}
+
+pub spec fn extends(ended: [Chain], earlier: [Chain]) -> Bool {
+  earlier.size <= ended.size and identical(ended[..earlier.size], earlier)
 }

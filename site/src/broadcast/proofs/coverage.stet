@@ -48,3 +48,23 @@ proof fn race_ends(behind: Race, recorder: Recorder, before: Plaza) {
     evidence.account_ends(behind, seen, recorder.plaza)
   }
 }
+
+// Tracing the races from `start` to `races`, and from there to `later`, traces them all the way.
+proof fn stays_traced(
+  start: Coverage,
+  races: [Race],
+  race_count: Int,
+  chain_count: Int,
+  later: [Race],
+  entries: [Result],
+  ended: Result?,
+) {
+  spec diary = start.chains.diary
+
+  require start.traces_all(races, entries)
+  require race_count >= start.race_count and chain_count >= start.chains.chain_count
+  require later.all(running => is_traced(running, races, race_count, diary, chain_count))
+  require if ended is some(filed) { is_traced(filed.race, races, race_count, diary, chain_count) }
+
+  claim start.traces_all(later, if ended is some(filed) { entries + [filed] } else { entries })
+}
