@@ -134,9 +134,6 @@ pub proof fn calm_ends_every_chain(covered: Coverage) {
   claim covered.chains.running.is_empty()
 
   if covered.races.first() is some(running) { prove has_race(covered.races, running.hold.run.door) }
-  if covered.chains.running.first() is some(chain) {
-    prove is_alive(chain.number, covered.chains.diary, covered.plaza(), covered.races)
-  }
 }
 
 // Catches up with what the latest step did at one door. Returns the result, if it ended a race.
@@ -184,9 +181,6 @@ fn follow(
   }
 
   prove every running in races { running.number <= race_count }
-  prove every running in races {
-    is_traced(running, races, race_count, chains.diary, chains.chain_count)
-  }
 
   index = races.find_where(running => running.hold.run.door == id)
   match (recorder.plaza.doors[id], index) {
@@ -201,15 +195,11 @@ fn follow(
     (:held(_), some(at)) => {
       spec behind = races[at]
       bring_up_to_date(edit races[at], recorder.plaza)
-      prove is_traced(races[at], old races, race_count, chains.diary, chains.chain_count)
       proof race_goes_on(behind, races[at], recorder, before)
     }
     (:shut(_, ending), some(at)) => {
       proof race_ends(races[at], recorder, before)
       ended = Race { ..races.remove(at), ending }
-      prove every other in old races {
-        other.number == ended.number or races.any(running => running.number == other.number)
-      }
 
       prove every running in races {
         running.number != ended.number

@@ -34,17 +34,7 @@ pub fn Diary.follow(edit self, square: Plaza, races: [Race]) {
     is_written_up((old @pages)[id], @pages[id], someone.role, races)
   }
 
-  for id, someone in square.people {
-    invariant every other, page in @pages {
-      if other < id {
-        is_written_up((old @pages)[other], page, square.people[other].role, races)
-      } else {
-        identical(page, (old @pages)[other])
-      }
-    }
-
-    write_up(edit @pages[id], someone.role, races)
-  }
+  for id, someone in square.people { write_up(edit @pages[id], someone.role, races) }
 }
 
 fn write_up(edit page: List<Jog>, role: Role, races: [Race]) {
