@@ -2,7 +2,7 @@
 
 Hold a door for a distant stranger, and watch a plaza of three hundred people break into apologetic jogging, covered live as a major sport.
 
-Click a door, and then someone absurdly far away. The rest takes about three minutes and is out of your hands, though you can open more doors, or send in the pigeons. Look in the lobbies for people behind newspapers. Every record and result under the picture can be watched again. The buttons and the keys (D, P, R, K and Escape) need no pointer, and a pinch or Ctrl and the wheel zooms in.
+Click a door, and then someone absurdly far away. The rest takes about three minutes and is out of your hands, though you can open more doors, or send in the pigeons. Look in the lobbies for people behind newspapers. Click anybody to find out whose fault their jogging is. Each hold that you start begins a chain, with a distance to beat and a bracket under the picture. Every record, result and ended hold there can be watched again. The buttons and the keys (D, P, R, F, K and Escape) need no pointer, and a pinch or Ctrl and the wheel zooms in.
 
 It's written in Stet, whose pages are experimental, and it has been tried only in Chromium. It needs Node 22.15 or later, and its page tests need Chromium.
 
@@ -36,7 +36,7 @@ It's written in Stet, whose pages are experimental, and it has been tried only i
 - **A stranger whose turn it is gets the close-up and a tag** while they look for a runner, unless someone else is being followed.
 - **A replay hides** the tally, the card and all that goes with following. Choosing a stranger hides the card.
 - **Escape does one thing a press.** It leaves a replay, or else dismisses an attendant, or else closes the card, or else stops following.
-- **All of this works from 320 px up,** without scrolling sideways, and a result on a phone is at most half as tall as it was.
+- **All of this works from 320 px up,** without scrolling sideways, and a result on a phone is no more than 136 px tall.
 
 ## Where the brief was open
 
@@ -46,6 +46,12 @@ It's written in Stet, whose pages are experimental, and it has been tried only i
 - **A door is left for the viewer's stranger from the eye contact on.** It's the nearest shut one that they can reach, allowing for the longest wait in the lobby until they're in. If the viewer opens it, another is left. When there aren't enough, whoever is in sooner comes first.
 - **Eye contact is between the holder and the intended runner.** It's judged along the line from the runner to the doorway, though the holder stands to one side. The statue, the kiosk, the balloon seller, the duck and flying pigeons block it, and people don't. If it breaks, the whole pack is let off. Once the runner is in, the holder waits for the rest.
 - **The plaza waits during a replay,** which ends on a freeze frame of one second.
+- **The summing up** waits, as any caption does, until the one before has had 1.5 seconds, and also while choosing hides the card. If a cut-off ends a chain, one caption gives both. Another race's news doesn't interrupt it, though a stranger's turn or the viewer's own move can.
+- **Chains that end on the same tick** finish in the order of their numbers, so the card is the later one's.
+- **The camera tilts down** if a door would be behind the card, whoever is working it.
+- **The director stays wide while someone has a name tag,** unless they're jogging in the featured race. The viewer's own camera can still leave them out. If several strangers are looking at once, each has a tag, and the latest to open a door has the close-up.
+- **Someone is out of sight** while they're away between errands, and their tag waits where they left. Those in a lobby can be seen.
+- **A click right on a person beats a near miss at a shut door,** except where the picture is too small to aim at people. The door itself always wins.
 
 ## What's proved
 
@@ -85,6 +91,16 @@ These hold at every step, whatever the viewer does. They cover calls that return
 - Each record is the best figure above zero among all the races ever filed, and a tie stays with the one filed first. The two distance records count just the jogs that reached the door.
 - A replay plays its result's own tape from the first frame, and isn't over until there has been a chance to draw the last. A tape plays back to exactly the plaza that it recorded, step for step, with every bystander.
 
+**Chains** (`coverage.stet`, `lineage.stet`, `ledger.stet`, `diary.stet`, `chain.stet` and `archive.stet`, in `broadcast/`)
+
+- Each jog is written down as it starts, under the hold that's running at its door, and gets its outcome when it ends. Each person's latest five are kept, and whoever is jogging or owes a door has that very jog at the top.
+- A hold of the viewer's is in a new chain. Any other comes from the hold of the jog at the top of its holder's page, and has that hold's chain, and its holders to blame after their own. None of that changes afterward.
+- Each chain has exactly the filed holds that name it, and its four figures are exactly the totals of those and of its running holds.
+- A chain runs just while one of its holds does, or somebody is jogging for it, owes a door for it or has one open for it. So none is running on a calm plaza. Each ends once, and never changes afterward.
+- The most put-upon has the most distance, which is above zero, and nobody with as much set off sooner. There's nobody only if no one has any.
+- The finished chains that are kept are the latest five, and the first to have reached the most distance above zero.
+- Keeping the chains changes nothing in the plaza. That following and watching don't either is only tested.
+
 ## What's only tested
 
 - The map that the proofs of seeing are given: where the doors and obstacles are, how wide each obstacle is, when the pigeons fly and where the plaza ends. Also that no building is ever in the way, and the measuring of a distance in centimeters.
@@ -92,6 +108,7 @@ These hold at every step, whatever the viewer does. They cover calls that return
 - How bodies move: that only joggers go faster than a walk, that those in the wrong building wait inside, spread along the window, and that nobody goes in or out except by a door.
 - The five distances to beat, and how the other four records' figures are worked out from a race.
 - The words and figures made from a result: its row, the scoreboard during its replay, and the captions' facts. Also the caption for a stranger's turn.
+- What's shown of a chain: which one the tally has, the card and when it's up, the summing up, the list and the brackets. Also that no door is behind the card, and all of following: who has the close-up and a tag, the panel, and the order of Escape. A slow model checks the chains' figures, causes and endings after every step of four busy games.
 - The page itself: clicks, keys, the camera, which result each Watch button plays, the replay's pacing and that it ends, the layout at each width, and that speech bubbles keep clear. Tests check where the figures stand, and a few pixels of the doors and the track. The rest of the artwork was only looked at.
 
 That the coverage starts on a calm plaza is checked at run time.
@@ -101,11 +118,11 @@ That the coverage starts on a calm plaza is checked at run time.
 It's all in site/src.
 
 - `rules/` is the plaza. It knows nothing of the broadcast, and the same steps always give the same plaza.
-- `broadcast/` watches it, and has the races, tapes, records, director and commentary. It has no vars or views either.
+- `broadcast/` watches it, and has the races, tapes, records, chains, director and commentary. It has no vars or views either.
 - `paint/` draws on the canvas.
 - The files at the top are the page's state and views.
 - `rules/proofs/` and `broadcast/proofs/` have lemmas, which a reader of the claims can skip.
 
 An address with `?crowd=7`, or another whole number of up to 18 digits, always gets the same crowd. The page tests name one, and `rehearsal.tests` runs it first to find people who suit each test, so they don't depend on where anybody happens to walk.
 
-The page uses Stet's look, icons, shortcuts, data_table and gestures. It leaves out extra/zoomable, which scales finished markup, because the canvas is redrawn for each shot and the director shares the camera. It leaves out toasts, because the reason that a click was refused belongs in the prompt on the picture, and tooltips, because what's hovered on a canvas isn't an element. The desk is short enough to need no tabs.
+The page uses Stet's look, icons, shortcuts, data_table and gestures. It leaves out extra/zoomable, which scales finished markup, because the canvas is redrawn for each shot and the director shares the camera. It leaves out toasts, because the reason that a click was refused belongs in the prompt on the picture, and tooltips, because what's hovered on a canvas isn't an element. It leaves out extra/tree_view for the brackets, because that draws one indented column, with a row's buttons only under the pointer or the keys, and a bracket needs a column for each round and its Watch buttons in view. The card isn't a dialog or a toast, since it belongs on the picture, takes no focus and stays until it's closed. The desk is short enough to need no tabs.
