@@ -1,7 +1,7 @@
 import test_tabs { BoundingBox, BrowserTab, TestColor, becomes_true, css, wait }
 import ./broadcast/helpers { crowd_seven, play_for }
 import ./rules/cast
-import ./rules/units { Point, ticks_per_second }
+import ./rules/units { Point, point, ticks_per_second }
 import ./viewing {
   click_door, click_person, expect_to_fit, text_of, tune_in, tune_in_to_crowd_seven, widths,
 }
@@ -59,8 +59,15 @@ test "whoever is clicked keeps the close-up and a tag through someone else's rac
   click_door(tab, 6)
   tab.press("escape")
   click_person(tab, walker.from)
+  wait(250ms)
+
+  // The pointer's own label is still over their head, so the tag is above that.
+  expect every meters in [0.0, 4.8] {
+    has_name_tag(tab, walker.later - point(0.0, meters)) == (meters > 0.0)
+  }
+
   tab.point_at(css(".stage > canvas"), 520.0, 5.0)
-  wait(1s)
+  wait(750ms)
   expect text_of(tab, ".monitor b") == walker.name and has_name_tag(tab, walker.later)
   expect text_of(tab, ".blame :is(h2, p)")
     == "Following {walker.name}|They have never jogged, and are innocent."

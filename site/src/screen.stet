@@ -104,6 +104,7 @@ fn draw_live(brush: Brush) {
       time,
       studio.gallery.featured,
       named: studio.tagged,
+      under_pointer: aiming.area(brush, framing.lens, square, time, target),
     )
     aiming.draw_above(brush, framing.lens, square, time, target)
   })

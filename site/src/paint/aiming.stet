@@ -4,10 +4,10 @@ import ../broadcast/picking { Target }
 import ../rules/cast { PersonId }
 import ../rules/layout { DoorId, doorway }
 import ../rules/plaza { Plaza, Refusal }
-import ../rules/units { distance_text, point }
+import ../rules/units { Point, distance_text, point }
 import ./brush { Brush, gold, ink, white }
 import ./figures
-import ./tags
+import ./tags { Area }
 
 const warning = "#ff8fa3"
 
@@ -43,21 +43,27 @@ fn draw_blind_spots(brush: Brush, square: Plaza, id: DoorId) {
 
 pub fn draw_above(brush: Brush, lens: Lens, square: Plaza, time: F64, target: Target) {
   if square.is_calm() { draw_invitations(brush, time) }
+  label = label_for(square, time, target) else return
+  tags.draw(brush, lens, label.at, label.text, label.color)
+}
+
+// What the label under the pointer covers, if there is one.
+pub fn area(brush: Brush, lens: Lens, square: Plaza, time: F64, target: Target) -> Area? {
+  label = try label_for(square, time, target)
+  tags.area(lens, label.at, tags.text_width(brush, label.text))
+}
+
+data Label { at: Point, text: Text, color: Text }
+
+fn label_for(square: Plaza, time: F64, target: Target) -> Label? {
   match target {
-    :door(id) => if square.doors[id] is :shut(_, _) {
-      tags.draw(brush, lens, on_stage(doorway(id), height: 4.2), "Hold this door", gold)
-    }
+    :door(id) if square.doors[id] is :shut(_, _) =>
+      Label { at: on_stage(doorway(id), height: 4.2), text: "Hold this door", color: gold }
     :person(runner) => {
       (text, color) = describe(square, runner)
-      tags.draw(
-        brush,
-        lens,
-        on_stage(figures.position(square, runner, time), height: 2.9),
-        text,
-        color,
-      )
+      Label { at: on_stage(figures.position(square, runner, time), height: 2.9), text, color }
     }
-    :nothing => {}
+    else => none
   }
 }
 

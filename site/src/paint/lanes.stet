@@ -66,7 +66,7 @@ fn draw_checkers(brush: Brush, middle: Point, along: Point, across: Point) {
   }
 }
 
-// Those who are `named` get a name tag.
+// Those who are `named` get a name tag, which keeps clear of the label that's `under_pointer`.
 pub fn draw_above(
   brush: Brush,
   lens: Lens,
@@ -74,9 +74,10 @@ pub fn draw_above(
   time: F64,
   featured: read Race?,
   named: [PersonId] = [],
+  under_pointer: Area? = none,
 ) {
   lead = featured?.hold.run
-  labels = name_tags(lens, square, time, lead, named, text => tags.text_width(brush, text))
+  labels = name_tags(lens, square, time, lead, named, text => tags.text_width(brush, text), under_pointer)
   for bubble in bubbles(lens, square, time, lead, text => tags.text_width(brush, text), labels) {
     tags.draw_speech(brush, lens, bubble.at, bubble.text)
   }
@@ -126,8 +127,10 @@ fn name_tags(
   featured: Run?,
   named: [PersonId],
   measure: fn(Str) -> F64,
+  under_pointer: Area? = none,
 ) -> List<Bubble> {
   var shown = List<Bubble>(), taken = runners_area(lens, square, time, featured, measure)
+  if under_pointer is some(area) { taken.push(area) }
   for id in named {
     if featured is some(lead) and square.people[id].role == :jogging(lead) { continue }
     text = cast.name(id)
