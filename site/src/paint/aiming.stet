@@ -57,8 +57,11 @@ data Label { at: Point, text: Text, color: Text }
 
 fn label_for(square: Plaza, time: F64, target: Target) -> Label? {
   match target {
-    :door(id) if square.doors[id] is :shut(_, _) =>
-      Label { at: on_stage(doorway(id), height: 4.2), text: "Hold this door", color: gold }
+    :door(id) if square.doors[id] is :shut(_, _) => Label {
+      at: on_stage(doorway(id), height: 4.2),
+      text: "Hold this door",
+      color: gold,
+    }
     :person(runner) => {
       (text, color) = describe(square, runner)
       Label { at: on_stage(figures.position(square, runner, time), height: 2.9), text, color }

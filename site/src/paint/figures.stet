@@ -60,7 +60,10 @@ pub fn all(square: Plaza, time: F64, lens: Lens) -> List<Figure> {
   }
 
   if lens.shot.subject is some(subject) {
-    for edit figure in figures { figure.opacity *= clearance(figure.at - subject) }
+    for edit figure in figures {
+      figure.opacity *= clearance(figure.at - subject)
+      if figure.at == subject { figure.paleness = 0.0 }
+    }
   }
 
   figures.sort_by(figure => (figure.at.y * 100.0).to_int_clamped(-10_000, 10_000))

@@ -22,3 +22,16 @@ test "everyone is drawn where they are, and only joggers are drawn running" {
 
   expect newspapers > 0
 }
+
+test "a close-up's subject doesn't fade with the other bystanders during a race" {
+  var covered = opening_heat(1, 2)
+  for _ in 0..40 { covered.apply(:tick) }
+  (square, time) = (covered.plaza(), 39.5)
+  id = square.people.find_where(someone => someone.is_available(square.now))
+    else panic("nobody is strolling")
+  lens = Lens { shot: camera.close_shot(position(square, id, time), 30.0), width: 2.0, height: 1.0 }
+  strollers = all(square, time, lens)
+    .filter(it => it.id is some(who) and square.people[who].role is :strolling)
+  expect strollers.size > 1
+    and strollers.all(it => it.paleness == if it.id == id { 0.0 } else { 1.0 })
+}

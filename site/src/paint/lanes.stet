@@ -77,7 +77,8 @@ pub fn draw_above(
   under_pointer: Area? = none,
 ) {
   lead = featured?.hold.run
-  labels = name_tags(lens, square, time, lead, named, text => tags.text_width(brush, text), under_pointer)
+  labels =
+    name_tags(lens, square, time, lead, named, text => tags.text_width(brush, text), under_pointer)
   for bubble in bubbles(lens, square, time, lead, text => tags.text_width(brush, text), labels) {
     tags.draw_speech(brush, lens, bubble.at, bubble.text)
   }
