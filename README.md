@@ -2,7 +2,7 @@
 
 Hold a door for a distant stranger, and watch a plaza of three hundred people break into apologetic jogging, covered live as a major sport.
 
-Click a door, and then someone absurdly far away. The rest takes about three minutes and is out of your hands, though you can open more doors, or send in the pigeons. Look in the lobbies for people behind newspapers. Click anybody to find out whose fault their jogging is. Each hold that you start begins a chain, with a distance to beat and a bracket under the picture. Every record, result and ended hold there can be watched again. The buttons and the keys (D, P, R, F, K and Escape) need no pointer, and a pinch or Ctrl and the wheel zooms in.
+Click a door, and then someone absurdly far away. The rest takes about three minutes, unless you blow the whistle. Meanwhile you can open more doors, or send in the pigeons. Look in the lobbies for people behind newspapers. Click anybody to find out whose fault their jogging is. Each hold that you start begins a chain, with a distance to beat and a bracket under the picture. Every record, result and ended hold there can be watched again. The buttons and the keys (D, P, W, R, F, K and Escape) need no pointer, and a pinch or Ctrl and the wheel zooms in.
 
 It's written in Stet, whose pages are experimental, and it has been tried only in Chromium. It needs Node 22.15 or later, and its page tests need Chromium.
 
@@ -13,7 +13,7 @@ It's written in Stet, whose pages are experimental, and it has been tried only i
 
 ## The owner's rules
 
-- **The viewer's stranger gets a turn.** After one hold on a calm plaza, with no more doors opened, they're either cut off or go on to hold a door within their 30 seconds. The other finishers leave one for them. Within five seconds of their opening it, a caption names them and says that it's now their turn.
+- **The viewer's stranger gets a turn.** After one hold on a calm plaza, with no more doors opened and no whistle, they're either cut off or go on to hold a door within their 30 seconds. The other finishers leave one for them. Within five seconds of their opening it, a caption names them and says that it's now their turn.
 - **In a busier game, each stranger whom the viewer picked gets the same courtesy,** but may be let off if no door in reach comes free. Nobody is turned away from a door that they've opened, and the viewer can open any shut door. No door is left for a stranger who has been cut off, let off or had their turn.
 - **A paused plaza stays paused until the viewer resumes it.** A replay plays at once, and pausing during one pauses only that replay.
 - **The commentators start on the finalists' running out of plaza only when nobody is jogging.**
@@ -38,6 +38,16 @@ It's written in Stet, whose pages are experimental, and it has been tried only i
 - **Escape does one thing a press.** It leaves a replay, or else dismisses an attendant, or else closes the card, or else stops following.
 - **All of this works from 320 px up,** without scrolling sideways, and a result on a phone is no more than 136 px tall.
 
+### The whistle
+
+- **It calls time on every chain that's running,** at any point in the game. No new hold ever begins in a chain that has had it, and that chain still ends exactly once.
+- **Whoever owes a door for such a chain is let off,** the viewer's stranger included, and a finisher who has a door open for nobody shuts it.
+- **Anyone in a lobby still comes out by its door,** in their own time. The card doesn't wait for them.
+- **The chain keeps its figures, and can be the best.** Its card and its line in the list say "Whistled", and the commentators announce the whistle.
+- **An attendant who's waiting stays there,** and a hold that's started afterward begins an ordinary chain.
+- **It's available whenever a chain is running that hasn't had it,** except during a replay. It works on a paused plaza, and leaves it paused. Its button fits from 320 px up.
+- **A game without the whistle plays out as if there were none.**
+
 ## Where the brief was open
 
 - **A holder with no runner can give up.** An attendant waits 30 seconds, and a finisher 5. Otherwise one click would keep the plaza from ever recovering.
@@ -45,9 +55,11 @@ It's written in Stet, whose pages are experimental, and it has been tried only i
 - **A finisher who hasn't reached a free door after 30 seconds is let off.** That includes their time in the lobby, so only the doors near their own are in reach.
 - **A door is left for the viewer's stranger from the eye contact on.** It's the nearest shut one that they can reach, allowing for the longest wait in the lobby until they're in. If the viewer opens it, another is left. When there aren't enough, whoever is in sooner comes first.
 - **Eye contact is between the holder and the intended runner.** It's judged along the line from the runner to the doorway, though the holder stands to one side. The statue, the kiosk, the balloon seller, the duck and flying pigeons block it, and people don't. If it breaks, the whole pack is let off. Once the runner is in, the holder waits for the rest.
+- **The whistle doesn't stop a hold that has a runner,** since no holder can let go until their runner arrives or the eye contact breaks. That hold runs its course, its pack can still form, and its jogs count. Those who get in owe nothing, and no door is left for the stranger. The chain is listed as running and whistled until its last door shuts, and the card comes on that tick.
+- **The whistle is announced as any news is,** once the caption before has had 1.5 seconds of the plaza's time, so on a paused plaza it may wait for Resume. It shares a caption with the summing up if that's ready, and doesn't wait for it. A stranger whose door it shuts before their turn was announced gets no caption.
 - **The plaza waits during a replay,** which ends on a freeze frame of one second.
 - **The summing up** waits, as any caption does, until the one before has had 1.5 seconds, and also while choosing hides the card. If a cut-off ends a chain, one caption gives both. Another race's news doesn't interrupt it, though a stranger's turn or the viewer's own move can.
-- **Chains that end on the same tick** finish in the order of their numbers, so the card is the later one's.
+- **Chains that end on the same tick** finish in the order of their numbers, so the card is the later one's. So do those that one whistle ends, which comes after the tick that it's blown on.
 - **The camera tilts down** if a door would be behind the card, whoever is working it.
 - **The director stays wide while someone has a name tag,** unless they're jogging in the featured race. The viewer's own camera can still leave them out. If several strangers are looking at once, each has a tag, and the latest to open a door has the close-up.
 - **Someone is out of sight** while they're away between errands, and their tag waits where they left. Those in a lobby can be seen.
