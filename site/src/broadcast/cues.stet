@@ -190,7 +190,7 @@ fn around_the_plaza(square: Plaza, gallery: Director) -> List<Cue> {
     cues.push(Cue { topic: :door_open, venue: layout.building_of(id).title })
   }
 
-  if gallery.subject is some(id) and square.people[id].role is :finished(done) {
+  if gallery.subject is some(id) and square.people[id].role.visit() is some(done) {
     (who, venue) = (cast.name(id), layout.building_of(done.run.door).title)
     if done.stage(square.now) == :lurking { cues.push(Cue { topic: :lurking, who, venue }) }
     if done.stage(square.now) == :sneaking { cues.push(Cue { topic: :sneaking, who, venue }) }

@@ -48,7 +48,7 @@ fn write_up(edit page: List<Jog>, role: Role, races: [Race]) {
       page.insert(0, Jog { run, hold: race.number, origin: race.origin })
       page.truncate(jogs_kept)
     }
-    :finished(_) => if was_jogging { page[0].outcome = :got_in }
+    :finished(_) | :excused(_) => if was_jogging { page[0].outcome = :got_in }
     :strolling | :stranded(_) | :holding(_) => if was_jogging { page[0].outcome = :cut_off }
   }
 }
@@ -61,7 +61,7 @@ pub spec fn is_written_up(before: [Jog], page: [Jog], role: Role, races: [Race])
   if before.first() is some(newest) and newest.outcome == :under_way {
     outcome: Outcome = match role {
       :jogging(_) => :under_way
-      :finished(_) => :got_in
+      :finished(_) | :excused(_) => :got_in
       else => :cut_off
     }
 

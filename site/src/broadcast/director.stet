@@ -85,5 +85,5 @@ pub fn Director.shot(self, covered: Coverage, named: [PersonId] = []) -> Shot {
 }
 
 pub fn is_hiding(square: Plaza, id: PersonId) -> Bool {
-  square.people[id].role is :finished(done) and done.stage(square.now) is :lurking | :sneaking
+  square.people[id].role.visit() is some(done) and done.stage(square.now) is :lurking | :sneaking
 }

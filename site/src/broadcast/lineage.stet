@@ -27,6 +27,7 @@ spec fn is_at_top(role: Role, page: [Jog]) -> Bool {
     :jogging(run) => newest.outcome == :under_way and identical(newest.run, run)
     :finished(done) => newest.outcome == :got_in and identical(newest.run, done.run)
     :holding(_) => newest.outcome == :got_in
+    :excused(_) => newest.outcome != :under_way
     :strolling | :stranded(_) => newest.outcome != :under_way
   }
 }
@@ -98,7 +99,7 @@ pub spec fn keeps_debts(before: Plaza, after: Plaza) -> Bool {
       :jogging(_) => was is not :jogging(_) or identical(was, someone.role)
       :finished(done) => identical(was, Role.jogging(done.run)) or identical(was, someone.role)
       :holding(_) => was is :finished(_) | :holding(_)
-      :strolling | :stranded(_) => true
+      :strolling | :stranded(_) | :excused(_) => true
     }
   }
 }

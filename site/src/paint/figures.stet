@@ -109,7 +109,7 @@ fn figure_of(square: Plaza, id: PersonId, time: F64, paleness: F64) -> Figure {
     :strolling => (figure.opacity, figure.paleness) = (presence(someone.errand, time), paleness)
     :jogging(jog) => figure.show_run(jog, square.now, time)
     :stranded(_) => (figure.pose, figure.blush) = (pose.stretching(phase), 0.7)
-    :finished(done) => figure.show_finish(done, square.now, paleness)
+    :finished(done) | :excused(done) => figure.show_finish(done, square.now, paleness)
     :holding(held) => {
       figure.facing = holder_facing(held)
       figure.pose = holder_pose(square.doors[held], square.now, time)

@@ -15,6 +15,7 @@ pub fn picked_run(role: Role, doors: [Door]) -> Run? {
   require doors.size == door_count
 
   match role {
+    :jogging(jog) if doors[jog.door].is_whistled() => none
     :jogging(jog) if jog.is_intended and doors[jog.door].offer()?.round == 0 => jog
     :finished(done) if done.is_picked() => done.run
     else => none

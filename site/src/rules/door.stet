@@ -28,8 +28,9 @@ pub data Offer {
   is_strangers_turn: Bool = false,
 }
 
-// An offer that has caught someone's eye. `run` is theirs.
-pub data Hold { offer: Offer, run: Run }
+// An offer that has caught someone's eye. `run` is theirs. A hold that has had the whistle runs its
+// course, but nobody owes a door for it.
+pub data Hold { offer: Offer, run: Run, is_whistled: Bool = false }
 
 pub type Ending = everyone_in | broken(Thing) | no_takers
 
@@ -40,6 +41,17 @@ pub fn Door.offer(self) -> Offer? {
     :shut(_, _) => none
     :offered(offer) => offer
     :held(hold) => hold.offer
+  }
+}
+
+pub fn Door.is_whistled(self) -> Bool { self is :held(hold) and hold.is_whistled }
+
+// A finisher with no runner shuts their door, and an attendant goes on waiting.
+pub fn Door.after_whistle(self, now: Int) -> Door {
+  match self {
+    :held(hold) => :held(Hold { ..hold, is_whistled: true })
+    :offered(offer) if offer.holder != :attendant => :shut(now, :no_takers)
+    :offered(_) | :shut(_, _) => self
   }
 }
 

@@ -1,6 +1,6 @@
 // What a runner does after the door. They go in whether they wanted to or not, and those who
 // didn't wait in the lobby for a decent interval before they sneak out. Then they owe somebody
-// a door.
+// a door, unless the whistle has let them off.
 import ./cast { PersonId }
 import ./door { Door, Offer, amateur_offer_time }
 import ./layout { DoorId }

@@ -12,7 +12,7 @@ pub fn update(edit pieces: List<Litter>, people: [Person], now: Int) {
   for someone in people {
     jog = match someone.role {
       :jogging(run) => run
-      :finished(done) => done.run
+      :finished(done) | :excused(done) => done.run
       :strolling | :stranded(_) | :holding(_) => continue
     }
 

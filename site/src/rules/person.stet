@@ -12,7 +12,34 @@ import ./walking { Body, Errand }
 // How long it takes to pass a jog off as a stretch.
 const stranded_time = 3 * ticks_per_second
 
-pub type Role = strolling | jogging(Run) | stranded(until: Int) | finished(Finish) | holding(DoorId)
+// Someone who's `excused` got in, and has been let off by the whistle, but has yet to come out.
+pub type Role =
+  | strolling
+  | jogging(Run)
+  | stranded(until: Int)
+  | finished(Finish)
+  | excused(Finish)
+  | holding(DoorId)
+
+// What they're doing after the door, whether or not they owe one.
+pub fn Role.visit(self) -> Finish? {
+  if self is :finished(done) | :excused(done) { done } else { none }
+}
+
+// `doors` have already had the whistle.
+pub fn Role.after_whistle(self, now: Int, doors: [Door]) -> Role {
+  require doors.size == door_count
+
+  match self {
+    :finished(done) => excuse(done, now)
+    :holding(held) if doors[held] is :shut(_, _) => :strolling
+    else => self
+  }
+}
+
+fn excuse(done: Finish, now: Int) -> Role {
+  if done.stage(now) == :obliged { :strolling } else { :excused(done) }
+}
 
 pub data Person { body: Body, errand: Errand, role: Role = :strolling }
 
@@ -33,7 +60,7 @@ pub fn Person.is_ready_to_hold(self, id: DoorId, now: Int) -> Bool {
 }
 
 fn Person.lurking_spot(self, now: Int) -> Point? {
-  if @role is :finished(done) and done.stage(now) == :lurking { done.lobby_spot } else { none }
+  if @role.visit() is some(done) and done.stage(now) == :lurking { done.lobby_spot } else { none }
 }
 
 // Everyone starts jogging here, so every caller has to prove that they can see the door.
@@ -105,7 +132,7 @@ pub fn Person.next(
   match role {
     :strolling => walking.stroll(edit body, edit errand, strolling_speed(id), now, obstacles, dice)
     :jogging(jog) => body = body.moved_to(jog.position(now))
-    :finished(done) => {
+    :finished(done) | :excused(done) => {
       body = after_finishing(body, done, now, doors, left_for, obstacles)
       errand.via = done.retreat
     }
@@ -137,8 +164,10 @@ fn Person.next_role(
       :held(hold) = doors[jog.door] else return :stranded(now + stranded_time)
       if now < jog.due { return @role }
       taken = crowd.filter_map(other => other.lurking_spot(now))
-      :finished(Finish(jog, hold.offer.round + 1, dice, taken))
+      done = Finish(jog, hold.offer.round + 1, dice, taken)
+      if hold.is_whistled { :excused(done) } else { :finished(done) }
     }
+    :excused(done) => excuse(done, now)
     :stranded(until) => if now < until { @role } else { :strolling }
     :finished(done) => {
       if left_for.find(id) is some(theirs) and doors[theirs] is :offered(_) {

@@ -37,7 +37,13 @@ pub type Plaza {
   claim courtesy.is_fair(@left_for, @people, @doors, @now)
 
 // All that can happen to a plaza: time passes, or the viewer does something.
-pub type Step = tick | open(DoorId) | dismiss | catch_eye(DoorId, PersonId) | crumbs(Point)
+pub type Step =
+  | tick
+  | open(DoorId)
+  | dismiss
+  | catch_eye(DoorId, PersonId)
+  | crumbs(Point)
+  | whistle
 
 pub fn Plaza.new(seed: u32) -> Plaza {
   dice = Luck { bits: seed }
@@ -165,7 +171,7 @@ pub fn Plaza.apply(edit self, step: Step) {
           and offer.holder == :finisher(id)
           and offer.to_beat >= done.run.centimeters
           and offer.round == done.next_round
-        :stranded(_) => false
+        :stranded(_) | :excused(_) => false
       }
     }
   }
@@ -255,6 +261,7 @@ pub fn Plaza.apply(edit self, step: Step) {
     :dismiss => @dismiss_attendant()
     :catch_eye(id, runner) => @catch_eye(id, runner)
     :crumbs(at) => @scatter_crumbs(at)
+    :whistle => @blow_whistle()
   }
 }
 
@@ -464,4 +471,12 @@ fn Plaza.catch_eye(edit self, id: DoorId, runner: PersonId) {
 fn Plaza.scatter_crumbs(edit self, at: Point) {
   if @flock.is_flying(@now) { return }
   @flock = Flock { from: @flock.to, to: at, took_off: @now }
+}
+
+// Everyone who owes a door is let off, and so is everyone who's jogging, though they still have to
+// get there. That leaves no stranger for a door to be left for.
+fn Plaza.blow_whistle(edit self) {
+  for edit state in @doors { state = state.after_whistle(@now) }
+  for edit someone in @people { someone.role = someone.role.after_whistle(@now, @doors) }
+  @left_for = List.filled(door_count, none)
 }

@@ -610,3 +610,74 @@ test "every spill that's counted is on the ground, until it's swept up" {
   square.leave_alone(8000)
   expect square.litter.is_empty()
 }
+
+test "the whistle shuts a finisher's door and lets off whoever owes one, but an attendant stays" {
+  var square = after_repayment(4000)
+  square.bring_on_guest(1, 0, square.dice, true)
+  square.apply(:open(12))
+  attendant = copy square.doors[12]
+  expect square.left_for.has(1)
+
+  square.apply(:whistle)
+  expect square.doors[hotel] == :shut(hotels_turn, :no_takers) and square.doors[12] == attendant
+  expect square.people[0].role == :strolling and square.people[1].role is :excused(_)
+  expect square.left_for.all(stranger => stranger is none)
+
+  square.bring_on(2, point(60.0, 50.0))
+  _ = square.pick(12, 2)
+  expect square.left_for.has(2)
+  while square.people[2].role is :jogging(_) { square.advance() }
+  expect square.role_after_debt(2) is :holding(_)
+}
+
+// The same game is played without the whistle, until the first finisher is out of the lobby.
+test "a whistled hold runs its course, and its pack waits inside as ever, but no door follows" {
+  var plain = on_the_air(7, 0)
+  jog = plain.pick(0, plain.candidates(0).last())
+  plain.leave_alone(each(0, 30, 100))
+  var square = copy plain
+  square.apply(:whistle)
+  expect square.left_for.all(stranger => stranger is none)
+
+  while not plain.people.any(it => it.role.visit()?.stage(plain.now + 1) == :obliged) {
+    plain.advance()
+    square.advance()
+    expect square.people.map(it => it.body.at) == plain.people.map(it => it.body.at)
+    expect square.litter == plain.litter
+  }
+
+  expect square.people.count(someone => someone.role is :excused(_)) > 10
+  square.advance_to(jog.due)
+  expect square.doors[0] is :held(_) and square.people[jog.runner].role is :excused(_)
+  while not square.is_calm() {
+    square.advance()
+    expect square.doors[1..].all(state => state is :shut(_, _))
+  }
+
+  expect square.doors[0] is :shut(_, :everyone_in)
+}
+
+test "after the whistle, each in a lobby comes out by its door, on the tick that they would have" {
+  set_time_limit(120s)
+  id: DoorId = each(0..door_count)
+  var (plain, _) = after_eye_contact(2, id)
+  while plain.doors[id] is :held(_) { plain.advance() }
+  var square = copy plain
+  square.apply(:whistle)
+
+  var inside = plain.people
+    .filter(someone => layout.is_indoors(someone.body.at))
+    .filter_map(someone => someone.role.visit()?.run)
+  expect not inside.is_empty() or plain.doors[id] is :shut(_, :broken(_))
+  while not inside.is_empty() {
+    plain.advance()
+    square.advance()
+    for jog in inside {
+      body = square.people[jog.runner].body
+      expect layout.is_indoors(body.at) == layout.is_indoors(plain.people[jog.runner].body.at)
+      expect layout.is_indoors(body.at) or body.is_near(doorway(jog.door), 0.6)
+    }
+
+    inside.retain(jog => layout.is_indoors(square.people[jog.runner].body.at))
+  }
+}

@@ -59,6 +59,7 @@ pub spec fn is_sound_role(role: Role, id: Int, now: Int, calm_by: Int, doors: [D
       and done.next_round > 0
       and now < done.run.due + debt_time
       and done.run.due + debt_time + amateur_offer_time + time_from(done.next_round) <= calm_by
+    :excused(done) => now < done.out_by() <= calm_by
     :holding(held) =>
       doors[held].offer() is some(offer) and offer.holder is :finisher(holder) and holder == id
   }
