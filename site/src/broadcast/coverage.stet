@@ -125,6 +125,7 @@ pub fn Coverage.apply(edit self, step: Step) {
     if @results.size > results_kept { @results.remove(0) }
   }
 
+  if step is :whistle { @chains.whistle() }
   @chains.follow(@recorder.plaza, @races, proof_only(before))
 }
 

@@ -86,3 +86,13 @@ test "past 100 results the oldest row goes, and a record that it set still stand
   expect showing.standings() == record.race
   expect at_the_end.get(record.race.number) == showing.plaza()
 }
+
+test "a replay has the whistle that was blown during its hold" {
+  var covered = opening_heat(1, 2)
+  for _ in 0..200 { covered.apply(:tick) }
+  covered.apply(:whistle)
+  while covered.results.is_empty() { covered.apply(:tick) }
+  var showing = Replay(covered.results[0])
+  while not showing.is_over() { showing.pass(0.25) }
+  expect showing.plaza() == covered.plaza() and covered.results[0].race.ending == :everyone_in
+}

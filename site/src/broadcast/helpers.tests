@@ -29,13 +29,22 @@ pub fn false_start(edit covered: Coverage, id: DoorId) {
   while covered.plaza().flock.is_flying(covered.plaza().now) { covered.apply(:tick) }
 }
 
-// The page's "?crowd=7", when the Dentist's left door has been clicked after a second, and D
-// pressed.
-pub fn crowd_seven() -> Coverage {
-  var square = Plaza(7)
+// The page with this crowd, when this door has been clicked after a second, and D pressed.
+pub fn page_game(crowd: u32, id: DoorId) -> Coverage {
+  var square = Plaza(crowd)
   square.leave_alone(41 * units.ticks_per_second)
   var covered = Coverage(square)
-  start_hold(edit covered, 0)
+  start_hold(edit covered, id)
+  covered
+}
+
+// At the Dentist's left door.
+pub fn crowd_seven() -> Coverage { page_game(7, 0) }
+
+// At the Spoon Museum's right door, 26 seconds on, when all 28 are in.
+pub fn museum_game() -> Coverage {
+  var covered = page_game(7, 9)
+  play_for(edit covered, 26)
   covered
 }
 

@@ -11,7 +11,14 @@ import ./lineage {
 import ./race { Origin, Race, Result }
 
 // How a chain ended. `to_beat` is the best distance before it, in centimeters.
-pub data FullTime { chain: Int, tick: Int, figures: Figures, most_put_upon: Share?, to_beat: Int }
+pub data FullTime {
+  chain: Int,
+  tick: Int,
+  figures: Figures,
+  most_put_upon: Share?,
+  to_beat: Int,
+  is_whistled: Bool,
+}
 
 pub fn FullTime.is_best(self) -> Bool { @figures.centimeters > @to_beat }
 
@@ -21,6 +28,8 @@ pub type Ledger {
   pub readonly running: List<Chain> = [],
   pub readonly archive: Archive = Archive(),
   pub readonly chain_count: Int = 0,
+  // How many chains had begun at the latest whistle.
+  pub readonly begun_by_whistle: Int = 0,
   // The latest chain to end, unless another has begun since.
   pub readonly full_time: FullTime? = none,
   pub readonly latest_stranger: PersonId? = none,
@@ -64,6 +73,13 @@ pub fn Ledger.admit(edit self, hold: Hold) -> Origin {
   Origin { chain: @chain_count }
 }
 
+pub fn Ledger.can_whistle(self) -> Bool { @running.any(chain => not chain.is_whistled) }
+
+pub fn Ledger.whistle(edit self) {
+  for edit chain in @running { chain.is_whistled = true }
+  @begun_by_whistle = @chain_count
+}
+
 pub fn Ledger.file(edit self, filed: Result) {
   proved require @is_running(filed.race.origin.chain)
   claim identical(@filed, old @filed + [filed])
@@ -100,6 +116,7 @@ pub fn Ledger.follow(edit self, square: Plaza, races: [Race], before: ProofOnly<
       figures: ended.figures(),
       most_put_upon: ended.most_put_upon(),
       to_beat: @archive.to_beat(),
+      is_whistled: ended.is_whistled,
     }
 
     @archive.submit(ended)

@@ -5,7 +5,9 @@ import ../rules/plaza { Step }
 import ../rules/units { ticks_per_second }
 import ./chain { Figures }
 import ./coverage { Coverage }
-import ./helpers { crowd_seven, false_start, opening_heat, play_for, play_out, start_hold }
+import ./helpers {
+  crowd_seven, false_start, museum_game, opening_heat, page_game, play_for, play_out, start_hold,
+}
 
 fn latest(covered: Coverage) -> Chain {
   covered.chains.archive.latest.last() else panic("no chain is over")
@@ -80,6 +82,90 @@ test "the best chain keeps its tapes when it has left both the results and the l
   expect covered.chains.find(97) is none
 }
 
+fn card(covered: Coverage) -> Text {
+  summary = covered.chains.full_time else return ""
+  most = summary.most_put_upon else panic("nobody is put upon")
+  state = if summary.is_whistled { "whistled" } else { "played out" }
+  "{summary.chain} {state}: {summary.figures.texts().join(", ")}; {cast.name(most.person)}, {units.distance_text(most.centimeters)}"
+}
+
+test "a whistle at 146 seconds shuts crowd 7's last five doors, and ends its chain as the best" {
+  var covered = crowd_seven()
+  play_for(edit covered, 146)
+  expect covered.plaza().joggers() == 0 and covered.chains.can_whistle()
+  expect covered.plaza().people.count(someone => someone.role is :finished(_)) == 101
+  expect covered.plaza().doors.count(state => state is :offered(_)) == 5
+
+  covered.apply(:whistle)
+  expect covered.plaza().doors.all(state => state is :shut(_, _))
+  expect card(covered)
+    == "1 whistled: 29 holds, 649 jogs, 28.17 km, 526 wrong buildings; S. Kaur, 213.3 m"
+  expect covered.chains.archive.best?.number == 1 and not covered.chains.can_whistle()
+}
+
+test "a whistled chain doesn't wait for those in the lobby, and its stranger opens no door" {
+  var covered = museum_game()
+  stranger = covered.results[0].race.hold.run.runner
+  covered.apply(:whistle)
+  expect cast.name(stranger) == "B. Novak"
+  expect card(covered)
+    == "1 whistled: 1 hold, 28 jogs, 1.57 km, 27 wrong buildings; H. Pickering, 83.8 m"
+  expect covered.plaza().people.any(it => it.role.visit()?.stage(covered.plaza().now) == :lurking)
+
+  ended = latest(covered)
+  for _ in 0..60 * ticks_per_second {
+    covered.apply(:tick)
+    expect covered.plaza().doors.all(state => state is :shut(_, _))
+  }
+
+  expect covered.chains.archive.latest == [ended]
+    and covered.results.size == 1
+    and covered.plaza().is_calm()
+}
+
+test "without the whistle, the Spoon Museum's chain goes on for 180 seconds" {
+  var covered = museum_game()
+  started = covered.results[0].race.hold.run.started
+  while not covered.chains.running.is_empty() { covered.apply(:tick) }
+  expect (covered.plaza().now - started + 10) / ticks_per_second == 180
+  expect card(covered)
+    .starts_with("1 played out: 39 holds, 653 jogs, 26.91 km, 524 wrong buildings")
+}
+
+test "one whistle ends two chains in order, so the second has the first's distance to beat" {
+  var covered = crowd_seven()
+  play_for(edit covered, 10)
+  start_hold(edit covered, 12)
+  play_for(edit covered, 128)
+  expect covered.plaza().joggers() == 0 and covered.chains.running.size == 2
+
+  covered.apply(:whistle)
+  expect covered.chains.archive.latest.map(
+    it => (it.number, it.is_whistled, it.figures().holds, it.figures().texts()[2])
+  ) == [(1, true, 24, "20.12 km"), (2, true, 15, "9.64 km")]
+  expect covered.chains.archive.best?.number == 1 and card(covered).starts_with("2 whistled")
+  expect chain.kilometers_text(covered.chains.full_time?.to_beat else 0) == "20.12 km"
+}
+
+test "a chain that's whistled mid-race ends as its door shuts, and one begun on that tick goes on" {
+  var covered = crowd_seven()
+  play_for(edit covered, 5)
+  covered.apply(:whistle)
+  expect covered.chains.is_running(1) and not covered.chains.can_whistle()
+  start_hold(edit covered, 13)
+  expect covered.chains.can_whistle()
+  while covered.plaza().doors[0] is :held(_) {
+    expect covered.chains.is_running(1)
+    covered.apply(:tick)
+  }
+
+  expect card(covered).starts_with("1 whistled: 1 hold, 44 jogs")
+  haddad = latest(covered).results[0].race.hold.run.runner
+  expect covered.chains.diary.pages[haddad].map(jog => jog.outcome) == [:got_in]
+  play_out(edit covered)
+  expect card(covered).starts_with("2 played out") and latest(covered).results.size > 1
+}
+
 // A slow model, from the ticket's words. It sees only the plaza, and hands a token along from the
 // attendant's door to each jogger, and from each finisher to the door that they open.
 data Token { chain: Int, hold: Int }
@@ -90,6 +176,17 @@ data Model {
   figures: Map<Int, Figures> = Map(),
   causes: Map<Int, Int?> = Map(),
   distances: Map<(Int, Int), Int> = Map(),
+  whistled: Set<Int> = Set(),
+}
+
+// Only those who are still jogging, and the doors that they're jogging to, keep their tokens.
+fn Model.whistle(edit self, before: Plaza) {
+  for number, _ in @figures {
+    if @is_running(number) { @whistled.add(number) }
+  }
+
+  @at_door.retain((id, _) => before.doors[id] is :held(_))
+  @carried.retain((id, _) => before.people[id].role is :jogging(_))
 }
 
 fn Model.see(edit self, before: Plaza, after: Plaza) {
@@ -105,6 +202,7 @@ fn Model.see(edit self, before: Plaza, after: Plaza) {
         hold: @causes.size + 1,
       }
 
+      expect not @whistled.has(token.chain)
       @causes[token.hold] = @at_door.get(id)?.hold
       @at_door[id] = token
       @figures.get_or_insert(token.chain, Figures {}).holds += 1
@@ -119,12 +217,13 @@ fn Model.see(edit self, before: Plaza, after: Plaza) {
         @carried[id] = token
         @figures.get_or_insert(token.chain, Figures {}).jogs += 1
       }
-      (:jogging(run), :finished(_)) => {
+      (:jogging(run), :finished(_) | :excused(_)) => {
         chain = @carried.get(id)?.chain else panic("they never set off")
         edit totals = @figures.get_or_insert(chain, Figures {})
         totals.centimeters += run.centimeters
         if not run.wants_building { totals.wrong_buildings += 1 }
         @distances.get_or_insert((chain, id), 0) += run.centimeters
+        if @whistled.has(chain) { _ = @carried.swap_remove(id) }
       }
       else => _ = @carried.swap_remove(id)
     }
@@ -155,19 +254,36 @@ fn viewers_move(square: Plaza, dice: Luck) -> Step {
 test "in a busy game, the chains agree with a slow model after every step" {
   set_time_limit(5m)
   seed = each(1, 2, 3, 4)
+  whistle_odds = each(0.0, 0.0015)
   var covered = Coverage(Plaza(u32(seed)))
   var model = Model {}
   var ended = List<Chain>()
   var most_at_once = 0
   for turn in 0..7000 {
     before = copy covered.plaza()
-    covered.apply(viewers_move(before, Luck { bits: u32(seed) }.mixed_with(turn)))
+    dice = Luck { bits: u32(seed) }.mixed_with(turn)
+    step = if dice.chance(5, whistle_odds) { Step.whistle } else { viewers_move(before, dice) }
+    if step is :whistle {
+      model.whistle(before)
+
+      // One whistle can end more chains than the five that are kept.
+      over = covered.chains.running.filter(it => not model.is_running(it.number))
+      for chain in over[..max(over.size - 5, 0)] {
+        ended.push(Chain { ..chain, is_whistled: true })
+      }
+    }
+
+    covered.apply(step)
     model.see(before, covered.plaza())
+    expect every id, someone in covered.plaza().people {
+      (someone.role is :jogging(_) | :finished(_)) == model.carried.has(id)
+    }
 
     running = covered.chains.running
     most_at_once = max(most_at_once, running.size)
     expect running.map(it => it.number) == model.figures.keys().filter(it => model.is_running(it))
     expect running.all(it => it.figures(covered.races) == model.figures.get(it.number))
+    expect running.all(it => it.is_whistled == model.whistled.has(it.number))
     expect covered.races.all(it => model.causes.get(it.number) == some(it.origin.cause))
     for chain in covered.chains.archive.latest {
       if not ended.any(it => it.number == chain.number) { ended.push(chain) }
@@ -175,11 +291,13 @@ test "in a busy game, the chains agree with a slow model after every step" {
   }
 
   expect most_at_once > 3 and covered.plaza().is_calm() and ended.size == model.figures.size
+  expect model.whistled.is_empty() == (whistle_odds == 0.0)
   expect covered.chains.archive.latest == ended[ended.size - 5..]
   top = model.figures.values().map(it => it.centimeters).max()
   expect covered.chains.archive.best == ended.first_where(it => it.figures().centimeters == top)
   for chain in ended {
     expect chain.figures() == model.figures.get(chain.number)
+    expect chain.is_whistled == model.whistled.has(chain.number)
     most = model.distances.filter((whose, _) => whose.0 == chain.number).values().max()
     expect chain.most_put_upon()?.centimeters == most
     if chain.most_put_upon() is some(share) {
