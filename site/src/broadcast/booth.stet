@@ -16,6 +16,10 @@ pub type Booth {
   // The rest of the exchange that's under way.
   replies: List<Line>,
   mentions: Map<Topic, Mention> = Map(),
+  // The chain that was last summed up, and how many had begun by the last whistle to be announced.
+  // Ticks wouldn't do, since a whistle can come on the same one as a caption.
+  summed_up: Int? = none,
+  begun_by_whistle: Int = 0,
 }
 
 pub fn Booth.new(now: Int) -> Booth {
@@ -32,7 +36,8 @@ pub fn Booth.follow(edit self, covered: Coverage, gallery: Director) {
   // A chain is summed up only once, so routine news from the others doesn't cut that short.
   is_summing_up = not is_read and @mentions.get(:full_time)?.tick == @since
 
-  for cue in cues.all(covered, gallery, @mentions.get(:their_turn)?.tick else -1) {
+  is_whistle_news = @begun_by_whistle < covered.chains.begun_by_whistle
+  for cue in cues.all(covered, gallery, @mentions.get(:their_turn)?.tick else -1, is_whistle_news) {
     if is_summing_up and cue.topic is :broken | :passed_on | :wave | :arrival { continue }
     if (cue.topic.is_urgent or may_change_topic) and @is_fresh(cue.topic, covered) {
       return @raise(cue, covered)
@@ -46,7 +51,7 @@ fn reading_time(line: Line) -> Int { ticks_per_second + line.text.size * 4 / 5 }
 
 fn Booth.is_fresh(self, topic: Topic, covered: Coverage) -> Bool {
   latest = @mentions.get(topic) else return true
-  if topic == :full_time { return latest.tick < (covered.chains.full_time?.tick else 0) }
+  if topic == :full_time { return @summed_up != covered.chains.full_time?.chain }
   if topic == :recovered and latest.race_count == covered.race_count { return false }
   covered.plaza().now >= latest.tick + topic.rest * ticks_per_second
 }
@@ -55,6 +60,8 @@ fn Booth.raise(edit self, cue: Cue, covered: Coverage) {
   now = covered.plaza().now
   times = @mentions.get(cue.topic)?.times else 0
   @mentions[cue.topic] = Mention { tick: now, race_count: covered.race_count, times: times + 1 }
+  if cue.topic == :full_time { @summed_up = covered.chains.full_time?.chain }
+  if cue.announces_whistle { @begun_by_whistle = covered.chains.begun_by_whistle }
   @replies = script.exchange(cue, times)
   @speak_next(now)
 }

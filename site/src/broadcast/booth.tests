@@ -1,6 +1,7 @@
 import ../rules/cast { PersonId }
 import ../rules/layout
-import ./helpers { crowd_seven, opening_heat, start_hold }
+import ../rules/plaza { Step }
+import ./helpers { crowd_seven, opening_heat, page_game, start_hold }
 
 // Each caption of five minutes' broadcast, and the tick at which it went up.
 fn transcript(seed: u32) -> List<(Int, Text)> {
@@ -87,13 +88,17 @@ test "the finalists are said to be at the doors only when nobody is jogging, and
 
 data Broadcast { covered: Coverage, gallery: Director = Director {}, box: Booth = Booth(-100) }
 
+fn Broadcast.apply(edit self, step: Step) {
+  @covered.apply(step)
+  @gallery.follow(@covered)
+  @box.follow(@covered, @gallery)
+}
+
 // The captions that go up in this many seconds.
 fn Broadcast.listen(edit self, seconds: Int) -> List<(Int, Text)> {
   var lines = List<(Int, Text)>()
   for _ in 0..seconds * ticks_per_second {
-    @covered.apply(:tick)
-    @gallery.follow(@covered)
-    @box.follow(@covered, @gallery)
+    @apply(:tick)
     if @box.since == @covered.plaza().now { lines.push((@box.since, @box.caption.text)) }
   }
 
@@ -132,4 +137,72 @@ test "the summing up waits for the card while the viewer is choosing a stranger"
   expect not show.listen(10).any(line => line.1.contains("full time"))
   show.covered.apply(:dismiss)
   expect show.listen(2).any(line => line.1.starts_with("That's full time for chain 1"))
+}
+
+// Blows the whistle, and gives the captions from then on.
+fn Broadcast.whistle(edit self, seconds: Int) -> List<(Int, Text)> {
+  since = copy @box.since
+  @apply(:whistle)
+  at_once: List<(Int, Text)> = if @box.since == since {
+    []
+  } else {
+    [(@box.since, @box.caption.text)]
+  }
+
+  at_once + @listen(seconds)
+}
+
+fn times_said(lines: [(Int, Text)], words: Str) -> Int {
+  lines.count(line => line.1.contains(words))
+}
+
+test "one caption gives the whistle and the summing up, and none gives the stranger a turn" {
+  var show = Broadcast { covered: page_game(7, 9) }
+  _ = show.listen(26)
+  blown = show.covered.plaza().now
+  lines = show.whistle(60)
+  expect lines[0].0 <= blown + shortest_caption
+  expect lines[0].1
+    == "There's the whistle! That's full time for chain 1: 1 hold, 28 jogs, 1.57 km, 27 wrong buildings."
+  expect ["whistle", "full time", "their turn"].map(words => times_said(lines, words)) == [1, 1, 0]
+  expect lines.any(line => line.1.contains("the Spoon Museum"))
+}
+
+test "a whistle during a race is announced at once, and the chain is summed up when that's over" {
+  var show = Broadcast { covered: crowd_seven() }
+  _ = show.listen(each(0, 1, 8, 20))
+  blown = show.covered.plaza().now
+  lines = show.whistle(60)
+  expect lines[0].0 <= blown + shortest_caption
+  expect lines[0].1 == "There's the whistle! Nobody has to pass it on."
+  expect ["whistle", "That's full time for chain 1: 1 hold", "their turn"].map(
+    words => times_said(lines, words)
+  ) == [1, 1, 0]
+}
+
+test "the whistle doesn't wait for the card, and a new hold doesn't lose it" {
+  var show = Broadcast { covered: page_game(7, 9) }
+  _ = show.listen(26)
+  show.apply(:open(0))
+  show.covered.apply(:whistle)
+  if each(false, true) { start_hold(edit show.covered, 0) }
+  lines = show.listen(2)
+  expect times_said(lines, "There's the whistle!") == 1 and times_said(lines, "full time") == 0
+}
+
+test "a chain that's whistled on the very tick of another's summing up gets its own" {
+  var show = Broadcast { covered: page_game(7, 9) }
+  _ = show.listen(26)
+  start_hold(edit show.covered, 0)
+  show.apply(:crumbs(layout.doorway(0)))
+  while not show.box.caption.text.contains("full time for chain 2") { show.apply(:tick) }
+  lines = show.whistle(2)
+  expect lines[0].1.starts_with("There's the whistle! That's full time for chain 1")
+}
+
+test "each whistle is announced" {
+  var show = Broadcast { covered: crowd_seven() }
+  expect times_said(show.whistle(5), "There's the whistle!") == 1
+  start_hold(edit show.covered, 13)
+  expect times_said(show.whistle(60), "There's the whistle!") == 1
 }

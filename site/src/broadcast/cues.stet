@@ -14,6 +14,7 @@ import ./race { Race }
 pub table Topic | rest: Int | is_urgent: Bool {
   their_turn    | 0         | true
   full_time     | 0         | true
+  whistle       | 0         | true
   broken        | 4         | true
   start         | 3         | true
   passed_on     | 3         | true
@@ -46,6 +47,7 @@ pub data Cue {
   figure: Text = "",
   // What has just cut off a chain's last hold.
   culprit: Text = "",
+  announces_whistle: Bool = false,
 }
 
 // News is stale after this long.
@@ -53,14 +55,20 @@ const moment = 3 * ticks_per_second
 
 // Everything that could be said now, most pressing first. The strangers' turns have been announced
 // up to the tick `announced`.
-pub fn all(covered: Coverage, gallery: Director, announced: Int) -> List<Cue> {
+pub fn all(
+  covered: Coverage,
+  gallery: Director,
+  announced: Int,
+  is_whistle_news: Bool,
+) -> List<Cue> {
   // No remark that calls it over is started while anyone is jogging.
   claim if calls_it_over(result) {
     covered.plaza().people.all(someone => someone.role is not :jogging(_))
   }
 
   square = covered.plaza()
-  var cues = turns_since(announced, covered) + summing_up(covered, gallery)
+  var cues = turns_since(announced, covered) + summing_up(covered, gallery, is_whistle_news)
+  if is_whistle_news { cues.push(Cue { topic: :whistle, announces_whistle: true }) }
   if gallery.featured is some(race) {
     cues.append(news(race))
     if covered.records.held_by(race).first() is some(category) {
@@ -96,13 +104,15 @@ fn turns_since(tick: Int, covered: Coverage) -> List<Cue> {
 }
 
 // This goes with the card, and so waits while the viewer is choosing a stranger. If the featured
-// race ended the chain by being cut off, the one caption gives both pieces of news.
-fn summing_up(covered: Coverage, gallery: Director) -> List<Cue> {
+// race ended the chain by being cut off, the one caption gives both pieces of news. So it does for
+// the chain's whistle.
+fn summing_up(covered: Coverage, gallery: Director, is_whistle_news: Bool) -> List<Cue> {
   summary = covered.chains.full_time else return []
   if covered.plaza().waiting_door() is not none { return [] }
   var cue = Cue {
     topic: :full_time,
     figure: "chain {summary.chain}: {summary.figures.texts().join(", ")}",
+    announces_whistle: is_whistle_news and summary.is_whistled,
   }
 
   if summary.most_put_upon is some(share) { cue.who = cast.name(share.person) }

@@ -40,13 +40,18 @@ fn wordings(cue: Cue) -> List<List<Line>> {
     ]
     :full_time => {
       opening = if cue.culprit == "" { "That's" } else { "Oh, it's {cue.culprit}! And that's" }
-      call = marjorie("{opening} full time for {figure}.")
+      whistle = if cue.announces_whistle { "There's the whistle! " } else { "" }
+      call = marjorie("{whistle}{opening} full time for {figure}.")
       if who == "" { return [call + des("Nobody got in. One for the purists.")] }
       [
         call + des("And {who} did more of it than anyone, and will say that it was no trouble."),
         call + des("Spare a thought for {who}, who only came out for some air."),
       ]
     }
+    :whistle => [
+      marjorie("There's the whistle! Nobody has to pass it on.")
+        + des("It never stops a jog, mind. Whoever has set off still has to get there."),
+    ]
     :passed_on => [
       marjorie("{holder} is passing it on! The {venue}, for {who}, at {figure}!"),
       des("Held people hold people, Marjorie. {holder} has just done it to {who}."),
