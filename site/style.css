@@ -91,8 +91,14 @@
 .controls .primary { min-width: 14rem; }
 .controls .gap { flex: 1; }
 /* The controls close up to stay on one line, which is all that the picture leaves them. */
-@media (56rem < width < 70rem) { .controls .optional { display: none; } }
-@media (56rem < width < 63rem) { .controls .primary { min-width: 0; } }
+@media (56rem < width < 79rem) { .controls .optional { display: none; } }
+@media (56rem < width < 75rem) { .controls svg { display: none; } }
+@media (56rem < width < 68rem) {
+  .controls { gap: 0.25rem; }
+  .controls > button { padding-inline: 0.5rem; }
+  .controls label { margin-right: 0.25rem; }
+  .controls .primary { min-width: 0; }
+}
 
 /* The graphics lie over the sky, and let clicks through to whatever is under them. */
 .corner {
@@ -199,6 +205,7 @@
 .full-time header :focus-visible { outline: 2px solid var(--night); outline-offset: -2px; }
 .full-time :is(.figures, .verdict) { font-weight: 700; }
 .full-time .verdict { color: var(--gold); }
+.full-time .whistled { float: right; margin-right: 0.5rem; font-weight: 700; }
 
 .blame {
   max-width: 29rem;
@@ -286,6 +293,7 @@
 .chain > button b { font: italic 700 1.15rem var(--font-heading); text-transform: uppercase; }
 .chain .state { padding: 0 0.4rem; background: var(--line); font-size: 0.75rem; font-weight: 700; }
 .chain .running { background: #d81e3f; }
+:is(.chain, .full-time) .whistled { background: white; color: var(--night); }
 .chain .best { background: var(--gold); color: var(--night); }
 .chain .figures { flex: 1 1 22rem; color: var(--quiet); font-variant-numeric: tabular-nums; }
 

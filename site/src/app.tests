@@ -263,7 +263,7 @@ test "no key does more for being held down" {
   wait(2s)
 
   // By Escape's turn there's both a replay to leave and an attendant to dismiss.
-  keys = ["p", "k", "f", "d", "r", "escape"]
+  keys = ["p", "w", "k", "f", "d", "r", "escape"]
   expect tab.count(css(".handbook section:last-child dt")) == keys.size
   for name in keys {
     tab.key_down(name)

@@ -38,6 +38,7 @@ pub view Chains() {
 view Listing(number: Int) {
   live figures = studio.covered.chains.find(number)?.figures(studio.covered.races)
   live is_running = studio.covered.chains.is_running(number)
+  live is_whistled = studio.covered.chains.find(number)?.is_whistled == true
   live is_best = studio.covered.chains.archive.best?.number == number
   live is_open = @opened.has(number)
 
@@ -48,6 +49,7 @@ view Listing(number: Int) {
       <span class="state" class.running={@is_running}>
         {if @is_running { "Running" } else { "Full time" }}
       </span>
+      if @is_whistled { <span class="state whistled">"Whistled"</span> }
       if @is_best { <span class="state best">"Best"</span> }
       if @figures is some(figures) { <span class="figures">{figures.texts().join(" · ")}</span> }
     </button>

@@ -33,6 +33,7 @@ view Card(summary: FullTime) {
       </button>
     </header>
     <p class="figures">{summary.figures.texts().join(" · ")}</p>
+    if summary.is_whistled { <p class="whistled">"Whistled"</p> }
     <p>
       "Most put-upon: "
       if summary.most_put_upon is some(share) {

@@ -5,7 +5,7 @@ import ./framing
 import ./moves
 import ./studio
 
-pub type Control = next_move | cancel | pigeons | replay | follow | pause
+pub type Control = next_move | cancel | pigeons | whistle | replay | follow | pause
 
 pub live commands = [
   Command {
@@ -19,6 +19,7 @@ pub live commands = [
     keys: "escape",
   },
   Command { id: Control.pigeons, label: "Send in the pigeons", keys: "p" },
+  Command { id: Control.whistle, label: "Blow the whistle", keys: "w" },
   Command { id: Control.replay, label: "Replay the latest result", keys: "r" },
   Command { id: Control.follow, label: "Follow your latest stranger", keys: "f" },
   Command { id: Control.pause, label: "Pause or resume", keys: "k" },
@@ -29,6 +30,7 @@ pub fn operate(control: Control) {
     :next_move => if studio.is_choosing { moves.pick_farthest() } else { moves.open_any_door() }
     :cancel => cancel()
     :pigeons => moves.send_pigeons()
+    :whistle => moves.blow_whistle()
     :replay => if studio.is_replaying { studio.go_live() } else { studio.show_latest() }
     :follow => studio.follow_latest_stranger()
     :pause => studio.toggle_pause()
@@ -65,6 +67,10 @@ pub view Controls() {
     <button disabled={not moves.can_send_pigeons} on.click={operate(:pigeons)}>
       <Icon name={icons.bird}/>
       "Send in the pigeons"
+    </button>
+    <button disabled={not moves.can_whistle} on.click={operate(:whistle)}>
+      <Icon name={icons.flag}/>
+      "Blow the whistle"
     </button>
     <button disabled={studio.covered.results.is_empty()} on.click={operate(:replay)}>
       <Icon name={if studio.is_replaying { icons.radio } else { icons.rewind }}/>

@@ -109,6 +109,7 @@ pub view Handbook() {
         <li>
           "Each finisher owes another door to somebody farther off than they were themselves."
         </li>
+        <li>"The whistle lets off everyone who owes a door. It doesn't stop a jog."</li>
         <li>"Embarrassment is measured in winces. There is no upper limit."</li>
       </ol>
     </section>

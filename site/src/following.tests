@@ -131,10 +131,10 @@ test "F traces C. Haddad's jog back to the attendant, and no following or watchi
   }
 }
 
-test "the Follow button doesn't push Pause out of a laptop's window" {
+test "the Follow and whistle buttons don't push Pause out of a laptop's window" {
   set_time_limit(120s)
   tab = tune_in()
-  for width in [920, 1007, 1008, 1040, 1119, 1120, 1400] {
+  for width in [897, 920, 1007, 1008, 1040, 1087, 1088, 1119, 1120, 1199, 1200, 1263, 1264, 1400] {
     tab.resize(width, 692)
     expect tab.bounding_boxes(css(".controls > *")).all(it => it.y + it.height <= 692.0)
   }

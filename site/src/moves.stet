@@ -12,6 +12,7 @@ var objection: Text? = none
 pub live prompt = if studio.is_replaying { "" } else { @objection else advice() }
 
 pub live can_send_pigeons = not studio.is_replaying and pigeon_target() is not none
+pub live can_whistle = not studio.is_replaying and studio.covered.chains.can_whistle()
 
 fn advice() -> Text {
   if studio.is_choosing { return "Now click someone absurdly far away." }
@@ -97,4 +98,8 @@ fn pigeon_target() -> Point? {
 pub fn send_pigeons() {
   if not @can_send_pigeons { return }
   intervene(:crumbs(pigeon_target() else return))
+}
+
+pub fn blow_whistle() {
+  if @can_whistle { intervene(:whistle) }
 }

@@ -30,15 +30,18 @@ pub fn click_person(tab: BrowserTab, at: Point) { click_at(tab, at.x, at.y, 1.3)
 
 pub fn text_of(tab: BrowserTab, selector: Str) -> Text { tab.texts(css(selector)).join("|") }
 
-// Crowd 7, just as the attendant at the Dentist's left door has caught C. Haddad's eye. With no
-// replays, the test's time is the plaza's.
-pub fn tune_in_to_crowd_seven() -> BrowserTab {
-  tab = tune_in_at("/?crowd=7")
-  click_door(tab, 0)
+// Just as the attendant at this door has caught the farthest eye. With no replays, the test's time
+// is the plaza's.
+pub fn tune_in_to_game(crowd: Int, id: DoorId) -> BrowserTab {
+  tab = tune_in_at("/?crowd={crowd}")
+  click_door(tab, id)
   tab.press("d")
   tab.click("Auto replay")
   tab
 }
+
+// That's C. Haddad's eye, from the Dentist's left door.
+pub fn tune_in_to_crowd_seven() -> BrowserTab { tune_in_to_game(7, 0) }
 
 pub const widths: List<Int> = [320, 390, 800, 1040, 1400]
 

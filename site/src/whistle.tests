@@ -1,0 +1,164 @@
+import test_tabs { BrowserTab, becomes_true, css, wait }
+import ./viewing {
+  click_door, expect_to_fit, text_of, tune_in, tune_in_to_crowd_seven, tune_in_to_game, widths,
+}
+
+with test_tabs
+
+const button = "Blow the whistle"
+
+fn card(tab: BrowserTab) -> List<Text> { tab.texts(css(".full-time :is(h2, p)")) }
+
+fn listing(tab: BrowserTab, number: Int) -> Text { text_of(tab, "#chain-{number} > button > span") }
+
+// A small picture is quicker to draw.
+fn play_for(tab: BrowserTab, time: Duration) {
+  tab.resize(320, 400)
+  wait(time)
+}
+
+// Crowd 7 at the Spoon Museum's right door, just after all 28 are in.
+fn tune_in_to_museum() -> BrowserTab {
+  tab = tune_in_to_game(7, 9)
+  play_for(tab, 26s)
+  expect text_of(tab, ".census") == "0 jogging · 0 doors held"
+  tab
+}
+
+test "W at 146 seconds shuts crowd 7's last five doors, and its card is up at once" {
+  set_time_limit(10m)
+  tab = tune_in_to_crowd_seven()
+  play_for(tab, 146s)
+  expect text_of(tab, ".census") == "0 jogging · 5 doors held" and card(tab).is_empty()
+  tab.press("w")
+  expect text_of(tab, ".census") == "0 jogging · 0 doors held"
+  expect card(tab) == [
+    "Full time: chain 1",
+    "29 holds · 649 jogs · 28.17 km · 526 wrong buildings",
+    "Whistled",
+    "Most put-upon: S. Kaur, 213.3 m",
+    "A new best chain!",
+  ]
+  expect listing(tab, 1).starts_with("Full time|Whistled|Best|29 holds")
+
+  for width in widths + [896, 897] {
+    tab.resize(width, 740)
+    expect_to_fit(tab, ".controls > *, .full-time, .full-time > *, .chain > button", width)
+  }
+}
+
+test "the card doesn't wait for the lobby, and the stranger never has a turn" {
+  set_time_limit(5m)
+  tab = tune_in_to_museum()
+  tab.press("w")
+  shown = card(tab)
+  expect shown[1..4] == [
+    "1 hold · 28 jogs · 1.57 km · 27 wrong buildings",
+    "Whistled",
+    "Most put-upon: H. Pickering, 83.8 m",
+  ]
+  expect text_of(tab, ".monitor figcaption > *") == "B. Novak|Wrong building"
+  expect becomes_true(1500ms, () => text_of(tab, ".caption p").starts_with("There's the whistle!"))
+  expect not becomes_true(
+    60s,
+    () => text_of(tab, ".caption p").contains("their turn")
+      or text_of(tab, ".census") != "0 jogging · 0 doors held",
+  )
+  expect tab.count(css("#results tbody tr")) == 1 and card(tab) == shown
+}
+
+test "a game that's left to play out says nothing of a whistle" {
+  set_time_limit(10m)
+  tab = tune_in_to_museum()
+  wait(153s)
+  expect card(tab).is_empty() and not tab.is_disabled(button)
+  wait(2s)
+  expect card(tab)[1] == "39 holds · 653 jogs · 26.91 km · 524 wrong buildings"
+  expect not tab.screen().contains("Whistled") and tab.is_disabled(button)
+}
+
+test "the button works while the plaza is paused, and leaves it paused" {
+  set_time_limit(120s)
+  tab = tune_in_to_game(1, 13)
+  play_for(tab, 18s)
+  expect text_of(tab, "#results td").contains("Cut off by the balloon seller, with 12 in")
+  tab.click("Pause")
+  tab.click(button)
+  expect card(tab)[1..3] == ["1 hold · 35 jogs · 0.40 km · 10 wrong buildings", "Whistled"]
+  paused = tab.screen()
+  wait(5s)
+  expect tab.screen() == paused and text_of(tab, ".on-air") == "Paused" and tab.is_disabled(button)
+}
+
+test "an attendant waits through the whistle, and his hold begins an ordinary chain" {
+  set_time_limit(5m)
+  tab = tune_in_to_museum()
+  tab.click("Wide")
+  tab.resize(1040, 692)
+  tab.press("k")
+  wait(5s)
+  click_door(tab, 6)
+  tab.press("w")
+  expect text_of(tab, ".prompt") == "Now click someone absurdly far away." and card(tab).is_empty()
+  expect listing(tab, 1).starts_with("Full time|Whistled|") and tab.is_disabled(button)
+
+  for name in ["d", "k"] { tab.press(name) }
+  expect listing(tab, 2).starts_with("Running|1 hold") and not tab.is_disabled(button)
+  turn = "Back to {text_of(tab, ".intended .name")}, and it's now their turn to hold a door!"
+  tab.resize(320, 400)
+  expect becomes_true(70s, () => text_of(tab, ".caption p") == turn)
+}
+
+test "there's no whistle during a replay" {
+  set_time_limit(120s)
+  tab = tune_in_to_museum()
+  tab.press("r")
+  expect tab.is_disabled(button)
+  tab.press("w")
+  expect text_of(tab, ".on-air") == "Replay"
+  tab.press("escape")
+  expect not tab.is_disabled(button) and listing(tab, 1).starts_with("Running|1 hold")
+}
+
+test "on a fresh page W does nothing, even with an attendant waiting" {
+  set_time_limit(120s)
+  tab = tune_in()
+  expect text_of(tab, ".handbook section:last-child dl").contains(button)
+  for name in ["k", "d"] {
+    tab.press(name)
+    before = tab.screen()
+    tab.press("w")
+    expect tab.screen() == before and tab.is_disabled(button)
+  }
+}
+
+test "one W ends two chains, and the card is the second's, with the first's distance to beat" {
+  set_time_limit(10m)
+  tab = tune_in_to_crowd_seven()
+  tab.click("Wide")
+  wait(10s)
+  click_door(tab, 12)
+  tab.press("d")
+  play_for(tab, 128s)
+  expect text_of(tab, ".census").starts_with("0 jogging")
+    and text_of(tab, ".chain .state") == "Running|Running"
+  tab.press("w")
+  expect listing(tab, 1).starts_with("Full time|Whistled|Best|24 holds")
+    and listing(tab, 1).contains("20.12 km")
+  expect listing(tab, 2).starts_with("Full time|Whistled|15 holds")
+    and listing(tab, 2).contains("9.64 km")
+  expect card(tab)[0] == "Full time: chain 2"
+    and card(tab).last() == "The distance to beat is 20.12 km."
+}
+
+test "a whistle during a race is listed at once, and the card comes as the door shuts" {
+  set_time_limit(120s)
+  tab = tune_in_to_crowd_seven()
+  play_for(tab, 5s)
+  tab.press("w")
+  expect listing(tab, 1).starts_with("Running|Whistled|1 hold · 44 jogs")
+    and tab.is_disabled(button)
+  expect text_of(tab, ".census").ends_with("1 door held") and card(tab).is_empty()
+  expect becomes_true(40s, () => text_of(tab, ".census").ends_with("0 doors held"))
+  expect text_of(tab, ".tally") == "44 of 44 in" and card(tab).has("Whistled")
+}
