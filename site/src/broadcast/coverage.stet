@@ -1,5 +1,4 @@
 // Watches the plaza, and keeps a race and a tape for each door that's held.
-import ../rules/door { Door }
 import ../rules/layout { DoorId, door_count }
 import ../rules/plaza { Plaza, Step }
 import ./evidence { can_follow, is_account_so_far, is_full_account }
@@ -284,7 +283,7 @@ spec fn filed_at(entries: [Result], id: Int) -> Int {
 }
 
 spec fn is_result_of(filed: Result, before: Plaza, after: Plaza) -> Bool {
-  identical(before.doors[filed.race.hold.run.door], Door.held(filed.race.hold))
+  before.doors[filed.race.hold.run.door].has(filed.race.hold)
     and identical(filed.tape.frames().last(), some(after))
 }
 

@@ -17,7 +17,7 @@ pub spec fn is_account_so_far(race: Race, frames: [Plaza]) -> Bool {
   frames.size > 0
     and frames[0].now == race.hold.run.started
     and frames[frames.size - 1].now == race.clock
-    and frames.all(frame => identical(frame.doors[id], Door.held(race.hold)))
+    and frames.all(frame => frame.doors[id].has(race.hold))
     and race.ending is none
     and identical(race.lanes.first(), some(race.hold.run))
     and race.lanes.all(lane => lane.door == id and is_true_lane(lane, frames))
@@ -92,7 +92,7 @@ pub spec fn can_follow(before: Plaza, after: Plaza) -> Bool {
           :broken(_) => before.now < hold.run.due
           :no_takers => false
         }
-      (:held(_), _) => identical(state, before.doors[id])
+      (:held(hold), _) => state.has(hold)
       (_, :held(hold)) => is_under_way(hold.run, after)
       else => true
     }

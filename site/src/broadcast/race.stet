@@ -11,6 +11,7 @@ pub data Origin { chain: Int, cause: Int? = none, holders: List<PersonId> = [] }
 
 pub data Race {
   number: Int,
+  // As it was at the eye contact.
   hold: Hold,
   origin: Origin,
   // Everyone who has started, in that order. So lane 1 is the intended runner's.

@@ -46,6 +46,13 @@ pub fn Door.offer(self) -> Offer? {
 
 pub fn Door.is_whistled(self) -> Bool { self is :held(hold) and hold.is_whistled }
 
+// It has this very hold, which may have had the whistle since.
+pub spec fn Door.has(self, hold: Hold) -> Bool {
+  self is :held(held)
+    and identical((held.offer, held.run), (hold.offer, hold.run))
+    and (held.is_whistled or not hold.is_whistled)
+}
+
 // A finisher with no runner shuts their door, and an attendant goes on waiting.
 pub fn Door.after_whistle(self, now: Int) -> Door {
   match self {

@@ -91,7 +91,7 @@ pub fn Plaza.apply(edit self, step: Step) {
 
   // No holder lets go until their runner arrives or something breaks the eye contact.
   claim every id, state in old @doors {
-    if state is :held(hold) and not identical(@doors[id], state) {
+    if state is :held(hold) and not @doors[id].has(hold) {
       (old @now >= hold.run.due and @doors[id] is :shut(_, :everyone_in))
         or @obstacles()
           .any(it => sight.hides(it, hold.run.door, (old @people)[hold.run.runner].body.at))
@@ -124,7 +124,7 @@ pub fn Plaza.apply(edit self, step: Step) {
 
   // No move of the viewer's ends a hold by itself, and a door is shut before it's held again.
   claim every id, state in old @doors {
-    if state is :held(_) and not identical(@doors[id], state) {
+    if state is :held(hold) and not @doors[id].has(hold) {
       step is :tick and @doors[id] is :shut(since, _) and since == @now
     }
   }
@@ -140,11 +140,13 @@ pub fn Plaza.apply(edit self, step: Step) {
     }
   }
 
-  // Whoever gets to the door owes one for that very jog, and whoever is cut off owes nothing.
+  // Whoever gets to the door owes one for that very jog, unless it has had the whistle. Whoever is
+  // cut off owes nothing.
   claim every id, someone in old @people {
     if someone.role is :jogging(jog) and not identical(@people[id].role, someone.role) {
       if @doors[jog.door] is :held(hold) {
-        @people[id].role is :finished(done)
+        @people[id].role.visit() is some(done)
+          and (@people[id].role is :excused(_)) == hold.is_whistled
           and identical(done.run, jog)
           and done.next_round == hold.offer.round + 1
       } else {
@@ -159,19 +161,20 @@ pub fn Plaza.apply(edit self, step: Step) {
   }
 
   // A finisher owes a door until they open another one, with their own jog as the distance to beat,
-  // or until they're let off after exactly 30 seconds.
+  // or until they're let off, after exactly 30 seconds or by the whistle.
   claim every id, someone in old @people {
     if someone.role is :finished(done) {
       let_off_at = done.run.due + 30 * ticks_per_second
       match @people[id].role {
         :finished(still) => identical(still, done) and @now < let_off_at
-        :strolling | :jogging(_) => @now == let_off_at
+        :strolling | :jogging(_) => @now == let_off_at or step is :whistle
+        :excused(still) => identical(still, done) and step is :whistle
         :holding(other) => other != done.run.door
           and @doors[other] is :offered(offer)
           and offer.holder == :finisher(id)
           and offer.to_beat >= done.run.centimeters
           and offer.round == done.next_round
-        :stranded(_) | :excused(_) => false
+        :stranded(_) => false
       }
     }
   }
@@ -186,22 +189,23 @@ pub fn Plaza.apply(edit self, step: Step) {
       and (old self).refusal(at, runner) is none
     carries_on = someone.role is :finished(_) or identical(someone.role, (old @people)[id].role)
     (courtesy.picked_run(someone.role, @doors) is not none)
-      == (is_picked_now or (was_picked and carries_on))
+      == (is_picked_now or (was_picked and carries_on and step is not :whistle))
   }
 
   // A door that's left for a stranger is theirs until they hold it or are cut off. Only the viewer
-  // or another of their strangers can take it.
+  // or another of their strangers can take it, and the whistle frees it.
   claim every id, left in old @left_for {
     if left is some(stranger) and @left_for[id] is none {
       (@people[stranger].role is :holding(held) and held == id)
         or @people[stranger].role is :stranded(_)
         or step == :open(id)
+        or step is :whistle
     }
   }
 
-  // Nobody is let off while a door is left for them.
+  // Only the whistle lets anybody off while a door is left for them.
   claim every left in old @left_for {
-    if left is some(stranger) {
+    if left is some(stranger) and step is not :whistle {
       @people[stranger].role is :holding(_) | :stranded(_)
         or courtesy.picked_run(@people[stranger].role, @doors) is not none
     }
@@ -220,7 +224,7 @@ pub fn Plaza.apply(edit self, step: Step) {
   }
 
   // An offer stands until it catches the eye of someone beyond its distance, or its time is up.
-  // Only an attendant can be sent away sooner.
+  // Only an attendant can be sent away sooner, and only a finisher is stopped by the whistle.
   claim every id, state in old @doors {
     if state is :offered(offer) {
       match @doors[id] {
@@ -231,7 +235,12 @@ pub fn Plaza.apply(edit self, step: Step) {
           and hold.run.centimeters == @distance(id, hold.run.runner)
           and hold.run.centimeters > max(offer.to_beat, qualifying_distance(offer.round))
         :shut(_, ending) => ending == :no_takers
-          and (@now == offer.until or (offer.holder == :attendant and step is :dismiss | :open(_)))
+          and (@now == offer.until
+            or if offer.holder == :attendant {
+              step is :dismiss | :open(_)
+            } else {
+              step is :whistle
+            })
       }
     }
   }
@@ -249,6 +258,37 @@ pub fn Plaza.apply(edit self, step: Step) {
   // Catching an eye changes nothing at any other door.
   claim if step is :catch_eye(id, _) {
     every other, state in @doors { other == id or identical(state, (old @doors)[other]) }
+  }
+
+  // After the whistle nobody owes a door, no finisher has one open for nobody, and none is left for
+  // a stranger.
+  claim if step is :whistle {
+    @people.all(someone => someone.role is not :finished(_))
+      and @doors.all(state => not (state is :offered(offer) and offer.holder != :attendant))
+      and @left_for.all(stranger => stranger is none)
+  }
+
+  // It moves nobody, and stops no jog and no attendant.
+  claim if step is :whistle {
+    @waiting_door() == (old self).waiting_door() and every id, someone in old @people {
+      identical(@people[id].body, someone.body)
+        and (someone.role is not :jogging(_) or identical(@people[id].role, someone.role))
+    }
+  }
+
+  // A hold has had the whistle just if it was running when that was blown.
+  claim every id, state in old @doors {
+    @doors[id].is_whistled()
+      == (@doors[id] is :held(_) and (step is :whistle or state.is_whistled()))
+  }
+
+  // Being let off by it cuts nobody's visit short.
+  claim every id, someone in old @people {
+    if someone.role.visit() is some(done)
+        and (someone.role is :excused(_) or step is :whistle)
+        and @now < done.out_by() {
+      identical(@people[id].role, Role.excused(done))
+    }
   }
 
   // Only opening a door puts off the recovery.
@@ -276,8 +316,8 @@ pub fn Plaza.leave_alone(edit self, ticks: Size) {
   }
 }
 
-// If the viewer starts one hold on a calm plaza and opens no more doors, then whatever else they
-// do, their stranger is either cut off or goes on to hold a door.
+// If the viewer starts one hold on a calm plaza and neither opens another door nor blows the
+// whistle, then whatever else they do, their stranger is either cut off or goes on to hold a door.
 pub proof fn lone_stranger_gets_a_turn(
   square: Plaza,
   id: DoorId,
@@ -287,7 +327,7 @@ pub proof fn lone_stranger_gets_a_turn(
   require square.people.all(someone => someone.role is :strolling)
   require every other, state in square.doors { other == id or state is :shut(_, _) }
   require square.waiting_door() == id and square.refusal(id, stranger) is none
-  require steps.all(step => step is not :open(_))
+  require steps.all(step => step is not :open(_) | :whistle)
   claim if square.after(:catch_eye(id, stranger)) returns picked {
     is_never_let_off(picked, stranger, steps)
   }

@@ -57,6 +57,7 @@ pub spec fn is_sound_role(role: Role, id: Int, now: Int, calm_by: Int, doors: [D
     :stranded(until) => now < until <= calm_by
     :finished(done) => done.run.runner == id
       and done.next_round > 0
+      and done.out_by() <= done.run.due + debt_time
       and now < done.run.due + debt_time
       and done.run.due + debt_time + amateur_offer_time + time_from(done.next_round) <= calm_by
     :excused(done) => now < done.out_by() <= calm_by

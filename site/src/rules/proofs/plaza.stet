@@ -24,14 +24,14 @@ proof fn first_stranger_is_left_a_door(square: Plaza, id: DoorId, stranger: Pers
 }
 
 proof fn stays_only_stranger(square: Plaza, stranger: PersonId, step: Step) {
-  require is_only_stranger(square, stranger), step is not :open(_)
+  require is_only_stranger(square, stranger), step is not :open(_) | :whistle
   claim if square.after(step) returns later {
     later.people[stranger].role is :stranded(_) | :holding(_) or is_only_stranger(later, stranger)
   }
 }
 
 proof fn only_stranger_is_never_let_off(square: Plaza, stranger: PersonId, steps: [Step]) {
-  require is_only_stranger(square, stranger), steps.all(step => step is not :open(_))
+  require is_only_stranger(square, stranger), steps.all(step => step is not :open(_) | :whistle)
   claim is_never_let_off(square, stranger, steps)
 
   if steps.size > 0 and square.after(steps[0]) returns later {
