@@ -4,12 +4,13 @@ import ../rules/plaza { Plaza, Step }
 import ./evidence { can_follow, is_account_so_far, is_full_account }
 import ./ledger { Ledger }
 import ./lineage {
-  are_all_running, is_alive, is_current, is_nobody_forgotten, is_traced, keeps_debts,
+  are_all_let_off, are_all_running, are_whistled_alike, are_with_their_holds, heeds_whistle,
+  is_alive, is_current, is_nobody_forgotten, is_traced, keeps_debts,
 }
 import ./race { Race, Result }
 import ./records { RecordBook }
 import ./tape { Recorder, stepped }
-import ./diary
+import ./diary { Diary }
 
 part proofs/coverage
 
@@ -46,6 +47,10 @@ pub type Coverage {
   claim every chain in @chains.running {
     is_alive(chain.number, @chains.diary, @recorder.plaza, @races)
   }
+  claim are_with_their_holds(@races, @chains.diary, @recorder.plaza)
+  // A hold has had the whistle just if its chain has, and nobody can pass such a chain on.
+  claim are_whistled_alike(@chains.begun_by_whistle, @races, @recorder.plaza)
+  claim are_all_let_off(@chains.begun_by_whistle, @chains.diary, @recorder.plaza)
 
 // It starts on a calm plaza, since it would have missed the start of any hold that's under way.
 pub fn Coverage.new(take square: Plaza) -> Coverage {
@@ -87,6 +92,22 @@ pub fn Coverage.apply(edit self, step: Step) {
   // A chain that has ended never changes.
   claim ledger.extends(@chains.archive.entries, old @chains.archive.entries)
 
+  // No new hold ever begins in a chain that has had the whistle.
+  claim every running in @races {
+    if before.doors[running.hold.run.door] is not :held(_) {
+      every chain in (old @chains.running) + @chains.running {
+        not chain.is_whistled or chain.number != running.origin.chain
+      }
+    }
+  }
+
+  // The whistle is for every chain that's running, and for good. No other step gives it to any.
+  claim every chain in @chains.running {
+    chain.is_whistled
+      == (step is :whistle
+        or (old @chains.running).any(was => was.number == chain.number and was.is_whistled))
+  }
+
   @recorder.apply(step)
   spec after = @recorder.plaza
   for id in 0..door_count {
@@ -105,6 +126,10 @@ pub fn Coverage.apply(edit self, step: Step) {
     invariant is_nobody_forgotten(@chains.running, @chains.diary, before)
     invariant @race_count >= old @race_count and @chains.chain_count >= old @chains.chain_count
     invariant (old self).traces_all(@races, @records.entries)
+    invariant @chains.begun_by_whistle == old @chains.begun_by_whistle
+    invariant @chains.revives_none_since(old @chains)
+    invariant are_with_their_holds(@races, @chains.diary, before)
+    invariant are_whistled_alike(@chains.begun_by_whistle, @races, before)
 
     spec (races, race_count, chain_count) = (@races, @race_count, @chains.chain_count)
     ended = follow(
@@ -115,6 +140,7 @@ pub fn Coverage.apply(edit self, step: Step) {
       edit @chains,
       proof_only(before),
       @records.entries,
+      proof_only(step),
     )
     proof stays_traced(old self, races, race_count, chain_count, @races, @records.entries, ended)
     filed = ended else continue
@@ -126,6 +152,8 @@ pub fn Coverage.apply(edit self, step: Step) {
 
   if step is :whistle { @chains.whistle() }
   @chains.follow(@recorder.plaza, @races, proof_only(before))
+  proof stay_with_their_holds(@races, old @chains.diary, @chains.diary, before, after)
+  proof stay_whistled(@races, old @chains, @chains, before, after, step)
 }
 
 // No chain is left running on a calm plaza, and a plaza that's left alone always gets calm.
@@ -134,6 +162,15 @@ pub proof fn calm_ends_every_chain(covered: Coverage) {
   claim covered.chains.running.is_empty()
 
   if covered.races.first() is some(running) { prove has_race(covered.races, running.hold.run.door) }
+}
+
+// A chain that has had the whistle lasts only as long as its holds do.
+pub proof fn whistled_chain_waits_only_for_holds(covered: Coverage) {
+  claim every chain in covered.chains.running {
+    if chain.is_whistled {
+      covered.races.any(running => running.origin.chain == chain.number)
+    }
+  }
 }
 
 // Catches up with what the latest step did at one door. Returns the result, if it ended a race.
@@ -145,11 +182,16 @@ fn follow(
   edit chains: Ledger,
   before: ProofOnly<Plaza>,
   entries: ProofOnly<List<Result>>,
+  step: ProofOnly<Step>,
 ) -> Result? {
   proved require can_follow(before, recorder.plaza) and is_followed_to(id, races, recorder, before)
   proved require are_apart(races) and are_numbered(races, entries, race_count)
   proved require keeps_debts(before, recorder.plaza) and are_all_running(chains.running, races)
   proved require is_nobody_forgotten(chains.running, chains.diary, before)
+  proved require heeds_whistle(before, recorder.plaza, step is :whistle)
+  proved require are_with_their_holds(races, chains.diary, before)
+  proved require are_whistled_alike(chains.begun_by_whistle, races, before)
+  proved require are_all_let_off(chains.begun_by_whistle, chains.diary, before)
   claim identical(recorder.plaza, old recorder.plaza)
   claim are_apart(races) and race_count >= old race_count
   claim if are_all_wanted(old recorder, old races) { are_all_wanted(recorder, races) }
@@ -179,6 +221,11 @@ fn follow(
     chains.is_running(filed.race.origin.chain)
       and is_traced(filed.race, old races, old race_count, chains.diary, old chains.chain_count)
   }
+
+  claim chains.begun_by_whistle == old chains.begun_by_whistle
+  claim chains.revives_none_since(old chains)
+  claim are_whistled_alike(chains.begun_by_whistle, races, before)
+  claim are_with_their_holds(races, chains.diary, before)
 
   prove every running in races { running.number <= race_count }
 

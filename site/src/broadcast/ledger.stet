@@ -43,6 +43,9 @@ pub type Ledger {
   // Every filed hold is in just one chain, the one that its origin names.
   claim every result in @filed { 1 <= result.race.origin.chain <= @chain_count }
   claim have_their_own(@running, @filed) and have_their_own(@archive.entries, @filed)
+  // Of the running chains, just those that had begun by the latest whistle have had it.
+  claim 0 <= @begun_by_whistle <= @chain_count
+  claim every chain in @running { chain.is_whistled == (chain.number <= @begun_by_whistle) }
   // A chain that has ended never changes.
   claim every method { extends(@archive.entries, old @archive.entries) }
 
@@ -76,6 +79,11 @@ pub fn Ledger.admit(edit self, hold: Hold) -> Origin {
 pub fn Ledger.can_whistle(self) -> Bool { @running.any(chain => not chain.is_whistled) }
 
 pub fn Ledger.whistle(edit self) {
+  claim @begun_by_whistle == @chain_count
+  claim @running.size == old @running.size and every at, chain in old @running {
+    identical(@running[at], Chain { ..chain, is_whistled: true })
+  }
+
   for edit chain in @running { chain.is_whistled = true }
   @begun_by_whistle = @chain_count
 }
@@ -97,6 +105,8 @@ pub fn Ledger.follow(edit self, square: Plaza, races: [Race], before: ProofOnly<
   claim is_current(@diary, square)
   claim are_all_running(@running, races) and is_nobody_forgotten(@running, @diary, square)
   claim every chain in @running { is_alive(chain.number, @diary, square, races) }
+  claim @begun_by_whistle == old @begun_by_whistle and @chain_count == old @chain_count
+  claim every chain in @running { (old @running).any(was => identical(was, chain)) }
   claim every id, someone in square.people {
     diary.is_written_up((old @diary.pages)[id], @diary.pages[id], someone.role, races)
   }
@@ -106,6 +116,8 @@ pub fn Ledger.follow(edit self, square: Plaza, races: [Race], before: ProofOnly<
     invariant are_numbered(@running, @archive.entries, @chain_count)
     invariant are_apart(@running, @archive.entries, @chain_count)
     invariant have_their_own(@running, @filed) and have_their_own(@archive.entries, @filed)
+    invariant every chain in @running { chain.is_whistled == (chain.number <= @begun_by_whistle) }
+    invariant every chain in @running { (old @running).any(was => identical(was, chain)) }
     invariant extends(@archive.entries, old @archive.entries)
     invariant are_all_running(@running, races) and is_nobody_forgotten(@running, @diary, square)
 
@@ -163,4 +175,11 @@ spec fn are_apart(running: [Chain], ended: [Chain], chain_count: Int) -> Bool {
 
 pub spec fn extends(ended: [Chain], earlier: [Chain]) -> Bool {
   earlier.size <= ended.size and identical(ended[..earlier.size], earlier)
+}
+
+// Each running chain was running `earlier`, or has begun since.
+pub spec fn Ledger.revives_none_since(self, earlier: Ledger) -> Bool {
+  every chain in @running {
+    chain.number > earlier.chain_count or earlier.is_running(chain.number)
+  }
 }

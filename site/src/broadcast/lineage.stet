@@ -1,4 +1,6 @@
 // What it means for the chains to be true to the plaza. Only proofs use this file.
+import ../rules/door { Door }
+import ../rules/layout { DoorId, door_count }
 import ../rules/person { Role }
 import ../rules/plaza { Plaza }
 import ./chain { Chain }
@@ -98,8 +100,88 @@ pub spec fn keeps_debts(before: Plaza, after: Plaza) -> Bool {
     match someone.role {
       :jogging(_) => was is not :jogging(_) or identical(was, someone.role)
       :finished(done) => identical(was, Role.jogging(done.run)) or identical(was, someone.role)
-      :holding(_) => was is :finished(_) | :holding(_)
+      :holding(held) =>
+        identical(was, someone.role) or (was is :finished(_) and after.doors[held] is :offered(_))
       :strolling | :stranded(_) | :excused(_) => true
+    }
+  }
+}
+
+// Whoever is jogging to a hold's door, or holding it, is caught up in that hold's chain.
+pub spec fn are_with_their_holds(races: [Race], diary: Diary, square: Plaza) -> Bool {
+  opaque
+
+  every race in races {
+    every id, someone in square.people {
+      if door_of(someone.role) == race.hold.run.door {
+        diary.pages[id].first()?.origin.chain == race.origin.chain
+      }
+    }
+  }
+}
+
+spec fn door_of(role: Role) -> DoorId? {
+  match role {
+    :jogging(run) => run.door
+    :holding(id) => id
+    :strolling | :stranded(_) | :finished(_) | :excused(_) => none
+  }
+}
+
+// The chains up to `whistled` have had the whistle, and so have their holds and no others.
+pub spec fn are_whistled_alike(whistled: Int, races: [Race], square: Plaza) -> Bool {
+  opaque
+
+  every race in races {
+    square.doors[race.hold.run.door].is_whistled() == (race.origin.chain <= whistled)
+  }
+}
+
+// Nobody can pass one of those chains on.
+pub spec fn are_all_let_off(whistled: Int, diary: Diary, square: Plaza) -> Bool {
+  opaque
+
+  every id, someone in square.people {
+    if can_pass_it_on(someone.role, square.doors) {
+      diary.pages[id].first() is some(newest) and newest.origin.chain > whistled
+    }
+  }
+}
+
+// They'll owe a door if they get in, or owe one now, or have one open for nobody.
+spec fn can_pass_it_on(role: Role, doors: [Door]) -> Bool {
+  require doors.size == door_count
+
+  match role {
+    :jogging(run) => doors[run.door] is :held(hold) and not hold.is_whistled
+    :finished(_) => true
+    :holding(id) => doors[id] is :offered(_)
+    :strolling | :stranded(_) | :excused(_) => false
+  }
+}
+
+// What the whistle relies on from one frame to the next. `Plaza.apply` is proved to keep to it.
+pub spec fn heeds_whistle(before: Plaza, after: Plaza, is_blown: Bool) -> Bool {
+  opaque
+
+  doors_heed = every id, state in after.doors {
+    if state is :held(hold) {
+      hold.is_whistled == (is_blown or before.doors[id].is_whistled())
+        and (before.doors[id] is :held(_)
+          or (not is_blown
+            and before.doors[id].offer()?.holder == hold.offer.holder
+            and if hold.offer.holder is :finisher(holder) {
+              can_pass_it_on(before.people[holder].role, before.doors)
+            }))
+    }
+  }
+
+  doors_heed and every id, someone in after.people {
+    was = before.people[id].role
+    if can_pass_it_on(someone.role, after.doors) {
+      not is_blown
+        and (can_pass_it_on(was, before.doors)
+          or (someone.role is :jogging(_) and was is not :jogging(_)))
     }
   }
 }

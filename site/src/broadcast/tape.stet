@@ -2,13 +2,14 @@
 // steps again, so a replay is the real thing, down to the last bystander.
 import ../rules/plaza { Plaza, Step }
 import ./evidence { can_follow }
-import ./lineage { keeps_debts }
+import ./lineage { heeds_whistle, keeps_debts }
 
 pub type Tape { pub readonly start: Plaza, pub readonly steps: List<Step> }
 
 pub fn stepped(take square: Plaza, step: Step) -> Plaza {
   claim can_follow(old square, result)
   claim keeps_debts(old square, result)
+  claim heeds_whistle(old square, result, step is :whistle)
 
   square.apply(step)
   square
@@ -53,7 +54,7 @@ pub fn Recorder.apply(edit self, step: Step) {
   }
 
   claim identical(@plaza, stepped(old @plaza, step)) and can_follow(old @plaza, @plaza)
-  claim keeps_debts(old @plaza, @plaza)
+  claim keeps_debts(old @plaza, @plaza) and heeds_whistle(old @plaza, @plaza, step is :whistle)
 
   @plaza = stepped(@plaza, step)
   for _, edit tape in @rolling { tape.steps.push(step) }

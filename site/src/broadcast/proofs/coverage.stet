@@ -68,3 +68,49 @@ proof fn stays_traced(
 
   claim start.traces_all(later, if ended is some(filed) { entries + [filed] } else { entries })
 }
+
+// The diary has gone from `earlier` to `later` with the step, and `races` are those after it.
+spec fn has_caught_up(
+  races: [Race],
+  earlier: Diary,
+  later: Diary,
+  before: Plaza,
+  after: Plaza,
+) -> Bool {
+  keeps_debts(before, after)
+    and is_current(earlier, before)
+    and races.all(running => after.doors[running.hold.run.door] is :held(_))
+    and every id, someone in after.people {
+      diary.is_written_up(earlier.pages[id], later.pages[id], someone.role, races)
+    }
+}
+
+proof fn stay_with_their_holds(
+  races: [Race],
+  earlier: Diary,
+  later: Diary,
+  before: Plaza,
+  after: Plaza,
+) {
+  require has_caught_up(races, earlier, later, before, after), are_apart(races)
+  require are_with_their_holds(races, earlier, before)
+  claim are_with_their_holds(races, later, after)
+}
+
+proof fn stay_whistled(
+  races: [Race],
+  earlier: Ledger,
+  later: Ledger,
+  before: Plaza,
+  after: Plaza,
+  step: Step,
+) {
+  require has_caught_up(races, earlier.diary, later.diary, before, after)
+  require heeds_whistle(before, after, step is :whistle), are_all_running(later.running, races)
+  require later.begun_by_whistle
+    == if step is :whistle { later.chain_count } else { earlier.begun_by_whistle }
+  require are_whistled_alike(earlier.begun_by_whistle, races, before)
+  require are_all_let_off(earlier.begun_by_whistle, earlier.diary, before)
+  claim are_whistled_alike(later.begun_by_whistle, races, after)
+  claim are_all_let_off(later.begun_by_whistle, later.diary, after)
+}
