@@ -47,6 +47,7 @@ pub type Coverage {
   claim every chain in @chains.running {
     is_alive(chain.number, @chains.diary, @recorder.plaza, @races)
   }
+  // Each hold's joggers and its holder are caught up in its own chain.
   claim are_with_their_holds(@races, @chains.diary, @recorder.plaza)
   // A hold has had the whistle just if its chain has, and nobody can pass such a chain on.
   claim are_whistled_alike(@chains.begun_by_whistle, @races, @recorder.plaza)

@@ -29,8 +29,7 @@ spec fn is_at_top(role: Role, page: [Jog]) -> Bool {
     :jogging(run) => newest.outcome == :under_way and identical(newest.run, run)
     :finished(done) => newest.outcome == :got_in and identical(newest.run, done.run)
     :holding(_) => newest.outcome == :got_in
-    :excused(_) => newest.outcome != :under_way
-    :strolling | :stranded(_) => newest.outcome != :under_way
+    :strolling | :stranded(_) | :excused(_) => newest.outcome != :under_way
   }
 }
 

@@ -11,6 +11,12 @@ pub fn stepped(take square: Plaza, step: Step) -> Plaza {
   claim keeps_debts(old square, result)
   claim heeds_whistle(old square, result, step is :whistle)
 
+  prove every id, state in square.doors {
+    if state is :offered(offer) and offer.holder is :finisher(holder) {
+      square.people[holder].role is :holding(held) and held == id
+    }
+  }
+
   square.apply(step)
   square
 }
