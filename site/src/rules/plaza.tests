@@ -541,9 +541,10 @@ test "from any door, the jogging spreads outward and then dies down" {
   }
 }
 
-test "nobody goes in or out except by a door, wherever the pigeons fly" {
+test "nobody goes in or out except by a door, wherever the pigeons fly, whistle or no whistle" {
   set_time_limit(120s)
   id: DoorId = each(0..door_count)
+  whistle_at: Int? = each(none, 15 * ticks_per_second)
   var (square, _) = after_eye_contact(1, id)
   doorways = List.filled_by(door_count, it => doorway(it))
   square.advance_to(10 * ticks_per_second)
@@ -551,6 +552,7 @@ test "nobody goes in or out except by a door, wherever the pigeons fly" {
     dice = square.dice.mixed_with(square.now)
     offset = point(dice.between(0, -6.0, 6.0), dice.between(1, 0.0, 4.0))
     square.apply(:crumbs(doorway(id) + offset))
+    if whistle_at == square.now { square.apply(:whistle) }
     before = copy square.people
     square.advance()
     for at, someone in square.people {
