@@ -57,6 +57,7 @@ It's written in Stet, whose pages are experimental, and it has been tried only i
 - **Eye contact is between the holder and the intended runner.** It's judged along the line from the runner to the doorway, though the holder stands to one side. The statue, the kiosk, the balloon seller, the duck and flying pigeons block it, and people don't. If it breaks, the whole pack is let off. Once the runner is in, the holder waits for the rest.
 - **The whistle doesn't stop a hold that has a runner,** since no holder can let go until their runner arrives or the eye contact breaks. That hold runs its course, its pack can still form, and its jogs count. Those who get in owe nothing, and no door is left for the stranger. The chain is listed as running and whistled until its last door shuts, and the card comes on that tick.
 - **The whistle is announced as any news is,** once the caption before has had 1.5 seconds of the plaza's time, so on a paused plaza it may wait for Resume. It shares a caption with the summing up if that's ready, and doesn't wait for it. A stranger whose door it shuts before their turn was announced gets no caption.
+- **The whistle doesn't call off an automatic replay,** which hides the card for a while, as any replay does.
 - **The plaza waits during a replay,** which ends on a freeze frame of one second.
 - **The summing up** waits, as any caption does, until the one before has had 1.5 seconds, and also while choosing hides the card. If a cut-off ends a chain, one caption gives both. Another race's news doesn't interrupt it, though a stranger's turn or the viewer's own move can.
 - **Chains that end on the same tick** finish in the order of their numbers, so the card is the later one's. So do those that one whistle ends, which comes after the tick that it's blown on.
@@ -75,14 +76,14 @@ These hold at every step, whatever the viewer does. They cover calls that return
 - While a runner is on the way, their hold ends at just the tick when something hides the door from them, and the blame goes to a thing that does. The whole pack is then let off.
 - Once the runner is in, nothing breaks the hold, and it ends when the last of the pack is in.
 - A jogger carries on until they're in the doorway with the door still held, unless the eye contact breaks.
-- Everyone who gets in owes a door, and nobody else does. They open a different one, or are let off after exactly 30 seconds. Any runner that they catch is farther off than their own jog, and than the round's distance.
-- A holder with no runner gives up after exactly 5 seconds, or 30 for an attendant. Only an attendant can be sent away sooner.
+- Everyone who gets in owes a door, unless their hold has had the whistle, and nobody else does. They open a different one, or are let off, after exactly 30 seconds or by the whistle. Any runner that they catch is farther off than their own jog, and than the round's distance.
+- A holder with no runner gives up after exactly 5 seconds, or 30 for an attendant. Only an attendant can be sent away sooner, and only a finisher is stopped by the whistle.
 - Left alone, from any state, every door is shut and everyone is back to their errands within 5 minutes and 42 seconds of the plaza's time, and stays so.
 
 **The viewer's strangers** (`rules/plaza.stet` and `rules/courtesy.stet`)
 
-- After one hold on a calm plaza, with no more doors opened, the stranger is either cut off or holds another door within 30 seconds of getting in. They open the door that's left for them when their time is up, if not before. That they've walked to it by then is only tested.
-- In any game, a door is left for each of them, unless every shut one that's judged to be in their reach is left for a stranger who's in no later. No other finisher takes it, and they aren't let off while it's left for them. The judging of their reach is only tested.
+- After one hold on a calm plaza, with no more doors opened and no whistle, the stranger is either cut off or holds another door within 30 seconds of getting in. They open the door that's left for them when their time is up, if not before. That they've walked to it by then is only tested.
+- In any game, a door is left for each of them, unless every shut one that's judged to be in their reach is left for a stranger who's in no later. No other finisher takes it, and only the whistle lets them off while it's left for them. The judging of their reach is only tested.
 - No door is left for anyone else, or for a stranger who has been cut off, let off or had their turn, and none has two. The viewer can open any shut door.
 
 **Pausing and commentary** (`broadcast/transport.stet` and `broadcast/cues.stet`)
@@ -113,6 +114,14 @@ These hold at every step, whatever the viewer does. They cover calls that return
 - The finished chains that are kept are the latest five, and the first to have reached the most distance above zero.
 - Keeping the chains changes nothing in the plaza. That following and watching don't either is only tested.
 
+**The whistle** (`rules/plaza.stet` and `broadcast/coverage.stet`)
+
+- No new hold ever begins in a chain that has had it. All that's proved of chains above still holds, so that chain ends once, with its exact figures, and can be the best.
+- A running chain has had it just if it was running when one was blown, and so has a running hold. So a chain that begins afterward is an ordinary one.
+- After it, nobody owes a door, no finisher has one open for nobody, and none is left for a stranger. It moves nobody, and stops no jog, no hold that has a runner and no attendant.
+- A chain that has had it runs only while one of its holds does.
+- Whoever it lets off keeps their lobby spot and their time for leaving. That they walk out by the door is only tested.
+
 ## What's only tested
 
 - The map that the proofs of seeing are given: where the doors and obstacles are, how wide each obstacle is, when the pigeons fly and where the plaza ends. Also that no building is ever in the way, and the measuring of a distance in centimeters.
@@ -120,7 +129,8 @@ These hold at every step, whatever the viewer does. They cover calls that return
 - How bodies move: that only joggers go faster than a walk, that those in the wrong building wait inside, spread along the window, and that nobody goes in or out except by a door.
 - The five distances to beat, and how the other four records' figures are worked out from a race.
 - The words and figures made from a result: its row, the scoreboard during its replay, and the captions' facts. Also the caption for a stranger's turn.
-- What's shown of a chain: which one the tally has, the card and when it's up, the summing up, the list and the brackets. Also that no door is behind the card, and all of following: who has the close-up and a tag, the panel, and the order of Escape. A slow model checks the chains' figures, causes and endings after every step of four busy games.
+- What's shown of a chain: which one the tally has, the card and when it's up, the summing up, the list and the brackets. Also that no door is behind the card, and all of following: who has the close-up and a tag, the panel, and the order of Escape. A slow model checks the chains' figures, causes and endings after every step of four busy games, each with and without whistles.
+- When the whistle is available, its captions, and that the card and the list say "Whistled". That a game without it plays as before is tested by the figures of two whole games.
 - The page itself: clicks, keys, the camera, which result each Watch button plays, the replay's pacing and that it ends, the layout at each width, and that speech bubbles keep clear. Tests check where the figures stand, and a few pixels of the doors and the track. The rest of the artwork was only looked at.
 
 That the coverage starts on a calm plaza is checked at run time.
