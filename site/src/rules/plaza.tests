@@ -614,22 +614,24 @@ test "every spill that's counted is on the ground, until it's swept up" {
 }
 
 test "the whistle shuts a finisher's door and lets off whoever owes one, but an attendant stays" {
-  var square = after_repayment(4000)
-  square.bring_on_guest(1, 0, square.dice, true)
-  square.apply(:open(12))
-  attendant = copy square.doors[12]
-  expect square.left_for.has(1)
+  var square = on_the_air(7, 9)
+  stranger = square.pick(9, square.candidates(9).last()).runner
+  while not square.doors.any(state => state is :offered(_)) { square.advance() }
+  id = square.doors.find_where(state => state is :offered(_)) else panic("no door is open")
+  holder = square.people.find_where(it => it.role == :holding(id)) else panic("nobody has it")
+  square.apply(:open(2))
+  attendant = copy square.doors[2]
+  expect square.left_for.has(stranger) and square.people[stranger].role is :finished(_)
 
   square.apply(:whistle)
-  expect square.doors[hotel] == :shut(hotels_turn, :no_takers) and square.doors[12] == attendant
-  expect square.people[0].role == :strolling and square.people[1].role is :excused(_)
-  expect square.left_for.all(stranger => stranger is none)
+  expect square.doors[id] == :shut(square.now, :no_takers) and square.doors[2] == attendant
+  expect square.people[holder].role == :strolling and square.people[stranger].role is :excused(_)
+  expect square.left_for.all(left => left is none)
 
-  square.bring_on(2, point(60.0, 50.0))
-  _ = square.pick(12, 2)
-  expect square.left_for.has(2)
-  while square.people[2].role is :jogging(_) { square.advance() }
-  expect square.role_after_debt(2) is :holding(_)
+  next = square.pick(2, square.candidates(2).first()).runner
+  expect square.left_for.has(next)
+  while square.people[next].role is :jogging(_) { square.advance() }
+  expect square.role_after_debt(next) is :holding(_)
 }
 
 // The same game is played without the whistle, until the first finisher is out of the lobby.
