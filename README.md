@@ -68,57 +68,61 @@ It's written in Stet, whose pages are experimental, and it has been tried only i
 
 ## What's proved
 
-These hold at every step, whatever the viewer does. They cover calls that return, and it isn't proved that nothing panics.
+These hold at every step, whatever the viewer does. They're about the game's rules and what's recorded of it, and how the page shows those is only tested. It isn't proved that the code never panics or hangs.
 
 **The sport** (`rules/plaza.stet` and `rules/soundness.stet`)
 
 - Nobody starts jogging without seeing a held door from where they stand.
-- While a runner is on the way, their hold ends at just the tick when something hides the door from them, and the blame goes to a thing that does. The whole pack is then let off.
+- While a runner is on the way, their hold ends as soon as something hides the door from them, and no sooner. The blame goes to a thing that hid it. The whole pack is then let off.
 - Once the runner is in, nothing breaks the hold, and it ends when the last of the pack is in.
 - A jogger carries on until they're in the doorway with the door still held, unless the eye contact breaks.
-- Everyone who gets in owes a door, unless their hold has had the whistle, and nobody else does. They open a different one, or are let off, after exactly 30 seconds or by the whistle. Any runner that they catch is farther off than their own jog, and than the round's distance.
+- Everyone who gets in owes a door, unless their hold has had the whistle, and nobody else does. They owe it until they open a different door, their 30 seconds are up or the whistle is blown.
+- Any runner that a finisher catches is farther off than the finisher's own jog, and than the round's distance.
 - A holder with no runner gives up after exactly 5 seconds, or 30 for an attendant. Only an attendant can be sent away sooner, and only a finisher is stopped by the whistle.
 - Left alone, from any state, every door is shut and everyone is back to their errands within 5 minutes and 42 seconds of the plaza's time, and stays so.
 
 **The viewer's strangers** (`rules/plaza.stet` and `rules/courtesy.stet`)
 
-- After one hold on a calm plaza, with no more doors opened and no whistle, the stranger is either cut off or holds another door within 30 seconds of getting in. They open the door that's left for them when their time is up, if not before. That they've walked to it by then is only tested.
-- In any game, a door is left for each of them, unless every shut one that's judged to be in their reach is left for a stranger who's in no later. No other finisher takes it, and only the whistle lets them off while it's left for them. The judging of their reach is only tested.
-- No door is left for anyone else, or for a stranger who has been cut off, let off or had their turn, and none has two. The viewer can open any shut door.
+- After one hold on a calm plaza, with no more doors opened and no whistle, the stranger is either cut off or opens another door within 30 seconds of getting in. They may find no runner for it.
+- In any game, a door is left for each stranger who's waiting for a turn, unless all the shut ones in their reach are left for strangers who get in no later.
+- Only the viewer or another of the viewer's strangers can take that door. While a door is left for a stranger who has got in, only the whistle can let them off.
+- No door is left for anyone else, or for a stranger who has been cut off, let off or had their turn. No stranger has two left for them. The viewer can open any shut door.
+
+Which doors are in a stranger's reach is only tested. So is that the door left for them is one of those, and that they've walked to it before it opens.
 
 **Pausing and commentary** (`broadcast/transport.stet` and `broadcast/cues.stet`)
 
 - Starting, pausing, leaving or finishing a replay never changes whether the plaza is paused, and a paused plaza is given no time. A replay starts unpaused. That the page's controls and clock go by this is only tested.
-- The cues for running out of plaza and for peace returning are offered only when nobody is jogging. That Marjorie's words follow the cue is only tested.
+- Running out of plaza and the return of peace come up as topics only when nobody is jogging. That the captions keep to their topics is only tested.
 
 **Seeing** (`rules/sight.stet`)
 
-- A person sees a door just when they're on the plaza, within 110 meters, and nothing hides it.
-- The statue, the kiosk, the balloon seller, the duck and the pigeons hide a door just when the straight line to it passes through their circle, to within a millimeter. Nothing else does. This is stated in plain coordinates, for places within 200 meters of the map's corner.
+- A person sees a door if they're on the plaza, within 110 meters of it, and nothing hides it. Otherwise they don't.
+- The statue, the kiosk, the balloon seller, the duck and the pigeons each count as a circle, which hides a door if the straight line to the door passes through it. Nothing else hides one. This is exact to a millimeter, anywhere on the plaza.
 
 **Replays and records** (`coverage.stet`, `evidence.stet`, `records.stet`, `tape.stet` and `replay.stet`, in `broadcast/`)
 
-- Each hold is filed exactly once, when it ends, under a number of its own. Its tape runs from the eye contact to the shut door, and its result gives that door's ending.
-- A result's lanes are exactly the jogs to that door on its tape, each once, with the intended runner first. Whoever counts as in is on the tape in the doorway, at their time.
-- The results are the latest 100 that were filed.
-- Each record is the best figure above zero among all the races ever filed, and a tie stays with the one filed first. The two distance records count just the jogs that reached the door.
-- A replay plays its result's own tape from the first frame, and isn't over until there has been a chance to draw the last. A tape plays back to exactly the plaza that it recorded, step for step, with every bystander.
+- Each hold gets exactly one result, when it ends, with a number of its own. Its recording runs from the eye contact to the shut door, and the result says why the door really shut.
+- A result lists exactly the jogs to that door in its recording, each once, with the intended runner first. Whoever counts as in was in the doorway at the time that it gives.
+- The results that are kept are the latest 100.
+- Each record is the best figure above zero among all the results, even those no longer kept, and a tie stays with the earlier one. The two distance records count just the jogs that reached the door.
+- A replay plays its result's own recording from the start, and doesn't end by itself before the last frame. It goes through exactly what happened, step for step, with every bystander.
 
 **Chains** (`coverage.stet`, `lineage.stet`, `ledger.stet`, `diary.stet`, `chain.stet` and `archive.stet`, in `broadcast/`)
 
-- Each jog is written down as it starts, under the hold that's running at its door, and gets its outcome when it ends. Each person's latest five are kept, and whoever is jogging or owes a door has that very jog at the top.
-- A hold of the viewer's is in a new chain. Any other comes from the hold of the jog at the top of its holder's page, and has that hold's chain, and its holders to blame after their own. None of that changes afterward.
-- Each chain has exactly the filed holds that name it, and its four figures are exactly the totals of those and of its running holds.
-- A chain runs just while one of its holds does, or somebody is jogging for it, owes a door for it or has one open for it. So none is running on a calm plaza. Each ends once, and never changes afterward.
-- The most put-upon has the most distance, which is above zero, and nobody with as much set off sooner. There's nobody only if no one has any.
-- The finished chains that are kept are the latest five, and the first to have reached the most distance above zero.
+- Each jog is written down as it starts, under the hold that's running at its door, and gets its outcome when it ends. Each person's latest five are kept, and the newest is the one that they're making or owe a door for, if there is one.
+- A hold of the viewer's begins a new chain. Any other joins the chain of the hold that its holder last jogged for. The blame goes to its holder, and then to those who were to blame for that earlier hold. None of that changes afterward.
+- A chain's four figures are exactly the totals of its own holds, whether ended or running. Whether a jogger wanted the building, which decides the count of wrong buildings, is only tested.
+- A chain ends as soon as none of its holds is running, and nobody is jogging for it, owes a door for it or has one open for it, and no sooner. So none is running on a calm plaza. Each ends once, and never changes afterward.
+- The most put-upon has the most distance in the chain, and a tie goes to the first to set off. Nobody is named if no one has any distance.
+- The finished chains that are kept are the latest five and the best. The best has the most distance above zero, and a tie stays with the first to finish.
 - Keeping the chains changes nothing in the plaza. That following and watching don't either is only tested.
 
 **The whistle** (`rules/plaza.stet` and `broadcast/coverage.stet`)
 
 - No new hold ever begins in a chain that has had it. All that's proved of chains above still holds, so that chain ends once, with its exact figures, and can be the best.
-- A running chain has had it just if it was running when one was blown, and so has a running hold. So a chain that begins afterward is an ordinary one.
-- After it, nobody owes a door, no finisher has one open for nobody, and none is left for a stranger. It moves nobody, and stops no jog, no hold that has a runner and no attendant.
+- It applies to every chain and hold that's running when it's blown, and to no others. So a chain that begins afterward is an ordinary one.
+- Straight after it, nobody owes a door, no finisher has one open for nobody, and no door is left for a stranger. It moves nobody, and stops no jog, no hold that has a runner and no attendant.
 - A chain that has had it runs only while one of its holds does.
 - Whoever it lets off keeps their lobby spot and their time for leaving. That they walk out by the door is only tested.
 
