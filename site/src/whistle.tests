@@ -1,4 +1,5 @@
 import test_tabs { BrowserTab, becomes_true, css, wait }
+import ./rules/layout { DoorId }
 import ./viewing {
   click_door, expect_to_fit, text_of, tune_in, tune_in_to_crowd_seven, tune_in_to_game, widths,
 }
@@ -161,4 +162,48 @@ test "a whistle during a race is listed at once, and the card comes as the door 
   expect text_of(tab, ".census").ends_with("1 door held") and card(tab).is_empty()
   expect becomes_true(40s, () => text_of(tab, ".census").ends_with("0 doors held"))
   expect text_of(tab, ".tally") == "44 of 44 in" and card(tab).has("Whistled")
+}
+
+fn is_replaying(tab: BrowserTab) -> Bool { text_of(tab, ".on-air") == "Replay" }
+
+// With Auto replay on, as it is at first.
+fn tune_in_with_replays(id: DoorId) -> BrowserTab {
+  tab = tune_in_to_game(7, id)
+  tab.click("Auto replay")
+  tab
+}
+
+test "a whistle just after a hold calls off its automatic replay, and R still plays it" {
+  set_time_limit(5m)
+  tab = tune_in_with_replays(9)
+  play_for(tab, 26s)
+  tab.press("w")
+  shown = card(tab)
+  expect shown[1] == "1 hold · 28 jogs · 1.57 km · 27 wrong buildings"
+  expect not becomes_true(60s, () => is_replaying(tab) or card(tab) != shown)
+  tab.press("r")
+  expect text_of(tab, ".on-air, .course, .intended .name").starts_with("Replay|Spoon Museum")
+}
+
+test "without the whistle, the Spoon Museum's hold is being replayed by 27 seconds" {
+  set_time_limit(120s)
+  tab = tune_in_with_replays(9)
+  play_for(tab, 27s)
+  expect is_replaying(tab)
+}
+
+test "a hold that's whistled mid-race gets no automatic replay, and the next one does" {
+  set_time_limit(5m)
+  tab = tune_in_with_replays(0)
+  play_for(tab, 1s)
+  tab.press("w")
+  wait(26s)
+  shown = card(tab)
+  expect shown[1] == "1 hold · 44 jogs · 2.68 km · 37 wrong buildings"
+  expect not becomes_true(20s, () => is_replaying(tab) or card(tab) != shown)
+
+  for name in ["d", "d"] { tab.press(name) }
+  course = text_of(tab, ".course")
+  expect becomes_true(45s, () => is_replaying(tab))
+  expect text_of(tab, ".course") == course
 }
