@@ -80,12 +80,15 @@ fn opening_plaza() -> Plaza {
 pub fn time() -> F64 { F64(@covered.plaza().now - 1) + @fraction }
 
 pub fn pass(seconds: F64) {
+  // The passing of time starts no replay but the one that the director calls for.
+  claim before Transport.show(_, filed) { last director.automatic_replay returned some(filed) }
+
   if not @on_air.pass(seconds) { return }
   @fraction += seconds * F64(ticks_per_second)
   while @fraction >= 1.0 {
     @fraction -= 1.0
     apply(:tick)
-    consider_replay()
+    if @replays_by_itself and director.automatic_replay(@covered) is some(filed) { show(filed) }
   }
 }
 
@@ -93,20 +96,6 @@ pub fn apply(step: Step) {
   @covered.apply(step)
   @gallery.follow(@covered)
   @commentary.follow(@covered, @gallery)
-}
-
-// Two seconds after one of the viewer's own races, unless they're busy with another.
-fn consider_replay() {
-  if not @replays_by_itself or @is_choosing or @covered.races.any(running => running.is_viewers()) {
-    return
-  }
-
-  ended = @covered.plaza().now - 2 * ticks_per_second
-  for filed in @covered.results {
-    if filed.race.clock == ended and filed.race.is_viewers() and filed.race.has_failed_wave() {
-      show(filed)
-    }
-  }
 }
 
 pub fn show(filed: Result) { @on_air.show(filed) }

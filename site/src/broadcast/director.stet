@@ -5,7 +5,7 @@ import ../rules/plaza { Plaza }
 import ../rules/units { ticks_per_second }
 import ./camera { Shot, close_shot, group_shot, wide_shot }
 import ./coverage { Coverage }
-import ./race { Race }
+import ./race { Race, Result }
 
 // How long a race's graphics stay up after it ends.
 const lingering_time = 3 * ticks_per_second
@@ -62,6 +62,27 @@ pub fn tagged(square: Plaza, followed: PersonId?) -> List<PersonId> {
 pub fn Director.tallied(self, covered: Coverage) -> Int? {
   if @featured?.origin.chain is some(number) and covered.chains.is_running(number) { return number }
   covered.chains.running.last()?.number
+}
+
+// Two seconds after one of the viewer's own races, unless they're busy with another.
+pub fn automatic_replay(covered: Coverage) -> Result? {
+  // It's never of a hold whose chain has had the whistle, even one that's no longer listed.
+  claim if result is some(filed) {
+    every chain in covered.chains.running + covered.chains.archive.entries {
+      not chain.is_whistled or chain.number != filed.race.origin.chain
+    }
+  }
+
+  square = covered.plaza()
+  if square.waiting_door() is not none or covered.races.any(running => running.is_viewers()) {
+    return none
+  }
+
+  covered.results.last_where(
+    filed => filed.race.clock == square.now - 2 * ticks_per_second
+      and filed.race.is_viewers()
+      and filed.race.has_failed_wave()
+  )
 }
 
 // The camera closes in on a race as its pack does, unless there's too much else going on, or
