@@ -44,6 +44,7 @@ It's written in Stet, whose pages are experimental, and it has been tried only i
 - **Whoever owes a door for such a chain is let off,** the viewer's stranger included, and a finisher who has a door open for nobody shuts it.
 - **Anyone in a lobby still comes out by its door,** in their own time. The card doesn't wait for them.
 - **The chain keeps its figures, and can be the best.** Its card and its line in the list say "Whistled", and the commentators announce the whistle.
+- **None of its holds gets an automatic replay,** whether that ended before the whistle or after. R and Watch still play it.
 - **An attendant who's waiting stays there,** and a hold that's started afterward begins an ordinary chain.
 - **It's available whenever a chain is running that hasn't had it,** except during a replay. It works on a paused plaza, and leaves it paused. Its button fits from 320 px up.
 - **A game without the whistle plays out as if there were none.**
@@ -57,7 +58,7 @@ It's written in Stet, whose pages are experimental, and it has been tried only i
 - **Eye contact is between the holder and the intended runner.** It's judged along the line from the runner to the doorway, though the holder stands to one side. The statue, the kiosk, the balloon seller, the duck and flying pigeons block it, and people don't. If it breaks, the whole pack is let off. Once the runner is in, the holder waits for the rest.
 - **The whistle doesn't stop a hold that has a runner,** since no holder can let go until their runner arrives or the eye contact breaks. That hold runs its course, its pack can still form, and its jogs count. Those who get in owe nothing, and no door is left for the stranger. The chain is listed as running and whistled until its last door shuts, and the card comes on that tick.
 - **The whistle is announced as any news is,** once the caption before has had 1.5 seconds of the plaza's time, so on a paused plaza it may wait for Resume. It shares a caption with the summing up if that's ready, and doesn't wait for it. A stranger whose door it shuts before their turn was announced gets no caption.
-- **The whistle doesn't call off an automatic replay,** which hides the card for a while, as any replay does.
+- **A chain that ended before the whistle hasn't had it,** so it keeps its automatic replay, which hides any card for a while.
 - **The plaza waits during a replay,** which ends on a freeze frame of one second.
 - **The summing up** waits, as any caption does, until the one before has had 1.5 seconds, and also while choosing hides the card. If a cut-off ends a chain, one caption gives both. Another race's news doesn't interrupt it, though a stranger's turn or the viewer's own move can.
 - **Chains that end on the same tick** finish in the order of their numbers, so the card is the later one's. So do those that one whistle ends, which comes after the tick that it's blown on.

@@ -82,6 +82,7 @@ pub fn automatic_replay(covered: Coverage) -> Result? {
     filed => filed.race.clock == square.now - 2 * ticks_per_second
       and filed.race.is_viewers()
       and filed.race.has_failed_wave()
+      and not covered.chains.has_had_whistle(filed.race.origin.chain)
   )
 }
 

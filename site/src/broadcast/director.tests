@@ -1,4 +1,4 @@
-import ./helpers { crowd_seven, opening_heat, start_hold }
+import ./helpers { crowd_seven, opening_heat, play_for, seven_chains, start_hold }
 
 test "the viewer's race is seen through to its end, and the director stands down with the plaza" {
   var covered = opening_heat(1, 2), gallery = Director {}, shown = Set<Int>()
@@ -72,4 +72,29 @@ test "a stranger is tagged and in the shot just while they look for a runner, un
   }
 
   expect ticks_tagged > ticks_per_second
+}
+
+test "a chain that ends just before the whistle keeps its automatic replay, even off the list" {
+  var covered = seven_chains()
+  play_for(edit covered, 27)
+
+  // The pigeons cut off an eighth chain, once its runner has tried the wave.
+  covered.apply(:open(7))
+  covered.apply(:catch_eye(7, covered.plaza().candidates(7)[0]))
+  while not covered.races.any(race => race.origin.chain == 8 and race.has_failed_wave()) {
+    covered.apply(:tick)
+  }
+
+  covered.apply(:crumbs(layout.doorway(7)))
+  while covered.chains.is_running(8) { covered.apply(:tick) }
+  covered.apply(:whistle)
+  expect not covered.chains.listed().has(8)
+
+  var replayed = List<Int>()
+  for _ in 0..3 * ticks_per_second {
+    covered.apply(:tick)
+    if automatic_replay(covered) is some(filed) { replayed.push(filed.race.origin.chain) }
+  }
+
+  expect replayed == [8]
 }

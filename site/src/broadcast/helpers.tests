@@ -41,6 +41,13 @@ pub fn page_game(crowd: u32, id: DoorId) -> Coverage {
 // At the Dentist's left door.
 pub fn crowd_seven() -> Coverage { page_game(7, 0) }
 
+// Crowd 7, with a hold just begun at each building's left door.
+pub fn seven_chains() -> Coverage {
+  var covered = crowd_seven()
+  for id in 2..layout.door_count by 2 { start_hold(edit covered, id) }
+  covered
+}
+
 // At the Spoon Museum's right door, 26 seconds on, when all 28 are in.
 pub fn museum_game() -> Coverage {
   var covered = page_game(7, 9)

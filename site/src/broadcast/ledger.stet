@@ -30,6 +30,8 @@ pub type Ledger {
   pub readonly chain_count: Int = 0,
   // How many chains had begun at the latest whistle.
   pub readonly begun_by_whistle: Int = 0,
+  // The number of every chain that has had it, since a result can outlast its chain's listing.
+  whistled: List<Int> = [],
   // The latest chain to end, unless another has begun since.
   pub readonly full_time: FullTime? = none,
   pub readonly latest_stranger: PersonId? = none,
@@ -46,6 +48,8 @@ pub type Ledger {
   // Of the running chains, just those that had begun by the latest whistle have had it.
   claim 0 <= @begun_by_whistle <= @chain_count
   claim every chain in @running { chain.is_whistled == (chain.number <= @begun_by_whistle) }
+  claim every number in @whistled { number <= @chain_count }
+  claim are_remembered(@running, @whistled) and are_remembered(@archive.entries, @whistled)
   // A chain that has ended never changes.
   claim every method { extends(@archive.entries, old @archive.entries) }
 
@@ -53,6 +57,14 @@ pub fn Ledger.new() -> Ledger { Ledger {} }
 
 pub fn Ledger.is_running(self, number: Int) -> Bool {
   @running.any(chain => chain.number == number)
+}
+
+pub fn Ledger.has_had_whistle(self, number: Int) -> Bool {
+  claim every chain in @running + @archive.entries {
+    chain.number != number or result == chain.is_whistled
+  }
+
+  @whistled.has(number)
 }
 
 // The numbers of the chains that have a bracket, newest first. So none moves as it ends.
@@ -84,6 +96,7 @@ pub fn Ledger.whistle(edit self) {
     identical(@running[at], Chain { ..chain, is_whistled: true })
   }
 
+  @whistled.append(@running.filter(chain => not chain.is_whistled).map(chain => chain.number))
   for edit chain in @running { chain.is_whistled = true }
   @begun_by_whistle = @chain_count
 }
@@ -117,6 +130,7 @@ pub fn Ledger.follow(edit self, square: Plaza, races: [Race], before: ProofOnly<
     invariant are_apart(@running, @archive.entries, @chain_count)
     invariant have_their_own(@running, @filed) and have_their_own(@archive.entries, @filed)
     invariant every chain in @running { chain.is_whistled == (chain.number <= @begun_by_whistle) }
+    invariant are_remembered(@running, @whistled) and are_remembered(@archive.entries, @whistled)
     invariant every chain in @running { (old @running).any(was => identical(was, chain)) }
     invariant extends(@archive.entries, old @archive.entries)
     invariant are_all_running(@running, races) and is_nobody_forgotten(@running, @diary, square)
@@ -171,6 +185,10 @@ spec fn are_apart(running: [Chain], ended: [Chain], chain_count: Int) -> Bool {
       and running[..at].all(earlier => earlier.number < chain.number)
       and ended.all(over => over.number != chain.number)
   }
+}
+
+spec fn are_remembered(chains: [Chain], whistled: [Int]) -> Bool {
+  every chain in chains { chain.is_whistled == whistled.has(chain.number) }
 }
 
 pub spec fn extends(ended: [Chain], earlier: [Chain]) -> Bool {
