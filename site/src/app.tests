@@ -8,7 +8,7 @@ import ./rules/layout { DoorId }
 import ./rules/luck { Luck }
 import ./rules/run { Run }
 import ./rules/units { meters_between, ticks_per_second }
-import ./viewing { click_door, click_person, text_of, tune_in, tune_in_at }
+import ./viewing { click_door, click_person, text_of, tune_in, tune_in_at, tune_in_to_game }
 
 with test_tabs
 
@@ -423,6 +423,15 @@ test "in crowd 7, a caption says that it's C. Haddad's turn within 30 seconds of
     () => text_of(tab, ".caption p")
       == "Back to C. Haddad, and it's now their turn to hold a door!",
   )
+}
+
+test "in crowd 7, a caption says by 50 seconds that M. Patel's turn found nobody" {
+  set_time_limit(5m)
+  tab = tune_in_to_game(7, 1)
+  tab.resize(320, 400)
+  wait(38s)
+  expect becomes_true(4s, () => text_of(tab, ".caption p").starts_with("Back to M. Patel"))
+  expect becomes_true(8s, () => text_of(tab, ".caption p").starts_with("M. Patel found nobody"))
 }
 
 test "an address still gets its crowd once the link to the records has added to it" {

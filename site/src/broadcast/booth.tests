@@ -206,3 +206,27 @@ test "each whistle is announced" {
   start_hold(edit show.covered, 13)
   expect times_said(show.whistle(60), "There's the whistle!") == 1
 }
+
+test "M. Patel is said to have found nobody, once, and after the caption for their turn" {
+  var show = Broadcast { covered: page_game(7, 1) }
+  started = copy show.covered.plaza().now
+  lines = show.listen(200)
+  turn = lines.first_where(line => line.1.contains("their turn")) else panic("there was no turn")
+  news = lines.filter(line => line.1.contains("found nobody"))
+  expect turn.1.contains("M. Patel") and news.size == 1
+  expect news[0].1.contains("M. Patel") and turn.0 < news[0].0 <= started + 50 * ticks_per_second
+}
+
+test "it isn't said of M. Patel if the whistle shuts their door" {
+  var show = Broadcast { covered: page_game(7, 1) }
+  expect times_said(show.listen(42), "their turn") == 1
+  expect show.covered.plaza().doors[2] is :offered(_)
+  expect times_said(show.whistle(60), "found nobody") == 0
+}
+
+test "it isn't said of B. Novak, who finds a runner, or of the other finishers, who don't all" {
+  var show = Broadcast { covered: page_game(7, 9) }
+  lines = show.listen(200)
+  expect times_said(lines, "their turn") == 1 and times_said(lines, "found nobody") == 0
+  expect times_said(lines, "chain 1: 39 holds, 653 jogs, 26.91 km, 524 wrong buildings") == 1
+}
