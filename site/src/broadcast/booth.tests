@@ -1,6 +1,7 @@
 import ../rules/cast { PersonId }
 import ../rules/layout
-import ../rules/plaza { Step }
+import ../rules/luck { Luck }
+import ../rules/plaza { Plaza, Step }
 import ./helpers { crowd_seven, opening_heat, page_game, start_hold }
 
 // Each caption of five minutes' broadcast, and the tick at which it went up.
@@ -229,4 +230,89 @@ test "it isn't said of B. Novak, who finds a runner, or of the other finishers, 
   lines = show.listen(200)
   expect times_said(lines, "their turn") == 1 and times_said(lines, "found nobody") == 0
   expect times_said(lines, "chain 1: 39 holds, 653 jogs, 26.91 km, 524 wrong buildings") == 1
+}
+
+// What a viewer is waiting to hear about their strangers, from the ticket's words. It goes only by
+// the viewer's moves, the plaza and the captions. Each map has the tick at which the news broke.
+data Listener {
+  picked: Set<PersonId> = Set(),
+  opened: Map<PersonId, Int> = Map(),
+  gave_up: Map<PersonId, Int> = Map(),
+  heard_to_give_up: Int = 0,
+}
+
+fn Listener.see(edit self, before: Plaza, step: Step, after: Plaza) {
+  if step is :catch_eye(_, stranger) { @picked.add(stranger) }
+  for id in copy @picked {
+    match (before.people[id].role, after.people[id].role) {
+      (:finished(_), :holding(_)) => @opened[id] = after.now
+      (:holding(door), :strolling | :jogging(_)) => {
+        if before.doors[door] is :offered(_) {
+          if step is :whistle { _ = @opened.swap_remove(id) } else { @gave_up[id] = after.now }
+        }
+
+        _ = @picked.swap_remove(id)
+      }
+      (_, :strolling | :stranded(_) | :excused(_)) => _ = @picked.swap_remove(id)
+      (:finished(_), :jogging(_)) => _ = @picked.swap_remove(id)
+      else => {}
+    }
+  }
+
+  for since in @opened.values() + @gave_up.values() {
+    expect after.now <= since + 5 * ticks_per_second
+  }
+}
+
+fn Listener.hear(edit self, caption: Str) {
+  (names, rest) = caption.cut_text(" found nobody")
+  if rest is not none {
+    for name in names.split_text(" and ") {
+      id = @gave_up.keys().first_where(it => cast.name(it) == name) else panic("{name} didn't")
+      expect not @opened.has(id)
+      _ = @gave_up.swap_remove(id)
+      @heard_to_give_up += 1
+    }
+  }
+
+  if caption.contains("it's now their turn") {
+    @opened.retain((id, _) => not (rest else caption).contains(cast.name(id)))
+  }
+}
+
+// For a minute the viewer keeps opening doors for the farthest strangers, who often find nobody.
+// Then come the pigeons, and perhaps the whistle.
+fn eager_move(square: Plaza, dice: Luck, whistle_odds: F64) -> Step {
+  if square.waiting_door() is some(id) {
+    return :catch_eye(id, square.candidates(id).last() else return :dismiss)
+  }
+
+  id: layout.DoorId = dice.below(0, layout.door_count)
+  if dice.chance(1, if square.now < 60 * ticks_per_second { 0.05 } else { 0.01 }) {
+    return :open(id)
+  }
+
+  if square.now > 40 * ticks_per_second and dice.chance(2, whistle_odds) { return :whistle }
+  if dice.chance(3, 0.003) { :crumbs(layout.doorway(id)) } else { :tick }
+}
+
+test "in a busy game, each turn is announced, and so is its finding nobody, and no other's" {
+  set_time_limit(5m)
+  whistle_odds = each(0.0, 0.003)
+  var heard = 0
+  for seed in 1..=6 {
+    var show = Broadcast { covered: Coverage(Plaza(u32(seed))) }, viewer = Listener {}
+    for turn in 0..2400 {
+      before = copy show.covered.plaza()
+      caption = (show.box.since, copy show.box.caption)
+      step = eager_move(before, Luck { bits: u32(seed) }.mixed_with(turn), whistle_odds)
+      show.apply(step)
+      viewer.see(before, step, show.covered.plaza())
+      if (show.box.since, show.box.caption) != caption { viewer.hear(show.box.caption.text) }
+    }
+
+    heard += viewer.heard_to_give_up
+  }
+
+  expect heard > 5
 }
