@@ -15,6 +15,7 @@ It's written in Stet, whose pages are experimental, and it has been tried only i
 
 - **The viewer's stranger gets a turn.** After one hold on a calm plaza, with no more doors opened and no whistle, they're either cut off or go on to hold a door within their 30 seconds. The other finishers leave one for them. Within five seconds of their opening it, a caption names them and says that it's now their turn.
 - **In a busier game, each stranger whom the viewer picked gets the same courtesy,** but may be let off if no door in reach comes free. Nobody is turned away from a door that they've opened, and the viewer can open any shut door. No door is left for a stranger who has been cut off, let off or had their turn.
+- **If a stranger gives up for want of a runner,** a later caption names them within five seconds, once, and says that they found nobody. It costs no turn or summing up its caption. It isn't said of anyone else, or of a stranger whose door the whistle shut.
 - **A paused plaza stays paused until the viewer resumes it.** A replay plays at once, and pausing during one pauses only that replay.
 - **The commentators start on the finalists' running out of plaza only when nobody is jogging.**
 - **From 320 px up,** each result's whole outcome and its Watch button can be seen without scrolling sideways, and the records' rows are even.
@@ -61,6 +62,7 @@ It's written in Stet, whose pages are experimental, and it has been tried only i
 - **A chain that ended before the whistle hasn't had it,** so it keeps its automatic replay, which hides any card for a while.
 - **The plaza waits during a replay,** which ends on a freeze frame of one second.
 - **The summing up** waits, as any caption does, until the one before has had 1.5 seconds, and also while choosing hides the card. If a cut-off ends a chain, one caption gives both. Another race's news doesn't interrupt it, though a stranger's turn or the viewer's own move can.
+- **The news that strangers found nobody** opens the caption for a turn or a summing up, if one is due. It gives a summing up that's already on the air at least 3.5 seconds to be read. A summing up that has had to wait for it is still given if its card has gone meanwhile.
 - **Chains that end on the same tick** finish in the order of their numbers, so the card is the later one's. So do those that one whistle ends, which comes after the tick that it's blown on.
 - **The camera tilts down** if a door would be behind the card, whoever is working it.
 - **The director stays wide while someone has a name tag,** unless they're jogging in the featured race. The viewer's own camera can still leave them out. If several strangers are looking at once, each has a tag, and the latest to open a door has the close-up.
@@ -133,7 +135,7 @@ Which doors are in a stranger's reach is only tested. So is that the door left f
 - That things get going: who can be picked, that packs form, that a lone finisher gets to hold a door whenever one next to theirs is free, and that they catch an eye. The proofs would allow every finisher but the viewer's strangers to be let off.
 - How bodies move: that only joggers go faster than a walk, that those in the wrong building wait inside, spread along the window, and that nobody goes in or out except by a door.
 - The five distances to beat, and how the other four records' figures are worked out from a race.
-- The words and figures made from a result: its row, the scoreboard during its replay, and the captions' facts. Also the caption for a stranger's turn.
+- The words and figures made from a result: its row, the scoreboard during its replay, and the captions' facts. Also the captions for a stranger's turn and for their finding nobody, which a slow model checks after every step of busy games.
 - What's shown of a chain: which one the tally has, the card and when it's up, the summing up, the list and the brackets. Also that no door is behind the card, and all of following: who has the close-up and a tag, the panel, and the order of Escape. A slow model checks the chains' figures, causes and endings after every step of four busy games, each with and without whistles.
 - When the whistle is available, its captions, and that the card and the list say "Whistled". That a game without it plays as before is tested by the figures of two whole games.
 - The page itself: clicks, keys, the camera, which result each Watch button plays, the replay's pacing and that it ends, the layout at each width, and that speech bubbles keep clear. Tests check where the figures stand, and a few pixels of the doors and the track. The rest of the artwork was only looked at.

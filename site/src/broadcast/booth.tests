@@ -232,6 +232,51 @@ test "it isn't said of B. Novak, who finds a runner, or of the other finishers, 
   expect times_said(lines, "chain 1: 39 holds, 653 jogs, 26.91 km, 524 wrong buildings") == 1
 }
 
+// M. Patel's game, this many ticks before they give up.
+fn before_patel_gives_up(ticks: Int) -> Broadcast {
+  var show = Broadcast { covered: page_game(7, 1) }
+  _ = show.listen(41)
+  until = show.covered.plaza().doors[2].offer()?.until else panic("they have no door")
+  while show.covered.plaza().now < until - ticks { show.apply(:tick) }
+  show
+}
+
+// Starts a hold, and has the pigeons end its chain.
+fn Broadcast.false_start(edit self) {
+  start_hold(edit @covered, 13)
+  @apply(:crumbs(layout.doorway(13)))
+  while @covered.chains.full_time is none { @apply(:tick) }
+}
+
+test "a summing up that waits for the news of M. Patel is given, even if its card goes meanwhile" {
+  var show = before_patel_gives_up(0)
+  while not show.box.caption.text.contains("found nobody") { show.apply(:tick) }
+  show.false_start()
+  expect show.box.caption.text.contains("found nobody")
+  start_hold(edit show.covered, 12)
+  expect times_said(show.listen(10), "full time for chain 2") == 1
+}
+
+test "the news of M. Patel shares a summing up that's due, and lets one that's up be read" {
+  var shared = 0, waited = 0
+  for ticks in 0..70 by 5 {
+    var show = before_patel_gives_up(ticks)
+    gave_up = show.covered.plaza().now + ticks
+    show.false_start()
+    lines = [(show.box.since, copy show.box.caption.text)] + show.listen(10)
+    summed_up = lines.filter(line => line.1.contains("full time for chain 2"))
+    news = lines.filter(line => line.1.contains("M. Patel found nobody"))
+    expect summed_up.size == 1 and news.size == 1 and news[0].0 < gave_up + 5 * ticks_per_second
+    if news == summed_up { shared += 1 }
+    if news[0].0 > summed_up[0].0 {
+      expect news[0].0 > summed_up[0].0 + 70
+      waited += 1
+    }
+  }
+
+  expect shared > 0 and waited > 0
+}
+
 // What a viewer is waiting to hear about their strangers, from the ticket's words. It goes only by
 // the viewer's moves, the plaza and the captions. Each map has the tick at which the news broke.
 data Listener {
@@ -298,7 +343,7 @@ fn eager_move(square: Plaza, dice: Luck, whistle_odds: F64) -> Step {
 
 test "in a busy game, each turn is announced, and so is its finding nobody, and no other's" {
   set_time_limit(5m)
-  whistle_odds = each(0.0, 0.003)
+  whistle_odds = each(0.0, 0.001)
   var heard = 0
   for seed in 1..=6 {
     var show = Broadcast { covered: Coverage(Plaza(u32(seed))) }, viewer = Listener {}

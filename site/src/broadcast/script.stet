@@ -15,7 +15,9 @@ fn des(text: Str) -> List<Line> { [Line { speaker: :des, text }] }
 // What's said when this cue's topic has already come up `turn` times.
 pub fn exchange(cue: Cue, turn: Int) -> List<Line> {
   choices = wordings(cue)
-  choices[turn % choices.size]
+  var lines = copy choices[turn % choices.size]
+  if cue.gave_up != "" { lines[0].text = "{cue.gave_up} found nobody. {lines[0].text}" }
+  lines
 }
 
 pub const welcome = marjorie(
@@ -37,6 +39,10 @@ fn wordings(cue: Cue) -> List<List<Line>> {
     :their_turn => [
       marjorie("Back to {who}, and it's now their turn to hold a door!"),
       des("{who} did the jog, and it's now their turn."),
+    ]
+    :found_nobody => [
+      marjorie("All that jogging, and no one to pass it on to."),
+      des("You can't make a runner, Marjorie. They have to be out there."),
     ]
     :full_time => {
       opening = if cue.culprit == "" { "That's" } else { "Oh, it's {cue.culprit}! And that's" }
