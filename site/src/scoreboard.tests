@@ -34,3 +34,32 @@ test "crowd 7's scoreboard and Watch buttons are whole at 320 pixels, and at 305
     expect_watch_buttons_to_fit(tab, width)
   }
 }
+
+// A scroll bar leaves as little as 303 pixels of the narrowest window. Layouts change at whole
+// rems.
+const usable_widths = List.filled_by(24, step => 303 + step * 5) + [480, 768, 769, 896, 897, 1400]
+
+test "every round's scoreboard is whole at any width, live and in a replay, as is every Watch" {
+  set_time_limit(15m)
+  tab = tune_in_to_crowd_seven()
+  tab.click(css("#chain-1 > button"))
+  var rounds = List<Text>()
+  while rounds.size < 4 {
+    tab.resize(320, 400)
+    wait(1s)
+
+    // By now the clock has its most digits.
+    round = text_of(tab, ".scorebug h2")
+    if text_of(tab, ".clock").size < "10.0 s".size or rounds.has(round) { continue }
+    rounds.push(round)
+    for width in usable_widths { expect_headings_to_fit(tab, width) }
+  }
+
+  for width in usable_widths { expect_watch_buttons_to_fit(tab, width) }
+  tab.click("Watch: Biggest pack")
+  tab.resize(320, 400)
+  while text_of(tab, ".tally").starts_with("0 of") { wait(1s) }
+  wait(1s)
+  expect text_of(tab, ".on-air") == "Replay"
+  for width in usable_widths { expect_headings_to_fit(tab, width) }
+}
