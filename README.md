@@ -18,7 +18,7 @@ It's written in Stet, whose pages are experimental, and it has been tried only i
 - **If a stranger gives up for want of a runner,** a later caption names them within five seconds, once, and says that they found nobody. It costs no turn or summing up its caption. It isn't said of anyone else, or of a stranger whose door the whistle shut.
 - **A paused plaza stays paused until the viewer resumes it.** A replay plays at once, and pausing during one pauses only that replay.
 - **The commentators start on the finalists' running out of plaza only when nobody is jogging.**
-- **From 320 px up,** each result's whole outcome and its Watch button can be seen without scrolling sideways, and the records' rows are even.
+- **From 320 px up,** each result's whole outcome and its Watch button can be seen without scrolling sideways, and the records' rows are even. The round's name, the clock, "Embarrassment" and its count are whole and clear of each other, live and in a replay. All of that holds beside a scroll bar too.
 - **Those who wait in a lobby spread along its window,** and no speech bubble covers another or the runner's tag.
 - **Records and the latest 100 results last only until a reload,** and the page says so.
 - **The pack needs to see the door only as it sets off.** So a few in each game jog right through the balloon seller or the duck.

@@ -127,11 +127,16 @@
 .corner p { margin: 0; }
 @keyframes wipe-in { from { clip-path: inset(0 100% 0 0); } to { clip-path: inset(0); } }
 
-.scorebug { display: grid; grid-template-columns: 1fr auto; align-items: center; }
+/* The clock and the count drop below their headings when there's no room beside them. */
+.scorebug, .leaderboard header { display: flex; flex-wrap: wrap; align-items: center; justify-content: end; }
+.corner h2 { flex: 1 0 6.5rem; }
+.corner :is(h2, .clock, .tally) { white-space: nowrap; }
+.corner :is(.clock, .tally) { text-align: right; }
+
 .scorebug > * { padding: 0 0.5rem; }
 .scorebug h2 { background: var(--gold); color: var(--night); }
-.scorebug .clock { min-width: 4.2rem; font-size: 1rem; font-weight: 700; text-align: right; }
-.scorebug .course { grid-column: span 2; line-height: 1.5rem; }
+.scorebug .clock { min-width: 4.2rem; font-size: 1rem; font-weight: 700; }
+.scorebug .course { width: 100%; line-height: 1.5rem; }
 
 .monitor { border: 2px solid var(--panel); }
 .monitor canvas { display: block; width: 100%; height: 6rem; }
@@ -147,9 +152,7 @@
 .monitor b { color: white; }
 
 .leaderboard header {
-  display: flex;
-  align-items: center;
-  justify-content: space-between;
+  column-gap: 0.3rem;
   padding: 0 0.5rem;
   background: var(--blush);
   color: var(--night);
@@ -270,7 +273,8 @@
   gap: 2.5rem;
   max-width: 84rem;
   margin: 0 auto;
-  padding: 2rem 1rem 4rem;
+  /* In the narrowest window the sides give way to a scroll bar, down to the table's 10px overhang. */
+  padding: 2rem clamp(0.625rem, 50% - 9rem, 1rem) 4rem;
 }
 .desk h2 {
   margin: 0 0 0.9rem;
@@ -389,7 +393,7 @@
     grid-template:
       "hold  runner  runner  holder   holder"
       "round round   door    distance time"
-      "pack  outcome outcome outcome  tape" / 2.4rem minmax(2.6rem, 1fr) minmax(6.2rem, 2fr) minmax(3.2rem, 1fr) 3.5rem;
+      "pack  outcome outcome outcome  tape" / minmax(2rem, 2.4rem) minmax(2.6rem, 1fr) minmax(6.2rem, 2fr) minmax(3.2rem, 1fr) 3.5rem;
     gap: 0.2rem 0;
     padding: 0.4rem 0;
   }
@@ -484,7 +488,10 @@
     grid-template-columns: minmax(0, 1fr);
     font-size: 0.7rem;
   }
-  .corner h2, .scorebug .clock { min-width: 0; font-size: 0.8rem; white-space: nowrap; }
+  .corner h2, .scorebug .clock { font-size: 0.8rem; }
+  /* Each has room for its longest reading, so that it doesn't hop between lines during a race. */
+  .scorebug .clock { min-width: calc(5.2ch + 1rem); }
+  .leaderboard .tally { min-width: 11ch; }
   .monitor figcaption { flex-wrap: wrap; }
   .blame { order: 1; max-width: none; margin-inline: 0.25rem; }
   .desk { order: 2; width: 100%; }
