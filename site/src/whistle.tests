@@ -1,4 +1,4 @@
-import test_tabs { BrowserTab, becomes_true, css, wait }
+import test_tabs { BrowserTab, TestColor, becomes_true, css, wait }
 import ./rules/layout { DoorId }
 import ./viewing {
   click_door, expect_to_fit, text_of, tune_in, tune_in_to_crowd_seven, tune_in_to_game, widths,
@@ -206,4 +206,49 @@ test "a hold that's whistled mid-race gets no automatic replay, and the next one
   course = text_of(tab, ".course")
   expect becomes_true(45s, () => is_replaying(tab))
   expect text_of(tab, ".course") == course
+}
+
+// Gives the wide shot its ten pixels to the meter, with the plaza paused.
+fn pause_and_look(tab: BrowserTab) {
+  tab.press("k")
+  tab.click("Wide")
+  tab.resize(1040, 692)
+  wait(5s)
+}
+
+// The middle of a doorway is lit when its door is more than just ajar.
+fn doors_drawn_open(tab: BrowserTab) -> List<Int> {
+  List.filled_by(layout.door_count, id => id).filter(id => {
+    at = layout.doorway(id)
+    tab.color_at(css(".stage > canvas"), 20.0 + at.x * 10.0, 125.0 + at.y * 5.6)
+      == TestColor { r: 255, g: 201, b: 77, a: 255 }
+  })
+}
+
+test "on a plaza that's paused at 146 seconds, the five doors that W shuts are drawn shut" {
+  set_time_limit(10m)
+  tab = tune_in_to_crowd_seven()
+  play_for(tab, 146s)
+  pause_and_look(tab)
+  expect doors_drawn_open(tab) == [1, 3, 9, 12, 13]
+  tab.press("w")
+  wait(1s)
+  expect doors_drawn_open(tab).is_empty() and text_of(tab, ".on-air") == "Paused"
+  expect card(tab)[1].starts_with("29 holds · 649 jogs · 28.17 km")
+  expect text_of(tab, ".caption p").starts_with("There's the whistle! That's full time")
+}
+
+test "on a paused plaza, the whistle's caption replaces a new one, and doesn't come again" {
+  set_time_limit(5m)
+  tab = tune_in_to_crowd_seven()
+  play_for(tab, 45s)
+  tab.press("k")
+  expect text_of(tab, ".caption p").starts_with("Back to C. Haddad")
+  tab.press("w")
+  wait(1s)
+  expect text_of(tab, ".caption p").starts_with("There's the whistle!")
+  expect text_of(tab, ".census, .on-air") == "56 jogging · 4 doors held|Paused"
+  tab.press("k")
+  expect becomes_true(5s, () => not text_of(tab, ".caption p").contains("whistle"))
+  expect not becomes_true(30s, () => text_of(tab, ".caption p").contains("whistle"))
 }
