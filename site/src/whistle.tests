@@ -252,3 +252,27 @@ test "on a paused plaza, the whistle's caption replaces a new one, and doesn't c
   expect becomes_true(5s, () => not text_of(tab, ".caption p").contains("whistle"))
   expect not becomes_true(30s, () => text_of(tab, ".caption p").contains("whistle"))
 }
+
+// B. Novak's turn is the newest caption, and an attendant may be waiting too.
+test "in whatever order the keys come, a paused plaza shows no door or turn that they've ended" {
+  set_time_limit(10m)
+  keys = each("k w", "w k", "w k k k", "d k w escape", "w r k escape k", "k r escape w")
+  tab = tune_in_to_museum()
+  tab.click("Wide")
+  expect becomes_true(15s, () => text_of(tab, ".caption p").starts_with("Back to B. Novak"))
+  tab.resize(1040, 692)
+  wait(500ms)
+  before = doors_drawn_open(tab)
+  for name in keys.split(' ') { tab.press(name) }
+  wait(1s)
+  expect text_of(tab, ".on-air") == "Paused"
+  expect text_of(tab, ".caption p").starts_with("There's the whistle!")
+  drawn_open = doors_drawn_open(tab)
+  expect drawn_open.size < before.size
+    and text_of(tab, ".census").ends_with(" {drawn_open.size.with_noun("door", "doors")} held")
+
+  // Nor does a door open again to finish its swing.
+  tab.set_frame_rate(20)
+  tab.press("k")
+  expect not becomes_true(1s, () => doors_drawn_open(tab).size > drawn_open.size)
+}
