@@ -48,6 +48,7 @@ It's written in Stet, whose pages are experimental, and it has been tried only i
 - **None of its holds gets an automatic replay,** whether that ended before the whistle or after. R and Watch still play it.
 - **An attendant who's waiting stays there,** and a hold that's started afterward begins an ordinary chain.
 - **It's available whenever a chain is running that hasn't had it,** except during a replay. It works on a paused plaza, and leaves it paused. Its button fits from 320 px up.
+- **A paused plaza shows it at once.** The doors that it shuts are drawn shut, unless somebody is going through, and its caption replaces any other, however new. Nobody moves.
 - **A game without the whistle plays out as if there were none.**
 
 ## Where the brief was open
@@ -58,7 +59,8 @@ It's written in Stet, whose pages are experimental, and it has been tried only i
 - **A door is left for the viewer's stranger from the eye contact on.** It's the nearest shut one that they can reach, allowing for the longest wait in the lobby until they're in. If the viewer opens it, another is left. When there aren't enough, whoever is in sooner comes first.
 - **Eye contact is between the holder and the intended runner.** It's judged along the line from the runner to the doorway, though the holder stands to one side. The statue, the kiosk, the balloon seller, the duck and flying pigeons block it, and people don't. If it breaks, the whole pack is let off. Once the runner is in, the holder waits for the rest.
 - **The whistle doesn't stop a hold that has a runner,** since no holder can let go until their runner arrives or the eye contact breaks. That hold runs its course, its pack can still form, and its jogs count. Those who get in owe nothing, and no door is left for the stranger. The chain is listed as running and whistled until its last door shuts, and the card comes on that tick.
-- **The whistle is announced as any news is,** once the caption before has had 1.5 seconds of the plaza's time, so on a paused plaza it may wait for Resume. It shares a caption with the summing up if that's ready, and doesn't wait for it. A stranger whose door it shuts before their turn was announced gets no caption.
+- **The whistle is announced as any news is,** once the caption before has had 1.5 seconds of the plaza's time, or as soon as the plaza is paused. It shares a caption with the summing up if that's ready, and doesn't wait for it. A stranger whose door it shuts before their turn was announced gets no caption.
+- **A pause finishes the swing of every door that's shutting,** whether or not the whistle shut it.
 - **A chain that ended before the whistle hasn't had it,** so it keeps its automatic replay, which hides any card for a while.
 - **The plaza waits during a replay,** which ends on a freeze frame of one second.
 - **The summing up** waits, as any caption does, until the one before has had 1.5 seconds, and also while choosing hides the card. If a cut-off ends a chain, one caption gives both. Another race's news doesn't interrupt it, though a stranger's turn or the viewer's own move can.

@@ -92,7 +92,7 @@ fn draw_live(brush: Brush) {
   time = studio.time()
   target = @pointer.map(pixel => target_at(pixel)) else Target.nothing
   scene.through(brush, framing.lens, () => {
-    scene.draw(brush, framing.lens, square, time, () => {
+    scene.draw(brush, framing.lens, square, time, studio.paused_at, () => {
       lanes.draw_below(brush, square, time, studio.gallery.featured?.hold.run.door)
       aiming.draw_below(brush, square, time, target)
     })
@@ -128,5 +128,5 @@ fn draw_subject(brush: Brush, width: F64, height: F64) {
   id = studio.close_up else return
   square = studio.covered.plaza()
   close = Lens { shot: close_shot(figures.position(square, id, studio.time()), 8.0), width, height }
-  scene.through(brush, close, () => scene.draw(brush, close, square, studio.time(), () => {}))
+  scene.through(brush, close, () => scene.draw(brush, close, square, studio.time(), studio.paused_at, () => {}))
 }

@@ -19,6 +19,9 @@ var commentary = Booth(warm_up_time)
 // How far the picture has got from the tick before the plaza's latest, from 0 to 1.
 var fraction = 0.0
 
+// The latest tick at which the plaza was paused.
+pub var paused_at: Int? = none
+
 pub var on_air = Transport()
 pub var replays_by_itself = true
 
@@ -96,6 +99,14 @@ pub fn apply(step: Step) {
   @covered.apply(step)
   @gallery.follow(@covered)
   @commentary.follow(@covered, @gallery)
+  settle_if_paused()
+}
+
+// A door's swing and a caption's wait both take the plaza's time, and a paused one has none to give.
+fn settle_if_paused() {
+  if not @on_air.is_plaza_paused { return }
+  @paused_at = @covered.plaza().now
+  @commentary.cut_to_whistle(@covered, @gallery)
 }
 
 pub fn show(filed: Result) { @on_air.show(filed) }
@@ -116,4 +127,7 @@ pub fn close_card() { @closed_card = @covered.chains.full_time?.chain }
 
 pub fn set_replays_by_itself(is_on: Bool) { @replays_by_itself = is_on }
 
-pub fn toggle_pause() { @on_air.toggle_pause() }
+pub fn toggle_pause() {
+  @on_air.toggle_pause()
+  settle_if_paused()
+}

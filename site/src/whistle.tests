@@ -220,7 +220,7 @@ fn pause_and_look(tab: BrowserTab) {
 fn doors_drawn_open(tab: BrowserTab) -> List<Int> {
   List.filled_by(layout.door_count, id => id).filter(id => {
     at = layout.doorway(id)
-    tab.color_at(css(".stage > canvas"), 20.0 + at.x * 10.0, 125.0 + at.y * 5.6)
+    tab.color_at(css(".stage > canvas"), 20.0 + at.x * 10.0, 130.0 + at.y * 5.6)
       == TestColor { r: 255, g: 201, b: 77, a: 255 }
   })
 }

@@ -43,7 +43,10 @@ pub fn Booth.new(now: Int) -> Booth {
 pub fn Booth.follow(edit self, covered: Coverage, gallery: Director) {
   @take_notes(covered)
   now = covered.plaza().now
-  if now < @since + shortest_caption { return }
+  backlog = @backlog(covered)
+
+  // Only one paused whistle after another could put a stranger's news off for so long.
+  if now < @since + shortest_caption and time_left(backlog, now) > 1 { return }
   is_read = now >= @since + reading_time(@caption)
   is_news_due = gallery.featured is some(race) and cues.is_news_due(race)
   may_change_topic = is_read and @replies.is_empty() and not is_news_due
@@ -51,9 +54,9 @@ pub fn Booth.follow(edit self, covered: Coverage, gallery: Director) {
   // A chain is summed up only once, so routine news from the others doesn't cut that short. Those
   // who found nobody wait too, while there's still time for another caption before theirs.
   is_summing_up = not is_read and @mentions.get(:full_time)?.tick == @since
-  can_wait = @gave_up.all(offer => now + shortest_caption < offer.until + longest_wait)
+  can_wait = time_left(backlog, now) > shortest_caption
 
-  for cue in cues.all(covered, gallery, @backlog(covered)) {
+  for cue in cues.all(covered, gallery, backlog) {
     if is_summing_up and cue.topic is :broken | :passed_on | :wave | :arrival { continue }
     if is_summing_up and cue.topic == :found_nobody and can_wait { continue }
     if (cue.topic.is_urgent or may_change_topic) and @is_fresh(cue.topic, covered) {
@@ -63,6 +66,18 @@ pub fn Booth.follow(edit self, covered: Coverage, gallery: Director) {
 
   @is_behind = false
   if is_read and not @replies.is_empty() { @speak_next(now) }
+}
+
+// Announces any new whistle at once, for a plaza whose clock has stopped.
+pub fn Booth.cut_to_whistle(edit self, covered: Coverage, gallery: Director) {
+  cue = cues.all(covered, gallery, @backlog(covered)).first_where(it => it.announces_whistle)
+  @raise(cue else return, covered)
+}
+
+// How many ticks there are left in which to give the oldest news of a stranger.
+fn time_left(backlog: Backlog, now: Int) -> Int {
+  ticks = backlog.turns.map(offer => offer.since) + backlog.gave_up.map(offer => offer.until)
+  (ticks.min() else now) + longest_wait - now
 }
 
 fn Booth.take_notes(edit self, covered: Coverage) {
@@ -86,7 +101,7 @@ fn Booth.unsaid_summary(self, covered: Coverage) -> FullTime? {
 
 fn Booth.backlog(self, covered: Coverage) -> Backlog {
   Backlog {
-    announced: @mentions.get(:their_turn)?.tick else -1,
+    turns: cues.turns_since(@mentions.get(:their_turn)?.tick else -1, covered),
     gave_up: @gave_up,
     summary: if @held_up.is_empty() { @unsaid_summary(covered) } else { @held_up[0] },
     is_whistle_news: @begun_by_whistle < covered.chains.begun_by_whistle,

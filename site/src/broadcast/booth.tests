@@ -277,6 +277,27 @@ test "the news of M. Patel shares a summing up that's due, and lets one that's u
   expect shared > 0 and waited > 0
 }
 
+test "the news of M. Patel is in time, however many paused whistles cut in before it" {
+  var show = before_patel_gives_up(1)
+  gave_up = show.covered.plaza().now + 1
+
+  // The viewer pauses, starts a hold, whistles and resumes, every second from the tick of the news.
+  show.box.since = show.covered.plaza().now
+  show.apply(:tick)
+  var lines = List<(Int, Text)>()
+  for _ in 0..8 {
+    id = show.covered.plaza().doors.find_where(state => state is :shut(_, _)) else break
+    start_hold(edit show.covered, id)
+    show.covered.apply(:whistle)
+    show.box.cut_to_whistle(show.covered, show.gallery)
+    expect show.box.caption.text.contains("There's the whistle!")
+    lines.append([(show.box.since, copy show.box.caption.text)] + show.listen(1))
+  }
+
+  news = lines.filter(line => line.1.contains("M. Patel found nobody"))
+  expect news.size == 1 and news[0].0 <= gave_up + 5 * ticks_per_second
+}
+
 // What a viewer is waiting to hear about their strangers, from the ticket's words. It goes only by
 // the viewer's moves, the plaza and the captions. Each map has the tick at which the news broke.
 data Listener {

@@ -57,8 +57,7 @@ pub data Cue {
 
 // The news that has to be given once, and hasn't been yet.
 pub data Backlog {
-  // The strangers' turns have been announced up to this tick.
-  announced: Int,
+  turns: List<Offer>,
   gave_up: List<Offer>,
   summary: FullTime?,
   is_whistle_news: Bool,
@@ -75,7 +74,14 @@ pub fn all(covered: Coverage, gallery: Director, backlog: Backlog) -> List<Cue> 
   }
 
   square = covered.plaza()
-  var cues = turns_since(backlog.announced, covered) + summing_up(covered, gallery, backlog)
+  var cues = List<Cue>()
+
+  // One cue names them all, so that none has to wait.
+  if not backlog.turns.is_empty() {
+    cues.push(Cue { topic: :their_turn, who: holders_of(backlog.turns) })
+  }
+
+  cues.append(summing_up(covered, gallery, backlog))
 
   // Those who found nobody share the caption for a turn or a summing up, so that neither waits.
   if not backlog.gave_up.is_empty() {
@@ -103,13 +109,11 @@ spec fn calls_it_over(cues: [Cue]) -> Bool {
   cues.any(cue => cue.topic is :nobody_left | :recovered)
 }
 
-// One cue names them all, so that none has to wait. A turn counts even if it was cut off while the
-// last caption was up.
-fn turns_since(tick: Int, covered: Coverage) -> List<Cue> {
+// A turn counts even if it was cut off while the last caption was up.
+pub fn turns_since(tick: Int, covered: Coverage) -> List<Offer> {
   offers = covered.results.map(filed => filed.race.hold.offer)
     + covered.plaza().doors.filter_map(state => state.offer())
-  turns = offers.filter(offer => offer.is_strangers_turn and offer.since > tick)
-  if turns.is_empty() { [] } else { [Cue { topic: :their_turn, who: holders_of(turns) }] }
+  offers.filter(offer => offer.is_strangers_turn and offer.since > tick)
 }
 
 fn holders_of(offers: [Offer]) -> Text {

@@ -5,7 +5,7 @@ import ./replay { Replay }
 
 pub type Transport {
   pub readonly showing: Replay? = none,
-  is_plaza_paused: Bool = false,
+  pub readonly is_plaza_paused: Bool = false,
   is_replay_paused: Bool = false,
 }
 

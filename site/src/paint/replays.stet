@@ -31,7 +31,7 @@ pub fn draw(brush: Brush, showing: Replay, width: F64, height: F64) {
 fn film(brush: Brush, lens: Lens, showing: Replay, annotate: fn()) {
   square = showing.plaza()
   scene.through(brush, lens, () => {
-    scene.draw(brush, lens, square, showing.time, () => {
+    scene.draw(brush, lens, square, showing.time, none, () => {
       lanes.draw_below(brush, square, showing.time, showing.race.hold.run.door)
     })
 

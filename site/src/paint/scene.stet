@@ -28,8 +28,9 @@ pub fn through(brush: Brush, lens: Lens, draw: fn()) {
   })
 }
 
-// `paint_ground` adds whatever belongs under people's feet.
-pub fn draw(brush: Brush, lens: Lens, square: Plaza, time: F64, paint_ground: fn()) {
+// Doors that were let go by the tick `paused_at` have finished swinging shut. `paint_ground` adds
+// whatever belongs under people's feet.
+pub fn draw(brush: Brush, lens: Lens, square: Plaza, time: F64, paused_at: Int?, paint_ground: fn()) {
   var everyone = figures.all(square, time, lens)
   in_view = Building.all.filter(building => lens.shows(on_stage(building.along(0.5)), 17.0))
   is_close = lens.scale() > 20.0
@@ -47,7 +48,7 @@ pub fn draw(brush: Brush, lens: Lens, square: Plaza, time: F64, paint_ground: fn
 
   for building in in_view { buildings.draw_glass(brush, building) }
   for id, state in square.doors {
-    buildings.draw_door(brush, id, openness(state, id, everyone, time))
+    buildings.draw_door(brush, id, openness(state, id, everyone, time, paused_at))
   }
 
   everyone.retain(figure => not layout.is_indoors(figure.at))
@@ -56,12 +57,16 @@ pub fn draw(brush: Brush, lens: Lens, square: Plaza, time: F64, paint_ground: fn
 }
 
 // A door that nobody is holding is still pushed ajar by whoever goes through it.
-fn openness(state: Door, id: DoorId, everyone: [Figure], time: F64) -> F64 {
+fn openness(state: Door, id: DoorId, everyone: [Figure], time: F64, paused_at: Int?) -> F64 {
   if state.offer() is some(offer) {
     return ((time - F64(offer.since) + 4.0) / 8.0).clamp(0.0, 1.0)
   }
 
-  var widest = if state is :shut(since, _) { 1.0 - (time - F64(since)) / 10.0 } else { 0.0 }
+  var widest = 0.0
+  if state is :shut(since, _) and not (paused_at is some(tick) and since <= tick) {
+    widest = 1.0 - (time - F64(since)) / 10.0
+  }
+
   doorway = layout.doorway(id)
   for figure in everyone {
     widest = max(widest, (0.7 - units.meters_between(figure.at, doorway) * 0.6) * figure.opacity)
