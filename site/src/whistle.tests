@@ -1,7 +1,8 @@
 import test_tabs { BrowserTab, TestColor, becomes_true, css, wait }
 import ./rules/layout { DoorId }
 import ./viewing {
-  click_door, expect_to_fit, text_of, tune_in, tune_in_to_crowd_seven, tune_in_to_game, widths,
+  click_door, expect_to_fit, text_of, tune_in, tune_in_at, tune_in_to_crowd_seven, tune_in_to_game,
+  widths,
 }
 
 with test_tabs
@@ -275,4 +276,38 @@ test "in whatever order the keys come, a paused plaza shows no door or turn that
   tab.set_frame_rate(20)
   tab.press("k")
   expect not becomes_true(1s, () => doors_drawn_open(tab).size > drawn_open.size)
+}
+
+test "all seven chains that one W ends stay listed, until another hold is started" {
+  set_time_limit(5m)
+  tab = tune_in_at("/?crowd=7")
+  for label in ["Auto replay", "Wide", "Pause"] { tab.click(label) }
+  for id in 0..layout.door_count by 2 {
+    click_door(tab, id)
+    tab.press("d")
+  }
+
+  tab.press("k")
+  play_for(tab, 27s)
+  tab.press("w")
+  expect tab.count(css(".chain")) == 7 and tab.count(css(".chain .whistled")) == 7
+  expect listing(tab, 2) == "Full time|Whistled|1 hold · 16 jogs · 0.91 km · 12 wrong buildings"
+  expect listing(tab, 1).starts_with("Full time|Whistled|Best|")
+    and listing(tab, 1).contains("2.59 km")
+  expect card(tab)[0] == "Full time: chain 7"
+
+  tab.click(css("#chain-2 > button"))
+  tab.click("Watch hold 2 of chain 2")
+  expect text_of(tab, ".on-air, .course").starts_with("Replay|Tax Office")
+  tab.press("escape")
+
+  listed = text_of(tab, ".chain")
+  for name in ["d", "escape", "d"] {
+    tab.press(name)
+    expect text_of(tab, ".chain") == listed
+  }
+
+  tab.press("d")
+  expect text_of(tab, ".chain > button b")
+    == "Chain 8|Chain 7|Chain 6|Chain 5|Chain 4|Chain 3|Chain 1"
 }
