@@ -128,5 +128,9 @@ fn draw_subject(brush: Brush, width: F64, height: F64) {
   id = studio.close_up else return
   square = studio.covered.plaza()
   close = Lens { shot: close_shot(figures.position(square, id, studio.time()), 8.0), width, height }
-  scene.through(brush, close, () => scene.draw(brush, close, square, studio.time(), studio.paused_at, () => {}))
+  scene.through(
+    brush,
+    close,
+    () => scene.draw(brush, close, square, studio.time(), studio.paused_at, () => {}),
+  )
 }

@@ -102,7 +102,8 @@ pub fn apply(step: Step) {
   settle_if_paused()
 }
 
-// A door's swing and a caption's wait both take the plaza's time, and a paused one has none to give.
+// A door's swing and a caption's wait both take the plaza's time, and a paused one has none to
+// give.
 fn settle_if_paused() {
   if not @on_air.is_plaza_paused { return }
   @paused_at = @covered.plaza().now

@@ -16,7 +16,10 @@ fn des(text: Str) -> List<Line> { [Line { speaker: :des, text }] }
 pub fn exchange(cue: Cue, turn: Int) -> List<Line> {
   choices = wordings(cue)
   var lines = copy choices[turn % choices.size]
-  if cue.gave_up != "" { lines[0].text = "{cue.gave_up} found nobody. {lines[0].text}" }
+  if cue.gave_up != "" {
+    lines[0].text = "{cue.gave_up} found nobody. {lines[0].text}"
+  }
+
   lines
 }
 

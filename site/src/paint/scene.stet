@@ -30,7 +30,14 @@ pub fn through(brush: Brush, lens: Lens, draw: fn()) {
 
 // Doors that were let go by the tick `paused_at` have finished swinging shut. `paint_ground` adds
 // whatever belongs under people's feet.
-pub fn draw(brush: Brush, lens: Lens, square: Plaza, time: F64, paused_at: Int?, paint_ground: fn()) {
+pub fn draw(
+  brush: Brush,
+  lens: Lens,
+  square: Plaza,
+  time: F64,
+  paused_at: Int?,
+  paint_ground: fn(),
+) {
   var everyone = figures.all(square, time, lens)
   in_view = Building.all.filter(building => lens.shows(on_stage(building.along(0.5)), 17.0))
   is_close = lens.scale() > 20.0
