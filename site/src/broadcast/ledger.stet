@@ -37,6 +37,8 @@ pub type Ledger {
   pub readonly latest_stranger: PersonId? = none,
   // Every result that was ever filed. Only proofs keep this.
   pub readonly filed: ProofOnly<List<Result>> = proof_only([]),
+  // How many chains had ended when the viewer last started a hold. Only proofs keep this too.
+  ended_by_latest_hold: ProofOnly<Int> = proof_only(0),
 }
   // Every chain that has begun is either running or has ended once, and no two have the same
   // number.
@@ -52,6 +54,15 @@ pub type Ledger {
   claim are_remembered(@running, @whistled) and are_remembered(@archive.entries, @whistled)
   // A chain that has ended never changes.
   claim every method { extends(@archive.entries, old @archive.entries) }
+  claim 0 <= @ended_by_latest_hold <= @archive.entries.size
+  claim every method {
+    @ended_by_latest_hold
+      == if @chain_count == old @chain_count {
+        old @ended_by_latest_hold
+      } else {
+        @archive.entries.size
+      }
+  }
 
 pub fn Ledger.new() -> Ledger { Ledger {} }
 
@@ -78,11 +89,25 @@ pub fn Ledger.find(self, number: Int) -> read Chain? {
   @archive.latest.first_where(chain => chain.number == number)
 }
 
+// No whistled chain leaves the list, or loses a hold, before the viewer has started one after its
+// end.
+pub proof fn whistled_chain_stays_listed(chains: Ledger) {
+  claim every chain in chains.running { chains.listed().has(chain.number) }
+  claim every chain in chains.archive.entries[chains.ended_by_latest_hold..] {
+    if chain.is_whistled {
+      chains.listed().has(chain.number)
+        and chains.find(chain.number) is some(found)
+        and identical(found.results, chain.results)
+    }
+  }
+}
+
 // Finds the chain for a hold that has just caught an eye.
 pub fn Ledger.admit(edit self, hold: Hold) -> Origin {
   if hold.offer.holder is :finisher(holder) { return @diary.repayment(holder) }
   @chain_count += 1
   @full_time = none
+  @ended_by_latest_hold = proof_only(@archive.entries.size)
   @latest_stranger = hold.run.runner
   @running.push(Chain { number: @chain_count })
   Origin { chain: @chain_count }
