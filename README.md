@@ -45,6 +45,7 @@ It's written in Stet, whose pages are experimental, and it has been tried only i
 - **Whoever owes a door for such a chain is let off,** the viewer's stranger included, and a finisher who has a door open for nobody shuts it.
 - **Anyone in a lobby still comes out by its door,** in their own time. The card doesn't wait for them.
 - **The chain keeps its figures, and can be the best.** Its card and its line in the list say "Whistled", and the commentators announce the whistle.
+- **It stays in the list, with its bracket,** until the viewer starts a hold after it has ended. From then on it's kept only if it's among the latest five or is the best.
 - **None of its holds gets an automatic replay,** whether that ended before the whistle or after. R and Watch still play it.
 - **An attendant who's waiting stays there,** and a hold that's started afterward begins an ordinary chain.
 - **It's available whenever a chain is running that hasn't had it,** except during a replay. It works on a paused plaza, and leaves it paused. Its button fits from 320 px up.

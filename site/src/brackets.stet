@@ -28,7 +28,8 @@ pub view Chains() {
       <p class="muted">"Nobody is to blame yet. Each hold that you start begins a chain."</p>
     } else {
       <p class="muted">
-        "Every running chain, the latest five to finish and the best. A reload clears them."
+        "Every running chain, the latest five to finish and the best. "
+        "A whistled one stays at least until your next hold. A reload clears them."
       </p>
     }
     for number in @numbers { <Listing number={number}/> }

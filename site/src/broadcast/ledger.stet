@@ -27,6 +27,9 @@ pub type Ledger {
   // In the order that they began.
   pub readonly running: List<Chain> = [],
   pub readonly archive: Archive = Archive(),
+  // The whistled chains that have ended since the viewer last started a hold. One whistle can end
+  // more than the archive keeps.
+  just_whistled: List<Chain> = [],
   pub readonly chain_count: Int = 0,
   // How many chains had begun at the latest whistle.
   pub readonly begun_by_whistle: Int = 0,
@@ -37,8 +40,8 @@ pub type Ledger {
   pub readonly latest_stranger: PersonId? = none,
   // Every result that was ever filed. Only proofs keep this.
   pub readonly filed: ProofOnly<List<Result>> = proof_only([]),
-  // How many chains had ended when the viewer last started a hold. Only proofs keep this too.
-  ended_by_latest_hold: ProofOnly<Int> = proof_only(0),
+  // The chains that had ended when the viewer last started a hold. Only proofs keep this too.
+  ended_by_latest_hold: ProofOnly<List<Chain>> = proof_only([]),
 }
   // Every chain that has begun is either running or has ended once, and no two have the same
   // number.
@@ -54,14 +57,13 @@ pub type Ledger {
   claim are_remembered(@running, @whistled) and are_remembered(@archive.entries, @whistled)
   // A chain that has ended never changes.
   claim every method { extends(@archive.entries, old @archive.entries) }
-  claim 0 <= @ended_by_latest_hold <= @archive.entries.size
+  // A whistled chain is kept from its end to the viewer's next hold, and then it's up to the
+  // archive.
+  claim are_whistled_since(@just_whistled, @archive.entries, @ended_by_latest_hold.size)
   claim every method {
-    @ended_by_latest_hold
-      == if @chain_count == old @chain_count {
-        old @ended_by_latest_hold
-      } else {
-        @archive.entries.size
-      }
+    is_new_hold = @chain_count != old @chain_count
+    @ended_by_latest_hold.size
+      == if is_new_hold { @archive.entries.size } else { (old @ended_by_latest_hold).size }
   }
 
 pub fn Ledger.new() -> Ledger { Ledger {} }
@@ -80,11 +82,14 @@ pub fn Ledger.has_had_whistle(self, number: Int) -> Bool {
 
 // The numbers of the chains that have a bracket, newest first. So none moves as it ends.
 pub fn Ledger.listed(self) -> List<Int> {
-  (@running.map(chain => chain.number) + @archive.kept()).sorted_by(number => -number)
+  kept = @archive.kept()
+  others = @just_whistled.map(chain => chain.number).filter(number => not kept.has(number))
+  (@running.map(chain => chain.number) + kept + others).sorted_by(number => -number)
 }
 
 pub fn Ledger.find(self, number: Int) -> read Chain? {
   if @running.first_where(chain => chain.number == number) is some(found) { return found }
+  if @just_whistled.first_where(chain => chain.number == number) is some(found) { return found }
   if @archive.best?.number == number { return @archive.best }
   @archive.latest.first_where(chain => chain.number == number)
 }
@@ -93,7 +98,7 @@ pub fn Ledger.find(self, number: Int) -> read Chain? {
 // end.
 pub proof fn whistled_chain_stays_listed(chains: Ledger) {
   claim every chain in chains.running { chains.listed().has(chain.number) }
-  claim every chain in chains.archive.entries[chains.ended_by_latest_hold..] {
+  claim every chain in chains.archive.entries[chains.ended_by_latest_hold.size..] {
     if chain.is_whistled {
       chains.listed().has(chain.number)
         and chains.find(chain.number) is some(found)
@@ -107,7 +112,8 @@ pub fn Ledger.admit(edit self, hold: Hold) -> Origin {
   if hold.offer.holder is :finisher(holder) { return @diary.repayment(holder) }
   @chain_count += 1
   @full_time = none
-  @ended_by_latest_hold = proof_only(@archive.entries.size)
+  @just_whistled.clear()
+  @ended_by_latest_hold = proof_only(@archive.entries)
   @latest_stranger = hold.run.runner
   @running.push(Chain { number: @chain_count })
   Origin { chain: @chain_count }
@@ -157,6 +163,7 @@ pub fn Ledger.follow(edit self, square: Plaza, races: [Race], before: ProofOnly<
     invariant every chain in @running { chain.is_whistled == (chain.number <= @begun_by_whistle) }
     invariant are_remembered(@running, @whistled) and are_remembered(@archive.entries, @whistled)
     invariant every chain in @running { (old @running).any(was => identical(was, chain)) }
+    invariant are_whistled_since(@just_whistled, @archive.entries, @ended_by_latest_hold.size)
     invariant extends(@archive.entries, old @archive.entries)
     invariant are_all_running(@running, races) and is_nobody_forgotten(@running, @diary, square)
 
@@ -170,6 +177,7 @@ pub fn Ledger.follow(edit self, square: Plaza, races: [Race], before: ProofOnly<
       is_whistled: ended.is_whistled,
     }
 
+    if ended.is_whistled { @just_whistled.push(ended) }
     @archive.submit(ended)
   }
 }
@@ -213,7 +221,15 @@ spec fn are_apart(running: [Chain], ended: [Chain], chain_count: Int) -> Bool {
 }
 
 spec fn are_remembered(chains: [Chain], whistled: [Int]) -> Bool {
+  opaque
+
   every chain in chains { chain.is_whistled == whistled.has(chain.number) }
+}
+
+spec fn are_whistled_since(chains: [Chain], ended: [Chain], from: Int) -> Bool {
+  opaque
+
+  0 <= from <= ended.size and identical(chains, ended[from..].filter(chain => chain.is_whistled))
 }
 
 pub spec fn extends(ended: [Chain], earlier: [Chain]) -> Bool {

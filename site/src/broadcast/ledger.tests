@@ -258,21 +258,14 @@ test "in a busy game, the chains agree with a slow model after every step" {
   var covered = Coverage(Plaza(u32(seed)))
   var model = Model {}
   var ended = List<Chain>()
-  var most_at_once = 0
+  var most_at_once = 0, ended_by_latest_hold = 0
   for turn in 0..7000 {
     before = copy covered.plaza()
     dice = Luck { bits: u32(seed) }.mixed_with(turn)
     step = if dice.chance(5, whistle_odds) { Step.whistle } else { viewers_move(before, dice) }
-    if step is :whistle {
-      model.whistle(before)
-
-      // One whistle can end more chains than the five that are kept.
-      over = covered.chains.running.filter(it => not model.is_running(it.number))
-      for chain in over[..max(over.size - 5, 0)] {
-        ended.push(Chain { ..chain, is_whistled: true })
-      }
-    }
-
+    if step is :whistle { model.whistle(before) }
+    if step is :catch_eye(_, _) { ended_by_latest_hold = ended.size }
+    was_running = covered.chains.running.map(it => it.number)
     covered.apply(step)
     model.see(before, covered.plaza())
     expect every id, someone in covered.plaza().people {
@@ -285,9 +278,19 @@ test "in a busy game, the chains agree with a slow model after every step" {
     expect running.all(it => it.figures(covered.races) == model.figures.get(it.number))
     expect running.all(it => it.is_whistled == model.whistled.has(it.number))
     expect covered.races.all(it => model.causes.get(it.number) == some(it.origin.cause))
-    for chain in covered.chains.archive.latest {
-      if not ended.any(it => it.number == chain.number) { ended.push(chain) }
+    for number in was_running.filter(it => not model.is_running(it)) {
+      ended.push(covered.chains.find(number) else panic("it was never seen to end"))
     }
+
+    var listed = Set.of(running.map(it => it.number))
+    if covered.chains.archive.best is some(best) { listed.add(best.number) }
+    for at, chain in ended {
+      is_just_whistled = at >= ended_by_latest_hold and model.whistled.has(chain.number)
+      if at >= ended.size - 5 or is_just_whistled { listed.add(chain.number) }
+    }
+
+    expect covered.chains.listed().size == listed.size
+      and covered.chains.listed().all(number => listed.has(number))
   }
 
   expect most_at_once > 3 and covered.plaza().is_calm() and ended.size == model.figures.size
