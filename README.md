@@ -32,7 +32,7 @@ It's written in Stet, whose pages are experimental, and it has been tried only i
 - **The same crowd and the same holds play out the same,** whatever the viewer follows or watches.
 - **The tally** is for the featured hold's chain, or else the newest running one.
 - **The card at full time** names whoever has the most distance, and a tie goes to the first to set off. The best chain has the most distance above zero, and a tie stays with the first to finish. The card never stops the plaza or hides a door. It stays until it's closed, another hold is started or a newer card replaces it.
-- **Each running chain, the latest five to finish and the best have a bracket,** whose ended holds can all be watched, until a reload.
+- **Each running chain, the latest five to finish and the best have a bracket,** whose ended holds can all be watched, until a reload. So does a whistled one, for as long as it's listed.
 - **A click on a person follows them when no attendant is waiting,** and F follows the latest stranger. They keep the close-up and a name tag, and a panel gives their five latest jogs and the holders to blame for the newest.
 - **A stranger whose turn it is gets the close-up and a tag** while they look for a runner, unless someone else is being followed.
 - **A replay hides** the tally, the card and all that goes with following. Choosing a stranger hides the card.
@@ -45,11 +45,11 @@ It's written in Stet, whose pages are experimental, and it has been tried only i
 - **Whoever owes a door for such a chain is let off,** the viewer's stranger included, and a finisher who has a door open for nobody shuts it.
 - **Anyone in a lobby still comes out by its door,** in their own time. The card doesn't wait for them.
 - **The chain keeps its figures, and can be the best.** Its card and its line in the list say "Whistled", and the commentators announce the whistle.
-- **It stays in the list, with its bracket,** until the viewer starts a hold after it has ended. From then on it's kept only if it's among the latest five or is the best.
-- **None of its holds gets an automatic replay,** whether that ended before the whistle or after. R and Watch still play it.
+- **The chain stays in the list, with its bracket,** until the viewer starts a hold after it has ended. From then on it's kept only if it's among the latest five or is the best.
+- **None of the chain's holds gets an automatic replay,** whether that ended before the whistle or after. R and Watch still play it.
 - **An attendant who's waiting stays there,** and a hold that's started afterward begins an ordinary chain.
 - **It's available whenever a chain is running that hasn't had it,** except during a replay. It works on a paused plaza, and leaves it paused. Its button fits from 320 px up.
-- **A paused plaza shows it at once.** The doors that it shuts are drawn shut, unless somebody is going through, and its caption replaces any other, however new. Nobody moves.
+- **A paused plaza shows the whistle at once.** The doors that it shuts are drawn shut, unless somebody is going through, and its caption replaces any other, however new. Nobody moves.
 - **A game without the whistle plays out as if there were none.**
 
 ## Where the brief was open
@@ -121,15 +121,17 @@ Which doors are in a stranger's reach is only tested. So is that the door left f
 - A chain's four figures are exactly the totals of its own holds, whether ended or running. Whether a jogger wanted the building, which decides the count of wrong buildings, is only tested.
 - A chain ends as soon as none of its holds is running, and nobody is jogging for it, owes a door for it or has one open for it, and no sooner. So none is running on a calm plaza. Each ends once, and never changes afterward.
 - The most put-upon has the most distance in the chain, and a tie goes to the first to set off. Nobody is named if no one has any distance.
-- The finished chains that are kept are the latest five and the best. The best has the most distance above zero, and a tie stays with the first to finish.
+- The finished chains that are kept are the latest five, the best and the whistled ones that have ended since the viewer's last hold began. The best has the most distance above zero, and a tie stays with the first to finish.
 - Keeping the chains changes nothing in the plaza. That following and watching don't either is only tested.
 
-**The whistle** (`rules/plaza.stet` and `broadcast/coverage.stet`)
+**The whistle** (`rules/plaza.stet`, `studio.stet`, and `coverage.stet`, `director.stet` and `ledger.stet` in `broadcast/`)
 
 - No new hold ever begins in a chain that has had it. All that's proved of chains above still holds, so that chain ends once, with its exact figures, and can be the best.
 - It applies to every chain and hold that's running when it's blown, and to no others. So a chain that begins afterward is an ordinary one.
 - Straight after it, nobody owes a door, no finisher has one open for nobody, and no door is left for a stranger. It moves nobody, and stops no jog, no hold that has a runner and no attendant.
 - A chain that has had it runs only while one of its holds does.
+- The passing of time never starts a replay of that chain's holds. That other chains do get their automatic replays is only tested.
+- That chain stays in the list, with all its holds, until the viewer starts a hold after its end. That the page draws that list, with its brackets, is only tested.
 - Whoever it lets off keeps their lobby spot and their time for leaving. That they walk out by the door is only tested.
 
 ## What's only tested
@@ -139,9 +141,9 @@ Which doors are in a stranger's reach is only tested. So is that the door left f
 - How bodies move: that only joggers go faster than a walk, that those in the wrong building wait inside, spread along the window, and that nobody goes in or out except by a door.
 - The five distances to beat, and how the other four records' figures are worked out from a race.
 - The words and figures made from a result: its row, the scoreboard during its replay, and the captions' facts. Also the captions for a stranger's turn and for their finding nobody, which a slow model checks after every step of busy games.
-- What's shown of a chain: which one the tally has, the card and when it's up, the summing up, the list and the brackets. Also that no door is behind the card, and all of following: who has the close-up and a tag, the panel, and the order of Escape. A slow model checks the chains' figures, causes and endings after every step of four busy games, each with and without whistles.
-- When the whistle is available, its captions, and that the card and the list say "Whistled". That a game without it plays as before is tested by the figures of two whole games.
-- The page itself: clicks, keys, the camera, which result each Watch button plays, the replay's pacing and that it ends, the layout at each width, and that speech bubbles keep clear. Tests check where the figures stand, and a few pixels of the doors and the track. The rest of the artwork was only looked at.
+- What's shown of a chain: which one the tally has, the card and when it's up, the summing up, the list and the brackets. Also that no door is behind the card, and all of following: who has the close-up and a tag, the panel, and the order of Escape. A slow model checks the chains' figures, causes, endings and list after every step of four busy games, each with and without whistles.
+- When the whistle is available, its captions, what a paused plaza shows of it, and that the card and the list say "Whistled". That a game without it plays as before is tested by the figures of two whole games.
+- The page itself: clicks, keys, the camera, which result each Watch button plays, the replay's pacing and that it ends, the layout at each width, and that speech bubbles keep clear. A narrower window stands in for a scroll bar. Tests check where the figures stand, and a few pixels of the doors and the track. The rest of the artwork was only looked at.
 
 That the coverage starts on a calm plaza is checked at run time.
 
