@@ -2,33 +2,27 @@
 // where anybody happens to walk.
 import ./broadcast/camera { Lens, on_stage, wide_shot }
 import ./broadcast/coverage { Coverage }
+import ./broadcast/helpers
 import ./broadcast/picking
 import ./broadcast/race { Race }
 import ./rules/cast { PersonId }
 import ./rules/layout { DoorId }
+import ./rules/opening
 import ./rules/plaza { Plaza, Refusal }
-import ./rules/units { Point, ticks_per_second }
-import ./studio { warm_up_time }
+import ./rules/units { Point }
 
 // Any number should do.
 pub const crowd: u32 = 1
 
-// The page's plaza after a second on the air, when this door has just been clicked.
+// The page's game, when its first move has been to click this door.
 pub fn with_door_open(id: DoorId) -> Coverage {
-  var square = Plaza(crowd)
-  square.leave_alone(warm_up_time + ticks_per_second)
-  var covered = Coverage(square)
+  var covered = Coverage(opening.at_first_move(crowd))
   covered.apply(:open(id))
   covered
 }
 
 // The same, once the viewer has gone on to pick the farthest stranger.
-pub fn with_farthest_picked(id: DoorId) -> Coverage {
-  var covered = with_door_open(id)
-  farthest = covered.plaza().candidates(id).last() else panic("nobody is in sight")
-  covered.apply(:catch_eye(id, farthest))
-  covered
-}
+pub fn with_farthest_picked(id: DoorId) -> Coverage { helpers.page_game(crowd, id) }
 
 pub fn find_door(suits: fn(DoorId) -> Bool) -> DoorId {
   for id in 0..layout.door_count {

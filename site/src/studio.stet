@@ -6,15 +6,13 @@ import ./broadcast/director { Director }
 import ./broadcast/race { Result }
 import ./broadcast/transport { Transport }
 import ./rules/cast { PersonId }
+import ./rules/opening
 import ./rules/plaza { Plaza, Step }
 import ./rules/units { ticks_per_second }
 
-// The crowd starts out scattered at random, so it gets a while to find its feet.
-pub const warm_up_time = 40 * ticks_per_second
-
-pub var covered = Coverage(opening_plaza())
+pub var covered = Coverage(opening.plaza_for(requested_crowd() else u32(Random.below(1_000_000))))
 pub var gallery = Director {}
-var commentary = Booth(warm_up_time)
+var commentary = Booth(opening.warm_up_time)
 
 // How far the picture has got from the tick before the plaza's latest, from 0 to 1.
 var fraction = 0.0
@@ -71,12 +69,6 @@ fn requested_crowd() -> u32? {
   address = Window.address()
   number = try url.find_param(try url.parse(address)?.query, "crowd")
   u32.wrap(try number.to_int())
-}
-
-fn opening_plaza() -> Plaza {
-  var square = Plaza(requested_crowd() else u32(Random.below(1_000_000)))
-  square.leave_alone(warm_up_time)
-  square
 }
 
 // The moment that the live picture shows, in ticks.

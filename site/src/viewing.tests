@@ -2,6 +2,7 @@
 import test_tabs { BrowserTab, css, open_tab, wait }
 import ./rehearsal
 import ./rules/layout { DoorId }
+import ./rules/opening
 import ./rules/units { Point }
 
 // In this window the canvas is 1040 by 520, so the wide shot has ten pixels to the meter.
@@ -9,7 +10,7 @@ pub fn tune_in_at(address: Str) -> BrowserTab {
   tab = open_tab(address)
   tab.resize(1040, 692)
   tab.set_frame_rate(4)
-  wait(1s)
+  wait(1s * opening.seconds_to_first_move)
   tab
 }
 

@@ -4,6 +4,7 @@ import ../rules/run { Run }
 import ../rules/units { point }
 import ./race { Origin, Race, Result }
 import ../rules/layout { DoorId }
+import ../rules/opening
 import ../rules/plaza { Plaza }
 import ./coverage { Coverage }
 import ./tape { Recorder }
@@ -29,11 +30,9 @@ pub fn false_start(edit covered: Coverage, id: DoorId) {
   while covered.plaza().flock.is_flying(covered.plaza().now) { covered.apply(:tick) }
 }
 
-// The page with this crowd, when this door has been clicked after a second, and D pressed.
+// The page with this crowd, when its first moves have been to click this door and press D.
 pub fn page_game(crowd: u32, id: DoorId) -> Coverage {
-  var square = Plaza(crowd)
-  square.leave_alone(41 * units.ticks_per_second)
-  var covered = Coverage(square)
+  var covered = Coverage(opening.at_first_move(crowd))
   start_hold(edit covered, id)
   covered
 }

@@ -1,4 +1,5 @@
 import ./finish
+import ./opening
 import ./run
 import ./units { meters_between, point }
 
@@ -327,10 +328,9 @@ test "a lone finisher holds a door if one next to theirs is free, whichever othe
   expect square.role_after_debt(runner) is :holding(_)
 }
 
-// The page's plaza after a second on the air, when this door has just been clicked.
+// The page's plaza, when its first move has been to click this door.
 fn on_the_air(crowd: u32, id: DoorId) -> Plaza {
-  var square = Plaza(crowd)
-  square.leave_alone(41 * ticks_per_second)
+  var square = opening.at_first_move(crowd)
   square.apply(:open(id))
   square
 }
