@@ -2,24 +2,55 @@ import ../rules/cast { PersonId }
 import ../rules/layout
 import ../rules/luck { Luck }
 import ../rules/plaza { Plaza, Step }
-import ./helpers { crowd_seven, opening_heat, page_game, start_hold }
+import ./helpers { Game, crowd_seven, false_start, opening_heat, page_game, start_hold }
 
-// Each caption of five minutes' broadcast, and the tick at which it went up.
-fn transcript(seed: u32) -> List<(Int, Text)> {
-  var covered = opening_heat(seed, 2), gallery = Director {}, box = Booth(-100)
-  var lines = List<(Int, Text)>()
-  for now in 0..6000 {
-    gallery.follow(covered)
-    box.follow(covered, gallery)
-    if box.since == now { lines.push((now, box.caption.text)) }
-    covered.apply(:tick)
+// The coverage, the director and the booth, stepped together as the page steps them.
+data Broadcast {
+  covered: Coverage,
+  gallery: Director = Director {},
+  box: Booth = Booth(-100),
+  is_paused: Bool = false,
+  // The captions that have gone up since `listen` was last called, each with its tick.
+  unheard: List<(Int, Text)> = [],
+}
+
+// The booth comes on the air just after the latest step, as if it had seen that one.
+fn Broadcast.new(take covered: Coverage) -> Broadcast {
+  var show = Broadcast { covered }
+  show.catch_up()
+  show
+}
+
+Broadcast is Game {
+  fn square(self) -> read Plaza { @covered.plaza() }
+
+  fn play(edit self, step: Step) {
+    @covered.apply(step)
+    @catch_up()
   }
+}
 
-  lines
+fn Broadcast.catch_up(edit self) {
+  shown = (@box.since, copy @box.caption)
+  @gallery.follow(@covered)
+  @box.follow(@covered, @gallery)
+  if @is_paused { @box.cut_to_whistle(@covered, @gallery) }
+  if (@box.since, @box.caption) != shown { @unheard.push((@box.since, @box.caption.text)) }
+}
+
+// Lets this many seconds pass, and gives the captions that haven't been given yet.
+fn Broadcast.listen(edit self, seconds: Int = 0) -> List<(Int, Text)> {
+  for _ in 0..seconds * ticks_per_second { @play(:tick) }
+  replace(edit @unheard, [])
+}
+
+fn times_said(lines: [(Int, Text)], words: Str) -> Int {
+  lines.count(line => line.1.contains(words))
 }
 
 test "the commentary tells the story in order, at a pace that can be read" {
-  lines = transcript(1)
+  var show = Broadcast(opening_heat(1, 2))
+  lines = show.listen(300)
   beats = ["Eye contact!", "Here's the wave!", "Denied.", "is through in", "peace returns"]
   places = beats.filter_map(beat => lines.find_where(line => line.1.contains(beat)))
   expect places.size == beats.size and places == places.sorted()
@@ -33,28 +64,26 @@ test "the commentary tells the story in order, at a pace that can be read" {
 test "each stranger whom the viewer picked is named once, within five seconds of opening a door" {
   set_time_limit(120s)
   (seed, door_total) = (each(1, 2, 3), each(1, 5, 14))
-  var covered = opening_heat(u32(seed), 2), gallery = Director {}, box = Booth(-100)
+  var show = Broadcast(opening_heat(u32(seed), 2))
   for more in 1..door_total {
     id = (2 + more * 3) % layout.door_count
-    covered.apply(:open(id))
-    covered.apply(:catch_eye(id, covered.plaza().candidates(id)[0]))
+    show.play(:open(id))
+    show.play(:catch_eye(id, show.square().candidates(id)[0]))
   }
 
-  var waiting = covered.races.map(race => race.hold.run.runner)
+  var waiting = show.covered.races.map(race => race.hold.run.runner)
   var unnamed = List<(PersonId, Int)>(), named = 0
   for now in 1..=70 * ticks_per_second {
-    covered.apply(:tick)
-    gallery.follow(covered)
-    box.follow(covered, gallery)
-    people = covered.plaza().people
+    show.play(:tick)
+    people = copy show.square().people
     for id in waiting {
       if people[id].role is :holding(_) { unnamed.push((id, now)) }
     }
 
     waiting.retain(id => people[id].role is :jogging(_) | :finished(_))
-    if box.since == now and box.caption.text.contains("it's now their turn") {
-      expect not unnamed.is_empty()
-        and unnamed.all(it => box.caption.text.contains(cast.name(it.0)))
+    for (_, caption) in show.listen() {
+      if not caption.contains("it's now their turn") { continue }
+      expect not unnamed.is_empty() and unnamed.all(it => caption.contains(cast.name(it.0)))
       named += unnamed.size
       unnamed.clear()
     }
@@ -62,8 +91,9 @@ test "each stranger whom the viewer picked is named once, within five seconds of
     expect unnamed.all(it => now < it.1 + 5 * ticks_per_second)
   }
 
-  got_in =
-    covered.results.count(filed => filed.race.is_viewers() and filed.race.ending == :everyone_in)
+  got_in = show.covered.results.count(
+    filed => filed.race.is_viewers() and filed.race.ending == :everyone_in
+  )
   expect named * 2 >= got_in
 }
 
@@ -71,14 +101,11 @@ test "the finalists are said to be at the doors only when nobody is jogging, and
   set_time_limit(120s)
   var times = 0
   for id in 0..layout.door_count {
-    var covered = opening_heat(u32(id), id), gallery = Director {}, box = Booth(-100)
-    while not covered.plaza().is_calm() {
-      covered.apply(:tick)
-      gallery.follow(covered)
-      box.follow(covered, gallery)
-      if box.since == covered.plaza().now
-          and box.caption.text.starts_with("The finalists are at the doors") {
-        expect covered.plaza().joggers() == 0
+    var show = Broadcast(opening_heat(u32(id), id))
+    while not show.square().is_calm() {
+      show.play(:tick)
+      if times_said(show.listen(), "The finalists are at the doors") > 0 {
+        expect show.square().joggers() == 0
         times += 1
       }
     }
@@ -87,27 +114,8 @@ test "the finalists are said to be at the doors only when nobody is jogging, and
   expect times > 2
 }
 
-data Broadcast { covered: Coverage, gallery: Director = Director {}, box: Booth = Booth(-100) }
-
-fn Broadcast.apply(edit self, step: Step) {
-  @covered.apply(step)
-  @gallery.follow(@covered)
-  @box.follow(@covered, @gallery)
-}
-
-// The captions that go up in this many seconds.
-fn Broadcast.listen(edit self, seconds: Int) -> List<(Int, Text)> {
-  var lines = List<(Int, Text)>()
-  for _ in 0..seconds * ticks_per_second {
-    @apply(:tick)
-    if @box.since == @covered.plaza().now { lines.push((@box.since, @box.caption.text)) }
-  }
-
-  lines
-}
-
 test "a chain is summed up once, as soon as the caption before has had its moment" {
-  var show = Broadcast { covered: crowd_seven() }
+  var show = Broadcast(crowd_seven())
   lines = show.listen(200)
   ended = show.covered.chains.full_time?.tick else panic("it isn't over")
   at = lines.find_where(line => line.0 >= ended) else panic("nothing was said")
@@ -119,11 +127,9 @@ test "a chain is summed up once, as soon as the caption before has had its momen
 }
 
 test "a chain that's cut off is summed up in the same breath, and another's news lets that be read" {
-  var show = Broadcast { covered: crowd_seven() }
+  var show = Broadcast(crowd_seven())
   _ = show.listen(each(27, 33, 39, 45))
-  start_hold(edit show.covered, 13)
-  show.gallery.follow(show.covered)
-  show.covered.apply(:crumbs(layout.doorway(13)))
+  false_start(edit show, 13)
   lines = show.listen(12)
   at = lines.find_where(line => line.1.contains("full time")) else panic("it wasn't summed up")
   expect lines[at].1.starts_with("Oh, it's the pigeons! And that's full time for chain 2: 1 hold, ")
@@ -132,35 +138,25 @@ test "a chain that's cut off is summed up in the same breath, and another's news
 }
 
 test "the summing up waits for the card while the viewer is choosing a stranger" {
-  var show = Broadcast { covered: opening_heat(1, 6) }
-  show.covered.apply(:crumbs(layout.doorway(6)))
-  show.covered.apply(:open(0))
+  var show = Broadcast(opening_heat(1, 6))
+  show.play(:crumbs(layout.doorway(6)))
+  show.play(:open(0))
   expect not show.listen(10).any(line => line.1.contains("full time"))
-  show.covered.apply(:dismiss)
+  show.play(:dismiss)
   expect show.listen(2).any(line => line.1.starts_with("That's full time for chain 1"))
 }
 
 // Blows the whistle, and gives the captions from then on.
 fn Broadcast.whistle(edit self, seconds: Int) -> List<(Int, Text)> {
-  since = copy @box.since
-  @apply(:whistle)
-  at_once: List<(Int, Text)> = if @box.since == since {
-    []
-  } else {
-    [(@box.since, @box.caption.text)]
-  }
-
-  at_once + @listen(seconds)
-}
-
-fn times_said(lines: [(Int, Text)], words: Str) -> Int {
-  lines.count(line => line.1.contains(words))
+  _ = @listen()
+  @play(:whistle)
+  @listen(seconds)
 }
 
 test "one caption gives the whistle and the summing up, and none gives the stranger a turn" {
-  var show = Broadcast { covered: page_game(7, 9) }
+  var show = Broadcast(page_game(7, 9))
   _ = show.listen(26)
-  blown = show.covered.plaza().now
+  blown = show.square().now
   lines = show.whistle(60)
   expect lines[0].0 <= blown + shortest_caption
   expect lines[0].1
@@ -170,9 +166,9 @@ test "one caption gives the whistle and the summing up, and none gives the stran
 }
 
 test "a whistle during a race is announced at once, and the chain is summed up when that's over" {
-  var show = Broadcast { covered: crowd_seven() }
+  var show = Broadcast(crowd_seven())
   _ = show.listen(each(0, 1, 8, 20))
-  blown = show.covered.plaza().now
+  blown = show.square().now
   lines = show.whistle(60)
   expect lines[0].0 <= blown + shortest_caption
   expect lines[0].1 == "There's the whistle! Nobody has to pass it on."
@@ -182,35 +178,35 @@ test "a whistle during a race is announced at once, and the chain is summed up w
 }
 
 test "the whistle doesn't wait for the card, and a new hold doesn't lose it" {
-  var show = Broadcast { covered: page_game(7, 9) }
+  var show = Broadcast(page_game(7, 9))
   _ = show.listen(26)
-  show.apply(:open(0))
-  show.covered.apply(:whistle)
-  if each(false, true) { start_hold(edit show.covered, 0) }
+  show.play(:open(0))
+  show.play(:whistle)
+  expect not show.box.caption.text.contains("whistle")
+  if each(false, true) { start_hold(edit show, 0) }
   lines = show.listen(2)
   expect times_said(lines, "There's the whistle!") == 1 and times_said(lines, "full time") == 0
 }
 
 test "a chain that's whistled on the very tick of another's summing up gets its own" {
-  var show = Broadcast { covered: page_game(7, 9) }
+  var show = Broadcast(page_game(7, 9))
   _ = show.listen(26)
-  start_hold(edit show.covered, 0)
-  show.apply(:crumbs(layout.doorway(0)))
-  while not show.box.caption.text.contains("full time for chain 2") { show.apply(:tick) }
+  false_start(edit show, 0)
+  while not show.box.caption.text.contains("full time for chain 2") { show.play(:tick) }
   lines = show.whistle(2)
   expect lines[0].1.starts_with("There's the whistle! That's full time for chain 1")
 }
 
 test "each whistle is announced" {
-  var show = Broadcast { covered: crowd_seven() }
+  var show = Broadcast(crowd_seven())
   expect times_said(show.whistle(5), "There's the whistle!") == 1
-  start_hold(edit show.covered, 13)
+  start_hold(edit show, 13)
   expect times_said(show.whistle(60), "There's the whistle!") == 1
 }
 
 test "M. Patel is said to have found nobody, once, and after the caption for their turn" {
-  var show = Broadcast { covered: page_game(7, 1) }
-  started = copy show.covered.plaza().now
+  var show = Broadcast(page_game(7, 1))
+  started = copy show.square().now
   lines = show.listen(200)
   turn = lines.first_where(line => line.1.contains("their turn")) else panic("there was no turn")
   news = lines.filter(line => line.1.contains("found nobody"))
@@ -219,14 +215,14 @@ test "M. Patel is said to have found nobody, once, and after the caption for the
 }
 
 test "it isn't said of M. Patel if the whistle shuts their door" {
-  var show = Broadcast { covered: page_game(7, 1) }
+  var show = Broadcast(page_game(7, 1))
   expect times_said(show.listen(42), "their turn") == 1
-  expect show.covered.plaza().doors[2] is :offered(_)
+  expect show.square().doors[2] is :offered(_)
   expect times_said(show.whistle(60), "found nobody") == 0
 }
 
 test "it isn't said of B. Novak, who finds a runner, or of the other finishers, who don't all" {
-  var show = Broadcast { covered: page_game(7, 9) }
+  var show = Broadcast(page_game(7, 9))
   lines = show.listen(200)
   expect times_said(lines, "their turn") == 1 and times_said(lines, "found nobody") == 0
   expect times_said(lines, "chain 1: 39 holds, 653 jogs, 26.91 km, 524 wrong buildings") == 1
@@ -234,26 +230,20 @@ test "it isn't said of B. Novak, who finds a runner, or of the other finishers, 
 
 // M. Patel's game, this many ticks before they give up.
 fn before_patel_gives_up(ticks: Int) -> Broadcast {
-  var show = Broadcast { covered: page_game(7, 1) }
+  var show = Broadcast(page_game(7, 1))
   _ = show.listen(41)
-  until = show.covered.plaza().doors[2].offer()?.until else panic("they have no door")
-  while show.covered.plaza().now < until - ticks { show.apply(:tick) }
+  until = show.square().doors[2].offer()?.until else panic("they have no door")
+  while show.square().now < until - ticks { show.play(:tick) }
   show
-}
-
-// Starts a hold, and has the pigeons end its chain.
-fn Broadcast.false_start(edit self) {
-  start_hold(edit @covered, 13)
-  @apply(:crumbs(layout.doorway(13)))
-  while @covered.chains.full_time is none { @apply(:tick) }
 }
 
 test "a summing up that waits for the news of M. Patel is given, even if its card goes meanwhile" {
   var show = before_patel_gives_up(0)
-  while not show.box.caption.text.contains("found nobody") { show.apply(:tick) }
-  show.false_start()
+  while not show.box.caption.text.contains("found nobody") { show.play(:tick) }
+  false_start(edit show, 13)
   expect show.box.caption.text.contains("found nobody")
-  start_hold(edit show.covered, 12)
+  expect times_said(show.listen(), "full time") == 0
+  start_hold(edit show, 12)
   expect times_said(show.listen(10), "full time for chain 2") == 1
 }
 
@@ -261,9 +251,9 @@ test "the news of M. Patel shares a summing up that's due, and lets one that's u
   var shared = 0, waited = 0
   for ticks in 0..70 by 5 {
     var show = before_patel_gives_up(ticks)
-    gave_up = show.covered.plaza().now + ticks
-    show.false_start()
-    lines = [(show.box.since, copy show.box.caption.text)] + show.listen(10)
+    gave_up = show.square().now + ticks
+    false_start(edit show, 13)
+    lines = show.listen(10)
     summed_up = lines.filter(line => line.1.contains("full time for chain 2"))
     news = lines.filter(line => line.1.contains("M. Patel found nobody"))
     expect summed_up.size == 1 and news.size == 1 and news[0].0 < gave_up + 5 * ticks_per_second
@@ -279,27 +269,33 @@ test "the news of M. Patel shares a summing up that's due, and lets one that's u
 
 test "the news of M. Patel is in time, however many paused whistles cut in before it" {
   var show = before_patel_gives_up(1)
-  gave_up = show.covered.plaza().now + 1
+  gave_up = show.square().now + 1
+
+  // The caption for this hold is still new when they give up, so their news has to wait.
+  start_hold(edit show, 13)
+  show.play(:tick)
+  expect times_said(show.listen(), "found nobody") == 0
 
   // The viewer pauses, starts a hold, whistles and resumes, every second from the tick of the news.
-  show.box.since = show.covered.plaza().now
-  show.apply(:tick)
   var lines = List<(Int, Text)>()
   for _ in 0..8 {
-    id = show.covered.plaza().doors.find_where(state => state is :shut(_, _)) else break
-    start_hold(edit show.covered, id)
-    show.covered.apply(:whistle)
-    show.box.cut_to_whistle(show.covered, show.gallery)
+    id = show.square().doors.find_where(state => state is :shut(_, _)) else break
+    show.is_paused = true
+    start_hold(edit show, id)
+    show.play(:whistle)
     expect show.box.caption.text.contains("There's the whistle!")
-    lines.append([(show.box.since, copy show.box.caption.text)] + show.listen(1))
+    show.is_paused = false
+    lines.append(show.listen(1))
   }
 
   news = lines.filter(line => line.1.contains("M. Patel found nobody"))
-  expect news.size == 1 and news[0].0 <= gave_up + 5 * ticks_per_second
+  expect news.size == 1
+  expect gave_up + 4 * ticks_per_second < news[0].0 <= gave_up + 5 * ticks_per_second
 }
 
-// What a viewer is waiting to hear about their strangers, from the ticket's words. It goes only by
-// the viewer's moves, the plaza and the captions. Each map has the tick at which the news broke.
+// What a viewer is waiting to hear about their strangers, as README.md gives the rules. It
+// goes only by the viewer's moves, the plaza and the captions. Each map has the tick at which the
+// news broke.
 data Listener {
   picked: Set<PersonId> = Set(),
   opened: Map<PersonId, Int> = Map(),
@@ -367,14 +363,13 @@ test "in a busy game, each turn is announced, and so is its finding nobody, and 
   whistle_odds = each(0.0, 0.001)
   var heard = 0
   for seed in 1..=6 {
-    var show = Broadcast { covered: Coverage(Plaza(u32(seed))) }, viewer = Listener {}
+    var show = Broadcast(Coverage(Plaza(u32(seed)))), viewer = Listener {}
     for turn in 0..2400 {
-      before = copy show.covered.plaza()
-      caption = (show.box.since, copy show.box.caption)
+      before = copy show.square()
       step = eager_move(before, Luck { bits: u32(seed) }.mixed_with(turn), whistle_odds)
-      show.apply(step)
-      viewer.see(before, step, show.covered.plaza())
-      if (show.box.since, show.box.caption) != caption { viewer.hear(show.box.caption.text) }
+      show.play(step)
+      viewer.see(before, step, show.square())
+      for (_, caption) in show.listen() { viewer.hear(caption) }
     }
 
     heard += viewer.heard_to_give_up

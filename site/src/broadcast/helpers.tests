@@ -5,7 +5,7 @@ import ../rules/units { point }
 import ./race { Origin, Race, Result }
 import ../rules/layout { DoorId }
 import ../rules/opening
-import ../rules/plaza { Plaza }
+import ../rules/plaza { Plaza, Step }
 import ./coverage { Coverage }
 import ./tape { Recorder }
 
@@ -16,18 +16,32 @@ pub fn opening_heat(seed: u32, id: DoorId) -> Coverage {
   covered
 }
 
-// The attendant at this door catches the farthest eye.
-pub fn start_hold(edit covered: Coverage, id: DoorId) {
-  covered.apply(:open(id))
-  farthest = covered.plaza().candidates(id).last() else panic("nobody is in sight")
-  covered.apply(:catch_eye(id, farthest))
+// A plaza together with whatever is watching it, all of which sees each step.
+pub trait Game {
+  square(self) -> read Plaza
+  play(edit self, step: Step)
 }
 
-// A hold that the pigeons cut off before anyone can get in, so that it leads to no others.
-pub fn false_start(edit covered: Coverage, id: DoorId) {
-  start_hold(edit covered, id)
-  covered.apply(:crumbs(layout.doorway(id)))
-  while covered.plaza().flock.is_flying(covered.plaza().now) { covered.apply(:tick) }
+Coverage is Game {
+  fn square(self) -> read Plaza { @plaza() }
+
+  fn play(edit self, step: Step) { @apply(step) }
+}
+
+// The attendant at this door catches the farthest eye.
+pub fn start_hold<G: Game>(edit game: G, id: DoorId) {
+  game.play(:open(id))
+  farthest = game.square().candidates(id).last() else panic("nobody is in sight")
+  game.play(:catch_eye(id, farthest))
+}
+
+// Once the pigeons are free, starts a hold and has them cut it off before anyone can get in. So it
+// leads to no others.
+pub fn false_start<G: Game>(edit game: G, id: DoorId) {
+  while game.square().flock.is_flying(game.square().now) { game.play(:tick) }
+  start_hold(edit game, id)
+  game.play(:crumbs(layout.doorway(id)))
+  while game.square().doors[id] is :held(_) { game.play(:tick) }
 }
 
 // The page with this crowd, when its first moves have been to click this door and press D.

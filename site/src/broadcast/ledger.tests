@@ -13,7 +13,7 @@ fn latest(covered: Coverage) -> Chain {
   covered.chains.archive.latest.last() else panic("no chain is over")
 }
 
-test "crowd 7's chain ends at 166 seconds, with the ticket's figures and bracket" {
+test "crowd 7's chain ends at 166 seconds, after 29 holds in four rounds" {
   var covered = crowd_seven()
   expect covered.chains.running.map(chain => chain.figures(covered.races))
     == [Figures { holds: 1, jogs: 1 }]
@@ -166,7 +166,7 @@ test "a chain that's whistled mid-race ends as its door shuts, and one begun on 
   expect card(covered).starts_with("2 played out") and latest(covered).results.size > 1
 }
 
-// A slow model, from the ticket's words. It sees only the plaza, and hands a token along from the
+// A slow model of the rules in README.md. It sees only the plaza, and hands a token along from the
 // attendant's door to each jogger, and from each finisher to the door that they open.
 data Token { chain: Int, hold: Int }
 
