@@ -16,7 +16,14 @@ fn Plaza.advance_to(edit self, tick: Int) {
   while @now < tick { @advance() }
 }
 
+fn Plaza.pick(edit self, id: DoorId, runner: PersonId?) -> run.Run {
+  @apply(:catch_eye(id, runner else panic("nobody is in sight")))
+  :held(hold) = @doors[id] else panic("the door isn't held")
+  hold.run
+}
+
 // A plaza from which everyone is away, so that a test can bring on just the people that it needs.
+// None of Plaza's claims is about bodies, errands or the flock, so a test may set those freely.
 fn deserted() -> Plaza {
   var square = Plaza(1)
   for edit someone in square.people { someone.errand.back_at = 1_000_000 }
@@ -26,6 +33,14 @@ fn deserted() -> Plaza {
 fn Plaza.bring_on(edit self, id: PersonId, at: Point) {
   @people[id].body = Body { at }
   @people[id].errand.back_at = 0
+}
+
+// Gives someone a role by hand, to save playing up to it. Plaza's claims also cover the timetable
+// and the doors that are left for strangers, so this brings those up to date, as a step would have.
+fn Plaza.give_role(edit self, runner: PersonId, role: Role) {
+  @people[runner].role = role
+  @calm_by = @now + recovery_time
+  @left_for = courtesy.share_out(@left_for, @people, @doors, @now)
 }
 
 // The Grand Hotel's left door, at (45.2, 0).
@@ -118,7 +133,7 @@ test "pigeons in the doorway break a hold up to its runner's last stride, and no
   square.catch_eye(hotel, 1)
   :held(hold) = copy square.doors[hotel] else panic("the door isn't held")
   straggler = run.Run(2, point(45.2, 50.0), hotel, 0, false, false)
-  square.people[2].role = :jogging(straggler)
+  square.give_role(2, :jogging(straggler))
 
   is_in = each(false, true)
   square.advance_to(if is_in { hold.run.due } else { hold.run.due - 1 })
@@ -163,19 +178,22 @@ test "a runner who never wanted the building waits inside, and then leaves by th
 test "those who wait in a lobby spread along its whole window, and not behind a door" {
   id: DoorId = each(0..door_count)
   var square = deserted()
-  for runner in 0..8 {
-    square.bring_on(runner, doorway(id))
-    jog = run.Run(runner, doorway(id), id, 0, false, false)
-    square.people[runner].role = :jogging(run.Run { ..jog, due: 1 + runner })
-  }
+  square.bring_on(0, doorway(id) + point(0.0, 11.0))
+  square.people[0].errand.building = none
+  square.open(id)
+  lead = square.pick(id, 0)
 
-  offer = Offer { holder: :attendant, round: 0, to_beat: 0, since: 0, until: 1 }
-  square.doors[id] = :held(Hold { offer, run: run.Run(0, doorway(id), id, 0, false, false) })
+  // Seven more get in on the ticks after, and none of the eight wanted the building.
+  for runner in 1..8 {
+    square.bring_on(runner, lead.from)
+    jog = run.Run { ..lead, runner, due: lead.due + runner, is_intended: false }
+    square.give_role(runner, :jogging(jog))
+  }
 
   // Each is looked at just before the shortest wait would be over.
   var across = List<F64>()
   for runner in 0..8 {
-    square.advance_to(110 + runner)
+    square.advance_to(lead.due + 109 + runner)
     expect layout.is_indoors(square.people[runner].body.at)
     across.push(square.people[runner].body.at.x)
   }
@@ -205,7 +223,7 @@ test "pigeons outside a lobby don't send whoever is sneaking out through its win
   done.lobby_spot = point(49.0, -0.9)
   square.advance_to(done.leaves)
   square.bring_on(0, done.lobby_spot)
-  square.people[0].role = :finished(done)
+  square.give_role(0, :finished(done))
   square.advance_to(done.leaves + 2 * ticks_per_second)
   square.flock = Flock { from: point(44.5, 1.0), to: point(44.5, 1.0), took_off: square.now }
   while layout.is_indoors(square.people[0].body.at) { square.advance() }
@@ -228,7 +246,7 @@ test "pigeons don't push a passer-by in through a wall" {
 fn Plaza.bring_on_finisher(edit self, centimeters: Int, due: Int) {
   jog = run.Run { ..run.Run(0, point(54.8, 20.0), hotel + 1, 0, false, true), centimeters, due }
   @bring_on(0, layout.holding_spot(hotel))
-  @people[0].role = :finished(finish.Finish(jog, 1, @dice))
+  @give_role(0, :finished(finish.Finish(jog, 1, @dice)))
 }
 
 // The doors take turns, and this tick is the hotel's.
@@ -298,7 +316,7 @@ test "a finisher makes for a free door, but never their own or one that's taken"
 fn Plaza.bring_on_guest(edit self, runner: PersonId, id: DoorId, dice: Luck, is_picked: Bool) {
   jog = run.Run { ..run.Run(runner, point(50.0, 20.0), id, 0, is_picked, false), due: @now }
   @bring_on(runner, doorway(id))
-  @people[runner].role = :finished(finish.Finish(jog, 1, dice))
+  @give_role(runner, :finished(finish.Finish(jog, 1, dice)))
 }
 
 fn Plaza.role_after_debt(edit self, runner: PersonId) -> Role {
@@ -320,6 +338,8 @@ test "a lone finisher holds a door if one next to theirs is free, whichever othe
   dice = Luck { bits: 1 }.mixed_with(own).mixed_with(runner)
   var square = deserted()
   square.open(own)
+
+  // Nothing in Plaza's claims limits it to one attendant.
   for id in 0..door_count {
     if id != free and dice.chance(10 + id, 0.6) { square.doors[id] = square.doors[own] }
   }
@@ -333,12 +353,6 @@ fn on_the_air(crowd: u32, id: DoorId) -> Plaza {
   var square = opening.at_first_move(crowd)
   square.apply(:open(id))
   square
-}
-
-fn Plaza.pick(edit self, id: DoorId, runner: PersonId?) -> run.Run {
-  @apply(:catch_eye(id, runner else panic("nobody is in sight")))
-  :held(hold) = @doors[id] else panic("the door isn't held")
-  hold.run
 }
 
 test "in crowd 7, C. Haddad jogs 94.7 m to the Dentist and then holds another door" {
