@@ -7,8 +7,12 @@ import ./rules/cast
 import ./rules/layout { DoorId }
 import ./rules/luck { Luck }
 import ./rules/run { Run }
-import ./rules/units { meters_between, ticks_per_second }
-import ./viewing { click_door, click_person, text_of, tune_in, tune_in_at, tune_in_to_game }
+import ./rules/units { meters_between, point, ticks_per_second }
+import ./viewing {
+  click_door, click_person, color_of, door_pixel, expect_results_to_fit, fast_forward,
+  is_drawn_open, picture, start_hold_at, text_of, tune_in, tune_in_at, tune_in_to_crowd_seven,
+  tune_in_to_game, use_full_window, use_quick_window, widths,
+}
 
 with test_tabs
 
@@ -36,24 +40,19 @@ fn long_race() -> Race {
   })
 }
 
-// The middle of the Grand Hotel's left doorway is lit when the door is more than just ajar.
-fn is_hotel_door_open(tab: BrowserTab) -> Bool {
-  tab.color_at(css(".stage > canvas"), 472.0, 130.0) == TestColor { r: 255, g: 201, b: 77, a: 255 }
-}
-
 test "a click on a door opens it, a second click changes nothing, and Escape shuts it" {
   set_time_limit(120s)
   tab = tune_in()
   expect text_of(tab, ".prompt") == "Click a door, and an attendant will hold it open."
-  expect not is_hotel_door_open(tab)
+  expect not is_drawn_open(tab, 6)
   click_door(tab, 6)
   click_door(tab, 6)
   wait(1s)
   expect text_of(tab, ".prompt") == "Now click someone absurdly far away."
-  expect is_hotel_door_open(tab)
+  expect is_drawn_open(tab, 6)
   tab.press("escape")
   wait(1s)
-  expect tab.is_visible("Open a door") and not is_hotel_door_open(tab)
+  expect tab.is_visible("Open a door") and not is_drawn_open(tab, 6)
 }
 
 test "a stranger who's clicked before a door is only followed" {
@@ -92,7 +91,7 @@ test "once the attendant has a runner, the viewer can't make him let go" {
   expect text_of(tab, ".prompt") == "That door is already being held. Try another."
   click_door(tab, 0)
   wait(1s)
-  expect is_hotel_door_open(tab)
+  expect is_drawn_open(tab, 6)
 }
 
 // The number in a text such as "Library · 63.4 m".
@@ -143,9 +142,9 @@ test "the graphics give the distance that was clicked, the time that has passed 
   expect text_of(tab, ".census") == "{pack} jogging · 1 door held"
 }
 
-// In the wide shot, this pixel is on the Grand Hotel's roof.
+// Whether the Grand Hotel's roof is where the wide shot has it.
 fn is_wide(tab: BrowserTab) -> Bool {
-  tab.color_at(css(".stage > canvas"), 520.0, 28.0) == TestColor { r: 76, g: 84, b: 112, a: 255 }
+  color_of(tab, point(50.0, 0.0), height: 13.2) == TestColor { r: 76, g: 84, b: 112, a: 255 }
 }
 
 test "the director closes in on a race, a drag takes the camera over, and Wide gives it back" {
@@ -156,9 +155,9 @@ test "the director closes in on a race, a drag takes the camera over, and Wide g
   wait(2s)
   expect not is_wide(tab) and text_of(tab, "[aria-pressed=true]") == "Director"
 
-  tab.point_at(css(".stage > canvas"), 500.0, 400.0)
+  tab.point_at(picture, 500.0, 400.0)
   tab.pointer_down()
-  tab.point_at(css(".stage > canvas"), 400.0, 380.0)
+  tab.point_at(picture, 400.0, 380.0)
   tab.pointer_up()
   expect text_of(tab, "[aria-pressed=true]") == "" and text_of(tab, ".prompt") == ""
   tab.click("Wide")
@@ -169,10 +168,10 @@ test "the director closes in on a race, a drag takes the camera over, and Wide g
 test "a touch that's interrupted opens no door, and the next tap does" {
   set_time_limit(120s)
   tab = tune_in()
-  tab.finger_down(css(".stage > canvas"), 472.0, 140.0)
+  tab.finger_down(picture, door_pixel(6).x, door_pixel(6).y)
   tab.cancel_touch()
   expect tab.is_visible("Open a door")
-  tab.finger_down(css(".stage > canvas"), 472.0, 140.0)
+  tab.finger_down(picture, door_pixel(6).x, door_pixel(6).y)
   tab.finger_up()
   expect tab.is_visible("Pick the farthest stranger")
 }
@@ -180,8 +179,8 @@ test "a touch that's interrupted opens no door, and the next tap does" {
 test "a right click opens no door, and the next left click does" {
   set_time_limit(120s)
   tab = tune_in()
-  tab.point_at(css(".stage > canvas"), 472.0, 140.0)
-  tab.right_click(css(".stage > canvas"))
+  tab.point_at(picture, door_pixel(6).x, door_pixel(6).y)
+  tab.right_click(picture)
   expect text_of(tab, ".census") == "0 jogging · 0 doors held"
   click_door(tab, 6)
   expect text_of(tab, ".census") == "0 jogging · 1 door held"
@@ -343,7 +342,7 @@ test "whatever else the viewer does, only pausing or resuming the live plaza sto
     ])
     match choice {
       "watch" => tab.click("Watch: Longest time on the door")
-      "click" => tab.click(css(".stage > canvas"))
+      "click" => tab.click(picture)
       "wait" => wait(2s)
       else => tab.press(choice)
     }
@@ -410,13 +409,9 @@ test "the results and the records give what the scoreboard showed, and each can 
 
 test "in crowd 7, a caption says that it's C. Haddad's turn within 30 seconds of their getting in" {
   set_time_limit(120s)
-  tab = tune_in_at("/?crowd=7")
-  click_door(tab, 0)
-  tab.press("d")
+  tab = tune_in_to_crowd_seven()
   expect text_of(tab, ".course, .intended .name") == "Dentist · 94.7 m|C. Haddad"
-  tab.click("Auto replay")
-  tab.resize(400, 700)
-  wait(26500ms)
+  fast_forward(tab, 26500ms)
   expect text_of(tab, ".intended .to-go") == "In"
   expect becomes_true(
     30s,
@@ -428,8 +423,7 @@ test "in crowd 7, a caption says that it's C. Haddad's turn within 30 seconds of
 test "in crowd 7, a caption says by 50 seconds that M. Patel's turn found nobody" {
   set_time_limit(5m)
   tab = tune_in_to_game(7, 1)
-  tab.resize(320, 400)
-  wait(38s)
+  fast_forward(tab, 38s)
   expect becomes_true(4s, () => text_of(tab, ".caption p").starts_with("Back to M. Patel"))
   expect becomes_true(8s, () => text_of(tab, ".caption p").starts_with("M. Patel found nobody"))
 }
@@ -443,8 +437,7 @@ test "a long number gets the same crowd each time too" {
   set_time_limit(120s)
   openings = List.filled_by(2, _ => {
     tab = tune_in_at("/?crowd=202701080930")
-    click_door(tab, 6)
-    tab.press("d")
+    start_hold_at(tab, 6)
     text_of(tab, ".course, .intended .name")
   })
 
@@ -473,15 +466,6 @@ test "the longest surname doesn't push its reading off a small phone" {
   }
 }
 
-fn expect_results_to_fit(tab: BrowserTab, width: Int) {
-  tab.resize(width, 740)
-  for box in tab.bounding_boxes(css("#results td, #results td button")) {
-    expect box.x >= 0.0 and box.x + box.width <= F64(width)
-  }
-
-  expect not tab.overflows_horizontally(css("html, #results :has(> table), #results td"))
-}
-
 fn ends_in_balloons(id: DoorId) -> Bool {
   var covered = with_farthest_picked(id)
   while covered.plaza().doors[id] is :held(_) { covered.apply(:tick) }
@@ -490,8 +474,7 @@ fn ends_in_balloons(id: DoorId) -> Bool {
 
 fn after_balloon_seller() -> BrowserTab {
   tab = tune_in()
-  click_door(tab, find_door(ends_in_balloons))
-  tab.press("d")
+  start_hold_at(tab, find_door(ends_in_balloons))
   expect becomes_true(
     40s,
     () => text_of(tab, "#results td").contains("Cut off by the balloon seller"),
@@ -503,7 +486,7 @@ fn after_balloon_seller() -> BrowserTab {
 test "the balloon seller's whole outcome and its Watch button are inside the window" {
   set_time_limit(120s)
   tab = after_balloon_seller()
-  for width in [320, 390, 800, 1040, 1400] { expect_results_to_fit(tab, width) }
+  for width in widths { expect_results_to_fit(tab, width) }
 }
 
 // Whether this door's first page of results has the longest words that the columns can hold.
@@ -519,11 +502,8 @@ fn has_longest_words(id: DoorId) -> Bool {
 
 test "the longest results fit at every width from 320 pixels up, and are short on a phone" {
   set_time_limit(10m)
-  tab = tune_in()
-  click_door(tab, find_door(has_longest_words))
-  tab.press("d")
-  tab.click("Auto replay")
-  tab.resize(320, 400)
+  tab = tune_in_to_game(rehearsal.crowd, find_door(has_longest_words))
+  use_quick_window(tab)
   while tab.count(css("#results tbody tr")) < 25 and text_of(tab, ".prompt") == "" { wait(1s) }
   tab.press("k")
 
@@ -556,7 +536,7 @@ test "every row of records has as many as the first, at any width" {
 test "the page says that a reload clears the records and results, and it does" {
   set_time_limit(120s)
   tab = after_balloon_seller()
-  for width in [320, 390, 800, 1040, 1400] {
+  for width in widths {
     tab.resize(width, 740)
     expect tab.is_visible(css("#records p", text: "A reload clears the records and results."))
   }
@@ -569,7 +549,7 @@ test "nothing that's pressed at random breaks the broadcast" {
   set_time_limit(120s)
   tab = tune_in()
   tab.run_random_steps(30)
-  expect tab.is_visible(css(".stage > canvas"))
+  expect tab.is_visible(picture)
 }
 
 // How many of forty places, this many meters to one side of a jog, are the blue of the track.
@@ -579,9 +559,7 @@ fn track_pixels(tab: BrowserTab, jog: Run, aside: F64) -> Int {
   first = layout.doorway(jog.door) + outward * 4.5 + outward.perpendicular() * aside
   List
     .filled_by(40, step => first + outward * (F64(step) * 0.8))
-    .count(
-      at => tab.color_at(css(".stage > canvas"), 20.0 + at.x * 10.0, 160.0 + at.y * 5.6) == blue
-    )
+    .count(at => color_of(tab, at) == blue)
 }
 
 test "the track is painted from the door toward the runner, and not beside them" {
@@ -609,12 +587,8 @@ fn is_lively(id: DoorId) -> Bool {
 test "left alone, a whole afternoon's sport plays out and the page invites another" {
   set_time_limit(5m)
   id = find_door(is_lively)
-  tab = tune_in()
-  click_door(tab, id)
-  tab.press("d")
-  tab.resize(400, 700)
-  tab.click("Auto replay")
-  wait(60s)
+  tab = tune_in_to_game(rehearsal.crowd, id)
+  fast_forward(tab, 60s)
   expect number_in(text_of(tab, ".census")) > 20.0
   for _ in 0..29 {
     if text_of(tab, ".prompt") == "" { wait(10s) }
@@ -650,8 +624,7 @@ test "a record can still be watched once a hundred later holds have pushed its r
     find_race(6, it => it.lanes.all(lane => lane.due > it.hold.run.started + 3 * ticks_per_second)),
   )
   (course, name) = (text_of(tab, ".course"), text_of(tab, ".intended .name"))
-  tab.resize(320, 400)
-  wait(1500ms)
+  fast_forward(tab, 1500ms)
   for _ in 0..100 {
     tab.press("p")
     wait(4s)
@@ -659,7 +632,7 @@ test "a record can still be watched once a hundred later holds have pushed its r
     tab.press("d")
   }
 
-  tab.resize(1040, 692)
+  use_full_window(tab)
   tab.click(css("#results thead th:first-child button"))
   expect tab.texts(css("#results tbody tr:first-child > *"))[0] == "1"
   tab.press("p")

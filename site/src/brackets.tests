@@ -1,5 +1,7 @@
 import test_tabs { BrowserTab, becomes_true, css, wait }
-import ./viewing { expect_to_fit, text_of, tune_in, tune_in_to_crowd_seven, widths }
+import ./viewing {
+  expect_to_fit, fast_forward, text_of, tune_in, tune_in_to_crowd_seven, use_quick_window, widths,
+}
 
 with test_tabs
 
@@ -10,7 +12,7 @@ fn holds_from(tab: BrowserTab, cause: Int) -> List<Text> {
 test "crowd 7's bracket grows live, and at full time all of it can be read at any width" {
   set_time_limit(10m)
   tab = tune_in_to_crowd_seven()
-  tab.resize(320, 400)
+  use_quick_window(tab)
   tab.click(css("#chain-1 > button"))
   expect text_of(tab, "#chain-1 > button > :is(b, span)")
     == "Chain 1|Running|1 hold · 1 jog · 0.00 km · 0 wrong buildings"
@@ -48,8 +50,7 @@ test "crowd 7's bracket grows live, and at full time all of it can be read at an
 test "watching a hold from a bracket leaves a paused plaza paused, and its chain as it was" {
   set_time_limit(5m)
   tab = tune_in_to_crowd_seven()
-  tab.resize(320, 400)
-  wait(35s)
+  fast_forward(tab, 35s)
   tab.press("k")
   tab.click(css("#chain-1 > button"))
   paused = text_of(tab, "#chain-1")
@@ -78,8 +79,7 @@ test "the page says that a reload clears the chains, and it does" {
 test "the best chain is still listed a hundred holds later, and its opening heat still plays" {
   set_time_limit(15m)
   tab = tune_in_to_crowd_seven()
-  tab.resize(320, 400)
-  wait(167s)
+  fast_forward(tab, 167s)
 
   // With the best chain's other 28, these make 101 holds since its opening heat.
   for _ in 0..73 {

@@ -3,7 +3,8 @@ import ./broadcast/helpers { crowd_seven, play_for }
 import ./rules/cast
 import ./rules/units { Point, point, ticks_per_second }
 import ./viewing {
-  click_door, click_person, expect_to_fit, text_of, tune_in, tune_in_to_crowd_seven, widths,
+  click_door, click_person, color_of, expect_to_fit, fast_forward, picture, text_of, tune_in,
+  tune_in_to_crowd_seven, widths,
 }
 import ./rehearsal
 
@@ -12,8 +13,7 @@ with test_tabs
 // Whether a name tag points at someone who's standing here, in the wide shot. Its lower edge is
 // clear of its letters.
 fn has_name_tag(tab: BrowserTab, at: Point) -> Bool {
-  red = TestColor { r: 216, g: 30, b: 63, a: 255 }
-  tab.color_at(css(".stage > canvas"), 20.0 + at.x * 10.0, 160.0 + at.y * 5.6 - 38.0) == red
+  color_of(tab, at, height: 3.8) == TestColor { r: 216, g: 30, b: 63, a: 255 }
 }
 
 test "in crowd 7, C. Haddad has the close-up and a tag at 45 seconds, until they find a runner" {
@@ -66,7 +66,7 @@ test "whoever is clicked keeps the close-up and a tag through someone else's rac
     has_name_tag(tab, walker.later - point(0.0, meters)) == (meters > 0.0)
   }
 
-  tab.point_at(css(".stage > canvas"), 520.0, 5.0)
+  tab.point_at(picture, 520.0, 5.0)
   wait(750ms)
   expect text_of(tab, ".monitor b") == walker.name and has_name_tag(tab, walker.later)
   expect text_of(tab, ".blame :is(h2, p)")
@@ -94,8 +94,7 @@ test "the close-up says so while they're out of sight, and is still theirs when 
 test "F traces C. Haddad's jog back to the attendant, and no following or watching changes the game" {
   set_time_limit(10m)
   tab = tune_in_to_crowd_seven()
-  tab.resize(320, 400)
-  wait(100s)
+  fast_forward(tab, 100s)
   tab.press("f")
   expect text_of(tab, ".monitor b") == "C. Haddad"
   expect tab.texts(css(".blame :is(span, p)")) == [
@@ -122,12 +121,12 @@ test "F traces C. Haddad's jog back to the attendant, and no following or watchi
   for width in widths + [896, 897] {
     tab.resize(width, 740)
     expect_to_fit(tab, ".full-time, .full-time > *, .blame, .blame li, .controls > *", width)
-    (picture, card, panel) =
-      (box(tab, ".stage > canvas"), box(tab, ".full-time"), box(tab, ".blame"))
-    expect picture.y < card.y and card.y + card.height <= picture.y + picture.height
-    expect panel.y >= card.y + card.height
-      or panel.x >= card.x + card.width
-      or card.x >= panel.x + panel.width
+    (frame, summary, panel) =
+      (tab.bounding_box(picture), box(tab, ".full-time"), box(tab, ".blame"))
+    expect frame.y < summary.y and summary.y + summary.height <= frame.y + frame.height
+    expect panel.y >= summary.y + summary.height
+      or panel.x >= summary.x + summary.width
+      or summary.x >= panel.x + panel.width
   }
 }
 

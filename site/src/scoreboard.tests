@@ -1,5 +1,8 @@
 import test_tabs { BrowserTab, css, wait }
-import ./viewing { expect_to_fit, text_of, tune_in_to_crowd_seven }
+import ./viewing {
+  expect_results_to_fit, expect_to_fit, fast_forward, text_of, tune_in_to_crowd_seven,
+  use_quick_window,
+}
 
 with test_tabs
 
@@ -15,23 +18,17 @@ fn expect_headings_to_fit(tab: BrowserTab, width: Int) {
   }
 }
 
-fn expect_watch_buttons_to_fit(tab: BrowserTab, width: Int) {
-  tab.resize(width, 740)
-  expect_to_fit(tab, "[aria-label^=Watch], #results :has(> table), #results td", width)
-}
-
 test "crowd 7's scoreboard and Watch buttons are whole at 320 pixels, and at 305" {
   set_time_limit(5m)
   tab = tune_in_to_crowd_seven()
-  tab.resize(320, 400)
-  wait(20s)
+  fast_forward(tab, 20s)
   expect text_of(tab, headings) == "Opening heat|20.0 s|Embarrassment|28 of 44 in"
   for width in [305, 320] { expect_headings_to_fit(tab, width) }
   wait(30s)
   expect text_of(tab, headings) == "Quarterfinal|10.9 s|Embarrassment|12 of 23 in"
   for width in [305, 320] {
     expect_headings_to_fit(tab, width)
-    expect_watch_buttons_to_fit(tab, width)
+    expect_results_to_fit(tab, width)
   }
 }
 
@@ -45,8 +42,7 @@ test "every round's scoreboard is whole at any width, live and in a replay, as i
   tab.click(css("#chain-1 > button"))
   var rounds = List<Text>()
   while rounds.size < 4 {
-    tab.resize(320, 400)
-    wait(1s)
+    fast_forward(tab, 1s)
 
     // By now the clock has its most digits.
     round = text_of(tab, ".scorebug h2")
@@ -55,9 +51,9 @@ test "every round's scoreboard is whole at any width, live and in a replay, as i
     for width in usable_widths { expect_headings_to_fit(tab, width) }
   }
 
-  for width in usable_widths { expect_watch_buttons_to_fit(tab, width) }
+  for width in usable_widths { expect_results_to_fit(tab, width) }
   tab.click("Watch: Biggest pack")
-  tab.resize(320, 400)
+  use_quick_window(tab)
   while text_of(tab, ".tally").starts_with("0 of") { wait(1s) }
   wait(1s)
   expect text_of(tab, ".on-air") == "Replay"

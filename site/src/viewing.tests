@@ -1,14 +1,27 @@
 // What the page tests do in front of the picture.
-import test_tabs { BrowserTab, css, open_tab, wait }
+import test_tabs { BrowserTab, TestColor, css, open_tab, wait }
 import ./rehearsal
 import ./rules/layout { DoorId }
 import ./rules/opening
-import ./rules/units { Point }
+import ./rules/units { Point, point }
 
-// In this window the canvas is 1040 by 520, so the wide shot has ten pixels to the meter.
+pub const picture = css(".stage > canvas")
+
+// In this window the picture is 1040 by 520, so the wide shot has ten pixels to the meter.
+pub fn use_full_window(tab: BrowserTab) { tab.resize(1040, 692) }
+
+// A small picture is quicker to draw, so this is for a test that has a lot of time to get through.
+pub fn use_quick_window(tab: BrowserTab) { tab.resize(320, 400) }
+
+// This leaves the tab in the quick window.
+pub fn fast_forward(tab: BrowserTab, time: Duration) {
+  use_quick_window(tab)
+  wait(time)
+}
+
 pub fn tune_in_at(address: Str) -> BrowserTab {
   tab = open_tab(address)
-  tab.resize(1040, 692)
+  use_full_window(tab)
   tab.set_frame_rate(4)
   wait(1s * opening.seconds_to_first_move)
   tab
@@ -16,33 +29,56 @@ pub fn tune_in_at(address: Str) -> BrowserTab {
 
 pub fn tune_in() -> BrowserTab { tune_in_at("/?crowd={rehearsal.crowd}") }
 
-// Clicks the picture at a place on the plaza, and `height` meters above it.
-pub fn click_at(tab: BrowserTab, x: F64, y: F64, height: F64) {
-  tab.point_at(css(".stage > canvas"), 20.0 + x * 10.0, 160.0 + y * 5.6 - height * 10.0)
-  tab.pointer_down()
-  tab.pointer_up()
-}
-
-pub fn click_door(tab: BrowserTab, id: DoorId) {
-  click_at(tab, layout.doorway(id).x, layout.doorway(id).y, 2.0)
-}
-
-pub fn click_person(tab: BrowserTab, at: Point) { click_at(tab, at.x, at.y, 1.3) }
-
-pub fn text_of(tab: BrowserTab, selector: Str) -> Text { tab.texts(css(selector)).join("|") }
-
 // Just as the attendant at this door has caught the farthest eye. With no replays, the test's time
 // is the plaza's.
-pub fn tune_in_to_game(crowd: Int, id: DoorId) -> BrowserTab {
+pub fn tune_in_to_game(crowd: Int, id: DoorId, has_replays: Bool = false) -> BrowserTab {
   tab = tune_in_at("/?crowd={crowd}")
-  click_door(tab, id)
-  tab.press("d")
-  tab.click("Auto replay")
+  start_hold_at(tab, id)
+  if not has_replays { tab.click("Auto replay") }
   tab
 }
 
 // That's C. Haddad's eye, from the Dentist's left door.
 pub fn tune_in_to_crowd_seven() -> BrowserTab { tune_in_to_game(7, 0) }
+
+// Where the wide shot, in the full window, shows a place on the plaza or `height` meters above it.
+// This is worked out by hand, so that a slip in the camera can't move the tests' aim along with it.
+pub fn pixel_of(at: Point, height: F64 = 0.0) -> Point {
+  point(20.0 + at.x * 10.0, 160.0 + at.y * 5.6 - height * 10.0)
+}
+
+pub fn door_pixel(id: DoorId) -> Point { pixel_of(layout.doorway(id), height: 2.0) }
+
+pub fn color_of(tab: BrowserTab, at: Point, height: F64 = 0.0) -> TestColor {
+  pixel = pixel_of(at, height: height)
+  tab.color_at(picture, pixel.x, pixel.y)
+}
+
+// The middle of a doorway is lit when its door is more than just ajar.
+pub fn is_drawn_open(tab: BrowserTab, id: DoorId) -> Bool {
+  color_of(tab, layout.doorway(id), height: 3.0) == TestColor { r: 255, g: 201, b: 77, a: 255 }
+}
+
+pub fn click_pixel(tab: BrowserTab, pixel: Point) {
+  tab.point_at(picture, pixel.x, pixel.y)
+  tab.pointer_down()
+  tab.pointer_up()
+}
+
+pub fn click_door(tab: BrowserTab, id: DoorId) { click_pixel(tab, door_pixel(id)) }
+
+pub fn click_person(tab: BrowserTab, at: Point) { click_pixel(tab, pixel_of(at, height: 1.3)) }
+
+// The attendant at this door catches the farthest eye.
+pub fn start_hold_at(tab: BrowserTab, id: DoorId) {
+  click_door(tab, id)
+  tab.press("d")
+}
+
+pub fn text_of(tab: BrowserTab, selector: Str) -> Text { tab.texts(css(selector)).join("|") }
+
+// The lines of the card at full time. There are none unless it's up.
+pub fn card(tab: BrowserTab) -> List<Text> { tab.texts(css(".full-time :is(h2, p)")) }
 
 pub const widths: List<Int> = [320, 390, 800, 1040, 1400]
 
@@ -51,4 +87,10 @@ pub fn expect_to_fit(tab: BrowserTab, selector: Str, width: Int) {
   boxes = tab.bounding_boxes(css(selector))
   expect not boxes.is_empty() and boxes.all(box => box.x >= 0.0 and box.x + box.width <= F64(width))
   expect not tab.overflows_horizontally(css("html, {selector}"))
+}
+
+// The table of results, each of its cells and every Watch button on the page.
+pub fn expect_results_to_fit(tab: BrowserTab, width: Int) {
+  tab.resize(width, 740)
+  expect_to_fit(tab, "[aria-label^=Watch], #results :has(> table), #results td", width)
 }

@@ -1,28 +1,20 @@
-import test_tabs { BrowserTab, TestColor, becomes_true, css, wait }
-import ./rules/layout { DoorId }
+import test_tabs { BrowserTab, becomes_true, css, wait }
+import ./rules/layout
 import ./viewing {
-  click_door, expect_to_fit, text_of, tune_in, tune_in_at, tune_in_to_crowd_seven, tune_in_to_game,
-  widths,
+  card, click_door, expect_to_fit, fast_forward, is_drawn_open, start_hold_at, text_of, tune_in,
+  tune_in_at, tune_in_to_crowd_seven, tune_in_to_game, use_full_window, use_quick_window, widths,
 }
 
 with test_tabs
 
 const button = "Blow the whistle"
 
-fn card(tab: BrowserTab) -> List<Text> { tab.texts(css(".full-time :is(h2, p)")) }
-
 fn listing(tab: BrowserTab, number: Int) -> Text { text_of(tab, "#chain-{number} > button > span") }
-
-// A small picture is quicker to draw.
-fn play_for(tab: BrowserTab, time: Duration) {
-  tab.resize(320, 400)
-  wait(time)
-}
 
 // Crowd 7 at the Spoon Museum's right door, just after all 28 are in.
 fn tune_in_to_museum() -> BrowserTab {
   tab = tune_in_to_game(7, 9)
-  play_for(tab, 26s)
+  fast_forward(tab, 26s)
   expect text_of(tab, ".census") == "0 jogging · 0 doors held"
   tab
 }
@@ -30,7 +22,7 @@ fn tune_in_to_museum() -> BrowserTab {
 test "W at 146 seconds shuts crowd 7's last five doors, and its card is up at once" {
   set_time_limit(10m)
   tab = tune_in_to_crowd_seven()
-  play_for(tab, 146s)
+  fast_forward(tab, 146s)
   expect text_of(tab, ".census") == "0 jogging · 5 doors held" and card(tab).is_empty()
   tab.press("w")
   expect text_of(tab, ".census") == "0 jogging · 0 doors held"
@@ -82,7 +74,7 @@ test "a game that's left to play out says nothing of a whistle" {
 test "the button works while the plaza is paused, and leaves it paused" {
   set_time_limit(120s)
   tab = tune_in_to_game(1, 13)
-  play_for(tab, 18s)
+  fast_forward(tab, 18s)
   expect text_of(tab, "#results td").contains("Cut off by the balloon seller, with 12 in")
   tab.click("Pause")
   tab.click(button)
@@ -96,7 +88,7 @@ test "an attendant waits through the whistle, and his hold begins an ordinary ch
   set_time_limit(5m)
   tab = tune_in_to_museum()
   tab.click("Wide")
-  tab.resize(1040, 692)
+  use_full_window(tab)
   tab.press("k")
   wait(5s)
   click_door(tab, 6)
@@ -107,7 +99,7 @@ test "an attendant waits through the whistle, and his hold begins an ordinary ch
   for name in ["d", "k"] { tab.press(name) }
   expect listing(tab, 2).starts_with("Running|1 hold") and not tab.is_disabled(button)
   turn = "Back to {text_of(tab, ".intended .name")}, and it's now their turn to hold a door!"
-  tab.resize(320, 400)
+  use_quick_window(tab)
   expect becomes_true(70s, () => text_of(tab, ".caption p") == turn)
 }
 
@@ -139,9 +131,8 @@ test "one W ends two chains, and the card is the second's, with the first's dist
   tab = tune_in_to_crowd_seven()
   tab.click("Wide")
   wait(10s)
-  click_door(tab, 12)
-  tab.press("d")
-  play_for(tab, 128s)
+  start_hold_at(tab, 12)
+  fast_forward(tab, 128s)
   expect text_of(tab, ".census").starts_with("0 jogging")
     and text_of(tab, ".chain .state") == "Running|Running"
   tab.press("w")
@@ -156,7 +147,7 @@ test "one W ends two chains, and the card is the second's, with the first's dist
 test "a whistle during a race is listed at once, and the card comes as the door shuts" {
   set_time_limit(120s)
   tab = tune_in_to_crowd_seven()
-  play_for(tab, 5s)
+  fast_forward(tab, 5s)
   tab.press("w")
   expect listing(tab, 1).starts_with("Running|Whistled|1 hold · 44 jogs")
     and tab.is_disabled(button)
@@ -167,17 +158,10 @@ test "a whistle during a race is listed at once, and the card comes as the door 
 
 fn is_replaying(tab: BrowserTab) -> Bool { text_of(tab, ".on-air") == "Replay" }
 
-// With Auto replay on, as it is at first.
-fn tune_in_with_replays(id: DoorId) -> BrowserTab {
-  tab = tune_in_to_game(7, id)
-  tab.click("Auto replay")
-  tab
-}
-
 test "a whistle just after a hold calls off its automatic replay, and R still plays it" {
   set_time_limit(5m)
-  tab = tune_in_with_replays(9)
-  play_for(tab, 26s)
+  tab = tune_in_to_game(7, 9, has_replays: true)
+  fast_forward(tab, 26s)
   tab.press("w")
   shown = card(tab)
   expect shown[1] == "1 hold · 28 jogs · 1.57 km · 27 wrong buildings"
@@ -188,15 +172,15 @@ test "a whistle just after a hold calls off its automatic replay, and R still pl
 
 test "without the whistle, the Spoon Museum's hold is being replayed by 27 seconds" {
   set_time_limit(120s)
-  tab = tune_in_with_replays(9)
-  play_for(tab, 27s)
+  tab = tune_in_to_game(7, 9, has_replays: true)
+  fast_forward(tab, 27s)
   expect is_replaying(tab)
 }
 
 test "a hold that's whistled mid-race gets no automatic replay, and the next one does" {
   set_time_limit(5m)
-  tab = tune_in_with_replays(0)
-  play_for(tab, 1s)
+  tab = tune_in_to_game(7, 0, has_replays: true)
+  fast_forward(tab, 1s)
   tab.press("w")
   wait(26s)
   shown = card(tab)
@@ -213,23 +197,18 @@ test "a hold that's whistled mid-race gets no automatic replay, and the next one
 fn pause_and_look(tab: BrowserTab) {
   tab.press("k")
   tab.click("Wide")
-  tab.resize(1040, 692)
+  use_full_window(tab)
   wait(5s)
 }
 
-// The middle of a doorway is lit when its door is more than just ajar.
 fn doors_drawn_open(tab: BrowserTab) -> List<Int> {
-  List.filled_by(layout.door_count, id => id).filter(id => {
-    at = layout.doorway(id)
-    tab.color_at(css(".stage > canvas"), 20.0 + at.x * 10.0, 130.0 + at.y * 5.6)
-      == TestColor { r: 255, g: 201, b: 77, a: 255 }
-  })
+  List.filled_by(layout.door_count, id => id).filter(id => is_drawn_open(tab, id))
 }
 
 test "on a plaza that's paused at 146 seconds, the five doors that W shuts are drawn shut" {
   set_time_limit(10m)
   tab = tune_in_to_crowd_seven()
-  play_for(tab, 146s)
+  fast_forward(tab, 146s)
   pause_and_look(tab)
   expect doors_drawn_open(tab) == [1, 3, 9, 12, 13]
   tab.press("w")
@@ -242,7 +221,7 @@ test "on a plaza that's paused at 146 seconds, the five doors that W shuts are d
 test "on a paused plaza, the whistle's caption replaces a new one, and doesn't come again" {
   set_time_limit(5m)
   tab = tune_in_to_crowd_seven()
-  play_for(tab, 45s)
+  fast_forward(tab, 45s)
   tab.press("k")
   expect text_of(tab, ".caption p").starts_with("Back to C. Haddad")
   tab.press("w")
@@ -261,7 +240,7 @@ test "in whatever order the keys come, a paused plaza shows no door or turn that
   tab = tune_in_to_museum()
   tab.click("Wide")
   expect becomes_true(15s, () => text_of(tab, ".caption p").starts_with("Back to B. Novak"))
-  tab.resize(1040, 692)
+  use_full_window(tab)
   wait(500ms)
   before = doors_drawn_open(tab)
   for name in keys.split(' ') { tab.press(name) }
@@ -282,13 +261,10 @@ test "all seven chains that one W ends stay listed, until another hold is starte
   set_time_limit(5m)
   tab = tune_in_at("/?crowd=7")
   for label in ["Auto replay", "Wide", "Pause"] { tab.click(label) }
-  for id in 0..layout.door_count by 2 {
-    click_door(tab, id)
-    tab.press("d")
-  }
+  for id in 0..layout.door_count by 2 { start_hold_at(tab, id) }
 
   tab.press("k")
-  play_for(tab, 27s)
+  fast_forward(tab, 27s)
   tab.press("w")
   expect tab.count(css(".chain")) == 7 and tab.count(css(".chain .whistled")) == 7
   expect listing(tab, 2) == "Full time|Whistled|1 hold · 16 jogs · 0.91 km · 12 wrong buildings"
