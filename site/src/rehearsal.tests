@@ -9,7 +9,7 @@ import ./rules/cast { PersonId }
 import ./rules/layout { DoorId }
 import ./rules/opening
 import ./rules/plaza { Plaza, Refusal }
-import ./rules/units { Point }
+import ./rules/units { Point, ticks_per_second }
 
 // Any number should do.
 pub const crowd: u32 = 1
@@ -65,4 +65,19 @@ pub fn find_race(id: DoorId, suits: fn(Race) -> Bool) -> Race {
   }
 
   panic("no race suits this test")
+}
+
+// A race of 40 m or more to the Grand Hotel. None of its first joggers is so near the door that
+// their apologies would cover it.
+pub fn long_race() -> Race {
+  find_race(6, it => {
+    first_away = it.lanes.filter(lane => lane.started <= it.hold.run.started + ticks_per_second)
+    it.hold.run.centimeters > 4000 and first_away.all(lane => lane.centimeters > 1200)
+  })
+}
+
+pub fn ends_in_balloons(id: DoorId) -> Bool {
+  var covered = with_farthest_picked(id)
+  while covered.plaza().doors[id] is :held(_) { covered.apply(:tick) }
+  covered.race(1)?.ending == :broken(:balloons)
 }

@@ -1,9 +1,10 @@
 // What the page tests do in front of the picture.
-import test_tabs { BrowserTab, TestColor, css, open_tab, wait }
-import ./rehearsal
+import test_tabs { BrowserTab, TestColor, becomes_true, css, open_tab, wait }
+import ./broadcast/race { Race }
+import ./rehearsal { ends_in_balloons, find_door, find_race }
 import ./rules/layout { DoorId }
 import ./rules/opening
-import ./rules/units { Point, point }
+import ./rules/units { Point, point, ticks_per_second }
 
 pub const picture = css(".stage > canvas")
 
@@ -93,4 +94,36 @@ pub fn expect_to_fit(tab: BrowserTab, selector: Str, width: Int) {
 pub fn expect_results_to_fit(tab: BrowserTab, width: Int) {
   tab.resize(width, 740)
   expect_to_fit(tab, "[aria-label^=Watch], #results :has(> table), #results td", width)
+}
+
+// This has to come straight after tune_in, before anyone has moved.
+pub fn start_race(tab: BrowserTab, rehearsed: Race) {
+  click_door(tab, rehearsed.hold.run.door)
+  click_person(tab, rehearsed.hold.run.from)
+  expect text_of(tab, ".intended .name") == rehearsed.runner_name()
+}
+
+// A race of 20 m or so to the Tax Office, which is over within twelve seconds.
+pub fn start_short_race(tab: BrowserTab) {
+  start_race(
+    tab,
+    find_race(2, it => it.hold.run.centimeters > 2000 and it.ticks_held() < 12 * ticks_per_second),
+  )
+}
+
+// The number in a text such as "Library · 63.4 m".
+pub fn number_in(text: Str) -> F64 {
+  text.split(' ').list().filter_map(word => word.to_float()).first() else panic("there's no number")
+}
+
+// Paused, once the balloon seller has cut off the first hold.
+pub fn after_balloon_seller() -> BrowserTab {
+  tab = tune_in()
+  start_hold_at(tab, find_door(ends_in_balloons))
+  expect becomes_true(
+    40s,
+    () => text_of(tab, "#results td").contains("Cut off by the balloon seller"),
+  )
+  tab.press("k")
+  tab
 }
