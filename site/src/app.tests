@@ -29,6 +29,13 @@ test "a long number gets the same crowd each time too" {
   expect openings[0].starts_with("Grand Hotel") and openings[0] == openings[1]
 }
 
+test "an address whose crowd isn't a number still gets one" {
+  set_time_limit(120s)
+  tab = tune_in_at("/?crowd=abc")
+  for name in ["d", "d"] { tab.press(name) }
+  expect text_of(tab, "#chain-1 > button > :is(b, .state)") == "Chain 1|Running"
+}
+
 test "nothing that's pressed at random breaks the broadcast" {
   set_time_limit(120s)
   tab = tune_in()

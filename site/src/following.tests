@@ -3,8 +3,8 @@ import ./broadcast/helpers { crowd_seven, play_for }
 import ./rules/cast
 import ./rules/units { Point, point, ticks_per_second }
 import ./viewing {
-  click_door, click_person, color_of, expect_to_fit, fast_forward, picture, text_of, tune_in,
-  tune_in_to_crowd_seven, widths,
+  click_door, click_person, color_of, expect_to_fit, fast_forward, picture, pixel_of, text_of,
+  tune_in, tune_in_to_crowd_seven, widths,
 }
 import ./rehearsal
 
@@ -128,6 +128,22 @@ test "F traces C. Haddad's jog back to the attendant, and no following or watchi
       or panel.x >= summary.x + summary.width
       or summary.x >= panel.x + panel.width
   }
+}
+
+test "the panel keeps to the left edge while C. Haddad is on the right, and then goes back" {
+  set_time_limit(120s)
+  var rehearsed = crowd_seven()
+  play_for(edit rehearsed, 5)
+  haddad = rehearsed.plaza().people[rehearsed.races[0].hold.run.runner]
+  expect pixel_of(haddad.body.at).x > 1040.0 / 2.0
+
+  tab = tune_in_to_crowd_seven()
+  tab.click("Wide")
+  tab.press("f")
+  wait(5s)
+  expect text_of(tab, ".blame h2") == "Following C. Haddad" and box(tab, ".blame").x < 10.0
+  wait(10s)
+  expect box(tab, ".blame").x + box(tab, ".blame").width > 1030.0
 }
 
 test "the Follow and whistle buttons don't push Pause out of a laptop's window" {

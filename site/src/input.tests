@@ -2,9 +2,10 @@
 import test_tabs { becomes_true, css, wait }
 import ./rehearsal { find_door, find_refused, long_race, with_farthest_picked }
 import ./rules/layout
-import ./rules/units
+import ./rules/units { point }
 import ./viewing {
-  click_door, click_person, door_pixel, is_drawn_open, picture, start_race, text_of, tune_in,
+  click_door, click_person, click_pixel, door_pixel, is_drawn_open, picture, start_race, text_of,
+  tune_in, tune_in_to_paused_holds,
 }
 
 with test_tabs
@@ -63,6 +64,29 @@ test "once the attendant has a runner, the viewer can't make him let go" {
   expect is_drawn_open(tab, 6)
 }
 
+test "a click on the sky is refused for a few seconds, even on a paused plaza" {
+  set_time_limit(120s)
+  tab = tune_in_to_paused_holds([])
+  expect text_of(tab, ".prompt") == "Paused."
+  click_door(tab, 0)
+  click_pixel(tab, point(10.0, 10.0))
+  expect text_of(tab, ".prompt") == "There's nobody there. Click a person."
+  wait(5s)
+  expect text_of(tab, ".prompt") == "Now click someone absurdly far away."
+}
+
+test "Escape takes down the reason for a refusal, once it has nothing else to do" {
+  set_time_limit(120s)
+  tab = tune_in_to_paused_holds([0])
+  tab.press("f")
+  click_door(tab, 0)
+  tab.press("escape")
+  expect tab.count(css(".blame")) == 0
+  expect text_of(tab, ".prompt") == "That door is already being held. Try another."
+  tab.press("escape")
+  expect text_of(tab, ".prompt") == "Paused."
+}
+
 test "a touch that's interrupted opens no door, and the next tap does" {
   set_time_limit(120s)
   tab = tune_in()
@@ -96,6 +120,15 @@ test "D opens a door, and D again picks the farthest stranger from it" {
     it => it.runner_name() == name
       and course == "{it.venue()} · {units.distance_text(it.hold.run.centimeters)}"
   )
+}
+
+test "D opens nothing when all fourteen doors are held, and the prompt says why" {
+  set_time_limit(120s)
+  tab = tune_in_to_paused_holds(List.filled_by(layout.door_count, id => id))
+  expect text_of(tab, ".census") == "14 jogging · 14 doors held"
+  tab.press("d")
+  expect text_of(tab, ".census, .prompt") == "14 jogging · 14 doors held|Every door is being held."
+  expect tab.is_visible("Open a door")
 }
 
 test "holding D down opens one door, and picks nobody" {

@@ -4,7 +4,9 @@ import ./rehearsal { long_race }
 import ./rules/layout
 import ./rules/run { Run }
 import ./rules/units { point }
-import ./viewing { color_of, picture, start_race, start_short_race, text_of, tune_in }
+import ./viewing {
+  color_of, picture, start_hold_at, start_race, start_short_race, text_of, tune_in, tune_in_at,
+}
 
 with test_tabs
 
@@ -29,6 +31,26 @@ test "the director closes in on a race, a drag takes the camera over, and Wide g
   tab.click("Wide")
   wait(3s)
   expect is_wide(tab)
+}
+
+test "a viewer who prefers reduced motion starts with the wide shot, and keeps it during a race" {
+  set_time_limit(120s)
+  tab = tune_in_at("/?crowd=7", prefers_less_motion: true)
+  expect text_of(tab, "[aria-pressed=true]") == "Wide"
+  start_hold_at(tab, 0)
+  wait(10s)
+  expect text_of(tab, "[aria-pressed=true]") == "Wide" and is_wide(tab)
+}
+
+test "anyone else starts with the director, and the wheel without Ctrl only scrolls the page" {
+  set_time_limit(120s)
+  tab = tune_in_at("/?crowd=7")
+  expect text_of(tab, "[aria-pressed=true]") == "Director"
+  top = tab.bounding_box(picture).y
+  tab.scroll_by(picture, 0.0, 100.0)
+  wait(1s)
+  expect tab.bounding_box(picture).y == top - 100.0
+  expect text_of(tab, "[aria-pressed=true]") == "Director"
 }
 
 // How many of forty places, this many meters to one side of a jog, are the blue of the track.

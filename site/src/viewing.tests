@@ -1,5 +1,5 @@
 // What the page tests do in front of the picture.
-import test_tabs { BrowserTab, TestColor, becomes_true, css, open_tab, wait }
+import test_tabs { BrowserTab, TestColor, becomes_true, css, open_blank_tab, wait }
 import ./broadcast/race { Race }
 import ./rehearsal { ends_in_balloons, find_door, find_race }
 import ./rules/layout { DoorId }
@@ -20,8 +20,10 @@ pub fn fast_forward(tab: BrowserTab, time: Duration) {
   wait(time)
 }
 
-pub fn tune_in_at(address: Str) -> BrowserTab {
-  tab = open_tab(address)
+pub fn tune_in_at(address: Str, prefers_less_motion: Bool = false) -> BrowserTab {
+  tab = open_blank_tab()
+  if prefers_less_motion { tab.set_reduced_motion(true) }
+  tab.visit(address)
   use_full_window(tab)
   tab.set_frame_rate(4)
   wait(1s * opening.seconds_to_first_move)
@@ -41,6 +43,16 @@ pub fn tune_in_to_game(crowd: Int, id: DoorId, has_replays: Bool = false) -> Bro
 
 // That's C. Haddad's eye, from the Dentist's left door.
 pub fn tune_in_to_crowd_seven() -> BrowserTab { tune_in_to_game(7, 0) }
+
+// Crowd 7, paused, with no replays and a hold just begun at each of these doors in turn.
+pub fn tune_in_to_paused_holds(doors: [DoorId]) -> BrowserTab {
+  tab = tune_in_at("/?crowd=7")
+  for label in ["Auto replay", "Pause"] { tab.click(label) }
+  for id in doors { start_hold_at(tab, id) }
+  tab
+}
+
+pub const left_doors: List<DoorId> = [0, 2, 4, 6, 8, 10, 12]
 
 // Where the wide shot, in the full window, shows a place on the plaza or `height` meters above it.
 // This is worked out by hand, so that a slip in the camera can't move the tests' aim along with it.

@@ -1,8 +1,9 @@
 import test_tabs { BrowserTab, becomes_true, css, wait }
 import ./rules/layout
 import ./viewing {
-  card, click_door, expect_to_fit, fast_forward, is_drawn_open, start_hold_at, text_of, tune_in,
-  tune_in_at, tune_in_to_crowd_seven, tune_in_to_game, use_full_window, use_quick_window, widths,
+  card, click_door, expect_to_fit, fast_forward, is_drawn_open, left_doors, start_hold_at, text_of,
+  tune_in, tune_in_to_crowd_seven, tune_in_to_game, tune_in_to_paused_holds, use_full_window,
+  use_quick_window, widths,
 }
 
 with test_tabs
@@ -193,6 +194,28 @@ test "a hold that's whistled mid-race gets no automatic replay, and the next one
   expect text_of(tab, ".course") == course
 }
 
+test "a chain that's begun after one whistle needs its own, and neither chain is then replayed" {
+  set_time_limit(5m)
+  tab = tune_in_to_game(7, 0, has_replays: true)
+  tab.click("Wide")
+  wait(5s)
+  tab.press("w")
+  start_hold_at(tab, 9)
+  expect listing(tab, 1).starts_with("Running|Whistled|")
+    and listing(tab, 2).starts_with("Running|1 hold")
+  fast_forward(tab, 5s)
+  tab.press("w")
+
+  expect not becomes_true(17s, () => is_replaying(tab))
+  expect card(tab)[..3]
+    == ["Full time: chain 1", "1 hold · 44 jogs · 2.68 km · 37 wrong buildings", "Whistled"]
+  expect not becomes_true(2s, () => is_replaying(tab))
+  expect card(tab)[..3]
+    == ["Full time: chain 2", "1 hold · 31 jogs · 1.79 km · 28 wrong buildings", "Whistled"]
+  expect card(tab).last() == "The distance to beat is 2.68 km."
+  expect not becomes_true(15s, () => is_replaying(tab))
+}
+
 // Gives the wide shot its ten pixels to the meter, with the plaza paused.
 fn pause_and_look(tab: BrowserTab) {
   tab.press("k")
@@ -259,10 +282,7 @@ test "in whatever order the keys come, a paused plaza shows no door or turn that
 
 test "all seven chains that one W ends stay listed, until another hold is started" {
   set_time_limit(5m)
-  tab = tune_in_at("/?crowd=7")
-  for label in ["Auto replay", "Wide", "Pause"] { tab.click(label) }
-  for id in 0..layout.door_count by 2 { start_hold_at(tab, id) }
-
+  tab = tune_in_to_paused_holds(left_doors)
   tab.press("k")
   fast_forward(tab, 27s)
   tab.press("w")
