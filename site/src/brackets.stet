@@ -39,7 +39,7 @@ pub view Chains() {
 view Listing(number: Int) {
   live figures = studio.covered.chains.find(number)?.figures(studio.covered.races)
   live is_running = studio.covered.chains.is_running(number)
-  live is_whistled = studio.covered.chains.find(number)?.is_whistled == true
+  live is_whistled = studio.covered.chains.has_had_whistle(number)
   live is_best = studio.covered.chains.archive.best?.number == number
   live is_open = @opened.has(number)
 

@@ -21,10 +21,10 @@ pub type Booth {
   // The rest of the exchange that's under way.
   replies: List<Line>,
   mentions: Map<Topic, Mention> = Map(),
-  // The chain that was last summed up, and how many had begun by the last whistle to be announced.
+  // The chain that was last summed up, and how many had had the whistle when it was last announced.
   // Ticks wouldn't do, since a whistle can come on the same one as a caption.
   summed_up: Int? = none,
-  begun_by_whistle: Int = 0,
+  whistled_count: Int = 0,
   // The offers of the viewer's strangers who are looking for a runner, and of those who have given
   // up and are yet to be named.
   looking: List<Offer> = [],
@@ -104,7 +104,7 @@ fn Booth.backlog(self, covered: Coverage) -> Backlog {
     turns: cues.turns_since(@mentions.get(:their_turn)?.tick else -1, covered),
     gave_up: @gave_up,
     summary: if @held_up.is_empty() { @unsaid_summary(covered) } else { @held_up[0] },
-    is_whistle_news: @begun_by_whistle < covered.chains.begun_by_whistle,
+    is_whistle_news: @whistled_count < covered.chains.whistled.size,
   }
 }
 
@@ -127,7 +127,7 @@ fn Booth.raise(edit self, cue: Cue, covered: Coverage) {
 
   if cue.topic == :found_nobody { @is_behind = true }
   if cue.gave_up != "" { @gave_up.clear() }
-  if cue.announces_whistle { @begun_by_whistle = covered.chains.begun_by_whistle }
+  if cue.announces_whistle { @whistled_count = covered.chains.whistled.size }
   @replies = script.exchange(cue, times)
   @speak_next(now)
 }

@@ -5,7 +5,7 @@ import ../rules/run { Run }
 import ./race { Race, Result }
 
 // `results` are its holds that have ended, in the order that they did.
-pub data Chain { number: Int, results: List<Result> = [], is_whistled: Bool = false }
+pub data Chain { number: Int, results: List<Result> = [] }
 
 // All of its holds so far, in the order that they began. `running` may have other chains' too.
 pub fn Chain.races(self, running: [Race] = []) -> List<Race> {

@@ -50,8 +50,8 @@ pub type Coverage {
   // Each hold's joggers and its holder are caught up in its own chain.
   claim are_with_their_holds(@races, @chains.diary, @recorder.plaza)
   // A hold has had the whistle just if its chain has, and nobody can pass such a chain on.
-  claim are_whistled_alike(@chains.begun_by_whistle, @races, @recorder.plaza)
-  claim are_all_let_off(@chains.begun_by_whistle, @chains.diary, @recorder.plaza)
+  claim are_whistled_alike(@chains.whistled, @races, @recorder.plaza)
+  claim are_all_let_off(@chains.whistled, @chains.diary, @recorder.plaza)
 
 // It starts on a calm plaza, since it would have missed the start of any hold that's under way.
 pub fn Coverage.new(take square: Plaza) -> Coverage {
@@ -91,22 +91,20 @@ pub fn Coverage.apply(edit self, step: Step) {
   }
 
   // A chain that has ended never changes.
-  claim ledger.extends(@chains.archive.entries, old @chains.archive.entries)
+  claim @chains.keeps_ended_chains_of(old @chains)
 
   // No new hold ever begins in a chain that has had the whistle.
   claim every running in @races {
     if before.doors[running.hold.run.door] is not :held(_) {
-      every chain in (old @chains.running) + @chains.running {
-        not chain.is_whistled or chain.number != running.origin.chain
-      }
+      not @chains.has_had_whistle(running.origin.chain)
     }
   }
 
   // The whistle is for every chain that's running, and for good. No other step gives it to any.
-  claim every chain in @chains.running {
-    chain.is_whistled
-      == (step is :whistle
-        or (old @chains.running).any(was => was.number == chain.number and was.is_whistled))
+  claim every number: Int {
+    @chains.has_had_whistle(number)
+      == ((old @chains).has_had_whistle(number)
+        or (step is :whistle and (old @chains).is_running(number)))
   }
 
   @recorder.apply(step)
@@ -127,10 +125,10 @@ pub fn Coverage.apply(edit self, step: Step) {
     invariant is_nobody_forgotten(@chains.running, @chains.diary, before)
     invariant @race_count >= old @race_count and @chains.chain_count >= old @chains.chain_count
     invariant (old self).traces_all(@races, @records.entries)
-    invariant @chains.begun_by_whistle == old @chains.begun_by_whistle
-    invariant @chains.revives_none_since(old @chains)
+    invariant identical(@chains.whistled, old @chains.whistled)
+    invariant step is not :whistle or @chains.runs_the_same_as(old @chains)
     invariant are_with_their_holds(@races, @chains.diary, before)
-    invariant are_whistled_alike(@chains.begun_by_whistle, @races, before)
+    invariant are_whistled_alike(@chains.whistled, @races, before)
 
     spec (races, race_count, chain_count) = (@races, @race_count, @chains.chain_count)
     ended = follow(
@@ -168,7 +166,7 @@ pub proof fn calm_ends_every_chain(covered: Coverage) {
 // A chain that has had the whistle lasts only as long as its holds do.
 pub proof fn whistled_chain_waits_only_for_holds(covered: Coverage) {
   claim every chain in covered.chains.running {
-    if chain.is_whistled {
+    if covered.chains.has_had_whistle(chain.number) {
       covered.races.any(running => running.origin.chain == chain.number)
     }
   }
@@ -191,8 +189,8 @@ fn follow(
   proved require is_nobody_forgotten(chains.running, chains.diary, before)
   proved require heeds_whistle(before, recorder.plaza, step is :whistle)
   proved require are_with_their_holds(races, chains.diary, before)
-  proved require are_whistled_alike(chains.begun_by_whistle, races, before)
-  proved require are_all_let_off(chains.begun_by_whistle, chains.diary, before)
+  proved require are_whistled_alike(chains.whistled, races, before)
+  proved require are_all_let_off(chains.whistled, chains.diary, before)
   claim identical(recorder.plaza, old recorder.plaza)
   claim are_apart(races) and race_count >= old race_count
   claim if are_all_wanted(old recorder, old races) { are_all_wanted(recorder, races) }
@@ -223,9 +221,9 @@ fn follow(
       and is_traced(filed.race, old races, old race_count, chains.diary, old chains.chain_count)
   }
 
-  claim chains.begun_by_whistle == old chains.begun_by_whistle
-  claim chains.revives_none_since(old chains)
-  claim are_whistled_alike(chains.begun_by_whistle, races, before)
+  claim identical(chains.whistled, old chains.whistled)
+  claim step is not :whistle or identical(chains, old chains)
+  claim are_whistled_alike(chains.whistled, races, before)
   claim are_with_their_holds(races, chains.diary, before)
 
   prove every running in races { running.number <= race_count }

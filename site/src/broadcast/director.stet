@@ -67,11 +67,7 @@ pub fn Director.tallied(self, covered: Coverage) -> Int? {
 // Two seconds after one of the viewer's own races, unless they're busy with another.
 pub fn automatic_replay(covered: Coverage) -> Result? {
   // It's never of a hold whose chain has had the whistle, even one that's no longer listed.
-  claim if result is some(filed) {
-    every chain in covered.chains.running + covered.chains.archive.entries {
-      not chain.is_whistled or chain.number != filed.race.origin.chain
-    }
-  }
+  claim if result is some(filed) { not covered.chains.whistled.has(filed.race.origin.chain) }
 
   square = covered.plaza()
   if square.waiting_door() is not none or covered.races.any(running => running.is_viewers()) {

@@ -31,10 +31,9 @@ pub type Ledger {
   // more than the archive keeps.
   just_whistled: List<Chain> = [],
   pub readonly chain_count: Int = 0,
-  // How many chains had begun at the latest whistle.
-  pub readonly begun_by_whistle: Int = 0,
-  // The number of every chain that has had it, since a result can outlast its chain's listing.
-  whistled: List<Int> = [],
+  // The number of every chain that has had the whistle, since a result can outlast its chain's
+  // listing.
+  pub readonly whistled: Set<Int> = Set(),
   // The latest chain to end, unless another has begun since.
   pub readonly full_time: FullTime? = none,
   pub readonly latest_stranger: PersonId? = none,
@@ -50,16 +49,13 @@ pub type Ledger {
   // Every filed hold is in just one chain, the one that its origin names.
   claim every result in @filed { 1 <= result.race.origin.chain <= @chain_count }
   claim have_their_own(@running, @filed) and have_their_own(@archive.entries, @filed)
-  // Of the running chains, just those that had begun by the latest whistle have had it.
-  claim 0 <= @begun_by_whistle <= @chain_count
-  claim every chain in @running { chain.is_whistled == (chain.number <= @begun_by_whistle) }
+  // No chain has had the whistle before it begins.
   claim every number in @whistled { number <= @chain_count }
-  claim are_remembered(@running, @whistled) and are_remembered(@archive.entries, @whistled)
-  // A chain that has ended never changes.
-  claim every method { extends(@archive.entries, old @archive.entries) }
+  // A chain that has ended never changes, and nor does whether it had the whistle.
+  claim every method { @keeps_ended_chains_of(old self) }
   // A whistled chain is kept from its end to the viewer's next hold, and then it's up to the
   // archive.
-  claim are_whistled_since(@just_whistled, @archive.entries, @ended_by_latest_hold.size)
+  claim are_whistled_since(@just_whistled, @archive.entries, @ended_by_latest_hold.size, @whistled)
   claim every method {
     is_new_hold = @chain_count != old @chain_count
     @ended_by_latest_hold.size
@@ -72,13 +68,7 @@ pub fn Ledger.is_running(self, number: Int) -> Bool {
   @running.any(chain => chain.number == number)
 }
 
-pub fn Ledger.has_had_whistle(self, number: Int) -> Bool {
-  claim every chain in @running + @archive.entries {
-    chain.number != number or result == chain.is_whistled
-  }
-
-  @whistled.has(number)
-}
+pub fn Ledger.has_had_whistle(self, number: Int) -> Bool { @whistled.has(number) }
 
 // The numbers of the chains that have a bracket, newest first. So none moves as it ends.
 pub fn Ledger.listed(self) -> List<Int> {
@@ -99,7 +89,7 @@ pub fn Ledger.find(self, number: Int) -> read Chain? {
 pub proof fn whistled_chain_stays_listed(chains: Ledger) {
   claim every chain in chains.running { chains.listed().has(chain.number) }
   claim every chain in chains.archive.entries[chains.ended_by_latest_hold.size..] {
-    if chain.is_whistled {
+    if chains.has_had_whistle(chain.number) {
       chains.listed().has(chain.number)
         and chains.find(chain.number) is some(found)
         and identical(found.results, chain.results)
@@ -119,17 +109,18 @@ pub fn Ledger.admit(edit self, hold: Hold) -> Origin {
   Origin { chain: @chain_count }
 }
 
-pub fn Ledger.can_whistle(self) -> Bool { @running.any(chain => not chain.is_whistled) }
+pub fn Ledger.can_whistle(self) -> Bool {
+  @running.any(chain => not @has_had_whistle(chain.number))
+}
 
 pub fn Ledger.whistle(edit self) {
-  claim @begun_by_whistle == @chain_count
-  claim @running.size == old @running.size and every at, chain in old @running {
-    identical(@running[at], Chain { ..chain, is_whistled: true })
+  claim every number: Int {
+    @whistled.has(number) == ((old @whistled).has(number) or @is_running(number))
   }
 
-  @whistled.append(@running.filter(chain => not chain.is_whistled).map(chain => chain.number))
-  for edit chain in @running { chain.is_whistled = true }
-  @begun_by_whistle = @chain_count
+  claim identical(self, Ledger { ..old self, whistled: @whistled })
+
+  for chain in @running { @whistled.add(chain.number) }
 }
 
 pub fn Ledger.file(edit self, filed: Result) {
@@ -149,7 +140,7 @@ pub fn Ledger.follow(edit self, square: Plaza, races: [Race], before: ProofOnly<
   claim is_current(@diary, square)
   claim are_all_running(@running, races) and is_nobody_forgotten(@running, @diary, square)
   claim every chain in @running { is_alive(chain.number, @diary, square, races) }
-  claim @begun_by_whistle == old @begun_by_whistle and @chain_count == old @chain_count
+  claim identical(@whistled, old @whistled) and @chain_count == old @chain_count
   claim every chain in @running { (old @running).any(was => identical(was, chain)) }
   claim every id, someone in square.people {
     diary.is_written_up((old @diary.pages)[id], @diary.pages[id], someone.role, races)
@@ -160,10 +151,10 @@ pub fn Ledger.follow(edit self, square: Plaza, races: [Race], before: ProofOnly<
     invariant are_numbered(@running, @archive.entries, @chain_count)
     invariant are_apart(@running, @archive.entries, @chain_count)
     invariant have_their_own(@running, @filed) and have_their_own(@archive.entries, @filed)
-    invariant every chain in @running { chain.is_whistled == (chain.number <= @begun_by_whistle) }
-    invariant are_remembered(@running, @whistled) and are_remembered(@archive.entries, @whistled)
     invariant every chain in @running { (old @running).any(was => identical(was, chain)) }
-    invariant are_whistled_since(@just_whistled, @archive.entries, @ended_by_latest_hold.size)
+    invariant are_whistled_since(
+      @just_whistled, @archive.entries, @ended_by_latest_hold.size, @whistled,
+    )
     invariant extends(@archive.entries, old @archive.entries)
     invariant are_all_running(@running, races) and is_nobody_forgotten(@running, @diary, square)
 
@@ -174,10 +165,10 @@ pub fn Ledger.follow(edit self, square: Plaza, races: [Race], before: ProofOnly<
       figures: ended.figures(),
       most_put_upon: ended.most_put_upon(),
       to_beat: @archive.to_beat(),
-      is_whistled: ended.is_whistled,
+      is_whistled: @has_had_whistle(ended.number),
     }
 
-    if ended.is_whistled { @just_whistled.push(ended) }
+    if @has_had_whistle(ended.number) { @just_whistled.push(ended) }
     @archive.submit(ended)
   }
 }
@@ -220,25 +211,23 @@ spec fn are_apart(running: [Chain], ended: [Chain], chain_count: Int) -> Bool {
   }
 }
 
-spec fn are_remembered(chains: [Chain], whistled: [Int]) -> Bool {
+spec fn are_whistled_since(chains: [Chain], ended: [Chain], from: Int, whistled: Set<Int>) -> Bool {
   opaque
 
-  every chain in chains { chain.is_whistled == whistled.has(chain.number) }
+  0 <= from <= ended.size
+    and identical(chains, ended[from..].filter(chain => whistled.has(chain.number)))
 }
 
-spec fn are_whistled_since(chains: [Chain], ended: [Chain], from: Int) -> Bool {
-  opaque
-
-  0 <= from <= ended.size and identical(chains, ended[from..].filter(chain => chain.is_whistled))
+pub spec fn Ledger.keeps_ended_chains_of(self, earlier: Ledger) -> Bool {
+  extends(@archive.entries, earlier.archive.entries) and every chain in earlier.archive.entries {
+    @whistled.has(chain.number) == earlier.whistled.has(chain.number)
+  }
 }
 
-pub spec fn extends(ended: [Chain], earlier: [Chain]) -> Bool {
+spec fn extends(ended: [Chain], earlier: [Chain]) -> Bool {
   earlier.size <= ended.size and identical(ended[..earlier.size], earlier)
 }
 
-// Each running chain was running `earlier`, or has begun since.
-pub spec fn Ledger.revives_none_since(self, earlier: Ledger) -> Bool {
-  every chain in @running {
-    chain.number > earlier.chain_count or earlier.is_running(chain.number)
-  }
+pub spec fn Ledger.runs_the_same_as(self, earlier: Ledger) -> Bool {
+  every number: Int { @is_running(number) == earlier.is_running(number) }
 }

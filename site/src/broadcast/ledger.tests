@@ -141,8 +141,9 @@ test "one whistle ends two chains in order, so the second has the first's distan
 
   covered.apply(:whistle)
   expect covered.chains.archive.latest.map(
-    it => (it.number, it.is_whistled, it.figures().holds, it.figures().texts()[2])
-  ) == [(1, true, 24, "20.12 km"), (2, true, 15, "9.64 km")]
+    it => (it.number, it.figures().holds, it.figures().texts()[2])
+  ) == [(1, 24, "20.12 km"), (2, 15, "9.64 km")]
+  expect covered.chains.whistled == Set.of([1, 2])
   expect covered.chains.archive.best?.number == 1 and card(covered).starts_with("2 whistled")
   expect chain.kilometers_text(covered.chains.full_time?.to_beat else 0) == "20.12 km"
 }
@@ -276,7 +277,7 @@ test "in a busy game, the chains agree with a slow model after every step" {
     most_at_once = max(most_at_once, running.size)
     expect running.map(it => it.number) == model.figures.keys().filter(it => model.is_running(it))
     expect running.all(it => it.figures(covered.races) == model.figures.get(it.number))
-    expect running.all(it => it.is_whistled == model.whistled.has(it.number))
+    expect covered.chains.whistled == model.whistled
     expect covered.races.all(it => model.causes.get(it.number) == some(it.origin.cause))
     for number in was_running.filter(it => not model.is_running(it)) {
       ended.push(covered.chains.find(number) else panic("it was never seen to end"))
@@ -300,7 +301,6 @@ test "in a busy game, the chains agree with a slow model after every step" {
   expect covered.chains.archive.best == ended.first_where(it => it.figures().centimeters == top)
   for chain in ended {
     expect chain.figures() == model.figures.get(chain.number)
-    expect chain.is_whistled == model.whistled.has(chain.number)
     most = model.distances.filter((whose, _) => whose.0 == chain.number).values().max()
     expect chain.most_put_upon()?.centimeters == most
     if chain.most_put_upon() is some(share) {

@@ -127,22 +127,22 @@ spec fn door_of(role: Role) -> DoorId? {
   }
 }
 
-// The chains up to `whistled` have had the whistle, and so have their holds and no others.
-pub spec fn are_whistled_alike(whistled: Int, races: [Race], square: Plaza) -> Bool {
+// The holds of the `whistled` chains have had the whistle, and no others have.
+pub spec fn are_whistled_alike(whistled: Set<Int>, races: [Race], square: Plaza) -> Bool {
   opaque
 
   every race in races {
-    square.doors[race.hold.run.door].is_whistled() == (race.origin.chain <= whistled)
+    square.doors[race.hold.run.door].is_whistled() == whistled.has(race.origin.chain)
   }
 }
 
 // Nobody can pass one of those chains on.
-pub spec fn are_all_let_off(whistled: Int, diary: Diary, square: Plaza) -> Bool {
+pub spec fn are_all_let_off(whistled: Set<Int>, diary: Diary, square: Plaza) -> Bool {
   opaque
 
   every id, someone in square.people {
     if can_pass_it_on(someone.role, square.doors) {
-      diary.pages[id].first() is some(newest) and newest.origin.chain > whistled
+      diary.pages[id].first() is some(newest) and not whistled.has(newest.origin.chain)
     }
   }
 }

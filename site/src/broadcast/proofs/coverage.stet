@@ -107,10 +107,14 @@ proof fn stay_whistled(
 ) {
   require has_caught_up(races, earlier.diary, later.diary, before, after)
   require heeds_whistle(before, after, step is :whistle), are_all_running(later.running, races)
-  require later.begun_by_whistle
-    == if step is :whistle { later.chain_count } else { earlier.begun_by_whistle }
-  require are_whistled_alike(earlier.begun_by_whistle, races, before)
-  require are_all_let_off(earlier.begun_by_whistle, earlier.diary, before)
-  claim are_whistled_alike(later.begun_by_whistle, races, after)
-  claim are_all_let_off(later.begun_by_whistle, later.diary, after)
+  require if step is :whistle {
+    later.running.all(chain => later.whistled.has(chain.number))
+  } else {
+    identical(later.whistled, earlier.whistled)
+  }
+
+  require are_whistled_alike(earlier.whistled, races, before)
+  require are_all_let_off(earlier.whistled, earlier.diary, before)
+  claim are_whistled_alike(later.whistled, races, after)
+  claim are_all_let_off(later.whistled, later.diary, after)
 }
