@@ -40,7 +40,7 @@ view Listing(number: Int) {
   live figures = studio.covered.chains.find(number)?.figures(studio.covered.races)
   live is_running = studio.covered.chains.is_running(number)
   live is_whistled = studio.covered.chains.has_had_whistle(number)
-  live is_best = studio.covered.chains.archive.best?.number == number
+  live is_best = studio.covered.chains.archive.best()?.number == number
   live is_open = @opened.has(number)
 
   <article id="chain-{number}" class="chain">

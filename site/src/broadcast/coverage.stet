@@ -120,7 +120,7 @@ pub fn Coverage.apply(edit self, step: Step) {
     invariant are_filed_once(id, earlier, @records.entries, before, after)
     invariant identical(@chains.filed, @records.entries)
     invariant identical(@chains.diary, old @chains.diary)
-      and identical(@chains.archive, old @chains.archive)
+    invariant identical(@chains.archive.entries, old @chains.archive.entries)
     invariant are_all_running(@chains.running, @races)
     invariant is_nobody_forgotten(@chains.running, @chains.diary, before)
     invariant @race_count >= old @race_count and @chains.chain_count >= old @chains.chain_count
@@ -208,7 +208,8 @@ fn follow(
       and is_full_account(filed.race, filed.tape.frames())
   }
 
-  claim identical(chains.diary, old chains.diary) and identical(chains.archive, old chains.archive)
+  claim identical(chains.diary, old chains.diary)
+  claim identical(chains.archive.entries, old chains.archive.entries)
   claim identical(chains.filed, old chains.filed) and chains.chain_count >= old chains.chain_count
   claim are_all_running(chains.running, races)
   claim is_nobody_forgotten(chains.running, chains.diary, before)

@@ -27,9 +27,6 @@ pub type Ledger {
   // In the order that they began.
   pub readonly running: List<Chain> = [],
   pub readonly archive: Archive = Archive(),
-  // The whistled chains that have ended since the viewer last started a hold. One whistle can end
-  // more than the archive keeps.
-  just_whistled: List<Chain> = [],
   pub readonly chain_count: Int = 0,
   // The number of every chain that has had the whistle, since a result can outlast its chain's
   // listing.
@@ -39,8 +36,6 @@ pub type Ledger {
   pub readonly latest_stranger: PersonId? = none,
   // Every result that was ever filed. Only proofs keep this.
   pub readonly filed: ProofOnly<List<Result>> = proof_only([]),
-  // The chains that had ended when the viewer last started a hold. Only proofs keep this too.
-  ended_by_latest_hold: ProofOnly<List<Chain>> = proof_only([]),
 }
   // Every chain that has begun is either running or has ended once, and no two have the same
   // number.
@@ -53,13 +48,12 @@ pub type Ledger {
   claim every number in @whistled { number <= @chain_count }
   // A chain that has ended never changes, and nor does whether it had the whistle.
   claim every method { @keeps_ended_chains_of(old self) }
-  // A whistled chain is kept from its end to the viewer's next hold, and then it's up to the
-  // archive.
-  claim are_whistled_since(@just_whistled, @archive.entries, @ended_by_latest_hold.size, @whistled)
+  // The archive knows which of its chains were whistled, and when the viewer last started a hold.
+  claim @archive.keeps_just_those_due(@whistled)
   claim every method {
     is_new_hold = @chain_count != old @chain_count
-    @ended_by_latest_hold.size
-      == if is_new_hold { @archive.entries.size } else { (old @ended_by_latest_hold).size }
+    @archive.ended_by_latest_hold
+      == if is_new_hold { @archive.entries.size } else { old @archive.ended_by_latest_hold }
   }
 
 pub fn Ledger.new() -> Ledger { Ledger {} }
@@ -72,23 +66,24 @@ pub fn Ledger.has_had_whistle(self, number: Int) -> Bool { @whistled.has(number)
 
 // The numbers of the chains that have a bracket, newest first. So none moves as it ends.
 pub fn Ledger.listed(self) -> List<Int> {
-  kept = @archive.kept()
-  others = @just_whistled.map(chain => chain.number).filter(number => not kept.has(number))
-  (@running.map(chain => chain.number) + kept + others).sorted_by(number => -number)
+  numbers = @running.map(chain => chain.number) + @archive.kept.map((_, chain) => chain.number)
+  numbers.sorted_by(number => -number)
 }
 
 pub fn Ledger.find(self, number: Int) -> read Chain? {
   if @running.first_where(chain => chain.number == number) is some(found) { return found }
-  if @just_whistled.first_where(chain => chain.number == number) is some(found) { return found }
-  if @archive.best?.number == number { return @archive.best }
-  @archive.latest.first_where(chain => chain.number == number)
+  for _, chain in @archive.kept {
+    if chain.number == number { return chain }
+  }
+
+  none
 }
 
 // No whistled chain leaves the list, or loses a hold, before the viewer has started one after its
 // end.
 pub proof fn whistled_chain_stays_listed(chains: Ledger) {
   claim every chain in chains.running { chains.listed().has(chain.number) }
-  claim every chain in chains.archive.entries[chains.ended_by_latest_hold.size..] {
+  claim every chain in chains.archive.entries[chains.archive.ended_by_latest_hold..] {
     if chains.has_had_whistle(chain.number) {
       chains.listed().has(chain.number)
         and chains.find(chain.number) is some(found)
@@ -102,8 +97,7 @@ pub fn Ledger.admit(edit self, hold: Hold) -> Origin {
   if hold.offer.holder is :finisher(holder) { return @diary.repayment(holder) }
   @chain_count += 1
   @full_time = none
-  @just_whistled.clear()
-  @ended_by_latest_hold = proof_only(@archive.entries)
+  @archive.note_new_hold(@whistled)
   @latest_stranger = hold.run.runner
   @running.push(Chain { number: @chain_count })
   Origin { chain: @chain_count }
@@ -152,9 +146,8 @@ pub fn Ledger.follow(edit self, square: Plaza, races: [Race], before: ProofOnly<
     invariant are_apart(@running, @archive.entries, @chain_count)
     invariant have_their_own(@running, @filed) and have_their_own(@archive.entries, @filed)
     invariant every chain in @running { (old @running).any(was => identical(was, chain)) }
-    invariant are_whistled_since(
-      @just_whistled, @archive.entries, @ended_by_latest_hold.size, @whistled,
-    )
+    invariant @archive.keeps_just_those_due(@whistled)
+    invariant @archive.ended_by_latest_hold == old @archive.ended_by_latest_hold
     invariant extends(@archive.entries, old @archive.entries)
     invariant are_all_running(@running, races) and is_nobody_forgotten(@running, @diary, square)
 
@@ -168,8 +161,7 @@ pub fn Ledger.follow(edit self, square: Plaza, races: [Race], before: ProofOnly<
       is_whistled: @has_had_whistle(ended.number),
     }
 
-    if @has_had_whistle(ended.number) { @just_whistled.push(ended) }
-    @archive.submit(ended)
+    @archive.submit(ended, @whistled)
   }
 }
 
@@ -209,13 +201,6 @@ spec fn are_apart(running: [Chain], ended: [Chain], chain_count: Int) -> Bool {
       and running[..at].all(earlier => earlier.number < chain.number)
       and ended.all(over => over.number != chain.number)
   }
-}
-
-spec fn are_whistled_since(chains: [Chain], ended: [Chain], from: Int, whistled: Set<Int>) -> Bool {
-  opaque
-
-  0 <= from <= ended.size
-    and identical(chains, ended[from..].filter(chain => whistled.has(chain.number)))
 }
 
 pub spec fn Ledger.keeps_ended_chains_of(self, earlier: Ledger) -> Bool {

@@ -10,7 +10,7 @@ import ./helpers {
 }
 
 fn latest(covered: Coverage) -> Chain {
-  covered.chains.archive.latest.last() else panic("no chain is over")
+  covered.chains.archive.kept.values().last() else panic("no chain is over")
 }
 
 test "crowd 7's chain ends at 166 seconds, after 29 holds in four rounds" {
@@ -26,7 +26,7 @@ test "crowd 7's chain ends at 166 seconds, after 29 holds in four rounds" {
     == Figures { holds: 29, jogs: 649, centimeters: 2_817_998, wrong_buildings: 526 }
   most = chain.most_put_upon() else panic("nobody is put upon")
   expect cast.name(most.person) == "S. Kaur" and units.distance_text(most.centimeters) == "213.3 m"
-  expect covered.chains.archive.best == chain
+  expect covered.chains.archive.best() == chain
 
   races = chain.races()
   expect List.filled_by(4, round => races.count(it => it.hold.offer.round == round))
@@ -52,7 +52,7 @@ test "a door opened for nobody begins no chain, and one that's cut off ends as t
 
   expect covered.chains.running.is_empty() and not covered.plaza().is_calm()
   expect latest(covered).figures() == Figures { holds: 1, jogs: covered.results[0].race.lanes.size }
-  expect latest(covered).most_put_upon() is none and covered.chains.archive.best is none
+  expect latest(covered).most_put_upon() is none and covered.chains.archive.best() is none
 }
 
 test "two chains that share their runners add up to the results" {
@@ -60,7 +60,7 @@ test "two chains that share their runners add up to the results" {
   play_for(edit covered, 10)
   start_hold(edit covered, 13)
   play_out(edit covered)
-  chains = covered.chains.archive.latest
+  chains = covered.chains.archive.kept.values()
   expect chains.size == 2 and chains.sum(it => it.figures().holds) == covered.results.size
   expect chains.sum(it => it.figures().jogs) == covered.results.sum(it => it.race.lanes.size)
 
@@ -100,7 +100,7 @@ test "a whistle at 146 seconds shuts crowd 7's last five doors, and ends its cha
   expect covered.plaza().doors.all(state => state is :shut(_, _))
   expect card(covered)
     == "1 whistled: 29 holds, 649 jogs, 28.17 km, 526 wrong buildings; S. Kaur, 213.3 m"
-  expect covered.chains.archive.best?.number == 1 and not covered.chains.can_whistle()
+  expect covered.chains.archive.best()?.number == 1 and not covered.chains.can_whistle()
 }
 
 test "a whistled chain doesn't wait for those in the lobby, and its stranger opens no door" {
@@ -118,7 +118,7 @@ test "a whistled chain doesn't wait for those in the lobby, and its stranger ope
     expect covered.plaza().doors.all(state => state is :shut(_, _))
   }
 
-  expect covered.chains.archive.latest == [ended]
+  expect covered.chains.archive.kept.values() == [ended]
     and covered.results.size == 1
     and covered.plaza().is_calm()
 }
@@ -140,11 +140,11 @@ test "one whistle ends two chains in order, so the second has the first's distan
   expect covered.plaza().joggers() == 0 and covered.chains.running.size == 2
 
   covered.apply(:whistle)
-  expect covered.chains.archive.latest.map(
-    it => (it.number, it.figures().holds, it.figures().texts()[2])
-  ) == [(1, 24, "20.12 km"), (2, 15, "9.64 km")]
+  expect covered.chains.archive.kept.values()
+      .map(it => (it.number, it.figures().holds, it.figures().texts()[2]))
+    == [(1, 24, "20.12 km"), (2, 15, "9.64 km")]
   expect covered.chains.whistled == Set.of([1, 2])
-  expect covered.chains.archive.best?.number == 1 and card(covered).starts_with("2 whistled")
+  expect covered.chains.archive.best()?.number == 1 and card(covered).starts_with("2 whistled")
   expect chain.kilometers_text(covered.chains.full_time?.to_beat else 0) == "20.12 km"
 }
 
@@ -284,7 +284,7 @@ test "in a busy game, the chains agree with a slow model after every step" {
     }
 
     var listed = Set.of(running.map(it => it.number))
-    if covered.chains.archive.best is some(best) { listed.add(best.number) }
+    if covered.chains.archive.best() is some(best) { listed.add(best.number) }
     for at, chain in ended {
       is_just_whistled = at >= ended_by_latest_hold and model.whistled.has(chain.number)
       if at >= ended.size - 5 or is_just_whistled { listed.add(chain.number) }
@@ -296,9 +296,10 @@ test "in a busy game, the chains agree with a slow model after every step" {
 
   expect most_at_once > 3 and covered.plaza().is_calm() and ended.size == model.figures.size
   expect model.whistled.is_empty() == (whistle_odds == 0.0)
-  expect covered.chains.archive.latest == ended[ended.size - 5..]
+  kept = covered.chains.archive.kept.values()
+  expect kept[kept.size - 5..] == ended[ended.size - 5..]
   top = model.figures.values().map(it => it.centimeters).max()
-  expect covered.chains.archive.best == ended.first_where(it => it.figures().centimeters == top)
+  expect covered.chains.archive.best() == ended.first_where(it => it.figures().centimeters == top)
   for chain in ended {
     expect chain.figures() == model.figures.get(chain.number)
     most = model.distances.filter((whose, _) => whose.0 == chain.number).values().max()
