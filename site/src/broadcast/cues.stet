@@ -1,7 +1,6 @@
-// What there is to talk about. Cues are read from the plaza at the moment of speaking, so the
-// commentators' facts are right even where their theories aren't.
+// What there is to talk about, when the backlog has no news. Cues are read from the plaza at the
+// moment of speaking, so the commentators' facts are right even where their theories aren't.
 import ../rules/cast
-import ../rules/door { Offer }
 import ../rules/layout
 import ../rules/plaza { Plaza }
 import ../rules/round { last_round }
@@ -9,15 +8,10 @@ import ../rules/run { Run }
 import ../rules/units { distance_text, tenths_text, ticks_per_second, time_text }
 import ./coverage { Coverage }
 import ./director { Director }
-import ./ledger { FullTime }
 import ./race { Race }
 
 // A topic isn't raised again for `rest` seconds. An urgent one interrupts.
 pub table Topic | rest: Int | is_urgent: Bool {
-  their_turn    | 0         | true
-  full_time     | 0         | true
-  found_nobody  | 0         | true
-  whistle       | 0         | true
   broken        | 4         | true
   start         | 3         | true
   passed_on     | 3         | true
@@ -48,26 +42,13 @@ pub data Cue {
   holder: Text = "",
   venue: Text = "",
   figure: Text = "",
-  // What has just cut off a chain's last hold.
-  culprit: Text = "",
-  announces_whistle: Bool = false,
-  // The viewer's strangers who have given up on their doors.
-  gave_up: Text = "",
-}
-
-// The news that has to be given once, and hasn't been yet.
-pub data Backlog {
-  turns: List<Offer>,
-  gave_up: List<Offer>,
-  summary: FullTime?,
-  is_whistle_news: Bool,
 }
 
 // News is stale after this long.
 const moment = 3 * ticks_per_second
 
 // Everything that could be said now, most pressing first.
-pub fn all(covered: Coverage, gallery: Director, backlog: Backlog) -> List<Cue> {
+pub fn all(covered: Coverage, gallery: Director) -> List<Cue> {
   // No remark that calls it over is started while anyone is jogging.
   claim if calls_it_over(result) {
     covered.plaza().people.all(someone => someone.role is not :jogging(_))
@@ -76,20 +57,6 @@ pub fn all(covered: Coverage, gallery: Director, backlog: Backlog) -> List<Cue> 
   square = covered.plaza()
   var cues = List<Cue>()
 
-  // One cue names them all, so that none has to wait.
-  if not backlog.turns.is_empty() {
-    cues.push(Cue { topic: :their_turn, who: holders_of(backlog.turns) })
-  }
-
-  cues.append(summing_up(covered, gallery, backlog))
-
-  // Those who found nobody share the caption for a turn or a summing up, so that neither waits.
-  if not backlog.gave_up.is_empty() {
-    cues.push(Cue { topic: :found_nobody })
-    for edit cue in cues { cue.gave_up = holders_of(backlog.gave_up) }
-  }
-
-  if backlog.is_whistle_news { cues.push(Cue { topic: :whistle, announces_whistle: true }) }
   if gallery.featured is some(race) {
     cues.append(news(race))
     if covered.records.held_by(race).first() is some(category) {
@@ -107,42 +74,6 @@ pub fn all(covered: Coverage, gallery: Director, backlog: Backlog) -> List<Cue> 
 
 spec fn calls_it_over(cues: [Cue]) -> Bool {
   cues.any(cue => cue.topic is :nobody_left | :recovered)
-}
-
-// A turn counts even if it was cut off while the last caption was up.
-pub fn turns_since(tick: Int, covered: Coverage) -> List<Offer> {
-  offers = covered.results.map(filed => filed.race.hold.offer)
-    + covered.plaza().doors.filter_map(state => state.offer())
-  offers.filter(offer => offer.is_strangers_turn and offer.since > tick)
-}
-
-fn holders_of(offers: [Offer]) -> Text {
-  offers
-    .filter_map(offer => if offer.holder is :finisher(id) { some(cast.name(id)) } else { none })
-    .join(" and ")
-}
-
-// This goes with the card, and so waits while the viewer is choosing a stranger. If the featured
-// race ended the chain by being cut off, the one caption gives both pieces of news. So it does for
-// the chain's whistle.
-fn summing_up(covered: Coverage, gallery: Director, backlog: Backlog) -> List<Cue> {
-  summary = backlog.summary else return []
-  if covered.plaza().waiting_door() is not none { return [] }
-  var cue = Cue {
-    topic: :full_time,
-    figure: "chain {summary.chain}: {summary.figures.texts().join(", ")}",
-    announces_whistle: backlog.is_whistle_news and summary.is_whistled,
-  }
-
-  if summary.most_put_upon is some(share) { cue.who = cast.name(share.person) }
-  if gallery.featured is some(race)
-      and race.origin.chain == summary.chain
-      and race.clock + 1 == summary.tick
-      and race.ending is some(:broken(thing)) {
-    cue.culprit = thing.title
-  }
-
-  [cue]
 }
 
 // Whether the wave or the finish is so close that it would cut a remark short.

@@ -1,4 +1,6 @@
 // The words. Marjorie calls the action. Des, who once held a door for eleven minutes, explains it.
+import ../rules/cast { PersonId }
+import ./backlog { Bulletin }
 import ./cues { Cue }
 
 pub table Speaker | title: Str {
@@ -12,22 +14,57 @@ fn marjorie(text: Str) -> List<Line> { [Line { speaker: :marjorie, text }] }
 
 fn des(text: Str) -> List<Line> { [Line { speaker: :des, text }] }
 
-// What's said when this cue's topic has already come up `turn` times.
-pub fn exchange(cue: Cue, turn: Int) -> List<Line> {
-  choices = wordings(cue)
-  var lines = copy choices[turn % choices.size]
-  if cue.gave_up != "" {
-    lines[0].text = "{cue.gave_up} found nobody. {lines[0].text}"
-  }
-
-  lines
-}
-
 pub const welcome = marjorie(
   "Good afternoon from Courtesy Plaza, where three hundred people suspect nothing."
 ) + des("Perfect conditions, Marjorie. Dry paving, long sight lines, everybody well brought up.")
 
-fn wordings(cue: Cue) -> List<List<Line>> {
+// The ways to give a bulletin, each of which is an exchange of one line or more.
+pub fn announcements(bulletin: Bulletin) -> List<List<Line>> {
+  match bulletin {
+    :their_turn(gave_up, holders) => {
+      (opening, who) = (found_nobody(gave_up), names(holders))
+      [
+        marjorie("{opening}Back to {who}, and it's now their turn to hold a door!"),
+        des("{opening}{who} did the jog, and it's now their turn."),
+      ]
+    }
+    :full_time(gave_up, summary, culprit, has_whistle) => {
+      whistle = if has_whistle { "There's the whistle! " } else { "" }
+      verdict = if culprit is some(thing) { "Oh, it's {thing.title}! And that's" } else { "That's" }
+      figures = summary.figures.texts().join(", ")
+      call = marjorie(
+        "{found_nobody(gave_up)}{whistle}{verdict} full time for chain {summary.chain}: {figures}."
+      )
+
+      most = summary.most_put_upon else return [call + des("Nobody got in. One for the purists.")]
+      who = cast.name(most.person)
+      [
+        call + des("And {who} did more of it than anyone, and will say that it was no trouble."),
+        call + des("Spare a thought for {who}, who only came out for some air."),
+      ]
+    }
+    :found_nobody(gave_up) => {
+      opening = found_nobody(gave_up)
+      [
+        marjorie("{opening}All that jogging, and no one to pass it on to."),
+        des("{opening}You can't make a runner, Marjorie. They have to be out there."),
+      ]
+    }
+    :whistle => [
+      marjorie("There's the whistle! Nobody has to pass it on.")
+        + des("It never stops a jog, mind. Whoever has set off still has to get there."),
+    ]
+  }
+}
+
+fn found_nobody(strangers: [PersonId]) -> Text {
+  if strangers.is_empty() { "" } else { "{names(strangers)} found nobody. " }
+}
+
+fn names(people: [PersonId]) -> Text { people.map(cast.name).join(" and ") }
+
+// The ways to take up a cue.
+pub fn remarks(cue: Cue) -> List<List<Line>> {
   (who, holder, venue, figure) = (cue.who, cue.holder, cue.venue, cue.figure)
   match cue.topic {
     :door_open => [
@@ -38,28 +75,6 @@ fn wordings(cue: Cue) -> List<List<Line>> {
       marjorie("Eye contact! {who}, from {figure}, and there is no getting out of this!"),
       marjorie("He's gone for {who}! At {figure}! That is barely the same postcode!"),
       marjorie("The smile, the nod, and {who} is away, with {figure} to go!"),
-    ]
-    :their_turn => [
-      marjorie("Back to {who}, and it's now their turn to hold a door!"),
-      des("{who} did the jog, and it's now their turn."),
-    ]
-    :found_nobody => [
-      marjorie("All that jogging, and no one to pass it on to."),
-      des("You can't make a runner, Marjorie. They have to be out there."),
-    ]
-    :full_time => {
-      opening = if cue.culprit == "" { "That's" } else { "Oh, it's {cue.culprit}! And that's" }
-      whistle = if cue.announces_whistle { "There's the whistle! " } else { "" }
-      call = marjorie("{whistle}{opening} full time for {figure}.")
-      if who == "" { return [call + des("Nobody got in. One for the purists.")] }
-      [
-        call + des("And {who} did more of it than anyone, and will say that it was no trouble."),
-        call + des("Spare a thought for {who}, who only came out for some air."),
-      ]
-    }
-    :whistle => [
-      marjorie("There's the whistle! Nobody has to pass it on.")
-        + des("It never stops a jog, mind. Whoever has set off still has to get there."),
     ]
     :passed_on => [
       marjorie("{holder} is passing it on! The {venue}, for {who}, at {figure}!"),
