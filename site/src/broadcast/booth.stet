@@ -2,7 +2,7 @@
 import ../rules/units { ticks_per_second }
 import ./backlog { Backlog, Bulletin, shortest_caption }
 import ./coverage { Coverage }
-import ./cues { Topic }
+import ./cues { Cue }
 import ./director { Director }
 import ./script { Line }
 
@@ -38,9 +38,14 @@ pub fn Booth.follow(edit self, covered: Coverage, gallery: Director) {
   is_news_due = gallery.featured is some(race) and cues.is_news_due(race)
   may_change_topic = is_read and @replies.is_empty() and not is_news_due
   for cue in cues.all(covered, gallery) {
-    if is_summing_up and cue.topic is :broken | :passed_on | :wave | :arrival { continue }
-    if (cue.topic.is_urgent or may_change_topic) and @is_fresh(cue.topic, covered) {
-      return @raise(cue.topic.name, script.remarks(cue), covered)
+    may_speak = match cues.pacing(cue).urgency {
+      :viewers_move => true
+      :race_news => not is_summing_up
+      :chat => may_change_topic
+    }
+
+    if may_speak and @is_fresh(cue, covered) {
+      return @raise(cue.name, script.remarks(cue), covered)
     }
   }
 
@@ -55,10 +60,10 @@ pub fn Booth.cut_to_whistle(edit self, covered: Coverage, gallery: Director) {
 
 fn reading_time(line: Line) -> Int { ticks_per_second + line.text.size * 4 / 5 }
 
-fn Booth.is_fresh(self, topic: Topic, covered: Coverage) -> Bool {
-  latest = @mentions.get(topic.name) else return true
-  if topic == :recovered and latest.race_count == covered.race_count { return false }
-  covered.plaza().now >= latest.tick + topic.rest * ticks_per_second
+fn Booth.is_fresh(self, cue: Cue, covered: Coverage) -> Bool {
+  latest = @mentions.get(cue.name) else return true
+  if cue is :recovered and latest.race_count == covered.race_count { return false }
+  covered.plaza().now >= latest.tick + cues.pacing(cue).rest * ticks_per_second
 }
 
 fn Booth.announce(edit self, bulletin: Bulletin, covered: Coverage) {

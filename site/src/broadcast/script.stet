@@ -65,88 +65,87 @@ fn names(people: [PersonId]) -> Text { people.map(cast.name).join(" and ") }
 
 // The ways to take up a cue.
 pub fn remarks(cue: Cue) -> List<List<Line>> {
-  (who, holder, venue, figure) = (cue.who, cue.holder, cue.venue, cue.figure)
-  match cue.topic {
-    :door_open => [
+  match cue {
+    :door_open(venue) => [
       marjorie("Movement at the {venue}! The door is open, and he is looking for someone."),
       des("That's the {venue} open. Lovely wrist. Now, who's he going to do it to?"),
     ]
-    :start => [
-      marjorie("Eye contact! {who}, from {figure}, and there is no getting out of this!"),
-      marjorie("He's gone for {who}! At {figure}! That is barely the same postcode!"),
-      marjorie("The smile, the nod, and {who} is away, with {figure} to go!"),
+    :start(who, distance) => [
+      marjorie("Eye contact! {who}, from {distance}, and there is no getting out of this!"),
+      marjorie("He's gone for {who}! At {distance}! That is barely the same postcode!"),
+      marjorie("The smile, the nod, and {who} is away, with {distance} to go!"),
     ]
-    :passed_on => [
-      marjorie("{holder} is passing it on! The {venue}, for {who}, at {figure}!"),
+    :passed_on(who, holder, venue, distance) => [
+      marjorie("{holder} is passing it on! The {venue}, for {who}, at {distance}!"),
       des("Held people hold people, Marjorie. {holder} has just done it to {who}."),
-      marjorie("Over to the {venue}, where {holder} has found {who} at {figure}."),
+      marjorie("Over to the {venue}, where {holder} has found {who} at {distance}."),
     ]
-    :wave => [
+    :wave(who) => [
       marjorie("Here's the wave! {who} is saying no, you go ahead!"),
       marjorie("The hand is up! {who} is trying to wave it off!"),
       des("Oh, don't try the wave. {who} is trying the wave."),
     ]
-    :refusal => [
+    :refusal(who, holder) => [
       des("Denied. {holder} insists. In forty years I have never seen that wave work."),
       des("And back comes the full sweep of the arm. There's no answer to that."),
       marjorie("Refused! And now {who} has to apologize for the wave as well."),
     ]
-    :pack => [
-      marjorie("And {figure} other people have decided that it was meant for them!"),
-      des("I count {figure} who weren't being looked at. Not one of them can risk it."),
+    :pack(others) => [
+      marjorie("And {others} other people have decided that it was meant for them!"),
+      des("I count {others} who weren't being looked at. Not one of them can risk it."),
     ]
-    :arrival => [
-      marjorie("{who} is through in {figure}, and says sorry! Magnificent."),
-      marjorie("Home in {figure}! A thank-you from {who}, and a small breathless laugh."),
-      des("{figure} for {who}. And still touched the door on the way in. That's class."),
+    :arrival(who, time) => [
+      marjorie("{who} is through in {time}, and says sorry! Magnificent."),
+      marjorie("Home in {time}! A thank-you from {who}, and a small breathless laugh."),
+      des("{time} for {who}. And still touched the door on the way in. That's class."),
     ]
-    :broken => [
-      marjorie("Oh, it's {figure}! Eye contact is broken, and the door is shut!")
+    :broken(who, holder, culprit) => [
+      marjorie("Oh, it's {culprit.title}! Eye contact is broken, and the door is shut!")
         + des("And {who} turned it straight into a stretch. Was never jogging. Never heard of it."),
-      marjorie("Cut off by {figure}! {holder} lets go, and is entitled to."),
+      marjorie("Cut off by {culprit.title}! {holder} lets go, and is entitled to."),
     ]
-    :record => [
-      marjorie("That is a plaza record for {who}: {figure}."),
-      des("One for the book, {who}: {figure}. The family will be mortified."),
+    :record(who, category, mark) => [
+      marjorie("That is a plaza record for {who}: {category}, {mark}."),
+      des("One for the book, {who}: {category}, {mark}. The family will be mortified."),
     ]
-    :wading => [
+    :wading(who) => [
       marjorie("{who} is in the fountain!")
         + des("Has to be. Go around, and it looks like you're not trying."),
       des("Straight through the water from {who}. Those were suede."),
     ]
-    :sofa => [
+    :sofa(who) => [
       marjorie("{who} has brought the sofa!")
         + des("And the one at the back hasn't been told why."),
       des("People say {who} should put the sofa down. Those people have never competed."),
     ]
-    :dog => [
+    :dog(who) => [
       marjorie("{who}'s dog has sat down, and is continuing at the same speed."),
       des("A dog feels no obligation, you see. That's all drag for {who}."),
     ]
-    :coffee => [
-      marjorie("That's {figure} spills from {who}. It was a large when we came on air."),
-      des("{figure} spills for {who}. Shedding weight. It's very modern."),
+    :coffee(who, spills) => [
+      marjorie("That's {spills} spills from {who}. It was a large when we came on air."),
+      des("{spills} spills for {who}. Shedding weight. It's very modern."),
     ]
-    :reading => [
-      marjorie("We're getting {figure} winces from {who}, and it's still climbing."),
-      des("{figure} winces. {who} will be thinking about this in bed for years."),
+    :reading(who, winces) => [
+      marjorie("We're getting {winces} winces from {who}, and it's still climbing."),
+      des("{winces} winces. {who} will be thinking about this in bed for years."),
     ]
-    :gait => [
-      des("That's a textbook {figure} from {who}. You can't coach that. You shouldn't."),
-      des("{who} favors the {figure}. It says hurry, without committing to it."),
+    :gait(who, gait) => [
+      des("That's a textbook {gait} from {who}. You can't coach that. You shouldn't."),
+      des("{who} favors the {gait}. It says hurry, without committing to it."),
     ]
-    :lurking => [
+    :lurking(who, venue) => [
       marjorie("{who} has no business whatever in the {venue}.")
         + des("So you get behind a newspaper and you wait. Basic lobbycraft."),
       des("{who} never wanted the {venue}. I had two fillings and a marriage that way."),
     ]
-    :sneaking => [
+    :sneaking(who, venue) => [
       marjorie("And there goes {who}, out of the {venue} on tiptoe. We'll keep our voices down."),
       des("Lovely exit from {who}. Nobody saw that but us and the viewers."),
     ]
-    :stampede => [
-      marjorie("{figure} people are now jogging, and none of them is late for anything."),
-      marjorie("{figure} on the move! I have never seen consideration on this scale!"),
+    :stampede(joggers) => [
+      marjorie("{joggers} people are now jogging, and none of them is late for anything."),
+      marjorie("{joggers} on the move! I have never seen consideration on this scale!"),
     ]
     :nobody_left => [
       marjorie("The finalists are at the doors, looking for somebody farther off.")
