@@ -158,7 +158,7 @@ pub fn Ledger.follow(edit self, square: Plaza, races: [Race], before: ProofOnly<
       figures: ended.figures(),
       most_put_upon: ended.most_put_upon(),
       to_beat: @archive.to_beat(),
-      is_whistled: @has_had_whistle(ended.number),
+      is_whistled: @whistled.has(ended.number),
     }
 
     @archive.submit(ended, @whistled)
