@@ -7,6 +7,7 @@
   --panel: #141b34;
   --line: #2a3357;
   --gold: #ffd23f;
+  --red: #d81e3f;
   --blush: #ff5c7a;
   --quiet: #aab3d4;
   --radius: 4px;
@@ -45,7 +46,7 @@
 }
 .masthead .on-air {
   padding: 0.1rem 0.6rem;
-  background: #d81e3f;
+  background: var(--red);
   color: white;
   font-weight: 800;
   letter-spacing: 0.08em;
@@ -219,7 +220,7 @@
   font-variant-numeric: tabular-nums;
   line-height: 1.35;
 }
-.blame header { display: flex; align-items: center; justify-content: space-between; margin-bottom: 0.2rem; background: #d81e3f; }
+.blame header { display: flex; align-items: center; justify-content: space-between; margin-bottom: 0.2rem; background: var(--red); }
 .blame li { display: flex; justify-content: space-between; gap: 0.4rem; margin: 0; }
 .blame li .muted { white-space: nowrap; }
 .blame b { color: var(--gold); white-space: nowrap; }
@@ -296,7 +297,7 @@
 }
 .chain > button b { font: italic 700 1.15rem var(--font-heading); text-transform: uppercase; }
 .chain .state { padding: 0 0.4rem; background: var(--line); font-size: 0.75rem; font-weight: 700; }
-.chain .running { background: #d81e3f; }
+.chain .running { background: var(--red); }
 :is(.chain, .full-time) .whistled { background: white; color: var(--night); }
 .chain .best { background: var(--gold); color: var(--night); }
 .chain .figures { flex: 1 1 22rem; color: var(--quiet); font-variant-numeric: tabular-nums; }

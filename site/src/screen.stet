@@ -7,6 +7,7 @@ import ./framing
 import ./paint/aiming
 import ./paint/brush { Brush }
 import ./paint/figures
+import ./paint/labels
 import ./paint/lanes
 import ./paint/replays
 import ./paint/scene
@@ -97,16 +98,15 @@ fn draw_live(brush: Brush) {
       aiming.draw_below(brush, square, time, target)
     })
 
-    lanes.draw_above(
+    labels.draw(
       brush,
       framing.lens,
       square,
       time,
       studio.gallery.featured,
       named: studio.tagged,
-      under_pointer: aiming.area(brush, framing.lens, square, time, target),
+      target: target,
     )
-    aiming.draw_above(brush, framing.lens, square, time, target)
   })
 }
 

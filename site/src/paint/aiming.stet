@@ -1,5 +1,5 @@
 // The graphics that help the viewer to choose a door, and then a stranger.
-import ../broadcast/camera { Lens, on_stage, tilt }
+import ../broadcast/camera { on_stage, tilt }
 import ../broadcast/picking { Target }
 import ../rules/cast { PersonId }
 import ../rules/layout { DoorId, doorway }
@@ -7,7 +7,7 @@ import ../rules/plaza { Plaza, Refusal }
 import ../rules/units { Point, distance_text, point }
 import ./brush { Brush, gold, ink, white }
 import ./figures
-import ./tags { Area }
+import ./tags { Label }
 
 const warning = "#ff8fa3"
 
@@ -41,21 +41,8 @@ fn draw_blind_spots(brush: Brush, square: Plaza, id: DoorId) {
   }
 }
 
-pub fn draw_above(brush: Brush, lens: Lens, square: Plaza, time: F64, target: Target) {
-  if square.is_calm() { draw_invitations(brush, time) }
-  label = label_for(square, time, target) else return
-  tags.draw(brush, lens, label.at, label.text, label.color)
-}
-
-// What the label under the pointer covers, if there is one.
-pub fn area(brush: Brush, lens: Lens, square: Plaza, time: F64, target: Target) -> Area? {
-  label = try label_for(square, time, target)
-  tags.area(lens, label.at, tags.text_width(brush, label.text))
-}
-
-data Label { at: Point, text: Text, color: Text }
-
-fn label_for(square: Plaza, time: F64, target: Target) -> Label? {
+// The label under the pointer, if there is one.
+pub fn label_for(square: Plaza, time: F64, target: Target) -> Label? {
   match target {
     :door(id) if square.doors[id] is :shut(_, _) => Label {
       at: on_stage(doorway(id), height: 4.2),
@@ -84,7 +71,7 @@ table objection(reason: Refusal) -> Str {
 }
 
 // An arrow bobs in front of each door.
-fn draw_invitations(brush: Brush, time: F64) {
+pub fn draw_invitations(brush: Brush, time: F64) {
   arrow = [point(0.0, 0.0), point(0.7, 0.9), point(-0.7, 0.9), point(0.0, 0.0)]
   for id in 0..layout.door_count {
     bob = (time * 0.2 - F64(id) * 0.6).sin() * 0.25

@@ -6,6 +6,7 @@ import ../rules/units { Point }
 pub const ink = "#141b34"
 pub const gold = "#ffd23f"
 pub const white = "#fffdf7"
+pub const red = "#d81e3f"
 pub const paving = "#ecdcc0"
 pub const shade = "rgb(60 40 60 / 0.17)"
 

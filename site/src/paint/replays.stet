@@ -6,8 +6,9 @@ import ../rules/layout
 import ../rules/run { wave_time }
 import ../rules/traffic
 import ../rules/units { Point, point }
-import ./brush { Brush, gold, ink, white }
+import ./brush { Brush, gold, ink, red, white }
 import ./figures
+import ./labels
 import ./lanes
 import ./scene
 
@@ -23,7 +24,7 @@ pub fn draw(brush: Brush, showing: Replay, width: F64, height: F64) {
 
   lens = Lens { shot, width, height }
   film(brush, lens, showing, () => {
-    lanes.draw_above(brush, lens, showing.plaza(), showing.time, showing.standings())
+    labels.draw(brush, lens, showing.plaza(), showing.time, showing.standings())
     if showing.segment() == :breach { ring_culprit(brush, showing) }
   })
 }
@@ -42,7 +43,7 @@ fn film(brush: Brush, lens: Lens, showing: Replay, annotate: fn()) {
 fn ring_culprit(brush: Brush, showing: Replay) {
   for obstacle in traffic.obstacles(showing.time, showing.plaza().flock) {
     if showing.race.ending == :broken(obstacle.thing) {
-      brush.ring("#d81e3f", 0.35, on_stage(obstacle.at, height: 2.5), 4.2, 4.2)
+      brush.ring(red, 0.35, on_stage(obstacle.at, height: 2.5), 4.2, 4.2)
     }
   }
 }
@@ -94,7 +95,7 @@ fn draw_quote(brush: Brush, speaker: Point, text: Str) {
 fn draw_verdict(brush: Brush, at: Point, size: F64) {
   brush.placed(at, () => {
     brush.pen.rotate(-0.05)
-    brush.box("#d81e3f", size * -4.2, size * -0.75, size * 8.4, size * 1.5)
+    brush.box(red, size * -4.2, size * -0.75, size * 8.4, size * 1.5)
     brush.words(white, "WAVE DENIED", point(0.0, 0.0), size)
   })
 }

@@ -2,7 +2,9 @@
 import browser
 import ../broadcast/camera { Lens }
 import ../rules/units { Point, point }
-import ./brush { Brush, ink, white }
+import ./brush { Brush, ink }
+
+pub data Label { at: Point, text: Text, color: Text, background: Text = ink }
 
 const font_size = 12.0
 
@@ -49,16 +51,12 @@ pub fn area(lens: Lens, at: Point, width: F64) -> Area {
   Area { low: tip + point(left, -height) * zoom(lens), high: tip + point(right, 0.0) * zoom(lens) }
 }
 
-pub fn draw(brush: Brush, lens: Lens, at: Point, text: Str, color: Str, background: Str = ink) {
-  if not lens.shows(at, 0.0) { return }
-  (left, right) = ends(lens, at, text_width(brush, text))
-  pinned(brush, lens, at, () => {
-    brush.rounded(background, left, -height, right - left, 20.0, 3.0)
-    brush.shape(background, [point(-5.0, -7.0), point(5.0, -7.0), point(0.0, 0.0)])
-    brush.words(color, text, point((left + right) / 2.0, -16.0), font_size)
+pub fn draw(brush: Brush, lens: Lens, label: Label) {
+  if not lens.shows(label.at, 0.0) { return }
+  (left, right) = ends(lens, label.at, text_width(brush, label.text))
+  pinned(brush, lens, label.at, () => {
+    brush.rounded(label.background, left, -height, right - left, 20.0, 3.0)
+    brush.shape(label.background, [point(-5.0, -7.0), point(5.0, -7.0), point(0.0, 0.0)])
+    brush.words(label.color, label.text, point((left + right) / 2.0, -16.0), font_size)
   })
-}
-
-pub fn draw_speech(brush: Brush, lens: Lens, at: Point, text: Str) {
-  draw(brush, lens, at, text, ink, background: white)
 }
