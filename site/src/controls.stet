@@ -41,12 +41,14 @@ pub fn operate(control: Control) {
 fn cancel() {
   if studio.is_replaying {
     studio.go_live()
+  } else if studio.is_choosing {
+    moves.dismiss()
   } else if studio.card is not none {
     studio.close_card()
-  } else if studio.followed is not none and not studio.is_choosing {
+  } else if studio.followed is not none {
     studio.stop_following()
   } else {
-    moves.dismiss()
+    moves.drop_objection()
   }
 }
 

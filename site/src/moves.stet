@@ -33,9 +33,11 @@ action object(text: Text) {
   @objection = none
 }
 
+pub fn drop_objection() { @objection = none }
+
 fn intervene(step: Step) {
   studio.go_live()
-  @objection = none
+  drop_objection()
   studio.apply(step)
 }
 
