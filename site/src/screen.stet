@@ -90,10 +90,11 @@ fn fit(canvas: HTMLCanvasElement, brush: Brush) {
 
 fn draw_live(brush: Brush) {
   square = studio.covered.plaza()
-  time = studio.time()
+  instant = studio.live_instant()
+  time = instant.time
   target = @pointer.map(pixel => target_at(pixel)) else Target.nothing
   scene.through(brush, framing.lens, () => {
-    scene.draw(brush, framing.lens, square, time, studio.paused_at, () => {
+    scene.draw(brush, framing.lens, square, instant, () => {
       lanes.draw_below(brush, square, time, studio.gallery.featured?.hold.run.door)
       aiming.draw_below(brush, square, time, target)
     })
@@ -127,10 +128,7 @@ fn follow_subject(canvas: HTMLCanvasElement) {
 fn draw_subject(brush: Brush, width: F64, height: F64) {
   id = studio.close_up else return
   square = studio.covered.plaza()
-  close = Lens { shot: close_shot(figures.position(square, id, studio.time()), 8.0), width, height }
-  scene.through(
-    brush,
-    close,
-    () => scene.draw(brush, close, square, studio.time(), studio.paused_at, () => {}),
-  )
+  instant = studio.live_instant()
+  close = Lens { shot: close_shot(figures.position(square, id, instant.time), 8.0), width, height }
+  scene.through(brush, close, () => scene.draw(brush, close, square, instant, () => {}))
 }

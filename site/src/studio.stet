@@ -3,6 +3,7 @@ import url
 import ./broadcast/booth { Booth }
 import ./broadcast/coverage { Coverage }
 import ./broadcast/director { Director }
+import ./broadcast/instant { Instant }
 import ./broadcast/race { Result }
 import ./broadcast/transport { Transport }
 import ./rules/cast { PersonId }
@@ -17,8 +18,9 @@ var commentary = Booth(opening.warm_up_time)
 // How far the picture has got from the tick before the plaza's latest, from 0 to 1.
 var fraction = 0.0
 
-// The latest tick at which the plaza was paused.
-pub var paused_at: Int? = none
+// A pause finishes the swing of every door that has been let go by this tick. That has to outlast
+// the pause, or those doors would spring open on resuming, to swing shut a second time.
+var settled_by: Int? = none
 
 pub var on_air = Transport()
 pub var replays_by_itself = true
@@ -71,8 +73,9 @@ fn requested_crowd() -> u32? {
   u32.wrap(try number.to_int())
 }
 
-// The moment that the live picture shows, in ticks.
-pub fn time() -> F64 { F64(@covered.plaza().now - 1) + @fraction }
+pub fn live_instant() -> Instant {
+  Instant { time: F64(@covered.plaza().now - 1) + @fraction, settled_by: @settled_by }
+}
 
 pub fn pass(seconds: F64) {
   // The passing of time starts no replay but the one that the director calls for.
@@ -98,7 +101,7 @@ pub fn apply(step: Step) {
 // give.
 fn settle_if_paused() {
   if not @on_air.is_plaza_paused { return }
-  @paused_at = @covered.plaza().now
+  @settled_by = @covered.plaza().now
   @commentary.cut_to_whistle(@covered, @gallery)
 }
 

@@ -1,6 +1,7 @@
 // The replay's cameras, and what Des draws on the screen.
 import browser
 import ../broadcast/camera { Lens, Shot, close_shot, group_shot, on_stage }
+import ../broadcast/instant { Instant }
 import ../broadcast/replay { Replay }
 import ../rules/layout
 import ../rules/run { wave_time }
@@ -32,7 +33,7 @@ pub fn draw(brush: Brush, showing: Replay, width: F64, height: F64) {
 fn film(brush: Brush, lens: Lens, showing: Replay, annotate: fn()) {
   square = showing.plaza()
   scene.through(brush, lens, () => {
-    scene.draw(brush, lens, square, showing.time, none, () => {
+    scene.draw(brush, lens, square, Instant { time: showing.time }, () => {
       lanes.draw_below(brush, square, showing.time, showing.race.hold.run.door)
     })
 

@@ -1,6 +1,7 @@
 // One picture of a plaza, from back to front.
 import browser
 import ../broadcast/camera { Lens, on_stage }
+import ../broadcast/instant { Instant }
 import ../rules/door { Door }
 import ../rules/layout { Building, DoorId, Obstacle }
 import ../rules/plaza { Plaza }
@@ -28,16 +29,9 @@ pub fn through(brush: Brush, lens: Lens, draw: fn()) {
   })
 }
 
-// Doors that were let go by the tick `paused_at` have finished swinging shut. `paint_ground` adds
-// whatever belongs under people's feet.
-pub fn draw(
-  brush: Brush,
-  lens: Lens,
-  square: Plaza,
-  time: F64,
-  paused_at: Int?,
-  paint_ground: fn(),
-) {
+// `paint_ground` adds whatever belongs under people's feet.
+pub fn draw(brush: Brush, lens: Lens, square: Plaza, instant: Instant, paint_ground: fn()) {
+  time = instant.time
   var everyone = figures.all(square, time, lens)
   in_view = Building.all.filter(building => lens.shows(on_stage(building.along(0.5)), 17.0))
   is_close = lens.scale() > 20.0
@@ -55,7 +49,7 @@ pub fn draw(
 
   for building in in_view { buildings.draw_glass(brush, building) }
   for id, state in square.doors {
-    buildings.draw_door(brush, id, openness(state, id, everyone, time, paused_at))
+    buildings.draw_door(brush, id, openness(state, id, everyone, instant))
   }
 
   everyone.retain(figure => not layout.is_indoors(figure.at))
@@ -64,16 +58,9 @@ pub fn draw(
 }
 
 // A door that nobody is holding is still pushed ajar by whoever goes through it.
-fn openness(state: Door, id: DoorId, everyone: [Figure], time: F64, paused_at: Int?) -> F64 {
-  if state.offer() is some(offer) {
-    return ((time - F64(offer.since) + 4.0) / 8.0).clamp(0.0, 1.0)
-  }
-
-  var widest = 0.0
-  if state is :shut(since, _) and not (paused_at is some(tick) and since <= tick) {
-    widest = 1.0 - (time - F64(since)) / 10.0
-  }
-
+fn openness(state: Door, id: DoorId, everyone: [Figure], instant: Instant) -> F64 {
+  var widest = instant.swing(state)
+  if state is not :shut(_, _) { return widest }
   doorway = layout.doorway(id)
   for figure in everyone {
     widest = max(widest, (0.7 - units.meters_between(figure.at, doorway) * 0.6) * figure.opacity)
