@@ -48,7 +48,7 @@ pub type Ledger {
   claim every number in @whistled { number <= @chain_count }
   // A chain that has ended never changes, and nor does whether it had the whistle.
   claim every method { @keeps_ended_chains_of(old self) }
-  // The archive knows which of its chains were whistled, and when the viewer last started a hold.
+  // The archive keeps just the chains that it should, and is told of each of the viewer's holds.
   claim @archive.keeps_just_those_due(@whistled)
   claim every method {
     is_new_hold = @chain_count != old @chain_count
