@@ -1,17 +1,36 @@
 // The page as a whole: its address, and a game from start to finish. The other page tests are
 // filed by subject, and share the helpers in viewing.tests and rehearsal.tests.
-import test_tabs { css, wait }
+import test_tabs { becomes_true, css, wait }
 import ./broadcast/helpers { play_out }
 import ./broadcast/records { Category }
 import ./rehearsal { find_door, long_race, with_farthest_picked }
 import ./rules/layout { DoorId }
 import ./rules/units { ticks_per_second }
 import ./viewing {
-  fast_forward, number_in, picture, start_hold_at, start_race, text_of, tune_in, tune_in_at,
-  tune_in_to_game,
+  card, fast_forward, number_in, picture, start_hold_at, start_race, text_of, tune_in, tune_in_at,
+  tune_in_to_game, use_quick_window,
 }
 
 with test_tabs
+
+// A reader can't be as punctual as a test, and README.md says which lines depend on that.
+test "the first game in README.md goes as it says, even for a reader who takes their time" {
+  set_time_limit(5m)
+  delay = each(0s, 9s)
+  tab = tune_in_at("/?crowd=7")
+  wait(delay)
+  start_hold_at(tab, 6)
+  tab.press("w")
+  use_quick_window(tab)
+  expect becomes_true(45s, () => not card(tab).is_empty())
+  shown = card(tab)
+  expect shown[1].starts_with("1 hold · ")
+  expect [shown[0], shown[2], shown[4]] == ["Full time: chain 1", "Whistled", "A new best chain!"]
+  if delay == 0s {
+    expect shown[1] == "1 hold · 29 jogs · 1.35 km · 25 wrong buildings"
+    expect shown[3] == "Most put-upon: I. Chen, 71.8 m"
+  }
+}
 
 test "an address still gets its crowd once the link to the records has added to it" {
   set_time_limit(120s)

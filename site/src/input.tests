@@ -4,8 +4,8 @@ import ./rehearsal { find_door, find_refused, long_race, with_farthest_picked }
 import ./rules/layout
 import ./rules/units { point }
 import ./viewing {
-  click_door, click_person, click_pixel, door_pixel, is_drawn_open, picture, start_race, text_of,
-  tune_in, tune_in_to_paused_holds,
+  after_balloon_seller, click_door, click_person, click_pixel, door_pixel, is_drawn_open, picture,
+  start_race, text_of, tune_in, tune_in_to_paused_holds, use_quick_window,
 }
 
 with test_tabs
@@ -157,6 +157,18 @@ test "no key does more for being held down" {
     expect tab.screen() == pressed
     tab.key_up(name)
   }
+}
+
+test "a menu that has the focus keeps the keys, until the focus moves on" {
+  set_time_limit(120s)
+  tab = after_balloon_seller()
+  use_quick_window(tab)
+  tab.focus("Sort by")
+  tab.press("k")
+  expect text_of(tab, ".on-air") == "Paused"
+  tab.focus("Resume")
+  tab.press("k")
+  expect text_of(tab, ".on-air") == "Live"
 }
 
 test "the pigeons break the eye contact, and the replay says where" {
