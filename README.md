@@ -16,7 +16,7 @@ It's written in Stet, whose pages are experimental, and it has been tried only i
 1. Open the address with `?crowd=7` on the end, as in `http://127.0.0.1:8080/?crowd=7`.
 2. Click the Grand Hotel's left door, in the middle of the picture. An attendant opens it.
 3. Press D. He catches the eye of the farthest stranger, and a pack sets off.
-4. Press W to blow the whistle, so that nobody has to pass it on.
+4. While they're jogging, press W to blow the whistle, so that nobody has to pass it on.
 
 When the door shuts, about half a minute later, a card comes up.
 
@@ -26,7 +26,7 @@ When the door shuts, about half a minute later, a card comes up.
     Most put-upon: I. Chen, 71.8 m
     A new best chain!
 
-The crowd keeps walking, so the jogs, the distances and the name depend on the moment at which you press D. These are for exactly one second after the page opens, and the rest of the card is the same if you take your time.
+The crowd keeps walking, so the jogs, the distances and the name depend on the moment at which you press D. These are for exactly one second after the page opens, and the rest of the card is the same at any time in the first minute.
 
 Now start another hold and leave it alone for three minutes or so. Look in the lobbies for people behind newspapers, and click anybody to find out whose fault their jogging is.
 
@@ -70,6 +70,7 @@ A rule that ends in **(proved)** holds at every step, whatever you do. The other
 - The one that's left is the nearest shut door that they can reach, allowing for the longest wait in the lobby until they're in, and they walk to it before it opens. If you open it, another is left.
 - Only you or another stranger can take that door. While a door is left for a stranger who has got in, only the whistle can let them off. **(proved)**
 - After one hold on a calm plaza, with no more doors opened and no whistle, the stranger is either cut off or opens another door within 30 seconds of getting in. They may find no runner for it. **(proved)**
+- In a busier game, a stranger may be let off if no door in reach comes free.
 - Within five seconds of their opening it, a caption names them and says that it's now their turn. If they give up for want of a runner, a later caption says once, within five seconds, that they found nobody. That isn't said of anyone else. If the whistle shuts their door, it isn't said of them either, and a turn that wasn't yet announced gets no caption.
 - While they look for a runner they have a name tag and the close-up, unless you're following someone. If several are looking, each has a tag, and the latest to open a door has the close-up.
 
@@ -92,7 +93,7 @@ A rule that ends in **(proved)** holds at every step, whatever you do. The other
 - Straight after it, nobody owes a door, no finisher has one open for nobody, and no door is left for a stranger. It moves nobody, and stops no jog, no hold that has a runner and no attendant. Whoever it lets off keeps their place in the lobby and their time for leaving. **(proved)**
 - No new hold ever begins in a chain that has had it, and that chain runs only while one of its holds does. **(proved)**
 - Such a hold's pack can still form, and its jogs count. The card comes as the last door shuts, and doesn't wait for anyone in a lobby.
-- The chain's card says "Whistled". So does its line in the list, from the moment of the whistle.
+- The chain's card says "Whistled". So does its line in the list, from the moment of the whistle. It can still be the best.
 
 ### Commentary
 
@@ -110,7 +111,7 @@ A rule that ends in **(proved)** holds at every step, whatever you do. The other
 - Every record and result can be watched, whistled or not. A reload clears them and the chains, and the page says so.
 - A replay goes through its result's own recording from the start, step for step, with every bystander, and doesn't end by itself before the last frame. **(proved)**
 - The plaza waits during a replay, which ends on a freeze frame of one second. A replay hides the tally, the card and all that goes with following.
-- With Auto replay on, a hold of yours whose runner tried the wave is replayed two seconds after it ends, unless you're busy with another. That still happens if its chain ended before a whistle.
+- With Auto replay on, a hold of yours whose runner tried in vain to wave it off is replayed two seconds after it ends, unless you're busy with another. That still happens if its chain ended before a whistle.
 - No hold is replayed automatically once its chain has had the whistle, even one that ended before it. **(proved)**
 
 ### Pausing
